@@ -1,0 +1,96 @@
+// What's known about one off-size staff, and what each verdict on it would do to the clearances.
+import ./chains
+import ./microns { Microns, Span, exactly }
+import ./movement { Clearance, Dimension, Drawing, Part, SizeLimits, StaffDimension }
+
+pub type Finish = soft | hardened | plated
+
+pub type Answer = measured(Microns) | skipped
+
+pub type MatingPart = Part where it != :staff
+
+// A spare part in the drawer. A size that's missing from `sizes` was never measured.
+pub data StockPart { key id: Int, tag: Text, part: MatingPart, sizes: Map<Dimension, Microns> }
+
+// A rework says the sizes between which the cut has to end.
+pub type Verdict = rework(SizeLimits) | as_is | pair(StockPart) | scrap
+
+pub data Case {
+  drawing: Drawing,
+  dimension: StaffDimension,
+  size: Microns,
+  finish: Finish,
+  answers: Map<Dimension, Answer> = Map(),
+}
+
+// Whether the verdict puts a stocked part in place of the one that has this dimension.
+pub fn Verdict.replaces(self, dimension: Dimension) -> Bool {
+  self is :pair(partner) and partner.part == dimension.part
+}
+
+// The measured size of a dimension, on the part that would end up in the watch.
+pub fn Case.reading(self, verdict: Verdict, dimension: Dimension) -> Microns? {
+  if verdict is :pair(partner) and partner.part == dimension.part {
+    return partner.sizes.get(dimension)
+  }
+
+  if @answers.get(dimension) is some(:measured(size)) { size } else { none }
+}
+
+// The sizes that a dimension could have once the verdict is carried out. One that wasn't measured
+// could be anywhere within its limits.
+pub fn Case.span(self, verdict: Verdict, dimension: Dimension) -> SizeLimits {
+  if dimension == @dimension {
+    return if verdict is :rework(target) { target } else { exactly(@size) }
+  }
+
+  if @reading(verdict, dimension) is some(size) {
+    exactly(size)
+  } else {
+    @drawing.limits(dimension)
+  }
+}
+
+pub fn Case.gap(self, verdict: Verdict, clearance: Clearance) -> Span {
+  chains.worst_case(clearance, dimension => @span(verdict, dimension))
+}
+
+pub fn Case.holds(self, verdict: Verdict, clearance: Clearance) -> Bool {
+  @drawing.needs(clearance).covers(@gap(verdict, clearance))
+}
+
+// A clearance is at stake if its chain has the off-size dimension, or any other size that's outside
+// the drawing. The rest are no different from those in any other watch.
+pub fn Case.is_at_stake(self, verdict: Verdict, clearance: Clearance) -> Bool {
+  clearance.chain().any(link => {
+    link.dimension == @dimension
+      or not @drawing.limits(link.dimension).covers(@span(verdict, link.dimension))
+  })
+}
+
+pub fn Case.at_stake(self, verdict: Verdict) -> List<Clearance> {
+  Clearance.all.filter(clearance => @is_at_stake(verdict, clearance))
+}
+
+pub fn Case.works(self, verdict: Verdict) -> Bool {
+  Clearance.all.all(clearance => not @is_at_stake(verdict, clearance) or @holds(verdict, clearance))
+}
+
+// The metal that has to come off to bring the staff to `target`. It's negative if that would take
+// more metal than there is.
+pub fn Case.depth_of_cut(self, target: Microns) -> Int {
+  match @dimension.cutting {
+    :shrinks => @size - target
+    :grows => target - @size
+  }
+}
+
+// Soft steel can be turned, hard steel can only be lapped a little, and any cut ruins plating.
+pub fn Case.can_cut_to(self, target: Microns) -> Bool {
+  depth = @depth_of_cut(target)
+  match @finish {
+    :soft => depth > 0
+    :hardened => 0 < depth <= @drawing.lapping_allowance
+    :plated => false
+  }
+}

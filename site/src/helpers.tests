@@ -1,0 +1,17 @@
+// Short ways to build the cases and the stock that tests need.
+import ./case { Answer, Case, Finish, MatingPart, StockPart }
+import ./microns { Microns }
+import ./movement { Dimension, Drawing, StaffDimension }
+
+pub fn staff(dimension: StaffDimension, size: Microns, finish: Finish) -> Case {
+  Case { drawing: Drawing {}, dimension, size, finish }
+}
+
+pub fn given(take case: Case, readings: [(Dimension, Microns)]) -> Case {
+  for (dimension, size) in readings { case.answers[dimension] = Answer.measured(size) }
+  case
+}
+
+pub fn spare(id: Int, part: MatingPart, sizes: List<(Dimension, Microns)>) -> StockPart {
+  StockPart { id, tag: "S{id}", part, sizes: Map.of_pairs(sizes) }
+}
