@@ -1,5 +1,5 @@
 // What's known about one off-size staff, and what each verdict on it would do to the clearances.
-import ./chains
+import ./chains { least, most }
 import ./microns { Microns, Span, exactly }
 import ./movement { Clearance, Dimension, Drawing, Part, SizeLimits, StaffDimension }
 
@@ -52,6 +52,10 @@ pub fn Case.span(self, verdict: Verdict, dimension: Dimension) -> SizeLimits {
 }
 
 pub fn Case.gap(self, verdict: Verdict, clearance: Clearance) -> Span {
+  spec chain = clearance.chain()
+  claim result.low == chain.sum(link => least(link, @span(verdict, link.dimension)))
+  claim result.high == chain.sum(link => most(link, @span(verdict, link.dimension)))
+
   chains.worst_case(clearance, dimension => @span(verdict, dimension))
 }
 
@@ -72,8 +76,12 @@ pub fn Case.at_stake(self, verdict: Verdict) -> List<Clearance> {
   Clearance.all.filter(clearance => @is_at_stake(verdict, clearance))
 }
 
+pub fn Case.is_failing(self, verdict: Verdict, clearance: Clearance) -> Bool {
+  @is_at_stake(verdict, clearance) and not @holds(verdict, clearance)
+}
+
 pub fn Case.works(self, verdict: Verdict) -> Bool {
-  Clearance.all.all(clearance => not @is_at_stake(verdict, clearance) or @holds(verdict, clearance))
+  not Clearance.all.any(clearance => @is_failing(verdict, clearance))
 }
 
 // The metal that has to come off to bring the staff to `target`. It's negative if that would take

@@ -1,0 +1,114 @@
+// Whether more measuring could save a verdict that fails at its worst case, and what to measure.
+import ./case { Case, Verdict }
+import ./chains { least, most }
+import ./movement { Allowance, Clearance, Dimension, Link }
+
+pub fn can_ask(case: Case, verdict: Verdict, dimension: Dimension) -> Bool {
+  dimension != case.dimension
+    and not case.answers.has(dimension)
+    and not verdict.replaces(dimension)
+}
+
+// Whether the clearance would hold if the measurements that are left all came out well.
+pub fn could_hold(case: Case, verdict: Verdict, clearance: Clearance) -> Bool {
+  // A measurement can move either end of the gap inward, by as much as the doubt that it removes.
+  play = clearance.chain().sum(link => doubt(case, verdict, link.dimension))
+  gap = case.gap(verdict, clearance)
+  needs = case.drawing.needs(clearance)
+  gap.low + play >= needs.low
+    and gap.high - play <= needs.high
+    and gap.width() - play <= needs.width()
+}
+
+// The microns of uncertainty that measuring a dimension would remove.
+fn doubt(case: Case, verdict: Verdict, dimension: Dimension) -> Allowance {
+  if can_ask(case, verdict, dimension) { case.drawing.limits(dimension).width() } else { 0 }
+}
+
+pub fn could_work(case: Case, verdict: Verdict) -> Bool {
+  Clearance.all.all(clearance => {
+    not case.is_at_stake(verdict, clearance) or could_hold(case, verdict, clearance)
+  })
+}
+
+// Whether the dimension is unknown, and is in a chain that the verdict doesn't yet satisfy.
+pub fn is_worth_asking(case: Case, verdict: Verdict, dimension: Dimension) -> Bool {
+  doubt(case, verdict, dimension) > 0 and Clearance.all.any(clearance => {
+    clearance.involves(dimension) and case.is_failing(verdict, clearance)
+  })
+}
+
+// What to measure next, or none if the verdict is already settled. It's the widest tolerance in the
+// first chain that fails, since that measurement says the most.
+pub fn next_question(case: Case, verdict: Verdict) -> Dimension? {
+  claim (result is none) == (case.works(verdict) or not could_work(case, verdict))
+  claim if result is some(dimension) { is_worth_asking(case, verdict, dimension) }
+
+  if not could_work(case, verdict) { return none }
+  failing = try Clearance.all.first_where(clearance => case.is_failing(verdict, clearance))
+  proof hope_needs_doubt(case, verdict, failing)
+  failing.chain().max_by(link => doubt(case, verdict, link.dimension))?.dimension
+}
+
+proof fn hope_needs_doubt(case: Case, verdict: Verdict, clearance: Clearance) {
+  claim if could_hold(case, verdict, clearance) and not case.holds(verdict, clearance) {
+    any link in clearance.chain() { doubt(case, verdict, link.dimension) > 0 }
+  }
+}
+
+// Whether `later` is the same case after more questions, with any new readings within their limits.
+pub spec fn follows(later: Case, case: Case) -> Bool {
+  identical(later, Case { ..case, answers: later.answers }) and every d: Dimension {
+    if case.answers.has(d) {
+      later.answers.get(d) == case.answers.get(d)
+    } else if later.answers.get(d) is some(:measured(size)) {
+      case.drawing.limits(d).has(size)
+    }
+  }
+}
+
+// A verdict is never given up while some answers could still make it work.
+pub proof fn hope_is_not_lost_early(case: Case, later: Case, verdict: Verdict) {
+  require follows(later, case)
+  claim if later.works(verdict) { could_work(case, verdict) }
+
+  prove every c: Clearance {
+    (if later.holds(verdict, c) { could_hold(case, verdict, c) })
+      and (if case.is_at_stake(verdict, c) { later.is_at_stake(verdict, c) })
+  } by {
+    answers_only_narrow_a_gap(case, later, verdict, c)
+  }
+}
+
+proof fn answers_only_narrow_a_gap(case: Case, later: Case, verdict: Verdict, c: Clearance) {
+  require follows(later, case)
+  claim if later.holds(verdict, c) { could_hold(case, verdict, c) }
+  claim if case.is_at_stake(verdict, c) { later.is_at_stake(verdict, c) }
+
+  links_narrow(case, later, verdict, c.chain())
+}
+
+// The ends of a gap move inward, and together by no more than the doubt that there was.
+proof fn links_narrow(case: Case, later: Case, verdict: Verdict, chain: [Link]) {
+  require follows(later, case)
+
+  spec raised = chain.sum(link => least(link, later.span(verdict, link.dimension)))
+    - chain.sum(link => least(link, case.span(verdict, link.dimension)))
+  spec lowered = chain.sum(link => most(link, case.span(verdict, link.dimension)))
+    - chain.sum(link => most(link, later.span(verdict, link.dimension)))
+  claim raised >= 0 and lowered >= 0
+  claim raised + lowered <= chain.sum(link => doubt(case, verdict, link.dimension))
+
+  if chain.size > 0 {
+    links_narrow(case, later, verdict, chain[..chain.size - 1])
+    span_narrows(case, later, verdict, chain[chain.size - 1].dimension)
+  }
+}
+
+proof fn span_narrows(case: Case, later: Case, verdict: Verdict, d: Dimension) {
+  require follows(later, case)
+
+  spec was = case.span(verdict, d)
+  spec now = later.span(verdict, d)
+  claim was.covers(now) and was.width() - now.width() <= doubt(case, verdict, d)
+}

@@ -1,0 +1,40 @@
+import ./helpers { given, spare, staff }
+import ./microns { Span }
+
+test "the jewel is asked about only while some hole within its limits would do" {
+  expect next_question(staff(:upper_pivot, 93, :plated), :as_is) is none
+  expect next_question(staff(:upper_pivot, 94, :plated), :as_is) == :upper_hole
+  expect next_question(staff(:upper_pivot, 99, :plated), :as_is) == :upper_hole
+  expect next_question(staff(:upper_pivot, 100, :plated), :as_is) is none
+  expect next_question(staff(:lower_pivot, 81, :plated), :as_is) == :lower_hole
+  expect next_question(staff(:lower_pivot, 80, :plated), :as_is) is none
+}
+
+test "the widest tolerance in a failing chain comes first" {
+  // At 3009 the hairspring is clear whatever its parts measure, so only the endshake's are asked.
+  case = staff(:length, 3009, :plated)
+  expect next_question(case, :as_is) == :cock_height
+  expect next_question(given(case, [(:cock_height, 2044)]), :as_is) == :lower_recess
+  expect next_question(given(case, [(:cock_height, 2048)]), :as_is) is none
+}
+
+test "nothing is asked once a skipped measurement has left too much doubt" {
+  var case = staff(:length, 3030, :plated)
+  expect could_work(case, :as_is)
+  case.answers[:cock_height] = :skipped
+  expect not could_work(case, :as_is)
+}
+
+test "nothing is asked if what was skipped is wider than the clearance allows" {
+  var case = staff(:length, 3009, :plated)
+  case.drawing.clearances[:endshake] = Span { low: 26, high: 36 }
+  expect could_work(case, :as_is)
+  case.answers[:cock_height] = :skipped
+  expect not could_work(case, :as_is)
+}
+
+test "a part that would be replaced isn't measured" {
+  cock = spare(1, :cock, [(:cock_height, 2060), (:upper_recess, 390)])
+  expect next_question(staff(:length, 3029, :plated), :pair(cock)) == :lower_recess
+  expect not can_ask(staff(:length, 3029, :plated), :pair(cock), :cock_height)
+}
