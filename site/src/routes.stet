@@ -1,0 +1,125 @@
+// The ways to save a staff, and how each of them stands on what's known so far.
+import ./case { Case, StockPart, Verdict }
+import ./microns { Microns, Span, exactly }
+import ./movement { Clearance, Dimension, Part, SizeLimits }
+import ./questions { could_work, is_worth_asking, next_question }
+
+// The best comes first. A rework leaves a standard part, approval uses up nothing, and a pairing
+// uses up a spare. A cut that stops short of the drawing needs both the work and the approval.
+pub type Route = rework | as_is | pair | part_way
+
+// A closed route has its nearest miss, if there was anything to try.
+pub type Standing = works(Verdict) | open(Verdict, question: Dimension) | closed(nearest: Verdict?)
+
+// Whether the route may leave the staff at this size.
+pub fn is_target(case: Case, route: Route, size: Int) -> Bool {
+  limits = case.drawing.limits(case.dimension)
+  target = Microns.of(size) else return false
+  case.can_cut_to(target) and match route {
+    :rework => limits.has(size)
+    :part_way => limits.high < size < case.size or case.size < size < limits.low
+    :as_is | :pair => false
+  }
+}
+
+// Whether the part shares a chain with the off-size dimension, so that changing it could help.
+pub fn is_mate(case: Case, part: Part) -> Bool {
+  Clearance.all.any(clearance => {
+    clearance.involves(case.dimension)
+      and clearance.chain().any(link => link.dimension.part == part)
+  })
+}
+
+// Whether the workshop could carry out the verdict by this route, leaving the clearances aside.
+pub spec fn is_possible(case: Case, stock: [StockPart], route: Route, verdict: Verdict) -> Bool {
+  match verdict {
+    :rework(target) => every size in target.low..=target.high { is_target(case, route, size) }
+    :as_is => route == :as_is
+    :pair(partner) => route == :pair and stock.has(partner) and is_mate(case, partner.part)
+    :scrap => false
+  }
+}
+
+// Everything that the route could try, with a rework for each single size.
+pub fn candidates(case: Case, stock: [StockPart], route: Route) -> List<Verdict> {
+  claim every verdict in result { is_possible(case, stock, route, verdict) }
+  claim if route == :as_is { result.has(:as_is) }
+  claim every part in stock {
+    if route == :pair and is_mate(case, part.part) { result.has(:pair(part)) }
+  }
+
+  claim every size: Microns {
+    if is_target(case, route, size) { result.has(:rework(exactly(size))) }
+  }
+
+  match route {
+    :as_is => [:as_is]
+    :pair => stock.filter(part => is_mate(case, part.part)).map(part => Verdict.pair(part))
+    :rework | :part_way => cuts(case, route)
+  }
+}
+
+fn cuts(case: Case, route: Route) -> List<Verdict> {
+  limits = case.drawing.limits(case.dimension)
+  var found = List<Verdict>()
+  for size in min(limits.low, case.size)..=max(limits.high, case.size) {
+    if is_target(case, route, size) { found.push(:rework(exactly(size))) }
+  }
+
+  found
+}
+
+// The microns to spare in the tightest clearance that the off-size dimension is in.
+pub fn margin(case: Case, verdict: Verdict) -> Int {
+  margins = Clearance.all.filter(clearance => clearance.involves(case.dimension)).map(clearance => {
+    (gap, needs) = (case.gap(verdict, clearance), case.drawing.needs(clearance))
+    min(gap.low - needs.low, needs.high - gap.high)
+  })
+
+  margins.min() else panic("every dimension is in some chain")
+}
+
+// Stretches a rework's target as far as it can go each way, since nobody can cut to one micron.
+fn widened(case: Case, route: Route, take target: SizeLimits) -> SizeLimits {
+  while is_target(case, route, target.low - 1) {
+    wider = Span { ..target, low: target.low - 1 }
+    if not case.works(:rework(wider)) { break }
+    target = wider
+  }
+
+  while is_target(case, route, target.high + 1) {
+    wider = Span { ..target, high: target.high + 1 }
+    if not case.works(:rework(wider)) { break }
+    target = wider
+  }
+
+  target
+}
+
+pub fn standing(case: Case, stock: [StockPart], route: Route) -> Standing {
+  claim match result {
+    :works(verdict) => is_possible(case, stock, route, verdict) and case.works(verdict)
+    :open(verdict, question) => is_possible(case, stock, route, verdict)
+      and could_work(case, verdict)
+      and is_worth_asking(case, verdict, question)
+    :closed(_) => every verdict in candidates(case, stock, route) {
+      not case.works(verdict) and not could_work(case, verdict)
+    }
+  }
+
+  var ranked = candidates(case, stock, route)
+  ranked.sort_by(verdict => -margin(case, verdict))
+  if ranked.first_where(verdict => case.works(verdict)) is some(best) {
+    return :works(
+      if best is :rework(target) { :rework(widened(case, route, target)) } else { best }
+    )
+  }
+
+  for tried, verdict in ranked {
+    invariant every earlier in ranked[..tried] { not could_work(case, earlier) }
+
+    if next_question(case, verdict) is some(question) { return :open(verdict, question) }
+  }
+
+  :closed(ranked.first())
+}

@@ -1,0 +1,46 @@
+import ./helpers { given, spare, staff }
+
+fn cut(low: Int, high: Int) -> Standing { :works(:rework(Span { low, high })) }
+
+test "a soft staff with metal to spare can be cut to anywhere on its drawing" {
+  expect standing(staff(:upper_pivot, 120, :soft), [], :rework) == cut(88, 92)
+  expect standing(staff(:roller_shoulder, 1380, :soft), [], :rework) == cut(1392, 1408)
+}
+
+test "there's no cut to try on a staff that has too little metal" {
+  for case in [staff(:upper_pivot, 87, :soft), staff(:roller_shoulder, 1409, :soft)] {
+    expect standing(case, [], :rework) == :closed(none)
+    expect standing(case, [], :part_way) == :closed(none)
+  }
+}
+
+test "the lapping allowance narrows the target" {
+  expect standing(staff(:upper_pivot, 105, :hardened), [], :rework) == cut(90, 92)
+  expect standing(staff(:upper_pivot, 108, :hardened), [], :rework) == :closed(none)
+}
+
+test "the target is narrowed from each side by a different clearance" {
+  // The endshake is at least 3021 less the length, and the hairspring has the length less 2928.
+  case = given(staff(:length, 3030, :soft), [
+    (:cock_height, 2040), (:wheel_shoulder, 1708), (:collet_height, 518),
+  ])
+  expect standing(case, [], :rework) == cut(2998, 3001)
+}
+
+test "a hardened staff can be lapped part of the way, once its jewel is known" {
+  case = staff(:upper_pivot, 110, :hardened)
+  expect standing(case, [], :part_way) == :open(:rework(exactly(95)), :upper_hole)
+  expect standing(given(case, [(:upper_hole, 102)]), [], :part_way) == cut(95, 97)
+  expect standing(given(case, [(:upper_hole, 99)]), [], :part_way) is :closed(some(_))
+}
+
+test "of the spares that would do, the one with the most room on both sides is chosen" {
+  stock = [105, 111, 116, 118].map(hole => spare(hole, :upper_jewel, [(:upper_hole, hole)]))
+  expect standing(staff(:upper_pivot, 100, :plated), stock, :pair) == :works(:pair(stock[1]))
+  expect standing(staff(:upper_pivot, 120, :plated), stock, :pair) == :closed(:pair(stock[3]))
+}
+
+test "a spare from another chain is never offered" {
+  stock = [spare(1, :lower_jewel, [(:lower_hole, 101)])]
+  expect standing(staff(:upper_pivot, 93, :plated), stock, :pair) == :closed(none)
+}
