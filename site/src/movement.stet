@@ -74,6 +74,8 @@ fn minus(dimension: Dimension) -> Link { Link { dimension, is_added: false } }
 // Each chain is taken with the watch the way up that makes its gap smallest. So the staff rests on
 // the upper endstone for the hairspring, and on the lower one for the wheel and the roller.
 pub fn Clearance.chain(self) -> List<Link> {
+  claim result.size <= 5  // This keeps a chain's sum far from overflowing.
+
   match self {
     :upper_shake => [plus(:upper_hole), minus(:upper_pivot)]
     :lower_shake => [plus(:lower_hole), minus(:lower_pivot)]

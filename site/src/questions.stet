@@ -31,6 +31,11 @@ pub fn could_work(case: Case, verdict: Verdict) -> Bool {
   })
 }
 
+// A proof knows nothing about a call that may not return, so this also says that the call did.
+pub spec fn is_given_up(case: Case, verdict: Verdict) -> Bool {
+  could_work(case, verdict) returns _ and not could_work(case, verdict)
+}
+
 // Whether the dimension is unknown, and is in a chain that the verdict doesn't yet satisfy.
 pub fn is_worth_asking(case: Case, verdict: Verdict, dimension: Dimension) -> Bool {
   doubt(case, verdict, dimension) > 0 and Clearance.all.any(clearance => {
@@ -41,7 +46,7 @@ pub fn is_worth_asking(case: Case, verdict: Verdict, dimension: Dimension) -> Bo
 // What to measure next, or none if the verdict is already settled. It's the widest tolerance in the
 // first chain that fails, since that measurement says the most.
 pub fn next_question(case: Case, verdict: Verdict) -> Dimension? {
-  claim (result is none) == (case.works(verdict) or not could_work(case, verdict))
+  claim (result is none) == (case.works(verdict) or is_given_up(case, verdict))
   claim if result is some(dimension) { is_worth_asking(case, verdict, dimension) }
 
   if not could_work(case, verdict) { return none }
@@ -67,10 +72,10 @@ pub spec fn follows(later: Case, case: Case) -> Bool {
   }
 }
 
-// A verdict is never given up while some answers could still make it work.
-pub proof fn hope_is_not_lost_early(case: Case, later: Case, verdict: Verdict) {
-  require follows(later, case)
-  claim if later.works(verdict) { could_work(case, verdict) }
+// Once a verdict is given up, no further answers can make it work.
+pub proof fn hopeless_stays_hopeless(case: Case, later: Case, verdict: Verdict) {
+  require follows(later, case) and is_given_up(case, verdict)
+  claim not later.works(verdict)
 
   prove every c: Clearance {
     (if later.holds(verdict, c) { could_hold(case, verdict, c) })

@@ -2,7 +2,7 @@
 import ./case { Case, StockPart, Verdict }
 import ./microns { Microns, Span, exactly }
 import ./movement { Clearance, Dimension, Part, SizeLimits }
-import ./questions { could_work, is_worth_asking, next_question }
+import ./questions { could_work, is_given_up, is_worth_asking, next_question }
 
 // The best comes first. A rework leaves a standard part, approval uses up nothing, and a pairing
 // uses up a spare. A cut that stops short of the drawing needs both the work and the approval.
@@ -45,7 +45,9 @@ pub fn candidates(case: Case, stock: [StockPart], route: Route) -> List<Verdict>
   claim every verdict in result { is_possible(case, stock, route, verdict) }
   claim if route == :as_is { result.has(:as_is) }
   claim every part in stock {
-    if route == :pair and is_mate(case, part.part) { result.has(:pair(part)) }
+    if route == :pair and is_mate(case, part.part) {
+      any verdict in result { identical(verdict, Verdict.pair(part)) }
+    }
   }
 
   claim every size: Microns {
@@ -102,9 +104,7 @@ pub fn standing(case: Case, stock: [StockPart], route: Route) -> Standing {
     :open(verdict, question) => is_possible(case, stock, route, verdict)
       and could_work(case, verdict)
       and is_worth_asking(case, verdict, question)
-    :closed(_) => every verdict in candidates(case, stock, route) {
-      not case.works(verdict) and not could_work(case, verdict)
-    }
+    :closed(_) => every verdict in candidates(case, stock, route) { is_given_up(case, verdict) }
   }
 
   var ranked = candidates(case, stock, route)
@@ -116,7 +116,7 @@ pub fn standing(case: Case, stock: [StockPart], route: Route) -> Standing {
   }
 
   for tried, verdict in ranked {
-    invariant every earlier in ranked[..tried] { not could_work(case, earlier) }
+    invariant every earlier in ranked[..tried] { is_given_up(case, earlier) }
 
     if next_question(case, verdict) is some(question) { return :open(verdict, question) }
   }

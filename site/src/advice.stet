@@ -1,0 +1,39 @@
+// The next thing to tell the machinist: a measurement to take, or a verdict.
+import ./case { Case, StockPart, Verdict }
+import ./movement { Dimension }
+import ./questions { is_given_up, is_worth_asking }
+import ./routes { Route, candidates, is_possible, standing }
+
+// `route` is what the measurement could open up, or how the verdict is carried out.
+pub type Advice = ask(route: Route, question: Dimension) | save(route: Route, Verdict) | scrap
+
+pub spec fn is_hopeless(case: Case, stock: [StockPart], route: Route) -> Bool {
+  every verdict in candidates(case, stock, route) { is_given_up(case, verdict) }
+}
+
+// Follows the best route that isn't closed.
+pub fn advise(case: Case, stock: [StockPart]) -> Advice {
+  claim match result {
+    :ask(_, question) => not case.answers.has(question) and question != case.dimension
+    :save(route, verdict) => is_possible(case, stock, route, verdict) and case.works(verdict)
+    :scrap => true
+  }
+
+  // No route is passed over while it could still work.
+  claim every better: Route {
+    is_hopeless(case, stock, better) or match result {
+      :ask(route, _) | :save(route, _) => Int(route) <= Int(better)
+      :scrap => false
+    }
+  }
+
+  for route in Route.all {
+    match standing(case, stock, route) {
+      :works(verdict) => return :save(route, verdict)
+      :open(_, question) => return :ask(route, question)
+      :closed(_) => {}
+    }
+  }
+
+  :scrap
+}

@@ -1,0 +1,126 @@
+import random
+import ./case { Finish, MatingPart }
+import ./helpers { given, spare, staff }
+import ./microns { Microns, Span }
+import ./movement { Clearance, Drawing, Part, StaffDimension }
+
+test "each verdict is reached by the questions that were worked out by hand" {
+  stock = [spare(1, :upper_jewel, [(:upper_hole, 108)])]
+  expect advise(staff(:upper_pivot, 97, :soft), stock)
+    == :save(:rework, :rework(Span { low: 88, high: 92 }))
+
+  plated = staff(:upper_pivot, 97, :plated)
+  expect advise(plated, stock) == :ask(:as_is, :upper_hole)
+  expect advise(given(plated, [(:upper_hole, 102)]), stock) == :save(:as_is, :as_is)
+  expect advise(given(plated, [(:upper_hole, 101)]), stock) == :save(:pair, :pair(stock[0]))
+  expect advise(given(plated, [(:upper_hole, 101)]), []) == :scrap
+}
+
+// A plain model follows, in which every size of a watch is known. It shares no sums with the code.
+type Watch = Map<Dimension, Int>
+
+fn runs(w: Watch) -> Bool {
+  5 <= w[:upper_hole] - w[:upper_pivot] <= 17
+    and 5 <= w[:lower_hole] - w[:lower_pivot] <= 17
+    and 20 <= w[:lower_recess] + w[:cock_height] + w[:upper_recess] - w[:length] <= 60
+    and 70
+      <= (w[:length] - w[:upper_recess])
+        - (w[:wheel_shoulder] + w[:wheel_thickness] + w[:collet_height])
+      <= 150
+    and 55 <= w[:wheel_shoulder] - (w[:lower_recess] + w[:bridge_height]) <= 105
+    and 35
+      <= (w[:roller_shoulder] - w[:roller_thickness]) - (w[:lower_recess] + w[:fork_height])
+      <= 105
+    and 1 <= w[:wheel_bore] - w[:wheel_seat] <= 13
+    and 10 <= w[:collet_seat] - w[:collet_bore] <= 28
+    and 3 <= w[:roller_seat] - w[:roller_bore] <= 15
+}
+
+fn runs_with(take watch: Watch, changes: [(Dimension, Int)]) -> Bool {
+  for (dimension, size) in changes { watch[dimension] = size }
+  runs(watch)
+}
+
+fn runs_with_spare(watch: Watch, part: StockPart) -> Bool {
+  runs_with(watch, part.sizes.map((dimension, size) => (dimension, Int(size))))
+}
+
+// The best route for someone who knows every size.
+fn best_route(watch: Watch, off: Dimension, finish: Finish, stock: [StockPart]) -> Route? {
+  deepest = match finish {
+    :soft => 100
+    :hardened => 15
+    :plated => 0
+  }
+
+  direction = if off == :roller_shoulder { 1 } else { -1 }
+  cuts = List.filled_by(deepest, depth => watch[off] + direction * (depth + 1))
+  good_cuts = cuts.filter(size => runs_with(watch, [(off, size)]))
+  if good_cuts.any(size => off.low <= size <= off.high) { return :rework }
+  if runs(watch) { return :as_is }
+  if stock.any(part => runs_with_spare(watch, part)) { return :pair }
+  if good_cuts.is_empty() { none } else { :part_way }
+}
+
+data Scene { watch: Watch, case: Case, stock: List<StockPart> }
+
+// A watch that's made to its drawing but for one dimension, and spares that are up to 12 µm out.
+fn random_scene(seed: u32) -> Scene {
+  var rng = random.new(seed)
+  var watch: Watch = Map.of(Dimension.all, d => (d, d.low + rng.below(d.high - d.low + 1)))
+  off = Part.staff.dimensions()[rng.below(8)]
+  excess = 1 + rng.below(if rng.below(2) == 0 { 12 } else { 45 })
+  watch[off] = if rng.below(2) == 0 { off.high + excess } else { off.low - excess }
+
+  stock = List.filled_by(rng.below(12), id => {
+    part = Part.all[1 + rng.below(Part.all.size - 1)]
+    spare(id, part, part.dimensions().map(d => (d, d.low - 12 + rng.below(d.high - d.low + 25))))
+  })
+
+  case = staff(off, watch[off], Finish.all[rng.below(3)])
+  Scene { watch, case, stock }
+}
+
+test "truthful answers lead to the route that someone who knew every size would take" (seed: u32) {
+  Scene { watch, case: start, stock } = random_scene(seed)
+  var case = start
+  while advise(case, stock) is :ask(_, question) {
+    case = given(case, [(question, watch[question])])
+  }
+
+  expected = best_route(watch, case.dimension, case.finish, stock)
+  :save(route, verdict) = advise(case, stock) else {
+    expect expected is none
+    return
+  }
+
+  expect expected == route
+  match verdict {
+    :rework(target) => for size in target.low..=target.high {
+      expect runs_with(watch, [(case.dimension, size)])
+    }
+    :pair(part) => expect runs_with_spare(watch, part)
+    else => expect runs(watch)
+  }
+}
+
+test "every question has an answer that keeps its route alive, even after skips" (seed: u32) {
+  Scene { watch, case: start, stock } = random_scene(seed)
+  var case = start, rng = random.new(seed)
+  while advise(case, stock) is :ask(route, question) {
+    readings = List.filled_by(question.high - question.low + 1, i => question.low + i)
+    expect readings.any(
+      size => standing(given(case, [(question, size)]), stock, route) is not :closed(_)
+    )
+    case.answers[question] = if rng.below(4) == 0 { :skipped } else { :measured(watch[question]) }
+  }
+}
+
+test "the random scenes reach every route, and the scrap bin" {
+  best = List.filled_by(400, seed => {
+    Scene { watch, case, stock } = random_scene(u32(seed))
+    best_route(watch, case.dimension, case.finish, stock)
+  })
+
+  expect Route.all.all(route => best.has(route)) and best.has(none)
+}

@@ -1,0 +1,107 @@
+// What a workshop can rely on, stated about real parts and not about spans. None of this runs.
+import ./advice { advise, is_hopeless }
+import ./case { Case, StockPart, Verdict }
+import ./chains { least, most }
+import ./microns { Microns, exactly }
+import ./movement { Clearance, Dimension, Link }
+import ./questions { is_given_up, follows, hopeless_stays_hopeless }
+import ./routes { is_mate, is_target }
+
+// A real watch, in which every dimension has just one size.
+pub type Watch = Map<Dimension, Microns>
+
+spec fn size_in(watch: Watch, dimension: Dimension) -> Int { watch.get(dimension) else 0 }
+
+spec fn share(watch: Watch, link: Link) -> Int {
+  if link.is_added { size_in(watch, link.dimension) } else { -size_in(watch, link.dimension) }
+}
+
+spec fn is_as_drawn(case: Case, dimension: Dimension, size: Int) -> Bool {
+  case.drawing.limits(dimension).low <= size <= case.drawing.limits(dimension).high
+}
+
+// Whether a dimension could have this size in the finished watch: it's what was measured or cut,
+// and otherwise anything that the drawing allows.
+spec fn could_be(case: Case, verdict: Verdict, dimension: Dimension, size: Int) -> Bool {
+  if dimension == case.dimension {
+    if verdict is :rework(target) { target.low <= size <= target.high } else { size == case.size }
+  } else if verdict is :pair(spare) and spare.part == dimension.part {
+    if spare.sizes.get(dimension) is some(read) {
+      size == read
+    } else {
+      is_as_drawn(case, dimension, size)
+    }
+  } else if case.answers.get(dimension) is some(:measured(read)) {
+    size == read
+  } else {
+    is_as_drawn(case, dimension, size)
+  }
+}
+
+// If the staff is saved, then whatever the unmeasured parts turn out to be, a clearance is within
+// its limits if its chain has the off-size dimension, or any other that's outside the drawing.
+pub proof fn a_saved_staff_fits(
+  case: Case,
+  stock: [StockPart],
+  verdict: Verdict,
+  watch: Watch,
+  clearance: Clearance,
+) {
+  require advise(case, stock) is :save(_, advised) and identical(advised, verdict)
+  require every d: Dimension { could_be(case, verdict, d, size_in(watch, d)) }
+  require any link in clearance.chain() {
+    link.dimension == case.dimension
+      or not is_as_drawn(case, link.dimension, size_in(watch, link.dimension))
+  }
+
+  spec chain = clearance.chain()
+  spec needs = case.drawing.needs(clearance)
+  claim needs.low <= chain.sum(link => share(watch, link)) <= needs.high
+
+  prove every d: Dimension {
+    case.span(verdict, d).low <= size_in(watch, d) <= case.span(verdict, d).high
+  }
+
+  prove case.is_at_stake(verdict, clearance)
+  prove case.holds(verdict, clearance)
+  sum_le(chain, link => least(link, case.span(verdict, link.dimension)), link => share(watch, link))
+  sum_le(chain, link => share(watch, link), link => most(link, case.span(verdict, link.dimension)))
+}
+
+// Every size that a rework may end at takes metal off, and no more than the finish allows. Only the
+// roller's shoulder, which faces down, measures more after a cut.
+pub proof fn a_rework_only_removes_metal(case: Case, stock: [StockPart], size: Int) {
+  require advise(case, stock) is :save(_, :rework(target)) and target.low <= size <= target.high
+  claim if case.dimension == :roller_shoulder { size > case.size } else { size < case.size }
+  claim case.finish != :plated
+  claim if case.finish == :hardened { (size - case.size).abs() <= case.drawing.lapping_allowance }
+}
+
+// Scrapping is advised only if no further measurements could save the staff: not as it is, nor with
+// a spare that mates with it, nor by any cut toward its drawing.
+pub proof fn nothing_usable_is_scrapped(
+  case: Case,
+  later: Case,
+  stock: [StockPart],
+  verdict: Verdict,
+  size: Microns,
+) {
+  require advise(case, stock) == :scrap and follows(later, case)
+  require match verdict {
+    :as_is => true
+    :pair(spare) => is_mate(case, spare.part) and any part in stock { identical(part, spare) }
+    :rework(target) => target == exactly(size)
+      and (is_target(case, :rework, size) or is_target(case, :part_way, size))
+    :scrap => false
+  }
+
+  claim not later.works(verdict)
+
+  prove is_hopeless(case, stock, :as_is)
+  prove is_hopeless(case, stock, :pair)
+  prove is_hopeless(case, stock, :rework)
+  prove is_hopeless(case, stock, :part_way)
+  prove is_given_up(case, verdict) by { cases verdict }
+
+  hopeless_stays_hopeless(case, later, verdict)
+}
