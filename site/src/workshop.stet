@@ -1,0 +1,120 @@
+// What a workshop keeps: its drawing, its drawer of spares, and the log of its verdicts.
+import json { Json }
+import time
+import unicode
+import ./case { Case, MatingPart, StockPart, Verdict }
+import ./microns { Microns }
+import ./movement { Dimension, Drawing }
+
+// One verdict in the log. It keeps the whole case, so a later change to the drawing can't alter it.
+pub data Ticket { key number: Int, name: Text, day: time.Date, case: Case, verdict: Verdict }
+
+// A promise isn't stored apart from its ticket, so the two can never disagree.
+pub fn Ticket.promises(self, id: Int) -> Bool { @verdict is :pair(spare) and spare.id == id }
+
+pub type Workshop {
+  pub drawing: Drawing = Drawing {},
+  pub readonly stock: List<StockPart> = [],
+  pub readonly tickets: List<Ticket> = [],
+  next_id: Int = 1,
+  next_number: Int = 1,
+}
+  // A stocked part is promised to only one pairing.
+  // allow(slow-guard): a workshop logs hundreds of tickets, and not millions.
+  claim every later in 0..@tickets.size {
+    every earlier in 0..later {
+      if @tickets[later].verdict is :pair(spare) { not @tickets[earlier].promises(spare.id) }
+    }
+  }
+  // A part that's promised is in the drawer.
+  // allow(slow-guard): the same goes for the drawer.
+  claim every ticket in @tickets {
+    if ticket.verdict is :pair(spare) {
+      any part in @stock { part.id == spare.id }
+    }
+  }
+  // No two parts have the same id.
+  // allow(slow-guard): as above.
+  claim every later in 0..@stock.size {
+    @stock[later].id < @next_id
+      and every earlier in 0..later { @stock[earlier].id != @stock[later].id }
+  }
+
+pub Workshop is Json
+Ticket is Json
+
+pub fn Workshop.new() -> Workshop { Workshop {} }
+
+pub table Refusal | message: Str {
+  tag_is_blank    | "Give the part a tag, so that it can be found in the drawer."
+  tag_is_taken    | "Another part in the drawer has that tag."
+  part_is_taken   | "That part has been promised to another staff, or has left the drawer."
+  part_is_needed  | "That part is promised to a staff. Withdraw its ticket first."
+  drawing_changed | "The drawing has changed since this advice was given."
+}
+
+pub fn Workshop.ticket_holding(self, id: Int) -> Ticket? {
+  @tickets.first_where(ticket => ticket.promises(id))
+}
+
+pub fn Workshop.is_promised(self, id: Int) -> Bool { @tickets.any(ticket => ticket.promises(id)) }
+
+// The parts that a new pairing can have.
+pub fn Workshop.free_stock(self) -> List<StockPart> {
+  claim every part in result {
+    every ticket in @tickets { not (ticket.verdict is :pair(spare) and spare.id == part.id) }
+  }
+
+  claim every part in @stock { @is_promised(part.id) or result.has(part) }
+
+  @stock.filter(part => not @is_promised(part.id))
+}
+
+pub fn Workshop.add_part(
+  edit self,
+  part: MatingPart,
+  tag: Str,
+  take sizes: Map<Dimension, Microns>,
+) {
+  name = unicode.trim(tag)
+  if name.is_empty() { fail Refusal.tag_is_blank }
+  if @stock.any(other => unicode.name_key(other.tag) == unicode.name_key(name)) {
+    fail Refusal.tag_is_taken
+  }
+
+  @stock.push(StockPart { id: @next_id, tag: name, part, sizes })
+  @next_id += 1
+}
+
+pub fn Workshop.remove_part(edit self, id: Int) {
+  claim fails == old @is_promised(id)
+
+  if @is_promised(id) { fail Refusal.part_is_needed }
+  _ = @stock.remove(@stock.find_where(part => part.id == id) else return)
+}
+
+// Logs a verdict, and returns its ticket's number. The advice may be older than another tab's
+// changes, so what it relied on is checked again.
+pub fn Workshop.file(edit self, case: Case, verdict: Verdict, name: Str, day: time.Date) -> Int {
+  spec is_free = if verdict is :pair(spare) {
+    old @stock.has(spare) and not old @is_promised(spare.id)
+  }
+
+  claim succeeds == (is_free and case.drawing == old @drawing)
+  claim if fails { identical(self, old self) }
+
+  if case.drawing != @drawing { fail Refusal.drawing_changed }
+  if verdict is :pair(spare) and (not @stock.has(spare) or @is_promised(spare.id)) {
+    fail Refusal.part_is_taken
+  }
+
+  number = @next_number
+  @tickets.push(Ticket { number, name: unicode.trim(name), day, case, verdict })
+  @next_number += 1
+  number
+}
+
+// Takes a ticket out of the log, which frees any part that it had.
+pub fn Workshop.withdraw(edit self, number: Int) {
+  _ = @tickets.remove(@tickets.find_where(ticket => ticket.number == number) else return)
+}

@@ -1,0 +1,56 @@
+import ./helpers { staff }
+
+const day = time.Date { year: 2027, month: 1, day: 8 }
+
+fn with_one_jewel() -> Workshop {
+  var workshop = Workshop()
+  workshop.add_part(:upper_jewel, " J-1 ", Map.of_pairs([(Dimension.upper_hole, Microns(110))]))
+  workshop
+}
+
+fn pair_with(edit workshop: Workshop, part: StockPart) -> Int {
+  workshop.file(staff(:upper_pivot, 100, :plated), :pair(part), "", day)
+}
+
+test "a part is promised once, until its ticket is withdrawn" {
+  var workshop = with_one_jewel()
+  jewel = copy workshop.stock[0]
+  expect pair_with(edit workshop, jewel) == 1
+  expect workshop.free_stock().is_empty()
+  expect pair_with(edit workshop, jewel) fails :part_is_taken
+  expect workshop.remove_part(jewel.id) fails :part_is_needed
+
+  workshop.withdraw(1)
+  expect workshop.free_stock() == [jewel]
+  expect pair_with(edit workshop, jewel) == 2
+}
+
+test "a part that has left the drawer can't be promised, even if another takes its tag" {
+  var workshop = with_one_jewel()
+  jewel = copy workshop.stock[0]
+  workshop.remove_part(jewel.id)
+  workshop.add_part(:upper_jewel, "J-1", jewel.sizes)
+  expect pair_with(edit workshop, jewel) fails :part_is_taken
+}
+
+test "advice from an older drawing isn't filed" {
+  var workshop = Workshop()
+  workshop.drawing.lapping_allowance = 5
+  expect workshop.file(staff(:length, 3006, :soft), :scrap, "", day) fails :drawing_changed
+}
+
+test "a part needs a tag of its own" {
+  var workshop = with_one_jewel()
+  expect workshop.add_part(:roller, "  ", Map()) fails :tag_is_blank
+  expect workshop.add_part(:roller, "j-1", Map()) fails :tag_is_taken
+}
+
+test "a saved workshop reads back, unless it promises a part twice" {
+  var workshop = with_one_jewel()
+  _ = pair_with(edit workshop, copy workshop.stock[0])
+  saved = json.encode(workshop)
+  expect json.try_decode<Workshop>(saved) == workshop
+
+  twice = saved.replace(`"tickets":[`, `"tickets":[` + json.encode(workshop.tickets[0]) + ",")
+  expect twice != saved and json.try_decode<Workshop>(twice) is none
+}
