@@ -1,0 +1,68 @@
+// The answers that have been given so far, and the question that they lead to.
+import json { Json }
+import ./case { Answer, Case, Finish }
+import ./microns { Microns }
+import ./movement { Dimension, Drawing, StaffDimension }
+
+pub data Interview {
+  dimension: StaffDimension? = none,
+  size: Microns? = none,
+  finish: Finish? = none,
+  answers: Map<Dimension, Answer> = Map(),
+}
+
+pub Interview is Json
+
+pub type Stage =
+  | which_dimension
+  | what_size(StaffDimension)
+  | within_drawing(StaffDimension, Microns)
+  | what_finish
+  | weighing(Case)
+
+// The stage is worked out and never stored, so any answer can be taken back at any time.
+pub fn Interview.stage(self, drawing: Drawing) -> Stage {
+  // A staff that's within its drawing is never put on trial.
+  claim if result is :weighing(case) { not drawing.limits(case.dimension).has(case.size) }
+
+  dimension = @dimension else return :which_dimension
+  size = @size else return :what_size(dimension)
+  if drawing.limits(dimension).has(size) { return :within_drawing(dimension, size) }
+  finish = @finish else return :what_finish
+  :weighing(Case { drawing, dimension, size, finish, answers: @answers })
+}
+
+// The size belonged to that dimension, and goes with it. The other measurements are still true.
+pub fn Interview.take_back_dimension(edit self) { (@dimension, @size) = (none, none) }
+
+// A dimension that was measured as part of a chain may turn out to be the one that's off.
+pub fn Interview.choose_dimension(edit self, dimension: StaffDimension) {
+  (@dimension, @size) = (dimension, none)
+  @take_back_answer(dimension)
+}
+
+pub fn Interview.take_back_answer(edit self, dimension: Dimension) {
+  @answers.retain((answered, _) => answered != dimension)
+}
+
+test "the questions come in order, and a size within the drawing ends them" {
+  var interview = Interview {}
+  expect interview.stage(Drawing {}) == :which_dimension
+  interview.choose_dimension(:length)
+  expect interview.stage(Drawing {}) == :what_size(:length)
+  interview.size = 3005
+  expect interview.stage(Drawing {}) == :within_drawing(:length, 3005)
+  interview.size = 3006
+  expect interview.stage(Drawing {}) == :what_finish
+  interview.finish = :soft
+  expect interview.stage(Drawing {}) is :weighing(Case { size: 3006, finish: :soft, .. })
+}
+
+test "another dimension inherits neither the size nor its own earlier reading" {
+  var interview = Interview { dimension: :length, size: 3020, finish: :plated }
+  interview.answers[:cock_height] = :measured(2050)
+  interview.answers[:wheel_shoulder] = :measured(1720)
+  interview.take_back_dimension()
+  interview.choose_dimension(:wheel_shoulder)
+  expect interview.size is none and interview.answers.keys() == [:cock_height]
+}

@@ -1,0 +1,89 @@
+// The sentences that the page says about dimensions and verdicts.
+import ./case { Case, Finish, StockPart, Verdict }
+import ./microns { Microns, Span }
+import ./movement { Dimension, SizeLimits }
+
+pub table how_to_measure(dimension: Dimension) -> Str {
+  :upper_pivot or :lower_pivot                => "Across the straight part of the pivot, clear of the cone."
+  :collet_seat                                => "Across the step that the hairspring's collet grips."
+  :wheel_seat                                 => "Across the step that the balance wheel is riveted to."
+  :roller_seat                                => "Across the step below the hub, where the roller is pressed on."
+  :length                                     => "From the tip of one pivot to the tip of the other."
+  :wheel_shoulder                             => "From the staff's lower tip up to the face that the wheel sits on."
+  :roller_shoulder                            => "From the staff's lower tip up to the underside of its hub."
+  :upper_hole or :lower_hole                  => "Find the largest pin gauge that passes through the jewel."
+  :wheel_bore or :collet_bore or :roller_bore => "Find the largest pin gauge that passes through it."
+  :wheel_thickness                            => "From face to face, beside the bore."
+  :collet_height                              => "From its foot to the top of the hairspring."
+  :roller_thickness                           => "From face to face, clear of the impulse jewel."
+  :cock_height                                => "From the foot of the cock up to the underside of its arm."
+  :upper_recess                               => "From the underside of the cock's arm up to the endstone."
+  :bridge_height                              => "From the face of the main plate up to the top of the bridge."
+  :fork_height                                => "From the face of the main plate up to the top of the fork."
+  :lower_recess                               => "From the face of the main plate down to the endstone."
+}
+
+pub table finish_label(finish: Finish) -> Str {
+  :soft     => "Still soft"
+  :hardened => "Hardened"
+  :plated   => "Plated"
+}
+
+pub fn capitalized(text: Str) -> Text { text.first_bytes(1).upper_ascii() + text[1..] }
+
+// A dimension's name, for the middle of a sentence.
+pub fn noun(dimension: Dimension) -> Text { dimension.label.lower_ascii() }
+
+// Such as "3 µm over", counted from the nearer limit.
+pub fn deviation(size: Microns, limits: Span) -> Text {
+  excess = limits.excess(size)
+  if excess == 0 { return "within the drawing" }
+  if excess > 0 { "{excess} µm over" } else { "{-excess} µm under" }
+}
+
+pub fn spare_name(spare: StockPart) -> Text { "{spare.part.label} {spare.tag}" }
+
+pub table stamp(verdict: Verdict) -> Str {
+  :rework(_) => "Rework"
+  :as_is     => "As is"
+  :pair(_)   => "Pair"
+  :scrap     => "Scrap"
+}
+
+pub fn headline(case: Case, verdict: Verdict) -> Text {
+  match verdict {
+    :rework(target) => {
+      verb = if case.finish == :soft { "Turn" } else { "Lap" }
+      "{verb} the {noun(case.dimension)} to {target.label()}"
+    }
+    :as_is => "Seek approval to use it as it is"
+    :pair(spare) => "Pair it with {spare_name(spare)}"
+    :scrap => "Scrap this staff"
+  }
+}
+
+pub fn explanation(case: Case, verdict: Verdict) -> Text {
+  holds = "every clearance that's affected holds, even at the worst case."
+  reason = match verdict {
+    :rework(target) => rework_explanation(case, target)
+    :as_is => "It's outside its drawing, but {holds}"
+    :pair(spare) => "With that {spare.part.label} from the drawer, {holds}"
+    :scrap => return "It can't be shown to work as it is, after a cut, or with any free spare."
+  }
+
+  is_matched = case.answers.any((_, answer) => answer is :measured(_))
+  if is_matched { "{reason} Keep it with the movement that you measured." } else { reason }
+}
+
+fn rework_explanation(case: Case, target: SizeLimits) -> Text {
+  (one, other) = (case.depth_of_cut(target.low), case.depth_of_cut(target.high))
+  metal = Span { low: min(one, other), high: max(one, other) }
+  place = if case.dimension == :length { " at the upper tip" } else { "" }
+  outcome = if case.drawing.limits(case.dimension).covers(target) {
+    "That brings it within its drawing, and every clearance that shares the dimension holds."
+  } else {
+    "Every clearance that shares the dimension then holds, but it's still outside its drawing, so seek approval too."
+  }
+
+  "Take off {metal.label()}{place}. {outcome}"
+}
