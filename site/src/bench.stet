@@ -1,0 +1,37 @@
+// The staff that's on the bench now. Each tab has its own, which survives a reload.
+import storage
+import ./case { Answer, Finish }
+import ./interview { Interview }
+import ./microns { Microns }
+import ./movement { Dimension, StaffDimension }
+import ./samples { Example }
+import ./shop
+
+live store = storage.slot("interview", Interview {}, area: :session)
+
+pub live interview = @store.value
+pub live stage = @interview.stage(shop.drawing)
+
+pub fn start_over() { @store.set(Interview {}) }
+
+pub fn load(example: Example) {
+  @store.set(Interview { dimension: example.dimension, size: example.size, finish: example.finish })
+}
+
+pub fn choose_dimension(dimension: StaffDimension) {
+  @store.change(it => it.choose_dimension(dimension))
+}
+
+pub fn take_back_dimension() { @store.change(it => it.take_back_dimension()) }
+
+pub fn set_size(size: Microns?) { @store.change(it => it.size = size) }
+
+pub fn set_finish(finish: Finish?) { @store.change(it => it.finish = finish) }
+
+pub fn answer(dimension: Dimension, answer: Answer) {
+  @store.change(it => it.answers[dimension] = answer)
+}
+
+pub fn take_back_answer(dimension: Dimension) {
+  @store.change(it => it.take_back_answer(dimension))
+}

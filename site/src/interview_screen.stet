@@ -1,0 +1,35 @@
+// The main screen: the answers so far, and then the next question or the verdict.
+import ./advice { advise }
+import ./app { Layout }
+import ./bench
+import ./case { Case }
+import ./question_cards { DimensionCard, FinishCard, MateCard, SizeCard, WithinDrawingCard }
+import ./shop
+import ./transcript { Transcript }
+import ./verdict_card { VerdictCard }
+
+view InterviewScreen() at "/" in Layout {
+  <title>"Rework, Pair or Scrap"</title>
+  <main class="bench">
+    <div class="conversation">
+      if bench.stage is not :which_dimension { <Transcript/> }
+      match bench.stage {
+        :which_dimension => <DimensionCard/>
+        :what_size(dimension) => <SizeCard dimension={dimension}/>
+        :within_drawing(dimension, size) => <WithinDrawingCard dimension={dimension} size={size}/>
+        :what_finish => <FinishCard/>
+        :weighing(case) => <Weighing case={case}/>
+      }
+    </div>
+  </main>
+}
+
+view Weighing(case: Case) {
+  live advice = advise(case, shop.free_stock)
+
+  match @advice {
+    :ask(_, question) => <MateCard key={question.name} case={case} dimension={question}/>
+    :save(_, verdict) => <VerdictCard case={case} verdict={verdict}/>
+    :scrap => <VerdictCard case={case} verdict={:scrap}/>
+  }
+}

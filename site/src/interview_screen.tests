@@ -1,0 +1,92 @@
+import test_tabs { css, open_tab }
+import ./steps { describe, enter, heading, open_with }
+
+with test_tabs
+
+test "a soft staff that's too fat is reworked, with nothing more to measure" {
+  tab = open_with("Upper pivot diameter", "0.097", "Still soft")
+  expect heading(tab) == "Turn the upper pivot diameter to 88–92 µm"
+  expect tab.texts(css(".stamp")) == ["Rework"]
+  expect tab.has_text(css(".explanation"), "Take off 5–9 µm.")
+  expect tab.texts(css(".answered")) == ["Upper pivot diameter", "97 µm 5 µm over", "Still soft"]
+}
+
+test "the jewel decides between approval and a pairing, and its reading can be taken back" {
+  tab = open_with("Lower pivot diameter", "83", "Hardened")
+  expect heading(tab) == "Measure the lower jewel hole" and tab.is_focused("Your reading")
+  enter(tab, "100")
+  expect heading(tab) == "Seek approval to use it as it is"
+
+  tab.click("Take back the lower jewel hole")
+  enter(tab, "101")
+  expect heading(tab) == "Pair it with lower jewel LJ-1"
+}
+
+test "a part that can't be measured is taken at its worst" {
+  tab = open_with("Lower pivot diameter", "83", "Hardened")
+  tab.click("I can't measure it")
+  expect heading(tab) == "Pair it with lower jewel LJ-1"
+}
+
+test "a staff that has too little metal, and no spare to suit it, is scrapped" {
+  tab = open_with("Roller seat diameter", "380", "Still soft")
+  expect heading(tab) == "Scrap this staff"
+}
+
+test "a size within the drawing ends the interview" {
+  tab = open_tab("/")
+  tab.click("Overall length")
+  enter(tab, "3,005")
+  expect tab.is_visible("The drawing allows 2995–3005 µm, so 3005 µm is a good size.")
+  tab.click("Check another staff")
+  expect tab.is_visible("Which dimension is off?")
+}
+
+test "a reading is read back as it's typed, and a bad one is refused with the reason" {
+  tab = open_tab("/")
+  tab.click("Upper pivot diameter")
+  for (typed, reason) in [
+    ("", "Give a size"), ("0.0945", "whole microns"), ("0.94", "nowhere near"),
+  ] {
+    enter(tab, typed)
+    expect tab.has_text(css(".reading-note"), reason)
+  }
+
+  tab.type("Your reading", "0.086")
+  expect tab.is_visible("86 µm, or 0.086 mm: 2 µm under")
+}
+
+test "each question starts with an empty field, and a double click skips only one" {
+  tab = open_with("Overall length", "3010", "Plated")
+  tab.type("Your reading", "2050")
+  tab.double_click("I can't measure it")
+  expect heading(tab) == "Measure the lower endstone depth" and tab.value("Your reading") == ""
+}
+
+test "changing the finish keeps the readings, and a reload keeps everything" {
+  tab = open_with("Upper pivot diameter", "97", "Plated")
+  enter(tab, "103")
+  tab.click("Take back the finish")
+  tab.click("Hardened")
+  tab.reload()
+  expect heading(tab) == "Lap the upper pivot diameter to 88–92 µm"
+  expect tab.texts(css(".answered")).last() == "103 µm"
+
+  tab.click("Start over")
+  describe(tab, "Upper pivot diameter", "97", "Plated")
+  expect heading(tab) == "Measure the upper jewel hole"
+}
+
+test "each example leads where its name suggests" {
+  tab = open_tab("/")
+  for (example, expected) in [
+    ("A fat pivot, still soft", "Turn the upper pivot diameter to 88–92 µm"),
+    ("A plated staff, too long", "Measure the cock height"),
+    ("A pivot polished too thin", "Measure the lower jewel hole"),
+    ("A roller seat cut too deep", "Scrap this staff"),
+  ] {
+    tab.click(example)
+    expect heading(tab) == expected
+    tab.click("Start over")
+  }
+}

@@ -1,0 +1,21 @@
+// The steps that page tests share.
+import test_tabs { BrowserTab, css, open_tab }
+
+pub fn enter(tab: BrowserTab, reading: Str) {
+  tab.type("Your reading", reading)
+  tab.click("Next")
+}
+
+pub fn describe(tab: BrowserTab, dimension: Str, size: Str, finish: Str) {
+  tab.click(dimension)
+  enter(tab, size)
+  tab.click(finish)
+}
+
+pub fn open_with(dimension: Str, size: Str, finish: Str) -> BrowserTab {
+  tab = open_tab("/")
+  describe(tab, dimension, size, finish)
+  tab
+}
+
+pub fn heading(tab: BrowserTab) -> Text { tab.texts(css("h1")).join(" | ") }

@@ -1,0 +1,19 @@
+// A verdict, stamped, with what to do about it.
+import ./case { Case, Verdict }
+import ./words { explanation, headline, stamp }
+
+pub table tone(verdict: Verdict) -> Literal {
+  :rework(_) => "rework"
+  :as_is     => "as-is"
+  :pair(_)   => "pair"
+  :scrap     => "scrap"
+}
+
+pub view VerdictCard(case: Case, verdict: Verdict, children: view() = view() {}) {
+  <section class="sheet verdict {tone(verdict)}">
+    <p class="stamp" key={stamp(verdict)}>{stamp(verdict)}</p>
+    <h1 tabindex="-1" autofocus>{headline(case, verdict)}</h1>
+    <p class="explanation">{explanation(case, verdict)}</p>
+    children()
+  </section>
+}
