@@ -4,6 +4,7 @@
 
 :root {
   --font-heading: "Iowan Old Style", "Palatino Linotype", Palatino, Georgia, "Liberation Serif", serif;
+  --font-size: 15px;
   --radius: 8px;
   --paper: light-dark(#f6f2ea, #171513);
   --good: light-dark(#1d6f47, #6fd3a0);
@@ -46,6 +47,11 @@ h1:focus { outline: none; }
 }
 
 .conversation { display: grid; grid-template-columns: minmax(0, 1fr); gap: 1.25rem; }
+
+@media (min-width: 60rem) {
+  .bench { grid-template-columns: minmax(0, 5fr) minmax(0, 6fr); }
+  .bench > aside { position: sticky; top: 5rem; order: -1; }
+}
 
 @media (max-width: 40rem) {
   .bench { padding: 0.75rem; }

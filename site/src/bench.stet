@@ -1,5 +1,6 @@
 // The staff that's on the bench now. Each tab has its own, which survives a reload.
 import storage
+import ./advice { advise }
 import ./case { Answer, Finish }
 import ./interview { Interview }
 import ./microns { Microns }
@@ -11,6 +12,12 @@ live store = storage.slot("interview", Interview {}, area: :session)
 
 pub live interview = @store.value
 pub live stage = @interview.stage(shop.drawing)
+pub live advice = if @stage is :weighing(case) { some(advise(case, shop.free_stock)) } else { none }
+
+// The dimension that's under the pointer, in the picture or in the list beside it.
+pub var pointed_at: Dimension? = none
+
+pub fn point_at(dimension: Dimension?) { @pointed_at = dimension }
 
 pub fn start_over() { @store.set(Interview {}) }
 
@@ -19,6 +26,7 @@ pub fn load(example: Example) {
 }
 
 pub fn choose_dimension(dimension: StaffDimension) {
+  @pointed_at = none
   @store.change(it => it.choose_dimension(dimension))
 }
 

@@ -17,7 +17,7 @@ pub type Stage =
   | which_dimension
   | what_size(StaffDimension)
   | within_drawing(StaffDimension, Microns)
-  | what_finish
+  | what_finish(StaffDimension, Microns)
   | weighing(Case)
 
 // The stage is worked out and never stored, so any answer can be taken back at any time.
@@ -28,7 +28,7 @@ pub fn Interview.stage(self, drawing: Drawing) -> Stage {
   dimension = @dimension else return :which_dimension
   size = @size else return :what_size(dimension)
   if drawing.limits(dimension).has(size) { return :within_drawing(dimension, size) }
-  finish = @finish else return :what_finish
+  finish = @finish else return :what_finish(dimension, size)
   :weighing(Case { drawing, dimension, size, finish, answers: @answers })
 }
 
@@ -53,7 +53,7 @@ test "the questions come in order, and a size within the drawing ends them" {
   interview.size = 3005
   expect interview.stage(Drawing {}) == :within_drawing(:length, 3005)
   interview.size = 3006
-  expect interview.stage(Drawing {}) == :what_finish
+  expect interview.stage(Drawing {}) == :what_finish(:length, 3006)
   interview.finish = :soft
   expect interview.stage(Drawing {}) is :weighing(Case { size: 3006, finish: :soft, .. })
 }

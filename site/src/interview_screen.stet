@@ -1,10 +1,9 @@
 // The main screen: the answers so far, and then the next question or the verdict.
-import ./advice { advise }
 import ./app { Layout }
 import ./bench
+import ./bench_figure { BenchFigure }
 import ./case { Case }
 import ./question_cards { DimensionCard, FinishCard, MateCard, SizeCard, WithinDrawingCard }
-import ./shop
 import ./transcript { Transcript }
 import ./verdict_card { VerdictCard }
 
@@ -17,17 +16,18 @@ view InterviewScreen() at "/" in Layout {
         :which_dimension => <DimensionCard/>
         :what_size(dimension) => <SizeCard dimension={dimension}/>
         :within_drawing(dimension, size) => <WithinDrawingCard dimension={dimension} size={size}/>
-        :what_finish => <FinishCard/>
+        :what_finish(_, _) => <FinishCard/>
         :weighing(case) => <Weighing case={case}/>
       }
     </div>
+    <aside><BenchFigure/></aside>
   </main>
 }
 
 view Weighing(case: Case) {
-  live advice = advise(case, shop.free_stock)
+  advice = bench.advice else return
 
-  match @advice {
+  match advice {
     :ask(_, question) => <MateCard key={question.name} case={case} dimension={question}/>
     :save(_, verdict) => <VerdictCard case={case} verdict={verdict}/>
     :scrap => <VerdictCard case={case} verdict={:scrap}/>

@@ -46,6 +46,9 @@ pub table Dimension | label: Str               | part: Part   | cutting: Cutting
 
 pub type StaffDimension = Dimension where it.part == :staff
 
+pub const staff_dimensions: List<StaffDimension> =
+  Dimension.all.filter_map(d => StaffDimension.of(d))
+
 pub fn Part.dimensions(self) -> List<Dimension> {
   Dimension.all.filter(dimension => dimension.part == self)
 }

@@ -17,8 +17,23 @@
   white-space: normal;
 }
 
-.choice:hover { border-color: var(--ring); background: var(--selected); }
+.choice:hover, .choice.pointed { border-color: var(--ring); background: var(--selected); }
 .choice small { color: var(--muted-foreground); }
+
+.choice:has(.letter) { grid-template-columns: auto 1fr; column-gap: 0.7rem; }
+
+.letter {
+  display: grid;
+  grid-row: span 2;
+  place-content: center;
+  align-self: center;
+  width: 1.7rem;
+  height: 1.7rem;
+  border: 1.5px solid currentColor;
+  border-radius: 50%;
+  font-size: 0.85rem;
+  font-weight: 700;
+}
 
 /* Bare steel, blued steel and gilding. */
 .swatch { height: 1.1rem; margin-block: 0.3rem 0.5rem; border-radius: 3px; }

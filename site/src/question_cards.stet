@@ -3,11 +3,11 @@ import icons { Icon }
 import ./bench
 import ./case { Case, Finish }
 import ./microns { Microns }
-import ./movement { Dimension, Part, StaffDimension }
+import ./movement { Dimension, StaffDimension, staff_dimensions }
 import ./samples { Example }
 import ./shop
 import ./size_form { SizeForm }
-import ./words { finish_label, how_to_measure, noun }
+import ./words { finish_label, how_to_measure, letter, noun }
 
 pub view DimensionCard() {
   <hgroup class="welcome">
@@ -20,12 +20,18 @@ pub view DimensionCard() {
   <section class="sheet question">
     <h2>"Which dimension is off?"</h2>
     <div class="choices">
-      for dimension in Part.staff.dimensions() {
+      for dimension in staff_dimensions {
         <button
           class="plain choice"
           aria-label={dimension.label}
+          class.pointed={bench.pointed_at == dimension}
           on.click={bench.choose_dimension(dimension)}
+          on.pointerenter={bench.point_at(dimension)}
+          on.pointerleave={bench.point_at(none)}
+          on.focus={bench.point_at(dimension)}
+          on.blur={bench.point_at(none)}
         >
+          <span class="letter">{letter(dimension)}</span>
           <strong>{dimension.label}</strong>
           <small>{shop.drawing.limits(dimension).label()}</small>
         </button>

@@ -1,7 +1,7 @@
 // The sentences that the page says about dimensions and verdicts.
 import ./case { Case, Finish, StockPart, Verdict }
 import ./microns { Microns, Span }
-import ./movement { Dimension, SizeLimits }
+import ./movement { Dimension, SizeLimits, StaffDimension }
 
 pub table how_to_measure(dimension: Dimension) -> Str {
   :upper_pivot or :lower_pivot                => "Across the straight part of the pivot, clear of the cone."
@@ -33,6 +33,9 @@ pub fn capitalized(text: Str) -> Text { text.first_bytes(1).upper_ascii() + text
 
 // A dimension's name, for the middle of a sentence.
 pub fn noun(dimension: Dimension) -> Text { dimension.label.lower_ascii() }
+
+// The letter by which the picture knows a dimension of the staff.
+pub fn letter(dimension: StaffDimension) -> Text { "{Char(u8(65 + Int(dimension)))}" }
 
 // Such as "3 µm over", counted from the nearer limit.
 pub fn deviation(size: Microns, limits: Span) -> Text {
