@@ -49,8 +49,8 @@ h1:focus { outline: none; }
 .conversation { display: grid; grid-template-columns: minmax(0, 1fr); gap: 1.25rem; }
 
 @media (min-width: 60rem) {
-  .bench { grid-template-columns: minmax(0, 5fr) minmax(0, 6fr); }
-  .bench > aside { position: sticky; top: 5rem; order: -1; }
+  .bench { grid-template-columns: minmax(0, 3fr) minmax(0, 4fr); }
+  .bench > aside { position: sticky; top: 4.75rem; order: -1; }
 }
 
 @media (max-width: 40rem) {

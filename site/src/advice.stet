@@ -7,6 +7,14 @@ import ./routes { Route, candidates, is_possible, standing }
 // `route` is what the measurement could open up, or how the verdict is carried out.
 pub type Advice = ask(route: Route, question: Dimension) | save(route: Route, Verdict) | scrap
 
+// The route whose sums explain the advice. A staff is scrapped because it doesn't work as it is.
+pub fn Advice.route(self) -> Route {
+  match self {
+    :ask(route, _) | :save(route, _) => route
+    :scrap => :as_is
+  }
+}
+
 pub spec fn is_hopeless(case: Case, stock: [StockPart], route: Route) -> Bool {
   every verdict in candidates(case, stock, route) { is_given_up(case, verdict) }
 }

@@ -4,8 +4,10 @@ import ./bench
 import ./bench_figure { BenchFigure }
 import ./case { Case }
 import ./question_cards { DimensionCard, FinishCard, MateCard, SizeCard, WithinDrawingCard }
+import ./shop
 import ./transcript { Transcript }
 import ./verdict_card { VerdictCard }
+import ./worksheet { Worksheet }
 
 view InterviewScreen() at "/" in Layout {
   <title>"Rework, Pair or Scrap"</title>
@@ -32,4 +34,11 @@ view Weighing(case: Case) {
     :save(_, verdict) => <VerdictCard case={case} verdict={verdict}/>
     :scrap => <VerdictCard case={case} verdict={:scrap}/>
   }
+
+  <Worksheet
+    key={advice.route().name}
+    case={case}
+    stock={shop.free_stock}
+    advised={advice.route()}
+  />
 }

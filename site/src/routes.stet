@@ -11,6 +11,14 @@ pub type Route = rework | as_is | pair | part_way
 // A closed route has its nearest miss, if there was anything to try.
 pub type Standing = works(Verdict) | open(Verdict, question: Dimension) | closed(nearest: Verdict?)
 
+// The verdict whose sums show why the route stands as it does.
+pub fn Standing.verdict(self) -> Verdict? {
+  match self {
+    :works(verdict) | :open(verdict, _) => verdict
+    :closed(nearest) => nearest
+  }
+}
+
 // Whether the route may leave the staff at this size.
 pub fn is_target(case: Case, route: Route, size: Int) -> Bool {
   limits = case.drawing.limits(case.dimension)

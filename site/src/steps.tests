@@ -19,3 +19,9 @@ pub fn open_with(dimension: Str, size: Str, finish: Str) -> BrowserTab {
 }
 
 pub fn heading(tab: BrowserTab) -> Text { tab.texts(css("h1")).join(" | ") }
+
+// Each row of the sums that are showing, with its cells joined by bars.
+pub fn sums(tab: BrowserTab) -> List<Text> {
+  cells = tab.texts(css(".chain :is(tbody, tfoot) :is(th, td)"))
+  cells.chunks(3).map(row => row.join(" | "))
+}

@@ -1,0 +1,35 @@
+// A ruler that shows where a gap lies against the limits that it has to keep.
+import ./microns { Span, figure }
+
+// The ruler has room for both spans, and a little more at each end.
+fn ruler(limits: Span, gap: Span) -> Span {
+  (low, high) = (min(limits.low, gap.low), max(limits.high, gap.high))
+  room = max(1, (high - low) / 8)
+  Span { low: low - room, high: high + room }
+}
+
+fn percent_along(ruler: Span, size: Int) -> F64 {
+  F64(size - ruler.low) * 100.0 / F64(ruler.width())
+}
+
+pub view Gauge(limits: Span, gap: Span) {
+  live scale = ruler(limits, gap)
+
+  <div class="gauge" role="img" aria-label="{gap.label()}, against limits of {limits.label()}">
+    <Bar class="limits" scale={@scale} span={limits}>
+      <span>{figure(limits.low)}</span>
+      <span>{figure(limits.high)}</span>
+    </Bar>
+    <Bar class="gap" scale={@scale} span={gap}/>
+  </div>
+}
+
+view Bar(scale: Span, span: Span, children: view() = view() {}, ...div) {
+  <div
+    style.left="{percent_along(scale, span.low)}%"
+    style.right="{100.0 - percent_along(scale, span.high)}%"
+    ...
+  >
+    children()
+  </div>
+}

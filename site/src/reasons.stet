@@ -1,0 +1,54 @@
+// Says how each route stands, and why.
+import ./case { Case }
+import ./routes { Route, Standing }
+import ./words { capitalized, headline, noun, spare_name }
+
+pub table route_label(route: Route) -> Str {
+  :rework   => "Rework"
+  :as_is    => "As is"
+  :pair     => "Pair"
+  :part_way => "Part way"
+}
+
+pub table standing_label(standing: Standing) -> Str {
+  :works(_)   => "works"
+  :open(_, _) => "might work"
+  :closed(_)  => "ruled out"
+}
+
+pub fn reason(case: Case, route: Route, standing: Standing) -> Text {
+  match standing {
+    :works(verdict) => "{headline(case, verdict)}."
+    :open(verdict, question) => {
+      subject = match verdict {
+        :rework(target) => "A cut to {target.label()}"
+        :pair(spare) => capitalized(spare_name(spare))
+        :as_is | :scrap => "The staff as it is"
+      }
+
+      "{subject} might work. The {noun(question)} would help to tell."
+    }
+    :closed(some(:rework(target))) =>
+      "No cut is sure to satisfy every clearance. The nearest miss is {target.label()}."
+    :closed(some(:pair(spare))) =>
+      "No free spare is sure to work. The nearest miss is {spare_name(spare)}."
+    :closed(some(_)) => "No measurement that's left could show that every clearance holds."
+    :closed(none) if route == :pair =>
+      "The drawer has no free spare that shares a chain with this dimension."
+    :closed(none) => why_no_cut(case)
+  }
+}
+
+fn why_no_cut(case: Case) -> Text {
+  nearest = case.size - case.drawing.limits(case.dimension).excess(case.size)
+  depth = case.depth_of_cut(nearest)
+  if depth < 0 {
+    return "It's short of metal by {-depth} µm, and cutting can't add any."
+  }
+
+  if case.finish == :plated {
+    return "It's plated, and a cut would break through the plating."
+  }
+
+  "It's hardened, so only {case.drawing.lapping_allowance} µm can come off, and it takes {depth} µm to reach the drawing."
+}

@@ -1,0 +1,44 @@
+// The working behind the advice: a tab for each route, with its reason and its sums.
+import widgets/tabs
+import ./case { Case, StockPart }
+import ./chain_card { ChainCards }
+import ./reasons { reason, route_label, standing_label }
+import ./routes { Route, standing }
+
+// It opens on the route that the advice is about.
+pub view Worksheet(case: Case, stock: List<StockPart>, advised: Route) {
+  var picked: Route? = none
+
+  live standings = Map.of(Route.all, route => (route, standing(case, stock, route)))
+
+  // A partial cut is worth a tab only if there's one to try and a full cut won't do.
+  live has_part_way =
+    @standings[:rework] is not :works(_) and @standings[:part_way] != :closed(none)
+  live shown = Route.all.filter(route => route != :part_way or @has_part_way)
+  live selected = if @picked is some(route) and @shown.has(route) { route } else { advised }
+
+  <section class="sheet worksheet" aria-label="The working">
+    <tabs.Tabs
+      id="routes"
+      aria-label="Ways to save it"
+      items={@shown}
+      selected={@selected}
+      on.select={@picked = value}
+    >
+      view label(route) {
+        <span class="route">
+          "{route_label(route)} "
+          <small data-standing={standing_label(@standings[route])}>
+            {standing_label(@standings[route])}
+          </small>
+        </span>
+      }
+    </tabs.Tabs>
+    <tabs.Panel id="routes" class="panel">
+      <p class="reason">{reason(case, @selected, @standings[@selected])}</p>
+      if @standings[@selected].verdict() is some(verdict) {
+        <ChainCards case={case} verdict={verdict}/>
+      }
+    </tabs.Panel>
+  </section>
+}

@@ -1,0 +1,81 @@
+import test_tabs { BrowserTab, css }
+import ./steps { enter, heading, open_with, sums }
+
+with test_tabs
+
+fn reason_for(tab: BrowserTab, route: Str) -> Text {
+  tab.click(css("[role=tab]", text: route))
+  tab.texts(css(".reason")).join("")
+}
+
+test "both chains that share the length are added up, and tighten with each reading" {
+  tab = open_with("Overall length", "3018", "Plated")
+  expect tab.texts(css(".outcome")) == ["Not sure yet", "Not sure yet"]
+  enter(tab, "2055")
+  expect tab.texts(css("h3")) == ["Endshake", "Hairspring to cock"]
+  expect sums(tab) == [
+    "Lower endstone depth worst case | +595 | +605",
+    "Cock height measured | +2055 | +2055",
+    "Upper endstone depth worst case | +386 | +394",
+    "Overall length as made | −3018 | −3018",
+    "Needs 20–60 µm | 18 | 36",
+    "Overall length as made | +3018 | +3018",
+    "Wheel shoulder height worst case | −1708 | −1692",
+    "Wheel thickness worst case | −308 | −292",
+    "Collet height worst case | −510 | −490",
+    "Upper endstone depth worst case | −394 | −386",
+    "Needs 70–150 µm | 98 | 158",
+  ]
+
+  enter(tab, "600")
+  expect tab.texts(css(".outcome")) == ["Holds", "Not sure yet"]
+  expect heading(tab) == "Measure the collet height"
+}
+
+test "a rework's sum covers the whole of its target, and a pairing's names the spare" {
+  tab = open_with("Upper pivot diameter", "103", "Hardened")
+  expect sums(tab)[1..]
+    == ["Upper pivot diameter after the cut | −92 | −88", "Needs 5–17 µm | 6 | 16"]
+  expect reason_for(tab, "Pair works") == "Pair it with upper jewel UJ-2."
+  expect sums(tab) == [
+    "Upper jewel hole UJ-2 | +108 | +108",
+    "Upper pivot diameter as made | −103 | −103",
+    "Needs 5–17 µm | 5 | 5",
+  ]
+}
+
+test "a scrapped staff has a reason for each route" {
+  tab = open_with("Roller seat diameter", "380", "Still soft")
+  expect tab.texts(css("[role=tab]")) == ["Rework ruled out", "As is ruled out", "Pair ruled out"]
+  expect tab.texts(css(".outcome")) == ["Doesn't hold"]
+  expect sums(tab).last() == "Needs 3–15 µm | −14 | −8"
+  expect reason_for(tab, "Rework ruled out")
+    == "It's short of metal by 18 µm, and cutting can't add any."
+  expect reason_for(tab, "Pair ruled out").ends_with("The nearest miss is roller RO-1.")
+}
+
+test "plating and hardness each give their own reason against a rework" {
+  plated = open_with("Upper pivot diameter", "97", "Plated")
+  expect reason_for(plated, "Rework ruled out").starts_with("It's plated")
+
+  hardened = open_with("Upper pivot diameter", "110", "Hardened")
+  expect hardened.texts(css("[role=tab]")).last() == "Part way might work"
+  expect reason_for(hardened, "Rework ruled out")
+    .ends_with("15 µm can come off, and it takes 18 µm to reach the drawing.")
+  enter(hardened, "102")
+  expect heading(hardened) == "Lap the upper pivot diameter to 95–97 µm"
+}
+
+test "the gauge draws the gap and its limits on one scale" {
+  // The limits are 5 to 17 and the gap is −1 to 5, so the ruler runs from −3 to 19.
+  tab = open_with("Upper pivot diameter", "99", "Plated")
+  (gauge, limits, gap) = (
+    tab.bounding_box(css(".gauge")),
+    tab.bounding_box(css(".limits")),
+    tab.bounding_box(css(".gap")),
+  )
+  micron = gauge.width / 22.0
+  expect [limits.x - gauge.x, limits.width, gap.x - gauge.x, gap.width].map(
+    x => (x / micron).round()
+  ) == [8.0, 12.0, 2.0, 6.0]
+}
