@@ -90,3 +90,12 @@ test "each example leads where its name suggests" {
     tab.click("Start over")
   }
 }
+
+test "a question shows where each reading leads" {
+  tab = open_with("Lower pivot diameter", "83", "Hardened")
+  expect tab.texts(css(".forecast li")) == ["As is 98–100 µm", "Pair 101–104 µm"]
+
+  // At best the endshake is the cock height less 2025, and it has to be 20.
+  long = open_with("Overall length", "3024", "Plated")
+  expect long.texts(css(".forecast li")) == ["Pair, perhaps 2044 µm", "As is, perhaps 2045–2056 µm"]
+}

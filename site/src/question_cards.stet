@@ -2,6 +2,7 @@
 import icons { Icon }
 import ./bench
 import ./case { Case, Finish }
+import ./forecast_strip { ForecastStrip }
 import ./microns { Microns }
 import ./movement { Dimension, StaffDimension, staff_dimensions }
 import ./samples { Example }
@@ -102,5 +103,6 @@ pub view MateCard(case: Case, dimension: Dimension) {
         "I can't measure it"
       </button>
     </SizeForm>
+    <ForecastStrip case={case} dimension={dimension}/>
   </section>
 }

@@ -1,0 +1,41 @@
+// What the advice would become for each reading that a measurement could give.
+import ./advice { Advice, advise }
+import ./case { Case, StockPart }
+import ./microns { Span, exactly }
+import ./movement { Dimension }
+import ./routes { Route }
+
+// A route that's `likely` needs more measurements after this one.
+pub type Outlook = settled(Route) | likely(Route) | scrap
+
+pub data Band { readings: Span, outlook: Outlook }
+
+// Each reading is a whole interview's work, so a far looser tolerance would stall the page.
+const widest_tolerance = 100
+
+fn outlook(advice: Advice) -> Outlook {
+  match advice {
+    :save(route, _) => :settled(route)
+    :ask(route, _) => :likely(route)
+    :scrap => :scrap
+  }
+}
+
+// The dimension's limits, cut into runs of readings that have the same outlook.
+pub fn forecast(take case: Case, stock: [StockPart], dimension: Dimension) -> List<Band> {
+  limits = case.drawing.limits(dimension)
+  var bands = List<Band>()
+  if limits.width() > widest_tolerance { return bands }
+
+  for reading in limits.low..=limits.high {
+    case.answers[dimension] = :measured(reading)
+    next = outlook(advise(case, stock))
+    if edit bands.last() is some(band) and band.outlook == next {
+      band.readings.high = reading
+    } else {
+      bands.push(Band { readings: exactly(reading), outlook: next })
+    }
+  }
+
+  bands
+}

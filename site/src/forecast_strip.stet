@@ -1,0 +1,42 @@
+// Shows why a measurement is worth taking, by where each reading would lead.
+import ./case { Case }
+import ./forecast { Outlook, forecast }
+import ./movement { Dimension }
+import ./reasons { route_label }
+import ./shop
+
+fn outlook_label(outlook: Outlook) -> Text {
+  match outlook {
+    :settled(route) => route_label(route)
+    :likely(route) => "{route_label(route)}, perhaps"
+    :scrap => "Scrap"
+  }
+}
+
+table tone(outlook: Outlook) -> Literal {
+  :settled(:as_is) or :likely(:as_is) => "as-is"
+  :settled(:pair) or :likely(:pair)   => "pair"
+  :scrap                              => "scrap"
+  _                                   => "rework"
+}
+
+pub view ForecastStrip(case: Case, dimension: Dimension) {
+  live bands = forecast(case, shop.free_stock, dimension)
+
+  if @bands.is_empty() { return }
+  <div class="forecast">
+    <h2>"Where each reading leads"</h2>
+    <ol>
+      for band in @bands key band.readings.low {
+        <li
+          class={tone(band.outlook)}
+          class.likely={band.outlook is :likely(_)}
+          style.flex-grow={band.readings.width() + 1}
+        >
+          <strong>{outlook_label(band.outlook)}</strong>
+          " {band.readings.label()}"
+        </li>
+      }
+    </ol>
+  </div>
+}
