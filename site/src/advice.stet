@@ -19,20 +19,25 @@ pub spec fn is_hopeless(case: Case, stock: [StockPart], route: Route) -> Bool {
   every verdict in candidates(case, stock, route) { is_given_up(case, verdict) }
 }
 
-// Follows the best route that isn't closed.
-pub fn advise(case: Case, stock: [StockPart]) -> Advice {
+// Follows the best route that isn't closed, unless the machinist has chosen another that works.
+pub fn advise(case: Case, stock: [StockPart], chosen: Route? = none) -> Advice {
   claim match result {
     :ask(_, question) => not case.answers.has(question) and question != case.dimension
     :save(route, verdict) => is_possible(case, stock, route, verdict) and case.works(verdict)
     :scrap => true
   }
 
-  // No route is passed over while it could still work.
+  // No route is passed over while it could still work, except for the machinist's choice.
   claim every better: Route {
     is_hopeless(case, stock, better) or match result {
-      :ask(route, _) | :save(route, _) => Int(route) <= Int(better)
+      :ask(route, _) => Int(route) <= Int(better)
+      :save(route, _) => Int(route) <= Int(better) or chosen == route
       :scrap => false
     }
+  }
+
+  if chosen is some(route) and standing(case, stock, route) is :works(verdict) {
+    return :save(route, verdict)
   }
 
   for route in Route.all {

@@ -5,6 +5,7 @@ import ./case { Answer, Finish }
 import ./interview { Interview }
 import ./microns { Microns }
 import ./movement { Dimension, StaffDimension }
+import ./routes { Route }
 import ./samples { Example }
 import ./shop
 
@@ -12,7 +13,12 @@ live store = storage.slot("interview", Interview {}, area: :session)
 
 pub live interview = @store.value
 pub live stage = @interview.stage(shop.drawing)
-pub live advice = if @stage is :weighing(case) { some(advise(case, shop.free_stock)) } else { none }
+
+pub live advice = if @stage is :weighing(case) {
+  some(advise(case, shop.free_stock, chosen: @interview.chosen))
+} else {
+  none
+}
 
 // The dimension that's under the pointer, in the picture or in the list beside it.
 pub var pointed_at: Dimension? = none
@@ -35,6 +41,8 @@ pub fn take_back_dimension() { @store.change(it => it.take_back_dimension()) }
 pub fn set_size(size: Microns?) { @store.change(it => it.size = size) }
 
 pub fn set_finish(finish: Finish?) { @store.change(it => it.finish = finish) }
+
+pub fn choose_route(route: Route?) { @store.change(it => it.chosen = route) }
 
 pub fn answer(dimension: Dimension, answer: Answer) {
   @store.change(it => it.answers[dimension] = answer)

@@ -29,6 +29,7 @@ pub view Figure(marks: List<Mark>, caption: Str, on.pick: Dimension, on.point: D
         center = max(place.label_x, half_width + 1)
         <g
           class="mark {mark.tone.name}"
+          role="presentation"
           data-dimension={mark.dimension.name}
           on.click={on.pick(mark.dimension)}
           on.pointerenter={on.point(mark.dimension)}

@@ -5,7 +5,7 @@ import ./chains { least, most }
 import ./microns { Microns, exactly }
 import ./movement { Clearance, Dimension, Link }
 import ./questions { is_given_up, follows, hopeless_stays_hopeless }
-import ./routes { is_mate, is_target }
+import ./routes { Route, is_mate, is_target }
 
 // A real watch, in which every dimension has just one size.
 pub type Watch = Map<Dimension, Microns>
@@ -43,11 +43,12 @@ spec fn could_be(case: Case, verdict: Verdict, dimension: Dimension, size: Int) 
 pub proof fn a_saved_staff_fits(
   case: Case,
   stock: [StockPart],
+  chosen: Route?,
   verdict: Verdict,
   watch: Watch,
   clearance: Clearance,
 ) {
-  require advise(case, stock) is :save(_, advised) and identical(advised, verdict)
+  require advise(case, stock, chosen: chosen) is :save(_, advised) and identical(advised, verdict)
   require every d: Dimension { could_be(case, verdict, d, size_in(watch, d)) }
   require any link in clearance.chain() {
     link.dimension == case.dimension
@@ -70,8 +71,14 @@ pub proof fn a_saved_staff_fits(
 
 // Every size that a rework may end at takes metal off, and no more than the finish allows. Only the
 // roller's shoulder, which faces down, measures more after a cut.
-pub proof fn a_rework_only_removes_metal(case: Case, stock: [StockPart], size: Int) {
-  require advise(case, stock) is :save(_, :rework(target)) and target.low <= size <= target.high
+pub proof fn a_rework_only_removes_metal(
+  case: Case,
+  stock: [StockPart],
+  chosen: Route?,
+  size: Int,
+) {
+  require advise(case, stock, chosen: chosen) is :save(_, :rework(target))
+    and target.low <= size <= target.high
   claim if case.dimension == :roller_shoulder { size > case.size } else { size < case.size }
   claim case.finish != :plated
   claim if case.finish == :hardened { (size - case.size).abs() <= case.drawing.lapping_allowance }
@@ -83,10 +90,11 @@ pub proof fn nothing_usable_is_scrapped(
   case: Case,
   later: Case,
   stock: [StockPart],
+  chosen: Route?,
   verdict: Verdict,
   size: Microns,
 ) {
-  require advise(case, stock) == :scrap and follows(later, case)
+  require advise(case, stock, chosen: chosen) == :scrap and follows(later, case)
   require match verdict {
     :as_is => true
     :pair(spare) => is_mate(case, spare.part) and any part in stock { identical(part, spare) }

@@ -3,12 +3,15 @@ import json { Json }
 import ./case { Answer, Case, Finish }
 import ./microns { Microns }
 import ./movement { Dimension, Drawing, StaffDimension }
+import ./routes { Route }
 
 pub data Interview {
   dimension: StaffDimension? = none,
   size: Microns? = none,
   finish: Finish? = none,
   answers: Map<Dimension, Answer> = Map(),
+  // A route that the machinist would rather take than the one that's advised.
+  chosen: Route? = none,
 }
 
 pub Interview is Json
@@ -32,8 +35,10 @@ pub fn Interview.stage(self, drawing: Drawing) -> Stage {
   :weighing(Case { drawing, dimension, size, finish, answers: @answers })
 }
 
-// The size belonged to that dimension, and goes with it. The other measurements are still true.
-pub fn Interview.take_back_dimension(edit self) { (@dimension, @size) = (none, none) }
+// The size and the choice of route go with their dimension. The other measurements are still true.
+pub fn Interview.take_back_dimension(edit self) {
+  (@dimension, @size, @chosen) = (none, none, none)
+}
 
 // A dimension that was measured as part of a chain may turn out to be the one that's off.
 pub fn Interview.choose_dimension(edit self, dimension: StaffDimension) {

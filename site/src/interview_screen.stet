@@ -40,5 +40,6 @@ view Weighing(case: Case) {
     case={case}
     stock={shop.free_stock}
     advised={advice.route()}
+    on.choose={bench.choose_route(value)}
   />
 }

@@ -1,6 +1,7 @@
 // The answers so far. Any of them can be taken back, and is asked again if it still matters.
 import icons { Icon }
 import ./bench
+import ./reasons { route_label }
 import ./shop
 import ./words { deviation, finish_label, noun }
 
@@ -38,6 +39,11 @@ pub view Transcript() {
             }
             :skipped => "Not measured"
           }
+        </Line>
+      }
+      if bench.interview.chosen is some(route) {
+        <Line label="Your choice" about="your choice" on.undo={bench.choose_route(none)}>
+          {route_label(route)}
         </Line>
       }
     </ol>

@@ -6,7 +6,7 @@ import ./reasons { reason, route_label, standing_label }
 import ./routes { Route, standing }
 
 // It opens on the route that the advice is about.
-pub view Worksheet(case: Case, stock: List<StockPart>, advised: Route) {
+pub view Worksheet(case: Case, stock: List<StockPart>, advised: Route, on.choose: Route) {
   var picked: Route? = none
 
   live standings = Map.of(Route.all, route => (route, standing(case, stock, route)))
@@ -14,7 +14,7 @@ pub view Worksheet(case: Case, stock: List<StockPart>, advised: Route) {
   // A partial cut is worth a tab only if there's one to try and a full cut won't do.
   live has_part_way =
     @standings[:rework] is not :works(_) and @standings[:part_way] != :closed(none)
-  live shown = Route.all.filter(route => route != :part_way or @has_part_way)
+  live shown = Route.all.filter(route => route != :part_way or @has_part_way or route == advised)
   live selected = if @picked is some(route) and @shown.has(route) { route } else { advised }
 
   <section class="sheet worksheet" aria-label="The working">
@@ -35,7 +35,12 @@ pub view Worksheet(case: Case, stock: List<StockPart>, advised: Route) {
       }
     </tabs.Tabs>
     <tabs.Panel id="routes" class="panel">
-      <p class="reason">{reason(case, @selected, @standings[@selected])}</p>
+      <div class="row">
+        <p class="reason">{reason(case, @selected, @standings[@selected])}</p>
+        if @selected != advised and @standings[@selected] is :works(_) {
+          <button class="small end" on.click={on.choose(@selected)}>"Do this instead"</button>
+        }
+      </div>
       if @standings[@selected].verdict() is some(verdict) {
         <ChainCards case={case} verdict={verdict}/>
       }

@@ -79,3 +79,20 @@ test "the gauge draws the gap and its limits on one scale" {
     x => (x / micron).round()
   ) == [8.0, 12.0, 2.0, 6.0]
 }
+
+test "a route that already works can be taken instead of measuring, until it stops working" {
+  tab = open_with("Lower pivot diameter", "83", "Hardened")
+  expect not tab.is_visible("Do this instead")
+  tab.click("Pair works")
+  tab.click("Do this instead")
+  expect heading(tab) == "Pair it with lower jewel LJ-1"
+
+  tab.click("Take back your choice")
+  expect heading(tab) == "Measure the lower jewel hole"
+
+  tab.click("Pair works")
+  tab.click("Do this instead")
+  tab.click("Take back the size")
+  enter(tab, "70")
+  expect heading(tab) == "Scrap this staff"
+}
