@@ -23,8 +23,19 @@ h1:focus { outline: none; }
 .pair { --ink: light-dark(#7b3aa6, #d0a4f5); }
 .scrap { --ink: var(--bad); }
 
+.tag {
+  padding: 0.05rem 0.45rem;
+  border: 1.5px solid var(--ink);
+  border-radius: 4px;
+  color: var(--ink);
+  font-size: 0.8rem;
+  font-weight: 700;
+  white-space: nowrap;
+}
+
 .sheet {
   display: grid;
+  grid-template-columns: minmax(0, 1fr);
   gap: 0.75rem;
   padding: 1.5rem;
   border: 1px solid var(--border);
@@ -56,4 +67,10 @@ h1:focus { outline: none; }
 @media (max-width: 40rem) {
   .bench { padding: 0.75rem; }
   .sheet { padding: 1rem; }
+}
+
+@media print {
+  body { background: none; }
+  .screen-only { display: none; }
+  .bench > aside { width: 9cm; margin-inline: auto; break-inside: avoid; }
 }

@@ -1,14 +1,29 @@
 // A watch workshop's interview, which decides the fate of an off-size balance staff.
 import calls { CallError }
 import icons { Icon }
+import router
+import widgets/dialog
+import widgets/toasts
 import ./interview_screen
+import ./log_screen
+import ./ticket_screen
+
+fn current(section: Str) -> Literal? {
+  if (router.segments().first() else "") == section { "page" } else { none }
+}
 
 pub view Layout(children: view()) {
   <div class="shell">
     <header>
       <a class="brand" href="/"><Icon name={icons.watch}/>"Rework, Pair or Scrap"</a>
+      <nav>
+        <a href="/" aria-current={current("")}><Icon name={icons.ruler}/>"Interview"</a>
+        <a href="/log" aria-current={current("log")}><Icon name={icons.scroll_text}/>"Log"</a>
+      </nav>
     </header>
     children()
+    <dialog.ConfirmDialog/>
+    <toasts.ToastList/>
   </div>
 }
 

@@ -102,3 +102,12 @@ pub fn Case.can_cut_to(self, target: Microns) -> Bool {
     :plated => false
   }
 }
+
+// Whether the staff would go into its own movement while it's still outside its drawing.
+pub fn Case.needs_approval(self, verdict: Verdict) -> Bool {
+  match verdict {
+    :rework(target) => not @drawing.limits(@dimension).covers(target)
+    :as_is => true
+    :pair(_) | :scrap => false
+  }
+}

@@ -2,7 +2,8 @@
 import ./app { Layout }
 import ./bench
 import ./bench_figure { BenchFigure }
-import ./case { Case }
+import ./case { Case, Verdict }
+import ./filing_form { FilingForm }
 import ./question_cards { DimensionCard, FinishCard, MateCard, SizeCard, WithinDrawingCard }
 import ./shop
 import ./transcript { Transcript }
@@ -31,8 +32,8 @@ view Weighing(case: Case) {
 
   match advice {
     :ask(_, question) => <MateCard key={question.name} case={case} dimension={question}/>
-    :save(_, verdict) => <VerdictCard case={case} verdict={verdict}/>
-    :scrap => <VerdictCard case={case} verdict={:scrap}/>
+    :save(_, verdict) => <Decision case={case} verdict={verdict}/>
+    :scrap => <Decision case={case} verdict={:scrap}/>
   }
 
   <Worksheet
@@ -42,4 +43,10 @@ view Weighing(case: Case) {
     advised={advice.route()}
     on.choose={bench.choose_route(value)}
   />
+}
+
+view Decision(case: Case, verdict: Verdict) {
+  <VerdictCard case={case} verdict={verdict}>
+    <FilingForm case={case} verdict={verdict}/>
+  </VerdictCard>
 }

@@ -25,3 +25,15 @@ pub fn sums(tab: BrowserTab) -> List<Text> {
   cells = tab.texts(css(".chain :is(tbody, tfoot) :is(th, td)"))
   cells.chunks(3).map(row => row.join(" | "))
 }
+
+// Each row of the table that's showing, with its cells joined by bars.
+pub fn rows(tab: BrowserTab) -> List<Text> {
+  tab.texts(css("tbody td")).chunks(tab.count(css("thead th"))).map(row => row.join(" | "))
+}
+
+// Holds an interview that ends by promising the lower jewel LJ-1.
+pub fn promise_jewel(tab: BrowserTab) {
+  describe(tab, "Lower pivot diameter", "83", "Hardened")
+  enter(tab, "103")
+  tab.click("Promise LJ-1 and log it")
+}

@@ -82,7 +82,7 @@ fn rework_explanation(case: Case, target: SizeLimits) -> Text {
   (one, other) = (case.depth_of_cut(target.low), case.depth_of_cut(target.high))
   metal = Span { low: min(one, other), high: max(one, other) }
   place = if case.dimension == :length { " at the upper tip" } else { "" }
-  outcome = if case.drawing.limits(case.dimension).covers(target) {
+  outcome = if not case.needs_approval(:rework(target)) {
     "That brings it within its drawing, and every clearance that shares the dimension holds."
   } else {
     "Every clearance that shares the dimension then holds, but it's still outside its drawing, so seek approval too."

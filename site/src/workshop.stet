@@ -51,6 +51,7 @@ pub table Refusal | message: Str {
   part_is_taken   | "That part has been promised to another staff, or has left the drawer."
   part_is_needed  | "That part is promised to a staff. Withdraw its ticket first."
   drawing_changed | "The drawing has changed since this advice was given."
+  not_saved       | "This browser couldn't save the ticket, so nothing has been logged or promised."
 }
 
 pub fn Workshop.ticket_holding(self, id: Int) -> Ticket? {

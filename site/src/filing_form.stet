@@ -1,0 +1,26 @@
+// Ends the interview by logging its verdict, which is also what promises a spare.
+import router
+import widgets/toasts
+import ./bench
+import ./case { Case, Verdict }
+import ./shop
+
+pub view FilingForm(case: Case, verdict: Verdict) {
+  var name = ""
+
+  fn file() {
+    number = shop.file(case, verdict, @name) catch refusal {
+      return toasts.show(refusal.message, kind: :error)
+    }
+
+    bench.start_over()
+    router.push("/log/{number}")
+  }
+
+  <form class="row filing" on.submit={file()}>
+    <label>"Job or serial number, if it has one" <input maxlength="60" value={edit @name}/></label>
+    <button class="primary">
+      if verdict is :pair(spare) { "Promise {spare.tag} and log it" } else { "Log it" }
+    </button>
+  </form>
+}

@@ -1,0 +1,84 @@
+// Every verdict that's been logged.
+import fields
+import locale
+import time
+import extra/data_table { DataTable }
+import ./app { Layout }
+import ./shop
+import ./verdict_card { tone }
+import ./words { deviation, stamp }
+import ./workshop { Ticket }
+
+pub data Entry {
+  number: Int,
+  day: time.Date,
+  job: Text,
+  dimension: Text,
+  size: Text,
+  verdict: Text,
+  spare: Text,
+}
+
+pub Entry is fields.Fields
+
+fn entry(ticket: Ticket) -> Entry {
+  case = ticket.case
+  Entry {
+    number: ticket.number,
+    day: ticket.day,
+    job: ticket.name,
+    dimension: case.dimension.label,
+    size: "{case.size} µm, {deviation(case.size, case.drawing.limits(case.dimension))}",
+    verdict: stamp(ticket.verdict),
+    spare: if ticket.verdict is :pair(spare) { spare.tag } else { "" },
+  }
+}
+
+view LogScreen() at "/log" in Layout {
+  live columns = [
+    data_table.column("number", "Ticket"),
+    data_table.column("verdict", "Verdict", filter: true),
+    data_table.column("job", "Job"),
+    data_table.column("dimension", "Dimension", filter: true),
+    data_table.column("size", "Measured", sortable: false),
+    data_table.column("spare", "Spare"),
+    data_table.column("day", "Date"),
+  ]
+  live table = data_table.table(shop.tickets.reversed().map(entry), row => "{row.number}", @columns)
+  live saved = shop.tickets.count(ticket => ticket.verdict != :scrap)
+
+  <title>"Log · Rework, Pair or Scrap"</title>
+  <main class="flow">
+    <hgroup>
+      <h1>"Log"</h1>
+      if shop.tickets.is_empty() {
+        <p>
+          "Nothing has been logged yet. Each "
+          <a href="/">"interview"</a>
+          " ends in a ticket, which is kept here."
+        </p>
+      } else {
+        <p>
+          "{@saved} of {shop.tickets.size.with_noun("staff", "staffs")} kept out of the scrap bin."
+        </p>
+      }
+    </hgroup>
+    if not shop.tickets.is_empty() {
+      <div class="sheet">
+        <DataTable table={@table} label="Tickets">
+          view cell(row, field) {
+            match field {
+              "number" => <a class="row-link" href="/log/{row.number}">"No. {row.number}"</a>
+              "verdict" => {
+                ticket = shop.ticket(row.number) else return
+                <span class="tag {tone(ticket.verdict)}">{row.verdict}</span>
+              }
+              "day" => "{locale.date(row.day)}"
+              else => "{@table.cell_text(row, field)}"
+            }
+          }
+        </DataTable>
+      </div>
+    }
+  </main>
+}

@@ -1,0 +1,89 @@
+import test_tabs { css, open_tab }
+import ./steps { describe, enter, heading, open_with, promise_jewel, rows, sums }
+
+with test_tabs
+
+test "a logged verdict becomes a ticket with its sums, and clears the bench" {
+  tab = open_with("Upper pivot diameter", "97", "Plated")
+  enter(tab, "103")
+  tab.type("Job or serial number, if it has one", " Cal. 21 / 0448 ")
+  tab.click("Log it")
+  tab.reload()
+  expect tab.address() == "/log/1" and heading(tab) == "Seek approval to use it as it is"
+  expect tab.texts(css("dd"))[..4] == ["Cal. 21 / 0448", "97 µm, 5 µm over", "88–92 µm", "Plated"]
+  expect sums(tab).last() == "Needs 5–17 µm | 6 | 6"
+  expect tab.is_visible("Approved by, and date")
+
+  tab.click("Next staff")
+  expect tab.is_visible("Which dimension is off?")
+}
+
+test "the log has the newest ticket first, and counts the staffs that were saved" {
+  tab = open_tab("/log")
+  expect tab.has_text(css("main"), "Nothing has been logged yet.")
+  tab.click("Interview")
+  promise_jewel(tab)
+  expect not tab.is_visible("Approved by, and date")
+  for example in ["A roller seat cut too deep", "A fat pivot, still soft"] {
+    tab.click("Next staff")
+    tab.click(example)
+    tab.click("Log it")
+  }
+
+  tab.click("Log")
+  expect tab.is_visible("2 of 3 staffs kept out of the scrap bin.")
+  expect rows(tab).map(row => Text(row.cut_last('|').0)) == [
+    "No. 3 | Rework |  | Upper pivot diameter | 97 µm, 5 µm over |  ",
+    "No. 2 | Scrap |  | Roller seat diameter | 380 µm, 18 µm under |  ",
+    "No. 1 | Pair |  | Lower pivot diameter | 83 µm, 5 µm under | LJ-1 ",
+  ]
+}
+
+test "a promised spare isn't offered again until its ticket is withdrawn" {
+  tab = open_tab("/")
+  promise_jewel(tab)
+  tab.click("Next staff")
+  describe(tab, "Lower pivot diameter", "79", "Hardened")
+  expect heading(tab) == "Scrap this staff"
+
+  tab.visit("/log/1")
+  tab.click("Withdraw")
+  tab.click("Cancel")
+  expect heading(tab) == "Pair it with lower jewel LJ-1"
+  tab.click("Withdraw")
+  tab.click("Withdraw it")
+  expect tab.address() == "/log"
+
+  tab.click("Interview")
+  expect heading(tab) == "Pair it with lower jewel LJ-1"
+  tab.visit("/log/1")
+  expect heading(tab) == "There's no ticket 1"
+}
+
+test "when two benches are offered one spare, the first to log it has it" {
+  first = open_with("Lower pivot diameter", "79", "Hardened")
+  second = open_with("Lower pivot diameter", "80", "Plated")
+  expect heading(first) == "Pair it with lower jewel LJ-1" and heading(second) == heading(first)
+  first.click("Promise LJ-1 and log it")
+  expect heading(second) == "Scrap this staff"
+}
+
+test "a double click logs one ticket" {
+  tab = open_with("Upper pivot diameter", "97", "Still soft")
+  tab.double_click("Log it")
+  tab.visit("/log")
+  expect rows(tab).size == 1
+}
+
+test "a verdict that can't be saved isn't lost" {
+  tab = open_with("Upper pivot diameter", "97", "Still soft")
+  tab.set_storage_full(true)
+  tab.click("Log it")
+  expect tab.has_text(css(".toast"), "nothing has been logged or promised")
+  expect tab.address() == "/" and heading(tab) == "Turn the upper pivot diameter to 88–92 µm"
+
+  tab.set_storage_full(false)
+  tab.click("Log it")
+  tab.visit("/log")
+  expect rows(tab).size == 1
+}

@@ -1,0 +1,86 @@
+// One logged verdict with its sums, to print and keep with the staff.
+import icons { Icon }
+import locale
+import router
+import widgets/dialog
+import ./app { Layout }
+import ./callouts { marks }
+import ./chain_card { ChainCards }
+import ./figure { Figure }
+import ./shop
+import ./verdict_card { VerdictCard }
+import ./words { deviation, finish_label, spare_name }
+import ./workshop { Ticket }
+
+view TicketScreen(number: Int) at "/log/{number}" in Layout {
+  <title>"Ticket {number} · Rework, Pair or Scrap"</title>
+  if shop.ticket(number) is some(ticket) {
+    <main class="bench">
+      <div class="conversation">
+        <TicketBar ticket={ticket}/>
+        <VerdictCard case={ticket.case} verdict={ticket.verdict}>
+          <Facts ticket={ticket}/>
+        </VerdictCard>
+        <section class="sheet" aria-label="The sums">
+          <ChainCards case={ticket.case} verdict={ticket.verdict}/>
+        </section>
+      </div>
+      <aside>
+        <Figure marks={marks(ticket.case, ticket.verdict)} caption="The sizes on ticket {number}."/>
+      </aside>
+    </main>
+  } else {
+    <main class="flow narrow">
+      <h1>"There's no ticket {number}"</h1>
+      <p>"It may have been withdrawn. " <a href="/log">"See the log"</a> "."</p>
+    </main>
+  }
+}
+
+view TicketBar(ticket: Ticket) {
+  fn withdraw() {
+    number = ticket.number
+    detail = if ticket.verdict is :pair(spare) {
+      "The {spare_name(spare)} will be free for another staff, so make sure that it's in the drawer."
+    } else {
+      "It will be removed from the log."
+    }
+
+    if await dialog.confirm(
+      "Withdraw ticket {number}?",
+      detail: detail,
+      accept: "Withdraw it",
+      is_destructive: true,
+    ) {
+      shop.withdraw(number)
+      router.replace("/log")
+    }
+  }
+
+  <header class="row">
+    <h2>"Ticket {ticket.number}"</h2>
+    <div class="row end screen-only">
+      <button class="ghost" on.click={await withdraw()}>
+        <Icon name={icons.undo_2}/>"Withdraw"
+      </button>
+      <button class="ghost" on.click={Window.print()}><Icon name={icons.printer}/>"Print"</button>
+      <a class="button primary" href="/">"Next staff"</a>
+    </div>
+  </header>
+}
+
+view Facts(ticket: Ticket) {
+  case = ticket.case
+  limits = case.drawing.limits(case.dimension)
+
+  <dl class="facts">
+    if not ticket.name.is_empty() { <div><dt>"Job"</dt><dd>{ticket.name}</dd></div> }
+    <div>
+      <dt>{case.dimension.label}</dt><dd>"{case.size} µm, {deviation(case.size, limits)}"</dd>
+    </div>
+    <div><dt>"Drawing"</dt><dd>{limits.label()}</dd></div>
+    <div><dt>"Finish"</dt><dd>{finish_label(case.finish)}</dd></div>
+    <div><dt>"Logged"</dt><dd>{locale.date(ticket.day)}</dd></div>
+  </dl>
+  if case.needs_approval(ticket.verdict) { <p class="signature">"Approved by, and date"</p> }
+}
