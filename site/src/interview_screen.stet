@@ -3,6 +3,7 @@ import ./app { Layout }
 import ./bench
 import ./bench_figure { BenchFigure }
 import ./case { Case, Verdict }
+import ./caveats { caveats }
 import ./filing_form { FilingForm }
 import ./question_cards { DimensionCard, FinishCard, MateCard, SizeCard, WithinDrawingCard }
 import ./shop
@@ -47,6 +48,9 @@ view Weighing(case: Case) {
 
 view Decision(case: Case, verdict: Verdict) {
   <VerdictCard case={case} verdict={verdict}>
+    for caveat in caveats(case, verdict, shop.free_stock, shop.tickets) {
+      <p class="alert warning caveat">{caveat}</p>
+    }
     <FilingForm case={case} verdict={verdict}/>
   </VerdictCard>
 }

@@ -99,3 +99,25 @@ test "a question shows where each reading leads" {
   long = open_with("Overall length", "3024", "Plated")
   expect long.texts(css(".forecast li")) == ["Pair, perhaps 2044 µm", "As is, perhaps 2045–2056 µm"]
 }
+
+test "a staff isn't scrapped in silence for want of a measurement" {
+  tab = open_with("Collet seat diameter", "510", "Plated")
+  tab.click("I can't measure it")
+  expect heading(tab) == "Scrap this staff"
+  expect tab.has_text(css(".caveat"), "A measurement that you skipped might still save it.")
+
+  tab.click("Take back the collet bore")
+  enter(tab, "481")
+  expect heading(tab) == "Scrap this staff" and tab.count(css(".caveat")) == 0
+}
+
+test "a mating part that's outside its own drawing is pointed out, unless it's being replaced" {
+  tab = open_with("Collet seat diameter", "510", "Plated")
+  enter(tab, "470")
+  expect tab.texts(css(".caveat"))
+    == ["The collet bore is itself 6 µm under. Check that too, before you act on this."]
+
+  paired = open_with("Lower pivot diameter", "83", "Hardened")
+  enter(paired, "120")
+  expect heading(paired) == "Pair it with lower jewel LJ-1" and paired.count(css(".caveat")) == 0
+}

@@ -45,6 +45,7 @@ test "a promised spare isn't offered again until its ticket is withdrawn" {
   tab.click("Next staff")
   describe(tab, "Lower pivot diameter", "79", "Hardened")
   expect heading(tab) == "Scrap this staff"
+  expect tab.is_visible("Lower jewel LJ-1 would save it, but it's promised to ticket 1.")
 
   tab.visit("/log/1")
   tab.click("Withdraw")

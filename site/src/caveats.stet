@@ -1,0 +1,43 @@
+// What a machinist should know before acting on a verdict, and above all before scrapping.
+import ./advice { advise }
+import ./case { Case, StockPart, Verdict }
+import ./routes { standing }
+import ./words { capitalized, deviation, noun, spare_name }
+import ./workshop { Ticket }
+
+pub fn caveats(case: Case, verdict: Verdict, stock: [StockPart], tickets: [Ticket]) -> List<Text> {
+  var found = faulty_mates(case, verdict)
+  if verdict != :scrap { return found }
+
+  if could_be_saved_by_skipped(case, stock) {
+    found.push("A measurement that you skipped might still save it. Take that answer back to try.")
+  }
+
+  found + tickets.filter_map(ticket => missed_spare(case, ticket))
+}
+
+// The staff shouldn't take the blame for another part that's wrong.
+fn faulty_mates(case: Case, verdict: Verdict) -> List<Text> {
+  case.answers.filter_map((dimension, answer) => {
+    :measured(size) = answer else return none
+    limits = case.drawing.limits(dimension)
+    if limits.has(size) or verdict.replaces(dimension) { return none }
+    "The {noun(dimension)} is itself {deviation(size, limits)}. Check that too, before you act on this."
+  })
+}
+
+fn could_be_saved_by_skipped(take case: Case, stock: [StockPart]) -> Bool {
+  case.answers.retain((_, answer) => answer != :skipped)
+  advise(case, stock) != :scrap
+}
+
+fn missed_spare(case: Case, ticket: Ticket) -> Text? {
+  :pair(spare) = ticket.verdict else return none
+  verb = match standing(case, [spare], :pair) {
+    :works(_) => "would"
+    :open(_, _) => "might"
+    :closed(_) => return none
+  }
+
+  "{capitalized(spare_name(spare))} {verb} save it, but it's promised to ticket {ticket.number}."
+}
