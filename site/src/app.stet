@@ -4,6 +4,7 @@ import icons { Icon }
 import router
 import widgets/dialog
 import widgets/toasts
+import ./drawer_screen
 import ./interview_screen
 import ./log_screen
 import ./ticket_screen
@@ -18,6 +19,7 @@ pub view Layout(children: view()) {
       <a class="brand" href="/"><Icon name={icons.watch}/>"Rework, Pair or Scrap"</a>
       <nav>
         <a href="/" aria-current={current("")}><Icon name={icons.ruler}/>"Interview"</a>
+        <a href="/drawer" aria-current={current("drawer")}><Icon name={icons.archive}/>"Drawer"</a>
         <a href="/log" aria-current={current("log")}><Icon name={icons.scroll_text}/>"Log"</a>
       </nav>
     </header>

@@ -2,17 +2,22 @@
 import locale
 import storage
 import time
-import ./case { Case, Verdict }
+import ./case { Case, MatingPart, Verdict }
+import ./microns { Microns }
+import ./movement { Dimension }
 import ./samples { sample_workshop }
 import ./workshop { Refusal, Ticket }
 
 live store = storage.slot("workshop", sample_workshop())
 
 pub live drawing = @store.value.drawing
+pub live stock = @store.value.stock
 pub live free_stock = @store.value.free_stock()
 pub live tickets = @store.value.tickets
 
 pub fn ticket(number: Int) -> Ticket? { @tickets.first_where(ticket => ticket.number == number) }
+
+pub fn ticket_holding(id: Int) -> Ticket? { @store.value.ticket_holding(id) }
 
 pub fn file(case: Case, verdict: Verdict, name: Str) -> Int {
   now = Clock.now()
@@ -29,3 +34,9 @@ pub fn file(case: Case, verdict: Verdict, name: Str) -> Int {
 }
 
 pub fn withdraw(number: Int) { @store.change(workshop => workshop.withdraw(number)) }
+
+pub fn add_part(part: MatingPart, tag: Str, sizes: Map<Dimension, Microns>) {
+  @store.change(workshop => workshop.add_part(part, tag, sizes))
+}
+
+pub fn remove_part(id: Int) { @store.change(workshop => workshop.remove_part(id)) }

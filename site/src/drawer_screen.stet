@@ -1,0 +1,106 @@
+// The spare parts that a staff can be paired with.
+import fields
+import icons { Icon }
+import extra/data_table { DataTable }
+import widgets/dialog
+import widgets/toasts
+import ./app { Layout }
+import ./case { StockPart }
+import ./shop
+import ./spare_dialog { SpareDialog }
+import ./words { capitalized, deviation }
+
+pub data Row { id: Int, tag: Text, part: Text, status: Text }
+pub Row is fields.Fields
+
+fn row_for(spare: StockPart, is_free: Bool) -> Row {
+  status = if is_free { "Free" } else { "Promised" }
+  Row { id: spare.id, tag: spare.tag, part: capitalized(spare.part.label), status }
+}
+
+view DrawerScreen() at "/drawer" in Layout {
+  var is_adding = false
+
+  live columns = [
+    data_table.column("tag", "Tag"),
+    data_table.column("part", "Part", filter: true),
+    data_table.column("sizes", "Sizes", sortable: false, has_data: false),
+    data_table.column("status", "Status", filter: true),
+    data_table.actions_column("Actions"),
+  ]
+  live rows = shop.stock.map(spare => row_for(spare, shop.free_stock.has(spare)))
+  live table = data_table.table(@rows, row => "{row.id}", @columns, default_sort: "tag")
+
+  <title>"Drawer · Rework, Pair or Scrap"</title>
+  <main class="flow">
+    <header>
+      <hgroup>
+        <h1>"Drawer"</h1>
+        <p>
+          "{shop.stock.size.with_noun("spare", "spares")} to pair with, {shop.free_stock.size} free."
+        </p>
+      </hgroup>
+      <button class="primary" on.click={@is_adding = true}>
+        <Icon name={icons.plus}/>"Add a spare"
+      </button>
+    </header>
+    <div class="sheet">
+      <DataTable
+        table={@table}
+        label="Spares"
+        empty="The drawer is empty, so nothing can be paired."
+      >
+        view cell(row, field) {
+          spare = shop.stock.first_where(part => part.id == row.id) else return
+          match field {
+            "sizes" => <Sizes spare={spare}/>
+            "status" => <Status spare={spare}/>
+            "actions" => if row.status == "Free" { <RemoveButton spare={spare}/> }
+            else => "{@table.cell_text(row, field)}"
+          }
+        }
+      </DataTable>
+    </div>
+    if @is_adding { <SpareDialog on.close={@is_adding = false}/> }
+  </main>
+}
+
+view Sizes(spare: StockPart) {
+  for dimension in spare.part.dimensions() {
+    <div>
+      "{dimension.label} "
+      if spare.sizes.get(dimension) is some(size) {
+        <strong>"{size} µm "</strong>
+        <small class="muted">{deviation(size, shop.drawing.limits(dimension))}</small>
+      } else {
+        <small class="muted">"not measured"</small>
+      }
+    </div>
+  }
+}
+
+view Status(spare: StockPart) {
+  if shop.ticket_holding(spare.id) is some(ticket) {
+    <a class="tag pair" href="/log/{ticket.number}">"Promised to ticket {ticket.number}"</a>
+  } else {
+    "Free"
+  }
+}
+
+action remove(spare: StockPart) {
+  skip if running
+
+  if await dialog.confirm(
+    "Remove {spare.tag} from the drawer?",
+    accept: "Remove it",
+    is_destructive: true,
+  ) {
+    shop.remove_part(spare.id) catch refusal { toasts.show(refusal.message, kind: :error) }
+  }
+}
+
+view RemoveButton(spare: StockPart) {
+  <button class="ghost icon small" aria-label="Remove {spare.tag}" on.click={remove(spare)}>
+    <Icon name={icons.trash_2}/>
+  </button>
+}

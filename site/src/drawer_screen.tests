@@ -1,0 +1,68 @@
+import test_tabs { BrowserTab, css, open_tab }
+import ./steps { describe, heading, promise_jewel, rows }
+
+with test_tabs
+
+fn add_roller(tab: BrowserTab, tag: Str, bore: Str) {
+  tab.type("Kind of part", "Roller")
+  tab.type("Tag on its packet", tag)
+  tab.type("Roller bore", bore)
+  tab.click("Add it")
+}
+
+fn row_of(tab: BrowserTab, tag: Str) -> Text? { rows(tab).first_where(row => row.starts_with(tag)) }
+
+test "a spare that's added can save a staff that would have been scrapped" {
+  tab = open_tab("/")
+  describe(tab, "Roller seat diameter", "380", "Still soft")
+  expect heading(tab) == "Scrap this staff"
+
+  tab.click("Drawer")
+  tab.click("Add a spare")
+  tab.type("Upper jewel hole", "not for a roller")
+  add_roller(tab, "RO-3", "0.371")
+  expect row_of(tab, "RO-3")
+    == "RO-3 | Roller | Roller bore 371 µm 17 µm under Roller thickness not measured | Free | "
+  expect tab.is_visible("14 spares to pair with, 14 free.")
+
+  tab.click("Interview")
+  expect heading(tab) == "Pair it with roller RO-3"
+}
+
+test "a spare needs a tag of its own and a sensible size, and a canceled form adds nothing" {
+  tab = open_tab("/drawer")
+  tab.click("Add a spare")
+  for (tag, bore, reason) in [
+    (" ", "390", "Give the part a tag"),
+    ("ro-1", "390", "Another part in the drawer has that tag."),
+    ("RO-3", "39", "Roller bore: That's nowhere near"),
+  ] {
+    add_roller(tab, tag, bore)
+    expect tab.has_text(css("form .danger"), reason)
+  }
+
+  tab.click("Cancel")
+  expect rows(tab).size == 13
+}
+
+test "a promised spare shows its ticket and can't be removed, but a free one can" {
+  tab = open_tab("/")
+  promise_jewel(tab)
+  tab.click("Drawer")
+  expect row_of(tab, "LJ-1")
+    == "LJ-1 | Lower jewel | Lower jewel hole 95 µm 3 µm under | Promised to ticket 1 | "
+  expect not tab.is_visible("Remove LJ-1")
+
+  tab.click("Remove LJ-2")
+  tab.click("Remove it")
+  expect row_of(tab, "LJ-2") is none and tab.is_visible("12 spares to pair with, 11 free.")
+}
+
+test "a spare that's promised at another bench while its removal is being confirmed stays" {
+  tab = open_tab("/drawer")
+  tab.click("Remove LJ-1")
+  promise_jewel(open_tab("/"))
+  tab.click("Remove it")
+  expect tab.has_text(css(".toast"), "Withdraw its ticket first.")
+  expect row_of(tab, "LJ-1") is not none
+}
