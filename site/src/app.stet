@@ -5,6 +5,7 @@ import router
 import widgets/dialog
 import widgets/toasts
 import ./drawer_screen
+import ./drawing_screen
 import ./interview_screen
 import ./log_screen
 import ./ticket_screen
@@ -21,6 +22,9 @@ pub view Layout(children: view()) {
         <a href="/" aria-current={current("")}><Icon name={icons.ruler}/>"Interview"</a>
         <a href="/drawer" aria-current={current("drawer")}><Icon name={icons.archive}/>"Drawer"</a>
         <a href="/log" aria-current={current("log")}><Icon name={icons.scroll_text}/>"Log"</a>
+        <a href="/drawing" aria-current={current("drawing")}>
+          <Icon name={icons.drafting_compass}/>"Drawing"
+        </a>
       </nav>
     </header>
     children()

@@ -111,7 +111,7 @@ pub data Drawing {
 
 pub type SizeLimits = Span where 1 <= it.low and it.high <= 99_999
 pub type ClearanceLimits = Span where -99_999 <= it.low and it.high <= 99_999
-pub type Allowance = Int where 0 <= it <= 99_999
+pub type Allowance = Int where 0 <= it <= 99_999, "Give a whole number from 0 to 99999."
 
 pub fn Drawing.limits(self, dimension: Dimension) -> SizeLimits {
   @sizes.get(dimension) else Span { low: dimension.low, high: dimension.high }

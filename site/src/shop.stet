@@ -3,8 +3,9 @@ import locale
 import storage
 import time
 import ./case { Case, MatingPart, Verdict }
+import ./limits { Subject }
 import ./microns { Microns }
-import ./movement { Dimension }
+import ./movement { Allowance, Dimension, Drawing }
 import ./samples { sample_workshop }
 import ./workshop { Refusal, Ticket }
 
@@ -40,3 +41,13 @@ pub fn add_part(part: MatingPart, tag: Str, sizes: Map<Dimension, Microns>) {
 }
 
 pub fn remove_part(id: Int) { @store.change(workshop => workshop.remove_part(id)) }
+
+pub fn set_limits(subject: Subject, low: Int, high: Int) {
+  @store.change(workshop => limits.set_limits(edit workshop.drawing, subject, low, high))
+}
+
+pub fn set_lapping_allowance(allowance: Allowance) {
+  @store.change(workshop => workshop.drawing.lapping_allowance = allowance)
+}
+
+pub fn restore_drawing() { @store.change(workshop => workshop.drawing = Drawing {}) }
