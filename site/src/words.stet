@@ -74,7 +74,9 @@ pub fn explanation(case: Case, verdict: Verdict) -> Text {
     :scrap => return "It can't be shown to work as it is, after a cut, or with any free spare."
   }
 
-  is_matched = case.answers.any((_, answer) => answer is :measured(_))
+  is_matched = case.answers.any(
+    (dimension, answer) => answer is :measured(_) and not verdict.replaces(dimension)
+  )
   if is_matched { "{reason} Keep it with the movement that you measured." } else { reason }
 }
 

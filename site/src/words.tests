@@ -1,4 +1,4 @@
-import ./helpers { given, staff }
+import ./helpers { given, spare, staff }
 
 test "a rework says how much comes off, whichever way the cut moves the size" {
   shoulder = staff(:roller_shoulder, 1380, :soft)
@@ -18,3 +18,10 @@ test "a cut that stops short of the drawing also calls for approval" {
 
 expect [87, 88, 95].map(size => deviation(size, Span { low: 88, high: 92 }))
   == ["1 µm under", "within the drawing", "3 µm over"]
+
+test "a staff is tied to its movement only by a measured part that stays in it" {
+  case = given(staff(:lower_pivot, 83, :hardened), [(:lower_hole, 100)])
+  jewel = spare(1, :lower_jewel, [(:lower_hole, 95)])
+  expect explanation(case, :as_is).contains("Keep it with the movement")
+  expect not explanation(case, :pair(jewel)).contains("Keep it with the movement")
+}
