@@ -15,6 +15,7 @@
 body { background: var(--paper); font-variant-numeric: tabular-nums; }
 h1, h2, .brand { font-family: var(--font-heading); letter-spacing: 0; }
 h1:focus { outline: none; }
+.shell > header { padding-inline: max(1.5rem, 50% - 40.5rem); }
 .shell > header .brand { font-size: 1.2rem; }
 
 /* Each verdict has its own ink. */
@@ -30,6 +31,7 @@ h1:focus { outline: none; }
   color: var(--ink);
   font-size: 0.8rem;
   font-weight: 700;
+  text-decoration: none;
   white-space: nowrap;
 }
 
@@ -43,6 +45,8 @@ h1:focus { outline: none; }
   background: var(--card);
 }
 
+.sheet tr:not(:hover), .sheet thead tr { --row-background: var(--card); }
+.sheet thead th { background: var(--card); }
 .sheet > * { margin: 0; }
 .sheet > h1, .sheet > h2 { font-size: 1.6rem; line-height: 1.2; }
 .sheet > button { justify-self: start; }
@@ -64,7 +68,15 @@ h1:focus { outline: none; }
   .bench > aside { position: sticky; top: 4.75rem; order: -1; }
 }
 
+/* In one column, the picture comes after the question and before the rest. */
+@media screen and (max-width: 59.99rem) {
+  .bench { grid-template-columns: minmax(0, 1fr); align-content: start; gap: 1rem; }
+  .conversation { display: contents; }
+  .conversation > .after-picture { order: 1; }
+}
+
 @media (max-width: 40rem) {
+  .shell > header { padding-inline: 0.75rem; }
   .bench { padding: 0.75rem; }
   .sheet { padding: 1rem; }
 }

@@ -20,7 +20,7 @@ pub view Layout(children: view()) {
       <a class="brand" href="/"><Icon name={icons.watch}/>"Rework, Pair or Scrap"</a>
       <nav>
         <a href="/" aria-current={current("")}><Icon name={icons.ruler}/>"Interview"</a>
-        <a href="/drawer" aria-current={current("drawer")}><Icon name={icons.archive}/>"Drawer"</a>
+        <a href="/spares" aria-current={current("spares")}><Icon name={icons.archive}/>"Spares"</a>
         <a href="/log" aria-current={current("log")}><Icon name={icons.scroll_text}/>"Log"</a>
         <a href="/drawing" aria-current={current("drawing")}>
           <Icon name={icons.drafting_compass}/>"Drawing"

@@ -30,7 +30,7 @@ live marks: List<Mark> = match bench.stage {
 live caption: Text = if bench.stage is :which_dimension {
   bench.pointed_at?.label else "The balance staff, in section and not to scale."
 } else if @marks.first_where(mark => mark.tone == :asked) is some(mark) {
-  "The {noun(mark.dimension)} is marked with a question mark."
+  "Where to measure the {noun(mark.dimension)}."
 } else if @marks.any(mark => mark.tone == :changed) {
   "The new sizes are marked in green."
 } else {

@@ -18,7 +18,7 @@ fn row_for(spare: StockPart, is_free: Bool) -> Row {
   Row { id: spare.id, tag: spare.tag, part: capitalized(spare.part.label), status }
 }
 
-view DrawerScreen() at "/drawer" in Layout {
+view DrawerScreen() at "/spares" in Layout {
   var is_adding = false
 
   live columns = [
@@ -31,11 +31,11 @@ view DrawerScreen() at "/drawer" in Layout {
   live rows = shop.stock.map(spare => row_for(spare, shop.free_stock.has(spare)))
   live table = data_table.table(@rows, row => "{row.id}", @columns, default_sort: "tag")
 
-  <title>"Drawer · Rework, Pair or Scrap"</title>
+  <title>"Spares · Rework, Pair or Scrap"</title>
   <main class="flow">
     <header>
       <hgroup>
-        <h1>"Drawer"</h1>
+        <h1>"Drawer of spares"</h1>
         <p>
           "{shop.stock.size.with_noun("spare", "spares")} to pair with, {shop.free_stock.size} free."
         </p>
@@ -71,9 +71,11 @@ view Sizes(spare: StockPart) {
       "{dimension.label} "
       if spare.sizes.get(dimension) is some(size) {
         <strong>"{size} µm "</strong>
-        <small class="muted">{deviation(size, shop.drawing.limits(dimension))}</small>
+        if not shop.drawing.limits(dimension).has(size) {
+          <span class="muted">{deviation(size, shop.drawing.limits(dimension))}</span>
+        }
       } else {
-        <small class="muted">"not measured"</small>
+        <span class="muted">"not measured"</span>
       }
     </div>
   }

@@ -17,7 +17,7 @@ test "a spare that's added can save a staff that would have been scrapped" {
   describe(tab, "Roller seat diameter", "380", "Still soft")
   expect heading(tab) == "Scrap this staff"
 
-  tab.click("Drawer")
+  tab.click("Spares")
   tab.click("Add a spare")
   tab.type("Upper jewel hole", "not for a roller")
   add_roller(tab, "RO-3", "0.371")
@@ -30,7 +30,7 @@ test "a spare that's added can save a staff that would have been scrapped" {
 }
 
 test "a spare needs a tag of its own and a sensible size, and a canceled form adds nothing" {
-  tab = open_tab("/drawer")
+  tab = open_tab("/spares")
   tab.click("Add a spare")
   for (tag, bore, reason) in [
     (" ", "390", "Give the part a tag"),
@@ -48,7 +48,7 @@ test "a spare needs a tag of its own and a sensible size, and a canceled form ad
 test "a promised spare shows its ticket and can't be removed, but a free one can" {
   tab = open_tab("/")
   promise_jewel(tab)
-  tab.click("Drawer")
+  tab.click("Spares")
   expect row_of(tab, "LJ-1")
     == "LJ-1 | Lower jewel | Lower jewel hole 95 µm 3 µm under | Promised to ticket 1 | "
   expect not tab.is_visible("Remove LJ-1")
@@ -59,7 +59,7 @@ test "a promised spare shows its ticket and can't be removed, but a free one can
 }
 
 test "a spare that's promised at another bench while its removal is being confirmed stays" {
-  tab = open_tab("/drawer")
+  tab = open_tab("/spares")
   tab.click("Remove LJ-1")
   promise_jewel(open_tab("/"))
   tab.click("Remove it")

@@ -48,7 +48,7 @@ view DrawingScreen() at "/drawing" in Layout {
       </header>
       for clearance in Clearance.all {
         <section
-          class="sheet clearance"
+          class="sheet clearance after-picture"
           class.shown={@shown == clearance}
           role="group"
           aria-label={clearance.label}
@@ -58,7 +58,7 @@ view DrawingScreen() at "/drawing" in Layout {
           <Chain clearance={clearance} on.change={@editing = value}/>
         </section>
       }
-      <label class="sheet">
+      <label class="sheet after-picture">
         "The most that can be lapped off a hardened staff, in µm"
         <input
           inputmode="numeric"

@@ -8,7 +8,7 @@ figure {
   print-color-adjust: exact;
 }
 
-svg { display: block; width: 100%; max-height: calc(100dvh - 11.5rem); }
+svg { display: block; overflow: visible; width: 100%; max-height: calc(100dvh - 11.5rem); }
 figcaption { margin-top: 0.5rem; color: inherit; font-size: 0.875rem; text-align: center; }
 
 .axis { stroke: #5d7389; stroke-dasharray: 16 4 3 4; }
@@ -37,5 +37,5 @@ figcaption { margin-top: 0.5rem; color: inherit; font-size: 0.875rem; text-align
 
 @media (max-width: 60rem) {
   svg { max-height: 24rem; }
-  .mark text { font-size: 15px; }
+  .mark { transform-box: fill-box; transform-origin: center; scale: 1.25; }
 }

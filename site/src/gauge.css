@@ -20,7 +20,7 @@
 .limits span:first-child { right: 100%; }
 .limits span:last-child { left: 100%; }
 
-/* The outline keeps a gap of a single size visible. */
+/* The outline keeps a gap of a single size visible, as a needle. */
 .gap {
   inset-block: 0.5rem;
   border-radius: 1px;
@@ -28,3 +28,5 @@
   box-shadow: 0 0 0 2px var(--ink);
   transition: left 300ms, right 300ms;
 }
+
+.gap.exact { inset-block: 0; }

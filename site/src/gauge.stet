@@ -20,7 +20,7 @@ pub view Gauge(limits: Span, gap: Span) {
       <span>{figure(limits.low)}</span>
       <span>{figure(limits.high)}</span>
     </Bar>
-    <Bar class="gap" scale={@scale} span={gap}/>
+    <Bar class="gap" class.exact={gap.width() == 0} scale={@scale} span={gap}/>
   </div>
 }
 

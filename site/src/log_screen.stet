@@ -49,20 +49,22 @@ view LogScreen() at "/log" in Layout {
 
   <title>"Log · Rework, Pair or Scrap"</title>
   <main class="flow">
-    <hgroup>
-      <h1>"Log"</h1>
-      if shop.tickets.is_empty() {
-        <p>
-          "Nothing has been logged yet. Each "
-          <a href="/">"interview"</a>
-          " ends in a ticket, which is kept here."
-        </p>
-      } else {
-        <p>
-          "{@saved} of {shop.tickets.size.with_noun("staff", "staffs")} kept out of the scrap bin."
-        </p>
-      }
-    </hgroup>
+    <header>
+      <hgroup>
+        <h1>"Log"</h1>
+        if shop.tickets.is_empty() {
+          <p>
+            "Nothing has been logged yet. Each "
+            <a href="/">"interview"</a>
+            " ends in a ticket, which is kept here."
+          </p>
+        } else {
+          <p>
+            "{@saved} of {shop.tickets.size.with_noun("staff", "staffs")} kept out of the scrap bin."
+          </p>
+        }
+      </hgroup>
+    </header>
     if not shop.tickets.is_empty() {
       <div class="sheet">
         <DataTable table={@table} label="Tickets">

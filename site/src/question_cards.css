@@ -41,5 +41,9 @@
 .hardened { background: linear-gradient(#1b2a6b, #6f8ff0 40%, #23205c); }
 .plated { background: linear-gradient(#a87a1f, #fbe7a6 40%, #94691a); }
 
+@media (max-width: 32rem) {
+  .choices { grid-template-columns: 1fr; }
+}
+
 .examples { display: flex; flex-wrap: wrap; gap: 0.5rem; }
 .examples h2 { width: 100%; margin: 0; font: inherit; color: var(--muted-foreground); }

@@ -18,7 +18,7 @@ pub view DimensionCard() {
       "if you're asked, and find out whether to rework it, pair it, have it approved or scrap it."
     </p>
   </hgroup>
-  <section class="sheet question">
+  <section class="sheet question after-picture">
     <h2>"Which dimension is off?"</h2>
     <div class="choices">
       for dimension in staff_dimensions {
@@ -39,7 +39,7 @@ pub view DimensionCard() {
       }
     </div>
   </section>
-  <section class="examples">
+  <section class="examples after-picture">
     <h2>"No staff to hand? Try one of these"</h2>
     for example in Example.all {
       <button class="small" on.click={bench.load(example)}>{example.label}</button>

@@ -21,7 +21,7 @@ view TicketScreen(number: Int) at "/log/{number}" in Layout {
         <VerdictCard case={ticket.case} verdict={ticket.verdict}>
           <Facts ticket={ticket}/>
         </VerdictCard>
-        <section class="sheet" aria-label="The sums">
+        <section class="sheet after-picture" aria-label="The sums">
           <ChainCards case={ticket.case} verdict={ticket.verdict}/>
         </section>
       </div>

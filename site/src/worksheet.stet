@@ -17,7 +17,7 @@ pub view Worksheet(case: Case, stock: List<StockPart>, advised: Route, on.choose
   live shown = Route.all.filter(route => route != :part_way or @has_part_way or route == advised)
   live selected = if @picked is some(route) and @shown.has(route) { route } else { advised }
 
-  <section class="sheet worksheet" aria-label="The working">
+  <section class="sheet worksheet after-picture" aria-label="The working">
     <tabs.Tabs
       id="routes"
       aria-label="Ways to save it"

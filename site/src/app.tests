@@ -1,0 +1,40 @@
+import test_tabs { css, open_tab }
+import ./steps { describe, enter, heading, promise_jewel }
+
+with test_tabs
+
+test "every screen fits a phone" {
+  tab = open_tab("/")
+  tab.resize(360, 740)
+  promise_jewel(tab)
+  for address in ["/", "/spares", "/log", "/log/1", "/drawing"] {
+    tab.visit(address)
+    expect not tab.overflows_horizontally(css("html"))
+  }
+
+  tab.visit("/")
+  describe(tab, "Overall length", "3024", "Hardened")
+  expect tab.count(css("[role=tab]")) == 4 and not tab.overflows_horizontally(css("html"))
+}
+
+test "an unknown address leads back to the interview" {
+  tab = open_tab("/nowhere")
+  tab.click("Go to the interview")
+  expect tab.is_visible("Which dimension is off?")
+}
+
+test "the farthest reading that's accepted still gets its verdict" {
+  tab = open_tab("/")
+  describe(tab, "Overall length", "6010", "Still soft")
+  expect heading(tab) == "Turn the overall length to 2995–3005 µm"
+}
+
+test "wandering about the page never breaks it" {
+  set_time_limit(120s)
+  tab = open_tab("/")
+  promise_jewel(tab)
+  tab.click("Next staff")
+  describe(tab, "Overall length", "3018", "Plated")
+  enter(tab, "2050")
+  tab.run_random_steps(60)
+}
