@@ -8,6 +8,7 @@ import ./drawer_screen
 import ./drawing_screen
 import ./interview_screen
 import ./log_screen
+import ./shop
 import ./ticket_screen
 
 fn current(section: Str) -> Literal? {
@@ -27,6 +28,12 @@ pub view Layout(children: view()) {
         </a>
       </nav>
     </header>
+    if shop.is_unreadable {
+      <p class="alert danger" role="alert">
+        "The saved spares and tickets couldn't be read, so these are the samples. "
+        "Check your printed tickets before you promise a spare."
+      </p>
+    }
     children()
     <dialog.ConfirmDialog/>
     <toasts.ToastList/>

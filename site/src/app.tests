@@ -38,3 +38,11 @@ test "wandering about the page never breaks it" {
   enter(tab, "2050")
   tab.run_random_steps(60)
 }
+
+test "a saved workshop that can't be read is reported" {
+  tab = open_tab("/")
+  expect tab.count(css(".alert.danger")) == 0
+  tab.store(:local, "workshop", `{"tickets": 3}`)
+  tab.reload()
+  expect tab.has_text(css(".alert.danger"), "couldn't be read")
+}

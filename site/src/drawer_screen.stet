@@ -6,6 +6,7 @@ import widgets/dialog
 import widgets/toasts
 import ./app { Layout }
 import ./case { StockPart }
+import ./samples { is_sample }
 import ./shop
 import ./spare_dialog { SpareDialog }
 import ./words { capitalized, deviation }
@@ -44,6 +45,12 @@ view DrawerScreen() at "/spares" in Layout {
         <Icon name={icons.plus}/>"Add a spare"
       </button>
     </header>
+    if shop.free_stock.any(is_sample) {
+      <p class="row muted">
+        "The drawer starts with made-up spares, so that there's something to try."
+        <button class="small" on.click={clear_samples()}>"Remove the samples"</button>
+      </p>
+    }
     <div class="sheet">
       <DataTable
         table={@table}
@@ -98,6 +105,19 @@ action remove(spare: StockPart) {
     is_destructive: true,
   ) {
     shop.remove_part(spare.id) catch refusal { toasts.show(refusal.message, kind: :error) }
+  }
+}
+
+action clear_samples() {
+  skip if running
+
+  if await dialog.confirm(
+    "Remove the sample spares?",
+    detail: "Your own spares stay, and so does any that's promised.",
+    accept: "Remove them",
+    is_destructive: true,
+  ) {
+    shop.remove_samples() catch refusal { toasts.show(refusal.message, kind: :error) }
   }
 }
 

@@ -66,3 +66,15 @@ test "a spare that's promised at another bench while its removal is being confir
   expect tab.has_text(css(".toast"), "Withdraw its ticket first.")
   expect row_of(tab, "LJ-1") is not none
 }
+
+test "the samples can be removed together, apart from one that's promised" {
+  tab = open_tab("/")
+  promise_jewel(tab)
+  tab.click("Spares")
+  tab.click("Add a spare")
+  add_roller(tab, "Mine", "390")
+  tab.click("Remove the samples")
+  tab.click("Remove them")
+  expect tab.texts(css("tbody td:first-child")) == ["LJ-1", "Mine"]
+  expect not tab.is_visible("Remove the samples")
+}

@@ -1,5 +1,5 @@
 // What a first visit starts with, so that there's something to try.
-import ./case { Finish, MatingPart }
+import ./case { Finish, MatingPart, StockPart }
 import ./microns { Microns }
 import ./movement { StaffDimension }
 import ./workshop { Workshop }
@@ -30,6 +30,14 @@ pub fn sample_workshop() -> Workshop {
   }
 
   workshop
+}
+
+// The samples were added first, and an id is never used again.
+pub fn is_sample(spare: StockPart) -> Bool { spare.id <= spares.size }
+
+// A sample that's been promised stays, as any other part does.
+pub fn remove_samples(edit workshop: Workshop) {
+  for spare in workshop.free_stock().filter(is_sample) { workshop.remove_part(spare.id) }
 }
 
 pub table Example | label: Str                   | dimension: StaffDimension | size: Microns | finish: Finish {

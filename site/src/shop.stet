@@ -11,6 +11,7 @@ import ./workshop { Refusal, Ticket }
 
 live store = storage.slot("workshop", sample_workshop())
 
+pub live is_unreadable = @store.is_unreadable
 pub live drawing = @store.value.drawing
 pub live stock = @store.value.stock
 pub live free_stock = @store.value.free_stock()
@@ -51,3 +52,7 @@ pub fn set_lapping_allowance(allowance: Allowance) {
 }
 
 pub fn restore_drawing() { @store.change(workshop => workshop.drawing = Drawing {}) }
+
+pub fn remove_samples() {
+  @store.change(workshop => samples.remove_samples(edit workshop))
+}
