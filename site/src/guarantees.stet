@@ -5,7 +5,7 @@ import ./chains { least, most }
 import ./microns { Microns, exactly }
 import ./movement { Clearance, Dimension, Link }
 import ./questions { is_given_up, follows, hopeless_stays_hopeless }
-import ./routes { Route, is_mate, is_target }
+import ./routes { Route, is_mate }
 
 // A real watch, in which every dimension has just one size.
 pub type Watch = Map<Dimension, Microns>
@@ -84,6 +84,22 @@ pub proof fn a_rework_only_removes_metal(
   claim if case.finish == :hardened { (size - case.size).abs() <= case.drawing.lapping_allowance }
 }
 
+// Whether the finish allows a cut to this size, and it stops at or before the drawing's far limit.
+spec fn is_fair_cut(case: Case, size: Int) -> Bool {
+  drawn = case.drawing.limits(case.dimension)
+  is_toward_drawing = if case.dimension == :roller_shoulder {
+    case.size < size <= drawn.high
+  } else {
+    drawn.low <= size < case.size
+  }
+
+  is_toward_drawing and match case.finish {
+    :soft => true
+    :hardened => (size - case.size).abs() <= case.drawing.lapping_allowance
+    :plated => false
+  }
+}
+
 // Scrapping is advised only if no further measurements could save the staff: not as it is, nor with
 // a spare that mates with it, nor by any cut toward its drawing.
 pub proof fn nothing_usable_is_scrapped(
@@ -98,8 +114,7 @@ pub proof fn nothing_usable_is_scrapped(
   require match verdict {
     :as_is => true
     :pair(spare) => is_mate(case, spare.part) and any part in stock { identical(part, spare) }
-    :rework(target) => target == exactly(size)
-      and (is_target(case, :rework, size) or is_target(case, :part_way, size))
+    :rework(target) => target == exactly(size) and is_fair_cut(case, size)
     :scrap => false
   }
 
@@ -109,6 +124,10 @@ pub proof fn nothing_usable_is_scrapped(
   prove is_hopeless(case, stock, :pair)
   prove is_hopeless(case, stock, :rework)
   prove is_hopeless(case, stock, :part_way)
+  prove if is_fair_cut(case, size) {
+    routes.is_target(case, :rework, size) or routes.is_target(case, :part_way, size)
+  }
+
   prove is_given_up(case, verdict) by { cases verdict }
 
   hopeless_stays_hopeless(case, later, verdict)
