@@ -83,6 +83,6 @@ h1:focus { outline: none; }
 
 @media print {
   body { background: none; }
-  .screen-only { display: none; }
-  .bench > aside { width: 9cm; margin-inline: auto; break-inside: avoid; }
+  .screen-only, .bench > aside { display: none; }
+  .bench { display: block; }
 }

@@ -5,7 +5,6 @@ figure {
   border-radius: 12px;
   background: radial-gradient(circle at 50% 45%, #24364a, #0f1822 80%);
   color: #c5d1dd;
-  print-color-adjust: exact;
 }
 
 svg { display: block; overflow: visible; width: 100%; max-height: calc(100dvh - 11.5rem); }
