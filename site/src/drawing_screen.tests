@@ -61,3 +61,10 @@ test "an open interview follows the drawing, and a ticket keeps the one that it 
   tab.visit("/log/1")
   expect sums(tab).last() == "Needs 3–15 µm | 4 | 14"
 }
+
+test "the picture shows the chain that's under the pointer" {
+  tab = open_tab("/drawing")
+  tab.hover(css("h2", text: "Wheel to bridge"))
+  expect tab.texts(css(".mark.changed")) == ["1692–1708 µm"]
+  expect tab.texts(css(".mark.off")) == ["595–605 µm", "1010–1030 µm"]
+}

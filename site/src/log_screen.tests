@@ -88,3 +88,13 @@ test "a verdict that can't be saved isn't lost" {
   tab.visit("/log")
   expect rows(tab).size == 1
 }
+
+test "a promised spare is on its ticket's picture, and not in the next staff's forecast or working" {
+  tab = open_tab("/")
+  promise_jewel(tab)
+  expect tab.texts(css(".mark")) == ["83 µm", "95 µm"]
+  tab.click("Next staff")
+  describe(tab, "Lower pivot diameter", "83", "Hardened")
+  expect tab.texts(css(".forecast li")) == ["As is 98–100 µm", "Scrap 101–104 µm"]
+  expect tab.texts(css("[role=tab]")).last() == "Pair ruled out"
+}
