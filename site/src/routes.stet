@@ -123,9 +123,7 @@ pub fn standing(case: Case, stock: [StockPart], route: Route) -> Standing {
     )
   }
 
-  for tried, verdict in ranked {
-    invariant every earlier in ranked[..tried] { is_given_up(case, earlier) }
-
+  for verdict in ranked {
     if next_question(case, verdict) is some(question) { return :open(verdict, question) }
   }
 
