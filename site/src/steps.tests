@@ -37,3 +37,19 @@ pub fn promise_jewel(tab: BrowserTab) {
   enter(tab, "103")
   tab.click("Promise LJ-1 and log it")
 }
+
+// Opens the page with no samples, and with just these spares. Their sizes are all left blank.
+pub fn open_with_blanks(kind: Str, tags: [Str]) -> BrowserTab {
+  tab = open_tab("/spares")
+  tab.click("Remove the samples")
+  tab.click("Remove them")
+  for tag in tags {
+    tab.click("Add a spare")
+    tab.type("Kind of part", kind)
+    tab.type("Tag on its packet", tag)
+    tab.click("Add it")
+  }
+
+  tab.click("Interview")
+  tab
+}
