@@ -62,7 +62,8 @@ fn best_route(watch: Watch, off: Dimension, finish: Finish, stock: [StockPart]) 
   if good_cuts.is_empty() { none } else { :part_way }
 }
 
-data Scene { watch: Watch, case: Case, stock: List<StockPart> }
+// `stock` has the spares' true sizes, and `drawer` only those that have been written down.
+data Scene { watch: Watch, case: Case, stock: List<StockPart>, drawer: List<StockPart> }
 
 // A watch that's made to its drawing but for one dimension, and spares that are up to 12 µm out.
 fn random_scene(seed: u32) -> Scene {
@@ -78,18 +79,48 @@ fn random_scene(seed: u32) -> Scene {
   })
 
   case = staff(off, watch[off], Finish.all[rng.below(3)])
-  Scene { watch, case, stock }
+  Scene { watch, case, stock, drawer: stock }
+}
+
+// The same with a few more spares of each kind, in which most sizes are as drawn and left blank.
+fn scene_with_blanks(seed: u32) -> Scene {
+  var scene = random_scene(seed), rng = random.new(seed)
+  for part in Part.all[1..] {
+    for _ in 0..rng.below(4) {
+      var actual = spare(scene.stock.size, part, []), written = copy actual
+      for d in part.dimensions() {
+        if rng.below(4) == 0 {
+          actual.sizes[d] = d.low - 12 + rng.below(d.high - d.low + 25)
+          written.sizes[d] = actual.sizes[d]
+        } else {
+          actual.sizes[d] = d.low + rng.below(d.high - d.low + 1)
+        }
+      }
+
+      scene.stock.push(actual)
+      scene.drawer.push(written)
+    }
+  }
+
+  scene
 }
 
 test "truthful answers lead to the route that someone who knew every size would take" (seed: u32) {
-  Scene { watch, case: start, stock } = random_scene(seed)
-  var case = start
-  while advise(case, stock) is :ask(_, question) {
-    case = given(case, [(question, watch[question])])
+  expect_best_route(random_scene(seed))
+}
+
+test "so they do when the drawer has blanks" (seed: u32) {
+  expect_best_route(scene_with_blanks(seed))
+}
+
+fn expect_best_route(take scene: Scene) {
+  while advise(scene.case, scene.drawer) is :ask(_, question) {
+    scene.case = given(scene.case, [(question, scene.watch[question])])
   }
 
+  Scene { watch, case, stock, drawer } = scene
   expected = best_route(watch, case.dimension, case.finish, stock)
-  :save(route, verdict) = advise(case, stock) else {
+  :save(route, verdict) = advise(case, drawer) else {
     expect expected is none
     return
   }
@@ -99,13 +130,13 @@ test "truthful answers lead to the route that someone who knew every size would 
     :rework(target) => for size in target.low..=target.high {
       expect runs_with(watch, [(case.dimension, size)])
     }
-    :pair(part) => expect runs_with_spare(watch, part)
+    :pair(part) => expect runs_with_spare(watch, stock[part.id])
     else => expect runs(watch)
   }
 }
 
 test "every question has an answer that keeps its route alive, even after skips" (seed: u32) {
-  Scene { watch, case: start, stock } = random_scene(seed)
+  Scene { watch, case: start, stock, .. } = random_scene(seed)
   var case = start, rng = random.new(seed)
   while advise(case, stock) is :ask(route, question) {
     readings = List.filled_by(question.high - question.low + 1, i => question.low + i)
@@ -118,7 +149,7 @@ test "every question has an answer that keeps its route alive, even after skips"
 
 test "the random scenes reach every route, and the scrap bin" {
   best = List.filled_by(400, seed => {
-    Scene { watch, case, stock } = random_scene(u32(seed))
+    Scene { watch, case, stock, .. } = random_scene(u32(seed))
     best_route(watch, case.dimension, case.finish, stock)
   })
 

@@ -100,8 +100,20 @@ spec fn is_fair_cut(case: Case, size: Int) -> Bool {
   }
 }
 
-// Scrapping is advised only if no further measurements could save the staff: not as it is, nor with
-// a spare that mates with it, nor by any cut toward its drawing.
+// Whether `later` could be this spare after more measuring: it keeps the sizes that it had, and any
+// new one is within its limits.
+spec fn could_measure_as(case: Case, spare: StockPart, later: StockPart) -> Bool {
+  later.id == spare.id and later.part == spare.part and every d: Dimension {
+    if spare.sizes.has(d) {
+      later.sizes.get(d) == spare.sizes.get(d)
+    } else if later.sizes.get(d) is some(size) {
+      is_as_drawn(case, d, size)
+    }
+  }
+}
+
+// Scrapping is advised only if no further measurements, of the movement or of a spare, could save
+// the staff: not as it is, nor with a spare that mates with it, nor by any cut toward its drawing.
 pub proof fn nothing_usable_is_scrapped(
   case: Case,
   later: Case,
@@ -113,7 +125,8 @@ pub proof fn nothing_usable_is_scrapped(
   require advise(case, stock, chosen: chosen) == :scrap and follows(later, case)
   require match verdict {
     :as_is => true
-    :pair(spare) => is_mate(case, spare.part) and any part in stock { identical(part, spare) }
+    :pair(measured) => is_mate(case, measured.part)
+      and any spare in stock { could_measure_as(case, spare, measured) }
     :rework(target) => target == exactly(size) and is_fair_cut(case, size)
     :scrap => false
   }
