@@ -1,11 +1,10 @@
 // The next thing to tell the machinist: a measurement to take, or a verdict.
-import ./case { Case, StockPart, Verdict }
-import ./movement { Dimension }
-import ./questions { is_given_up, is_worth_asking }
+import ./case { Case, SpareSize, StockPart, Verdict }
+import ./questions { Question, is_given_up, question_about }
 import ./routes { Route, candidates, is_possible, standing }
 
 // `route` is what the measurement could open up, or how the verdict is carried out.
-pub type Advice = ask(route: Route, question: Dimension) | save(route: Route, Verdict) | scrap
+pub type Advice = ask(route: Route, Question) | save(route: Route, Verdict) | scrap
 
 // The route whose sums explain the advice. A staff is scrapped because it doesn't work as it is.
 pub fn Advice.route(self) -> Route {
@@ -22,7 +21,13 @@ pub spec fn is_hopeless(case: Case, stock: [StockPart], route: Route) -> Bool {
 // Follows the best route that isn't closed, unless the machinist has chosen another that works.
 pub fn advise(case: Case, stock: [StockPart], chosen: Route? = none) -> Advice {
   claim match result {
-    :ask(_, question) => not case.answers.has(question) and question != case.dimension
+    :ask(route, Question { dimension, spare: some(spare) }) => route == :pair
+      and stock.has(spare)
+      and dimension.part == spare.part
+      and not spare.sizes.has(dimension)
+      and not case.skipped_blanks.has(SpareSize { id: spare.id, dimension })
+    :ask(_, Question { dimension, spare: none }) =>
+      not case.answers.has(dimension) and dimension != case.dimension
     :save(route, verdict) => is_possible(case, stock, route, verdict) and case.works(verdict)
     :scrap => true
   }
@@ -43,7 +48,7 @@ pub fn advise(case: Case, stock: [StockPart], chosen: Route? = none) -> Advice {
   for route in Route.all {
     match standing(case, stock, route) {
       :works(verdict) => return :save(route, verdict)
-      :open(_, question) => return :ask(route, question)
+      :open(verdict, dimension) => return :ask(route, question_about(verdict, dimension))
       :closed(_) => {}
     }
   }

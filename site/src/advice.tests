@@ -1,8 +1,8 @@
 import random
-import ./case { Finish, MatingPart }
+import ./case { Answer, Finish, MatingPart }
 import ./helpers { given, spare, staff }
 import ./microns { Microns, Span }
-import ./movement { Clearance, Drawing, Part, StaffDimension }
+import ./movement { Clearance, Dimension, Drawing, Part, StaffDimension }
 
 test "each verdict is reached by the questions that were worked out by hand" {
   stock = [spare(1, :upper_jewel, [(:upper_hole, 108)])]
@@ -10,7 +10,7 @@ test "each verdict is reached by the questions that were worked out by hand" {
     == :save(:rework, :rework(Span { low: 88, high: 92 }))
 
   plated = staff(:upper_pivot, 97, :plated)
-  expect advise(plated, stock) == :ask(:as_is, :upper_hole)
+  expect advise(plated, stock) == :ask(:as_is, Question { dimension: :upper_hole })
   expect advise(given(plated, [(:upper_hole, 102)]), stock) == :save(:as_is, :as_is)
   expect advise(given(plated, [(:upper_hole, 101)]), stock) == :save(:pair, :pair(stock[0]))
   expect advise(given(plated, [(:upper_hole, 101)]), []) == :scrap
@@ -105,6 +105,22 @@ fn scene_with_blanks(seed: u32) -> Scene {
   scene
 }
 
+fn answered(take scene: Scene, question: Question, answer: Answer) -> Scene {
+  dimension = question.dimension
+  match (question.spare, answer) {
+    (none, _) => scene.case.answers[dimension] = answer
+    (some(part), :measured(size)) => scene.drawer[part.id].sizes[dimension] = size
+    (some(part), :skipped) => scene.case.skipped_blanks.push(SpareSize { id: part.id, dimension })
+  }
+
+  scene
+}
+
+fn truth(scene: Scene, question: Question) -> Answer {
+  part = question.spare else return :measured(scene.watch[question.dimension])
+  :measured(scene.stock[part.id].sizes[question.dimension])
+}
+
 test "truthful answers lead to the route that someone who knew every size would take" (seed: u32) {
   expect_best_route(random_scene(seed))
 }
@@ -115,7 +131,7 @@ test "so they do when the drawer has blanks" (seed: u32) {
 
 fn expect_best_route(take scene: Scene) {
   while advise(scene.case, scene.drawer) is :ask(_, question) {
-    scene.case = given(scene.case, [(question, scene.watch[question])])
+    scene = answered(scene, question, truth(scene, question))
   }
 
   Scene { watch, case, stock, drawer } = scene
@@ -136,14 +152,23 @@ fn expect_best_route(take scene: Scene) {
 }
 
 test "every question has an answer that keeps its route alive, even after skips" (seed: u32) {
-  Scene { watch, case: start, stock, .. } = random_scene(seed)
-  var case = start, rng = random.new(seed)
-  while advise(case, stock) is :ask(route, question) {
-    readings = List.filled_by(question.high - question.low + 1, i => question.low + i)
-    expect readings.any(
-      size => standing(given(case, [(question, size)]), stock, route) is not :closed(_)
-    )
-    case.answers[question] = if rng.below(4) == 0 { :skipped } else { :measured(watch[question]) }
+  expect_useful_questions(random_scene(seed), seed)
+  expect_useful_questions(scene_with_blanks(seed), seed)
+}
+
+// An answer about a spare has to keep that very spare in the running.
+fn expect_useful_questions(take scene: Scene, seed: u32) {
+  var rng = random.new(seed)
+  while advise(scene.case, scene.drawer) is :ask(route, question) {
+    asked = question.dimension
+    expect List.filled_by(asked.high - asked.low + 1, i => asked.low + i).any(size => {
+      later = answered(scene, question, :measured(size))
+      stock = later.drawer.filter(part => question.spare is none or question.spare?.id == part.id)
+      standing(later.case, stock, route) is not :closed(_)
+    })
+
+    answer = if rng.below(4) == 0 { :skipped } else { truth(scene, question) }
+    scene = answered(scene, question, answer)
   }
 }
 

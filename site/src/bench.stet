@@ -1,10 +1,11 @@
 // The staff that's on the bench now. Each tab has its own, which survives a reload.
 import storage
 import ./advice { advise }
-import ./case { Answer, Finish }
+import ./case { Answer, Finish, SpareSize }
 import ./interview { Interview }
 import ./microns { Microns }
 import ./movement { Dimension, StaffDimension }
+import ./questions { Question }
 import ./routes { Route }
 import ./samples { Example }
 import ./shop
@@ -44,8 +45,13 @@ pub fn set_finish(finish: Finish?) { @store.change(it => it.finish = finish) }
 
 pub fn choose_route(route: Route?) { @store.change(it => it.chosen = route) }
 
-pub fn answer(dimension: Dimension, answer: Answer) {
-  @store.change(it => it.answers[dimension] = answer)
+// A spare's reading goes into the drawer, where it outlasts the interview.
+pub fn answer(question: Question, answer: Answer) {
+  dimension = question.dimension
+  spare = question.spare else return @store.change(it => it.answers[dimension] = answer)
+  blank = SpareSize { id: spare.id, dimension }
+  if answer is :measured(reading) { shop.fill_blank(blank, reading) }
+  @store.change(it => it.spare_answers[blank] = answer)
 }
 
 pub fn take_back_answer(dimension: Dimension) {

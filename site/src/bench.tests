@@ -1,6 +1,6 @@
 // Interviews that ask for a size that a spare was put in the drawer without.
-import test_tabs { BrowserTab }
-import ./steps { describe, enter, heading, open_with_blanks }
+import test_tabs { BrowserTab, css }
+import ./steps { describe, enter, heading, open_with_blanks, sums }
 
 with test_tabs
 
@@ -10,8 +10,70 @@ fn describe_tight_staff(tab: BrowserTab) {
   enter(tab, "99")
 }
 
+// The sizes that Spares shows, in the order of the tags.
+fn drawer(tab: BrowserTab) -> List<Text> {
+  tab.click("Spares")
+  sizes = tab.texts(css("tbody td:nth-child(3)"))
+  tab.click("Interview")
+  sizes
+}
+
 test "a blank spare that could save a staff is asked about" {
   tab = open_with_blanks("Upper jewel", ["NEW"])
   describe_tight_staff(tab)
   expect heading(tab) == "Measure the upper jewel hole of spare NEW"
+  expect tab.texts(css(".forecast li")) == ["Scrap 98–99 µm", "Pair 100–104 µm"]
+  expect tab.texts(css(".mark")) == ["95 µm", "?"]
+  expect tab.texts(css(".reason"))
+    == ["Upper jewel NEW might work. The upper jewel hole of spare NEW would help to tell."]
+
+  enter(tab, "102")
+  expect heading(tab) == "Pair it with upper jewel NEW"
+    and sums(tab).last()?.ends_with("| 7 | 7") == true
+  tab.click("Promise NEW and log it")
+  expect tab.address() == "/log/1" and sums(tab)[0] == "Upper jewel hole NEW | +102 | +102"
+}
+
+test "a reading that doesn't save this staff stays in the drawer for the next" {
+  tab = open_with_blanks("Upper jewel", ["NEW"])
+  describe_tight_staff(tab)
+  enter(tab, "99")
+  expect heading(tab) == "Scrap this staff" and tab.count(css(".caveat")) == 0
+  expect drawer(tab) == ["Upper jewel hole 99 µm"]
+  tab.reload()
+  expect drawer(tab) == ["Upper jewel hole 99 µm"]
+
+  tab.click("Start over")
+  describe(tab, "Upper pivot diameter", "94", "Plated")
+  enter(tab, "98")
+  expect heading(tab) == "Pair it with upper jewel NEW"
+    and sums(tab).last()?.ends_with("| 5 | 5") == true
+}
+
+test "a spare that can't be measured gets the warning, and is asked about in the next interview" {
+  tab = open_with_blanks("Upper jewel", ["NEW"])
+  describe_tight_staff(tab)
+  tab.click("I can't measure it")
+  expect heading(tab) == "Scrap this staff"
+  expect tab.texts(css(".caveat"))
+    == ["A measurement that you skipped might still save it. Take that answer back to try."]
+  expect drawer(tab) == ["Upper jewel hole not measured"]
+
+  tab.click("Start over")
+  describe_tight_staff(tab)
+  expect heading(tab) == "Measure the upper jewel hole of spare NEW"
+}
+
+test "each blank spare gets a question of its own, with an empty field" {
+  tab = open_with_blanks("Upper jewel", ["A", "B"])
+  describe_tight_staff(tab)
+  expect heading(tab) == "Measure the upper jewel hole of spare A"
+  expect tab.texts(css(".forecast li")) == ["Pair, perhaps 98–99 µm", "Pair 100–104 µm"]
+  enter(tab, "98")
+  expect heading(tab) == "Measure the upper jewel hole of spare B"
+    and tab.value("Your reading") == ""
+  enter(tab, "100")
+  expect heading(tab) == "Pair it with upper jewel B"
+    and sums(tab).last()?.ends_with("| 5 | 5") == true
+  expect drawer(tab) == ["Upper jewel hole 98 µm", "Upper jewel hole 100 µm"]
 }

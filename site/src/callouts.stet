@@ -67,7 +67,10 @@ pub fn marks(case: Case, verdict: Verdict) -> List<Mark> {
 
 pub fn advice_marks(case: Case, advice: Advice) -> List<Mark> {
   match advice {
-    :ask(_, dimension) => marks(case, :as_is) + [Mark { dimension, text: "?", tone: :asked }]
+    :ask(_, question) => {
+      verdict: Verdict = if question.spare is some(spare) { :pair(spare) } else { :as_is }
+      marks(case, verdict) + [Mark { dimension: question.dimension, text: "?", tone: :asked }]
+    }
     :save(_, verdict) => marks(case, verdict)
     :scrap => marks(case, :scrap)
   }

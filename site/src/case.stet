@@ -12,6 +12,9 @@ pub type MatingPart = Part where it != :staff
 // A spare part in the drawer. A size that's missing from `sizes` was never measured.
 pub data StockPart { key id: Int, tag: Text, part: MatingPart, sizes: Map<Dimension, Microns> }
 
+// One dimension of the spare that has this id.
+pub data SpareSize { id: Int, dimension: Dimension }
+
 // A rework says the sizes between which the cut has to end.
 pub type Verdict = rework(SizeLimits) | as_is | pair(StockPart) | scrap
 
@@ -20,7 +23,9 @@ pub data Case {
   dimension: StaffDimension,
   size: Microns,
   finish: Finish,
+  // These are about the movement. A spare's readings are in the drawer, so only its skips are here.
   answers: Map<Dimension, Answer> = Map(),
+  skipped_blanks: List<SpareSize> = [],
 }
 
 // Whether the verdict puts a stocked part in place of the one that has this dimension.

@@ -28,6 +28,7 @@ fn faulty_mates(case: Case, verdict: Verdict) -> List<Text> {
 
 fn could_be_saved_by_skipped(take case: Case, stock: [StockPart]) -> Bool {
   case.answers.retain((_, answer) => answer != :skipped)
+  case.skipped_blanks.clear()
   advise(case, stock) != :scrap
 }
 

@@ -2,7 +2,7 @@
 import ./advice { Advice, advise }
 import ./case { Case, StockPart }
 import ./microns { Span, exactly }
-import ./movement { Dimension }
+import ./questions { Question }
 import ./routes { Route }
 
 // A route that's `likely` needs more measurements after this one.
@@ -22,13 +22,21 @@ fn outlook(advice: Advice) -> Outlook {
 }
 
 // The dimension's limits, cut into runs of readings that have the same outlook.
-pub fn forecast(take case: Case, stock: [StockPart], dimension: Dimension) -> List<Band> {
+pub fn forecast(take case: Case, take stock: List<StockPart>, question: Question) -> List<Band> {
+  dimension = question.dimension
   limits = case.drawing.limits(dimension)
   var bands = List<Band>()
   if limits.width() > widest_tolerance { return bands }
 
   for reading in limits.low..=limits.high {
-    case.answers[dimension] = :measured(reading)
+    if question.spare is some(asked) {
+      for edit spare in stock {
+        if spare.id == asked.id { spare.sizes[dimension] = reading }
+      }
+    } else {
+      case.answers[dimension] = :measured(reading)
+    }
+
     next = outlook(advise(case, stock))
     if edit bands.last() is some(band) and band.outlook == next {
       band.readings.high = reading

@@ -1,7 +1,7 @@
 import ./helpers { staff }
 
 test "the readings are grouped by where they lead" {
-  expect forecast(staff(:upper_pivot, 97, :plated), [], :upper_hole) == [
+  expect forecast(staff(:upper_pivot, 97, :plated), [], Question { dimension: :upper_hole }) == [
     Band { readings: Span { low: 98, high: 101 }, outlook: :scrap },
     Band { readings: Span { low: 102, high: 104 }, outlook: :settled(:as_is) },
   ]
@@ -10,5 +10,5 @@ test "the readings are grouped by where they lead" {
 test "a very loose tolerance has no forecast" {
   var case = staff(:length, 3018, :plated)
   case.drawing.sizes[:cock_height] = Span { low: 2000, high: 2101 }
-  expect forecast(case, [], :cock_height).is_empty()
+  expect forecast(case, [], Question { dimension: :cock_height }).is_empty()
 }

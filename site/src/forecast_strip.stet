@@ -1,7 +1,7 @@
 // Shows why a measurement is worth taking, by where each reading would lead.
 import ./case { Case }
 import ./forecast { Outlook, forecast }
-import ./movement { Dimension }
+import ./questions { Question }
 import ./reasons { route_label }
 import ./shop
 
@@ -20,8 +20,8 @@ table tone(outlook: Outlook) -> Literal {
   _                                   => "rework"
 }
 
-pub view ForecastStrip(case: Case, dimension: Dimension) {
-  live bands = forecast(case, shop.free_stock, dimension)
+pub view ForecastStrip(case: Case, question: Question) {
+  live bands = forecast(case, shop.free_stock, question)
 
   if @bands.is_empty() { return }
   <div class="forecast">

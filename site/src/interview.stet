@@ -1,6 +1,6 @@
 // The answers that have been given so far, and the question that they lead to.
 import json { Json }
-import ./case { Answer, Case, Finish }
+import ./case { Answer, Case, Finish, SpareSize }
 import ./microns { Microns }
 import ./movement { Dimension, Drawing, StaffDimension }
 import ./routes { Route }
@@ -10,6 +10,8 @@ pub data Interview {
   size: Microns? = none,
   finish: Finish? = none,
   answers: Map<Dimension, Answer> = Map(),
+  // A reading here is only a record of what was answered. The advice goes by the drawer.
+  spare_answers: Map<SpareSize, Answer> = Map(),
   // A route that the machinist would rather take than the one that's advised.
   chosen: Route? = none,
 }
@@ -32,7 +34,11 @@ pub fn Interview.stage(self, drawing: Drawing) -> Stage {
   size = @size else return :what_size(dimension)
   if drawing.limits(dimension).has(size) { return :within_drawing(dimension, size) }
   finish = @finish else return :what_finish(dimension, size)
-  :weighing(Case { drawing, dimension, size, finish, answers: @answers })
+  skipped_blanks = @spare_answers.filter_map((blank, answer) => {
+    if answer == :skipped { blank } else { none }
+  })
+
+  :weighing(Case { drawing, dimension, size, finish, answers: @answers, skipped_blanks })
 }
 
 // The size and the choice of route go with their dimension. The other measurements are still true.

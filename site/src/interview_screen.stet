@@ -9,6 +9,7 @@ import ./question_cards { DimensionCard, FinishCard, MateCard, SizeCard, WithinD
 import ./shop
 import ./transcript { Transcript }
 import ./verdict_card { VerdictCard }
+import ./words { asked_for }
 import ./worksheet { Worksheet }
 
 view InterviewScreen() at "/" in Layout {
@@ -32,7 +33,7 @@ view Weighing(case: Case) {
   advice = bench.advice else return
 
   match advice {
-    :ask(_, question) => <MateCard key={question.name} case={case} dimension={question}/>
+    :ask(_, question) => <MateCard key={asked_for(question)} case={case} question={question}/>
     :save(_, verdict) => <Decision case={case} verdict={verdict}/>
     :scrap => <Decision case={case} verdict={:scrap}/>
   }

@@ -1,14 +1,16 @@
 // A card for each question of the interview.
 import icons { Icon }
+import widgets/toasts
 import ./bench
-import ./case { Case, Finish }
+import ./case { Answer, Case, Finish }
 import ./forecast_strip { ForecastStrip }
 import ./microns { Microns }
-import ./movement { Dimension, StaffDimension, staff_dimensions }
+import ./movement { StaffDimension, staff_dimensions }
+import ./questions { Question }
 import ./samples { Example }
 import ./shop
 import ./size_form { SizeForm }
-import ./words { finish_label, how_to_measure, letter, noun }
+import ./words { asked_for, finish_label, how_to_measure, letter, noun }
 
 pub view DimensionCard() {
   <hgroup class="welcome">
@@ -90,19 +92,20 @@ pub view FinishCard() {
   </section>
 }
 
-pub view MateCard(case: Case, dimension: Dimension) {
+pub view MateCard(case: Case, question: Question) {
+  fn reply(answer: Answer) {
+    bench.answer(question, answer) catch refusal { toasts.show(refusal.message, kind: :error) }
+  }
+
   <section class="sheet question">
-    <h1>"Measure the {noun(dimension)}"</h1>
-    <p>{how_to_measure(dimension)}</p>
-    <SizeForm
-      limits={case.drawing.limits(dimension)}
-      on.size={bench.answer(dimension, :measured(value))}
-    >
-      <button type="button" class="ghost" on.click={bench.answer(dimension, :skipped)}>
+    <h1>"Measure the {asked_for(question)}"</h1>
+    <p>{how_to_measure(question.dimension)}</p>
+    <SizeForm limits={case.drawing.limits(question.dimension)} on.size={reply(:measured(value))}>
+      <button type="button" class="ghost" on.click={reply(:skipped)}>
         <Icon name={icons.skip_forward}/>
         "I can't measure it"
       </button>
     </SizeForm>
-    <ForecastStrip case={case} dimension={dimension}/>
+    <ForecastStrip case={case} question={question}/>
   </section>
 }

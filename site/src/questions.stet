@@ -1,12 +1,28 @@
 // Whether more measuring could save a verdict that fails at its worst case, and what to measure.
-import ./case { Case, Verdict }
+import ./case { Case, SpareSize, StockPart, Verdict }
 import ./chains { least, most }
 import ./movement { Allowance, Clearance, Dimension, Link }
 
+// A measurement to take: of a spare in the drawer, or if there's none, of the movement.
+pub data Question { dimension: Dimension, spare: StockPart? = none }
+
+// A dimension is measured on the part that would end up in the watch.
+pub fn question_about(verdict: Verdict, dimension: Dimension) -> Question {
+  if verdict is :pair(spare) and verdict.replaces(dimension) {
+    Question { dimension, spare }
+  } else {
+    Question { dimension }
+  }
+}
+
+// Whether the question has been neither answered nor skipped.
 pub fn can_ask(case: Case, verdict: Verdict, dimension: Dimension) -> Bool {
-  dimension != case.dimension
-    and not case.answers.has(dimension)
-    and not verdict.replaces(dimension)
+  if verdict is :pair(spare) and verdict.replaces(dimension) {
+    not spare.sizes.has(dimension)
+      and not case.skipped_blanks.has(SpareSize { id: spare.id, dimension })
+  } else {
+    dimension != case.dimension and not case.answers.has(dimension)
+  }
 }
 
 // Whether the clearance would hold if the measurements that are left all came out well.

@@ -1,7 +1,8 @@
 // Says how each route stands, and why.
 import ./case { Case }
+import ./questions { question_about }
 import ./routes { Route, Standing }
-import ./words { capitalized, headline, noun, spare_name }
+import ./words { asked_for, capitalized, headline, spare_name }
 
 pub table route_label(route: Route) -> Str {
   :rework   => "Rework"
@@ -19,14 +20,14 @@ pub table standing_label(standing: Standing) -> Str {
 pub fn reason(case: Case, route: Route, standing: Standing) -> Text {
   match standing {
     :works(verdict) => "{headline(case, verdict)}."
-    :open(verdict, question) => {
+    :open(verdict, dimension) => {
       subject = match verdict {
         :rework(target) => "A cut to {target.label()}"
         :pair(spare) => capitalized(spare_name(spare))
         :as_is | :scrap => "The staff as it is"
       }
 
-      "{subject} might work. The {noun(question)} would help to tell."
+      "{subject} might work. The {asked_for(question_about(verdict, dimension))} would help to tell."
     }
     :closed(some(:rework(target))) =>
       "No cut is sure to satisfy every clearance. The nearest miss is {target.label()}."

@@ -2,7 +2,7 @@
 import locale
 import storage
 import time
-import ./case { Case, MatingPart, Verdict }
+import ./case { Case, MatingPart, SpareSize, Verdict }
 import ./limits { Subject }
 import ./microns { Microns }
 import ./movement { Allowance, Dimension, Drawing }
@@ -42,6 +42,10 @@ pub fn add_part(part: MatingPart, tag: Str, sizes: Map<Dimension, Microns>) {
 }
 
 pub fn remove_part(id: Int) { @store.change(workshop => workshop.remove_part(id)) }
+
+pub fn fill_blank(blank: SpareSize, reading: Microns) {
+  @store.change(workshop => workshop.fill_blank(blank, reading))
+}
 
 pub fn set_limits(subject: Subject, low: Int, high: Int) {
   @store.change(workshop => limits.set_limits(edit workshop.drawing, subject, low, high))

@@ -2,6 +2,7 @@
 import ./case { Case, Finish, StockPart, Verdict }
 import ./microns { Microns, Span }
 import ./movement { Dimension, SizeLimits, StaffDimension }
+import ./questions { Question }
 
 pub table how_to_measure(dimension: Dimension) -> Str {
   :upper_pivot or :lower_pivot                => "Across the straight part of the pivot, clear of the cone."
@@ -33,6 +34,12 @@ pub fn capitalized(text: Str) -> Text { text.first_bytes(1).upper_ascii() + text
 
 // A dimension's name, for the middle of a sentence.
 pub fn noun(dimension: Dimension) -> Text { dimension.label.lower_ascii() }
+
+// What a question asks for, for the middle of a sentence.
+pub fn asked_for(question: Question) -> Text {
+  name = noun(question.dimension)
+  if question.spare is some(spare) { "{name} of spare {spare.tag}" } else { name }
+}
 
 // The letter by which the picture knows a dimension of the staff.
 pub fn letter(dimension: StaffDimension) -> Text { "{Char(u8(65 + Int(dimension)))}" }

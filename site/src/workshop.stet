@@ -2,7 +2,7 @@
 import json { Json }
 import time
 import unicode
-import ./case { Case, MatingPart, StockPart, Verdict }
+import ./case { Case, MatingPart, SpareSize, StockPart, Verdict }
 import ./microns { Microns }
 import ./movement { Dimension, Drawing }
 
@@ -50,6 +50,7 @@ pub table Refusal | message: Str {
   tag_is_taken    | "Another part in the drawer has that tag."
   part_is_taken   | "That part has been promised to another staff, or has left the drawer."
   part_is_needed  | "That part is promised to a staff. Withdraw its ticket first."
+  size_is_known   | "That size has just been measured at another bench."
   drawing_changed | "The drawing has changed since this advice was given."
   not_saved       | "This browser couldn't save the ticket, so nothing has been logged or promised."
 }
@@ -92,6 +93,15 @@ pub fn Workshop.remove_part(edit self, id: Int) {
 
   if @is_promised(id) { fail Refusal.part_is_needed }
   _ = @stock.remove(@stock.find_where(part => part.id == id) else return)
+}
+
+// Writes down a size that a free spare was missing. The question may be older than another tab's
+// changes, so what it relied on is checked again.
+pub fn Workshop.fill_blank(edit self, blank: SpareSize, reading: Microns) {
+  at = @stock.find_where(part => part.id == blank.id) else fail Refusal.part_is_taken
+  if @is_promised(blank.id) { fail Refusal.part_is_taken }
+  if @stock[at].sizes.has(blank.dimension) { fail Refusal.size_is_known }
+  @stock[at].sizes[blank.dimension] = reading
 }
 
 // Logs a verdict, and returns its ticket's number. The advice may be older than another tab's
