@@ -39,8 +39,8 @@ The brief left these open, so they're decided here:
   blank size as it would for one of the movement's. Spares that might work are tried one at a time:
   first the one that leaves the most room, or misses by least, at its worst case, and of equals the
   one that was added first. For each, it asks for the widest tolerance in the first chain that fails.
-- A spare's reading goes into the drawer at once, and later interviews use it. A skip lasts for one
-  interview.
+- A spare's reading goes into the drawer at once, and later interviews use it. Taking it back blanks
+  the size again, unless the spare is promised by then. A skip lasts for one interview.
 - A reading finer than a micron is refused and not rounded. So is one that's under half or over twice
   the drawing's size, which is taken for a slipped decimal point.
 - A mating part that measures outside its own drawing is used as measured, with a warning.

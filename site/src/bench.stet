@@ -57,3 +57,11 @@ pub fn answer(question: Question, answer: Answer) {
 pub fn take_back_answer(dimension: Dimension) {
   @store.change(it => it.take_back_answer(dimension))
 }
+
+pub fn take_back_spare_answer(size: SpareSize) {
+  if @interview.spare_answers.get(size) is some(:measured(reading)) {
+    shop.take_back_reading(size, reading)
+  }
+
+  @store.change(it => it.spare_answers.retain((answered, _) => answered != size))
+}

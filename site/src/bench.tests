@@ -1,6 +1,6 @@
 // Interviews that ask for a size that a spare was put in the drawer without.
 import test_tabs { BrowserTab, css }
-import ./steps { describe, enter, heading, open_with_blanks, sums }
+import ./steps { describe, enter, heading, open_with, open_with_blanks, sums }
 
 with test_tabs
 
@@ -76,4 +76,60 @@ test "each blank spare gets a question of its own, with an empty field" {
   expect heading(tab) == "Pair it with upper jewel B"
     and sums(tab).last()?.ends_with("| 5 | 5") == true
   expect drawer(tab) == ["Upper jewel hole 98 µm", "Upper jewel hole 100 µm"]
+}
+
+test "taking a spare's reading back blanks it again, even after a reload" {
+  tab = open_with_blanks("Upper jewel", ["NEW"])
+  describe_tight_staff(tab)
+  enter(tab, "102")
+  tab.reload()
+  expect tab.texts(css(".asked"))[3..] == ["Upper jewel hole", "Upper jewel hole of spare NEW"]
+  expect tab.texts(css(".answered"))[3..] == ["99 µm", "102 µm"]
+
+  tab.click("Take back the upper jewel hole of spare NEW")
+  expect drawer(tab) == ["Upper jewel hole not measured"]
+  expect heading(tab) == "Measure the upper jewel hole of spare NEW"
+  expect tab.texts(css(".answered"))[3..] == ["99 µm"]
+}
+
+test "a skip can be taken back, and leaves alone a reading that another bench has taken since" {
+  tab = open_with_blanks("Upper jewel", ["NEW"])
+  describe_tight_staff(tab)
+  tab.click("I can't measure it")
+  expect tab.texts(css(".answered")).last() == "Not measured"
+  tab.click("Take back the upper jewel hole of spare NEW")
+  expect heading(tab) == "Measure the upper jewel hole of spare NEW"
+
+  tab.click("I can't measure it")
+  other = open_with("Upper pivot diameter", "95", "Plated")
+  enter(other, "99")
+  enter(other, "103")
+  expect heading(tab) == "Pair it with upper jewel NEW"
+  tab.click("Take back the upper jewel hole of spare NEW")
+  expect drawer(tab) == ["Upper jewel hole 103 µm"]
+}
+
+test "a reading stays once another bench has promised the spare" {
+  tab = open_with_blanks("Upper jewel", ["NEW"])
+  describe_tight_staff(tab)
+  enter(tab, "102")
+  other = open_with("Upper pivot diameter", "96", "Plated")
+  enter(other, "99")
+  other.click("Promise NEW and log it")
+
+  tab.click("Take back the upper jewel hole of spare NEW")
+  expect drawer(tab) == ["Upper jewel hole 102 µm"] and heading(tab) == "Scrap this staff"
+  expect tab.texts(css(".caveat"))
+    == ["Upper jewel NEW would save it, but it's promised to ticket 1."]
+}
+
+test "a spare that's removed takes its answer with it" {
+  tab = open_with_blanks("Upper jewel", ["NEW"])
+  describe_tight_staff(tab)
+  enter(tab, "102")
+  tab.click("Spares")
+  tab.click("Remove NEW")
+  tab.click("Remove it")
+  tab.click("Interview")
+  expect heading(tab) == "Scrap this staff" and tab.texts(css(".answered"))[3..] == ["99 µm"]
 }

@@ -2,7 +2,7 @@
 import locale
 import storage
 import time
-import ./case { Case, MatingPart, SpareSize, Verdict }
+import ./case { Case, MatingPart, SpareSize, StockPart, Verdict }
 import ./limits { Subject }
 import ./microns { Microns }
 import ./movement { Allowance, Dimension, Drawing }
@@ -18,6 +18,8 @@ pub live free_stock = @store.value.free_stock()
 pub live tickets = @store.value.tickets
 
 pub fn ticket(number: Int) -> Ticket? { @tickets.first_where(ticket => ticket.number == number) }
+
+pub fn spare(id: Int) -> StockPart? { @stock.first_where(part => part.id == id) }
 
 pub fn ticket_holding(id: Int) -> Ticket? { @store.value.ticket_holding(id) }
 
@@ -45,6 +47,10 @@ pub fn remove_part(id: Int) { @store.change(workshop => workshop.remove_part(id)
 
 pub fn fill_blank(blank: SpareSize, reading: Microns) {
   @store.change(workshop => workshop.fill_blank(blank, reading))
+}
+
+pub fn take_back_reading(size: SpareSize, reading: Microns) {
+  @store.change(workshop => workshop.take_back_reading(size, reading))
 }
 
 pub fn set_limits(subject: Subject, low: Int, high: Int) {

@@ -1,9 +1,11 @@
 // The answers so far. Any of them can be taken back, and is asked again if it still matters.
 import icons { Icon }
 import ./bench
+import ./case { Answer }
+import ./questions { Question }
 import ./reasons { route_label }
 import ./shop
-import ./words { deviation, finish_label, noun }
+import ./words { asked_for, capitalized, deviation, finish_label }
 
 pub view Transcript() {
   <section class="transcript" aria-label="Your answers">
@@ -25,21 +27,19 @@ pub view Transcript() {
         </Line>
       }
       for dimension, answer in bench.interview.answers {
-        <Line
-          label={dimension.label}
-          about="the {noun(dimension)}"
+        <AnswerLine
+          question={Question { dimension }}
+          answer={answer}
           on.undo={bench.take_back_answer(dimension)}
-        >
-          match answer {
-            :measured(size) => {
-              "{size} µm "
-              if not shop.drawing.limits(dimension).has(size) {
-                <small>{deviation(size, shop.drawing.limits(dimension))}</small>
-              }
-            }
-            :skipped => "Not measured"
-          }
-        </Line>
+        />
+      }
+      for size, answer in bench.interview.spare_answers {
+        spare = shop.spare(size.id) else continue
+        <AnswerLine
+          question={Question { dimension: size.dimension, spare }}
+          answer={answer}
+          on.undo={bench.take_back_spare_answer(size)}
+        />
       }
       if bench.interview.chosen is some(route) {
         <Line label="Your choice" about="your choice" on.undo={bench.choose_route(none)}>
@@ -52,6 +52,21 @@ pub view Transcript() {
       "Start over"
     </button>
   </section>
+}
+
+view AnswerLine(question: Question, answer: Answer, on.undo) {
+  name = asked_for(question)
+  limits = shop.drawing.limits(question.dimension)
+
+  <Line label={capitalized(name)} about="the {name}" on.undo={on.undo()}>
+    match answer {
+      :measured(size) => {
+        "{size} µm "
+        if not limits.has(size) { <small>{deviation(size, limits)}</small> }
+      }
+      :skipped => "Not measured"
+    }
+  </Line>
 }
 
 view Line(label: Str, about: Str, children: view(), on.undo) {

@@ -48,7 +48,7 @@ pub fn Workshop.new() -> Workshop { Workshop {} }
 pub table Refusal | message: Str {
   tag_is_blank    | "Give the part a tag, so that it can be found in the drawer."
   tag_is_taken    | "Another part in the drawer has that tag."
-  part_is_taken   | "That part has been promised to another staff, or has left the drawer."
+  part_is_taken   | "That part has been promised to another staff, or has changed or left the drawer."
   part_is_needed  | "That part is promised to a staff. Withdraw its ticket first."
   size_is_known   | "That size has just been measured at another bench."
   drawing_changed | "The drawing has changed since this advice was given."
@@ -102,6 +102,13 @@ pub fn Workshop.fill_blank(edit self, blank: SpareSize, reading: Microns) {
   if @is_promised(blank.id) { fail Refusal.part_is_taken }
   if @stock[at].sizes.has(blank.dimension) { fail Refusal.size_is_known }
   @stock[at].sizes[blank.dimension] = reading
+}
+
+// Undoes `fill_blank`, unless a ticket now relies on the reading or another has taken its place.
+pub fn Workshop.take_back_reading(edit self, size: SpareSize, reading: Microns) {
+  at = @stock.find_where(part => part.id == size.id) else return
+  if @is_promised(size.id) or @stock[at].sizes.get(size.dimension) != reading { return }
+  _ = @stock[at].sizes.swap_remove(size.dimension)
 }
 
 // Logs a verdict, and returns its ticket's number. The advice may be older than another tab's

@@ -54,3 +54,38 @@ test "a saved workshop reads back, unless it promises a part twice" {
   twice = saved.replace(`"tickets":[`, `"tickets":[` + json.encode(workshop.tickets[0]) + ",")
   expect twice != saved and json.try_decode<Workshop>(twice) is none
 }
+
+const hole = SpareSize { id: 1, dimension: :upper_hole }
+
+fn with_one_blank() -> Workshop {
+  var workshop = Workshop()
+  workshop.add_part(:upper_jewel, "NEW", Map())
+  workshop
+}
+
+test "of two benches that measure one blank the first stands, and only its reading is taken back" {
+  var workshop = with_one_blank()
+  workshop.fill_blank(hole, 102)
+  expect workshop.fill_blank(hole, 103) fails :size_is_known
+  workshop.take_back_reading(hole, 103)
+  expect workshop.stock[0].sizes.get(:upper_hole) == 102
+  workshop.take_back_reading(hole, 102)
+  expect workshop == with_one_blank()
+}
+
+test "a spare isn't promised on a reading that has been taken back" {
+  var workshop = with_one_blank()
+  workshop.fill_blank(hole, 102)
+  measured = copy workshop.stock[0]
+  workshop.take_back_reading(hole, 102)
+  expect pair_with(edit workshop, measured) fails :part_is_taken
+}
+
+test "a blank isn't filled once its spare is promised or gone" {
+  var workshop = with_one_blank()
+  number = pair_with(edit workshop, copy workshop.stock[0])
+  expect workshop.fill_blank(hole, 102) fails :part_is_taken
+  workshop.withdraw(number)
+  workshop.remove_part(hole.id)
+  expect workshop.fill_blank(hole, 102) fails :part_is_taken
+}
