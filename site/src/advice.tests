@@ -83,8 +83,16 @@ fn random_scene(seed: u32) -> Scene {
 }
 
 // The same with a few more spares of each kind, in which most sizes are as drawn and left blank.
+// A part that's as drawn can only make up for a near miss, and a rework needs no spare, so the
+// staff is close to its drawing and usually plated.
 fn scene_with_blanks(seed: u32) -> Scene {
-  var scene = random_scene(seed), rng = random.new(seed)
+  var scene = random_scene(seed), rng = random.new(u64(seed) + 1)
+  off = scene.case.dimension
+  excess = (off.high - off.low) / 2 + rng.below(2 * (off.high - off.low))
+  scene.watch[off] = if rng.below(2) == 0 { off.high + excess } else { off.low - excess }
+  finish = if rng.below(4) == 0 { scene.case.finish } else { :plated }
+  scene.case = staff(off, scene.watch[off], finish)
+
   for part in Part.all[1..] {
     for _ in 0..rng.below(4) {
       var actual = spare(scene.stock.size, part, []), written = copy actual
@@ -179,4 +187,18 @@ test "the random scenes reach every route, and the scrap bin" {
   })
 
   expect Route.all.all(route => best.has(route)) and best.has(none)
+}
+
+test "many of the scenes with blanks come to a question about a spare" {
+  asked = List.filled_by(400, seed => {
+    var scene = scene_with_blanks(u32(seed))
+    while advise(scene.case, scene.drawer) is :ask(_, question) {
+      if question.spare is not none { return true }
+      scene = answered(scene, question, truth(scene, question))
+    }
+
+    false
+  })
+
+  expect asked.count(is_asked => is_asked) >= 40
 }

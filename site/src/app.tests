@@ -39,6 +39,29 @@ test "wandering about the page never breaks it" {
   tab.run_random_steps(60)
 }
 
+test "a workshop and an interview that were saved with no answers about spares still open" {
+  workshop = [
+    `{"drawing":{"sizes":[],"clearances":[],"lapping_allowance":15},`,
+    `"stock":[{"id":14,"tag":"NEW","part":"upper_jewel","sizes":[]},`,
+    `{"id":15,"tag":"C","part":"collet","sizes":[["collet_bore",482]]}],`,
+    `"tickets":[{"number":1,"name":"","day":"2027-01-04",`,
+    `"case":{"drawing":{"sizes":[],"clearances":[],"lapping_allowance":15},`,
+    `"dimension":"collet_seat","size":508,"finish":"plated",`,
+    `"answers":[["collet_bore",{"measured":477}]]},`,
+    `"verdict":{"pair":{"id":15,"tag":"C","part":"collet","sizes":[["collet_bore",482]]}}}],`,
+    `"next_id":16,"next_number":2}`,
+  ].join("")
+  interview = `{"dimension":"upper_pivot","size":95,"finish":"plated","answers":[["upper_hole",{"measured":99}]]}`
+
+  tab = open_tab("/")
+  tab.store(:local, "workshop", workshop)
+  tab.store(:session, "interview", interview)
+  tab.reload()
+  expect heading(tab) == "Measure the upper jewel hole of spare NEW"
+  tab.visit("/log/1")
+  expect heading(tab) == "Pair it with collet C"
+}
+
 test "a saved workshop that can't be read is reported" {
   tab = open_tab("/")
   expect tab.count(css(".alert.danger")) == 0

@@ -133,3 +133,63 @@ test "a spare that's removed takes its answer with it" {
   tab.click("Interview")
   expect heading(tab) == "Scrap this staff" and tab.texts(css(".answered"))[3..] == ["99 µm"]
 }
+
+test "a blank isn't asked about if no reading within its limits would do" {
+  tab = open_with_blanks("Upper jewel", ["NEW"])
+  describe(tab, "Upper pivot diameter", "100", "Plated")
+  expect heading(tab) == "Scrap this staff" and tab.count(css(".caveat")) == 0
+}
+
+test "a blank isn't asked about while another spare works" {
+  tab = open_with_blanks("Upper jewel", ["NEW"])
+  tab.click("Spares")
+  tab.click("Add a spare")
+  tab.type("Tag on its packet", "BIG")
+  tab.type("Upper jewel hole", "108")
+  tab.click("Add it")
+  tab.click("Interview")
+  describe_tight_staff(tab)
+  expect heading(tab) == "Pair it with upper jewel BIG"
+  expect sums(tab).last()?.ends_with("| 13 | 13") == true
+}
+
+test "a blank is asked about before a partial cut is advised" {
+  tab = open_with_blanks("Upper jewel", ["NEW"])
+  tab.click("Drawing")
+  tab.type("The most that can be lapped off a hardened staff, in µm", "2")
+  tab.press("enter")
+  tab.click("Interview")
+  describe(tab, "Upper pivot diameter", "95", "Hardened")
+  enter(tab, "99")
+  expect heading(tab) == "Measure the upper jewel hole of spare NEW"
+  enter(tab, "99")
+  expect heading(tab) == "Lap the upper pivot diameter to 93–94 µm"
+  expect tab.has_text(css(".explanation"), "so seek approval too.")
+}
+
+test "of a spare's blanks, only one that matters is asked for" {
+  tab = open_with_blanks("Collet", ["C"])
+  describe(tab, "Collet seat diameter", "508", "Plated")
+  enter(tab, "477")
+  expect heading(tab) == "Measure the collet bore of spare C"
+  enter(tab, "482")
+  expect heading(tab) == "Pair it with collet C"
+  expect sums(tab).last()?.ends_with("| 26 | 26") == true
+  expect drawer(tab) == ["Collet bore 482 µm Collet height not measured"]
+}
+
+test "a promised spare's blank isn't asked about, even by a bench that was being asked for it" {
+  tab = open_with_blanks("Upper jewel", ["NEW"])
+  describe_tight_staff(tab)
+  expect heading(tab) == "Measure the upper jewel hole of spare NEW"
+
+  // Any jewel that's as drawn suits this pivot, so the blank one can be promised as it is.
+  other = open_with("Upper pivot diameter", "93", "Plated")
+  other.click("Pair works")
+  other.click("Do this instead")
+  other.click("Promise NEW and log it")
+
+  expect heading(tab) == "Scrap this staff"
+  expect tab.texts(css(".caveat"))
+    == ["Upper jewel NEW might save it, but it's promised to ticket 1."]
+}

@@ -33,6 +33,17 @@ test "nothing is asked if what was skipped is wider than the clearance allows" {
   expect not could_work(case, :as_is)
 }
 
+test "a spare's blank and the movement's own part are skipped separately" {
+  jewel = Verdict.pair(spare(1, :upper_jewel, []))
+  var case = staff(:upper_pivot, 95, :plated)
+  case.skipped_blanks.push(SpareSize { id: 1, dimension: :upper_hole })
+  expect next_question(case, jewel) is none and next_question(case, :as_is) == :upper_hole
+
+  case.skipped_blanks.clear()
+  case.answers[:upper_hole] = :skipped
+  expect next_question(case, jewel) == :upper_hole and next_question(case, :as_is) is none
+}
+
 test "a part that would be replaced isn't measured" {
   cock = spare(1, :cock, [(:cock_height, 2060), (:upper_recess, 390)])
   expect next_question(staff(:length, 3029, :plated), :pair(cock)) == :lower_recess

@@ -1,3 +1,4 @@
+import ./case { SpareSize }
 import ./helpers { given, spare, staff }
 
 fn cut(low: Int, high: Int) -> Standing { :works(:rework(Span { low, high })) }
@@ -43,4 +44,19 @@ test "of the spares that would do, the one with the most room on both sides is c
 test "a spare from another chain is never offered" {
   stock = [spare(1, :lower_jewel, [(:lower_hole, 101)])]
   expect standing(staff(:upper_pivot, 93, :plated), stock, :pair) == :closed(none)
+}
+
+test "blank spares are tried from the nearest miss, and equals in the order that they were added" {
+  // The endshake is at least the cock's height less 2031, and it has to be 20.
+  var case = staff(:length, 3012, :plated)
+  case.answers[:lower_recess] = :skipped
+  stock = [(1, 2044), (2, 2047), (3, 2047)].map(((id, height)) => spare(id, :cock, [
+    (:cock_height, height),
+  ]))
+  for next in [stock[1], stock[2], stock[0]] {
+    expect standing(case, stock, :pair) == :open(:pair(next), :upper_recess)
+    case.skipped_blanks.push(SpareSize { id: next.id, dimension: :upper_recess })
+  }
+
+  expect standing(case, stock, :pair) is :closed(_)
 }
