@@ -28,8 +28,7 @@ test "a blank spare that could save a staff is asked about" {
     == ["Upper jewel NEW might work. The upper jewel hole of spare NEW would help to tell."]
 
   enter(tab, "102")
-  expect heading(tab) == "Pair it with upper jewel NEW"
-    and sums(tab).last()?.ends_with("| 7 | 7") == true
+  expect heading(tab) == "Pair it with upper jewel NEW" and sums(tab).last() == "Total | 7 | 7"
   tab.click("Promise NEW and log it")
   expect tab.address() == "/log/1" and sums(tab)[0] == "Upper jewel hole NEW | +102 | +102"
 }
@@ -46,8 +45,7 @@ test "a reading that doesn't save this staff stays in the drawer for the next" {
   tab.click("Start over")
   describe(tab, "Upper pivot diameter", "94", "Plated")
   enter(tab, "98")
-  expect heading(tab) == "Pair it with upper jewel NEW"
-    and sums(tab).last()?.ends_with("| 5 | 5") == true
+  expect heading(tab) == "Pair it with upper jewel NEW" and sums(tab).last() == "Total | 5 | 5"
 }
 
 test "a spare that can't be measured gets the warning, and is asked about in the next interview" {
@@ -73,8 +71,7 @@ test "each blank spare gets a question of its own, with an empty field" {
   expect heading(tab) == "Measure the upper jewel hole of spare B"
     and tab.value("Your reading") == ""
   enter(tab, "100")
-  expect heading(tab) == "Pair it with upper jewel B"
-    and sums(tab).last()?.ends_with("| 5 | 5") == true
+  expect heading(tab) == "Pair it with upper jewel B" and sums(tab).last() == "Total | 5 | 5"
   expect drawer(tab) == ["Upper jewel hole 98 µm", "Upper jewel hole 100 µm"]
 }
 
@@ -150,7 +147,7 @@ test "a blank isn't asked about while another spare works" {
   tab.click("Interview")
   describe_tight_staff(tab)
   expect heading(tab) == "Pair it with upper jewel BIG"
-  expect sums(tab).last()?.ends_with("| 13 | 13") == true
+  expect sums(tab).last() == "Total | 13 | 13"
 }
 
 test "a blank is asked about before a partial cut is advised" {
@@ -174,7 +171,7 @@ test "of a spare's blanks, only one that matters is asked for" {
   expect heading(tab) == "Measure the collet bore of spare C"
   enter(tab, "482")
   expect heading(tab) == "Pair it with collet C"
-  expect sums(tab).last()?.ends_with("| 26 | 26") == true
+  expect sums(tab).last() == "Total | 26 | 26"
   expect drawer(tab) == ["Collet bore 482 µm Collet height not measured"]
 }
 

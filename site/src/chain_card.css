@@ -8,6 +8,7 @@
 header { display: flex; align-items: baseline; justify-content: space-between; }
 h3 { margin: 0; font-size: 1.1rem; }
 .outcome { color: var(--ink); font-weight: 600; }
+.needs { margin: -0.4rem 0 0; font-size: 0.85rem; }
 
 table { width: 100%; margin: 0; font-size: 0.85rem; }
 th, td { height: auto; padding: 0.15rem 0; border: 0; background: none; font-size: inherit; }
@@ -17,4 +18,5 @@ thead th, small { color: var(--muted-foreground); font-size: 0.7rem; font-weight
 small { white-space: nowrap; }
 .off > * { font-weight: 700; }
 tfoot tr > * { border-top: 1px solid var(--foreground); }
-tfoot td { color: var(--ink); font-weight: 700; }
+tfoot th, tfoot td { font-weight: 700; }
+tfoot td { color: var(--ink); }

@@ -48,6 +48,7 @@ view ChainCard(case: Case, verdict: Verdict, clearance: Clearance) {
       <h3>{clearance.label}</h3>
       <span class="outcome">{@state.label}</span>
     </header>
+    <p class="needs">"Needs {case.drawing.needs(clearance).label()}"</p>
     <Gauge limits={case.drawing.needs(clearance)} gap={@gap}/>
     <table>
       <thead>
@@ -68,7 +69,7 @@ view ChainCard(case: Case, verdict: Verdict, clearance: Clearance) {
       </tbody>
       <tfoot>
         <tr>
-          <th scope="row">"Needs {case.drawing.needs(clearance).label()}"</th>
+          <th scope="row">"Total"</th>
           <td>{figure(@gap.low)}</td>
           <td>{figure(@gap.high)}</td>
         </tr>

@@ -59,7 +59,8 @@ test "an open interview follows the drawing, and a ticket keeps the one that it 
   tab.click("Interview")
   expect heading(tab) == "Lap the collet seat diameter to 500–502 µm"
   tab.visit("/log/1")
-  expect sums(tab).last() == "Needs 3–15 µm | 4 | 14"
+  expect sums(tab).last() == "Total | 4 | 14"
+  expect tab.texts(css(".needs")) == ["Needs 3–15 µm"]
 }
 
 test "the picture shows the chain that's under the pointer" {

@@ -11,7 +11,8 @@ test "a logged verdict becomes a ticket with its sums, and clears the bench" {
   tab.reload()
   expect tab.address() == "/log/1" and heading(tab) == "Seek approval to use it as it is"
   expect tab.texts(css("dd"))[..4] == ["Cal. 21 / 0448", "97 µm, 5 µm over", "88–92 µm", "Plated"]
-  expect sums(tab).last() == "Needs 5–17 µm | 6 | 6"
+  expect sums(tab).last() == "Total | 6 | 6"
+  expect tab.texts(css(".needs")) == ["Needs 5–17 µm"]
   expect tab.is_visible("Approved by, and date")
 
   tab.click("Next staff")

@@ -13,18 +13,19 @@ test "both chains that share the length are added up, and tighten with each read
   expect tab.texts(css(".outcome")) == ["Not sure yet", "Not sure yet"]
   enter(tab, "2055")
   expect tab.texts(css("h3")) == ["Endshake", "Hairspring to cock"]
+  expect tab.texts(css(".needs")) == ["Needs 20–60 µm", "Needs 70–150 µm"]
   expect sums(tab) == [
     "Lower endstone depth worst case | +595 | +605",
     "Cock height measured | +2055 | +2055",
     "Upper endstone depth worst case | +386 | +394",
     "Overall length as made | −3018 | −3018",
-    "Needs 20–60 µm | 18 | 36",
+    "Total | 18 | 36",
     "Overall length as made | +3018 | +3018",
     "Wheel shoulder height worst case | −1708 | −1692",
     "Wheel thickness worst case | −308 | −292",
     "Collet height worst case | −510 | −490",
     "Upper endstone depth worst case | −394 | −386",
-    "Needs 70–150 µm | 98 | 158",
+    "Total | 98 | 158",
   ]
 
   enter(tab, "600")
@@ -34,13 +35,14 @@ test "both chains that share the length are added up, and tighten with each read
 
 test "a rework's sum covers the whole of its target, and a pairing's names the spare" {
   tab = open_with("Upper pivot diameter", "103", "Hardened")
-  expect sums(tab)[1..]
-    == ["Upper pivot diameter after the cut | −92 | −88", "Needs 5–17 µm | 6 | 16"]
+  expect sums(tab)[1..] == ["Upper pivot diameter after the cut | −92 | −88", "Total | 6 | 16"]
+  expect tab.texts(css(".needs")) == ["Needs 5–17 µm"]
   expect reason_for(tab, "Pair works") == "Pair it with upper jewel UJ-2."
+  expect tab.texts(css(".needs")) == ["Needs 5–17 µm"]
   expect sums(tab) == [
     "Upper jewel hole UJ-2 | +108 | +108",
     "Upper pivot diameter as made | −103 | −103",
-    "Needs 5–17 µm | 5 | 5",
+    "Total | 5 | 5",
   ]
 }
 
@@ -48,7 +50,8 @@ test "a scrapped staff has a reason for each route" {
   tab = open_with("Roller seat diameter", "380", "Still soft")
   expect tab.texts(css("[role=tab]")) == ["Rework ruled out", "As is ruled out", "Pair ruled out"]
   expect tab.texts(css(".outcome")) == ["Doesn't hold"]
-  expect sums(tab).last() == "Needs 3–15 µm | −14 | −8"
+  expect sums(tab).last() == "Total | −14 | −8"
+  expect tab.texts(css(".needs")) == ["Needs 3–15 µm"]
   expect reason_for(tab, "Rework ruled out")
     == "It's short of metal by 18 µm, and cutting can't add any."
   expect reason_for(tab, "Pair ruled out").ends_with("The nearest miss is roller RO-1.")
