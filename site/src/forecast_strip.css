@@ -1,4 +1,5 @@
 h2 { margin: 0 0 0.4rem; font: inherit; color: var(--muted-foreground); }
+p { margin: 0; }
 ol { display: flex; flex-wrap: wrap; gap: 3px; margin: 0; padding: 0; list-style: none; }
 
 li {

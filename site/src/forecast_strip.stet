@@ -1,6 +1,6 @@
 // Shows why a measurement is worth taking, by where each reading would lead.
 import ./case { Case }
-import ./forecast { Outlook, forecast }
+import ./forecast { Band, Outlook, forecast }
 import ./questions { Question }
 import ./reasons { route_label }
 import ./shop
@@ -26,17 +26,21 @@ pub view ForecastStrip(case: Case, question: Question) {
   if @bands.is_empty() { return }
   <div class="forecast">
     <h2>"Where each reading leads"</h2>
-    <ol>
-      for band in @bands key band.readings.low {
-        <li
-          class={tone(band.outlook)}
-          class.likely={band.outlook is :likely(_)}
-          style.flex-grow={band.readings.width() + 1}
-        >
-          <strong>{outlook_label(band.outlook)}</strong>
-          " {band.readings.label()}"
-        </li>
-      }
-    </ol>
+    if @bands is [Band { outlook: :likely(_), .. }] {
+      <p>"This reading alone won't settle it."</p>
+    } else {
+      <ol>
+        for band in @bands key band.readings.low {
+          <li
+            class={tone(band.outlook)}
+            class.likely={band.outlook is :likely(_)}
+            style.flex-grow={band.readings.width() + 1}
+          >
+            <strong>{outlook_label(band.outlook)}</strong>
+            " {band.readings.label()}"
+          </li>
+        }
+      </ol>
+    }
   </div>
 }

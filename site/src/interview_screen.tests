@@ -100,6 +100,17 @@ test "a question shows where each reading leads" {
   expect long.texts(css(".forecast li")) == ["Pair, perhaps 2044 µm", "As is, perhaps 2045–2056 µm"]
 }
 
+test "a reading that can only lead to another question says so, in place of a single band" {
+  tab = open_with("Overall length", "3018", "Plated")
+  expect tab.is_visible("This reading alone won't settle it.")
+    and tab.count(css(".forecast li")) == 0
+
+  enter(tab, "2055")
+  enter(tab, "600")
+  expect not tab.is_visible("This reading alone won't settle it.")
+  expect tab.texts(css(".forecast li")) == ["As is, perhaps 490–497 µm", "As is 498–510 µm"]
+}
+
 test "a staff isn't scrapped in silence for want of a measurement" {
   tab = open_with("Collet seat diameter", "510", "Plated")
   tab.click("I can't measure it")
