@@ -202,3 +202,29 @@ test "many of the scenes with blanks come to a question about a spare" {
 
   expect asked.count(is_asked => is_asked) >= 40
 }
+
+// Whether some readings within the limits make the pairing work, found by trying them in turn.
+fn can_be_made_to_work(scene: Scene, id: Int) -> Bool {
+  verdict = Verdict.pair(scene.drawer[id])
+  dimension = questions.next_question(scene.case, verdict) else return scene.case.works(verdict)
+  limits = scene.case.drawing.limits(dimension)
+  List.filled_by(limits.width() + 1, i => limits.low + i).any(size => {
+    can_be_made_to_work(answered(scene, question_about(verdict, dimension), :measured(size)), id)
+  })
+}
+
+test "a blank is asked about only if readings could make its pairing work" (seed: u32) {
+  // Tighter clearances make the chains that share a dimension pull against each other.
+  var scene = scene_with_blanks(seed), rng = random.new(seed)
+  for clearance in Clearance.all {
+    width = clearance.high - clearance.low
+    low = clearance.low + rng.below(width / 2)
+    scene.case.drawing.clearances[clearance] = Span { low, high: low + rng.below(width) }
+  }
+
+  while advise(scene.case, scene.drawer) is :ask(_, question) {
+    if question.spare is some(part) { expect can_be_made_to_work(scene, part.id) }
+    answer = if rng.below(4) == 0 { :skipped } else { truth(scene, question) }
+    scene = answered(scene, question, answer)
+  }
+}

@@ -28,7 +28,7 @@ pub fn can_ask(case: Case, verdict: Verdict, dimension: Dimension) -> Bool {
 // Whether the clearance would hold if the measurements that are left all came out well.
 pub fn could_hold(case: Case, verdict: Verdict, clearance: Clearance) -> Bool {
   // A measurement can move either end of the gap inward, by as much as the doubt that it removes.
-  play = clearance.chain().sum(link => doubt(case, verdict, link.dimension))
+  play = play_in(case, verdict, clearance)
   gap = case.gap(verdict, clearance)
   needs = case.drawing.needs(clearance)
   gap.low + play >= needs.low
@@ -36,15 +36,47 @@ pub fn could_hold(case: Case, verdict: Verdict, clearance: Clearance) -> Bool {
     and gap.width() - play <= needs.width()
 }
 
+fn play_in(case: Case, verdict: Verdict, clearance: Clearance) -> Int {
+  clearance.chain().sum(link => doubt(case, verdict, link.dimension))
+}
+
 // The microns of uncertainty that measuring a dimension would remove.
 fn doubt(case: Case, verdict: Verdict, dimension: Dimension) -> Allowance {
   if can_ask(case, verdict, dimension) { case.drawing.limits(dimension).width() } else { 0 }
 }
 
+// The microns by which the readings could fall short of their best for one end of the gap.
+fn leeway(case: Case, verdict: Verdict, clearance: Clearance, is_low_end: Bool) -> Int {
+  (gap, needs) = (case.gap(verdict, clearance), case.drawing.needs(clearance))
+  room = if is_low_end { gap.low - needs.low } else { needs.high - gap.high }
+  room + play_in(case, verdict, clearance)
+}
+
+// Whether one chain needs a dimension to read higher than the other can allow.
+fn clash(case: Case, verdict: Verdict, one: Clearance, other: Clearance) -> Bool {
+  one.chain().any(link => other.chain().any(shared => {
+    link.dimension == shared.dimension and {
+      below_top = leeway(case, verdict, one, link.is_added)
+      above_bottom = leeway(case, verdict, other, not shared.is_added)
+      below_top + above_bottom < doubt(case, verdict, link.dimension)
+    }
+  }))
+}
+
+fn has_blank(case: Case, verdict: Verdict) -> Bool {
+  verdict is :pair(spare) and spare.part.dimensions().any(d => can_ask(case, verdict, d))
+}
+
 pub fn could_work(case: Case, verdict: Verdict) -> Bool {
-  Clearance.all.all(clearance => {
+  each_could_hold = Clearance.all.all(clearance => {
     not case.is_at_stake(verdict, clearance) or could_hold(case, verdict, clearance)
   })
+
+  if not each_could_hold or not has_blank(case, verdict) { return each_could_hold }
+
+  // Nobody should fetch a spare and measure it for chains that can't hold together.
+  failing = Clearance.all.filter(clearance => case.is_failing(verdict, clearance))
+  not failing.any(one => failing.any(other => one != other and clash(case, verdict, one, other)))
 }
 
 // A proof knows nothing about a call that may not return, so this also says that the call did.

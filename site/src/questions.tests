@@ -49,3 +49,11 @@ test "a part that would be replaced isn't measured" {
   expect next_question(staff(:length, 3029, :plated), :pair(cock)) == :lower_recess
   expect not can_ask(staff(:length, 3029, :plated), :pair(cock), :cock_height)
 }
+
+test "a blank isn't asked about if two chains need opposite things of it" {
+  // The hairspring needs an upper endstone depth of 392 or more. The endshake allows up to 2533
+  // less the cock's height.
+  case = staff(:length, 3068, :plated)
+  expect could_work(case, :pair(spare(1, :cock, [(:cock_height, 2141)])))
+  expect not could_work(case, :pair(spare(1, :cock, [(:cock_height, 2142)])))
+}
