@@ -60,6 +60,7 @@ pub fn Case.gap(self, verdict: Verdict, clearance: Clearance) -> Span {
   spec chain = clearance.chain()
   claim result.low == chain.sum(link => least(link, @span(verdict, link.dimension)))
   claim result.high == chain.sum(link => most(link, @span(verdict, link.dimension)))
+  claim -5 * 99_999 <= result.low and result.high <= 5 * 99_999
 
   chains.worst_case(clearance, dimension => @span(verdict, dimension))
 }

@@ -4,7 +4,7 @@ import ./case { Case, StockPart, Verdict }
 import ./chains { least, most }
 import ./microns { Microns, exactly }
 import ./movement { Clearance, Dimension, Link }
-import ./questions { is_given_up, follows, hopeless_stays_hopeless }
+import ./questions { becomes, is_given_up, follows, hopeless_stays_hopeless }
 import ./routes { Route, is_mate }
 
 // A real watch, in which every dimension has just one size.
@@ -100,19 +100,7 @@ spec fn is_fair_cut(case: Case, size: Int) -> Bool {
   }
 }
 
-// Whether `later` could be this spare after more measuring: it keeps the sizes that it had, and any
-// new one is within its limits.
-spec fn could_measure_as(case: Case, spare: StockPart, later: StockPart) -> Bool {
-  later.id == spare.id and later.part == spare.part and every d: Dimension {
-    if spare.sizes.has(d) {
-      later.sizes.get(d) == spare.sizes.get(d)
-    } else if later.sizes.get(d) is some(size) {
-      is_as_drawn(case, d, size)
-    }
-  }
-}
-
-// Scrapping is advised only if no further measurements, of the movement or of a spare, could save
+// Scrapping is advised only if no unskipped measurements, of the movement or of a spare, could save
 // the staff: not as it is, nor with a spare that mates with it, nor by any cut toward its drawing.
 pub proof fn nothing_usable_is_scrapped(
   case: Case,
@@ -120,18 +108,19 @@ pub proof fn nothing_usable_is_scrapped(
   stock: [StockPart],
   chosen: Route?,
   verdict: Verdict,
+  outcome: Verdict,
   size: Microns,
 ) {
-  require advise(case, stock, chosen: chosen) == :scrap and follows(later, case)
+  require advise(case, stock, chosen: chosen) == :scrap
+  require follows(later, case) and becomes(case, verdict, outcome)
   require match verdict {
     :as_is => true
-    :pair(measured) => is_mate(case, measured.part)
-      and any spare in stock { could_measure_as(case, spare, measured) }
+    :pair(spare) => is_mate(case, spare.part) and any part in stock { identical(part, spare) }
     :rework(target) => target == exactly(size) and is_fair_cut(case, size)
     :scrap => false
   }
 
-  claim not later.works(verdict)
+  claim not later.works(outcome)
 
   prove is_hopeless(case, stock, :as_is)
   prove is_hopeless(case, stock, :pair)
@@ -143,5 +132,5 @@ pub proof fn nothing_usable_is_scrapped(
 
   prove is_given_up(case, verdict) by { cases verdict }
 
-  hopeless_stays_hopeless(case, later, verdict)
+  hopeless_stays_hopeless(case, later, verdict, outcome)
 }

@@ -37,6 +37,8 @@ pub fn could_hold(case: Case, verdict: Verdict, clearance: Clearance) -> Bool {
 }
 
 fn play_in(case: Case, verdict: Verdict, clearance: Clearance) -> Int {
+  claim 0 <= result <= 5 * 99_999  // This keeps a leeway far from overflowing.
+
   clearance.chain().sum(link => doubt(case, verdict, link.dimension))
 }
 
@@ -120,48 +122,141 @@ pub spec fn follows(later: Case, case: Case) -> Bool {
   }
 }
 
+// Whether `later` could be this spare after more questions: it keeps the sizes that it had, and any
+// new one wasn't skipped and is within its limits.
+pub spec fn could_measure_as(case: Case, spare: StockPart, later: StockPart) -> Bool {
+  later.id == spare.id and later.part == spare.part and every d: Dimension {
+    if spare.sizes.has(d) or case.skipped_blanks.has(SpareSize { id: spare.id, dimension: d }) {
+      later.sizes.get(d) == spare.sizes.get(d)
+    } else if later.sizes.get(d) is some(size) {
+      case.drawing.limits(d).low <= size <= case.drawing.limits(d).high
+    }
+  }
+}
+
+// Whether `outcome` is the same verdict, apart from what has since been measured of its spare.
+pub spec fn becomes(case: Case, verdict: Verdict, outcome: Verdict) -> Bool {
+  if verdict is :pair(spare) {
+    outcome is :pair(measured) and could_measure_as(case, spare, measured)
+  } else {
+    identical(outcome, verdict)
+  }
+}
+
 // Once a verdict is given up, no further answers can make it work.
-pub proof fn hopeless_stays_hopeless(case: Case, later: Case, verdict: Verdict) {
-  require follows(later, case) and is_given_up(case, verdict)
-  claim not later.works(verdict)
+pub proof fn hopeless_stays_hopeless(case: Case, later: Case, verdict: Verdict, outcome: Verdict) {
+  require follows(later, case) and becomes(case, verdict, outcome) and is_given_up(case, verdict)
+  claim not later.works(outcome)
 
   prove every c: Clearance {
-    (if later.holds(verdict, c) { could_hold(case, verdict, c) })
-      and (if case.is_at_stake(verdict, c) { later.is_at_stake(verdict, c) })
+    (if later.holds(outcome, c) { could_hold(case, verdict, c) })
+      and (if case.is_at_stake(verdict, c) { later.is_at_stake(outcome, c) })
   } by {
-    answers_only_narrow_a_gap(case, later, verdict, c)
+    answers_only_narrow_a_gap(case, later, verdict, outcome, c)
+  }
+
+  prove every one: Clearance {
+    every other: Clearance {
+      if later.holds(outcome, one) and later.holds(outcome, other) {
+        if clash(case, verdict, one, other) returns is_clash { not is_clash }
+      }
+    }
+  } by {
+    chains_that_hold_never_clashed(case, later, verdict, outcome, one, other)
   }
 }
 
-proof fn answers_only_narrow_a_gap(case: Case, later: Case, verdict: Verdict, c: Clearance) {
-  require follows(later, case)
-  claim if later.holds(verdict, c) { could_hold(case, verdict, c) }
-  claim if case.is_at_stake(verdict, c) { later.is_at_stake(verdict, c) }
+proof fn answers_only_narrow_a_gap(
+  case: Case,
+  later: Case,
+  verdict: Verdict,
+  outcome: Verdict,
+  c: Clearance,
+) {
+  require follows(later, case) and becomes(case, verdict, outcome)
+  claim if later.holds(outcome, c) { could_hold(case, verdict, c) }
+  claim if case.is_at_stake(verdict, c) { later.is_at_stake(outcome, c) }
 
-  links_narrow(case, later, verdict, c.chain())
+  links_narrow(case, later, verdict, outcome, c.chain())
+  prove every d: Dimension { case.span(verdict, d).covers(later.span(outcome, d)) } by {
+    span_narrows(case, later, verdict, outcome, d)
+  }
 }
 
-// The ends of a gap move inward, and together by no more than the doubt that there was.
-proof fn links_narrow(case: Case, later: Case, verdict: Verdict, chain: [Link]) {
-  require follows(later, case)
+proof fn chains_that_hold_never_clashed(
+  case: Case,
+  later: Case,
+  verdict: Verdict,
+  outcome: Verdict,
+  one: Clearance,
+  other: Clearance,
+) {
+  require follows(later, case) and becomes(case, verdict, outcome)
+  claim if later.holds(outcome, one) and later.holds(outcome, other) {
+    if clash(case, verdict, one, other) returns is_clash { not is_clash }
+  }
 
-  spec raised = chain.sum(link => least(link, later.span(verdict, link.dimension)))
+  readings_keep_within_leeway(case, later, verdict, outcome, one)
+  readings_keep_within_leeway(case, later, verdict, outcome, other)
+  prove every d: Dimension {
+    case.span(verdict, d).width() - later.span(outcome, d).width() <= doubt(case, verdict, d)
+  } by {
+    span_narrows(case, later, verdict, outcome, d)
+  }
+}
+
+// If a chain comes to hold, none of its readings fell short of its best by more than the leeway.
+proof fn readings_keep_within_leeway(
+  case: Case,
+  later: Case,
+  verdict: Verdict,
+  outcome: Verdict,
+  c: Clearance,
+) {
+  require follows(later, case) and becomes(case, verdict, outcome)
+  claim if later.holds(outcome, c) {
+    every link in c.chain() {
+      was = case.span(verdict, link.dimension)
+      now = later.span(outcome, link.dimension)
+      best = doubt(case, verdict, link.dimension)
+      best - (now.low - was.low) <= leeway(case, verdict, c, link.is_added)
+        and best - (was.high - now.high) <= leeway(case, verdict, c, not link.is_added)
+    }
+  }
+
+  links_narrow(case, later, verdict, outcome, c.chain())
+}
+
+// The ends of a gap move inward, and together by no more than the doubt that there was. What one
+// link leaves unused of its doubt, no other can make up.
+proof fn links_narrow(case: Case, later: Case, verdict: Verdict, outcome: Verdict, chain: [Link]) {
+  require follows(later, case) and becomes(case, verdict, outcome)
+
+  spec raised = chain.sum(link => least(link, later.span(outcome, link.dimension)))
     - chain.sum(link => least(link, case.span(verdict, link.dimension)))
   spec lowered = chain.sum(link => most(link, case.span(verdict, link.dimension)))
-    - chain.sum(link => most(link, later.span(verdict, link.dimension)))
+    - chain.sum(link => most(link, later.span(outcome, link.dimension)))
+  spec play = chain.sum(link => doubt(case, verdict, link.dimension))
   claim raised >= 0 and lowered >= 0
-  claim raised + lowered <= chain.sum(link => doubt(case, verdict, link.dimension))
+  claim raised + lowered <= play
+  claim every link in chain {
+    was = case.span(verdict, link.dimension)
+    now = later.span(outcome, link.dimension)
+    best = doubt(case, verdict, link.dimension)
+    best - (least(link, now) - least(link, was)) <= play - raised
+      and best - (most(link, was) - most(link, now)) <= play - lowered
+  }
 
   if chain.size > 0 {
-    links_narrow(case, later, verdict, chain[..chain.size - 1])
-    span_narrows(case, later, verdict, chain[chain.size - 1].dimension)
+    links_narrow(case, later, verdict, outcome, chain[..chain.size - 1])
+    span_narrows(case, later, verdict, outcome, chain[chain.size - 1].dimension)
   }
 }
 
-proof fn span_narrows(case: Case, later: Case, verdict: Verdict, d: Dimension) {
-  require follows(later, case)
+proof fn span_narrows(case: Case, later: Case, verdict: Verdict, outcome: Verdict, d: Dimension) {
+  require follows(later, case) and becomes(case, verdict, outcome)
 
   spec was = case.span(verdict, d)
-  spec now = later.span(verdict, d)
+  spec now = later.span(outcome, d)
   claim was.covers(now) and was.width() - now.width() <= doubt(case, verdict, d)
 }
