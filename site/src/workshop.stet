@@ -39,6 +39,14 @@ pub type Workshop {
     @stock[later].id < @next_id
       and every earlier in 0..later { @stock[earlier].id != @stock[later].id }
   }
+  // A promised spare's sizes never change.
+  claim every method {
+    every part in old @stock {
+      if (old @tickets).any(ticket => ticket.promises(part.id)) {
+        any kept in @stock { identical(kept, part) }
+      }
+    }
+  }
 
 pub Workshop is Json
 Ticket is Json
@@ -95,9 +103,27 @@ pub fn Workshop.remove_part(edit self, id: Int) {
   _ = @stock.remove(@stock.find_where(part => part.id == id) else return)
 }
 
+// Whether one size of one spare now has this reading, and the rest of the drawer is as it was.
+spec fn changes_only(was: Workshop, now: Workshop, size: SpareSize, reading: Microns?) -> Bool {
+  now.stock.size == was.stock.size and every at in 0..was.stock.size {
+    (before, after) = (was.stock[at], now.stock[at])
+    identical(after, StockPart { ..before, sizes: after.sizes }) and every d: Dimension {
+      is_changed = before.id == size.id and d == size.dimension
+      after.sizes.get(d) == if is_changed { reading } else { before.sizes.get(d) }
+    }
+  }
+}
+
 // Writes down a size that a free spare was missing. The question may be older than another tab's
 // changes, so what it relied on is checked again.
 pub fn Workshop.fill_blank(edit self, blank: SpareSize, reading: Microns) {
+  spec is_blank = any part in old @stock {
+    part.id == blank.id and not part.sizes.has(blank.dimension)
+  }
+
+  claim succeeds == (is_blank and not old @is_promised(blank.id))
+  claim if fails { identical(self, old self) } else { changes_only(old self, self, blank, reading) }
+
   at = @stock.find_where(part => part.id == blank.id) else fail Refusal.part_is_taken
   if @is_promised(blank.id) { fail Refusal.part_is_taken }
   if @stock[at].sizes.has(blank.dimension) { fail Refusal.size_is_known }
@@ -106,6 +132,16 @@ pub fn Workshop.fill_blank(edit self, blank: SpareSize, reading: Microns) {
 
 // Undoes `fill_blank`, unless a ticket now relies on the reading or another has taken its place.
 pub fn Workshop.take_back_reading(edit self, size: SpareSize, reading: Microns) {
+  spec is_standing = any part in old @stock {
+    part.id == size.id and part.sizes.get(size.dimension) == reading
+  }
+
+  claim if is_standing and not old @is_promised(size.id) {
+    changes_only(old self, self, size, none)
+  } else {
+    identical(self, old self)
+  }
+
   at = @stock.find_where(part => part.id == size.id) else return
   if @is_promised(size.id) or @stock[at].sizes.get(size.dimension) != reading { return }
   _ = @stock[at].sizes.swap_remove(size.dimension)
