@@ -1,5 +1,5 @@
 import test_tabs { css, open_tab }
-import ./steps { describe, enter, heading, promise_jewel }
+import ./steps { describe, enter, heading, open_with_blanks, promise_jewel }
 
 with test_tabs
 
@@ -15,6 +15,14 @@ test "every screen fits a phone" {
   tab.visit("/")
   describe(tab, "Overall length", "3024", "Hardened")
   expect tab.count(css("[role=tab]")) == 4 and not tab.overflows_horizontally(css("html"))
+}
+
+test "a question about the spare with the widest tag fits a phone" {
+  tab = open_with_blanks("Upper jewel", ["W".repeat(20)])
+  tab.resize(360, 740)
+  describe(tab, "Upper pivot diameter", "95", "Plated")
+  tab.click("I can't measure it")
+  expect heading(tab).ends_with("WWW") and not tab.overflows_horizontally(css("html"))
 }
 
 test "an unknown address leads back to the interview" {

@@ -60,7 +60,7 @@ pub view SpareDialog(on.close) {
             value={edit @typed[dimension]}
           />
           <small>
-            "If it's left blank, it's taken as {shop.drawing.limits(dimension).label()}."
+            "If it's left blank, it's taken as {shop.drawing.limits(dimension).label()} until an interview asks for it."
           </small>
         </label>
       }
