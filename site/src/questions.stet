@@ -65,6 +65,14 @@ fn clash(case: Case, verdict: Verdict, one: Clearance, other: Clearance) -> Bool
   }))
 }
 
+fn has_clash(case: Case, verdict: Verdict) -> Bool {
+  Clearance.all.any(
+    one => case.is_failing(verdict, one) and Clearance.all.any(other => {
+      other != one and case.is_failing(verdict, other) and clash(case, verdict, one, other)
+    })
+  )
+}
+
 fn has_blank(case: Case, verdict: Verdict) -> Bool {
   verdict is :pair(spare) and spare.part.dimensions().any(d => can_ask(case, verdict, d))
 }
@@ -74,11 +82,8 @@ pub fn could_work(case: Case, verdict: Verdict) -> Bool {
     not case.is_at_stake(verdict, clearance) or could_hold(case, verdict, clearance)
   })
 
-  if not each_could_hold or not has_blank(case, verdict) { return each_could_hold }
-
   // Nobody should fetch a spare and measure it for chains that can't hold together.
-  failing = Clearance.all.filter(clearance => case.is_failing(verdict, clearance))
-  not failing.any(one => failing.any(other => one != other and clash(case, verdict, one, other)))
+  each_could_hold and not (has_blank(case, verdict) and has_clash(case, verdict))
 }
 
 // A proof knows nothing about a call that may not return, so this also says that the call did.
@@ -163,6 +168,16 @@ pub proof fn hopeless_stays_hopeless(case: Case, later: Case, verdict: Verdict, 
     }
   } by {
     chains_that_hold_never_clashed(case, later, verdict, outcome, one, other)
+  }
+
+  prove if later.works(outcome) {
+    every c: Clearance {
+      if case.is_at_stake(verdict, c) { later.holds(outcome, c) }
+    }
+  }
+
+  prove if later.works(outcome) {
+    if has_clash(case, verdict) returns is_clash { not is_clash }
   }
 }
 
