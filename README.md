@@ -8,6 +8,7 @@ rework, approval as it is, a pairing with a particular spare, or the scrap bin, 
 - **Interview.** Type sizes in microns (`94`) or millimeters (`0.094`). You can skip a measurement,
   take back any answer, or settle for another route that already works. Four examples are ready.
 - **Spares** is the drawer that pairings come from. It starts with samples, which you can remove.
+  A size can be left blank until an interview asks for it.
 - **Log** has a printable ticket for each verdict. Logging a pairing promises its spare, and
   withdrawing the ticket frees it.
 - **Drawing** has every limit. They're plausible but made up, so put in your own movement's.
@@ -43,7 +44,8 @@ The brief left these open, so they're decided here:
   the size again, unless the spare is promised by then. A skip lasts for one interview.
 - A reading finer than a micron is refused and not rounded. So is one that's under half or over twice
   the drawing's size, which is taken for a slipped decimal point.
-- A mating part that measures outside its own drawing is used as measured, with a warning.
+- A mating part that measures outside its own drawing is used as measured, with a warning. A spare's
+  reading is only marked as over or under, since spares are often kept for being off size.
 
 ## What's proved
 
@@ -54,27 +56,37 @@ For any drawing, any answers and any drawer (site/src/guarantees.stet and advice
   dimension or any other size that's outside the drawing.
 - **A rework only removes metal,** never from a plated staff, and from a hardened one no more than
   the allowance.
-- **Scrap is the last resort.** It's advised only if no answers to the questions that are left, within
-  their limits, could make the staff pass as it is, with a mating spare, or after a cut toward its
-  drawing. Which spares count as mating, and that the pass isn't too strict, are only tested.
+- **Scrap is the last resort.** It's advised only if no unskipped measurements, of the movement or of
+  a spare's blanks, could make the staff pass with readings within their limits: as it is, with a
+  mating spare, or after a cut toward its drawing. Which spares count as mating, and that the pass
+  isn't too strict, are only tested.
 - **A question that's been answered or skipped isn't asked again,** unless you take the answer back.
+  A spare is asked about only for a pairing, and only for a size that it's missing.
 
 For the drawer and the log (site/src/workshop.stet):
 
 - **No two tickets promise the same spare,** a promised spare stays in the drawer, and the list of
   free spares has none that's promised.
+- **A promised spare's sizes never change.**
+- **A reading fills one blank of one free spare,** and never replaces a size. Taking it back blanks
+  just that size, and only if the spare is free and still has that reading.
 
 ## What's only tested
 
 - That the chains are the right ones for the movement, and that the best route is the one advised.
-  Interviews about random watches are compared with a plain model that knows every size.
+  Interviews about random watches are compared with a plain model that knows every size, including
+  those that the drawer has blank.
 - That each question has an answer that keeps its route open, on the standard drawing. With other
   limits, the page may ask something that turns out not to help, since it weighs each chain alone.
+- That a spare's blank is asked about only if readings could make its pairing work, and the order of
+  the spares. For this the chains are also weighed two at a time, but not three. So with other limits
+  on the sizes, or a reading that's outside the drawing, a blank may still turn out not to help.
 - Reading typed sizes, the width of a rework's target, the choice among spares, and the warnings.
-- The page itself: that it gives the advice only free spares, and what it shows, draws and saves.
+- The page itself: that it gives the advice only free spares and this interview's skips, and what it
+  shows, draws and saves.
 
 A promise holds among the tabs of one browser, and not between computers. The browser's storage has
-no lock, so if two tabs save within a few milliseconds of each other, one's ticket may be lost.
+no lock, so if two tabs save within a few milliseconds of each other, one's ticket or reading may be lost.
 
 ## The code
 
