@@ -1,4 +1,4 @@
-import test_tabs { css, open_tab }
+import test_tabs { BrowserTab, css, open_tab }
 import ./steps { describe, enter, heading, open_with, promise_jewel, rows, sums }
 
 with test_tabs
@@ -60,6 +60,42 @@ test "a promised spare isn't offered again until its ticket is withdrawn" {
   expect heading(tab) == "Pair it with lower jewel LJ-1"
   tab.visit("/log/1")
   expect heading(tab) == "There's no ticket 1"
+}
+
+// Holds an interview that ends by promising the lower jewel LJ-2.
+fn promise_wide_jewel(tab: BrowserTab) {
+  describe(tab, "Lower pivot diameter", "102", "Plated")
+  tab.click("Promise LJ-2 and log it")
+}
+
+fn promises(tab: BrowserTab) -> List<Text> {
+  tab.visit("/spares")
+  rows(tab).filter(row => row.starts_with("LJ-")).map(row => Text(row.split('|').list()[3].trim()))
+}
+
+test "withdrawing a later ticket leaves an earlier one its spare" {
+  tab = open_tab("/")
+  promise_jewel(tab)
+  tab.click("Next staff")
+  promise_wide_jewel(tab)
+  tab.click("Withdraw")
+  tab.click("Withdraw it")
+  expect promises(tab) == ["Promised to ticket 1", "Free"]
+}
+
+test "when two benches withdraw one ticket, the slower doesn't undo the spare's next promise" {
+  slow = open_tab("/")
+  promise_jewel(slow)
+  slow.click("Withdraw")
+
+  quick = open_tab("/log/1")
+  quick.click("Withdraw")
+  quick.click("Withdraw it")
+  quick.click("Interview")
+  promise_jewel(quick)
+
+  slow.click("Withdraw it")
+  expect promises(slow) == ["Promised to ticket 2", "Free"]
 }
 
 test "when two benches are offered one spare, the first to log it has it" {

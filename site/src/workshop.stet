@@ -39,6 +39,20 @@ pub type Workshop {
     @stock[later].id < @next_id
       and every earlier in 0..later { @stock[earlier].id != @stock[later].id }
   }
+  // No two tickets have the same number, and a withdrawn ticket's is never given out again.
+  // allow(slow-guard): as above.
+  claim every later in 0..@tickets.size {
+    @tickets[later].number < @next_number
+      and every earlier in 0..later { @tickets[earlier].number != @tickets[later].number }
+  }
+  claim every method {
+    @next_number >= old @next_number and @next_id >= old @next_id
+  }
+  // Only withdrawing takes a ticket out of the log, and nothing rewrites one.
+  claim every method except [withdraw] {
+    @tickets.size >= old @tickets.size
+      and every at in 0..old @tickets.size { identical(@tickets[at], (old @tickets)[at]) }
+  }
   // A promised spare's sizes never change.
   claim every method {
     every part in old @stock {
@@ -156,6 +170,16 @@ pub fn Workshop.file(edit self, case: Case, verdict: Verdict, name: Str, day: ti
 
   claim succeeds == (is_free and case.drawing == old @drawing)
   claim if fails { identical(self, old self) }
+  claim if succeeds {
+    ticket = @tickets[@tickets.size - 1]
+    @tickets.size == old @tickets.size + 1
+      and ticket.number == result
+      and result >= old @next_number
+      and identical(ticket.case, case)
+      and identical(ticket.verdict, verdict)
+  }
+
+  claim identical(@stock, old @stock) and identical(@drawing, old @drawing)
 
   if case.drawing != @drawing { fail Refusal.drawing_changed }
   if verdict is :pair(spare) and (not @stock.has(spare) or @is_promised(spare.id)) {
@@ -170,5 +194,13 @@ pub fn Workshop.file(edit self, case: Case, verdict: Verdict, name: Str, day: ti
 
 // Takes a ticket out of the log, which frees any part that it had.
 pub fn Workshop.withdraw(edit self, number: Int) {
+  claim identical(self, Workshop { ..old self, tickets: @tickets })
+  claim identical(@tickets, (old @tickets).filter(ticket => ticket.number != number))
+
+  // No other staff loses its spare.
+  claim every ticket in old @tickets {
+    if ticket.verdict is :pair(spare) { @is_promised(spare.id) == (ticket.number != number) }
+  }
+
   _ = @tickets.remove(@tickets.find_where(ticket => ticket.number == number) else return)
 }

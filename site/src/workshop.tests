@@ -25,6 +25,27 @@ test "a part is promised once, until its ticket is withdrawn" {
   expect pair_with(edit workshop, jewel) == 2
 }
 
+fn with_three_promises() -> Workshop {
+  var workshop = Workshop()
+  for tag in ["A", "B", "C"] {
+    workshop.add_part(:upper_jewel, tag, Map())
+    _ = pair_with(edit workshop, copy workshop.stock[workshop.stock.size - 1])
+  }
+
+  workshop
+}
+
+test "withdrawing a ticket frees its own spare and no other, even if it's done twice" {
+  for (number, tag, others) in [(1, "A", [2, 3]), (2, "B", [1, 3]), (3, "C", [1, 2])] {
+    var workshop = with_three_promises()
+    for _ in 0..2 {
+      workshop.withdraw(number)
+      expect workshop.tickets.map(ticket => ticket.number) == others
+      expect workshop.free_stock().map(part => part.tag) == [tag]
+    }
+  }
+}
+
 test "a part that has left the drawer can't be promised, even if another takes its tag" {
   var workshop = with_one_jewel()
   jewel = copy workshop.stock[0]
@@ -53,6 +74,14 @@ test "a saved workshop reads back, unless it promises a part twice" {
 
   twice = saved.replace(`"tickets":[`, `"tickets":[` + json.encode(workshop.tickets[0]) + ",")
   expect twice != saved and json.try_decode<Workshop>(twice) is none
+}
+
+test "a saved workshop isn't read if a ticket's number could come up twice" {
+  saved = json.encode(with_three_promises())
+  expect json.try_decode<Workshop>(saved) is not none
+  for (good, bad) in [(`"number":2`, `"number":1`), (`"next_number":4`, `"next_number":3`)] {
+    expect json.try_decode<Workshop>(saved.replace(good, bad)) is none
+  }
 }
 
 const hole = SpareSize { id: 1, dimension: :upper_hole }
