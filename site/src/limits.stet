@@ -37,6 +37,11 @@ pub fn set_limits(edit drawing: Drawing, subject: Subject, low: Int, high: Int) 
     subject.limits(drawing) == Span { low, high }
   }
 
+  claim drawing.lapping_allowance == old drawing.lapping_allowance
+  claim every other: Subject {
+    other == subject or other.limits(drawing) == other.limits(old drawing)
+  }
+
   if low > high { fail BadLimits.backward }
   span = Span { low, high }
   is_standard = span == subject.limits(Drawing {})
@@ -75,5 +80,13 @@ test "limits that make no sense are refused, but a clearance may be negative" {
   set_limits(edit drawing, :clearance(:wheel_fit), -2, 9)
   expect drawing.needs(:wheel_fit) == Span { low: -2, high: 9 }
   set_limits(edit drawing, :clearance(:wheel_fit), 1, 13)
+  expect drawing == Drawing {}
+}
+
+test "a size's limits can be as far apart as the widest tolerance, and can be put back" {
+  var drawing = Drawing {}
+  set_limits(edit drawing, :size(:length), 2000, 3000)
+  expect drawing.limits(:length) == Span { low: 2000, high: 3000 }
+  set_limits(edit drawing, :size(:length), 2995, 3005)
   expect drawing == Drawing {}
 }

@@ -78,10 +78,17 @@ pub table Refusal | message: Str {
 }
 
 pub fn Workshop.ticket_holding(self, id: Int) -> Ticket? {
+  claim (result is not none) == @is_promised(id)
+  claim if result is some(ticket) { @tickets.has(ticket) and ticket.promises(id) }
+
   @tickets.first_where(ticket => ticket.promises(id))
 }
 
-pub fn Workshop.is_promised(self, id: Int) -> Bool { @tickets.any(ticket => ticket.promises(id)) }
+pub fn Workshop.is_promised(self, id: Int) -> Bool {
+  claim result == any ticket in @tickets { ticket.verdict is :pair(spare) and spare.id == id }
+
+  @tickets.any(ticket => ticket.promises(id))
+}
 
 // The parts that a new pairing can have.
 pub fn Workshop.free_stock(self) -> List<StockPart> {
@@ -90,6 +97,7 @@ pub fn Workshop.free_stock(self) -> List<StockPart> {
   }
 
   claim every part in @stock { @is_promised(part.id) or result.has(part) }
+  claim every part in result { @stock.has(part) }
 
   @stock.filter(part => not @is_promised(part.id))
 }
@@ -100,6 +108,16 @@ pub fn Workshop.add_part(
   tag: Str,
   take sizes: Map<Dimension, Microns>,
 ) {
+  claim if fails {
+    identical(self, old self)
+  } else {
+    added = @stock[@stock.size - 1]
+    identical(@stock, old @stock + [added])
+      and added.part == part
+      and identical(added.sizes, old sizes)
+      and not @is_promised(added.id)
+  }
+
   name = unicode.trim(tag)
   if name.is_empty() { fail Refusal.tag_is_blank }
   if @stock.any(other => unicode.name_key(other.tag) == unicode.name_key(name)) {
@@ -112,6 +130,8 @@ pub fn Workshop.add_part(
 
 pub fn Workshop.remove_part(edit self, id: Int) {
   claim fails == old @is_promised(id)
+  claim identical(self, Workshop { ..old self, stock: @stock })
+  claim identical(@stock, (old @stock).filter(part => fails or part.id != id))
 
   if @is_promised(id) { fail Refusal.part_is_needed }
   _ = @stock.remove(@stock.find_where(part => part.id == id) else return)

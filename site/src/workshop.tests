@@ -54,6 +54,15 @@ test "a part that has left the drawer can't be promised, even if another takes i
   expect pair_with(edit workshop, jewel) fails :part_is_taken
 }
 
+test "removing a spare leaves the others, even if it's done twice" {
+  var workshop = with_three_promises()
+  for number in 1..=3 { workshop.withdraw(number) }
+  for _ in 0..2 {
+    workshop.remove_part(2)
+    expect workshop.stock.map(part => part.tag) == ["A", "C"]
+  }
+}
+
 test "advice from an older drawing isn't filed" {
   var workshop = Workshop()
   workshop.drawing.lapping_allowance = 5
