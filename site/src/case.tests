@@ -52,3 +52,12 @@ test "a hardened staff loses only its lapping allowance, and a plated one nothin
   expect hardened.can_cut_to(3005) and not hardened.can_cut_to(3004)
   expect not staff(:length, 3006, :plated).can_cut_to(3005)
 }
+
+test "a cut needs approval if any of its target is outside the drawing, above it or below" {
+  shoulder = staff(:roller_shoulder, 1370, :soft)
+  for (low, high, is_needed) in [
+    (1385, 1391, true), (1391, 1392, true), (1392, 1408, false), (1408, 1409, true),
+  ] {
+    expect shoulder.needs_approval(:rework(Span { low, high })) == is_needed
+  }
+}

@@ -84,6 +84,26 @@ pub proof fn a_rework_only_removes_metal(
   claim if case.finish == :hardened { (size - case.size).abs() <= case.drawing.lapping_allowance }
 }
 
+// Unless it's paired, a staff that would end up outside its drawing needs approval, whichever side
+// it's on. One that's cut to within its drawing doesn't.
+pub proof fn no_off_size_staff_goes_in_unapproved(
+  case: Case,
+  stock: [StockPart],
+  chosen: Route?,
+  route: Route,
+  verdict: Verdict,
+  size: Int,
+) {
+  require not is_as_drawn(case, case.dimension, case.size)
+  require advise(case, stock, chosen: chosen) is :save(taken, advised)
+    and taken == route
+    and identical(advised, verdict)
+  require could_be(case, verdict, case.dimension, size)
+  claim case.needs_approval(verdict)
+    == (verdict is not :pair(_) and not is_as_drawn(case, case.dimension, size))
+  claim case.needs_approval(verdict) == (route is :as_is | :part_way)
+}
+
 // Whether the finish allows a cut to this size, and it stops at or before the drawing's far limit.
 spec fn is_fair_cut(case: Case, size: Int) -> Bool {
   drawn = case.drawing.limits(case.dimension)

@@ -19,6 +19,26 @@ test "a logged verdict becomes a ticket with its sums, and clears the bench" {
   expect tab.is_visible("Which dimension is off?")
 }
 
+test "a roller shoulder that's lapped part of the way up has a line for approval on its ticket" {
+  // The roller clears the fork by at least the shoulder's height less 1353, and it takes 35.
+  tab = open_tab("/spares")
+  tab.click("Remove PF-1")
+  tab.click("Remove it")
+  tab.click("Interview")
+  describe(tab, "Roller shoulder height", "1375", "Hardened")
+  while heading(tab).starts_with("Measure") { tab.click("I can't measure it") }
+  expect heading(tab) == "Lap the roller shoulder height to 1388–1390 µm"
+  expect tab.has_text(css(".explanation"), "so seek approval too.")
+  tab.click("Log it")
+  expect tab.is_visible("Approved by, and date")
+
+  tab.click("Next staff")
+  describe(tab, "Roller shoulder height", "1380", "Hardened")
+  tab.click("Log it")
+  expect heading(tab) == "Lap the roller shoulder height to 1392–1395 µm"
+  expect not tab.is_visible("Approved by, and date")
+}
+
 test "the log has the newest ticket first, and counts the staffs that were saved" {
   tab = open_tab("/log")
   expect tab.has_text(css("main"), "Nothing has been logged yet.")
