@@ -63,5 +63,5 @@ pub fn take_back_spare_answer(size: SpareSize) {
     shop.take_back_reading(size, reading)
   }
 
-  @store.change(it => it.spare_answers.retain((answered, _) => answered != size))
+  @store.change(it => it.take_back_spare_answer(size))
 }

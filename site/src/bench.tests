@@ -89,6 +89,36 @@ test "taking a spare's reading back blanks it again, even after a reload" {
   expect tab.texts(css(".answered"))[3..] == ["99 µm"]
 }
 
+// Each part is at its least, so the endshake is 5 µm short with the movement's cock, and with A.
+fn answer_about_two_cocks() -> BrowserTab {
+  tab = open_with_blanks("Balance cock", ["A", "B"])
+  describe(tab, "Overall length", "3010", "Plated")
+  for reading in ["2044", "595", "386", "2044", "386"] { enter(tab, reading) }
+  expect heading(tab) == "Measure the cock height of spare B"
+  tab.click("I can't measure it")
+  tab
+}
+
+test "taking back one answer about a spare leaves its other, and those about other spares" {
+  tab = answer_about_two_cocks()
+  tab.click("Take back the cock height of spare A")
+  expect tab.texts(css(".transcript .asked"))[3..] == [
+    "Cock height", "Lower endstone depth", "Upper endstone depth",
+    "Upper endstone depth of spare A", "Cock height of spare B",
+  ]
+  expect drawer(tab)[0] == "Cock height not measured Upper endstone depth 386 µm"
+}
+
+test "taking back one answer about the movement leaves all the others" {
+  tab = answer_about_two_cocks()
+  tab.click("Take back the upper endstone depth")
+  expect tab.texts(css(".transcript .asked"))[3..] == [
+    "Cock height", "Lower endstone depth",
+    "Cock height of spare A", "Upper endstone depth of spare A", "Cock height of spare B",
+  ]
+  expect heading(tab) == "Measure the upper endstone depth"
+}
+
 test "a skip can be taken back, and leaves alone a reading that another bench has taken since" {
   tab = open_with_blanks("Upper jewel", ["NEW"])
   describe_tight_staff(tab)

@@ -30,6 +30,25 @@ pub fn Interview.stage(self, drawing: Drawing) -> Stage {
   // A staff that's within its drawing is never put on trial.
   claim if result is :weighing(case) { not drawing.limits(case.dimension).has(case.size) }
 
+  // Any other is, once it's been described.
+  claim (result is :weighing(_))
+    == (@dimension is some(off)
+      and @size is some(made)
+      and @finish is not none
+      and not drawing.limits(off).low <= made <= drawing.limits(off).high)
+
+  // It's judged on just what was answered and skipped in this interview.
+  claim if result is :weighing(case) {
+    identical(case.drawing, drawing)
+      and @dimension == case.dimension
+      and @size == case.size
+      and @finish == case.finish
+      and identical(case.answers, @answers)
+      and every blank: SpareSize {
+        case.skipped_blanks.has(blank) == (@spare_answers.get(blank) == :skipped)
+      }
+  }
+
   dimension = @dimension else return :which_dimension
   size = @size else return :what_size(dimension)
   if drawing.limits(dimension).has(size) { return :within_drawing(dimension, size) }
@@ -43,17 +62,38 @@ pub fn Interview.stage(self, drawing: Drawing) -> Stage {
 
 // The size and the choice of route go with their dimension. The other measurements are still true.
 pub fn Interview.take_back_dimension(edit self) {
+  claim identical(self, Interview { ..old self, dimension: none, size: none, chosen: none })
+
   (@dimension, @size, @chosen) = (none, none, none)
 }
 
 // A dimension that was measured as part of a chain may turn out to be the one that's off.
 pub fn Interview.choose_dimension(edit self, dimension: StaffDimension) {
+  claim identical(self, Interview { ..old self, dimension, size: none, answers: @answers })
+  claim every d: Dimension {
+    @answers.get(d) == if d == dimension { none } else { (old @answers).get(d) }
+  }
+
   (@dimension, @size) = (dimension, none)
   @take_back_answer(dimension)
 }
 
 pub fn Interview.take_back_answer(edit self, dimension: Dimension) {
+  claim identical(self, Interview { ..old self, answers: @answers })
+  claim every d: Dimension {
+    @answers.get(d) == if d == dimension { none } else { (old @answers).get(d) }
+  }
+
   @answers.retain((answered, _) => answered != dimension)
+}
+
+pub fn Interview.take_back_spare_answer(edit self, size: SpareSize) {
+  claim identical(self, Interview { ..old self, spare_answers: @spare_answers })
+  claim every other: SpareSize {
+    @spare_answers.get(other) == if other == size { none } else { (old @spare_answers).get(other) }
+  }
+
+  @spare_answers.retain((answered, _) => answered != size)
 }
 
 test "the questions come in order, and a size within the drawing ends them" {
