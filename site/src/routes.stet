@@ -30,11 +30,12 @@ pub fn is_target(case: Case, route: Route, size: Int) -> Bool {
   }
 }
 
-// Whether the part shares a chain with the off-size dimension, so that changing it could help.
+// Whether changing the part could help. It has to share a chain with the off-size dimension, or be
+// in one that fails because another size is outside the drawing too.
 pub fn is_mate(case: Case, part: Part) -> Bool {
   Clearance.all.any(clearance => {
-    clearance.involves(case.dimension)
-      and clearance.chain().any(link => link.dimension.part == part)
+    clearance.chain().any(link => link.dimension.part == part)
+      and (clearance.involves(case.dimension) or case.is_failing(:as_is, clearance))
   })
 }
 

@@ -46,6 +46,21 @@ test "a spare from another chain is never offered" {
   expect standing(staff(:upper_pivot, 93, :plated), stock, :pair) == :closed(none)
 }
 
+// The wheel clears the bridge, but the deep endstone leaves the roller 32 µm above the fork, of 35.
+fn with_deep_endstone() -> Case {
+  given(staff(:wheel_shoulder, 1712, :plated), [
+    (:bridge_height, 1010), (:lower_recess, 612), (:cock_height, 2044), (:roller_shoulder, 1392),
+    (:roller_thickness, 308), (:fork_height, 440),
+  ])
+}
+
+test "unless a mating part that's outside its drawing has made that chain fail" {
+  stock = [spare(1, :lower_jewel, [(:lower_hole, 101)]), spare(2, :fork, [(:fork_height, 420)])]
+  expect standing(with_deep_endstone(), stock, :as_is) == :closed(:as_is)
+  expect standing(with_deep_endstone(), stock, :pair) == :works(:pair(stock[1]))
+  expect standing(with_deep_endstone(), stock[..1], :pair) == :closed(none)
+}
+
 test "blank spares are tried from the nearest miss, and equals in the order that they were added" {
   // The endshake is at least the cock's height less 2031, and it has to be 20.
   var case = staff(:length, 3012, :plated)

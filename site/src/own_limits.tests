@@ -1,0 +1,261 @@
+// Random interviews in a workshop that has its own limits, where a mating part may measure outside
+// them or be skipped. They're compared with a plain model, which shares no sums with the code.
+import random { Rng }
+import ./advice { advise }
+import ./case { Answer, Case, Finish, SpareSize, StockPart }
+import ./helpers { spare, staff }
+import ./limits { set_limits }
+import ./microns { Span }
+import ./movement { Clearance, Dimension, Part }
+import ./questions { Question }
+import ./routes { Route }
+
+type Sizes = Map<Dimension, Int>
+
+fn gap(clearance: Clearance, w: Sizes) -> Int {
+  match clearance {
+    :upper_shake => w[:upper_hole] - w[:upper_pivot]
+    :lower_shake => w[:lower_hole] - w[:lower_pivot]
+    :endshake => w[:lower_recess] + w[:cock_height] + w[:upper_recess] - w[:length]
+    :spring_to_cock => (w[:length] - w[:upper_recess])
+      - (w[:wheel_shoulder] + w[:wheel_thickness] + w[:collet_height])
+    :wheel_to_bridge => w[:wheel_shoulder] - (w[:lower_recess] + w[:bridge_height])
+    :roller_to_fork =>
+      (w[:roller_shoulder] - w[:roller_thickness]) - (w[:lower_recess] + w[:fork_height])
+    :wheel_fit => w[:wheel_bore] - w[:wheel_seat]
+    :collet_grip => w[:collet_seat] - w[:collet_bore]
+    :roller_grip => w[:roller_seat] - w[:roller_bore]
+  }
+}
+
+// The dimensions that make a difference to each clearance.
+const members: List<List<Dimension>> = Clearance.all.map(clearance => Dimension.all.filter(d => {
+  gap(clearance, Map.of(Dimension.all, other => (other, if other == d { 1 } else { 0 }))) != 0
+}))
+
+// What's known of a staff, its movement and the spares. A size that's missing is unknown.
+data Model {
+  limits: Map<Dimension, Span>,
+  needs: Map<Clearance, Span> = Map(),
+  allowance: Int = 15,
+  off: Dimension,
+  finish: Finish,
+  watch: Sizes = Map(),
+  spares: List<(Part, Sizes)> = [],
+}
+
+// The clearance with each unknown size at each of its limits, in every combination.
+fn Model.gaps(self, clearance: Clearance, watch: Sizes) -> List<Int> {
+  unknown =
+    members[Int(clearance)].first_where(d => not watch.has(d)) else return [gap(clearance, watch)]
+
+  [@limits[unknown].low, @limits[unknown].high].flat_map(size => {
+    @gaps(clearance, with_size(watch, unknown, size))
+  })
+}
+
+fn with_size(take watch: Sizes, dimension: Dimension, size: Int) -> Sizes {
+  watch[dimension] = size
+  watch
+}
+
+fn Model.is_as_drawn(self, dimension: Dimension, size: Int) -> Bool {
+  @limits[dimension].low <= size <= @limits[dimension].high
+}
+
+// The microns to spare in the tightest clearance that has the off-size dimension or another that's
+// outside its limits. The watch passes if this isn't negative.
+fn Model.room(self, watch: Sizes) -> Int {
+  var room = Int.max_value()
+  for clearance in Clearance.all {
+    is_affected = members[Int(clearance)].any(d => {
+      d == @off or (watch.get(d) is some(size) and not @is_as_drawn(d, size))
+    })
+
+    if not is_affected { continue }
+    for size in @gaps(clearance, watch) {
+      room = min(room, min(size - @needs[clearance].low, @needs[clearance].high - size))
+    }
+  }
+
+  room
+}
+
+fn Model.room_with_spare(self, id: Int) -> Int {
+  (part, sizes) = @spares[id]
+  var watch = copy @watch
+  watch.retain((d, _) => d.part != part)
+  for d, size in sizes { watch[d] = size }
+  @room(watch)
+}
+
+// The sizes that pass after a cut. A cut goes toward the drawing, and never past it.
+fn Model.good_cuts(self, is_within_drawing: Bool) -> List<Int> {
+  (made, drawn) = (@watch[@off], @limits[@off])
+  (from, to) = if @off == :roller_shoulder { (made + 1, drawn.high) } else { (drawn.low, made - 1) }
+  List.filled_by(max(0, to - from + 1), i => from + i).filter(size => {
+    (@finish == :soft or (@finish == :hardened and (size - made).abs() <= @allowance))
+      and @is_as_drawn(@off, size) == is_within_drawing
+      and @room(with_size(@watch, @off, size)) >= 0
+  })
+}
+
+fn Model.best_route(self) -> Route? {
+  if not @good_cuts(true).is_empty() { return :rework }
+  if @room(@watch) >= 0 { return :as_is }
+  if any id in 0..@spares.size { @room_with_spare(id) >= 0 } { return :pair }
+  if @good_cuts(false).is_empty() { none } else { :part_way }
+}
+
+// The page has `case` and `drawer`, and `told` is the same in the model's terms. `actual` has every
+// size that wasn't skipped, whether or not it has been asked for.
+data Scene { case: Case, drawer: List<StockPart> = [], told: Model, actual: Model }
+
+fn size_near(edit rng: Rng, limits: Span, by: Int) -> Int {
+  rng.between(limits.low - by, limits.high + by)
+}
+
+// Some of these limits have no tolerance, some clearances are negative, and some are tighter than
+// parts that are made to the drawing can be sure of. One workshop in four keeps the standard ones.
+fn random_workshop(edit rng: Rng) -> Model {
+  is_standard = rng.below(4) == 0
+  var model = Model {
+    limits: Map.of(Dimension.all, d => (d, Span { low: d.low, high: d.high })),
+    needs: Map.of(Clearance.all, c => (c, Span { low: c.low, high: c.high })),
+    off: Part.staff.dimensions()[rng.below(8)],
+    finish: Finish.all[rng.below(3)],
+  }
+
+  if is_standard { return model }
+
+  model.allowance = rng.below(30)
+  for d in Dimension.all {
+    if rng.below(3) == 0 { continue }
+    low = d.low + rng.between(-20, 20)
+    model.limits[d] = Span { low, high: low + rng.below(2 * (d.high - d.low)) }
+  }
+
+  for clearance in Clearance.all {
+    gaps = model.gaps(clearance, Map()).sorted()
+    (least, most) = (gaps[0], gaps[gaps.size - 1])
+    give = (most - least) / 3
+    low = least + rng.between(-give, give)
+    model.needs[clearance] = Span { low, high: most + rng.between(-give, give) }
+  }
+
+  model
+}
+
+fn random_scene(edit rng: Rng) -> Scene {
+  var told = random_workshop(edit rng)
+  drawn = copy told.limits[told.off]
+  excess = 1 + rng.below(if rng.below(3) == 0 { 45 } else { 2 + drawn.high - drawn.low })
+  told.watch[told.off] = if rng.below(2) == 0 { drawn.high + excess } else { drawn.low - excess }
+
+  var scene = Scene { case: staff(told.off, told.watch[told.off], told.finish), told, actual: told }
+  scene.case.drawing.lapping_allowance = told.allowance
+  for d, span in told.limits {
+    set_limits(edit scene.case.drawing, :size(d), span.low, span.high)
+    if d != told.off { scene.actual.watch[d] = size_near(edit rng, span, 0) }
+  }
+
+  for clearance, span in told.needs {
+    set_limits(edit scene.case.drawing, :clearance(clearance), span.low, span.high)
+  }
+
+  for id in 0..rng.below(24) {
+    part = Part.all[1 + rng.below(Part.all.size - 1)]
+    scene.drawer.push(spare(id, part, []))
+    scene.told.spares.push((part, Map()))
+    scene.actual.spares.push((part, Map()))
+    for dimension in part.dimensions() {
+      size = size_near(edit rng, told.limits[dimension], 0)
+      scene.actual.spares[id].1[dimension] = size
+      if rng.below(3) > 0 {
+        reading = size_near(edit rng, told.limits[dimension], 12)
+        scene.answer(Question { dimension, spare: scene.drawer[id] }, :measured(reading))
+      }
+    }
+  }
+
+  // Readings are kept when the off-size dimension is taken back, so any of them may be known.
+  for dimension in Dimension.all {
+    if dimension != told.off and rng.below(20) == 0 {
+      scene.reply(edit rng, Question { dimension })
+    }
+  }
+
+  scene
+}
+
+fn Scene.answer(edit self, question: Question, answer: Answer) {
+  dimension = question.dimension
+  match (question.spare, answer) {
+    (none, :measured(size)) => {
+      @case.answers[dimension] = answer
+      @told.watch[dimension] = size
+      @actual.watch[dimension] = size
+    }
+    (none, :skipped) => {
+      @case.answers[dimension] = answer
+      _ = @actual.watch.swap_remove(dimension)
+    }
+    (some(part), :measured(size)) => {
+      @drawer[part.id].sizes[dimension] = size
+      @told.spares[part.id].1[dimension] = size
+      @actual.spares[part.id].1[dimension] = size
+    }
+    (some(part), :skipped) => {
+      @case.skipped_blanks.push(SpareSize { id: part.id, dimension })
+      _ = @actual.spares[part.id].1.swap_remove(dimension)
+    }
+  }
+}
+
+// A size is taken to be within its limits until it's measured, so only a reading can be outside.
+fn Scene.reply(edit self, edit rng: Rng, question: Question) {
+  if rng.below(6) == 0 { return @answer(question, :skipped) }
+  reach = if rng.below(2) == 0 { 15 } else { 0 }
+  @answer(question, :measured(size_near(edit rng, @told.limits[question.dimension], reach)))
+}
+
+// Holds one interview, checks its verdict, and returns how it ended.
+fn checked_interview(seed: u32) -> Scene {
+  var rng = random.new(seed)
+  var scene = random_scene(edit rng)
+  while advise(scene.case, scene.drawer) is :ask(_, question) { scene.reply(edit rng, question) }
+
+  expected = scene.actual.best_route()
+  :save(route, verdict) = advise(scene.case, scene.drawer) else {
+    expect expected is none
+    return scene
+  }
+
+  // The verdict has to pass on what was told, with no help from the sizes that weren't.
+  expect expected == route
+  match verdict {
+    :rework(target) => expect scene.told.good_cuts(route == :rework)
+      == List.filled_by(target.high - target.low + 1, i => target.low + i)
+    :pair(part) => expect scene.told.room_with_spare(part.id) >= 0
+    else => expect scene.told.room(scene.told.watch) >= 0
+  }
+
+  scene
+}
+
+test "the verdict is the one that someone who knew every unskipped size would reach" (seed: u32) {
+  _ = checked_interview(seed)
+}
+
+test "so it is in a fixed set of interviews, which has every ending with a part that's off size" {
+  set_time_limit(120s)
+  endings = List.filled_by(10_000, seed => checked_interview(u32(seed))).filter_map(scene => {
+    told = scene.told
+    is_faulty = told.watch.any((d, size) => d != told.off and not told.is_as_drawn(d, size))
+    if is_faulty { some(scene.actual.best_route()?.name else "scrap") } else { none }
+  })
+
+  for ending in ["rework", "as_is", "pair", "part_way", "scrap"] {
+    expect endings.count(name => name == ending) >= 10
+  }
+}
