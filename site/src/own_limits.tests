@@ -236,7 +236,10 @@ fn checked_interview(seed: u32) -> Scene {
   match verdict {
     :rework(target) => expect scene.told.good_cuts(route == :rework)
       == List.filled_by(target.high - target.low + 1, i => target.low + i)
-    :pair(part) => expect scene.told.room_with_spare(part.id) >= 0
+    :pair(part) => {
+      rooms = scene.drawer.map(other => scene.told.room_with_spare(other.id))
+      expect rooms[part.id] >= 0 and rooms.find_where(room => room == rooms.max()) == part.id
+    }
     else => expect scene.told.room(scene.told.watch) >= 0
   }
 

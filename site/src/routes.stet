@@ -65,7 +65,10 @@ pub fn candidates(case: Case, stock: [StockPart], route: Route) -> List<Verdict>
 
   match route {
     :as_is => [:as_is]
-    :pair => stock.filter(part => is_mate(case, part.part)).map(part => Verdict.pair(part))
+    :pair => {
+      mates = Part.all.filter(part => is_mate(case, part))
+      stock.filter(spare => mates.has(spare.part)).map(spare => Verdict.pair(spare))
+    }
     :rework | :part_way => cuts(case, route)
   }
 }
@@ -80,9 +83,16 @@ fn cuts(case: Case, route: Route) -> List<Verdict> {
   found
 }
 
-// The microns to spare in the tightest clearance that the off-size dimension is in.
+// The microns to spare in the tightest clearance. A cut can only change those that the off-size
+// dimension is in, but a spare is judged by all that are at stake.
 pub fn margin(case: Case, verdict: Verdict) -> Int {
-  margins = Clearance.all.filter(clearance => clearance.involves(case.dimension)).map(clearance => {
+  weighed = if verdict is :pair(_) {
+    case.at_stake(verdict)
+  } else {
+    Clearance.all.filter(clearance => clearance.involves(case.dimension))
+  }
+
+  margins = weighed.map(clearance => {
     (gap, needs) = (case.gap(verdict, clearance), case.drawing.needs(clearance))
     min(gap.low - needs.low, needs.high - gap.high)
   })

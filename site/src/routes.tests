@@ -41,6 +41,16 @@ test "of the spares that would do, the one with the most room on both sides is c
   expect standing(staff(:upper_pivot, 120, :plated), stock, :pair) == :closed(:pair(stock[3]))
 }
 
+test "a spare's tightest clearance may be one that only its own size affects" {
+  // The first has 6 µm to spare in its fit, but none under the cock. The second has 3 in its fit.
+  stock = [(1, 912, 313), (2, 909, 300)].map(((id, bore, thickness)) => spare(id, :wheel, [
+    (:wheel_bore, bore),
+    (:wheel_thickness, thickness),
+  ]))
+  expect standing(staff(:wheel_seat, 905, :plated), stock[..1], :pair) == :works(:pair(stock[0]))
+  expect standing(staff(:wheel_seat, 905, :plated), stock, :pair) == :works(:pair(stock[1]))
+}
+
 test "a spare from another chain is never offered" {
   stock = [spare(1, :lower_jewel, [(:lower_hole, 101)])]
   expect standing(staff(:upper_pivot, 93, :plated), stock, :pair) == :closed(none)
