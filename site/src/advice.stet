@@ -20,6 +20,9 @@ pub spec fn is_hopeless(case: Case, stock: [StockPart], route: Route) -> Bool {
 
 // Follows the best route that isn't closed, unless the machinist has chosen another that works.
 pub fn advise(case: Case, stock: [StockPart], chosen: Route? = none) -> Advice {
+  claim never panics
+  claim terminates
+
   claim match result {
     :ask(route, Question { dimension, spare: some(spare) }) => route == :pair
       and stock.has(spare)

@@ -1,4 +1,6 @@
 // A watch workshop's interview, which decides the fate of an off-size balance staff.
+must only panic explicitly
+
 import calls { CallError }
 import icons { Icon }
 import router

@@ -9,12 +9,12 @@ pub const axis = 300
 // A diameter is marked across the axis. A height is marked on an upright line at `x`, with a thin
 // line to each of its two faces, which are at `top_x` and `bottom_x`.
 pub type Line =
-  | across(y: Int, radius: Int)
+  | across(y: Int, radius: Size)
   | upright(x: Int, top: Int, bottom: Int, top_x: Int, bottom_x: Int)
 
 pub data Callout { line: Line, label_x: Int, label_y: Int }
 
-fn across(y: Int, radius: Int, label_x: Int) -> Callout {
+fn across(y: Int, radius: Size, label_x: Int) -> Callout {
   Callout { line: :across(y, radius), label_x, label_y: y }
 }
 

@@ -1,6 +1,6 @@
 // What's known about one off-size staff, and what each verdict on it would do to the clearances.
 import ./chains { least, most }
-import ./microns { Microns, Span, exactly }
+import ./microns { Microns, SmallSpan, exactly }
 import ./movement { Clearance, Dimension, Drawing, Part, SizeLimits, StaffDimension }
 
 pub type Finish = soft | hardened | plated
@@ -56,7 +56,7 @@ pub fn Case.span(self, verdict: Verdict, dimension: Dimension) -> SizeLimits {
   }
 }
 
-pub fn Case.gap(self, verdict: Verdict, clearance: Clearance) -> Span {
+pub fn Case.gap(self, verdict: Verdict, clearance: Clearance) -> SmallSpan {
   spec chain = clearance.chain()
   claim result.low == chain.sum(link => least(link, @span(verdict, link.dimension)))
   claim result.high == chain.sum(link => most(link, @span(verdict, link.dimension)))

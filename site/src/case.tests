@@ -1,4 +1,5 @@
 import ./helpers { given, spare, staff }
+import ./microns { Span }
 
 test "an unmeasured jewel is taken at its worst, and a measured one at its size" {
   case = staff(:upper_pivot, 95, :plated)

@@ -1,5 +1,5 @@
 // Adds up a chain of dimensions, when all that's known of each is a span.
-import ./microns { Span }
+import ./microns { SmallSpan, Span }
 import ./movement { Clearance, Dimension, Link, SizeLimits }
 
 // The least and the most that a link adds to its chain, if its dimension is somewhere in `span`.
@@ -12,7 +12,7 @@ pub fn most(link: Link, span: SizeLimits) -> Int {
 }
 
 // From the tightest that the clearance could be to the loosest.
-pub fn worst_case(clearance: Clearance, span_of: pure fn(Dimension) -> SizeLimits) -> Span {
+pub fn worst_case(clearance: Clearance, span_of: pure fn(Dimension) -> SizeLimits) -> SmallSpan {
   chain = clearance.chain()
   Span {
     low: chain.sum(link => least(link, span_of(link.dimension))),

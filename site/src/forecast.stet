@@ -1,14 +1,14 @@
 // What the advice would become for each reading that a measurement could give.
 import ./advice { Advice, advise }
 import ./case { Case, StockPart }
-import ./microns { Span, exactly }
+import ./microns { SmallSpan, exactly }
 import ./questions { Question }
 import ./routes { Route }
 
 // A route that's `likely` needs more measurements after this one.
 pub type Outlook = settled(Route) | likely(Route) | scrap
 
-pub data Band { readings: Span, outlook: Outlook }
+pub data Band { readings: SmallSpan, outlook: Outlook }
 
 // Each reading is a whole interview's work, so a far looser tolerance would stall the page.
 const widest_tolerance = 100

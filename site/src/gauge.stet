@@ -1,18 +1,18 @@
 // A ruler that shows where a gap lies against the limits that it has to keep.
-import ./microns { Span, figure }
+import ./microns { SmallSpan, Span, figure }
 
 // The ruler has room for both spans, and a little more at each end.
-fn ruler(limits: Span, gap: Span) -> Span {
+fn ruler(limits: SmallSpan, gap: SmallSpan) -> Span {
   (low, high) = (min(limits.low, gap.low), max(limits.high, gap.high))
   room = max(1, (high - low) / 8)
   Span { low: low - room, high: high + room }
 }
 
 fn percent_along(ruler: Span, size: Int) -> F64 {
-  F64(size - ruler.low) * 100.0 / F64(ruler.width())
+  (F64(size) - F64(ruler.low)) * 100.0 / (F64(ruler.high) - F64(ruler.low))
 }
 
-pub view Gauge(limits: Span, gap: Span) {
+pub view Gauge(limits: SmallSpan, gap: SmallSpan) {
   live scale = ruler(limits, gap)
 
   <div class="gauge" role="img" aria-label="{gap.label()}, against limits of {limits.label()}">

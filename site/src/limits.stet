@@ -1,6 +1,6 @@
 // Changes to the drawing's limits, one pair at a time.
 import ./chains { worst_case }
-import ./microns { Span }
+import ./microns { SmallSpan, Span }
 import ./movement { Clearance, ClearanceLimits, Dimension, Drawing, SizeLimits }
 
 // Something that has limits on the drawing.
@@ -67,7 +67,7 @@ pub fn set_limits(edit drawing: Drawing, subject: Subject, low: Int, high: Int) 
 }
 
 // The clearance among parts that are all within the drawing.
-pub fn as_drawn(drawing: Drawing, clearance: Clearance) -> Span {
+pub fn as_drawn(drawing: Drawing, clearance: Clearance) -> SmallSpan {
   worst_case(clearance, dimension => drawing.limits(dimension))
 }
 

@@ -6,16 +6,26 @@ pub type Microns = Int where 1 <= it <= 99_999
 // The sizes from `low` to `high`, including both. A clearance can be negative, so these are Ints.
 pub data Span { low: Int, high: Int } where low <= high
 
+// No size or clearance comes near a meter, which keeps their sums far from overflowing.
+pub fn Span.is_small(self) -> Bool { -1_000_000 <= @low and @high <= 1_000_000 }
+
+pub type SmallSpan = Span where it.is_small()
+
 pub fn exactly(size: Int) -> Span { Span { low: size, high: size } }
 
 pub fn Span.has(self, size: Int) -> Bool { @low <= size <= @high }
 
 pub fn Span.covers(self, other: Span) -> Bool { @low <= other.low and other.high <= @high }
 
-pub fn Span.width(self) -> Int { @high - @low }
+pub fn Span.width(self) -> Int {
+  require @is_small()
+
+  @high - @low
+}
 
 // How far `size` is above the span, or as a negative number how far below. It's 0 inside.
-pub fn Span.excess(self, size: Int) -> Int {
+pub fn Span.excess(self, size: Microns) -> Int {
+  require @is_small()
   claim (result == 0) == @has(size)
   claim @has(size - result)
 
@@ -24,7 +34,7 @@ pub fn Span.excess(self, size: Int) -> Int {
 
 // A number with a true minus sign, and no commas, which could be taken for a decimal mark.
 pub fn figure(number: Int) -> Text {
-  if number < 0 { "−{-number}" } else { "{number}" }
+  if number < 0 { "−{-i128(number)}" } else { "{number}" }
 }
 
 pub fn Span.label(self) -> Text {
@@ -65,7 +75,7 @@ fn parse_decimal(text: Str, places: Size = 0) -> Microns {
 
 // Reads the size of something that should be within `limits`. Half or double that is a slip of the
 // keyboard, and a good part mustn't be scrapped for one.
-pub fn parse_near(typed: Str, limits: Span) -> Microns {
+pub fn parse_near(typed: Str, limits: SmallSpan) -> Microns {
   size = parse(typed)
   if size * 2 < limits.low or size > limits.high * 2 { fail Misreading.far_from_drawing }
   size

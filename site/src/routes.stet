@@ -97,7 +97,7 @@ pub fn margin(case: Case, verdict: Verdict) -> Int {
     min(gap.low - needs.low, needs.high - gap.high)
   })
 
-  margins.min() else panic("every dimension is in some chain")
+  margins.min() else never  // Every dimension is in some chain.
 }
 
 // Stretches a rework's target as far as it can go each way, since nobody can cut to one micron.

@@ -1,8 +1,8 @@
 // The field in which a measurement is typed. It reads the size back before it's used.
-import ./microns { Microns, Span, in_millimeters, parse_near }
+import ./microns { Microns, SmallSpan, in_millimeters, parse_near }
 import ./words { deviation }
 
-pub view SizeForm(limits: Span, on.size: Microns, children: view() = view() {}) {
+pub view SizeForm(limits: SmallSpan, on.size: Microns, children: view() = view() {}) {
   var typed = ""
   var problem: Text? = none
 

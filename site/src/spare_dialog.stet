@@ -8,25 +8,23 @@ import ./shop
 import ./words { capitalized }
 
 pub view SpareDialog(on.close) {
-  var part = Part.upper_jewel
+  var part: MatingPart = :upper_jewel
   var tag = ""
-  var typed: Map<Dimension, Text> = Map.of(Dimension.all, dimension => (dimension, ""))
+  var typed = Map<Dimension, Text>()
   var problem: Text? = none
 
   fn add() {
     var sizes = Map<Dimension, Microns>()
     for dimension in @part.dimensions() {
-      if @typed[dimension].is_blank() { continue }
-      sizes[dimension] = parse_near(
-        @typed[dimension],
-        shop.drawing.limits(dimension),
-      ) catch misreading {
+      text = @typed.get(dimension) else continue
+      if text.is_blank() { continue }
+      sizes[dimension] = parse_near(text, shop.drawing.limits(dimension)) catch misreading {
         @problem = "{dimension.label}: {misreading.message}"
         return
       }
     }
 
-    shop.add_part(MatingPart(@part), @tag, sizes) catch refusal {
+    shop.add_part(@part, @tag, sizes) catch refusal {
       @problem = refusal.message
       return
     }
@@ -57,7 +55,8 @@ pub view SpareDialog(on.close) {
             inputmode="decimal"
             autocomplete="off"
             placeholder="µm or mm"
-            value={edit @typed[dimension]}
+            value={@typed.get(dimension) else ""}
+            on.input={@typed[dimension] = value}
           />
           <small>
             "If it's left blank, it's taken as {shop.drawing.limits(dimension).label()} until an interview asks for it."

@@ -1,6 +1,6 @@
 // The sentences that the page says about dimensions and verdicts.
 import ./case { Case, Finish, StockPart, Verdict }
-import ./microns { Microns, Span }
+import ./microns { Microns, SmallSpan, Span }
 import ./movement { Dimension, SizeLimits, StaffDimension }
 import ./questions { Question }
 
@@ -30,7 +30,10 @@ pub table finish_label(finish: Finish) -> Str {
   :plated   => "Plated"
 }
 
-pub fn capitalized(text: Str) -> Text { text.first_bytes(1).upper_ascii() + text[1..] }
+pub fn capitalized(text: Str) -> Text {
+  first = text.first_bytes(1)
+  first.upper_ascii() + text[first.size..]
+}
 
 // A dimension's name, for the middle of a sentence.
 pub fn noun(dimension: Dimension) -> Text { dimension.label.lower_ascii() }
@@ -45,7 +48,7 @@ pub fn asked_for(question: Question) -> Text {
 pub fn letter(dimension: StaffDimension) -> Text { "{Char(u8(65 + Int(dimension)))}" }
 
 // Such as "3 µm over", counted from the nearer limit.
-pub fn deviation(size: Microns, limits: Span) -> Text {
+pub fn deviation(size: Microns, limits: SmallSpan) -> Text {
   excess = limits.excess(size)
   if excess == 0 { return "within the drawing" }
   if excess > 0 { "{excess} µm over" } else { "{-excess} µm under" }
