@@ -4,7 +4,9 @@ import ./case { Case, StockPart, Verdict }
 import ./chains { least, most }
 import ./microns { Microns, exactly }
 import ./movement { Clearance, Dimension, Link }
-import ./questions { becomes, is_given_up, follows, hopeless_stays_hopeless }
+import ./questions {
+  answers_never_break_a_chain, becomes, is_given_up, follows, hopeless_stays_hopeless,
+}
 import ./routes { Route, is_mate }
 
 // A real watch, in which every dimension has just one size.
@@ -121,7 +123,7 @@ spec fn is_fair_cut(case: Case, size: Int) -> Bool {
 }
 
 // Scrapping is advised only if no unskipped measurements, of the movement or of a spare, could save
-// the staff: not as it is, nor with a spare that mates with it, nor by any cut toward its drawing.
+// the staff: not as it is, nor with any spare in the drawer, nor by any cut toward its drawing.
 pub proof fn nothing_usable_is_scrapped(
   case: Case,
   later: Case,
@@ -135,7 +137,7 @@ pub proof fn nothing_usable_is_scrapped(
   require follows(later, case) and becomes(case, verdict, outcome)
   require match verdict {
     :as_is => true
-    :pair(spare) => is_mate(case, spare.part) and any part in stock { identical(part, spare) }
+    :pair(spare) => any part in stock { identical(part, spare) }
     :rework(target) => target == exactly(size) and is_fair_cut(case, size)
     :scrap => false
   }
@@ -150,7 +152,48 @@ pub proof fn nothing_usable_is_scrapped(
     routes.is_target(case, :rework, size) or routes.is_target(case, :part_way, size)
   }
 
-  prove is_given_up(case, verdict) by { cases verdict }
+  if verdict is :pair(spare) and not is_mate(case, spare.part) {
+    only_a_mate_can_help(case, later, spare, outcome)
+    hopeless_stays_hopeless(case, later, :as_is, :as_is)
+  } else {
+    prove is_given_up(case, verdict) by { cases verdict }
+    hopeless_stays_hopeless(case, later, verdict, outcome)
+  }
+}
 
-  hopeless_stays_hopeless(case, later, verdict, outcome)
+// If a spare that's no mate comes to work, the staff works without it.
+proof fn only_a_mate_can_help(case: Case, later: Case, spare: StockPart, outcome: Verdict) {
+  require follows(later, case) and becomes(case, :pair(spare), outcome)
+  require not is_mate(case, spare.part)
+  claim if later.works(outcome) { later.works(:as_is) }
+
+  prove every c: Clearance {
+    if later.is_failing(:as_is, c) { later.is_failing(outcome, c) }
+  } by {
+    answers_never_break_a_chain(case, later, c)
+    prove if later.is_failing(:as_is, c) {
+      every link in c.chain() { link.dimension.part != spare.part }
+    }
+
+    if outcome is :pair(measured) { a_spare_changes_only_its_own_chains(later, measured, c) }
+  }
+}
+
+proof fn a_spare_changes_only_its_own_chains(case: Case, spare: StockPart, c: Clearance) {
+  spec chain = c.chain()
+  claim if every link in chain { link.dimension.part != spare.part } {
+    case.is_failing(:pair(spare), c) == case.is_failing(:as_is, c)
+  }
+
+  if every link in chain { link.dimension.part != spare.part } {
+    prove every link in chain {
+      case.span(:pair(spare), link.dimension) == case.span(:as_is, link.dimension)
+    }
+
+    prove chain.sum(link => least(link, case.span(:pair(spare), link.dimension)))
+      == chain.sum(link => least(link, case.span(:as_is, link.dimension)))
+    prove chain.sum(link => most(link, case.span(:pair(spare), link.dimension)))
+      == chain.sum(link => most(link, case.span(:as_is, link.dimension)))
+    prove case.is_at_stake(:pair(spare), c) == case.is_at_stake(:as_is, c)
+  }
 }
