@@ -40,6 +40,13 @@ spec fn could_be(case: Case, verdict: Verdict, dimension: Dimension, size: Int) 
   }
 }
 
+spec fn is_affected(case: Case, watch: Watch, clearance: Clearance) -> Bool {
+  any link in clearance.chain() {
+    link.dimension == case.dimension
+      or not is_as_drawn(case, link.dimension, size_in(watch, link.dimension))
+  }
+}
+
 // If the staff is saved, then whatever the unmeasured parts turn out to be, a clearance is within
 // its limits if its chain has the off-size dimension, or any other that's outside the drawing.
 pub proof fn a_saved_staff_fits(
@@ -52,10 +59,7 @@ pub proof fn a_saved_staff_fits(
 ) {
   require advise(case, stock, chosen: chosen) is :save(_, advised) and identical(advised, verdict)
   require every d: Dimension { could_be(case, verdict, d, size_in(watch, d)) }
-  require any link in clearance.chain() {
-    link.dimension == case.dimension
-      or not is_as_drawn(case, link.dimension, size_in(watch, link.dimension))
-  }
+  require is_affected(case, watch, clearance)
 
   spec chain = clearance.chain()
   spec needs = case.drawing.needs(clearance)
@@ -69,6 +73,96 @@ pub proof fn a_saved_staff_fits(
   prove case.holds(verdict, clearance)
   sum_le(chain, link => least(link, case.span(verdict, link.dimension)), link => share(watch, link))
   sum_le(chain, link => share(watch, link), link => most(link, case.span(verdict, link.dimension)))
+}
+
+fn is_added_in(clearance: Clearance, dimension: Dimension) -> Bool {
+  clearance.chain().any(link => link.dimension == dimension and link.is_added)
+}
+
+// The watch in which each unknown size makes this clearance as tight as it could be, or as loose.
+fn extreme_watch(case: Case, verdict: Verdict, clearance: Clearance, is_tight: Bool) -> Watch {
+  Map.of(Dimension.all, d => {
+    span = case.span(verdict, d)
+    (d, Microns(if is_added_in(clearance, d) == is_tight { span.low } else { span.high }))
+  })
+}
+
+// Whether the watch agrees with all that's known, and has a clearance that's affected and is
+// outside its limits.
+spec fn is_misfit(case: Case, verdict: Verdict, watch: Watch, clearance: Clearance) -> Bool {
+  needs = case.drawing.needs(clearance)
+  (every d: Dimension { could_be(case, verdict, d, size_in(watch, d)) })
+    and is_affected(case, watch, clearance)
+    and not needs.low <= clearance.chain().sum(link => share(watch, link)) <= needs.high
+}
+
+// The pass is no stricter than the worst case. A verdict fails only if some watch really would.
+pub proof fn a_verdict_fails_only_if_a_watch_could(case: Case, verdict: Verdict) {
+  claim case.works(verdict) or any clearance: Clearance {
+    any watch: Watch { is_misfit(case, verdict, watch, clearance) }
+  }
+
+  if Clearance.all.first_where(c => case.is_failing(verdict, c)) is some(clearance) {
+    is_tight = case.gap(verdict, clearance).low < case.drawing.needs(clearance).low
+    watch = extreme_watch(case, verdict, clearance, is_tight)
+    a_gap_is_reached(case, verdict, watch, clearance, is_tight)
+    what_is_at_stake_is_affected(case, verdict, watch, clearance)
+    prove is_misfit(case, verdict, watch, clearance)
+  }
+}
+
+proof fn what_is_at_stake_is_affected(case: Case, verdict: Verdict, watch: Watch, c: Clearance) {
+  require every d: Dimension { could_be(case, verdict, d, size_in(watch, d)) }
+  claim if case.is_at_stake(verdict, c) { is_affected(case, watch, c) }
+
+  prove every d: Dimension {
+    if d != case.dimension and is_as_drawn(case, d, size_in(watch, d)) {
+      case.drawing.limits(d).covers(case.span(verdict, d))
+    }
+  }
+}
+
+proof fn a_gap_is_reached(
+  case: Case,
+  verdict: Verdict,
+  watch: Watch,
+  clearance: Clearance,
+  is_tight: Bool,
+) {
+  require identical(watch, extreme_watch(case, verdict, clearance, is_tight))
+
+  spec chain = clearance.chain()
+  spec gap = case.gap(verdict, clearance)
+  claim every d: Dimension { could_be(case, verdict, d, size_in(watch, d)) }
+  claim chain.sum(link => share(watch, link)) == if is_tight { gap.low } else { gap.high }
+
+  prove every d: Dimension {
+    span = case.span(verdict, d)
+    size_in(watch, d) == if is_added_in(clearance, d) == is_tight { span.low } else { span.high }
+  }
+
+  no_dimension_counts_both_ways(clearance)
+  if is_tight {
+    sum_same(
+      chain,
+      link => share(watch, link),
+      link => least(link, case.span(verdict, link.dimension)),
+    )
+  } else {
+    sum_same(
+      chain,
+      link => share(watch, link),
+      link => most(link, case.span(verdict, link.dimension)),
+    )
+  }
+}
+
+proof fn no_dimension_counts_both_ways(clearance: Clearance) {
+  claim every link in clearance.chain() {
+    is_added_in(clearance, link.dimension) == link.is_added
+  } by {
+    cases clearance
+  }
 }
 
 // Every size that a rework may end at takes metal off, and no more than the finish allows. Only the
@@ -122,6 +216,16 @@ spec fn is_fair_cut(case: Case, size: Int) -> Bool {
   }
 }
 
+// Whether the verdict is one of the ways to save a staff. A cut is to exactly `size`.
+spec fn is_on_offer(case: Case, stock: [StockPart], verdict: Verdict, size: Microns) -> Bool {
+  match verdict {
+    :as_is => true
+    :pair(spare) => any part in stock { identical(part, spare) }
+    :rework(target) => target == exactly(size) and is_fair_cut(case, size)
+    :scrap => false
+  }
+}
+
 // Scrapping is advised only if no unskipped measurements, of the movement or of a spare, could save
 // the staff: not as it is, nor with any spare in the drawer, nor by any cut toward its drawing.
 pub proof fn nothing_usable_is_scrapped(
@@ -135,21 +239,77 @@ pub proof fn nothing_usable_is_scrapped(
 ) {
   require advise(case, stock, chosen: chosen) == :scrap
   require follows(later, case) and becomes(case, verdict, outcome)
-  require match verdict {
-    :as_is => true
-    :pair(spare) => any part in stock { identical(part, spare) }
-    :rework(target) => target == exactly(size) and is_fair_cut(case, size)
-    :scrap => false
-  }
-
+  require is_on_offer(case, stock, verdict, size)
   claim not later.works(outcome)
 
-  prove is_hopeless(case, stock, :as_is)
-  prove is_hopeless(case, stock, :pair)
-  prove is_hopeless(case, stock, :rework)
-  prove is_hopeless(case, stock, :part_way)
+  closed_routes_stay_closed(case, later, stock, verdict, outcome, size)
+}
+
+// The order of preference, from the best. It goes by what's done to the staff, and not by its
+// route.
+spec fn preference(case: Case, verdict: Verdict) -> Int {
+  match verdict {
+    :rework(target) => if is_as_drawn(case, case.dimension, target.low) { 1 } else { 4 }
+    :as_is => 2
+    :pair(_) => 3
+    :scrap => 5
+  }
+}
+
+// Unless the machinist chooses otherwise, a staff is saved one way only if no unskipped
+// measurements could save it in a better one.
+pub proof fn no_better_way_is_passed_over(
+  case: Case,
+  later: Case,
+  stock: [StockPart],
+  route: Route,
+  advised: Verdict,
+  verdict: Verdict,
+  outcome: Verdict,
+  size: Microns,
+) {
+  require advise(case, stock) is :save(taken, saving)
+    and taken == route
+    and identical(saving, advised)
+  require follows(later, case) and becomes(case, verdict, outcome)
+  require is_on_offer(case, stock, verdict, size)
+  require preference(case, verdict) < preference(case, advised)
+  claim not later.works(outcome)
+
+  routes_are_in_order(case, stock, route, advised)
+  prove every better: Route {
+    Int(route) <= Int(better) or is_hopeless(case, stock, better)
+  }
+
+  closed_routes_stay_closed(case, later, stock, verdict, outcome, size)
+}
+
+proof fn routes_are_in_order(case: Case, stock: [StockPart], route: Route, verdict: Verdict) {
+  require routes.is_possible(case, stock, route, verdict)
+  claim preference(case, verdict) == Int(route) + 1
+
+  prove if verdict is :rework(target) { routes.is_target(case, route, target.low) }
+}
+
+proof fn closed_routes_stay_closed(
+  case: Case,
+  later: Case,
+  stock: [StockPart],
+  verdict: Verdict,
+  outcome: Verdict,
+  size: Microns,
+) {
+  require follows(later, case) and becomes(case, verdict, outcome)
+  require is_on_offer(case, stock, verdict, size)
+  require is_hopeless(case, stock, :rework)
+  require if preference(case, verdict) >= 2 { is_hopeless(case, stock, :as_is) }
+  require if preference(case, verdict) >= 3 { is_hopeless(case, stock, :pair) }
+  require if preference(case, verdict) >= 4 { is_hopeless(case, stock, :part_way) }
+  claim not later.works(outcome)
+
   prove if is_fair_cut(case, size) {
-    routes.is_target(case, :rework, size) or routes.is_target(case, :part_way, size)
+    route: Route = if is_as_drawn(case, case.dimension, size) { :rework } else { :part_way }
+    routes.is_target(case, route, size)
   }
 
   if verdict is :pair(spare) and not is_mate(case, spare.part) {
