@@ -13,6 +13,12 @@ import ./log_screen
 import ./shop
 import ./ticket_screen
 
+// Nothing that the workshop keeps is thrown away without a yes.
+claim before shop.withdraw(_) { dialog.confirm returned true }
+claim before shop.remove_part(_) { dialog.confirm returned true }
+claim before shop.remove_samples() { dialog.confirm returned true }
+claim before shop.restore_drawing() { dialog.confirm returned true }
+
 fn current(section: Str) -> Literal? {
   if (router.segments().first() else "") == section { "page" } else { none }
 }

@@ -161,6 +161,18 @@ test "a spare that's removed takes its answer with it" {
   expect heading(tab) == "Scrap this staff" and tab.texts(css(".answered"))[3..] == ["99 µm"]
 }
 
+test "the answer of a spare that's removed doesn't pass to another" {
+  tab = open_with_blanks("Upper jewel", ["A", "B"])
+  describe_tight_staff(tab)
+  enter(tab, "102")
+  tab.click("Spares")
+  tab.click("Remove A")
+  tab.click("Remove it")
+  tab.click("Interview")
+  expect heading(tab) == "Measure the upper jewel hole of spare B"
+  expect tab.texts(css(".answered"))[3..] == ["99 µm"]
+}
+
 test "a blank isn't asked about if no reading within its limits would do" {
   tab = open_with_blanks("Upper jewel", ["NEW"])
   describe(tab, "Upper pivot diameter", "100", "Plated")

@@ -116,6 +116,8 @@ test "when two benches withdraw one ticket, the slower doesn't undo the spare's 
 
   slow.click("Withdraw it")
   expect promises(slow) == ["Promised to ticket 2", "Free"]
+  slow.visit("/log/1")
+  expect heading(slow) == "There's no ticket 1"
 }
 
 test "when two benches are offered one spare, the first to log it has it" {
@@ -144,6 +146,22 @@ test "a verdict that can't be saved isn't lost" {
   tab.click("Log it")
   tab.visit("/log")
   expect rows(tab).size == 1
+}
+
+test "a pairing that can't be saved promises nothing, and leaves an earlier promise alone" {
+  tab = open_tab("/")
+  promise_jewel(tab)
+  tab.click("Next staff")
+  describe(tab, "Lower pivot diameter", "102", "Plated")
+  tab.set_storage_full(true)
+  tab.click("Promise LJ-2 and log it")
+  expect heading(tab) == "Pair it with lower jewel LJ-2"
+
+  tab.set_storage_full(false)
+  tab.click("Promise LJ-2 and log it")
+  expect promises(tab).map(status => status.starts_with("Promised")) == [true, true]
+  tab.visit("/log")
+  expect rows(tab).size == 2
 }
 
 test "a promised spare is on its ticket's picture, and not in the next staff's forecast or working" {

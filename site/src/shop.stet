@@ -30,7 +30,7 @@ pub fn file(case: Case, verdict: Verdict, name: Str) -> Int {
 
   // A promise that only this tab knows of could be made again, so it's taken back.
   if @store.has_failed {
-    withdraw(number)
+    @store.change(workshop => workshop.withdraw(number))
     fail Refusal.not_saved
   }
 
