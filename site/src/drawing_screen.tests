@@ -1,5 +1,5 @@
 import test_tabs { BrowserTab, css, open_tab }
-import ./steps { describe, heading, open_with, sums }
+import ./steps { describe, enter, heading, open_with, rows, sums }
 
 with test_tabs
 
@@ -61,6 +61,67 @@ test "an open interview follows the drawing, and a ticket keeps the one that it 
   tab.visit("/log/1")
   expect sums(tab).last() == "Total | 4 | 14"
   expect tab.texts(css(".needs")) == ["Needs 3–15 µm"]
+}
+
+// Every size here would be refused as a slipped decimal point on the standard drawing.
+fn open_with_a_large_pivot() -> BrowserTab {
+  tab = open_tab("/drawing")
+  change(tab, "Upper pivot diameter 88–92 µm", "288", "292")
+  change(tab, "Upper jewel hole 98–104 µm", "318", "324")
+  tab.click(css("[aria-label='Upper side shake'] .limits-button.end"))
+  tab.type("Least, in µm", "25")
+  tab.type("Most, in µm", "37")
+  tab.click("Save")
+  tab.click("Interview")
+  tab
+}
+
+test "a workshop's own limits are used from the first reading to the ticket, which keeps them" {
+  tab = open_with_a_large_pivot()
+  describe(tab, "Upper pivot diameter", "295", "Plated")
+  expect tab.texts(css(".forecast li")) == ["Scrap 318–319 µm", "As is 320–324 µm"]
+  enter(tab, "320")
+  expect heading(tab) == "Seek approval to use it as it is" and tab.count(css(".caveat")) == 0
+  expect tab.texts(css(".answered"))[1..] == ["295 µm 3 µm over", "Plated", "320 µm"]
+  tab.click("Log it")
+
+  tab.click("Drawing")
+  tab.click("Restore the standard")
+  tab.click("Go back")
+  tab.click("Log")
+  expect rows(tab)[0].contains("| 295 µm, 3 µm over |")
+  tab.click("No. 1")
+  expect tab.texts(css("dd"))[..2] == ["295 µm, 3 µm over", "288–292 µm"]
+  expect tab.texts(css(".needs")) == ["Needs 25–37 µm"] and sums(tab).last() == "Total | 25 | 25"
+}
+
+test "a mating part and a spare are held to the workshop's own limits too" {
+  tab = open_with_a_large_pivot()
+  describe(tab, "Upper pivot diameter", "295", "Plated")
+  enter(tab, "316")
+  expect tab.texts(css(".caveat"))
+    == ["The upper jewel hole is itself 2 µm under. Check that too, before you act on this."]
+
+  tab.click("Spares")
+  tab.click("Add a spare")
+  tab.type("Tag on its packet", "BIG")
+  tab.type("Upper jewel hole", "327")
+  tab.click("Add it")
+  expect rows(tab).has("BIG | Upper jewel | Upper jewel hole 327 µm 3 µm over | Free | ")
+  tab.click("Interview")
+  expect heading(tab) == "Pair it with upper jewel BIG" and sums(tab).last() == "Total | 32 | 32"
+}
+
+test "a soft staff that only runs while it's over its drawing is turned part way, with approval" {
+  tab = open_tab("/drawing")
+  change(tab, "Needs 3–15 µm", "16", "24")
+  tab.click("Interview")
+  describe(tab, "Roller seat diameter", "440", "Still soft")
+  tab.click("Log it")
+
+  // The roller's bore is 388 to 394.
+  expect heading(tab) == "Turn the roller seat diameter to 410–412 µm"
+  expect tab.is_visible("Approved by, and date")
 }
 
 test "the picture shows the chain that's under the pointer" {
