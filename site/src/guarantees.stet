@@ -141,7 +141,6 @@ proof fn a_gap_is_reached(
     size_in(watch, d) == if is_added_in(clearance, d) == is_tight { span.low } else { span.high }
   }
 
-  no_dimension_counts_both_ways(clearance)
   if is_tight {
     sum_same(
       chain,
@@ -154,14 +153,6 @@ proof fn a_gap_is_reached(
       link => share(watch, link),
       link => most(link, case.span(verdict, link.dimension)),
     )
-  }
-}
-
-proof fn no_dimension_counts_both_ways(clearance: Clearance) {
-  claim every link in clearance.chain() {
-    is_added_in(clearance, link.dimension) == link.is_added
-  } by {
-    cases clearance
   }
 }
 
@@ -178,6 +169,11 @@ pub proof fn a_rework_only_removes_metal(
   claim if case.dimension == :roller_shoulder { size > case.size } else { size < case.size }
   claim case.finish != :plated
   claim if case.finish == :hardened { (size - case.size).abs() <= case.drawing.lapping_allowance }
+
+  // Each size in the target was offered by the route that's advised.
+  if advise(case, stock, chosen: chosen) is :save(route, _) {
+    prove routes.is_target(case, route, size)
+  }
 }
 
 // Unless it's paired, a staff that would end up outside its drawing needs approval, whichever side
@@ -198,6 +194,13 @@ pub proof fn no_off_size_staff_goes_in_unapproved(
   claim case.needs_approval(verdict)
     == (verdict is not :pair(_) and not is_as_drawn(case, case.dimension, size))
   claim case.needs_approval(verdict) == (route is :as_is | :part_way)
+
+  // A target is all on one route, so it's wholly within the drawing or wholly outside.
+  prove if verdict is :rework(target) {
+    routes.is_target(case, route, target.low)
+      and routes.is_target(case, route, size)
+      and routes.is_target(case, route, target.high)
+  }
 }
 
 // Whether the finish allows a cut to this size, and it stops at or before the drawing's far limit.
@@ -277,18 +280,12 @@ pub proof fn no_better_way_is_passed_over(
   claim not later.works(outcome)
 
   routes_are_in_order(case, stock, route, advised)
-  prove every better: Route {
-    Int(route) <= Int(better) or is_hopeless(case, stock, better)
-  }
-
   closed_routes_stay_closed(case, later, stock, verdict, outcome, size)
 }
 
 proof fn routes_are_in_order(case: Case, stock: [StockPart], route: Route, verdict: Verdict) {
   require routes.is_possible(case, stock, route, verdict)
   claim preference(case, verdict) == Int(route) + 1
-
-  prove if verdict is :rework(target) { routes.is_target(case, route, target.low) }
 }
 
 proof fn closed_routes_stay_closed(
@@ -350,10 +347,10 @@ proof fn a_spare_changes_only_its_own_chains(case: Case, spare: StockPart, c: Cl
       case.span(:pair(spare), link.dimension) == case.span(:as_is, link.dimension)
     }
 
+    // The same spans add up to the same gap, at each of its ends.
     prove chain.sum(link => least(link, case.span(:pair(spare), link.dimension)))
       == chain.sum(link => least(link, case.span(:as_is, link.dimension)))
     prove chain.sum(link => most(link, case.span(:pair(spare), link.dimension)))
       == chain.sum(link => most(link, case.span(:as_is, link.dimension)))
-    prove case.is_at_stake(:pair(spare), c) == case.is_at_stake(:as_is, c)
   }
 }

@@ -187,9 +187,7 @@ pub proof fn answers_never_break_a_chain(case: Case, later: Case, c: Clearance) 
   claim if later.is_failing(:as_is, c) { case.is_failing(:as_is, c) }
 
   links_narrow(case, later, :as_is, :as_is, c.chain())
-  prove every d: Dimension { case.span(:as_is, d).covers(later.span(:as_is, d)) } by {
-    span_narrows(case, later, :as_is, :as_is, d)
-  }
+  prove every d: Dimension { case.span(:as_is, d).covers(later.span(:as_is, d)) }
 }
 
 proof fn answers_only_narrow_a_gap(
