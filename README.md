@@ -35,7 +35,11 @@ The brief left these open, so they're decided here:
 - A soft staff can lose any amount, a hardened one 15 µm unless you change that, and a plated one
   nothing. Plating isn't offered as a way to add metal.
 - A verdict does one thing. It never cuts another dimension, uses two spares, or both cuts and pairs.
+- A cut goes toward the drawing and never past it, even if a mating part that's off size would suit.
+- A spare is tried if it shares a chain with the off-size dimension, or is in a chain that fails
+  because another size is outside the drawing too.
 - Of the spares that work, the one that leaves the most room in its tightest clearance is chosen.
+  Every clearance in its sums counts, and of equals, the one that was added first is chosen.
 - If pairing is the best route left and no free spare works yet, the page asks for a free spare's
   blank size as it would for one of the movement's. Spares that might work are tried one at a time:
   first the one that leaves the most room, or misses by least, at its worst case, and of equals the
@@ -49,41 +53,79 @@ The brief left these open, so they're decided here:
 
 ## What's proved
 
-For any drawing, any answers and any drawer (site/src/guarantees.stet and advice.stet):
+About the advice, for any limits, answers and drawer (site/src/guarantees.stet and advice.stet):
 
+- **There's always an answer.** Working out the next question or the verdict ends, and never panics.
 - **A staff that's saved fits.** Whatever sizes the unmeasured parts have within their limits, and
   wherever in its target a cut ends, a clearance is within its limits if its chain has the off-size
   dimension or any other size that's outside the drawing.
+- **That pass is no stricter than it has to be.** If a verdict fails it, there's a watch that agrees
+  with every reading and has such a clearance outside its limits.
 - **A rework only removes metal,** never from a plated staff, and from a hardened one no more than
   the allowance.
+- **A staff that stays outside its drawing needs approval,** on either side of it, unless it's paired.
+  One that's cut to within its drawing doesn't.
 - **Scrap is the last resort.** It's advised only if no unskipped measurements, of the movement or of
-  a spare's blanks, could make the staff pass with readings within their limits: as it is, with a
-  mating spare, or after a cut toward its drawing. Which spares count as mating, and that the pass
-  isn't too strict, are only tested.
+  a spare's blanks, could make the staff pass with readings within their limits: as it is, with any
+  one free spare, or after a cut toward its drawing.
+- **The order of preference is kept** in the same sense, unless you choose another route.
 - **A question that's been answered or skipped isn't asked again,** unless you take the answer back.
   A spare is asked about only for a pairing, and only for a size that it's missing.
 
-For the drawer and the log (site/src/workshop.stet):
+About the interview and the drawing (interview.stet and limits.stet):
 
-- **No two tickets promise the same spare,** a promised spare stays in the drawer, and the list of
-  free spares has none that's promised.
+- **A staff is judged just when it's outside its drawing** and has been described, and on just this
+  interview's answers and skips.
+- **Taking back an answer about the movement or a spare drops that answer and no other.**
+- **Changing one pair of limits changes no other,** and a change that's refused changes nothing.
+
+About the drawer and the log (workshop.stet and app.stet):
+
+- **No two tickets promise the same spare,** a promised spare stays in the drawer, and the free
+  spares are just those that aren't promised.
 - **A promised spare's sizes never change.**
+- **Logging adds one ticket,** with the verdict that it was given and a number that's never been used.
+  The log refuses it just if the drawing has changed, or the spare has changed, gone or been promised.
+- **Withdrawing takes out that ticket alone,** and frees its spare and no other. Nothing else removes
+  or rewrites a ticket.
+- **Adding or removing a spare leaves the others alone.**
 - **A reading fills one blank of one free spare,** and never replaces a size. Taking it back blanks
   just that size, and only if the spare is free and still has that reading.
+- **The page gets a yes first** before it withdraws a logged ticket, removes spares or restores the
+  standard drawing. This relies on Stet's model of a page, which is experimental.
+
+### Where the proofs stop
+
+- **A size that isn't measured is assumed to be within its limits.** If it isn't, a saved staff may
+  not fit, and a scrapped one might have. A chain with no size known to be off isn't checked at all,
+  even if your limits let good parts fail it. Drawing says when they do.
+- **The proofs take the chains and the standard limits as given** in movement.stet.
+- **Apart from the advice's, a claim is about the calls that return.** The page's own code is proved
+  never to overflow, index out of range or break a type's limits, with three things still checked at
+  run time: that the counters of spares and of tickets don't overflow, and that the samples' tags
+  differ. That doesn't cover Stet's libraries, such as storage and the widgets, or show that the rest
+  of the page's code ends. No proof covers running out of memory, or how long anything takes.
+- **The drawer's and the log's rules are about one saved workshop.** They hold after every change, and
+  those about promises, ids and numbers are checked at run time when it's read back. One that can't
+  be read is replaced by the samples, with a warning. Saving, and giving up a ticket that couldn't be
+  saved, are only tested.
+- **No proof says what the page shows,** or that it passes the right things to these rules.
 
 ## What's only tested
 
-- That the chains are the right ones for the movement, and that the best route is the one advised.
-  Interviews about random watches are compared with a plain model that knows every size, including
-  those that the drawer has blank.
+- That the chains are the right ones for the movement. Interviews about random watches are compared
+  with two plain models. One has the standard drawing, and knows every size, including those that the
+  drawer has blank. The other has random limits, mating parts that measure outside them, and skips.
+  It also checks the width of a rework's target, and the choice among spares.
 - That each question has an answer that keeps its route open, on the standard drawing. With other
   limits, the page may ask something that turns out not to help, since it weighs each chain alone.
 - That a spare's blank is asked about only if readings could make its pairing work, and the order of
   the spares. For this the chains are also weighed two at a time, but not three. So with other limits
   on the sizes, or a reading that's outside the drawing, a blank may still turn out not to help.
-- Reading typed sizes, the width of a rework's target, the choice among spares, and the warnings.
-- The page itself: that it gives the advice only free spares and this interview's skips, and what it
-  shows, draws and saves.
+- Reading typed sizes, which limits and tags are refused, taking a chosen route, and the warnings.
+- The page itself: that it records each answer, gives the advice only free spares and the workshop's
+  own limits, logs the verdict that it showed, and prints a line for approval where that's needed.
+  The rest of what it shows, draws and saves is only tested too, with two tabs as well as one.
 
 A promise holds among the tabs of one browser, and not between computers. The browser's storage has
 no lock, so if two tabs save within a few milliseconds of each other, one's ticket or reading may be lost.
