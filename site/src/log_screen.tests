@@ -39,6 +39,19 @@ test "a roller shoulder that's lapped part of the way up has a line for approval
   expect not tab.is_visible("Approved by, and date")
 }
 
+test "a staff needs approval if a cut mends its length, but its shoulder measured off size too" {
+  tab = open_with("Overall length", "3018", "Plated")
+  for reading in ["2055", "600", "490"] { enter(tab, reading) }
+  expect heading(tab) == "Measure the wheel shoulder height"
+  enter(tab, "1710")
+  tab.click("Take back the finish")
+  tab.click("Still soft")
+  tab.click("Log it")
+  expect heading(tab) == "Turn the overall length to 2995–3005 µm"
+  expect tab.is_visible("Approved by, and date")
+  expect tab.has_text(css(".explanation"), "so seek approval too.")
+}
+
 test "the log has the newest ticket first, and counts the staffs that were saved" {
   tab = open_tab("/log")
   expect tab.has_text(css("main"), "Nothing has been logged yet.")
