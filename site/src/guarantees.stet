@@ -176,29 +176,33 @@ pub proof fn a_rework_only_removes_metal(
   }
 }
 
-// Unless it's paired, a staff that would end up outside its drawing needs approval, whichever side
-// it's on. One that's cut to within its drawing doesn't.
+// Unless it's paired, a staff needs approval just if any of its sizes would end up outside its
+// drawing, on either side. That may be one that was only measured along the way.
 pub proof fn no_off_size_staff_goes_in_unapproved(
   case: Case,
   stock: [StockPart],
   chosen: Route?,
   route: Route,
   verdict: Verdict,
-  size: Int,
+  watch: Watch,
 ) {
   require not is_as_drawn(case, case.dimension, case.size)
   require advise(case, stock, chosen: chosen) is :save(taken, advised)
     and taken == route
     and identical(advised, verdict)
-  require could_be(case, verdict, case.dimension, size)
-  claim case.needs_approval(verdict)
-    == (verdict is not :pair(_) and not is_as_drawn(case, case.dimension, size))
-  claim case.needs_approval(verdict) == (route is :as_is | :part_way)
+  require every d: Dimension { could_be(case, verdict, d, size_in(watch, d)) }
+
+  spec is_off_size = any d: Dimension {
+    d.part == :staff and not is_as_drawn(case, d, size_in(watch, d))
+  }
+
+  claim case.needs_approval(verdict) == (verdict is not :pair(_) and is_off_size)
+  claim if route is :as_is | :part_way { case.needs_approval(verdict) }
 
   // A target is all on one route, so it's wholly within the drawing or wholly outside.
   prove if verdict is :rework(target) {
     routes.is_target(case, route, target.low)
-      and routes.is_target(case, route, size)
+      and routes.is_target(case, route, size_in(watch, case.dimension))
       and routes.is_target(case, route, target.high)
   }
 }
