@@ -63,8 +63,8 @@ About the advice, for any limits, answers and drawer (site/src/guarantees.stet a
   with every reading and has such a clearance outside its limits.
 - **A rework only removes metal,** never from a plated staff, and from a hardened one no more than
   the allowance.
-- **A staff that stays outside its drawing needs approval,** on either side of it, unless it's paired.
-  One that's cut to within its drawing doesn't.
+- **A staff that stays outside its drawing needs approval,** unless it's paired. That goes for every
+  size of it that was measured, on either side. One that a cut leaves wholly within it doesn't.
 - **Scrap is the last resort.** It's advised only if no unskipped measurements, of the movement or of
   a spare's blanks, could make the staff pass with readings within their limits: as it is, with any
   one free spare, or after a cut toward its drawing.

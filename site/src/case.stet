@@ -109,10 +109,12 @@ pub fn Case.can_cut_to(self, target: Microns) -> Bool {
   }
 }
 
-// Whether the staff would go into its own movement while it's still outside its drawing.
+// Whether the staff would go into its own movement while any of its sizes is outside its drawing.
 pub fn Case.needs_approval(self, verdict: Verdict) -> Bool {
   match verdict {
-    :rework(target) => not @drawing.limits(@dimension).covers(target)
+    :rework(_) => Dimension.all.any(dimension => {
+      dimension.part == :staff and not @drawing.limits(dimension).covers(@span(verdict, dimension))
+    })
     :as_is => true
     :pair(_) | :scrap => false
   }

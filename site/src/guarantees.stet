@@ -205,6 +205,10 @@ pub proof fn no_off_size_staff_goes_in_unapproved(
       and routes.is_target(case, route, size_in(watch, case.dimension))
       and routes.is_target(case, route, target.high)
   }
+
+  prove every d: Dimension {
+    case.drawing.limits(d).covers(case.span(verdict, d)) == is_as_drawn(case, d, size_in(watch, d))
+  }
 }
 
 // Whether the finish allows a cut to this size, and it stops at or before the drawing's far limit.

@@ -97,7 +97,7 @@ fn rework_explanation(case: Case, target: SizeLimits) -> Text {
   outcome = if not case.needs_approval(:rework(target)) {
     "That brings it within its drawing, and every clearance that shares the dimension holds."
   } else {
-    "Every clearance that shares the dimension then holds, but it's still outside its drawing, so seek approval too."
+    "Every clearance that shares the dimension then holds, but the staff is still outside its drawing, so seek approval too."
   }
 
   "Take off {metal.label()}{place}. {outcome}"
