@@ -52,6 +52,15 @@ test "a staff needs approval if a cut mends its length, but its shoulder measure
   expect tab.has_text(css(".explanation"), "so seek approval too.")
 }
 
+test "whoever signs a ticket is told that the mating part is off size too" {
+  tab = open_with("Upper pivot diameter", "97", "Plated")
+  enter(tab, "110")
+  tab.click("Log it")
+  expect tab.is_visible("Approved by, and date")
+  expect tab.texts(css(".caveat"))
+    == ["The upper jewel hole is itself 6 µm over. Check that too, before you act on this."]
+}
+
 test "the log has the newest ticket first, and counts the staffs that were saved" {
   tab = open_tab("/log")
   expect tab.has_text(css("main"), "Nothing has been logged yet.")
