@@ -1,5 +1,8 @@
 import test_tabs { BrowserTab, css, open_tab }
-import ./steps { describe, enter, heading, open_with, promise_jewel, rows, sums }
+import ./case { Finish }
+import ./interview { Interview }
+import ./movement { Dimension, StaffDimension }
+import ./steps { describe, enter, heading, open_with, promise_jewel, resume, rows, sums }
 
 with test_tabs
 
@@ -59,6 +62,27 @@ test "whoever signs a ticket is told that the mating part is off size too" {
   expect tab.is_visible("Approved by, and date")
   expect tab.texts(css(".caveat"))
     == ["The upper jewel hole is itself 6 µm over. Check that too, before you act on this."]
+}
+
+type Excess = Int where 1 <= it <= 20
+
+test "any ticket warns of a reading that's off its drawing, unless a spare replaces that part" (
+  off: StaffDimension,
+  off_by: Excess,
+  finish: Finish,
+  other: Dimension,
+  other_by: Excess,
+) {
+  if other == off { return }
+  var interview = Interview { dimension: off, size: off.high + off_by, finish }
+  interview.answers[other] = :measured(other.high + other_by)
+  tab = resume(interview)
+  while heading(tab).starts_with("Measure") { tab.click("I can't measure it") }
+  tab.click(css(".filing button"))
+
+  is_replaced = heading(tab).starts_with("Pair it with {other.part.label}")
+  warning = "The {other.label.lower_ascii()} is itself {other_by} µm over."
+  expect tab.address() == "/log/1" and tab.has_text(css("main"), warning) == not is_replaced
 }
 
 test "the log has the newest ticket first, and counts the staffs that were saved" {

@@ -1,5 +1,7 @@
 // The steps that page tests share.
-import test_tabs { BrowserTab, css, open_tab }
+import json
+import test_tabs { BrowserTab, css, open_blank_tab, open_tab }
+import ./interview { Interview }
 
 pub fn enter(tab: BrowserTab, reading: Str) {
   tab.type("Your reading", reading)
@@ -15,6 +17,14 @@ pub fn describe(tab: BrowserTab, dimension: Str, size: Str, finish: Str) {
 pub fn open_with(dimension: Str, size: Str, finish: Str) -> BrowserTab {
   tab = open_tab("/")
   describe(tab, dimension, size, finish)
+  tab
+}
+
+// Opens the page with these answers already given.
+pub fn resume(interview: Interview) -> BrowserTab {
+  tab = open_blank_tab()
+  tab.store(:session, "interview", json.encode(interview))
+  tab.visit("/")
   tab
 }
 
