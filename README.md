@@ -48,8 +48,9 @@ The brief left these open, so they're decided here:
   the size again, unless the spare is promised by then. A skip lasts for one interview.
 - A reading finer than a micron is refused and not rounded. So is one that's under half or over twice
   the drawing's size, which is taken for a slipped decimal point.
-- A mating part that measures outside its own drawing is used as measured, with a warning. A spare's
-  reading is only marked as over or under, since spares are often kept for being off size.
+- A mating part that measures outside its own drawing is used as measured, with a warning that its
+  ticket keeps. A spare's reading is only marked as over or under, since spares are often kept for
+  being off size.
 
 ## What's proved
 

@@ -17,7 +17,7 @@ pub fn caveats(case: Case, verdict: Verdict, stock: [StockPart], tickets: [Ticke
 }
 
 // The staff shouldn't take the blame for another part that's wrong.
-fn faulty_mates(case: Case, verdict: Verdict) -> List<Text> {
+pub fn faulty_mates(case: Case, verdict: Verdict) -> List<Text> {
   case.answers.filter_map((dimension, answer) => {
     :measured(size) = answer else return none
     limits = case.drawing.limits(dimension)

@@ -48,10 +48,9 @@ view Weighing(case: Case) {
 }
 
 view Decision(case: Case, verdict: Verdict) {
-  <VerdictCard case={case} verdict={verdict}>
-    for caveat in caveats(case, verdict, shop.free_stock, shop.tickets) {
-      <p class="alert warning caveat">{caveat}</p>
-    }
+  warnings = caveats(case, verdict, shop.free_stock, shop.tickets)
+
+  <VerdictCard case={case} verdict={verdict} caveats={warnings}>
     <FilingForm case={case} verdict={verdict}/>
   </VerdictCard>
 }

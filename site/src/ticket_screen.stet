@@ -5,6 +5,7 @@ import router
 import widgets/dialog
 import ./app { Layout }
 import ./callouts { marks }
+import ./caveats { faulty_mates }
 import ./chain_card { ChainCards }
 import ./figure { Figure }
 import ./shop
@@ -18,7 +19,11 @@ view TicketScreen(number: Int) at "/log/{number}" in Layout {
     <main class="bench">
       <div class="conversation">
         <TicketBar ticket={ticket}/>
-        <VerdictCard case={ticket.case} verdict={ticket.verdict}>
+        <VerdictCard
+          case={ticket.case}
+          verdict={ticket.verdict}
+          caveats={faulty_mates(ticket.case, ticket.verdict)}
+        >
           <Facts ticket={ticket}/>
         </VerdictCard>
         <section class="sheet after-picture" aria-label="The sums">

@@ -9,11 +9,17 @@ pub table tone(verdict: Verdict) -> Literal {
   :scrap     => "scrap"
 }
 
-pub view VerdictCard(case: Case, verdict: Verdict, children: view() = view() {}) {
+pub view VerdictCard(
+  case: Case,
+  verdict: Verdict,
+  caveats: List<Text>,
+  children: view() = view() {},
+) {
   <section class="sheet verdict {tone(verdict)}">
     <p class="stamp" key={stamp(verdict)}>{stamp(verdict)}</p>
     <h1 tabindex="-1" autofocus>{headline(case, verdict)}</h1>
     <p class="explanation">{explanation(case, verdict)}</p>
+    for caveat in caveats { <p class="alert warning caveat">{caveat}</p> }
     children()
   </section>
 }
