@@ -1,5 +1,5 @@
-import test_tabs { BrowserTab, css }
-import ./steps { enter, heading, open_with, sums }
+import test_tabs { BrowserTab, css, open_tab }
+import ./steps { describe, enter, heading, open_with, sums }
 
 with test_tabs
 
@@ -98,4 +98,18 @@ test "a route that already works can be taken instead of measuring, until it sto
   tab.click("Take back the size")
   enter(tab, "70")
   expect heading(tab) == "Scrap this staff"
+}
+
+test "the forecast allows for a route that was chosen before a reading was taken back" {
+  tab = open_tab("/drawing")
+  tab.type("The most that can be lapped off a hardened staff, in µm", "2")
+  tab.click("Interview")
+  describe(tab, "Upper pivot diameter", "97", "Hardened")
+  enter(tab, "103")
+  tab.click("Part way works")
+  tab.click("Do this instead")
+  tab.click("Take back the upper jewel hole")
+  expect tab.texts(css(".forecast li")) == ["Pair 98–99 µm", "Part way 100–104 µm"]
+  enter(tab, "103")
+  expect heading(tab) == "Lap the upper pivot diameter to 95–96 µm"
 }
