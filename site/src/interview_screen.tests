@@ -1,5 +1,7 @@
 import test_tabs { css, open_tab }
-import ./steps { describe, enter, heading, open_with }
+import ./interview { Interview }
+import ./routes { Route }
+import ./steps { describe, enter, heading, open_with, resume }
 
 with test_tabs
 
@@ -98,6 +100,31 @@ test "a question shows where each reading leads" {
   // At best the endshake is the cock height less 2025, and it has to be 20.
   long = open_with("Overall length", "3024", "Plated")
   expect long.texts(css(".forecast li")) == ["Pair, perhaps 2044 µm", "As is, perhaps 2045–2056 µm"]
+}
+
+test "the readings at each end of a forecast lead where it said, whatever route has been chosen" {
+  set_time_limit(120s)
+  chosen: Route? = Route.all.get(each(0..=Route.all.size))
+  tab = resume(Interview {
+    dimension: :upper_pivot,
+    size: each(83, 94, 97, 100),
+    finish: :hardened,
+    chosen,
+  })
+
+  // With so little to lap off, every route is on offer for some of these sizes.
+  tab.click("Drawing")
+  tab.type("The most that can be lapped off a hardened staff, in µm", "2")
+  tab.click("Interview")
+  bands = tab.texts(css(".forecast strong"))
+  if bands.is_empty() { return }
+  for (reading, promised) in [("98", bands.first()), ("104", bands.last())] {
+    enter(tab, reading)
+    route = tab.texts(css("[role=tab][aria-selected=true]"))[0]
+    expect promised
+      == if heading(tab) == "Scrap this staff" { "Scrap" } else { route.replace(" works", "") }
+    tab.click("Take back the upper jewel hole")
+  }
 }
 
 test "a reading that can only lead to another question says so, in place of a single band" {
