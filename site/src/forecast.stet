@@ -22,7 +22,12 @@ fn outlook(advice: Advice) -> Outlook {
 }
 
 // The dimension's limits, cut into runs of readings that have the same outlook.
-pub fn forecast(take case: Case, take stock: List<StockPart>, question: Question) -> List<Band> {
+pub fn forecast(
+  take case: Case,
+  take stock: List<StockPart>,
+  question: Question,
+  chosen: Route?,
+) -> List<Band> {
   dimension = question.dimension
   limits = case.drawing.limits(dimension)
   var bands = List<Band>()
@@ -37,7 +42,7 @@ pub fn forecast(take case: Case, take stock: List<StockPart>, question: Question
       case.answers[dimension] = :measured(reading)
     }
 
-    next = outlook(advise(case, stock))
+    next = outlook(advise(case, stock, chosen: chosen))
     if edit bands.last() is some(band) and band.outlook == next {
       band.readings.high = reading
     } else {

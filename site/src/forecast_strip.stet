@@ -1,4 +1,5 @@
 // Shows why a measurement is worth taking, by where each reading would lead.
+import ./bench
 import ./case { Case }
 import ./forecast { Band, Outlook, forecast }
 import ./questions { Question }
@@ -21,7 +22,7 @@ table tone(outlook: Outlook) -> Literal {
 }
 
 pub view ForecastStrip(case: Case, question: Question) {
-  live bands = forecast(case, shop.free_stock, question)
+  live bands = forecast(case, shop.free_stock, question, bench.interview.chosen)
 
   if @bands.is_empty() { return }
   <div class="forecast">
