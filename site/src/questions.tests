@@ -57,3 +57,14 @@ test "a blank isn't asked about if two chains need opposite things of it" {
   expect could_work(case, :pair(spare(1, :cock, [(:cock_height, 2141)])))
   expect not could_work(case, :pair(spare(1, :cock, [(:cock_height, 2142)])))
 }
+
+test "the movement isn't measured either, if two chains need opposite things of it" {
+  // The endshake takes an upper endstone depth of 394, and the hairspring one of 386.
+  var case = staff(:length, 3009, :plated)
+  case.drawing.clearances[:endshake] = Span { low: 46, high: 60 }
+  case.drawing.clearances[:spring_to_cock] = Span { low: 149, high: 160 }
+  expect next_question(case, :as_is) is none
+
+  case.drawing.clearances[:spring_to_cock] = Span { low: 141, high: 160 }
+  expect next_question(case, :as_is) == :cock_height
+}
