@@ -203,17 +203,29 @@ test "many of the scenes with blanks come to a question about a spare" {
   expect asked.count(is_asked => is_asked) >= 40
 }
 
-// Whether some readings within the limits make the pairing work, found by trying them in turn.
-fn can_be_made_to_work(scene: Scene, id: Int) -> Bool {
-  verdict = Verdict.pair(scene.drawer[id])
+// Whether some readings within the limits make the verdict work, found by trying them in turn.
+fn can_be_made_to_work(scene: Scene, tried: Verdict) -> Bool {
+  verdict: Verdict = if tried is :pair(part) { :pair(scene.drawer[part.id]) } else { tried }
   dimension = questions.next_question(scene.case, verdict) else return scene.case.works(verdict)
   limits = scene.case.drawing.limits(dimension)
   List.filled_by(limits.width() + 1, i => limits.low + i).any(size => {
-    can_be_made_to_work(answered(scene, question_about(verdict, dimension), :measured(size)), id)
+    can_be_made_to_work(
+      answered(scene, question_about(verdict, dimension), :measured(size)),
+      verdict,
+    )
   })
 }
 
-test "a blank is asked about only if readings could make its pairing work" (seed: u32) {
+test "a size is asked for only if readings could make its verdict work" (seed: u32) {
+  expect_hopeful_questions(seed)
+}
+
+test "so it is in a fixed set of interviews, since few have chains that clash" {
+  set_time_limit(120s)
+  for seed in 0..3000 { expect_hopeful_questions(u32(seed)) }
+}
+
+fn expect_hopeful_questions(seed: u32) {
   // Tighter clearances make the chains that share a dimension pull against each other.
   var scene = scene_with_blanks(seed), rng = random.new(seed)
   for clearance in Clearance.all {
@@ -222,8 +234,10 @@ test "a blank is asked about only if readings could make its pairing work" (seed
     scene.case.drawing.clearances[clearance] = Span { low, high: low + rng.below(width) }
   }
 
-  while advise(scene.case, scene.drawer) is :ask(_, question) {
-    if question.spare is some(part) { expect can_be_made_to_work(scene, part.id) }
+  while advise(scene.case, scene.drawer) is :ask(route, question) {
+    expect standing(scene.case, scene.drawer, route) is :open(verdict, dimension)
+      and question == question_about(verdict, dimension)
+      and can_be_made_to_work(scene, verdict)
     answer = if rng.below(4) == 0 { :skipped } else { truth(scene, question) }
     scene = answered(scene, question, answer)
   }
