@@ -118,11 +118,8 @@ About the drawer and the log (workshop.stet and app.stet):
   with two plain models. One has the standard drawing, and knows every size, including those that the
   drawer has blank. The other has random limits, mating parts that measure outside them, and skips.
   It also checks the width of a rework's target, and the choice among spares.
-- That each question has an answer that keeps its route open, on the standard drawing. With other
-  limits, the page may ask something that turns out not to help, since it weighs each chain alone.
-- That a spare's blank is asked about only if readings could make its pairing work, and the order of
-  the spares. For this the chains are also weighed two at a time, but not three. So with other limits
-  on the sizes, or a reading that's outside the drawing, a blank may still turn out not to help.
+- That a size is asked for only if readings within their limits could make its verdict work, and the
+  order of the questions and of the spares.
 - Reading typed sizes, which limits and tags are refused, taking a chosen route, and the warnings.
 - The page itself: that it records each answer, gives the advice only free spares and the workshop's
   own limits, logs the verdict that it showed, and prints a line for approval where that's needed.

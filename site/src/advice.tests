@@ -225,6 +225,10 @@ test "so it is in a fixed set of interviews, since few have chains that clash" {
   for seed in 0..3000 { expect_hopeful_questions(u32(seed)) }
 }
 
+test "so it is in some rare ones, where any two chains could hold together but three can't" {
+  expect_hopeful_questions(each(11_617, 17_469, 79_346, 353_201))
+}
+
 fn expect_hopeful_questions(seed: u32) {
   // Tighter clearances make the chains that share a dimension pull against each other.
   var scene = scene_with_blanks(seed), rng = random.new(seed)

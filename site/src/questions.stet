@@ -47,34 +47,56 @@ fn doubt(case: Case, verdict: Verdict, dimension: Dimension) -> Allowance {
   if can_ask(case, verdict, dimension) { case.drawing.limits(dimension).width() } else { 0 }
 }
 
+// One of the two limits that a clearance has to keep.
+data End { clearance: Clearance, is_low: Bool }
+
 // The microns by which the readings could fall short of their best for one end of the gap.
-fn leeway(case: Case, verdict: Verdict, clearance: Clearance, is_low_end: Bool) -> Int {
-  (gap, needs) = (case.gap(verdict, clearance), case.drawing.needs(clearance))
-  room = if is_low_end { gap.low - needs.low } else { needs.high - gap.high }
-  room + play_in(case, verdict, clearance)
+fn leeway(case: Case, verdict: Verdict, end: End) -> Int {
+  (gap, needs) = (case.gap(verdict, end.clearance), case.drawing.needs(end.clearance))
+  room = if end.is_low { gap.low - needs.low } else { needs.high - gap.high }
+  room + play_in(case, verdict, end.clearance)
 }
 
-// Whether one chain needs a dimension to read higher than the other can allow.
-fn clash(case: Case, verdict: Verdict, one: Clearance, other: Clearance) -> Bool {
-  one.chain().any(link => other.chain().any(shared => {
-    link.dimension == shared.dimension and {
-      below_top = leeway(case, verdict, one, link.is_added)
-      above_bottom = leeway(case, verdict, other, not shared.is_added)
-      below_top + above_bottom < doubt(case, verdict, link.dimension)
-    }
-  }))
+// Whether a high reading of the dimension is best for this end, or else a low one.
+fn End.wants(self, dimension: Dimension, is_high: Bool) -> Bool {
+  @clearance.chain().has(Link { dimension, is_added: is_high == @is_low })
 }
 
+// If one end wants a dimension high and another wants it low, they share the loss of all its doubt.
+fn loss(case: Case, verdict: Verdict, ends: [End], dimension: Dimension) -> Allowance {
+  is_contested =
+    ends.any(end => end.wants(dimension, true)) and ends.any(end => end.wants(dimension, false))
+  if is_contested { doubt(case, verdict, dimension) } else { 0 }
+}
+
+// Whether these ends lose more between them than they have to spare. For just two, `c` is `b`.
+fn clash(case: Case, verdict: Verdict, a: End, b: End, c: End) -> Bool {
+  third = if c == b { 0 } else { leeway(case, verdict, c) }
+  leeway(case, verdict, a) + leeway(case, verdict, b) + third
+    < Dimension.all.sum(dimension => loss(case, verdict, [a, b, c], dimension))
+}
+
+fn failing_ends(case: Case, verdict: Verdict) -> List<End> {
+  claim every end in result { case.is_failing(verdict, end.clearance) }
+
+  var ends = List<End>()
+  for clearance in Clearance.all {
+    if not case.is_failing(verdict, clearance) { continue }
+    ends.push(End { clearance, is_low: true })
+    ends.push(End { clearance, is_low: false })
+  }
+
+  ends
+}
+
+// The chains of this movement meet at only three places, so no clash takes more than three of them.
 fn has_clash(case: Case, verdict: Verdict) -> Bool {
-  Clearance.all.any(
-    one => case.is_failing(verdict, one) and Clearance.all.any(other => {
-      other != one and case.is_failing(verdict, other) and clash(case, verdict, one, other)
+  ends = failing_ends(case, verdict)
+  ends.any(a => ends.any(b => {
+    Int(a.clearance) < Int(b.clearance) and ends.any(c => {
+      (c == b or Int(b.clearance) < Int(c.clearance)) and clash(case, verdict, a, b, c)
     })
-  )
-}
-
-fn has_blank(case: Case, verdict: Verdict) -> Bool {
-  verdict is :pair(spare) and spare.part.dimensions().any(d => can_ask(case, verdict, d))
+  }))
 }
 
 pub fn could_work(case: Case, verdict: Verdict) -> Bool {
@@ -82,8 +104,8 @@ pub fn could_work(case: Case, verdict: Verdict) -> Bool {
     not case.is_at_stake(verdict, clearance) or could_hold(case, verdict, clearance)
   })
 
-  // Nobody should fetch a spare and measure it for chains that can't hold together.
-  each_could_hold and not (has_blank(case, verdict) and has_clash(case, verdict))
+  // Nobody should be sent to measure for chains that can't hold together.
+  each_could_hold and not has_clash(case, verdict)
 }
 
 // A proof knows nothing about a call that may not return, so this also says that the call did.
@@ -160,14 +182,18 @@ pub proof fn hopeless_stays_hopeless(case: Case, later: Case, verdict: Verdict, 
     answers_only_narrow_a_gap(case, later, verdict, outcome, c)
   }
 
-  prove every one: Clearance {
-    every other: Clearance {
-      if later.holds(outcome, one) and later.holds(outcome, other) {
-        if clash(case, verdict, one, other) returns is_clash { not is_clash }
+  prove every a: End {
+    every b: End {
+      every c: End {
+        if later.holds(outcome, a.clearance)
+            and later.holds(outcome, b.clearance)
+            and later.holds(outcome, c.clearance) {
+          if clash(case, verdict, a, b, c) returns is_clash { not is_clash }
+        }
       }
     }
   } by {
-    chains_that_hold_never_clashed(case, later, verdict, outcome, one, other)
+    chains_that_hold_never_clashed(case, later, verdict, outcome, a, b, c)
   }
 
   prove if later.works(outcome) {
@@ -207,52 +233,167 @@ proof fn answers_only_narrow_a_gap(
   }
 }
 
+// How far a dimension's reading fell short of the highest that it could have been, or the lowest.
+spec fn shortfall(
+  case: Case,
+  later: Case,
+  verdict: Verdict,
+  outcome: Verdict,
+  d: Dimension,
+  is_high: Bool,
+) -> Int {
+  (was, now) = (case.span(verdict, d), later.span(outcome, d))
+  doubt(case, verdict, d) - if is_high { now.low - was.low } else { was.high - now.high }
+}
+
+// What that cost one end of a chain.
+spec fn cost(
+  case: Case,
+  later: Case,
+  verdict: Verdict,
+  outcome: Verdict,
+  chain: [Link],
+  is_low: Bool,
+  d: Dimension,
+) -> Int {
+  (if chain.has(Link { dimension: d, is_added: is_low }) {
+    shortfall(case, later, verdict, outcome, d, true)
+  } else {
+    0
+  })
+    + (if chain.has(Link { dimension: d, is_added: not is_low }) {
+      shortfall(case, later, verdict, outcome, d, false)
+    } else {
+      0
+    })
+}
+
 proof fn chains_that_hold_never_clashed(
   case: Case,
   later: Case,
   verdict: Verdict,
   outcome: Verdict,
-  one: Clearance,
-  other: Clearance,
+  a: End,
+  b: End,
+  c: End,
 ) {
   require follows(later, case) and becomes(case, verdict, outcome)
-  claim if later.holds(outcome, one) and later.holds(outcome, other) {
-    if clash(case, verdict, one, other) returns is_clash { not is_clash }
+  claim if later.holds(outcome, a.clearance)
+      and later.holds(outcome, b.clearance)
+      and later.holds(outcome, c.clearance) {
+    if clash(case, verdict, a, b, c) returns is_clash { not is_clash }
   }
 
-  readings_keep_within_leeway(case, later, verdict, outcome, one)
-  readings_keep_within_leeway(case, later, verdict, outcome, other)
-  prove every d: Dimension {
-    case.span(verdict, d).width() - later.span(outcome, d).width() <= doubt(case, verdict, d)
-  } by {
-    span_narrows(case, later, verdict, outcome, d)
+  readings_keep_within_leeway(case, later, verdict, outcome, a)
+  readings_keep_within_leeway(case, later, verdict, outcome, b)
+  readings_keep_within_leeway(case, later, verdict, outcome, c)
+  a_loss_is_shared(case, later, verdict, outcome, a, b, c, Dimension.all)
+}
+
+proof fn a_loss_is_shared(
+  case: Case,
+  later: Case,
+  verdict: Verdict,
+  outcome: Verdict,
+  a: End,
+  b: End,
+  c: End,
+  dimensions: [Dimension],
+) {
+  require follows(later, case) and becomes(case, verdict, outcome)
+  claim dimensions.sum(d => loss(case, verdict, [a, b, c], d))
+    <= dimensions.sum(d => cost(case, later, verdict, outcome, a.clearance.chain(), a.is_low, d))
+      + dimensions.sum(d => cost(case, later, verdict, outcome, b.clearance.chain(), b.is_low, d))
+      + (if c == b {
+        0
+      } else {
+        dimensions.sum(d => cost(case, later, verdict, outcome, c.clearance.chain(), c.is_low, d))
+      })
+
+  if dimensions.size > 0 {
+    a_loss_is_shared(case, later, verdict, outcome, a, b, c, dimensions[..dimensions.size - 1])
+    span_narrows(case, later, verdict, outcome, dimensions[dimensions.size - 1])
   }
 }
 
-// If a chain comes to hold, none of its readings fell short of its best by more than the leeway.
+// If a chain comes to hold, its readings together cost an end no more than its leeway.
 proof fn readings_keep_within_leeway(
   case: Case,
   later: Case,
   verdict: Verdict,
   outcome: Verdict,
-  c: Clearance,
+  end: End,
 ) {
   require follows(later, case) and becomes(case, verdict, outcome)
-  claim if later.holds(outcome, c) {
-    every link in c.chain() {
-      was = case.span(verdict, link.dimension)
-      now = later.span(outcome, link.dimension)
-      best = doubt(case, verdict, link.dimension)
-      best - (now.low - was.low) <= leeway(case, verdict, c, link.is_added)
-        and best - (was.high - now.high) <= leeway(case, verdict, c, not link.is_added)
-    }
+  claim if later.holds(outcome, end.clearance) {
+    Dimension.all.sum(
+      d => cost(case, later, verdict, outcome, end.clearance.chain(), end.is_low, d)
+    ) <= leeway(case, verdict, end)
   }
 
-  links_narrow(case, later, verdict, outcome, c.chain())
+  costs_add_up(case, later, verdict, outcome, end.clearance.chain(), end.is_low)
 }
 
-// The ends of a gap move inward, and together by no more than the doubt that there was. What one
-// link leaves unused of its doubt, no other can make up.
+// An end of a gap moves inward by no more than the doubt that there was, less what the readings
+// cost.
+proof fn costs_add_up(
+  case: Case,
+  later: Case,
+  verdict: Verdict,
+  outcome: Verdict,
+  chain: [Link],
+  is_low: Bool,
+) {
+  require follows(later, case) and becomes(case, verdict, outcome)
+
+  spec moved = if is_low {
+    chain.sum(link => least(link, later.span(outcome, link.dimension)))
+      - chain.sum(link => least(link, case.span(verdict, link.dimension)))
+  } else {
+    chain.sum(link => most(link, case.span(verdict, link.dimension)))
+      - chain.sum(link => most(link, later.span(outcome, link.dimension)))
+  }
+
+  claim moved + Dimension.all.sum(d => cost(case, later, verdict, outcome, chain, is_low, d))
+    <= chain.sum(link => doubt(case, verdict, link.dimension))
+
+  if chain.size > 0 {
+    (rest, last) = (chain[..chain.size - 1], chain[chain.size - 1])
+    extra = shortfall(case, later, verdict, outcome, last.dimension, last.is_added == is_low)
+    costs_add_up(case, later, verdict, outcome, rest, is_low)
+    span_narrows(case, later, verdict, outcome, last.dimension)
+    a_link_costs_its_shortfall(case, later, verdict, outcome, chain, is_low, Dimension.all.size)
+    prove Dimension.all.sum(d => cost(case, later, verdict, outcome, chain, is_low, d))
+      <= Dimension.all.sum(d => cost(case, later, verdict, outcome, rest, is_low, d)) + extra
+  }
+}
+
+proof fn a_link_costs_its_shortfall(
+  case: Case,
+  later: Case,
+  verdict: Verdict,
+  outcome: Verdict,
+  chain: [Link],
+  is_low: Bool,
+  count: Size,
+) {
+  require follows(later, case) and becomes(case, verdict, outcome)
+  require chain.size > 0 and count <= Dimension.all.size
+
+  spec last = chain[chain.size - 1]
+  spec extra = shortfall(case, later, verdict, outcome, last.dimension, last.is_added == is_low)
+  claim Dimension.all[..count].sum(d => cost(case, later, verdict, outcome, chain, is_low, d))
+    <= Dimension.all[..count].sum(
+      d => cost(case, later, verdict, outcome, chain[..chain.size - 1], is_low, d)
+    ) + (if Int(last.dimension) < count { extra } else { 0 })
+
+  if count > 0 {
+    a_link_costs_its_shortfall(case, later, verdict, outcome, chain, is_low, count - 1)
+    span_narrows(case, later, verdict, outcome, last.dimension)
+  }
+}
+
+// The ends of a gap move inward, and together by no more than the doubt that there was.
 proof fn links_narrow(case: Case, later: Case, verdict: Verdict, outcome: Verdict, chain: [Link]) {
   require follows(later, case) and becomes(case, verdict, outcome)
 
@@ -263,13 +404,6 @@ proof fn links_narrow(case: Case, later: Case, verdict: Verdict, outcome: Verdic
   spec play = chain.sum(link => doubt(case, verdict, link.dimension))
   claim raised >= 0 and lowered >= 0
   claim raised + lowered <= play
-  claim every link in chain {
-    was = case.span(verdict, link.dimension)
-    now = later.span(outcome, link.dimension)
-    best = doubt(case, verdict, link.dimension)
-    best - (least(link, now) - least(link, was)) <= play - raised
-      and best - (most(link, was) - most(link, now)) <= play - lowered
-  }
 
   if chain.size > 0 {
     links_narrow(case, later, verdict, outcome, chain[..chain.size - 1])
