@@ -1,4 +1,4 @@
-import test_tabs { css, open_tab }
+import test_tabs { BrowserTab, css, open_blank_tab, open_tab }
 import ./steps { describe, enter, heading, open_with_blanks, promise_jewel }
 
 with test_tabs
@@ -76,4 +76,19 @@ test "a saved workshop that can't be read is reported" {
   tab.store(:local, "workshop", `{"tickets": 3}`)
   tab.reload()
   expect tab.has_text(css(".alert.danger"), "couldn't be read")
+}
+
+// The browser as it may come back after it's killed, with only the storage that's sure to last.
+fn after_a_crash(tab: BrowserTab) -> BrowserTab {
+  restarted = open_blank_tab(browser: "restarted")
+  for key in tab.stored_keys(:unsent) { restarted.store(:unsent, key, tab.stored(:unsent, key)) }
+  restarted
+}
+
+test "a promise outlasts a browser that's killed just after it was made" {
+  tab = open_tab("/")
+  promise_jewel(tab)
+  restarted = after_a_crash(tab)
+  restarted.visit("/spares")
+  expect restarted.is_visible("Promised to ticket 1")
 }
