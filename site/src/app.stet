@@ -38,7 +38,7 @@ pub view Layout(children: view()) {
     </header>
     if shop.is_unreadable {
       <p class="alert danger" role="alert">
-        "The saved spares and tickets couldn't be read, so these are the samples. "
+        "The saved spares and tickets couldn't be read, so these are the samples or an old copy. "
         "Check your printed tickets before you promise a spare."
       </p>
     }

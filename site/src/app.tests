@@ -1,4 +1,4 @@
-import test_tabs { BrowserTab, css, open_blank_tab, open_tab }
+import test_tabs { BrowserTab, css, open_tab }
 import ./steps { describe, enter, heading, open_with_blanks, promise_jewel }
 
 with test_tabs
@@ -68,19 +68,27 @@ test "a workshop and an interview that were saved with no answers about spares s
   expect heading(tab) == "Measure the upper jewel hole of spare NEW"
   tab.visit("/log/1")
   expect heading(tab) == "Pair it with collet C"
+
+  // The first change moves all of it to where a crash can't reach it.
+  tab.click("Interview")
+  enter(tab, "102")
+  restarted = after_a_crash(tab)
+  restarted.visit("/spares")
+  expect restarted.texts(css("tbody td:first-child")) == ["C", "NEW"]
+  expect restarted.is_visible("Promised to ticket 1") and restarted.is_visible("102 µm")
 }
 
 test "a saved workshop that can't be read is reported" {
   tab = open_tab("/")
   expect tab.count(css(".alert.danger")) == 0
-  tab.store(:local, "workshop", `{"tickets": 3}`)
+  tab.store(each(:local, :unsent), "workshop", `{"tickets": 3}`)
   tab.reload()
   expect tab.has_text(css(".alert.danger"), "couldn't be read")
 }
 
 // The browser as it may come back after it's killed, with only the storage that's sure to last.
 fn after_a_crash(tab: BrowserTab) -> BrowserTab {
-  restarted = open_blank_tab(browser: "restarted")
+  restarted = open_tab("/", browser: "restarted")
   for key in tab.stored_keys(:unsent) { restarted.store(:unsent, key, tab.stored(:unsent, key)) }
   restarted
 }

@@ -9,9 +9,13 @@ import ./movement { Allowance, Dimension, Drawing }
 import ./samples { sample_workshop }
 import ./workshop { Refusal, Ticket }
 
-live store = storage.slot("workshop", sample_workshop())
+// Earlier versions saved it here. That copy is only read, and stands in until the first change.
+live earlier = storage.slot("workshop", sample_workshop())
 
-pub live is_unreadable = @store.is_unreadable
+// In any other area, a browser that's killed can lose a minute of saves, and a promise with them.
+live store = storage.slot("workshop", @earlier.value, area: :unsent)
+
+pub live is_unreadable = @store.is_unreadable or (@store.found is none and @earlier.is_unreadable)
 pub live drawing = @store.value.drawing
 pub live stock = @store.value.stock
 pub live free_stock = @store.value.free_stock()
