@@ -86,6 +86,22 @@ test "a saved workshop that can't be read is reported" {
   expect tab.has_text(css(".alert.danger"), "couldn't be read")
 }
 
+fn open_unreadable() -> BrowserTab {
+  tab = open_tab("/")
+  tab.store(:unsent, "workshop", `{"tickets": 3}`)
+  tab.reload()
+  tab
+}
+
+test "the warning is still there when a spare is next offered, after another ticket" {
+  tab = open_unreadable()
+  tab.click("A fat pivot, still soft")
+  tab.click("Log it")
+  tab.click("Next staff")
+  describe(tab, "Lower pivot diameter", "79", "Hardened")
+  expect heading(tab) == "Pair it with lower jewel LJ-1" and tab.count(css(".alert.danger")) == 1
+}
+
 // The browser as it may come back after it's killed, with only the storage that's sure to last.
 fn after_a_crash(tab: BrowserTab) -> BrowserTab {
   restarted = open_tab("/", browser: "restarted")
