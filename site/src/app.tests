@@ -102,6 +102,23 @@ test "the warning is still there when a spare is next offered, after another tic
   expect heading(tab) == "Pair it with lower jewel LJ-1" and tab.count(css(".alert.danger")) == 1
 }
 
+test "whatever is saved next, the warning stays in every tab until someone dismisses it" {
+  changes: List<List<Text>> = [
+    ["A roller seat cut too deep", "Log it"],
+    ["A pivot polished too thin", "I can't measure it", "Promise LJ-1 and log it"],
+    ["Spares", "Remove PF-1", "Remove it"],
+    ["Spares", "Remove the samples", "Remove them"],
+  ]
+  tab = open_unreadable()
+  for button in changes[each(0..4)] { tab.click(button) }
+  other = open_tab("/")
+  expect [tab, other].all(one => one.count(css(".alert.danger")) == 1)
+
+  other.click("I've checked them")
+  other.reload()
+  expect [tab, other].all(one => one.count(css(".alert.danger")) == 0)
+}
+
 // The browser as it may come back after it's killed, with only the storage that's sure to last.
 fn after_a_crash(tab: BrowserTab) -> BrowserTab {
   restarted = open_tab("/", browser: "restarted")
