@@ -108,8 +108,8 @@ About the drawer and the log (workshop.stet and app.stet):
   of the page's code ends. No proof covers running out of memory, or how long anything takes.
 - **The drawer's and the log's rules are about one saved workshop.** They hold after every change, and
   those about promises, ids and numbers are checked at run time when it's read back. One that can't
-  be read is replaced by the samples, or by an earlier version's copy, with a warning. Saving, and
-  giving up a ticket that couldn't be saved, are only tested.
+  be read is replaced by the samples, or by an earlier version's copy, with a warning that stays until
+  it's dismissed. Saving, and giving up a ticket that couldn't be saved, are only tested.
 - **No proof says what the page shows,** or that it passes the right things to these rules.
 
 ## What's only tested

@@ -36,10 +36,13 @@ pub view Layout(children: view()) {
         </a>
       </nav>
     </header>
-    if shop.is_unreadable {
+    if shop.has_unchecked_loss {
       <p class="alert danger" role="alert">
         "The saved spares and tickets couldn't be read, so these are the samples or an old copy. "
-        "Check your printed tickets before you promise a spare."
+        "Check your printed tickets before you promise a spare. "
+        if not shop.is_unreadable {
+          <button class="small" on.click={shop.mark_loss_checked()}>"I've checked them"</button>
+        }
       </p>
     }
     children()

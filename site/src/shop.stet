@@ -15,11 +15,23 @@ live earlier = storage.slot("workshop", sample_workshop())
 // In any other area, a browser that's killed can lose a minute of saves, and a promise with them.
 live store = storage.slot("workshop", @earlier.value, area: :unsent)
 
+// The next save replaces a workshop that couldn't be read, but what it promised is still unknown.
+live loss = storage.slot("unchecked loss", false)
+
+task remember_loss {
+  run while @is_unreadable
+
+  @loss.set(true)
+}
+
+pub live has_unchecked_loss = @is_unreadable or @loss.value
 pub live is_unreadable = @store.is_unreadable or (@store.found is none and @earlier.is_unreadable)
 pub live drawing = @store.value.drawing
 pub live stock = @store.value.stock
 pub live free_stock = @store.value.free_stock()
 pub live tickets = @store.value.tickets
+
+pub fn mark_loss_checked() { @loss.set(false) }
 
 pub fn ticket(number: Int) -> Ticket? { @tickets.first_where(ticket => ticket.number == number) }
 
