@@ -130,3 +130,11 @@ test "the picture shows the chain that's under the pointer" {
   expect tab.texts(css(".mark.changed")) == ["1692–1708 µm"]
   expect tab.texts(css(".mark.off")) == ["595–605 µm", "1010–1030 µm"]
 }
+
+test "an allowance that's typed is used, even if the screen is left by Back" {
+  tab = open_with("Upper pivot diameter", "97", "Hardened")
+  tab.click("Drawing")
+  tab.type(allowance, "6")
+  tab.back()
+  expect heading(tab) == "Lap the upper pivot diameter to 91–92 µm"
+}

@@ -219,3 +219,16 @@ test "a promised spare is on its ticket's picture, and not in the next staff's f
   expect tab.texts(css(".forecast li")) == ["As is 98–100 µm", "Scrap 101–104 µm"]
   expect tab.texts(css("[role=tab]")).last() == "Pair ruled out"
 }
+
+test "a job's number is still on its ticket after a look in the drawer" {
+  tab = open_with("Lower pivot diameter", "79", "Hardened")
+  tab.type("Job or serial number, if it has one", "0448")
+  tab.click("Spares")
+  tab.click("Interview")
+  tab.click("Promise LJ-1 and log it")
+  expect tab.texts(css("dd"))[0] == "0448"
+
+  tab.click("Next staff")
+  describe(tab, "Upper pivot diameter", "97", "Still soft")
+  expect tab.value("Job or serial number, if it has one") == ""
+}
