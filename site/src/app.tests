@@ -133,3 +133,20 @@ test "a promise outlasts a browser that's killed just after it was made" {
   restarted.visit("/spares")
   expect restarted.is_visible("Promised to ticket 1")
 }
+
+test "a field that has no button of its own keeps what's typed, however its screen is left" {
+  tab = open_tab("/log")
+  tab.click("Interview")
+  tab.click("A fat pivot, still soft")
+  screen = each("Interview", "Drawing")
+  tab.click(screen)
+  tab.type(css("main input"), "12")
+  match each("a link", "Back", "a reload") {
+    "a link" => tab.click("Spares")
+    "Back" => tab.back()
+    else => tab.reload()
+  }
+
+  tab.click(screen)
+  expect tab.value(css("main input")) == "12"
+}
