@@ -43,6 +43,8 @@ pub fn set_size(size: Microns?) { @store.change(it => it.size = size) }
 
 pub fn set_finish(finish: Finish?) { @store.change(it => it.finish = finish) }
 
+pub fn set_job(job: Str) { @store.change(it => it.job = job) }
+
 pub fn choose_route(route: Route?) { @store.change(it => it.chosen = route) }
 
 // A spare's reading goes into the drawer, where it outlasts the interview.

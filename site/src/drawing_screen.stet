@@ -6,7 +6,7 @@ import ./figure { Figure }
 import ./gauge { Gauge }
 import ./limits { Subject, as_drawn }
 import ./limits_dialog { LimitsDialog }
-import ./movement { Clearance, Drawing }
+import ./movement { Allowance, Clearance, Drawing }
 import ./shop
 
 fn chain_marks(drawing: Drawing, clearance: Clearance) -> List<Mark> {
@@ -58,14 +58,7 @@ view DrawingScreen() at "/drawing" in Layout {
           <Chain clearance={clearance} on.change={@editing = value}/>
         </section>
       }
-      <label class="sheet after-picture">
-        "The most that can be lapped off a hardened staff, in µm"
-        <input
-          inputmode="numeric"
-          value={shop.drawing.lapping_allowance}
-          on.change={shop.set_lapping_allowance(value)}
-        />
-      </label>
+      <AllowanceField/>
     </div>
     <aside>
       <Figure
@@ -77,6 +70,42 @@ view DrawingScreen() at "/drawing" in Layout {
       <LimitsDialog subject={subject} on.close={@editing = none}/>
     }
   </main>
+}
+
+fn parse_allowance(typed: Str) -> Allowance? { Allowance.of(try typed.trim().to_int()) }
+
+// It's saved as it's typed, since a field hears nothing of Back or a reload.
+view AllowanceField() {
+  var typed: Text? = none
+
+  // This is put back if the text goes wrong, so that "0.005" doesn't leave the allowance at 0.
+  var before: Allowance = shop.drawing.lapping_allowance
+
+  live is_refused = @typed is some(text) and parse_allowance(text) is none
+
+  fn save(text: Str) {
+    @typed = text
+    shop.set_lapping_allowance(parse_allowance(text) else @before)
+  }
+
+  <div class="sheet after-picture">
+    <label>
+      "The most that can be lapped off a hardened staff, in µm"
+      <input
+        inputmode="numeric"
+        aria-invalid={@is_refused}
+        value={@typed else "{shop.drawing.lapping_allowance}"}
+        on.focus={@before = shop.drawing.lapping_allowance}
+        on.input={save(value)}
+        on.blur={if not @is_refused { @typed = none }}
+      />
+    </label>
+    if @is_refused {
+      <p class="danger" role="alert">
+        "Give a whole number from 0 to 99999. It's still {shop.drawing.lapping_allowance} µm."
+      </p>
+    }
+  </div>
 }
 
 view Chain(clearance: Clearance, on.change: Subject) {

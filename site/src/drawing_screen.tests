@@ -138,3 +138,18 @@ test "an allowance that's typed is used, even if the screen is left by Back" {
   tab.back()
   expect heading(tab) == "Lap the upper pivot diameter to 91–92 µm"
 }
+
+test "an allowance that isn't in whole microns is refused, and leaves the last one in force" {
+  tab = open_tab("/drawing")
+  tab.type(allowance, "6")
+  tab.press("shift+tab")
+  tab.type(allowance, each("0.005", "-1", "", "100000"))
+  expect tab.is_visible("Give a whole number from 0 to 99999. It's still 6 µm.")
+  tab.reload()
+  expect tab.value(allowance) == "6"
+
+  tab.type(allowance, "7")
+  tab.click("Restore the standard")
+  tab.click("Go back")
+  expect tab.value(allowance) == "15"
+}

@@ -6,10 +6,8 @@ import ./case { Case, Verdict }
 import ./shop
 
 pub view FilingForm(case: Case, verdict: Verdict) {
-  var name = ""
-
   fn file() {
-    number = shop.file(case, verdict, @name) catch refusal {
+    number = shop.file(case, verdict, bench.interview.job) catch refusal {
       return toasts.show(refusal.message, kind: :error)
     }
 
@@ -18,7 +16,10 @@ pub view FilingForm(case: Case, verdict: Verdict) {
   }
 
   <form class="row filing" on.submit={file()}>
-    <label>"Job or serial number, if it has one" <input maxlength="60" value={edit @name}/></label>
+    <label>
+      "Job or serial number, if it has one"
+      <input maxlength="60" value={bench.interview.job} on.input={bench.set_job(value)}/>
+    </label>
     <button class="primary">
       if verdict is :pair(spare) { "Promise {spare.tag} and log it" } else { "Log it" }
     </button>

@@ -14,6 +14,8 @@ pub data Interview {
   spare_answers: Map<SpareSize, Answer> = Map(),
   // A route that the machinist would rather take than the one that's advised.
   chosen: Route? = none,
+  // The job or serial number, as far as it's been typed.
+  job: Text = "",
 }
 
 pub Interview is Json
