@@ -150,3 +150,19 @@ test "a field that has no button of its own keeps what's typed, however its scre
   tab.click(screen)
   expect tab.value(css("main input")) == "12"
 }
+
+test "a stray click beside a dialog leaves what's typed in it, and Escape still closes it" {
+  (address, button, field) = each(
+    ("/spares", "Add a spare", "Upper jewel hole"),
+    ("/drawing", "Upper jewel hole 98–104 µm", "Most, in µm"),
+  )
+  tab = open_tab(address)
+  tab.click(button)
+  tab.type(field, "107")
+  tab.point_at(css("dialog"), -50.0, -50.0)
+  tab.pointer_down()
+  tab.pointer_up()
+  expect tab.count(css("dialog")) == 1 and tab.value(field) == "107"
+  tab.press("escape")
+  expect tab.count(css("dialog")) == 0
+}
