@@ -23,7 +23,7 @@ pub view LimitsDialog(subject: Subject, on.close) {
     on.close()
   }
 
-  <dialog.Dialog aria-label={subject.label()} on.close={on.close()}>
+  <dialog.AlertDialog aria-label={subject.label()} on.close={on.close()}>
     <h2>{subject.label()}</h2>
     <p class="muted">"The standard drawing has {subject.limits(Drawing {}).label()}."</p>
     <form on.submit={save()} on.input={@problem = none}>
@@ -35,5 +35,5 @@ pub view LimitsDialog(subject: Subject, on.close) {
         <button class="primary">"Save"</button>
       </footer>
     </form>
-  </dialog.Dialog>
+  </dialog.AlertDialog>
 }

@@ -33,7 +33,7 @@ pub view SpareDialog(on.close) {
     on.close()
   }
 
-  <dialog.Dialog aria-label="Add a spare" on.close={on.close()}>
+  <dialog.AlertDialog aria-label="Add a spare" on.close={on.close()}>
     <h2>"Add a spare"</h2>
     <form on.submit={add()} on.input={@problem = none}>
       <label>
@@ -69,5 +69,5 @@ pub view SpareDialog(on.close) {
         <button class="primary">"Add it"</button>
       </footer>
     </form>
-  </dialog.Dialog>
+  </dialog.AlertDialog>
 }
