@@ -28,3 +28,15 @@ test "the picture of a rework has its target" {
   tab = open_with("Overall length", "3040", "Still soft")
   expect tab.texts(css(".mark.changed")) == ["2995–3005 µm"]
 }
+
+test "the collet can be found on the picture without a mouse" {
+  tab = open_with("Lower pivot diameter", "83", "Hardened")
+  expect tab.is_visible("Find a part")
+  tab.focus("Find a part")
+  tab.type("Find a part", "Collet")
+  expect tab.count(css(".part:not(.faded)")) == 1 and tab.count(css(".collet.faded")) == 0
+
+  // The picture goes back to the question when the focus does.
+  tab.focus("Your reading")
+  expect tab.count(css(".collet.faded")) == 1 and tab.count(css(".lower_jewel.faded")) == 0
+}

@@ -1,4 +1,4 @@
-import test_tabs { css, open_tab }
+import test_tabs { css, open_tab, role, wait }
 import ./interview { Interview }
 import ./routes { Route }
 import ./steps { describe, enter, heading, open_with, resume }
@@ -158,4 +158,11 @@ test "a mating part that's outside its own drawing is pointed out, unless it's b
   paired = open_with("Lower pivot diameter", "83", "Hardened")
   enter(paired, "120")
   expect heading(paired) == "Pair it with lower jewel LJ-1" and paired.count(css(".caveat")) == 0
+}
+
+test "the cross beside an answer says what it does when it has the focus" {
+  tab = open_with("Lower pivot diameter", "83", "Hardened")
+  for _ in 0..2 { tab.press("shift+tab") }
+  wait(1s)
+  expect tab.texts(role(:tooltip)) == ["Take back the finish"]
 }
