@@ -1,4 +1,5 @@
 import test_tabs { BrowserTab, css, open_tab }
+import ./movement { Part }
 import ./steps { describe, enter, heading, open_with_blanks, promise_jewel }
 
 with test_tabs
@@ -165,4 +166,20 @@ test "a stray click beside a dialog leaves what's typed in it, and Escape still 
   expect tab.count(css("dialog")) == 1 and tab.value(field) == "107"
   tab.press("escape")
   expect tab.count(css("dialog")) == 0
+}
+
+test "no screen with a picture has a hint or a part's name that only a pointer can bring up" {
+  tab = open_tab("/")
+  promise_jewel(tab)
+  tab.click("Next staff")
+  tab.click("A plated staff, too long")
+  for address in ["/", "/log/1", "/drawing"] {
+    tab.visit(address)
+    expect tab.count(css("main [title]")) == 0
+    tab.focus("Find a part")
+    for part in Part.all {
+      tab.type("Find a part", tab.name_of(css(".part.{part.name}")))
+      expect tab.count(css(".part:not(.faded)")) == 1 and tab.count(css(".{part.name}.faded")) == 0
+    }
+  }
 }
