@@ -134,7 +134,7 @@ It's all in site/src. The rules have no vars or views, and read best in this ord
 movement, chains, case, questions, routes, advice, guarantees and workshop. The state is in shop and
 bench, and each `_screen` file is one address.
 
-The page uses Stet's look, icons, tabs, dialogs, toasts and data table. It leaves these parts:
+The page uses Stet's look, icons, tabs, dialogs, toasts, tooltips and data table. It leaves these parts:
 
 - extra/data_table, for a chain's sum. That's a piece of arithmetic in a fixed order with a total
   under it, and has nothing to sort, search or page.

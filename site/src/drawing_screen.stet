@@ -150,7 +150,7 @@ view LimitsButton(subject: Subject, label: Str, ...button) {
   <button
     class="plain limits-button"
     class.own={@limits != subject.limits(Drawing {})}
-    title="Change these limits"
+    data-tip="Change these limits"
     ...
   >
     <small>"{label} "</small>

@@ -7,8 +7,19 @@ figure {
   color: #c5d1dd;
 }
 
-svg { display: block; overflow: visible; width: 100%; max-height: calc(100dvh - 11.5rem); }
-figcaption { margin-top: 0.5rem; color: inherit; font-size: 0.875rem; text-align: center; }
+svg { display: block; overflow: visible; width: 100%; max-height: calc(100dvh - 12.5rem); }
+
+figcaption {
+  display: flex;
+  gap: 0.75rem;
+  align-items: center;
+  justify-content: space-between;
+  margin-top: 0.5rem;
+  color: inherit;
+  font-size: 0.875rem;
+}
+
+select { flex: none; width: auto; border-color: #5d7389; background-color: #0f1822; color: inherit; }
 
 .axis { stroke: #5d7389; stroke-dasharray: 16 4 3 4; }
 .part { stroke: #0b1118; stroke-linejoin: round; transition: opacity 250ms; }

@@ -6,7 +6,11 @@ import ./words { capitalized }
 
 // The parts that have a mark stay bright, unless the marks are only on offer.
 pub view Figure(marks: List<Mark>, caption: Str, on.pick: Dimension, on.point: Dimension?) {
+  // A part's own title shows only under a pointer, so it can be picked out by name too.
+  var sought: Part? = none
+
   fn is_faded(part: Part) -> Bool {
+    if @sought is not none { return @sought != part }
     marks.all(mark => mark.tone != :offered and mark.dimension.part != part) and part != :staff
   }
 
@@ -46,7 +50,15 @@ pub view Figure(marks: List<Mark>, caption: Str, on.pick: Dimension, on.point: D
         </g>
       }
     </svg>
-    <figcaption>{caption}</figcaption>
+    <figcaption>
+      <span>{caption}</span>
+      <select aria-label="Find a part" value={edit @sought} on.blur={@sought = none}>
+        <option value="">"Find a part…"</option>
+        for part in Part.all {
+          <option value={part.name}>{capitalized(part.label)}</option>
+        }
+      </select>
+    </figcaption>
   </figure>
 }
 

@@ -76,7 +76,7 @@ view Line(label: Str, about: Str, children: view(), on.undo) {
     <button
       class="ghost icon small"
       aria-label="Take back {about}"
-      title="Take back {about}"
+      data-tip="Take back {about}"
       on.click={on.undo()}
     >
       <Icon name={icons.x}/>
