@@ -113,3 +113,17 @@ test "the forecast allows for a route that was chosen before a reading was taken
   enter(tab, "103")
   expect heading(tab) == "Lap the upper pivot diameter to 95–96 µm"
 }
+
+test "a scrap verdict doesn't rule out the cuts that it never tried" {
+  // Lapped to 100 µm, this pivot would have 8 µm of side shake in the spare UJ-2.
+  tab = open_with("Upper pivot diameter", "115", "Hardened")
+  expect heading(tab) == "Scrap this staff"
+  expect tab.has_text(
+    css(".explanation"),
+    "A cut past the drawing, or a cut together with a spare, wasn't tried.",
+  )
+
+  plated = open_with("Upper pivot diameter", "115", "Plated")
+  expect heading(plated) == "Scrap this staff"
+    and not plated.has_text(css(".explanation"), "wasn't tried")
+}
