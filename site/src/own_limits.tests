@@ -9,6 +9,7 @@ import ./microns { Span }
 import ./movement { Clearance, Dimension, Part }
 import ./questions { Question }
 import ./routes { Route }
+import ./words { explanation }
 
 type Sizes = Map<Dimension, Int>
 
@@ -98,6 +99,20 @@ fn Model.good_cuts(self, is_within_drawing: Bool) -> List<Int> {
       and @is_as_drawn(@off, size) == is_within_drawing
       and @room(with_size(@watch, @off, size)) >= 0
   })
+}
+
+// Whether some cut that the finish allows would pass, even one that goes past the drawing.
+fn Model.has_any_good_cut(self) -> Bool {
+  deepest = match @finish {
+    :soft => 100
+    :hardened => @allowance
+    :plated => 0
+  }
+
+  direction = if @off == :roller_shoulder { 1 } else { -1 }
+  any depth in 1..=deepest {
+    @room(with_size(@watch, @off, @watch[@off] + direction * depth)) >= 0
+  }
 }
 
 fn Model.best_route(self) -> Route? {
@@ -228,6 +243,8 @@ fn checked_interview(seed: u32) -> Scene {
   expected = scene.actual.best_route()
   :save(route, verdict) = advise(scene.case, scene.drawer) else {
     expect expected is none
+    expect explanation(scene.case, :scrap).ends_with("wasn't tried.")
+      or not scene.actual.has_any_good_cut()
     return scene
   }
 
