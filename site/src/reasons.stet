@@ -29,8 +29,10 @@ pub fn reason(case: Case, route: Route, standing: Standing) -> Text {
 
       "{subject} might work. The {asked_for(question_about(verdict, dimension))} would help to tell."
     }
-    :closed(some(:rework(target))) =>
-      "No cut is sure to satisfy every clearance. The nearest miss is {target.label()}."
+    :closed(some(:rework(target))) => {
+      reach = if route == :rework { "to within" } else { "short of" }
+      "No cut {reach} the drawing is sure to satisfy every clearance. The nearest miss is {target.label()}."
+    }
     :closed(some(:pair(spare))) =>
       "No free spare is sure to work. The nearest miss is {spare_name(spare)}."
     :closed(some(_)) => "No measurement that's left could show that every clearance holds."

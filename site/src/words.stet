@@ -81,13 +81,19 @@ pub fn explanation(case: Case, verdict: Verdict) -> Text {
     :rework(target) => rework_explanation(case, target)
     :as_is => "It's outside its drawing, but {holds}"
     :pair(spare) => "With that {spare.part.label} from the drawer, {holds}"
-    :scrap => return "It can't be shown to work as it is, after a cut, or with any free spare."
+    :scrap => return scrap_explanation(case.finish)
   }
 
   is_matched = case.answers.any(
     (dimension, answer) => answer is :measured(_) and not verdict.replaces(dimension)
   )
   if is_matched { "{reason} Keep it with the movement that you measured." } else { reason }
+}
+
+fn scrap_explanation(finish: Finish) -> Text {
+  tried = "It can't be shown to work as it is, after a cut toward its drawing, or with any one free spare."
+  if finish == :plated { return tried }
+  "{tried} A cut past the drawing, or a cut together with a spare, wasn't tried."
 }
 
 fn rework_explanation(case: Case, target: SizeLimits) -> Text {
