@@ -77,6 +77,9 @@ test "a workshop and an interview that were saved with no answers about spares s
   restarted.visit("/spares")
   expect restarted.texts(css("tbody td:first-child")) == ["C", "NEW"]
   expect restarted.is_visible("Promised to ticket 1") and restarted.is_visible("102 µm")
+
+  // A sample is known by its id, so one more sample would have this workshop's NEW taken for one.
+  expect not restarted.is_visible("Remove the samples")
 }
 
 test "a saved workshop that can't be read is reported" {

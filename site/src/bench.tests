@@ -232,3 +232,22 @@ test "a promised spare's blank isn't asked about, even by a bench that was being
   expect tab.texts(css(".caveat"))
     == ["Upper jewel NEW might save it, but it's promised to ticket 1."]
 }
+
+test "a bench that hadn't heard of another's reading is told, and doesn't replace it" {
+  tab = open_with_blanks("Upper jewel", ["NEW"])
+  describe_tight_staff(tab)
+  saved = tab.stored(:unsent, "workshop") else panic("the drawer was saved")
+  filled = saved.replace(`"upper_jewel","sizes":[]`, `"upper_jewel","sizes":[["upper_hole",103]]`)
+  tab.store(:unsent, "workshop", filled, is_heard: false)
+  enter(tab, "101")
+  expect tab.has_text(css(".toast"), "That size has just been measured at another bench.")
+  expect drawer(tab) == ["Upper jewel hole 103 µm"]
+}
+
+test "retyping the staff's size keeps every other answer" {
+  tab = answer_about_two_cocks()
+  answers = tab.texts(css(".transcript li"))
+  tab.click("Take back the size")
+  enter(tab, "3011")
+  expect tab.texts(css(".transcript li"))[2..] == answers[2..]
+}
