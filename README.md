@@ -21,6 +21,25 @@ experimental, and has only been tried in Chromium. It needs Node 22.15 or later 
     stet test           # runs the tests
     stet release        # writes site/dist, whose host should answer any address with index.html
 
+## Open questions for the owner
+
+The brief doesn't settle these. Each can cost a staff or a ticket, and the claims permit them all.
+
+1. **Should a cut go past the drawing?** A soft collet seat of 495 µm, with a collet bore of 464 and
+   no spare collet, is scrapped. Turned to 474–492 it would grip. It could be advised, with approval.
+2. **May a verdict both cut and pair?** A hardened upper pivot of 115 µm is scrapped, though lapped to
+   100–103 it would run in the sample UJ-2. The verdict says that neither of these was tried.
+3. **Should a faulty mating part scrap a staff that could be cut to its drawing?** With a lower
+   endstone depth of 660 µm among the answers, a soft upper pivot of 97 is scrapped, with a warning.
+   They share no chain, and a new staff would fail too. The page could advise the cut, and warn.
+4. **Should a chain be checked when none of its sizes is off?** It isn't, so where your limits let
+   good parts fail, a staff can be saved for a watch that won't run. Checking would ask and scrap more.
+5. **Should a spare have to be measured before it's promised?** A blank is taken to be within the
+   drawing, though spares are often kept for being off size.
+6. **Is one browser enough for the log?** There's no export, so clearing the browser's data loses every
+   ticket and promise. Closing a tab loses its unfinished interview, and a reload loses a reading or
+   a dialog's text that hasn't been entered yet.
+
 ## The rules
 
 1. Clearances are added up in whole microns. Anything unmeasured is taken at its worst case, which
@@ -66,9 +85,9 @@ About the advice, for any limits, answers and drawer (site/src/guarantees.stet a
   the allowance.
 - **A staff that stays outside its drawing needs approval,** unless it's paired. That goes for every
   size of it that was measured, on either side. One that a cut leaves wholly within it doesn't.
-- **Scrap is the last resort.** It's advised only if no unskipped measurements, of the movement or of
-  a spare's blanks, could make the staff pass with readings within their limits: as it is, with any
-  one free spare, or after a cut toward its drawing.
+- **Scrap comes after every other route.** It's advised only if no unskipped measurements, of the
+  movement or of a spare's blanks, could make the staff pass with readings within their limits: as it
+  is, with any one free spare, or after a cut toward its drawing.
 - **The order of preference is kept** in the same sense, unless you choose another route.
 - **A question that's been answered or skipped isn't asked again,** unless you take the answer back.
   A spare is asked about only for a pairing, and only for a size that it's missing.
@@ -100,16 +119,17 @@ About the drawer and the log (workshop.stet and app.stet):
 - **A size that isn't measured is assumed to be within its limits.** If it isn't, a saved staff may
   not fit, and a scrapped one might have. A chain with no size known to be off isn't checked at all,
   even if your limits let good parts fail it. Drawing says when they do.
-- **The proofs take the chains and the standard limits as given** in movement.stet.
+- **The proofs take the chains and the standard limits as given** in movement.stet. A ticket stores
+  only the limits that weren't standard, so a change to that file changes old tickets' sums too.
 - **Apart from the advice's, a claim is about the calls that return.** The page's own code is proved
   never to overflow, index out of range or break a type's limits, with three things still checked at
   run time: that the counters of spares and of tickets don't overflow, and that the samples' tags
   differ. That doesn't cover Stet's libraries, such as storage and the widgets, or show that the rest
   of the page's code ends. No proof covers running out of memory, or how long anything takes.
-- **The drawer's and the log's rules are about one saved workshop.** They hold after every change, and
-  those about promises, ids and numbers are checked at run time when it's read back. One that can't
-  be read is replaced by the samples, or by an earlier version's copy, with a warning that stays until
-  it's dismissed. Saving, and giving up a ticket that couldn't be saved, are only tested.
+- **The drawer's and the log's rules are about one saved workshop.** They hold after every change,
+  and those about promises, ids and numbers are checked at run time when it's read back. One that
+  can't be read is replaced by the samples, or by an earlier version's copy, with a warning that
+  stays until it's dismissed. Saving, and giving up a ticket that couldn't be saved, are only tested.
 - **No proof says what the page shows,** or that it passes the right things to these rules.
 
 ## What's only tested
@@ -127,6 +147,7 @@ About the drawer and the log (workshop.stet and app.stet):
 
 A promise holds among the tabs of one browser, and not between computers. The browser's storage has
 no lock, so if two tabs save within a few milliseconds of each other, one's ticket or reading may be lost.
+If a tab fails to save and another then saves, the first can't log anything until it's reloaded.
 
 ## The code
 
