@@ -213,7 +213,6 @@ pub proof fn answers_never_break_a_chain(case: Case, later: Case, c: Clearance) 
   claim if later.is_failing(:as_is, c) { case.is_failing(:as_is, c) }
 
   links_narrow(case, later, :as_is, :as_is, c.chain())
-  prove every d: Dimension { case.span(:as_is, d).covers(later.span(:as_is, d)) }
 }
 
 proof fn answers_only_narrow_a_gap(
@@ -284,6 +283,7 @@ proof fn chains_that_hold_never_clashed(
     if clash(case, verdict, a, b, c) returns is_clash { not is_clash }
   }
 
+  // Each end's costs are within its leeway, and between them those costs cover the loss.
   readings_keep_within_leeway(case, later, verdict, outcome, a)
   readings_keep_within_leeway(case, later, verdict, outcome, b)
   readings_keep_within_leeway(case, later, verdict, outcome, c)
