@@ -256,6 +256,32 @@ pub proof fn nothing_usable_is_scrapped(
   closed_routes_stay_closed(case, later, stock, verdict, outcome, size)
 }
 
+// Whether every other size of the staff that was measured is within the drawing.
+spec fn is_otherwise_as_drawn(case: Case) -> Bool {
+  every d: Dimension {
+    if d.part == :staff and d != case.dimension and case.answers.get(d) is some(:measured(read)) {
+      is_as_drawn(case, d, read)
+    }
+  }
+}
+
+// If a cut could make a standard staff of it, it's scrapped only for a clearance that shares the
+// dimension, and that no unskipped measurements could show to hold along with the others that do.
+pub proof fn no_staff_is_scrapped_for_another_parts_fault(
+  case: Case,
+  later: Case,
+  stock: [StockPart],
+  chosen: Route?,
+  size: Microns,
+) {
+  require advise(case, stock, chosen: chosen) == :scrap and follows(later, case)
+  require is_fair_cut(case, size) and is_as_drawn(case, case.dimension, size)
+  require is_otherwise_as_drawn(case)
+  claim any clearance: Clearance {
+    clearance.involves(case.dimension) and not later.holds(:rework(exactly(size)), clearance)
+  }
+}
+
 // The order of preference, from the best. It goes by what's done to the staff, and not by its
 // route.
 spec fn preference(case: Case, verdict: Verdict) -> Int {

@@ -90,14 +90,29 @@ fn Model.room_with_spare(self, id: Int) -> Int {
   @room(watch)
 }
 
-// The sizes that pass after a cut. A cut goes toward the drawing, and never past it.
-fn Model.good_cuts(self, is_within_drawing: Bool) -> List<Int> {
+// The sizes that the finish allows a cut to. A cut goes toward the drawing, and never past it.
+fn Model.cuts(self) -> List<Int> {
   (made, drawn) = (@watch[@off], @limits[@off])
   (from, to) = if @off == :roller_shoulder { (made + 1, drawn.high) } else { (drawn.low, made - 1) }
   List.filled_by(max(0, to - from + 1), i => from + i).filter(size => {
-    (@finish == :soft or (@finish == :hardened and (size - made).abs() <= @allowance))
-      and @is_as_drawn(@off, size) == is_within_drawing
-      and @room(with_size(@watch, @off, size)) >= 0
+    @finish == :soft or (@finish == :hardened and (size - made).abs() <= @allowance)
+  })
+}
+
+// The sizes that pass after a cut.
+fn Model.good_cuts(self, is_within_drawing: Bool) -> List<Int> {
+  @cuts().filter(size => {
+    @is_as_drawn(@off, size) == is_within_drawing and @room(with_size(@watch, @off, size)) >= 0
+  })
+}
+
+// The cuts that leave a standard staff, and satisfy every clearance that shares the dimension.
+fn Model.standard_cuts(self) -> List<Int> {
+  shared = Clearance.all.filter(clearance => members[Int(clearance)].has(@off))
+  @cuts().filter(size => {
+    watch = with_size(@watch, @off, size)
+    watch.all((d, made) => d.part != :staff or @is_as_drawn(d, made))
+      and shared.all(c => @gaps(c, watch).all(it => @needs[c].low <= it <= @needs[c].high))
   })
 }
 
@@ -242,7 +257,7 @@ fn checked_interview(seed: u32) -> Scene {
 
   expected = scene.actual.best_route()
   :save(route, verdict) = advise(scene.case, scene.drawer) else {
-    expect expected is none
+    expect expected is none and scene.actual.standard_cuts().is_empty()
     expect explanation(scene.case, :scrap).ends_with("wasn't tried.")
       or not scene.actual.has_any_good_cut()
     return scene
