@@ -29,9 +29,6 @@ The brief doesn't settle these. Each can cost a staff or a ticket, and the claim
    no spare collet, is scrapped. Turned to 474–492 it would grip. It could be advised, with approval.
 2. **May a verdict both cut and pair?** A hardened upper pivot of 115 µm is scrapped, though lapped to
    100–103 it would run in the sample UJ-2. The verdict says that neither of these was tried.
-3. **Should a faulty mating part scrap a staff that could be cut to its drawing?** With a lower
-   endstone depth of 660 µm among the answers, a soft upper pivot of 97 is scrapped, with a warning.
-   They share no chain, and a new staff would fail too. The page could advise the cut, and warn.
 4. **Should a chain be checked when none of its sizes is off?** It isn't, so where your limits let
    good parts fail, a staff can be saved for a watch that won't run. Checking would ask and scrap more.
 5. **Should a spare have to be measured before it's promised?** A blank is taken to be within the
@@ -51,6 +48,10 @@ The brief left these open, so they're decided here:
 
 - The order of preference is a rework to within the drawing, approval as it is, a pairing, a cut that
   stops short of the drawing (which needs approval too), and scrap. A pairing needs no approval.
+- A staff isn't scrapped for another part's fault. As a last resort, it's cut to within its drawing
+  if every clearance that shares the dimension then holds, and no other measured size of the staff is
+  off. That needs no approval, and can't be chosen over another route. The verdict and its ticket name
+  each clearance that isn't sure to hold, and say that the movement must be put right first.
 - A soft staff can lose any amount, a hardened one 15 µm unless you change that, and a plated one
   nothing. Plating isn't offered as a way to add metal.
 - A verdict does one thing. It never cuts another dimension, uses two spares, or both cuts and pairs.
@@ -78,7 +79,10 @@ About the advice, for any limits, answers and drawer (site/src/guarantees.stet a
 - **There's always an answer.** Working out the next question or the verdict ends, and never panics.
 - **A staff that's saved fits.** Whatever sizes the unmeasured parts have within their limits, and
   wherever in its target a cut ends, a clearance is within its limits if its chain has the off-size
-  dimension or any other size that's outside the drawing.
+  dimension or any other size that's outside the drawing. The one exception is a cut that leaves a
+  standard staff, and then only for a clearance that doesn't share the dimension and is on the list
+  of those in doubt. Putting that list on the verdict and the ticket is only tested.
+- **A clearance is left in doubt only in place of scrap,** whatever route you choose.
 - **That pass is no stricter than it has to be.** If a verdict fails it, there's a watch that agrees
   with every reading and has such a clearance outside its limits.
 - **A rework only removes metal,** never from a plated staff, and from a hardened one no more than
@@ -88,6 +92,8 @@ About the advice, for any limits, answers and drawer (site/src/guarantees.stet a
 - **Scrap comes after every other route.** It's advised only if no unskipped measurements, of the
   movement or of a spare's blanks, could make the staff pass with readings within their limits: as it
   is, with any one free spare, or after a cut toward its drawing.
+- **No staff is scrapped for another part's fault.** If a cut could make a standard staff of it, it's
+  scrapped only if, in the same sense, the clearances that share the dimension couldn't all hold.
 - **The order of preference is kept** in the same sense, unless you choose another route.
 - **A question that's been answered or skipped isn't asked again,** unless you take the answer back.
   A spare is asked about only for a pairing, and only for a size that it's missing.

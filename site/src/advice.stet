@@ -15,10 +15,11 @@ pub fn Advice.route(self) -> Route {
 }
 
 pub spec fn is_hopeless(case: Case, stock: [StockPart], route: Route) -> Bool {
-  every verdict in candidates(case, stock, route) { is_given_up(case, verdict) }
+  every verdict in candidates(case, stock, route) { is_given_up(case, verdict, route.scope()) }
 }
 
 // Follows the best route that isn't closed, unless the machinist has chosen another that works.
+// The last resort can't be chosen.
 pub fn advise(case: Case, stock: [StockPart], chosen: Route? = none) -> Advice {
   claim never panics
   claim terminates
@@ -31,7 +32,8 @@ pub fn advise(case: Case, stock: [StockPart], chosen: Route? = none) -> Advice {
       and not case.skipped_blanks.has(SpareSize { id: spare.id, dimension })
     :ask(_, Question { dimension, spare: none }) =>
       not case.answers.has(dimension) and dimension != case.dimension
-    :save(route, verdict) => is_possible(case, stock, route, verdict) and case.works(verdict)
+    :save(route, verdict) =>
+      is_possible(case, stock, route, verdict) and case.works(verdict, scope: route.scope())
     :scrap => true
   }
 
@@ -39,12 +41,14 @@ pub fn advise(case: Case, stock: [StockPart], chosen: Route? = none) -> Advice {
   claim every better: Route {
     is_hopeless(case, stock, better) or match result {
       :ask(route, _) => Int(route) <= Int(better)
-      :save(route, _) => Int(route) <= Int(better) or chosen == route
+      :save(route, _) => Int(route) <= Int(better) or (chosen == route and route != :rework_anyway)
       :scrap => false
     }
   }
 
-  if chosen is some(route) and standing(case, stock, route) is :works(verdict) {
+  if chosen is some(route)
+      and route != :rework_anyway
+      and standing(case, stock, route) is :works(verdict) {
     return :save(route, verdict)
   }
 

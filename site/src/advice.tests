@@ -186,7 +186,8 @@ test "the random scenes reach every route, and the scrap bin" {
     best_route(watch, case.dimension, case.finish, stock)
   })
 
-  expect Route.all.all(route => best.has(route)) and best.has(none)
+  // The last resort takes a faulty movement, which own_limits.tests has.
+  expect Route.all.all(route => best.has(route) == (route != :rework_anyway)) and best.has(none)
 }
 
 test "many of the scenes with blanks come to a question about a spare" {

@@ -18,6 +18,10 @@ pub data SpareSize { id: Int, dimension: Dimension }
 // A rework says the sizes between which the cut has to end.
 pub type Verdict = rework(SizeLimits) | as_is | pair(StockPart) | scrap
 
+// The clearances that a verdict has to satisfy: all that are at stake, or only those that share the
+// off-size dimension.
+pub type Scope = all_at_stake | shared_only
+
 pub data Case {
   drawing: Drawing,
   dimension: StaffDimension,
@@ -82,12 +86,29 @@ pub fn Case.at_stake(self, verdict: Verdict) -> List<Clearance> {
   Clearance.all.filter(clearance => @is_at_stake(verdict, clearance))
 }
 
-pub fn Case.is_failing(self, verdict: Verdict, clearance: Clearance) -> Bool {
-  @is_at_stake(verdict, clearance) and not @holds(verdict, clearance)
+pub fn Case.must_hold(self, verdict: Verdict, clearance: Clearance, scope: Scope) -> Bool {
+  match scope {
+    :all_at_stake => @is_at_stake(verdict, clearance)
+    :shared_only => clearance.involves(@dimension)
+  }
 }
 
-pub fn Case.works(self, verdict: Verdict) -> Bool {
-  not Clearance.all.any(clearance => @is_failing(verdict, clearance))
+pub fn Case.is_failing(
+  self,
+  verdict: Verdict,
+  clearance: Clearance,
+  scope: Scope = :all_at_stake,
+) -> Bool {
+  @must_hold(verdict, clearance, scope) and not @holds(verdict, clearance)
+}
+
+pub fn Case.works(self, verdict: Verdict, scope: Scope = :all_at_stake) -> Bool {
+  not Clearance.all.any(clearance => @is_failing(verdict, clearance, scope: scope))
+}
+
+// The clearances in the verdict's sums that aren't sure to hold.
+pub fn Case.in_doubt(self, verdict: Verdict) -> List<Clearance> {
+  Clearance.all.filter(clearance => @is_failing(verdict, clearance))
 }
 
 // The metal that has to come off to bring the staff to `target`. It's negative if that would take

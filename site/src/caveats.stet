@@ -6,7 +6,7 @@ import ./words { capitalized, deviation, noun, spare_name }
 import ./workshop { Ticket }
 
 pub fn caveats(case: Case, verdict: Verdict, stock: [StockPart], tickets: [Ticket]) -> List<Text> {
-  var found = faulty_mates(case, verdict)
+  var found = warnings(case, verdict)
   if verdict != :scrap { return found }
 
   if could_be_saved_by_skipped(case, stock) {
@@ -16,8 +16,24 @@ pub fn caveats(case: Case, verdict: Verdict, stock: [StockPart], tickets: [Ticke
   found + tickets.filter_map(ticket => missed_spare(case, ticket))
 }
 
+// The caveats that a ticket keeps, which don't depend on the drawer or the log.
+pub fn warnings(case: Case, verdict: Verdict) -> List<Text> {
+  faulty_movement(case, verdict) + faulty_mates(case, verdict)
+}
+
+fn faulty_movement(case: Case, verdict: Verdict) -> List<Text> {
+  if verdict == :scrap { return [] }
+  var names = case.in_doubt(verdict).map(clearance => {
+    "{clearance.label.lower_ascii()} ({case.gap(verdict, clearance).label()})"
+  })
+
+  last = names.pop() else return []
+  subject = if names.is_empty() { "{last} isn't" } else { "{names.join(", ")} and {last} aren't" }
+  ["The movement must be put right before this staff is fitted, since {subject} sure to hold."]
+}
+
 // The staff shouldn't take the blame for another part that's wrong.
-pub fn faulty_mates(case: Case, verdict: Verdict) -> List<Text> {
+fn faulty_mates(case: Case, verdict: Verdict) -> List<Text> {
   case.answers.filter_map((dimension, answer) => {
     :measured(size) = answer else return none
     limits = case.drawing.limits(dimension)

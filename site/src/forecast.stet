@@ -13,8 +13,11 @@ pub data Band { readings: SmallSpan, outlook: Outlook }
 // Each reading is a whole interview's work, so a far looser tolerance would stall the page.
 const widest_tolerance = 100
 
+// A cut to the drawing is forecast as a rework, whether or not the movement has a fault.
 fn outlook(advice: Advice) -> Outlook {
   match advice {
+    :save(:rework_anyway, _) => :settled(:rework)
+    :ask(:rework_anyway, _) => :likely(:rework)
     :save(route, _) => :settled(route)
     :ask(route, _) => :likely(route)
     :scrap => :scrap

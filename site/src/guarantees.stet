@@ -1,6 +1,6 @@
 // What a workshop can rely on, stated about real parts and not about spans. None of this runs.
 import ./advice { advise, is_hopeless }
-import ./case { Case, StockPart, Verdict }
+import ./case { Case, Scope, StockPart, Verdict }
 import ./chains { least, most }
 import ./microns { Microns, exactly }
 import ./movement { Clearance, Dimension, Link }
@@ -49,6 +49,8 @@ spec fn is_affected(case: Case, watch: Watch, clearance: Clearance) -> Bool {
 
 // If the staff is saved, then whatever the unmeasured parts turn out to be, a clearance is within
 // its limits if its chain has the off-size dimension, or any other that's outside the drawing.
+// Only a cut that leaves a standard staff is let off, and only for a clearance that doesn't share
+// the dimension and is among those that its warning is made from.
 pub proof fn a_saved_staff_fits(
   case: Case,
   stock: [StockPart],
@@ -63,14 +65,27 @@ pub proof fn a_saved_staff_fits(
 
   spec chain = clearance.chain()
   spec needs = case.drawing.needs(clearance)
-  claim needs.low <= chain.sum(link => share(watch, link)) <= needs.high
+  spec is_let_off = verdict is :rework(_)
+    and (every d: Dimension {
+      if d.part == :staff { is_as_drawn(case, d, size_in(watch, d)) }
+    })
+    and (every link in chain { link.dimension != case.dimension })
+    and case.in_doubt(verdict).has(clearance)
+  claim is_let_off or needs.low <= chain.sum(link => share(watch, link)) <= needs.high
 
   prove every d: Dimension {
     case.span(verdict, d).low <= size_in(watch, d) <= case.span(verdict, d).high
   }
 
   prove case.is_at_stake(verdict, clearance)
-  prove case.holds(verdict, clearance)
+  if not case.holds(verdict, clearance) {
+    prove advise(case, stock, chosen: chosen) is :save(:rework_anyway, _)
+    prove routes.is_target(case, :rework_anyway, size_in(watch, case.dimension))
+    prove not clearance.involves(case.dimension)
+    prove case.in_doubt(verdict).has(clearance)
+    prove is_let_off
+  }
+
   sum_le(chain, link => least(link, case.span(verdict, link.dimension)), link => share(watch, link))
   sum_le(chain, link => share(watch, link), link => most(link, case.span(verdict, link.dimension)))
 }
@@ -97,12 +112,13 @@ spec fn is_misfit(case: Case, verdict: Verdict, watch: Watch, clearance: Clearan
 }
 
 // The pass is no stricter than the worst case. A verdict fails only if some watch really would.
-pub proof fn a_verdict_fails_only_if_a_watch_could(case: Case, verdict: Verdict) {
-  claim case.works(verdict) or any clearance: Clearance {
-    any watch: Watch { is_misfit(case, verdict, watch, clearance) }
+pub proof fn a_verdict_fails_only_if_a_watch_could(case: Case, verdict: Verdict, scope: Scope) {
+  claim case.works(verdict, scope: scope) or any clearance: Clearance {
+    (scope == :all_at_stake or clearance.involves(case.dimension))
+      and any watch: Watch { is_misfit(case, verdict, watch, clearance) }
   }
 
-  if Clearance.all.first_where(c => case.is_failing(verdict, c)) is some(clearance) {
+  if Clearance.all.first_where(c => case.is_failing(verdict, c, scope: scope)) is some(clearance) {
     is_tight = case.gap(verdict, clearance).low < case.drawing.needs(clearance).low
     watch = extreme_watch(case, verdict, clearance, is_tight)
     a_gap_is_reached(case, verdict, watch, clearance, is_tight)
@@ -280,6 +296,29 @@ pub proof fn no_staff_is_scrapped_for_another_parts_fault(
   claim any clearance: Clearance {
     clearance.involves(case.dimension) and not later.holds(:rework(exactly(size)), clearance)
   }
+
+  cut = Verdict.rework(exactly(size))
+  prove routes.is_target(case, :rework_anyway, size)
+  hopeless_stays_hopeless(case, later, cut, cut, :shared_only)
+}
+
+// A staff is saved with a clearance in doubt only where it would otherwise be scrapped, whatever
+// route the machinist has chosen.
+pub proof fn a_doubt_is_left_only_in_place_of_scrap(
+  case: Case,
+  later: Case,
+  stock: [StockPart],
+  chosen: Route?,
+  verdict: Verdict,
+  outcome: Verdict,
+  size: Microns,
+) {
+  require advise(case, stock, chosen: chosen) is :save(_, advised) and not case.works(advised)
+  require follows(later, case) and becomes(case, verdict, outcome)
+  require is_on_offer(case, stock, verdict, size)
+  claim not later.works(outcome)
+
+  closed_routes_stay_closed(case, later, stock, verdict, outcome, size)
 }
 
 // The order of preference, from the best. It goes by what's done to the staff, and not by its
@@ -319,7 +358,7 @@ pub proof fn no_better_way_is_passed_over(
 
 proof fn routes_are_in_order(case: Case, stock: [StockPart], route: Route, verdict: Verdict) {
   require routes.is_possible(case, stock, route, verdict)
-  claim preference(case, verdict) == Int(route) + 1
+  claim preference(case, verdict) == if route == :rework_anyway { 1 } else { Int(route) + 1 }
 }
 
 proof fn closed_routes_stay_closed(
@@ -345,10 +384,10 @@ proof fn closed_routes_stay_closed(
 
   if verdict is :pair(spare) and not is_mate(case, spare.part) {
     only_a_mate_can_help(case, later, spare, outcome)
-    hopeless_stays_hopeless(case, later, :as_is, :as_is)
+    hopeless_stays_hopeless(case, later, :as_is, :as_is, :all_at_stake)
   } else {
-    prove is_given_up(case, verdict) by { cases verdict }
-    hopeless_stays_hopeless(case, later, verdict, outcome)
+    prove is_given_up(case, verdict, :all_at_stake) by { cases verdict }
+    hopeless_stays_hopeless(case, later, verdict, outcome, :all_at_stake)
   }
 }
 

@@ -42,7 +42,7 @@ view Weighing(case: Case) {
     key={advice.route().name}
     case={case}
     stock={shop.free_stock}
-    advised={advice.route()}
+    advice={advice}
     on.choose={bench.choose_route(value)}
   />
 }

@@ -134,7 +134,8 @@ fn Model.best_route(self) -> Route? {
   if not @good_cuts(true).is_empty() { return :rework }
   if @room(@watch) >= 0 { return :as_is }
   if any id in 0..@spares.size { @room_with_spare(id) >= 0 } { return :pair }
-  if @good_cuts(false).is_empty() { none } else { :part_way }
+  if not @good_cuts(false).is_empty() { return :part_way }
+  if @standard_cuts().is_empty() { none } else { :rework_anyway }
 }
 
 // The page has `case` and `drawer`, and `told` is the same in the model's terms. `actual` has every
@@ -257,7 +258,7 @@ fn checked_interview(seed: u32) -> Scene {
 
   expected = scene.actual.best_route()
   :save(route, verdict) = advise(scene.case, scene.drawer) else {
-    expect expected is none and scene.actual.standard_cuts().is_empty()
+    expect expected is none
     expect explanation(scene.case, :scrap).ends_with("wasn't tried.")
       or not scene.actual.has_any_good_cut()
     return scene
@@ -266,8 +267,15 @@ fn checked_interview(seed: u32) -> Scene {
   // The verdict has to pass on what was told, with no help from the sizes that weren't.
   expect expected == route
   match verdict {
-    :rework(target) => expect scene.told.good_cuts(route == :rework)
-      == List.filled_by(target.high - target.low + 1, i => target.low + i)
+    :rework(target) => {
+      cuts = if route == :rework_anyway {
+        scene.told.standard_cuts()
+      } else {
+        scene.told.good_cuts(route == :rework)
+      }
+
+      expect cuts == List.filled_by(target.high - target.low + 1, i => target.low + i)
+    }
     :pair(part) => {
       rooms = scene.drawer.map(other => scene.told.room_with_spare(other.id))
       expect rooms[part.id] >= 0 and rooms.find_where(room => room == rooms.max()) == part.id
@@ -290,7 +298,7 @@ test "so it is in a fixed set of interviews, which has every ending with a part 
     if is_faulty { some(scene.actual.best_route()?.name else "scrap") } else { none }
   })
 
-  for ending in ["rework", "as_is", "pair", "part_way", "scrap"] {
+  for ending in ["rework", "as_is", "pair", "part_way", "rework_anyway", "scrap"] {
     expect endings.count(name => name == ending) >= 10
   }
 }

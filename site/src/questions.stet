@@ -1,5 +1,5 @@
 // Whether more measuring could save a verdict that fails at its worst case, and what to measure.
-import ./case { Case, SpareSize, StockPart, Verdict }
+import ./case { Case, Scope, SpareSize, StockPart, Verdict }
 import ./chains { least, most }
 import ./movement { Allowance, Clearance, Dimension, Link }
 
@@ -76,12 +76,12 @@ fn clash(case: Case, verdict: Verdict, a: End, b: End, c: End) -> Bool {
     < Dimension.all.sum(dimension => loss(case, verdict, [a, b, c], dimension))
 }
 
-fn failing_ends(case: Case, verdict: Verdict) -> List<End> {
-  claim every end in result { case.is_failing(verdict, end.clearance) }
+fn failing_ends(case: Case, verdict: Verdict, scope: Scope) -> List<End> {
+  claim every end in result { case.is_failing(verdict, end.clearance, scope: scope) }
 
   var ends = List<End>()
   for clearance in Clearance.all {
-    if not case.is_failing(verdict, clearance) { continue }
+    if not case.is_failing(verdict, clearance, scope: scope) { continue }
     ends.push(End { clearance, is_low: true })
     ends.push(End { clearance, is_low: false })
   }
@@ -90,8 +90,8 @@ fn failing_ends(case: Case, verdict: Verdict) -> List<End> {
 }
 
 // The chains of this movement meet at only three places, so no clash takes more than three of them.
-fn has_clash(case: Case, verdict: Verdict) -> Bool {
-  ends = failing_ends(case, verdict)
+fn has_clash(case: Case, verdict: Verdict, scope: Scope) -> Bool {
+  ends = failing_ends(case, verdict, scope)
   ends.any(a => ends.any(b => {
     Int(a.clearance) < Int(b.clearance) and ends.any(c => {
       (c == b or Int(b.clearance) < Int(c.clearance)) and clash(case, verdict, a, b, c)
@@ -99,35 +99,36 @@ fn has_clash(case: Case, verdict: Verdict) -> Bool {
   }))
 }
 
-pub fn could_work(case: Case, verdict: Verdict) -> Bool {
+pub fn could_work(case: Case, verdict: Verdict, scope: Scope = :all_at_stake) -> Bool {
   each_could_hold = Clearance.all.all(clearance => {
-    not case.is_at_stake(verdict, clearance) or could_hold(case, verdict, clearance)
+    not case.must_hold(verdict, clearance, scope) or could_hold(case, verdict, clearance)
   })
 
   // Nobody should be sent to measure for chains that can't hold together.
-  each_could_hold and not has_clash(case, verdict)
+  each_could_hold and not has_clash(case, verdict, scope)
 }
 
 // A proof knows nothing about a call that may not return, so this also says that the call did.
-pub spec fn is_given_up(case: Case, verdict: Verdict) -> Bool {
-  could_work(case, verdict) returns _ and not could_work(case, verdict)
+pub spec fn is_given_up(case: Case, verdict: Verdict, scope: Scope) -> Bool {
+  could_work(case, verdict, scope: scope) returns _ and not could_work(case, verdict, scope: scope)
 }
 
 // Whether the dimension is unknown, and is in a chain that the verdict doesn't yet satisfy.
-pub fn is_worth_asking(case: Case, verdict: Verdict, dimension: Dimension) -> Bool {
+pub fn is_worth_asking(case: Case, verdict: Verdict, dimension: Dimension, scope: Scope) -> Bool {
   doubt(case, verdict, dimension) > 0 and Clearance.all.any(clearance => {
-    clearance.involves(dimension) and case.is_failing(verdict, clearance)
+    clearance.involves(dimension) and case.is_failing(verdict, clearance, scope: scope)
   })
 }
 
 // What to measure next, or none if the verdict is already settled. It's the widest tolerance in the
 // first chain that fails, since that measurement says the most.
-pub fn next_question(case: Case, verdict: Verdict) -> Dimension? {
-  claim (result is none) == (case.works(verdict) or is_given_up(case, verdict))
-  claim if result is some(dimension) { is_worth_asking(case, verdict, dimension) }
+pub fn next_question(case: Case, verdict: Verdict, scope: Scope = :all_at_stake) -> Dimension? {
+  claim (result is none) == (case.works(verdict, scope: scope) or is_given_up(case, verdict, scope))
+  claim if result is some(dimension) { is_worth_asking(case, verdict, dimension, scope) }
 
-  if not could_work(case, verdict) { return none }
-  failing = try Clearance.all.first_where(clearance => case.is_failing(verdict, clearance))
+  if not could_work(case, verdict, scope: scope) { return none }
+  failing =
+    try Clearance.all.first_where(clearance => case.is_failing(verdict, clearance, scope: scope))
   proof hope_needs_doubt(case, verdict, failing)
   failing.chain().max_by(link => doubt(case, verdict, link.dimension))?.dimension
 }
@@ -171,9 +172,17 @@ pub spec fn becomes(case: Case, verdict: Verdict, outcome: Verdict) -> Bool {
 }
 
 // Once a verdict is given up, no further answers can make it work.
-pub proof fn hopeless_stays_hopeless(case: Case, later: Case, verdict: Verdict, outcome: Verdict) {
-  require follows(later, case) and becomes(case, verdict, outcome) and is_given_up(case, verdict)
-  claim not later.works(outcome)
+pub proof fn hopeless_stays_hopeless(
+  case: Case,
+  later: Case,
+  verdict: Verdict,
+  outcome: Verdict,
+  scope: Scope,
+) {
+  require follows(later, case)
+    and becomes(case, verdict, outcome)
+    and is_given_up(case, verdict, scope)
+  claim not later.works(outcome, scope: scope)
 
   prove every c: Clearance {
     (if later.holds(outcome, c) { could_hold(case, verdict, c) })
@@ -196,14 +205,14 @@ pub proof fn hopeless_stays_hopeless(case: Case, later: Case, verdict: Verdict, 
     chains_that_hold_never_clashed(case, later, verdict, outcome, a, b, c)
   }
 
-  prove if later.works(outcome) {
+  prove if later.works(outcome, scope: scope) {
     every c: Clearance {
-      if case.is_at_stake(verdict, c) { later.holds(outcome, c) }
+      if case.must_hold(verdict, c, scope) { later.holds(outcome, c) }
     }
   }
 
-  prove if later.works(outcome) {
-    if has_clash(case, verdict) returns is_clash { not is_clash }
+  prove if later.works(outcome, scope: scope) {
+    if has_clash(case, verdict, scope) returns is_clash { not is_clash }
   }
 }
 

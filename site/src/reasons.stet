@@ -5,10 +5,10 @@ import ./routes { Route, Standing }
 import ./words { asked_for, capitalized, headline, spare_name }
 
 pub table route_label(route: Route) -> Str {
-  :rework   => "Rework"
-  :as_is    => "As is"
-  :pair     => "Pair"
-  :part_way => "Part way"
+  :rework or :rework_anyway => "Rework"
+  :as_is                    => "As is"
+  :pair                     => "Pair"
+  :part_way                 => "Part way"
 }
 
 pub table standing_label(standing: Standing) -> Str {
@@ -18,8 +18,14 @@ pub table standing_label(standing: Standing) -> Str {
 }
 
 pub fn reason(case: Case, route: Route, standing: Standing) -> Text {
+  proviso = if route == :rework_anyway {
+    " The movement would still have to be put right, so this is advised only if no other route works."
+  } else {
+    ""
+  }
+
   match standing {
-    :works(verdict) => "{headline(case, verdict)}."
+    :works(verdict) => "{headline(case, verdict)}.{proviso}"
     :open(verdict, dimension) => {
       subject = match verdict {
         :rework(target) => "A cut to {target.label()}"
@@ -27,10 +33,10 @@ pub fn reason(case: Case, route: Route, standing: Standing) -> Text {
         :as_is | :scrap => "The staff as it is"
       }
 
-      "{subject} might work. The {asked_for(question_about(verdict, dimension))} would help to tell."
+      "{subject} might work. The {asked_for(question_about(verdict, dimension))} would help to tell.{proviso}"
     }
     :closed(some(:rework(target))) => {
-      reach = if route == :rework { "to within" } else { "short of" }
+      reach = if route == :part_way { "short of" } else { "to within" }
       "No cut {reach} the drawing is sure to satisfy every clearance. The nearest miss is {target.label()}."
     }
     :closed(some(:pair(spare))) =>

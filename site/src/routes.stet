@@ -1,12 +1,17 @@
 // The ways to save a staff, and how each of them stands on what's known so far.
-import ./case { Case, StockPart, Verdict }
+import ./case { Case, Scope, StockPart, Verdict }
 import ./microns { Microns, Span, exactly }
 import ./movement { Clearance, Dimension, Part, SizeLimits }
 import ./questions { could_work, is_given_up, is_worth_asking, next_question }
 
 // The best comes first. A rework leaves a standard part, approval uses up nothing, and a pairing
 // uses up a spare. A cut that stops short of the drawing needs both the work and the approval.
-pub type Route = rework | as_is | pair | part_way
+// The last resort is to make a standard staff anyway, for a movement that has to be put right.
+pub type Route = rework | as_is | pair | part_way | rework_anyway
+
+pub fn Route.scope(self) -> Scope {
+  if self == :rework_anyway { :shared_only } else { :all_at_stake }
+}
 
 // A closed route has its nearest miss, if there was anything to try.
 pub type Standing = works(Verdict) | open(Verdict, question: Dimension) | closed(nearest: Verdict?)
@@ -26,6 +31,7 @@ pub fn is_target(case: Case, route: Route, size: Int) -> Bool {
   case.can_cut_to(target) and match route {
     :rework => limits.has(size)
     :part_way => limits.high < size < case.size or case.size < size < limits.low
+    :rework_anyway => limits.has(size) and not case.needs_approval(:rework(exactly(target)))
     :as_is | :pair => false
   }
 }
@@ -69,7 +75,7 @@ pub fn candidates(case: Case, stock: [StockPart], route: Route) -> List<Verdict>
       mates = Part.all.filter(part => is_mate(case, part))
       stock.filter(spare => mates.has(spare.part)).map(spare => Verdict.pair(spare))
     }
-    :rework | :part_way => cuts(case, route)
+    :rework | :part_way | :rework_anyway => cuts(case, route)
   }
 }
 
@@ -104,13 +110,13 @@ pub fn margin(case: Case, verdict: Verdict) -> Int {
 fn widened(case: Case, route: Route, take target: SizeLimits) -> SizeLimits {
   while is_target(case, route, target.low - 1) {
     wider = Span { ..target, low: target.low - 1 }
-    if not case.works(:rework(wider)) { break }
+    if not case.works(:rework(wider), scope: route.scope()) { break }
     target = wider
   }
 
   while is_target(case, route, target.high + 1) {
     wider = Span { ..target, high: target.high + 1 }
-    if not case.works(:rework(wider)) { break }
+    if not case.works(:rework(wider), scope: route.scope()) { break }
     target = wider
   }
 
@@ -119,23 +125,28 @@ fn widened(case: Case, route: Route, take target: SizeLimits) -> SizeLimits {
 
 pub fn standing(case: Case, stock: [StockPart], route: Route) -> Standing {
   claim match result {
-    :works(verdict) => is_possible(case, stock, route, verdict) and case.works(verdict)
+    :works(verdict) =>
+      is_possible(case, stock, route, verdict) and case.works(verdict, scope: route.scope())
     :open(verdict, question) => is_possible(case, stock, route, verdict)
-      and could_work(case, verdict)
-      and is_worth_asking(case, verdict, question)
-    :closed(_) => every verdict in candidates(case, stock, route) { is_given_up(case, verdict) }
+      and could_work(case, verdict, scope: route.scope())
+      and is_worth_asking(case, verdict, question, route.scope())
+    :closed(_) => every verdict in candidates(case, stock, route) {
+      is_given_up(case, verdict, route.scope())
+    }
   }
 
   var ranked = candidates(case, stock, route)
   ranked.sort_by(verdict => -margin(case, verdict))
-  if ranked.first_where(verdict => case.works(verdict)) is some(best) {
+  if ranked.first_where(verdict => case.works(verdict, scope: route.scope())) is some(best) {
     return :works(
       if best is :rework(target) { :rework(widened(case, route, target)) } else { best }
     )
   }
 
   for verdict in ranked {
-    if next_question(case, verdict) is some(question) { return :open(verdict, question) }
+    if next_question(case, verdict, scope: route.scope()) is some(question) {
+      return :open(verdict, question)
+    }
   }
 
   :closed(ranked.first())

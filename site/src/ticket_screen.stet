@@ -5,7 +5,7 @@ import router
 import widgets/dialog
 import ./app { Layout }
 import ./callouts { marks }
-import ./caveats { faulty_mates }
+import ./caveats { warnings }
 import ./chain_card { ChainCards }
 import ./figure { Figure }
 import ./shop
@@ -22,7 +22,7 @@ view TicketScreen(number: Int) at "/log/{number}" in Layout {
         <VerdictCard
           case={ticket.case}
           verdict={ticket.verdict}
-          caveats={faulty_mates(ticket.case, ticket.verdict)}
+          caveats={warnings(ticket.case, ticket.verdict)}
         >
           <Facts ticket={ticket}/>
         </VerdictCard>
