@@ -34,3 +34,78 @@ test "a tab whose save failed says to reload, and then logs beside another tab's
 fn is_told_to_reload(tab: BrowserTab) -> Bool {
   tab.texts(css(".toast")).any(toast => toast.contains("reload the page"))
 }
+
+// A removal is a change that isn't a ticket, and can fail to save too.
+type Step = rework | pairing | removal | log | fill_storage | free_storage
+
+type Turns = List<(Bool, Step)> where it.size <= 12
+
+test "whatever saves fail, both benches can still log, and no ticket is lost or shares a spare" (
+  turns: Turns,
+) {
+  set_time_limit(120s)
+  benches = [open_tab("/"), open_tab("/")]
+  var is_full = true, logged = List<Text>()
+  for tab in benches { tab.set_storage_full(is_full) }
+  for tab in benches { begin(tab, :pairing) }
+  for (is_first, step) in turns {
+    tab = benches[if is_first { 0 } else { 1 }]
+    match step {
+      :rework | :pairing => begin(tab, step)
+      :removal => remove_a_spare(tab)
+      :log => logged += log(tab, is_full)
+      :fill_storage | :free_storage => {
+        is_full = step == :fill_storage
+        for bench in benches { bench.set_storage_full(is_full) }
+      }
+    }
+  }
+
+  for tab in benches { tab.set_storage_full(false) }
+  for tab in benches { logged += log(tab, false) }
+  reader = open_tab("/log")
+  expect reader.texts(css(".row-link")) == logged.reversed()
+  expect reader.texts(css("td")).count(cell => cell == "LJ-1") <= 1
+}
+
+fn begin(tab: BrowserTab, step: Step) {
+  if tab.is_visible("Start over") { tab.click("Start over") }
+  if step == :pairing {
+    describe(tab, "Lower pivot diameter", "79", "Hardened")
+  } else {
+    describe(tab, "Upper pivot diameter", "97", "Still soft")
+  }
+}
+
+fn remove_a_spare(tab: BrowserTab) {
+  tab.click("Spares")
+  if tab.is_visible("Remove PF-1") {
+    for button in ["Remove PF-1", "Remove it"] { tab.click(button) }
+  }
+
+  tab.click("Interview")
+}
+
+// Logs the verdict that's showing, and returns its ticket if it gets one. With room to save it has
+// to, at once or after a reload that the page asks for.
+fn log(tab: BrowserTab, is_full: Bool) -> List<Text> {
+  if tab.count(css(".filing")) == 0 { return [] }
+  answers = tab.texts(css(".answered"))
+  tab.click(css(".filing button"))
+  if is_full {
+    expect tab.address() == "/"
+    return []
+  }
+
+  if tab.address() == "/" {
+    expect is_told_to_reload(tab)
+    tab.reload()
+    expect tab.texts(css(".answered")) == answers
+    tab.click(css(".filing button"))
+  }
+
+  expect tab.address().starts_with("/log/")
+  ticket = tab.address().replace("/log/", "No. ")
+  tab.click("Next staff")
+  [ticket]
+}
