@@ -153,7 +153,9 @@ About the drawer and the log (workshop.stet and app.stet):
 
 A promise holds among the tabs of one browser, and not between computers. The browser's storage has
 no lock, so if two tabs save within a few milliseconds of each other, one's ticket or reading may be lost.
-If a tab fails to save and another then saves, the first can't log anything until it's reloaded.
+If a tab fails to save and another then saves, the first has to be reloaded before it can log, so that
+it can't erase the other's ticket. Its refusal says so, and the reload keeps its interview. A change to
+the spares or the drawing that it couldn't save, such as a spare's reading, has to be entered again.
 
 ## The code
 

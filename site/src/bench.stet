@@ -28,6 +28,9 @@ pub fn point_at(dimension: Dimension?) { @pointed_at = dimension }
 
 pub fn start_over() { @store.set(Interview {}) }
 
+// Answers that were given while storage was full are only in memory, until they're saved again.
+pub fn save_again() { @store.set(@interview) }
+
 pub fn load(example: Example) {
   @store.set(Interview { dimension: example.dimension, size: example.size, finish: example.finish })
 }

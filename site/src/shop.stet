@@ -44,7 +44,9 @@ pub fn file(case: Case, verdict: Verdict, name: Str) -> Int {
   today = locale.local_date(now) else time.date(now)
   number = @store.change(workshop => workshop.file(case, verdict, name, today))
 
-  // A promise that only this tab knows of could be made again, so it's taken back.
+  // A promise that only this tab knows of could be made again, so it's taken back. If another
+  // tab saves next, this slot goes on failing until a reload. Only `set` could end that sooner, and
+  // it would write over whatever the other tab had just saved.
   if @store.has_failed {
     @store.change(workshop => workshop.withdraw(number))
     fail Refusal.not_saved

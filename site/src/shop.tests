@@ -1,4 +1,5 @@
 // Two benches, in a browser whose storage fills up.
+import random
 import test_tabs { BrowserTab, css, open_tab }
 import ./steps { describe, heading, open_with, rows }
 
@@ -38,18 +39,15 @@ fn is_told_to_reload(tab: BrowserTab) -> Bool {
 // A removal is a change that isn't a ticket, and can fail to save too.
 type Step = rework | pairing | removal | log | fill_storage | free_storage
 
-type Turns = List<(Bool, Step)> where it.size <= 12
-
-test "whatever saves fail, both benches can still log, and no ticket is lost or shares a spare" (
-  turns: Turns,
-) {
+test "whatever saves fail, both benches can still log, and no ticket is lost or shares a spare" {
   set_time_limit(120s)
+  var rng = random.new(u32(each(0..24)))
   benches = [open_tab("/"), open_tab("/")]
   var is_full = true, logged = List<Text>()
   for tab in benches { tab.set_storage_full(is_full) }
   for tab in benches { begin(tab, :pairing) }
-  for (is_first, step) in turns {
-    tab = benches[if is_first { 0 } else { 1 }]
+  for _ in 0..12 {
+    (tab, step) = (benches[rng.below(2)], Step.all[rng.below(Step.all.size)])
     match step {
       :rework | :pairing => begin(tab, step)
       :removal => remove_a_spare(tab)

@@ -74,7 +74,7 @@ pub table Refusal | message: Str {
   part_is_needed  | "That part is promised to a staff. Withdraw its ticket first."
   size_is_known   | "That size has just been measured at another bench."
   drawing_changed | "The drawing has changed since this advice was given."
-  not_saved       | "This browser couldn't save the ticket, so nothing has been logged or promised."
+  not_saved       | "This browser couldn't save the ticket, so nothing has been logged or promised. If its storage is full, free some and try again. If that doesn't help, reload the page and log it again."
 }
 
 pub fn Workshop.ticket_holding(self, id: Int) -> Ticket? {
