@@ -1,0 +1,64 @@
+// Pairings with a spare that has a size left blank.
+import json
+import test_tabs { BrowserTab, css, open_tab }
+import ./case { MatingPart }
+import ./microns { Microns }
+import ./movement { Dimension }
+import ./steps { describe, enter, heading, sums }
+import ./workshop { Workshop }
+
+fn open_with_spare(part: MatingPart, tag: Str, sizes: List<(Dimension, Microns)>) -> BrowserTab {
+  var workshop = Workshop()
+  workshop.add_part(part, tag, Map.of_pairs(sizes)) catch _ { panic("the tag is free") }
+  tab = open_tab("/")
+  tab.store(:unsent, "workshop", json.encode(workshop))
+  tab.reload()
+  tab
+}
+
+test "a pairing's verdict and ticket say that its sums rely on a blank" with test_tabs {
+  tab = open_with_spare(:cock, "BC-9", [(:cock_height, 2072)])
+  describe(tab, "Overall length", "3010", "Plated")
+  for reading in ["2044", "595", "386"] { enter(tab, reading) }
+  for is_logged in [false, true] {
+    if is_logged { tab.click("Promise BC-9 and log it") }
+    expect heading(tab) == "Pair it with balance cock BC-9" and sums(tab)[4] == "Total | 43 | 51"
+    expect tab.texts(css(".caveat")) == [
+      "The upper endstone depth of balance cock BC-9 hasn't been measured, and is taken to be within the drawing (386–394 µm). Check it before fitting.",
+    ]
+  }
+}
+
+test "a blank that isn't in the sums gets no warning" with test_tabs {
+  tab = open_with_spare(:wheel, "BW-9", [(:wheel_bore, 893)])
+  describe(tab, "Wheel seat diameter", "885", "Plated")
+  for is_logged in [false, true] {
+    if is_logged { tab.click("Promise BW-9 and log it") }
+    expect heading(tab) == "Pair it with balance wheel BW-9" and sums(tab).last() == "Total | 8 | 8"
+    expect tab.count(css(".caveat")) == 0
+  }
+}
+
+test "a ticket that an earlier version logged has the warning too" with test_tabs {
+  drawing = `"drawing":{"sizes":[],"clearances":[],"lapping_allowance":15}`
+  jewel = `{"id":14,"tag":"NEW","part":"upper_jewel","sizes":[]}`
+  workshop = [
+    "\{{drawing},",
+    `"stock":[`,
+    jewel,
+    `],"tickets":[{"number":1,"name":"","day":"2027-01-04","case":{`,
+    drawing,
+    `,"dimension":"upper_pivot","size":93,"finish":"plated","answers":[]},`,
+    `"verdict":{"pair":`,
+    jewel,
+    `}}],"next_id":15,"next_number":2}`,
+  ].join("")
+
+  tab = open_tab("/")
+  tab.store(:unsent, "workshop", workshop)
+  tab.visit("/log/1")
+  expect heading(tab) == "Pair it with upper jewel NEW"
+  expect tab.texts(css(".caveat")) == [
+    "The upper jewel hole of upper jewel NEW hasn't been measured, and is taken to be within the drawing (98–104 µm). Check it before fitting.",
+  ]
+}
