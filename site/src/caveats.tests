@@ -2,8 +2,9 @@
 import json
 import test_tabs { BrowserTab, css, open_tab }
 import ./case { MatingPart }
+import ./helpers { given, spare, staff }
 import ./microns { Microns }
-import ./movement { Dimension }
+import ./movement { Dimension, Part, staff_dimensions }
 import ./steps { describe, enter, heading, sums }
 import ./workshop { Workshop }
 
@@ -61,4 +62,36 @@ test "a ticket that an earlier version logged has the warning too" with test_tab
   expect tab.texts(css(".caveat")) == [
     "The upper jewel hole of upper jewel NEW hasn't been measured, and is taken to be within the drawing (98–104 µm). Check it before fitting.",
   ]
+}
+
+test "any pairing warns of just those sizes of its spare whose reading would change a sum" {
+  // Another size that's off brings more chains into the sums, and one of the part that's replaced
+  // says nothing of the spare's.
+  for off in staff_dimensions {
+    for other in Dimension.all.filter(dimension => dimension != off) {
+      case = given(staff(off, off.high + 5, :plated), [(other, other.high + 5)])
+      for part in Part.all[1..] {
+        expect_blanks_named(case, spare(1, part, []))
+        for known in part.dimensions() {
+          for size in [known.low, known.high + 5] {
+            expect_blanks_named(case, spare(1, part, [(known, size)]))
+          }
+        }
+      }
+    }
+  }
+}
+
+fn expect_blanks_named(case: Case, partner: StockPart) {
+  said = warnings(case, :pair(partner)).filter(warning => warning.contains(partner.tag))
+  for dimension in Dimension.all {
+    var measured = copy partner
+    _ = measured.sizes.get_or_insert(dimension, dimension.low)
+    is_relied_on = case.at_stake(:pair(partner)).any(clearance => {
+      case.gap(:pair(partner), clearance) != case.gap(:pair(measured), clearance)
+    })
+
+    expect said.count(warning => warning.starts_with("The {noun(dimension)} of"))
+      == if is_relied_on { 1 } else { 0 }
+  }
 }
