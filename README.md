@@ -31,8 +31,6 @@ The brief doesn't settle these. Each can cost a staff or a ticket, and the claim
    100–103 it would run in the sample UJ-2. The verdict says that neither of these was tried.
 4. **Should a chain be checked when none of its sizes is off?** It isn't, so where your limits let
    good parts fail, a staff can be saved for a watch that won't run. Checking would ask and scrap more.
-5. **Should a spare have to be measured before it's promised?** A blank is taken to be within the
-   drawing, though spares are often kept for being off size.
 6. **Is one browser enough for the log?** There's no export, so clearing the browser's data loses every
    ticket and promise. Closing a tab loses its unfinished interview, and a reload loses a reading or
    a dialog's text that hasn't been entered yet.
@@ -64,6 +62,8 @@ The brief left these open, so they're decided here:
   blank size as it would for one of the movement's. Spares that might work are tried one at a time:
   first the one that leaves the most room, or misses by least, at its worst case, and of equals the
   one that was added first. For each, it asks for the widest tolerance in the first chain that fails.
+- A spare needn't be measured before it's promised. If one of its blanks is in the pairing's sums, the
+  verdict and its ticket say that it's taken to be within the drawing, and to check it before fitting.
 - A spare's reading goes into the drawer at once, and later interviews use it. Taking it back blanks
   the size again, unless the spare is promised by then. A skip lasts for one interview.
 - A reading finer than a micron is refused and not rounded. So is one that's under half or over twice

@@ -18,7 +18,7 @@ pub fn caveats(case: Case, verdict: Verdict, stock: [StockPart], tickets: [Ticke
 
 // The caveats that a ticket keeps, which don't depend on the drawer or the log.
 pub fn warnings(case: Case, verdict: Verdict) -> List<Text> {
-  faulty_movement(case, verdict) + faulty_mates(case, verdict)
+  faulty_movement(case, verdict) + faulty_mates(case, verdict) + blanks_relied_on(case, verdict)
 }
 
 fn faulty_movement(case: Case, verdict: Verdict) -> List<Text> {
@@ -39,6 +39,18 @@ fn faulty_mates(case: Case, verdict: Verdict) -> List<Text> {
     limits = case.drawing.limits(dimension)
     if limits.has(size) or verdict.replaces(dimension) { return none }
     "The {noun(dimension)} is itself {deviation(size, limits)}. Check that too, before you act on this."
+  })
+}
+
+// Spares are often kept for being off size, so a blank is a weaker bet than the movement's own
+// part.
+fn blanks_relied_on(case: Case, verdict: Verdict) -> List<Text> {
+  :pair(spare) = verdict else return []
+  sums = case.at_stake(verdict)
+  spare.part.dimensions().filter_map(dimension => {
+    if spare.sizes.has(dimension) or not sums.any(sum => sum.involves(dimension)) { return none }
+    limits = case.drawing.limits(dimension).label()
+    "The {noun(dimension)} of {spare_name(spare)} hasn't been measured, and is taken to be within the drawing ({limits}). Check it before fitting."
   })
 }
 
