@@ -21,20 +21,6 @@ experimental, and has only been tried in Chromium. It needs Node 22.15 or later 
     stet test           # runs the tests
     stet release        # writes site/dist, whose host should answer any address with index.html
 
-## Open questions for the owner
-
-The brief doesn't settle these. Each can cost a staff or a ticket, and the claims permit them all.
-
-1. **Should a cut go past the drawing?** A soft collet seat of 495 µm, with a collet bore of 464 and
-   no spare collet, is scrapped. Turned to 474–492 it would grip. It could be advised, with approval.
-2. **May a verdict both cut and pair?** A hardened upper pivot of 115 µm is scrapped, though lapped to
-   100–103 it would run in the sample UJ-2. The verdict says that neither of these was tried.
-4. **Should a chain be checked when none of its sizes is off?** It isn't, so where your limits let
-   good parts fail, a staff can be saved for a watch that won't run. Checking would ask and scrap more.
-6. **Is one browser enough for the log?** There's no export, so clearing the browser's data loses every
-   ticket and promise. Closing a tab loses its unfinished interview, and a reload loses a reading or
-   a dialog's text that hasn't been entered yet.
-
 ## The rules
 
 1. Clearances are added up in whole microns. Anything unmeasured is taken at its worst case, which
@@ -54,6 +40,8 @@ The brief left these open, so they're decided here:
   nothing. Plating isn't offered as a way to add metal.
 - A verdict does one thing. It never cuts another dimension, uses two spares, or both cuts and pairs.
 - A cut goes toward the drawing and never past it, even if a mating part that's off size would suit.
+- A chain with no size known to be off isn't checked, even if your limits let good parts fail it.
+  Drawing warns of such limits.
 - A spare is tried if it shares a chain with the off-size dimension, or is in a chain that fails
   because another size is outside the drawing too.
 - Of the spares that work, the one that leaves the most room in its tightest clearance is chosen.
@@ -123,8 +111,7 @@ About the drawer and the log (workshop.stet and app.stet):
 ### Where the proofs stop
 
 - **A size that isn't measured is assumed to be within its limits.** If it isn't, a saved staff may
-  not fit, and a scrapped one might have. A chain with no size known to be off isn't checked at all,
-  even if your limits let good parts fail it. Drawing says when they do.
+  not fit, and a scrapped one might have.
 - **The proofs take the chains and the standard limits as given** in movement.stet. A ticket stores
   only the limits that weren't standard, so a change to that file changes old tickets' sums too.
 - **Apart from the advice's, a claim is about the calls that return.** The page's own code is proved
@@ -150,6 +137,11 @@ About the drawer and the log (workshop.stet and app.stet):
 - The page itself: that it records each answer, gives the advice only free spares and the workshop's
   own limits, logs the verdict that it showed, and prints a line for approval where that's needed.
   The rest of what it shows, draws and saves is only tested too, with two tabs as well as one.
+
+## Limits
+
+There's no export, so clearing the browser's data loses every ticket and promise. Closing a tab loses
+its unfinished interview, and a reload loses a reading or a dialog's text that hasn't been entered yet.
 
 A promise holds among the tabs of one browser, and not between computers. The browser's storage has
 no lock, so if two tabs save within a few milliseconds of each other, one's ticket or reading may be lost.
