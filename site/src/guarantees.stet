@@ -78,6 +78,8 @@ pub proof fn a_saved_staff_fits(
   }
 
   prove case.is_at_stake(verdict, clearance)
+
+  // Only the last resort leaves a clearance in doubt, and its targets all make a standard staff.
   if not case.holds(verdict, clearance) {
     prove advise(case, stock, chosen: chosen) is :save(:rework_anyway, _)
     prove routes.is_target(case, :rework_anyway, size_in(watch, case.dimension))
@@ -401,6 +403,8 @@ proof fn only_a_mate_can_help(case: Case, later: Case, spare: StockPart, outcome
     if later.is_failing(:as_is, c) { later.is_failing(outcome, c) }
   } by {
     answers_never_break_a_chain(case, later, c)
+
+    // A chain that fails has none of this spare's sizes, or the spare would be a mate.
     prove if later.is_failing(:as_is, c) {
       every link in c.chain() { link.dimension.part != spare.part }
     }

@@ -295,7 +295,7 @@ proof fn chains_that_hold_never_clashed(
   // Each end's costs are within its leeway, and between them those costs cover the loss.
   readings_keep_within_leeway(case, later, verdict, outcome, a)
   readings_keep_within_leeway(case, later, verdict, outcome, b)
-  readings_keep_within_leeway(case, later, verdict, outcome, c)
+  readings_keep_within_leeway(case, later, verdict, outcome, c)  // This may be `b` again.
   a_loss_is_shared(case, later, verdict, outcome, a, b, c, Dimension.all)
 }
 
