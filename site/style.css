@@ -75,6 +75,11 @@ h1:focus { outline: none; }
   .conversation > .after-picture { order: 1; }
 }
 
+/* A failed save brings a notice, which would cover the toast that says what to do about it. */
+@media (max-width: 75rem) {
+  body:has(#notices *) .toasts { --toasts-inset: 4rem 1rem auto auto; }
+}
+
 @media (max-width: 40rem) {
   .shell > header { padding-inline: 0.75rem; }
   .bench { padding: 0.75rem; }

@@ -1,6 +1,6 @@
 // Two benches, in a browser whose storage fills up.
 import random
-import test_tabs { BrowserTab, css, open_tab }
+import test_tabs { BrowserTab, css, open_tab, wait }
 import ./steps { describe, heading, open_with, rows }
 
 with test_tabs
@@ -106,4 +106,14 @@ fn log(tab: BrowserTab, is_full: Bool) -> List<Text> {
   ticket = tab.address().replace("/log/", "No. ")
   tab.click("Next staff")
   [ticket]
+}
+
+test "the page's own notice of a failed save doesn't cover what the refusal says to do" {
+  tab = open_with("Upper pivot diameter", "97", "Still soft")
+  tab.resize(each(360, 700, 1201), 740)
+  tab.set_storage_full(true)
+  tab.click("Log it")
+  wait(1s)
+  expect not tab.bounding_box(css(".toast")).overlaps(tab.bounding_box(css("#notices")))
+  expect tab.bounding_box(css(".toast")).y >= 0.0
 }
