@@ -32,10 +32,10 @@ The brief left these open, so they're decided here:
 
 - The order of preference is a rework to within the drawing, approval as it is, a pairing, a cut that
   stops short of the drawing (which needs approval too), and scrap. A pairing needs no approval.
-- A staff isn't scrapped for another part's fault. As a last resort, it's cut to within its drawing
-  if every clearance that shares the dimension then holds, and no other measured size of the staff is
-  off. That needs no approval, and can't be chosen over another route. The verdict and its ticket name
-  each clearance that isn't sure to hold, and say that the movement must be put right first.
+- Where a faulty movement leaves only scrap, the staff is cut to within its drawing anyway, if every
+  clearance that shares the dimension then holds and no other measured size of the staff is off. That
+  needs no approval, and can't be chosen over another route. The verdict and its ticket name each
+  clearance in the sums that isn't sure to hold, and say that the movement must be put right first.
 - A soft staff can lose any amount, a hardened one 15 µm unless you change that, and a plated one
   nothing. Plating isn't offered as a way to add metal.
 - A verdict does one thing. It never cuts another dimension, uses two spares, or both cuts and pairs.
@@ -70,7 +70,6 @@ About the advice, for any limits, answers and drawer (site/src/guarantees.stet a
   dimension or any other size that's outside the drawing. The one exception is a cut that leaves a
   standard staff, and then only for a clearance that doesn't share the dimension and is on the list
   of those in doubt. Putting that list on the verdict and the ticket is only tested.
-- **A clearance is left in doubt only in place of scrap,** whatever route you choose.
 - **That pass is no stricter than it has to be.** If a verdict fails it, there's a watch that agrees
   with every reading and has such a clearance outside its limits.
 - **A rework only removes metal,** never from a plated staff, and from a hardened one no more than
@@ -80,8 +79,9 @@ About the advice, for any limits, answers and drawer (site/src/guarantees.stet a
 - **Scrap comes after every other route.** It's advised only if no unskipped measurements, of the
   movement or of a spare's blanks, could make the staff pass with readings within their limits: as it
   is, with any one free spare, or after a cut toward its drawing.
-- **No staff is scrapped for another part's fault.** If a cut could make a standard staff of it, it's
-  scrapped only if, in the same sense, the clearances that share the dimension couldn't all hold.
+- **A fault in another chain doesn't scrap a staff that a cut could make standard.** That's scrapped
+  only if, in the same sense, the clearances that share the dimension couldn't all hold.
+- **A clearance is left in doubt only in place of scrap,** whatever route you choose.
 - **The order of preference is kept** in the same sense, unless you choose another route.
 - **A question that's been answered or skipped isn't asked again,** unless you take the answer back.
   A spare is asked about only for a pairing, and only for a size that it's missing.
@@ -133,10 +133,12 @@ About the drawer and the log (workshop.stet and app.stet):
   It also checks the width of a rework's target, and the choice among spares.
 - That a size is asked for only if readings within their limits could make its verdict work, and the
   order of the questions and of the spares.
-- Reading typed sizes, which limits and tags are refused, taking a chosen route, and the warnings.
+- Reading typed sizes, which limits and tags are refused, taking a chosen route, and the warnings,
+  including those about a faulty movement and a spare's blanks.
 - The page itself: that it records each answer, gives the advice only free spares and the workshop's
   own limits, logs the verdict that it showed, and prints a line for approval where that's needed.
   The rest of what it shows, draws and saves is only tested too, with two tabs as well as one.
+- That a failed save erases no other tab's ticket, and lets no spare be promised twice.
 
 ## Limits
 
