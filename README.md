@@ -9,8 +9,8 @@ rework, approval as it is, a pairing with a particular spare, or the scrap bin, 
   take back any answer, or settle for another route that already works. Four examples are ready.
 - **Spares** is the drawer that pairings come from. It starts with samples, which you can remove.
   A size can be left blank until an interview asks for it.
-- **Log** has a printable ticket for each verdict. Logging a pairing promises its spare, and
-  withdrawing the ticket frees it.
+- **Log** has a printable ticket for each verdict, which follows the staff until it's finished.
+  Logging a pairing promises its spare, and withdrawing the ticket before it's fitted frees it.
 - **Drawing** has every limit. They're plausible but made up, so put in your own movement's.
 
 There's no server, and everything is kept in the browser. It's written in Stet, whose pages are
@@ -27,6 +27,10 @@ experimental, and has only been tried in Chromium. It needs Node 22.15 or later 
    is anywhere within its limits.
 2. A rework never adds metal by cutting, and satisfies every clearance that shares the dimension.
 3. A stocked part is promised to only one pairing.
+4. Across all of a staff's tickets, no advised cut takes it past its lapping allowance, and no verdict
+   after a refusal needs approval.
+5. A staff has just one ticket that isn't Replaced.
+6. A fitted spare is never freed, offered or promised again.
 
 The brief left these open, so they're decided here:
 
@@ -59,6 +63,37 @@ The brief left these open, so they're decided here:
 - A mating part that measures outside its own drawing is used as measured, with a warning that its
   ticket keeps. A spare's reading is only marked as over or under, since spares are often kept for
   being off size.
+
+### Following a ticket
+
+A ticket shows its state, offers only its next step, and shows and prints each recorded step with
+its date. Its verdict and sums never change. Log can filter by state, and counts each staff once, by
+its latest ticket: it's saved unless that one is Scrapped.
+
+| State | Its next step | Leads to |
+|-|-|-|
+| To approve | Approved or Refused, with a name that isn't blank, in place of the line for a signature | To cut, or Done if there's no cut. To decide if it's refused |
+| To cut | A reading, which has to show metal taken off since the last | Done within the target, To cut short of it, and To decide past it |
+| To fit | The spare is fitted, after a yes. It leaves the drawer, and its tag can be used again | Done, for good |
+| To decide | Decide again, which is also offered once a cut has stopped short | Done or Replaced |
+| Done, Scrapped, Replaced | None | |
+
+- If a hardened staff has lost more than its allowance in all, its ticket warns by how much. A reading
+  and that warning go by the drawing that the ticket was written with.
+- If the staff's latest size is within today's drawing, deciding again closes the ticket as Done, and
+  names any clearance in the sums that isn't sure to hold by that drawing. As in a first interview,
+  only the ticket's own dimension decides this.
+- Otherwise it opens an interview, after a yes if that would lose an unfinished one. The dimension,
+  latest size and finish are fixed. The job and the readings are carried over, but skips aren't. It
+  uses today's drawing and drawer. Logging it makes a new ticket, and only then is the old one Replaced.
+- In that interview, all that has been lapped off counts against the allowance. Once approval has been
+  refused, nothing that needs it is advised, asked about or open to choice. The verdict, the forecast
+  and the working name either of these where it changes what they'd otherwise say.
+- The latest step can be taken back after a yes, unless it's a fitting or the ticket is Replaced.
+  Closing a ticket counts as a step. A ticket that has a step can't be withdrawn, and withdrawing one
+  that replaced another puts that one back as it was.
+- A step, taking one back, or a replacement is refused, with the reason, if the ticket has changed
+  meanwhile or if it can't be saved.
 
 ## What's proved
 
