@@ -1,6 +1,6 @@
 import test_tabs { BrowserTab, css, open_tab }
 import ./movement { Part }
-import ./steps { describe, enter, heading, open_with_blanks, promise_jewel }
+import ./steps { describe, enter, heading, open_with_blanks, promise_jewel, state }
 
 with test_tabs
 
@@ -68,7 +68,7 @@ test "a workshop and an interview that were saved with no answers about spares s
   tab.reload()
   expect heading(tab) == "Measure the upper jewel hole of spare NEW"
   tab.visit("/log/1")
-  expect heading(tab) == "Pair it with collet C"
+  expect heading(tab) == "Pair it with collet C" and state(tab) == "To fit"
 
   // The first change moves all of it to where a crash can't reach it.
   tab.click("Interview")

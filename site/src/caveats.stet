@@ -2,8 +2,8 @@
 import ./advice { advise }
 import ./case { Case, StockPart, Verdict }
 import ./routes { standing }
+import ./ticket { Ticket }
 import ./words { capitalized, deviation, noun, spare_name }
-import ./workshop { Ticket }
 
 pub fn caveats(case: Case, verdict: Verdict, stock: [StockPart], tickets: [Ticket]) -> List<Text> {
   var found = warnings(case, verdict)

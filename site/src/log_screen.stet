@@ -2,12 +2,13 @@
 import fields
 import locale
 import time
-import extra/data_table { DataTable }
+import extra/data_table { DataTable, FilterOption }
 import ./app { Layout }
 import ./shop
+import ./state_badge { StateBadge }
+import ./ticket { State, Ticket }
 import ./verdict_card { tone }
 import ./words { deviation, stamp }
-import ./workshop { Ticket }
 
 pub data Entry {
   number: Int,
@@ -16,6 +17,7 @@ pub data Entry {
   dimension: Text,
   size: Text,
   verdict: Text,
+  state: Text,
   spare: Text,
 }
 
@@ -30,14 +32,19 @@ fn entry(ticket: Ticket) -> Entry {
     dimension: case.dimension.label,
     size: "{case.size} µm, {deviation(case.size, case.drawing.limits(case.dimension))}",
     verdict: stamp(ticket.verdict),
+    state: ticket.progress().label,
     spare: if ticket.verdict is :pair(spare) { spare.tag } else { "" },
   }
 }
+
+const states: List<FilterOption> =
+  State.all.map(state => FilterOption { value: state.label, label: state.label })
 
 view LogScreen() at "/log" in Layout {
   live columns = [
     data_table.column("number", "Ticket"),
     data_table.column("verdict", "Verdict", filter: true),
+    data_table.column("state", "State", options: states),
     data_table.column("job", "Job"),
     data_table.column("dimension", "Dimension", filter: true),
     data_table.column("size", "Measured", sortable: false),
@@ -74,6 +81,10 @@ view LogScreen() at "/log" in Layout {
               "verdict" => {
                 ticket = shop.ticket(row.number) else return
                 <span class="tag {tone(ticket.verdict)}">{row.verdict}</span>
+              }
+              "state" => {
+                ticket = shop.ticket(row.number) else return
+                <StateBadge state={ticket.progress()}/>
               }
               "day" => "{locale.date(row.day)}"
               else => "{@table.cell_text(row, field)}"

@@ -100,9 +100,9 @@ test "the log has the newest ticket first, and counts the staffs that were saved
   tab.click("Log")
   expect tab.is_visible("2 of 3 staffs kept out of the scrap bin.")
   expect rows(tab).map(row => Text(row.cut_last('|').0)) == [
-    "No. 3 | Rework |  | Upper pivot diameter | 97 µm, 5 µm over |  ",
-    "No. 2 | Scrap |  | Roller seat diameter | 380 µm, 18 µm under |  ",
-    "No. 1 | Pair |  | Lower pivot diameter | 83 µm, 5 µm under | LJ-1 ",
+    "No. 3 | Rework | To cut |  | Upper pivot diameter | 97 µm, 5 µm over |  ",
+    "No. 2 | Scrap | Scrapped |  | Roller seat diameter | 380 µm, 18 µm under |  ",
+    "No. 1 | Pair | To fit |  | Lower pivot diameter | 83 µm, 5 µm under | LJ-1 ",
   ]
 }
 
@@ -231,4 +231,21 @@ test "a job's number is still on its ticket after a look in the drawer" {
   tab.click("Next staff")
   describe(tab, "Upper pivot diameter", "97", "Still soft")
   expect tab.value("Job or serial number, if it has one") == ""
+}
+
+test "the log can be filtered by state" {
+  tab = open_tab("/")
+  promise_jewel(tab)
+  for example in [
+    "A fat pivot, still soft",
+    "A roller seat cut too deep",
+    "A fat pivot, still soft",
+  ] {
+    for button in ["Next staff", example, "Log it"] { tab.click(button) }
+  }
+
+  tab.click("Log")
+  tab.click(css("button:not(th *)", text: "State"))
+  tab.click(css("label", text: "To cut 2"))
+  expect tab.texts(css(".row-link")) == ["No. 4", "No. 2"]
 }

@@ -7,7 +7,8 @@ import ./limits { Subject }
 import ./microns { Microns }
 import ./movement { Allowance, Dimension, Drawing }
 import ./samples { sample_workshop }
-import ./workshop { Refusal, Ticket }
+import ./ticket { Ticket }
+import ./workshop { Refusal }
 
 // Earlier versions saved it here. That copy is only read, and stands in until the first change.
 live earlier = storage.slot("workshop", sample_workshop())

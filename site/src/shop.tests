@@ -27,8 +27,8 @@ test "a tab whose save failed says to reload, and then logs beside another tab's
 
   second.click("Log")
   expect rows(second).map(row => Text(row.cut_last('|').0)) == [
-    "No. 2 | Rework |  | Upper pivot diameter | 97 µm, 5 µm over |  ",
-    "No. 1 | Rework |  | Lower pivot diameter | 97 µm, 5 µm over |  ",
+    "No. 2 | Rework | To cut |  | Upper pivot diameter | 97 µm, 5 µm over |  ",
+    "No. 1 | Rework | To cut |  | Lower pivot diameter | 97 µm, 5 µm over |  ",
   ]
 }
 

@@ -63,3 +63,14 @@ pub fn open_with_blanks(kind: Str, tags: [Str]) -> BrowserTab {
   tab.click("Interview")
   tab
 }
+
+// The state of the ticket that's showing, or of each one in the log.
+pub fn state(tab: BrowserTab) -> Text { tab.texts(css(".state")).join(" | ") }
+
+// Holds an interview with these readings of the movement, and logs its verdict.
+pub fn open_ticket(dimension: Str, size: Str, finish: Str, readings: List<Text> = []) -> BrowserTab {
+  tab = open_with(dimension, size, finish)
+  for reading in readings { enter(tab, reading) }
+  tab.click(css(".filing button"))
+  tab
+}

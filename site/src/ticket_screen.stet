@@ -9,9 +9,10 @@ import ./caveats { warnings }
 import ./chain_card { ChainCards }
 import ./figure { Figure }
 import ./shop
+import ./state_badge { StateBadge }
+import ./ticket { Ticket }
 import ./verdict_card { VerdictCard }
 import ./words { deviation, finish_label, spare_name }
-import ./workshop { Ticket }
 
 view TicketScreen(number: Int) at "/log/{number}" in Layout {
   <title>"Ticket {number} · Rework, Pair or Scrap"</title>
@@ -64,6 +65,7 @@ view TicketBar(ticket: Ticket) {
 
   <header class="row">
     <h2>"Ticket {ticket.number}"</h2>
+    <StateBadge state={ticket.progress()}/>
     <div class="row end screen-only">
       <button class="ghost" on.click={await withdraw()}>
         <Icon name={icons.undo_2}/>"Withdraw"

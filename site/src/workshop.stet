@@ -5,12 +5,7 @@ import unicode
 import ./case { Case, MatingPart, SpareSize, StockPart, Verdict }
 import ./microns { Microns }
 import ./movement { Dimension, Drawing }
-
-// One verdict in the log. It keeps the whole case, so a later change to the drawing can't alter it.
-pub data Ticket { key number: Int, name: Text, day: time.Date, case: Case, verdict: Verdict }
-
-// A promise isn't stored apart from its ticket, so the two can never disagree.
-pub fn Ticket.promises(self, id: Int) -> Bool { @verdict is :pair(spare) and spare.id == id }
+import ./ticket { Ticket }
 
 pub type Workshop {
   pub drawing: Drawing = Drawing {},
@@ -63,7 +58,6 @@ pub type Workshop {
   }
 
 pub Workshop is Json
-Ticket is Json
 
 pub fn Workshop.new() -> Workshop { Workshop {} }
 

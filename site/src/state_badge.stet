@@ -1,0 +1,11 @@
+// How far a ticket has got, in a word or two.
+import ./ticket { State }
+
+table tone(state: State) -> Literal {
+  :to_approve or :to_cut or :to_fit => "primary"
+  :scrapped                         => "danger"
+}
+
+pub view StateBadge(state: State) {
+  <span class="badge state {tone(state)}">{state.label}</span>
+}
