@@ -104,7 +104,7 @@ action remove(spare: StockPart) {
     accept: "Remove it",
     is_destructive: true,
   ) {
-    shop.remove_part(spare.id) catch refusal { toasts.show(refusal.message, kind: :error) }
+    shop.remove_part(spare.id) catch refusal { toasts.show(refusal.message(), kind: :error) }
   }
 }
 
@@ -117,7 +117,7 @@ action clear_samples() {
     accept: "Remove them",
     is_destructive: true,
   ) {
-    shop.remove_samples() catch refusal { toasts.show(refusal.message, kind: :error) }
+    shop.remove_samples() catch refusal { toasts.show(refusal.message(), kind: :error) }
   }
 }
 

@@ -9,7 +9,7 @@ pub view FilingForm(case: Case, verdict: Verdict) {
   fn file() {
     number = shop.file(case, verdict, bench.interview.job) catch refusal {
       bench.save_again()  // The refusal may call for a reload.
-      return toasts.show(refusal.message, kind: :error, duration: 15s)
+      return toasts.show(refusal.message(), kind: :error, duration: 15s)
     }
 
     bench.start_over()

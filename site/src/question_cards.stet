@@ -94,7 +94,7 @@ pub view FinishCard() {
 
 pub view MateCard(case: Case, question: Question) {
   fn reply(answer: Answer) {
-    bench.answer(question, answer) catch refusal { toasts.show(refusal.message, kind: :error) }
+    bench.answer(question, answer) catch refusal { toasts.show(refusal.message(), kind: :error) }
   }
 
   <section class="sheet question">

@@ -6,9 +6,10 @@ import ./case { Case, MatingPart, SpareSize, StockPart, Verdict }
 import ./limits { Subject }
 import ./microns { Microns }
 import ./movement { Allowance, Dimension, Drawing }
+import ./refusal { Refusal }
 import ./samples { sample_workshop }
-import ./ticket { Ticket }
-import ./workshop { Refusal }
+import ./ticket { Event, Step, Ticket }
+import ./workshop { Workshop }
 
 // Earlier versions saved it here. That copy is only read, and stands in until the first change.
 live earlier = storage.slot("workshop", sample_workshop())
@@ -40,10 +41,14 @@ pub fn spare(id: Int) -> StockPart? { @stock.first_where(part => part.id == id) 
 
 pub fn ticket_holding(id: Int) -> Ticket? { @store.value.ticket_holding(id) }
 
-pub fn file(case: Case, verdict: Verdict, name: Str) -> Int {
+fn today() -> time.Date {
   now = Clock.now()
-  today = locale.local_date(now) else time.date(now)
-  number = @store.change(workshop => workshop.file(case, verdict, name, today))
+  locale.local_date(now) else time.date(now)
+}
+
+pub fn file(case: Case, verdict: Verdict, name: Str) -> Int {
+  day = today()
+  number = @store.change(workshop => workshop.file(case, verdict, name, day))
 
   // A promise that only this tab knows of could be made again, so it's taken back. If another
   // tab saves next, this slot goes on failing until a reload. Only `set` could end that sooner, and
@@ -54,6 +59,25 @@ pub fn file(case: Case, verdict: Verdict, name: Str) -> Int {
   }
 
   number
+}
+
+// A step that only this tab knows of could clash with another tab's, so it's undone as a ticket is.
+fn change_steps(change: pure fn(edit Workshop) fails Refusal) {
+  (before, after) = @store.change(workshop => {
+    was = copy workshop
+    change(edit workshop)
+    (was, copy workshop)
+  })
+
+  if @store.has_failed {
+    @store.change(workshop => if workshop == after { workshop = copy before })
+    fail Refusal.step_not_saved
+  }
+}
+
+pub fn record(seen: Ticket, event: Event) {
+  step = Step { day: today(), event }
+  change_steps((edit workshop) => workshop.record(seen, step))
 }
 
 pub fn withdraw(number: Int) { @store.change(workshop => workshop.withdraw(number)) }

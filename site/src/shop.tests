@@ -37,7 +37,7 @@ fn is_told_to_reload(tab: BrowserTab) -> Bool {
 }
 
 // A removal is a change that isn't a ticket, and can fail to save too.
-type Step = rework | pairing | removal | log | fill_storage | free_storage
+type Chore = rework | pairing | removal | log | fill_storage | free_storage
 
 test "whatever saves fail, both benches can still log, and no ticket is lost or shares a spare" {
   set_time_limit(120s)
@@ -47,7 +47,7 @@ test "whatever saves fail, both benches can still log, and no ticket is lost or 
   for tab in benches { tab.set_storage_full(is_full) }
   for tab in benches { begin(tab, :pairing) }
   for _ in 0..12 {
-    (tab, step) = (benches[rng.below(2)], Step.all[rng.below(Step.all.size)])
+    (tab, step) = (benches[rng.below(2)], Chore.all[rng.below(Chore.all.size)])
     match step {
       :rework | :pairing => begin(tab, step)
       :removal => remove_a_spare(tab)
@@ -66,7 +66,7 @@ test "whatever saves fail, both benches can still log, and no ticket is lost or 
   expect reader.texts(css("td")).count(cell => cell == "LJ-1") <= 1
 }
 
-fn begin(tab: BrowserTab, step: Step) {
+fn begin(tab: BrowserTab, step: Chore) {
   if tab.is_visible("Start over") { tab.click("Start over") }
   if step == :pairing {
     describe(tab, "Lower pivot diameter", "79", "Hardened")

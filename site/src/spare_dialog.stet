@@ -25,7 +25,7 @@ pub view SpareDialog(on.close) {
     }
 
     shop.add_part(@part, @tag, sizes) catch refusal {
-      @problem = refusal.message
+      @problem = refusal.message()
       return
     }
 

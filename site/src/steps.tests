@@ -74,3 +74,17 @@ pub fn open_ticket(dimension: Str, size: Str, finish: Str, readings: List<Text> 
   tab.click(css(".filing button"))
   tab
 }
+
+// Records that approval was given, or that it was "Refused".
+pub fn sign(tab: BrowserTab, outcome: Str, name: Str = "QC") {
+  tab.type("Name of whoever decided", name)
+  tab.click(outcome)
+}
+
+pub fn recorded(tab: BrowserTab) -> List<Text> { tab.texts(css(".steps strong")) }
+
+// The latest message that has popped up.
+pub fn told(tab: BrowserTab) -> Text { tab.texts(css(".toast")).last() else "" }
+
+// The buttons for a ticket's next step.
+pub fn offered(tab: BrowserTab) -> List<Text> { tab.texts(css(".next-step button")) }

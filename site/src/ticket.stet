@@ -1,29 +1,72 @@
 // One logged verdict, and how far its staff has got.
 import json { Json }
 import time
+import unicode
 import ./case { Case, Verdict }
+import ./refusal { Refusal }
 
 pub table State | label: Str {
   to_approve    | "To approve"
   to_cut        | "To cut"
   to_fit        | "To fit"
+  to_decide     | "To decide"
+  done          | "Done"
   scrapped      | "Scrapped"
 }
 
+pub type Event = approved(name: Text) | refused(name: Text)
+
+pub data Step { day: time.Date, event: Event }
+
 // It keeps the whole case, so a later change to the drawing can't alter it.
-pub data Ticket { key number: Int, name: Text, day: time.Date, case: Case, verdict: Verdict }
+pub type Ticket {
+  pub readonly key number: Int,
+  pub readonly name: Text,
+  pub readonly day: time.Date,
+  pub readonly case: Case,
+  pub readonly verdict: Verdict,
+  pub readonly steps: List<Step> = [],
+}
 
 pub Ticket is Json
+
+pub fn Ticket.new(number: Int, name: Str, day: time.Date, case: Case, verdict: Verdict) -> Ticket {
+  Ticket { number, name: unicode.trim(name), day, case, verdict }
+}
+
+// Whether the two are the same ticket, with the same verdict and sums, whatever their steps.
+pub spec fn Ticket.is_written_as(self, other: Ticket) -> Bool {
+  identical(self, Ticket { ..other, steps: @steps })
+}
 
 // A promise isn't stored apart from its ticket, so the two can never disagree.
 pub fn Ticket.promises(self, id: Int) -> Bool { @verdict is :pair(spare) and spare.id == id }
 
 // The state is worked out and never stored.
 pub fn Ticket.progress(self) -> State {
-  match @verdict {
+  latest = @steps.last() else return match @verdict {
     :rework(_) => if @case.needs_approval(@verdict) { :to_approve } else { :to_cut }
     :as_is => :to_approve
     :pair(_) => :to_fit
     :scrap => :scrapped
   }
+
+  match latest.event {
+    :approved(_) => if @verdict is :rework(_) { :to_cut } else { :done }
+    :refused(_) => :to_decide
+  }
+}
+
+pub fn Ticket.record(edit self, take step: Step) {
+  claim @is_written_as(old self)
+  claim identical(@steps, if fails { old @steps } else { old @steps + [old step] })
+
+  match step.event {
+    :approved(name) | :refused(name) => {
+      if @progress() != :to_approve { fail Refusal.not_next_step }
+      if unicode.trim(name).is_empty() { fail Refusal.name_is_blank }
+    }
+  }
+
+  @steps.push(step)
 }

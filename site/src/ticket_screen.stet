@@ -8,8 +8,10 @@ import ./callouts { marks }
 import ./caveats { warnings }
 import ./chain_card { ChainCards }
 import ./figure { Figure }
+import ./next_step { NextStep, explain }
 import ./shop
 import ./state_badge { StateBadge }
+import ./step_list { StepList }
 import ./ticket { Ticket }
 import ./verdict_card { VerdictCard }
 import ./words { deviation, finish_label, spare_name }
@@ -26,7 +28,9 @@ view TicketScreen(number: Int) at "/log/{number}" in Layout {
           caveats={warnings(ticket.case, ticket.verdict)}
         >
           <Facts ticket={ticket}/>
+          <StepList ticket={ticket}/>
         </VerdictCard>
+        <NextStep key={(number, ticket.steps.size)} ticket={ticket}/>
         <section class="sheet after-picture" aria-label="The sums">
           <ChainCards case={ticket.case} verdict={ticket.verdict}/>
         </section>
@@ -58,7 +62,7 @@ view TicketBar(ticket: Ticket) {
       accept: "Withdraw it",
       is_destructive: true,
     ) {
-      shop.withdraw(number)
+      shop.withdraw(number) catch refusal { return explain(refusal) }
       router.replace("/log")
     }
   }
@@ -67,9 +71,11 @@ view TicketBar(ticket: Ticket) {
     <h2>"Ticket {ticket.number}"</h2>
     <StateBadge state={ticket.progress()}/>
     <div class="row end screen-only">
-      <button class="ghost" on.click={await withdraw()}>
-        <Icon name={icons.undo_2}/>"Withdraw"
-      </button>
+      if ticket.steps.is_empty() {
+        <button class="ghost" on.click={await withdraw()}>
+          <Icon name={icons.undo_2}/>"Withdraw"
+        </button>
+      }
       <button class="ghost" on.click={Window.print()}><Icon name={icons.printer}/>"Print"</button>
       <a class="button primary" href="/">"Next staff"</a>
     </div>
@@ -89,5 +95,5 @@ view Facts(ticket: Ticket) {
     <div><dt>"Finish"</dt><dd>{finish_label(case.finish)}</dd></div>
     <div><dt>"Logged"</dt><dd>{locale.date(ticket.day)}</dd></div>
   </dl>
-  if case.needs_approval(ticket.verdict) { <p class="signature">"Approved by, and date"</p> }
+  if ticket.progress() == :to_approve { <p class="signature">"Approved by, and date"</p> }
 }

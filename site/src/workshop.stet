@@ -5,7 +5,8 @@ import unicode
 import ./case { Case, MatingPart, SpareSize, StockPart, Verdict }
 import ./microns { Microns }
 import ./movement { Dimension, Drawing }
-import ./ticket { Ticket }
+import ./refusal { Refusal }
+import ./ticket { Step, Ticket }
 
 pub type Workshop {
   pub drawing: Drawing = Drawing {},
@@ -43,10 +44,14 @@ pub type Workshop {
   claim every method {
     @next_number >= old @next_number and @next_id >= old @next_id
   }
-  // Only withdrawing takes a ticket out of the log, and nothing rewrites one.
+  // Only withdrawing takes a ticket out of the log, and nothing rewrites its verdict or its sums.
   claim every method except [withdraw] {
     @tickets.size >= old @tickets.size
-      and every at in 0..old @tickets.size { identical(@tickets[at], (old @tickets)[at]) }
+      and every at in 0..old @tickets.size { @tickets[at].is_written_as((old @tickets)[at]) }
+  }
+  // Nothing else touches a ticket's steps.
+  claim every method except [withdraw, record] {
+    every at in 0..old @tickets.size { identical(@tickets[at], (old @tickets)[at]) }
   }
   // A promised spare's sizes never change.
   claim every method {
@@ -60,16 +65,6 @@ pub type Workshop {
 pub Workshop is Json
 
 pub fn Workshop.new() -> Workshop { Workshop {} }
-
-pub table Refusal | message: Str {
-  tag_is_blank    | "Give the part a tag, so that it can be found in the drawer."
-  tag_is_taken    | "Another part in the drawer has that tag."
-  part_is_taken   | "That part has been promised to another staff, or has changed or left the drawer."
-  part_is_needed  | "That part is promised to a staff. Withdraw its ticket first."
-  size_is_known   | "That size has just been measured at another bench."
-  drawing_changed | "The drawing has changed since this advice was given."
-  not_saved       | "This browser couldn't save the ticket, so nothing has been logged or promised. If its storage is full, free some and try again. If that doesn't help, reload the page and log it again."
-}
 
 pub fn Workshop.ticket_holding(self, id: Int) -> Ticket? {
   claim (result is not none) == @is_promised(id)
@@ -201,20 +196,45 @@ pub fn Workshop.file(edit self, case: Case, verdict: Verdict, name: Str, day: ti
   }
 
   number = @next_number
-  @tickets.push(Ticket { number, name: unicode.trim(name), day, case, verdict })
+  @tickets.push(Ticket(number, name, day, case, verdict))
   @next_number += 1
   number
 }
 
-// Takes a ticket out of the log, which frees any part that it had.
+// Where a ticket is in the log, so long as it's still as it was when someone saw it.
+fn Workshop.place_of(self, seen: Ticket) -> Int {
+  at = @tickets.find_where(ticket => ticket.number == seen.number)
+    else fail Refusal.ticket_withdrawn(seen.number)
+  if @tickets[at] != seen { fail Refusal.ticket_changed(seen.number) }
+  at
+}
+
+// Adds the next step to a ticket, which another tab may have changed since it was seen.
+pub fn Workshop.record(edit self, seen: Ticket, step: Step) {
+  claim if fails { identical(self, old self) } else { (old @tickets).has(seen) }
+  claim @tickets.size == old @tickets.size and every at, was in old @tickets {
+    is_changed = succeeds and was.number == seen.number
+    identical(@tickets[at].steps, if is_changed { was.steps + [step] } else { was.steps })
+  }
+
+  at = @place_of(seen)
+  @tickets[at].record(step)
+}
+
+// Takes a ticket that has no steps out of the log, which frees any part that it had.
 pub fn Workshop.withdraw(edit self, number: Int) {
+  claim fails == any ticket in old @tickets { ticket.number == number and ticket.steps.size > 0 }
   claim identical(self, Workshop { ..old self, tickets: @tickets })
-  claim identical(@tickets, (old @tickets).filter(ticket => ticket.number != number))
+  claim identical(@tickets, (old @tickets).filter(ticket => fails or ticket.number != number))
 
   // No other staff loses its spare.
   claim every ticket in old @tickets {
-    if ticket.verdict is :pair(spare) { @is_promised(spare.id) == (ticket.number != number) }
+    if ticket.verdict is :pair(spare) {
+      @is_promised(spare.id) == (fails or ticket.number != number)
+    }
   }
 
-  _ = @tickets.remove(@tickets.find_where(ticket => ticket.number == number) else return)
+  at = @tickets.find_where(ticket => ticket.number == number) else return
+  if not @tickets[at].steps.is_empty() { fail Refusal.has_steps(number) }
+  _ = @tickets.remove(at)
 }

@@ -1,0 +1,36 @@
+// Why the workshop wouldn't make a change, and what the page then says.
+
+// A case that's about one ticket has its number.
+pub type Refusal =
+  | tag_is_blank
+  | tag_is_taken
+  | part_is_taken
+  | part_is_needed
+  | size_is_known
+  | drawing_changed
+  | not_saved
+  | step_not_saved
+  | name_is_blank
+  | not_next_step
+  | has_steps(Int)
+  | ticket_changed(Int)
+  | ticket_withdrawn(Int)
+
+pub fn Refusal.message(self) -> Text {
+  remedy = "If its storage is full, free some and try again. If that doesn't help, reload the page"
+  match self {
+    :tag_is_blank => "Give the part a tag, so that it can be found in the drawer."
+    :tag_is_taken => "Another part in the drawer has that tag."
+    :part_is_taken => "That part has been promised to another staff, or has changed or left the drawer."
+    :part_is_needed => "That part is promised to a staff. Withdraw its ticket first."
+    :size_is_known => "That size has just been measured at another bench."
+    :drawing_changed => "The drawing has changed since this advice was given."
+    :not_saved => "This browser couldn't save the ticket, so nothing has been logged or promised. {remedy} and log it again."
+    :step_not_saved => "This browser couldn't save that, so the ticket is as it was. {remedy} first."
+    :name_is_blank => "Give the name of whoever approved or refused it."
+    :not_next_step => "That isn't this ticket's next step."
+    :has_steps(number) => "Ticket {number} has a step recorded, so it can't be withdrawn."
+    :ticket_changed(number) => "Ticket {number} has changed in the meantime. Look at it again before you go on."
+    :ticket_withdrawn(number) => "Ticket {number} has been withdrawn."
+  }
+}
