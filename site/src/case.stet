@@ -1,6 +1,6 @@
 // What's known about one off-size staff, and what each verdict on it would do to the clearances.
 import ./chains { least, most }
-import ./microns { Microns, SmallSpan, exactly }
+import ./microns { Microns, SmallSpan, Span, exactly }
 import ./movement { Clearance, Dimension, Drawing, Part, SizeLimits, StaffDimension }
 
 pub type Finish = soft | hardened | plated
@@ -30,7 +30,14 @@ pub data Case {
   // These are about the movement. A spare's readings are in the drawer, so only its skips are here.
   answers: Map<Dimension, Answer> = Map(),
   skipped_blanks: List<SpareSize> = [],
+  // The size that it was made to, if this isn't its first interview.
+  made: Microns? = none,
 }
+
+pub fn Case.first_size(self) -> Microns { @made else @size }
+
+// All the metal that has come off this dimension so far.
+pub fn Case.lost(self) -> Int { (@first_size() - @size).abs() }
 
 // Whether the verdict puts a stocked part in place of the one that has this dimension.
 pub fn Verdict.replaces(self, dimension: Dimension) -> Bool {
@@ -118,6 +125,12 @@ pub fn Case.depth_of_cut(self, target: Microns) -> Int {
     :shrinks => @size - target
     :grows => target - @size
   }
+}
+
+// The least and the most that can come off for a cut to end within `target`.
+pub fn Case.depths_of_cut(self, target: SizeLimits) -> SmallSpan {
+  (one, other) = (@depth_of_cut(target.low), @depth_of_cut(target.high))
+  Span { low: min(one, other), high: max(one, other) }
 }
 
 // Soft steel can be turned, hard steel can only be lapped a little, and any cut ruins plating.

@@ -21,6 +21,19 @@ pub fn warnings(case: Case, verdict: Verdict) -> List<Text> {
   faulty_movement(case, verdict) + faulty_mates(case, verdict) + blanks_relied_on(case, verdict)
 }
 
+// A ticket's steps add to those.
+pub fn ticket_warnings(ticket: Ticket) -> List<Text> {
+  lapped_too_far(ticket.now()) + warnings(ticket.case, ticket.verdict)
+}
+
+fn lapped_too_far(case: Case) -> List<Text> {
+  excess = case.lost() - case.drawing.lapping_allowance
+  if case.finish != :hardened or excess <= 0 { return [] }
+  [
+    "The staff has lost {excess} µm more than its allowance, with {case.lost()} µm lapped off in all.",
+  ]
+}
+
 fn faulty_movement(case: Case, verdict: Verdict) -> List<Text> {
   if verdict == :scrap { return [] }
   var names = case.in_doubt(verdict).map(clearance => {

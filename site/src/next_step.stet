@@ -3,7 +3,9 @@ import unicode
 import widgets/toasts
 import ./refusal { Refusal }
 import ./shop
+import ./size_form { SizeForm }
 import ./ticket { Event, Ticket }
+import ./words { how_to_measure, noun }
 
 pub fn explain(refusal: Refusal) { toasts.show(refusal.message(), kind: :error, duration: 15s) }
 
@@ -14,6 +16,7 @@ fn record(ticket: Ticket, event: Event) {
 pub view NextStep(ticket: Ticket) {
   match ticket.progress() {
     :to_approve => <Approval ticket={ticket}/>
+    :to_cut => <Reading ticket={ticket}/>
     else => {}
   }
 }
@@ -29,5 +32,19 @@ view Approval(ticket: Ticket) {
       <button on.click={record(ticket, :approved(unicode.trim(@name)))}>"Approved"</button>
       <button on.click={record(ticket, :refused(unicode.trim(@name)))}>"Refused"</button>
     </div>
+  </section>
+}
+
+view Reading(ticket: Ticket) {
+  dimension = ticket.case.dimension
+
+  <section class="sheet next-step screen-only">
+    <h2>"What does the {noun(dimension)} measure now?"</h2>
+    <p class="muted">{how_to_measure(dimension)}</p>
+    <SizeForm
+      limits={ticket.case.drawing.limits(dimension)}
+      accept="Record it"
+      on.size={record(ticket, :measured(value))}
+    />
   </section>
 }

@@ -1,6 +1,6 @@
 // Why the workshop wouldn't make a change, and what the page then says.
+import ./microns { Microns }
 
-// A case that's about one ticket has its number.
 pub type Refusal =
   | tag_is_blank
   | tag_is_taken
@@ -12,9 +12,10 @@ pub type Refusal =
   | step_not_saved
   | name_is_blank
   | not_next_step
-  | has_steps(Int)
-  | ticket_changed(Int)
-  | ticket_withdrawn(Int)
+  | no_metal_off(last: Microns)
+  | has_steps(ticket: Int)
+  | ticket_changed(ticket: Int)
+  | ticket_withdrawn(ticket: Int)
 
 pub fn Refusal.message(self) -> Text {
   remedy = "If its storage is full, free some and try again. If that doesn't help, reload the page"
@@ -29,6 +30,7 @@ pub fn Refusal.message(self) -> Text {
     :step_not_saved => "This browser couldn't save that, so the ticket is as it was. {remedy} first."
     :name_is_blank => "Give the name of whoever approved or refused it."
     :not_next_step => "That isn't this ticket's next step."
+    :no_metal_off(last) => "That shows no metal taken off since the last reading, which was {last} µm."
     :has_steps(number) => "Ticket {number} has a step recorded, so it can't be withdrawn."
     :ticket_changed(number) => "Ticket {number} has changed in the meantime. Look at it again before you go on."
     :ticket_withdrawn(number) => "Ticket {number} has been withdrawn."

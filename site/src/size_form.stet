@@ -2,7 +2,7 @@
 import ./microns { Microns, SmallSpan, in_millimeters, parse_near }
 import ./words { deviation }
 
-pub view SizeForm(limits: SmallSpan, on.size: Microns, children: view() = view() {}) {
+pub view SizeForm(limits: SmallSpan, on.size: Microns, accept: Str = "Next", children: view() = view() {}) {
   var typed = ""
   var problem: Text? = none
 
@@ -31,7 +31,7 @@ pub view SizeForm(limits: SmallSpan, on.size: Microns, children: view() = view()
         value={edit @typed}
         on.input={@problem = none}
       />
-      <button class="primary">"Next"</button>
+      <button class="primary">{accept}</button>
       children()
     </div>
     <p id="reading-note" class="reading-note" class.danger={@problem is not none} role="status">

@@ -1,11 +1,19 @@
 // The steps that have been recorded on a ticket.
 import locale
+import ./case { Case }
 import ./ticket { Event, Ticket }
 
-fn event_label(event: Event) -> Text {
+fn event_label(ticket: Ticket, event: Event) -> Text {
   match event {
     :approved(name) => "Approved by {name}"
     :refused(name) => "Approval refused by {name}"
+    :measured(size) => {
+      :rework(target) = ticket.verdict else return "Measured {size} µm"
+      left = Case { ..ticket.case, size }.depths_of_cut(target)
+      if left.low > 0 { return "Measured {size} µm, with {left.label()} to come off" }
+      if left.high < 0 { return "Measured {size} µm, {-left.high} µm past the target" }
+      "Measured {size} µm, within the target"
+    }
   }
 }
 
@@ -15,7 +23,7 @@ pub view StepList(ticket: Ticket) {
     for at, step in ticket.steps key at {
       <li>
         <span class="day">{locale.date(step.day)}</span>
-        <strong>{event_label(step.event)}</strong>
+        <strong>{event_label(ticket, step.event)}</strong>
       </li>
     }
   </ol>

@@ -84,7 +84,13 @@ pub fn sign(tab: BrowserTab, outcome: Str, name: Str = "QC") {
 pub fn recorded(tab: BrowserTab) -> List<Text> { tab.texts(css(".steps strong")) }
 
 // The latest message that has popped up.
-pub fn told(tab: BrowserTab) -> Text { tab.texts(css(".toast")).last() else "" }
+pub fn told(tab: BrowserTab) -> Text { tab.texts(css(".toast")).first() else "" }
 
 // The buttons for a ticket's next step.
 pub fn offered(tab: BrowserTab) -> List<Text> { tab.texts(css(".next-step button")) }
+
+// Records what a cut has left.
+pub fn measure(tab: BrowserTab, reading: Str) {
+  tab.type("Your reading", reading)
+  tab.click("Record it")
+}

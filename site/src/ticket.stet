@@ -3,6 +3,7 @@ import json { Json }
 import time
 import unicode
 import ./case { Case, Verdict }
+import ./microns { Microns }
 import ./refusal { Refusal }
 
 pub table State | label: Str {
@@ -14,7 +15,7 @@ pub table State | label: Str {
   scrapped      | "Scrapped"
 }
 
-pub type Event = approved(name: Text) | refused(name: Text)
+pub type Event = approved(name: Text) | refused(name: Text) | measured(Microns)
 
 pub data Step { day: time.Date, event: Event }
 
@@ -42,6 +43,18 @@ pub spec fn Ticket.is_written_as(self, other: Ticket) -> Bool {
 // A promise isn't stored apart from its ticket, so the two can never disagree.
 pub fn Ticket.promises(self, id: Int) -> Bool { @verdict is :pair(spare) and spare.id == id }
 
+// What the dimension measured when it was last read.
+pub fn Ticket.size(self) -> Microns {
+  for step in reverse @steps {
+    if step.event is :measured(size) { return size }
+  }
+
+  @case.size
+}
+
+// The staff as it is now, by the ticket's own drawing.
+pub fn Ticket.now(self) -> Case { Case { ..@case, size: @size(), made: @case.first_size() } }
+
 // The state is worked out and never stored.
 pub fn Ticket.progress(self) -> State {
   latest = @steps.last() else return match @verdict {
@@ -54,6 +67,11 @@ pub fn Ticket.progress(self) -> State {
   match latest.event {
     :approved(_) => if @verdict is :rework(_) { :to_cut } else { :done }
     :refused(_) => :to_decide
+    :measured(size) => {
+      :rework(target) = @verdict else return :to_decide
+      if target.has(size) { return :done }
+      if @case.depth_of_cut(size) < @case.depths_of_cut(target).low { :to_cut } else { :to_decide }
+    }
   }
 }
 
@@ -65,6 +83,10 @@ pub fn Ticket.record(edit self, take step: Step) {
     :approved(name) | :refused(name) => {
       if @progress() != :to_approve { fail Refusal.not_next_step }
       if unicode.trim(name).is_empty() { fail Refusal.name_is_blank }
+    }
+    :measured(size) => {
+      if @progress() != :to_cut { fail Refusal.not_next_step }
+      if @now().depth_of_cut(size) <= 0 { fail Refusal.no_metal_off(@size()) }
     }
   }
 

@@ -5,7 +5,7 @@ import router
 import widgets/dialog
 import ./app { Layout }
 import ./callouts { marks }
-import ./caveats { warnings }
+import ./caveats { ticket_warnings }
 import ./chain_card { ChainCards }
 import ./figure { Figure }
 import ./next_step { NextStep, explain }
@@ -22,11 +22,7 @@ view TicketScreen(number: Int) at "/log/{number}" in Layout {
     <main class="bench">
       <div class="conversation">
         <TicketBar ticket={ticket}/>
-        <VerdictCard
-          case={ticket.case}
-          verdict={ticket.verdict}
-          caveats={warnings(ticket.case, ticket.verdict)}
-        >
+        <VerdictCard case={ticket.case} verdict={ticket.verdict} caveats={ticket_warnings(ticket)}>
           <Facts ticket={ticket}/>
           <StepList ticket={ticket}/>
         </VerdictCard>

@@ -1,6 +1,6 @@
 // The sentences that the page says about dimensions and verdicts.
 import ./case { Case, Finish, StockPart, Verdict }
-import ./microns { Microns, SmallSpan, Span }
+import ./microns { Microns, SmallSpan }
 import ./movement { Dimension, SizeLimits, StaffDimension }
 import ./questions { Question }
 
@@ -97,8 +97,7 @@ fn scrap_explanation(finish: Finish) -> Text {
 }
 
 fn rework_explanation(case: Case, target: SizeLimits) -> Text {
-  (one, other) = (case.depth_of_cut(target.low), case.depth_of_cut(target.high))
-  metal = Span { low: min(one, other), high: max(one, other) }
+  metal = case.depths_of_cut(target)
   place = if case.dimension == :length { " at the upper tip" } else { "" }
   outcome = if not case.needs_approval(:rework(target)) {
     "That brings it within its drawing, and every clearance that shares the dimension holds."

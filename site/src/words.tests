@@ -1,4 +1,5 @@
 import ./helpers { given, spare, staff }
+import ./microns { Span }
 
 test "a rework says how much comes off, whichever way the cut moves the size" {
   shoulder = staff(:roller_shoulder, 1380, :soft)
