@@ -75,6 +75,7 @@ fn could_be_saved_by_skipped(take case: Case, stock: [StockPart]) -> Bool {
 
 fn missed_spare(case: Case, ticket: Ticket) -> Text? {
   :pair(spare) = ticket.verdict else return none
+  if ticket.is_fitted() { return none }
   verb = match standing(case, [spare], :pair) {
     :works(_) => "would"
     :open(_, _) => "might"

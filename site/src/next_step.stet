@@ -1,11 +1,13 @@
 // The controls for what a ticket is waiting for. They aren't printed.
 import unicode
+import widgets/dialog
 import widgets/toasts
+import ./case { StockPart }
 import ./refusal { Refusal }
 import ./shop
 import ./size_form { SizeForm }
 import ./ticket { Event, Ticket }
-import ./words { how_to_measure, noun }
+import ./words { how_to_measure, noun, spare_name }
 
 pub fn explain(refusal: Refusal) { toasts.show(refusal.message(), kind: :error, duration: 15s) }
 
@@ -17,6 +19,7 @@ pub view NextStep(ticket: Ticket) {
   match ticket.progress() {
     :to_approve => <Approval ticket={ticket}/>
     :to_cut => <Reading ticket={ticket}/>
+    :to_fit => if ticket.verdict is :pair(spare) { <Fitting ticket={ticket} spare={spare}/> }
     else => {}
   }
 }
@@ -46,5 +49,24 @@ view Reading(ticket: Ticket) {
       accept="Record it"
       on.size={record(ticket, :measured(value))}
     />
+  </section>
+}
+
+view Fitting(ticket: Ticket, spare: StockPart) {
+  fn fit() {
+    seen = copy ticket
+    if await dialog.confirm(
+      "Record that {spare.tag} is fitted?",
+      detail: "This can't be taken back. The spare will leave the drawer for good.",
+      accept: "It's fitted",
+      is_destructive: true,
+    ) {
+      record(seen, :fitted)
+    }
+  }
+
+  <section class="sheet next-step screen-only">
+    <h2>"Has {spare_name(spare)} been fitted?"</h2>
+    <button class="primary" on.click={await fit()}>"Record the fitting"</button>
   </section>
 }

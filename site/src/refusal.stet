@@ -22,17 +22,21 @@ pub fn Refusal.message(self) -> Text {
   match self {
     :tag_is_blank => "Give the part a tag, so that it can be found in the drawer."
     :tag_is_taken => "Another part in the drawer has that tag."
-    :part_is_taken => "That part has been promised to another staff, or has changed or left the drawer."
+    :part_is_taken =>
+      "That part has been promised to another staff, or has changed or left the drawer."
     :part_is_needed => "That part is promised to a staff. Withdraw its ticket first."
     :size_is_known => "That size has just been measured at another bench."
     :drawing_changed => "The drawing has changed since this advice was given."
     :not_saved => "This browser couldn't save the ticket, so nothing has been logged or promised. {remedy} and log it again."
-    :step_not_saved => "This browser couldn't save that, so the ticket is as it was. {remedy} first."
+    :step_not_saved =>
+      "This browser couldn't save that, so the ticket is as it was. {remedy} first."
     :name_is_blank => "Give the name of whoever approved or refused it."
     :not_next_step => "That isn't this ticket's next step."
-    :no_metal_off(last) => "That shows no metal taken off since the last reading, which was {last} µm."
+    :no_metal_off(last) =>
+      "That shows no metal taken off since the last reading, which was {last} µm."
     :has_steps(number) => "Ticket {number} has a step recorded, so it can't be withdrawn."
-    :ticket_changed(number) => "Ticket {number} has changed in the meantime. Look at it again before you go on."
+    :ticket_changed(number) =>
+      "Ticket {number} has changed in the meantime. Look at it again before you go on."
     :ticket_withdrawn(number) => "Ticket {number} has been withdrawn."
   }
 }

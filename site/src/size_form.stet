@@ -2,7 +2,12 @@
 import ./microns { Microns, SmallSpan, in_millimeters, parse_near }
 import ./words { deviation }
 
-pub view SizeForm(limits: SmallSpan, on.size: Microns, accept: Str = "Next", children: view() = view() {}) {
+pub view SizeForm(
+  limits: SmallSpan,
+  on.size: Microns,
+  accept: Str = "Next",
+  children: view() = view() {},
+) {
   var typed = ""
   var problem: Text? = none
 

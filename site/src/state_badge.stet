@@ -3,8 +3,8 @@ import ./ticket { State }
 
 table tone(state: State) -> Literal {
   :to_approve or :to_cut or :to_fit => "primary"
-  :to_decide => "warning"
-  :done => "success"
+  :to_decide                        => "warning"
+  :done                             => "success"
   :scrapped                         => "danger"
 }
 

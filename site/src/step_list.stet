@@ -2,6 +2,7 @@
 import locale
 import ./case { Case }
 import ./ticket { Event, Ticket }
+import ./words { spare_name }
 
 fn event_label(ticket: Ticket, event: Event) -> Text {
   match event {
@@ -13,6 +14,11 @@ fn event_label(ticket: Ticket, event: Event) -> Text {
       if left.low > 0 { return "Measured {size} µm, with {left.label()} to come off" }
       if left.high < 0 { return "Measured {size} µm, {-left.high} µm past the target" }
       "Measured {size} µm, within the target"
+    }
+    :fitted => if ticket.verdict is :pair(spare) {
+      "Fitted with {spare_name(spare)}"
+    } else {
+      "Fitted"
     }
   }
 }

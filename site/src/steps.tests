@@ -68,7 +68,12 @@ pub fn open_with_blanks(kind: Str, tags: [Str]) -> BrowserTab {
 pub fn state(tab: BrowserTab) -> Text { tab.texts(css(".state")).join(" | ") }
 
 // Holds an interview with these readings of the movement, and logs its verdict.
-pub fn open_ticket(dimension: Str, size: Str, finish: Str, readings: List<Text> = []) -> BrowserTab {
+pub fn open_ticket(
+  dimension: Str,
+  size: Str,
+  finish: Str,
+  readings: List<Text> = [],
+) -> BrowserTab {
   tab = open_with(dimension, size, finish)
   for reading in readings { enter(tab, reading) }
   tab.click(css(".filing button"))
@@ -93,4 +98,8 @@ pub fn offered(tab: BrowserTab) -> List<Text> { tab.texts(css(".next-step button
 pub fn measure(tab: BrowserTab, reading: Str) {
   tab.type("Your reading", reading)
   tab.click("Record it")
+}
+
+pub fn fit(tab: BrowserTab) {
+  for button in ["Record the fitting", "It's fitted"] { tab.click(button) }
 }

@@ -15,7 +15,7 @@ pub table State | label: Str {
   scrapped      | "Scrapped"
 }
 
-pub type Event = approved(name: Text) | refused(name: Text) | measured(Microns)
+pub type Event = approved(name: Text) | refused(name: Text) | measured(Microns) | fitted
 
 pub data Step { day: time.Date, event: Event }
 
@@ -43,6 +43,8 @@ pub spec fn Ticket.is_written_as(self, other: Ticket) -> Bool {
 // A promise isn't stored apart from its ticket, so the two can never disagree.
 pub fn Ticket.promises(self, id: Int) -> Bool { @verdict is :pair(spare) and spare.id == id }
 
+pub fn Ticket.is_fitted(self) -> Bool { @steps.last()?.event == :fitted }
+
 // What the dimension measured when it was last read.
 pub fn Ticket.size(self) -> Microns {
   for step in reverse @steps {
@@ -67,6 +69,7 @@ pub fn Ticket.progress(self) -> State {
   match latest.event {
     :approved(_) => if @verdict is :rework(_) { :to_cut } else { :done }
     :refused(_) => :to_decide
+    :fitted => :done
     :measured(size) => {
       :rework(target) = @verdict else return :to_decide
       if target.has(size) { return :done }
@@ -88,6 +91,7 @@ pub fn Ticket.record(edit self, take step: Step) {
       if @progress() != :to_cut { fail Refusal.not_next_step }
       if @now().depth_of_cut(size) <= 0 { fail Refusal.no_metal_off(@size()) }
     }
+    :fitted => if @progress() != :to_fit { fail Refusal.not_next_step }
   }
 
   @steps.push(step)

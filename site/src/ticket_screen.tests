@@ -1,6 +1,8 @@
 // Tickets that are followed from their verdict to the finished staff.
 import test_tabs { BrowserTab, css, open_tab, wait }
-import ./steps { heading, measure, offered, open_ticket, recorded, sign, state, sums, told }
+import ./steps {
+  describe, enter, fit, heading, measure, offered, open_ticket, recorded, sign, state, sums, told,
+}
 
 with test_tabs
 
@@ -147,4 +149,75 @@ test "a cut that needs approval takes no reading until it has it, and goes by it
   measure(tab, "97")
   expect state(tab) == "Done"
   expect recorded(tab) == ["Approved by QC", "Measured 97 µm, within the target"]
+}
+
+fn open_pairing() -> BrowserTab {
+  open_ticket("Lower pivot diameter", "83", "Hardened", readings: ["103"])
+}
+
+fn lower_jewels(tab: BrowserTab) -> List<Text> {
+  tab.click("Spares")
+  tab.texts(css("tbody td:first-child")).filter(tag => tag.starts_with("LJ-"))
+}
+
+test "a fitting takes a yes, and its spare is then never offered or mentioned again" {
+  tab = open_pairing()
+  for button in ["Record the fitting", "Cancel"] { tab.click(button) }
+  expect state(tab) == "To fit"
+  fit(tab)
+  expect state(tab) == "Done" and recorded(tab) == ["Fitted with lower jewel LJ-1"]
+  expect offered(tab).is_empty() and not tab.is_visible("Withdraw")
+  expect lower_jewels(tab) == ["LJ-2"]
+
+  tab.visit("/")
+  describe(tab, "Lower pivot diameter", "83", "Hardened")
+  enter(tab, "103")
+  tab.click("Pair ruled out")
+  expect heading(tab) == "Scrap this staff" and not tab.screen().contains("LJ-1")
+  tab.click("Log it")
+  expect state(tab) == "Scrapped" and offered(tab).is_empty()
+}
+
+test "a fitted spare's tag can go on another, which is free for the next staff" {
+  tab = open_pairing()
+  fit(tab)
+  for button in ["Spares", "Add a spare"] { tab.click(button) }
+  tab.type("Kind of part", "Lower jewel")
+  tab.type("Tag on its packet", "LJ-1")
+  tab.type("Lower jewel hole", "94")
+  tab.click("Add it")
+
+  next = open_pairing()
+  expect next.address() == "/log/2" and sums(next)[0] == "Lower jewel hole LJ-1 | +94 | +94"
+  next.visit("/log/1")
+  expect state(next) == "Done" and sums(next)[0] == "Lower jewel hole LJ-1 | +95 | +95"
+}
+
+test "a fitting that can't be saved leaves its spare promised, and in the drawer" {
+  tab = open_pairing()
+  tab.set_storage_full(true)
+  fit(tab)
+  expect told(tab).contains("couldn't save that") and state(tab) == "To fit"
+  expect lower_jewels(tab) == ["LJ-1", "LJ-2"] and tab.is_visible("Promised to ticket 1")
+}
+
+test "a spare isn't freed by a withdrawal that was begun before another bench fitted it" {
+  slow = open_pairing()
+  slow.click("Withdraw")
+  fit(open_tab("/log/1"))
+  slow.click("Withdraw it")
+  expect state(slow) == "Done" and lower_jewels(slow) == ["LJ-2"]
+}
+
+test "a bench that's confirming a fitting is told if another has changed the ticket" {
+  (buttons, reason) = each(
+    (["Withdraw", "Withdraw it"], "Ticket 1 has been withdrawn."),
+    (["Record the fitting", "It's fitted"], "Ticket 1 has changed in the meantime."),
+  )
+  slow = open_pairing()
+  slow.click("Record the fitting")
+  quick = open_tab("/log/1")
+  for button in buttons { quick.click(button) }
+  slow.click("It's fitted")
+  expect told(slow).contains(reason)
 }

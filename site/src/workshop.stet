@@ -22,11 +22,11 @@ pub type Workshop {
       if @tickets[later].verdict is :pair(spare) { not @tickets[earlier].promises(spare.id) }
     }
   }
-  // A part that's promised is in the drawer.
+  // A part that's promised is in the drawer until it's fitted, and then its id never comes back.
   // allow(slow-guard): the same goes for the drawer.
   claim every ticket in @tickets {
     if ticket.verdict is :pair(spare) {
-      any part in @stock { part.id == spare.id }
+      spare.id < @next_id and ticket.is_fitted() != any part in @stock { part.id == spare.id }
     }
   }
   // No two parts have the same id.
@@ -53,11 +53,20 @@ pub type Workshop {
   claim every method except [withdraw, record] {
     every at in 0..old @tickets.size { identical(@tickets[at], (old @tickets)[at]) }
   }
-  // A promised spare's sizes never change.
+  // A fitting is final.
+  claim every method {
+    every ticket in old @tickets {
+      if ticket.is_fitted() {
+        any kept in @tickets { identical(kept, ticket) }
+      }
+    }
+  }
+  // A promised spare's sizes never change, and only its fitting takes it out of the drawer.
   claim every method {
     every part in old @stock {
       if (old @tickets).any(ticket => ticket.promises(part.id)) {
-        any kept in @stock { identical(kept, part) }
+        (any kept in @stock { identical(kept, part) })
+          or any ticket in @tickets { ticket.promises(part.id) and ticket.is_fitted() }
       }
     }
   }
@@ -217,8 +226,14 @@ pub fn Workshop.record(edit self, seen: Ticket, step: Step) {
     identical(@tickets[at].steps, if is_changed { was.steps + [step] } else { was.steps })
   }
 
+  claim identical(
+    @stock,
+    (old @stock).filter(part => fails or step.event != :fitted or not seen.promises(part.id)),
+  )
+
   at = @place_of(seen)
   @tickets[at].record(step)
+  if step.event == :fitted { @stock.retain(part => not seen.promises(part.id)) }
 }
 
 // Takes a ticket that has no steps out of the log, which frees any part that it had.
