@@ -12,6 +12,7 @@ pub type Refusal =
   | step_not_saved
   | name_is_blank
   | not_next_step
+  | nothing_to_take_back
   | no_metal_off(last: Microns)
   | has_steps(ticket: Int)
   | ticket_changed(ticket: Int)
@@ -32,6 +33,7 @@ pub fn Refusal.message(self) -> Text {
       "This browser couldn't save that, so the ticket is as it was. {remedy} first."
     :name_is_blank => "Give the name of whoever approved or refused it."
     :not_next_step => "That isn't this ticket's next step."
+    :nothing_to_take_back => "This ticket has no step that can be taken back."
     :no_metal_off(last) =>
       "That shows no metal taken off since the last reading, which was {last} µm."
     :has_steps(number) => "Ticket {number} has a step recorded, so it can't be withdrawn."

@@ -80,6 +80,10 @@ pub fn record(seen: Ticket, event: Event) {
   change_steps((edit workshop) => workshop.record(seen, step))
 }
 
+pub fn take_back_step(seen: Ticket) {
+  change_steps((edit workshop) => workshop.take_back_step(seen))
+}
+
 pub fn withdraw(number: Int) { @store.change(workshop => workshop.withdraw(number)) }
 
 pub fn add_part(part: MatingPart, tag: Str, sizes: Map<Dimension, Microns>) {

@@ -1,6 +1,10 @@
 // The steps that have been recorded on a ticket.
+import icons { Icon }
 import locale
+import widgets/dialog
 import ./case { Case }
+import ./next_step { explain }
+import ./shop
 import ./ticket { Event, Ticket }
 import ./words { spare_name }
 
@@ -24,12 +28,29 @@ fn event_label(ticket: Ticket, event: Event) -> Text {
 }
 
 pub view StepList(ticket: Ticket) {
+  fn take_back(event: Event) {
+    seen = copy ticket
+    if await dialog.confirm(
+      "Take back the latest step?",
+      detail: "“{event_label(seen, event)}” will be removed from ticket {seen.number}.",
+      accept: "Take it back",
+      is_destructive: true,
+    ) {
+      shop.take_back_step(seen) catch refusal { explain(refusal) }
+    }
+  }
+
   if ticket.steps.is_empty() { return }
   <ol class="steps" aria-label="Steps">
     for at, step in ticket.steps key at {
       <li>
         <span class="day">{locale.date(step.day)}</span>
         <strong>{event_label(ticket, step.event)}</strong>
+        if at == ticket.steps.size - 1 and not ticket.is_fitted() {
+          <button class="ghost small end screen-only" on.click={await take_back(step.event)}>
+            <Icon name={icons.undo_2}/>"Take back"
+          </button>
+        }
       </li>
     }
   </ol>

@@ -103,3 +103,7 @@ pub fn measure(tab: BrowserTab, reading: Str) {
 pub fn fit(tab: BrowserTab) {
   for button in ["Record the fitting", "It's fitted"] { tab.click(button) }
 }
+
+pub fn take_back(tab: BrowserTab) {
+  for button in ["Take back", "Take it back"] { tab.click(button) }
+}

@@ -96,3 +96,13 @@ pub fn Ticket.record(edit self, take step: Step) {
 
   @steps.push(step)
 }
+
+// Drops the latest step. A fitting is final.
+pub fn Ticket.take_back(edit self) {
+  claim @is_written_as(old self)
+  claim fails == (old @steps.is_empty() or old @is_fitted())
+  claim identical(@steps, if fails { old @steps } else { (old @steps)[..old @steps.size - 1] })
+
+  if @steps.is_empty() or @is_fitted() { fail Refusal.nothing_to_take_back }
+  _ = @steps.pop()
+}

@@ -1,7 +1,8 @@
 // Tickets that are followed from their verdict to the finished staff.
 import test_tabs { BrowserTab, css, open_tab, wait }
 import ./steps {
-  describe, enter, fit, heading, measure, offered, open_ticket, recorded, sign, state, sums, told,
+  describe, enter, fit, heading, measure, offered, open_ticket, recorded, sign, state, sums,
+  take_back, told,
 }
 
 with test_tabs
@@ -167,7 +168,7 @@ test "a fitting takes a yes, and its spare is then never offered or mentioned ag
   fit(tab)
   expect state(tab) == "Done" and recorded(tab) == ["Fitted with lower jewel LJ-1"]
   expect offered(tab).is_empty() and not tab.is_visible("Withdraw")
-  expect lower_jewels(tab) == ["LJ-2"]
+  expect not tab.is_visible("Take back") and lower_jewels(tab) == ["LJ-2"]
 
   tab.visit("/")
   describe(tab, "Lower pivot diameter", "83", "Hardened")
@@ -220,4 +221,37 @@ test "a bench that's confirming a fitting is told if another has changed the tic
   for button in buttons { quick.click(button) }
   slow.click("It's fitted")
   expect told(slow).contains(reason)
+}
+
+test "taking back a reading takes a yes, and leaves the ticket at the one before" {
+  tab = open_ticket("Upper pivot diameter", "97", "Still soft")
+  for reading in ["94", "0.090"] { measure(tab, reading) }
+  for button in ["Take back", "Cancel"] { tab.click(button) }
+  expect state(tab) == "Done"
+  take_back(tab)
+  expect state(tab) == "To cut" and recorded(tab) == ["Measured 94 µm, with 2–6 µm to come off"]
+  measure(tab, "93")
+  expect recorded(tab).size == 2
+}
+
+test "taking back an approval brings back the signature, and the ticket can then be withdrawn" {
+  tab = open_ticket("Upper pivot diameter", "93", "Plated")
+  sign(tab, each("Approved", "Refused"))
+  take_back(tab)
+  expect state(tab) == "To approve" and tab.is_visible("Approved by, and date")
+  for button in ["Withdraw", "Withdraw it"] { tab.click(button) }
+  expect tab.address() == "/log" and state(tab) == ""
+}
+
+test "taking back is refused if another bench adds a step meanwhile, or if it can't be saved" {
+  tab = open_ticket("Upper pivot diameter", "97", "Still soft")
+  measure(tab, "94")
+  tab.click("Take back")
+  measure(open_tab("/log/1"), "90")
+  tab.click("Take it back")
+  expect told(tab).contains("Ticket 1 has changed") and recorded(tab).size == 2
+
+  tab.set_storage_full(true)
+  take_back(tab)
+  expect told(tab).contains("couldn't save that") and recorded(tab).size == 2
 }

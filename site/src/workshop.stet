@@ -50,7 +50,7 @@ pub type Workshop {
       and every at in 0..old @tickets.size { @tickets[at].is_written_as((old @tickets)[at]) }
   }
   // Nothing else touches a ticket's steps.
-  claim every method except [withdraw, record] {
+  claim every method except [withdraw, record, take_back_step] {
     every at in 0..old @tickets.size { identical(@tickets[at], (old @tickets)[at]) }
   }
   // A fitting is final.
@@ -234,6 +234,18 @@ pub fn Workshop.record(edit self, seen: Ticket, step: Step) {
   at = @place_of(seen)
   @tickets[at].record(step)
   if step.event == :fitted { @stock.retain(part => not seen.promises(part.id)) }
+}
+
+pub fn Workshop.take_back_step(edit self, seen: Ticket) {
+  claim if fails { identical(self, old self) } else { (old @tickets).has(seen) }
+  claim identical(self, Workshop { ..old self, tickets: @tickets })
+  claim @tickets.size == old @tickets.size and every at, was in old @tickets {
+    is_changed = succeeds and was.number == seen.number
+    identical(@tickets[at].steps, was.steps[..was.steps.size - if is_changed { 1 } else { 0 }])
+  }
+
+  at = @place_of(seen)
+  @tickets[at].take_back()
 }
 
 // Takes a ticket that has no steps out of the log, which frees any part that it had.
