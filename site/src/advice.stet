@@ -37,6 +37,11 @@ pub fn advise(case: Case, stock: [StockPart], chosen: Route? = none) -> Advice {
     :scrap => true
   }
 
+  // Nobody is sent to measure for a route that has nothing to try.
+  claim if result is :ask(route, _) {
+    any verdict: Verdict { is_possible(case, stock, route, verdict) }
+  }
+
   // No route is passed over while it could still work, except for the machinist's choice.
   claim every better: Route {
     is_hopeless(case, stock, better) or match result {

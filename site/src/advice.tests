@@ -247,3 +247,31 @@ fn expect_hopeful_questions(seed: u32) {
     scene = answered(scene, question, answer)
   }
 }
+
+test "what has been lapped off already counts against the allowance, whichever way a cut goes" {
+  pivot = Case { ..staff(:upper_pivot, 95, :hardened), made: 105 }
+  expect advise(pivot, []) == :save(:rework, :rework(Span { low: 90, high: 92 }))
+  shoulder = Case { ..staff(:roller_shoulder, 1390, :hardened), made: 1380 }
+  expect advise(shoulder, []) == :save(:rework, :rework(Span { low: 1392, high: 1395 }))
+  expect advise(Case { ..pivot, finish: :soft }, [])
+    == :save(:rework, :rework(Span { low: 88, high: 92 }))
+}
+
+test "after a refusal, nothing that needs approval is advised, asked about or open to choice" {
+  chosen: Route? = each(none, :as_is, :part_way)
+  for case in [staff(:upper_pivot, 93, :plated), staff(:upper_pivot, 110, :hardened)] {
+    expect advise(case, []) != :scrap
+    expect advise(Case { ..case, is_refused: true }, [], chosen: chosen) == :scrap
+  }
+
+  // A cut to the drawing would leave this one's shoulder off size.
+  long = given(staff(:length, 3018, :soft), [(:wheel_shoulder, 1709)])
+  expect advise(long, []) is :save(:rework, _)
+  expect advise(Case { ..long, is_refused: true }, [], chosen: chosen) == :scrap
+}
+
+test "a refusal isn't got round by a spare that has nothing to do with the fault" {
+  refused = Case { ..staff(:upper_pivot, 93, :plated), is_refused: true }
+  expect advise(refused, [spare(1, :fork, [(:fork_height, 430)])]) == :scrap
+  expect advise(refused, [spare(1, :upper_jewel, [(:upper_hole, 108)])]) is :save(:pair, _)
+}

@@ -32,6 +32,8 @@ pub data Case {
   skipped_blanks: List<SpareSize> = [],
   // The size that it was made to, if this isn't its first interview.
   made: Microns? = none,
+  // Whether approval has been refused on any of this staff's earlier tickets.
+  is_refused: Bool = false,
 }
 
 pub fn Case.first_size(self) -> Microns { @made else @size }
@@ -133,12 +135,15 @@ pub fn Case.depths_of_cut(self, target: SizeLimits) -> SmallSpan {
   Span { low: min(one, other), high: max(one, other) }
 }
 
+// What's left of the allowance, for a hardened staff. It's negative if too much has come off.
+pub fn Case.allowance_left(self) -> Int { @drawing.lapping_allowance - @lost() }
+
 // Soft steel can be turned, hard steel can only be lapped a little, and any cut ruins plating.
 pub fn Case.can_cut_to(self, target: Microns) -> Bool {
   depth = @depth_of_cut(target)
   match @finish {
     :soft => depth > 0
-    :hardened => 0 < depth <= @drawing.lapping_allowance
+    :hardened => 0 < depth <= @allowance_left()
     :plated => false
   }
 }
@@ -153,3 +158,6 @@ pub fn Case.needs_approval(self, verdict: Verdict) -> Bool {
     :pair(_) | :scrap => false
   }
 }
+
+// Approval isn't sought again for a staff that has been refused it.
+pub fn Case.is_barred(self, verdict: Verdict) -> Bool { @is_refused and @needs_approval(verdict) }

@@ -27,7 +27,7 @@ pub fn ticket_warnings(ticket: Ticket) -> List<Text> {
 }
 
 fn lapped_too_far(case: Case) -> List<Text> {
-  excess = case.lost() - case.drawing.lapping_allowance
+  excess = -case.allowance_left()
   if case.finish != :hardened or excess <= 0 { return [] }
   [
     "The staff has lost {excess} µm more than its allowance, with {case.lost()} µm lapped off in all.",

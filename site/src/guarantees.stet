@@ -174,8 +174,8 @@ proof fn a_gap_is_reached(
   }
 }
 
-// Every size that a rework may end at takes metal off, and no more than the finish allows. Only the
-// roller's shoulder, which faces down, measures more after a cut.
+// Every size that a rework may end at takes metal off, and no more than the finish allows, since
+// the staff was made. Only the roller's shoulder, which faces down, measures more after a cut.
 pub proof fn a_rework_only_removes_metal(
   case: Case,
   stock: [StockPart],
@@ -186,7 +186,10 @@ pub proof fn a_rework_only_removes_metal(
     and target.low <= size <= target.high
   claim if case.dimension == :roller_shoulder { size > case.size } else { size < case.size }
   claim case.finish != :plated
-  claim if case.finish == :hardened { (size - case.size).abs() <= case.drawing.lapping_allowance }
+  claim if case.finish == :hardened {
+    (size - case.size).abs() <= case.drawing.lapping_allowance
+      and (size - (case.made else case.size)).abs() <= case.drawing.lapping_allowance
+  }
 
   // Each size in the target was offered by the route that's advised.
   if advise(case, stock, chosen: chosen) is :save(route, _) {
@@ -229,6 +232,18 @@ pub proof fn no_off_size_staff_goes_in_unapproved(
   }
 }
 
+// Once approval has been refused, a staff is saved only by a pairing, or by a cut that leaves every
+// size of it within its drawing. Nor is anyone sent to measure for anything else.
+pub proof fn a_refusal_stands(case: Case, stock: [StockPart], chosen: Route?) {
+  require case.is_refused and not is_as_drawn(case, case.dimension, case.size)
+  claim match advise(case, stock, chosen: chosen) {
+    :save(_, verdict) => not case.needs_approval(verdict)
+    :ask(route, _) =>
+      route == :pair or (route is :rework | :rework_anyway and is_otherwise_as_drawn(case))
+    :scrap => true
+  }
+}
+
 // Whether the finish allows a cut to this size, and it stops at or before the drawing's far limit.
 spec fn is_fair_cut(case: Case, size: Int) -> Bool {
   drawn = case.drawing.limits(case.dimension)
@@ -240,17 +255,24 @@ spec fn is_fair_cut(case: Case, size: Int) -> Bool {
 
   is_toward_drawing and match case.finish {
     :soft => true
-    :hardened => (size - case.size).abs() <= case.drawing.lapping_allowance
+    :hardened => ((case.made else case.size) - case.size).abs() + (size - case.size).abs()
+      <= case.drawing.lapping_allowance
     :plated => false
   }
 }
 
-// Whether the verdict is one of the ways to save a staff. A cut is to exactly `size`.
+// Whether the verdict is one of the ways to save a staff. A cut is to exactly `size`. After a
+// refusal, a spare that's no mate would only be a way to use the staff as it is.
 spec fn is_on_offer(case: Case, stock: [StockPart], verdict: Verdict, size: Microns) -> Bool {
   match verdict {
-    :as_is => true
-    :pair(spare) => any part in stock { identical(part, spare) }
-    :rework(target) => target == exactly(size) and is_fair_cut(case, size)
+    :as_is => not case.is_refused
+    :pair(spare) => (any part in stock { identical(part, spare) })
+      and (if case.is_refused { is_mate(case, spare.part) })
+    :rework(target) => target == exactly(size)
+      and is_fair_cut(case, size)
+      and (if case.is_refused {
+        is_as_drawn(case, case.dimension, size) and is_otherwise_as_drawn(case)
+      })
     :scrap => false
   }
 }
@@ -379,7 +401,7 @@ proof fn closed_routes_stay_closed(
   require if preference(case, verdict) >= 4 { is_hopeless(case, stock, :part_way) }
   claim not later.works(outcome)
 
-  prove if is_fair_cut(case, size) {
+  prove if verdict is :rework(_) {
     route: Route = if is_as_drawn(case, case.dimension, size) { :rework } else { :part_way }
     routes.is_target(case, route, size)
   }

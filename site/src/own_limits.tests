@@ -43,6 +43,9 @@ data Model {
   finish: Finish,
   watch: Sizes = Map(),
   spares: List<(Part, Sizes)> = [],
+  // What has come off on earlier tickets, and whether any of them was refused approval.
+  gone: Int = 0,
+  is_refused: Bool = false,
 }
 
 // The clearance with each unknown size at each of its limits, in every combination.
@@ -90,19 +93,38 @@ fn Model.room_with_spare(self, id: Int) -> Int {
   @room(watch)
 }
 
+// After a refusal, any spare at all would pass in a watch that passes as it is. One counts only if
+// it shares a chain with the off-size dimension, or is in one that fails and has another such size.
+fn Model.counts(self, id: Int) -> Bool {
+  not @is_refused or Clearance.all.any(c => {
+    chain = members[Int(c)]
+    has_fault = chain.any(d => @watch.get(d) is some(size) and not @is_as_drawn(d, size))
+    is_sure = @gaps(c, @watch).all(it => @needs[c].low <= it <= @needs[c].high)
+    chain.any(d => d.part == @spares[id].0) and (chain.has(@off) or (has_fault and not is_sure))
+  })
+}
+
 // The sizes that the finish allows a cut to. A cut goes toward the drawing, and never past it.
 fn Model.cuts(self) -> List<Int> {
   (made, drawn) = (@watch[@off], @limits[@off])
   (from, to) = if @off == :roller_shoulder { (made + 1, drawn.high) } else { (drawn.low, made - 1) }
   List.filled_by(max(0, to - from + 1), i => from + i).filter(size => {
-    @finish == :soft or (@finish == :hardened and (size - made).abs() <= @allowance)
+    @finish == :soft or (@finish == :hardened and @gone + (size - made).abs() <= @allowance)
   })
+}
+
+// Whether a refusal lets the staff go into its own movement at this size.
+fn Model.is_allowed(self, size: Int) -> Bool {
+  not @is_refused
+    or with_size(@watch, @off, size).all((d, it) => d.part != :staff or @is_as_drawn(d, it))
 }
 
 // The sizes that pass after a cut.
 fn Model.good_cuts(self, is_within_drawing: Bool) -> List<Int> {
   @cuts().filter(size => {
-    @is_as_drawn(@off, size) == is_within_drawing and @room(with_size(@watch, @off, size)) >= 0
+    @is_as_drawn(@off, size) == is_within_drawing
+      and @is_allowed(size)
+      and @room(with_size(@watch, @off, size)) >= 0
   })
 }
 
@@ -120,7 +142,7 @@ fn Model.standard_cuts(self) -> List<Int> {
 fn Model.has_any_good_cut(self) -> Bool {
   deepest = match @finish {
     :soft => 100
-    :hardened => @allowance
+    :hardened => @allowance - @gone
     :plated => 0
   }
 
@@ -130,10 +152,10 @@ fn Model.has_any_good_cut(self) -> Bool {
   }
 }
 
-fn Model.best_route(self) -> Route? {
+fn Model.best_route(self, told: Model) -> Route? {
   if not @good_cuts(true).is_empty() { return :rework }
-  if @room(@watch) >= 0 { return :as_is }
-  if any id in 0..@spares.size { @room_with_spare(id) >= 0 } { return :pair }
+  if not @is_refused and @room(@watch) >= 0 { return :as_is }
+  if any id in 0..@spares.size { told.counts(id) and @room_with_spare(id) >= 0 } { return :pair }
   if not @good_cuts(false).is_empty() { return :part_way }
   if @standard_cuts().is_empty() { none } else { :rework_anyway }
 }
@@ -251,12 +273,17 @@ fn Scene.reply(edit self, edit rng: Rng, question: Question) {
 }
 
 // Holds one interview, checks its verdict, and returns how it ended.
-fn checked_interview(seed: u32) -> Scene {
+fn checked_interview(seed: u32, gone: u8 = 0, is_refused: Bool = false) -> Scene {
   var rng = random.new(seed)
   var scene = random_scene(edit rng)
+  (scene.told.gone, scene.told.is_refused) = (gone, is_refused)
+  (scene.actual.gone, scene.actual.is_refused) = (gone, is_refused)
+  scene.case.made = scene.case.size
+    + if scene.told.off == :roller_shoulder { -Int(gone) } else { Int(gone) }
+  scene.case.is_refused = is_refused
   while advise(scene.case, scene.drawer) is :ask(_, question) { scene.reply(edit rng, question) }
 
-  expected = scene.actual.best_route()
+  expected = scene.actual.best_route(scene.told)
   :save(route, verdict) = advise(scene.case, scene.drawer) else {
     expect expected is none
     expect explanation(scene.case, :scrap).ends_with("wasn't tried.")
@@ -277,7 +304,10 @@ fn checked_interview(seed: u32) -> Scene {
       expect cuts == List.filled_by(target.high - target.low + 1, i => target.low + i)
     }
     :pair(part) => {
-      rooms = scene.drawer.map(other => scene.told.room_with_spare(other.id))
+      rooms = scene.drawer.map(other => {
+        if scene.told.counts(other.id) { scene.told.room_with_spare(other.id) } else { -1 }
+      })
+
       expect rooms[part.id] >= 0 and rooms.find_where(room => room == rooms.max()) == part.id
     }
     else => expect scene.told.room(scene.told.watch) >= 0
@@ -295,10 +325,24 @@ test "so it is in a fixed set of interviews, which has every ending with a part 
   endings = List.filled_by(10_000, seed => checked_interview(u32(seed))).filter_map(scene => {
     told = scene.told
     is_faulty = told.watch.any((d, size) => d != told.off and not told.is_as_drawn(d, size))
-    if is_faulty { some(scene.actual.best_route()?.name else "scrap") } else { none }
+    if is_faulty { some(scene.actual.best_route(told)?.name else "scrap") } else { none }
   })
 
   for ending in ["rework", "as_is", "pair", "part_way", "rework_anyway", "scrap"] {
     expect endings.count(name => name == ending) >= 10
+  }
+}
+
+test "so it is for a staff that's decided again, after a cut or a refusal" {
+  set_time_limit(120s)
+  for is_refused in [false, true] {
+    endings = List.filled_by(4000, seed => {
+      scene = checked_interview(u32(seed), gone: u8(seed % 20), is_refused: is_refused)
+      scene.actual.best_route(scene.told)
+    })
+
+    for route in Route.all {
+      expect endings.has(route) == not (is_refused and route is :as_is | :part_way)
+    }
   }
 }

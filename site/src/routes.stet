@@ -28,7 +28,7 @@ pub fn Standing.verdict(self) -> Verdict? {
 pub fn is_target(case: Case, route: Route, size: Int) -> Bool {
   limits = case.drawing.limits(case.dimension)
   target = Microns.of(size) else return false
-  case.can_cut_to(target) and match route {
+  case.can_cut_to(target) and not case.is_barred(:rework(exactly(target))) and match route {
     :rework => limits.has(size)
     :part_way => limits.high < size < case.size or case.size < size < limits.low
     :rework_anyway => limits.has(size) and not case.needs_approval(:rework(exactly(target)))
@@ -49,7 +49,7 @@ pub fn is_mate(case: Case, part: Part) -> Bool {
 pub spec fn is_possible(case: Case, stock: [StockPart], route: Route, verdict: Verdict) -> Bool {
   match verdict {
     :rework(target) => every size in target.low..=target.high { is_target(case, route, size) }
-    :as_is => route == :as_is
+    :as_is => route == :as_is and not case.is_refused
     :pair(partner) => route == :pair and stock.has(partner) and is_mate(case, partner.part)
     :scrap => false
   }
@@ -58,7 +58,7 @@ pub spec fn is_possible(case: Case, stock: [StockPart], route: Route, verdict: V
 // Everything that the route could try, with a rework for each single size.
 pub fn candidates(case: Case, stock: [StockPart], route: Route) -> List<Verdict> {
   claim every verdict in result { is_possible(case, stock, route, verdict) }
-  claim if route == :as_is { result.has(:as_is) }
+  claim if route == :as_is and not case.is_refused { result.has(:as_is) }
   claim every part in stock {
     if route == :pair and is_mate(case, part.part) {
       any verdict in result { identical(verdict, Verdict.pair(part)) }
@@ -70,7 +70,7 @@ pub fn candidates(case: Case, stock: [StockPart], route: Route) -> List<Verdict>
   }
 
   match route {
-    :as_is => [:as_is]
+    :as_is => if case.is_barred(:as_is) { [] } else { [:as_is] }
     :pair => {
       mates = Part.all.filter(part => is_mate(case, part))
       stock.filter(spare => mates.has(spare.part)).map(spare => Verdict.pair(spare))
