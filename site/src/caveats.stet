@@ -23,7 +23,7 @@ pub fn warnings(case: Case, verdict: Verdict) -> List<Text> {
 
 // A ticket's steps add to those.
 pub fn ticket_warnings(ticket: Ticket) -> List<Text> {
-  lapped_too_far(ticket.now()) + warnings(ticket.case, ticket.verdict)
+  lapped_too_far(ticket.now()) + closed_in_doubt(ticket) + warnings(ticket.case, ticket.verdict)
 }
 
 fn lapped_too_far(case: Case) -> List<Text> {
@@ -34,15 +34,27 @@ fn lapped_too_far(case: Case) -> List<Text> {
   ]
 }
 
+fn closed_in_doubt(ticket: Ticket) -> List<Text> {
+  some(:closed(drawing)) = ticket.steps.last()?.event else return []
+  doubt = doubts(Case { ..ticket.now(), drawing }, :as_is) else return []
+  ["The staff is within its drawing at {ticket.size()} µm, but {doubt}."]
+}
+
 fn faulty_movement(case: Case, verdict: Verdict) -> List<Text> {
   if verdict == :scrap { return [] }
+  doubt = doubts(case, verdict) else return []
+  ["The movement must be put right before this staff is fitted, since {doubt}."]
+}
+
+// Such as "endshake (85–103 µm) isn't sure to hold", or none if every clearance is.
+fn doubts(case: Case, verdict: Verdict) -> Text? {
   var names = case.in_doubt(verdict).map(clearance => {
     "{clearance.label.lower_ascii()} ({case.gap(verdict, clearance).label()})"
   })
 
-  last = names.pop() else return []
+  last = try names.pop()
   subject = if names.is_empty() { "{last} isn't" } else { "{names.join(", ")} and {last} aren't" }
-  ["The movement must be put right before this staff is fitted, since {subject} sure to hold."]
+  "{subject} sure to hold"
 }
 
 // The staff shouldn't take the blame for another part that's wrong.

@@ -22,6 +22,8 @@ pub view NextStep(ticket: Ticket) {
     :to_fit => if ticket.verdict is :pair(spare) { <Fitting ticket={ticket} spare={spare}/> }
     else => {}
   }
+
+  if ticket.can_decide_again() and ticket.is_within(shop.drawing) { <DecideAgain ticket={ticket}/> }
 }
 
 // This isn't a form, since Enter in the name would then count as an approval.
@@ -68,5 +70,14 @@ view Fitting(ticket: Ticket, spare: StockPart) {
   <section class="sheet next-step screen-only">
     <h2>"Has {spare_name(spare)} been fitted?"</h2>
     <button class="primary" on.click={await fit()}>"Record the fitting"</button>
+  </section>
+}
+
+view DecideAgain(ticket: Ticket) {
+  <section class="sheet next-step screen-only">
+    <p>
+      "At {ticket.size()} µm it's within today's drawing, so deciding again will close this ticket."
+    </p>
+    <button on.click={record(ticket, :closed(shop.drawing))}>"Decide again"</button>
   </section>
 }

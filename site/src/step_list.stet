@@ -19,6 +19,7 @@ fn event_label(ticket: Ticket, event: Event) -> Text {
       if left.high < 0 { return "Measured {size} µm, {-left.high} µm past the target" }
       "Measured {size} µm, within the target"
     }
+    :closed(drawing) => "Closed, since {ticket.size()} µm is within the drawing ({drawing.limits(ticket.case.dimension).label()})"
     :fitted => if ticket.verdict is :pair(spare) {
       "Fitted with {spare_name(spare)}"
     } else {

@@ -107,3 +107,13 @@ pub fn fit(tab: BrowserTab) {
 pub fn take_back(tab: BrowserTab) {
   for button in ["Take back", "Take it back"] { tab.click(button) }
 }
+
+// Changes a pair of limits on the drawing, and comes back.
+pub fn redraw(tab: BrowserTab, limits: Str, least: Str, most: Str) {
+  tab.click("Drawing")
+  tab.click(limits)
+  tab.type("Least, in µm", least)
+  tab.type("Most, in µm", most)
+  tab.press("enter")
+  tab.back()
+}

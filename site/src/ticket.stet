@@ -4,6 +4,7 @@ import time
 import unicode
 import ./case { Case, Verdict }
 import ./microns { Microns }
+import ./movement { Drawing }
 import ./refusal { Refusal }
 
 pub table State | label: Str {
@@ -15,7 +16,13 @@ pub table State | label: Str {
   scrapped      | "Scrapped"
 }
 
-pub type Event = approved(name: Text) | refused(name: Text) | measured(Microns) | fitted
+// A ticket is closed if its staff is within the drawing of that day, which the step keeps.
+pub type Event =
+  | approved(name: Text)
+  | refused(name: Text)
+  | measured(Microns)
+  | fitted
+  | closed(Drawing)
 
 pub data Step { day: time.Date, event: Event }
 
@@ -69,13 +76,23 @@ pub fn Ticket.progress(self) -> State {
   match latest.event {
     :approved(_) => if @verdict is :rework(_) { :to_cut } else { :done }
     :refused(_) => :to_decide
-    :fitted => :done
+    :fitted | :closed(_) => :done
     :measured(size) => {
       :rework(target) = @verdict else return :to_decide
       if target.has(size) { return :done }
       if @case.depth_of_cut(size) < @case.depths_of_cut(target).low { :to_cut } else { :to_decide }
     }
   }
+}
+
+// Whether it's To decide, or its cut has stopped short.
+pub fn Ticket.can_decide_again(self) -> Bool {
+  @progress() == :to_decide
+    or (@progress() == :to_cut and @steps.last()?.event is some(:measured(_)))
+}
+
+pub fn Ticket.is_within(self, drawing: Drawing) -> Bool {
+  drawing.limits(@case.dimension).has(@size())
 }
 
 pub fn Ticket.record(edit self, take step: Step) {
@@ -92,6 +109,9 @@ pub fn Ticket.record(edit self, take step: Step) {
       if @now().depth_of_cut(size) <= 0 { fail Refusal.no_metal_off(@size()) }
     }
     :fitted => if @progress() != :to_fit { fail Refusal.not_next_step }
+    :closed(drawing) => if not (@can_decide_again() and @is_within(drawing)) {
+      fail Refusal.not_next_step
+    }
   }
 
   @steps.push(step)

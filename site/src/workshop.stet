@@ -232,6 +232,7 @@ pub fn Workshop.record(edit self, seen: Ticket, step: Step) {
   )
 
   at = @place_of(seen)
+  if step.event is :closed(drawing) and drawing != @drawing { fail Refusal.drawing_changed }
   @tickets[at].record(step)
   if step.event == :fitted { @stock.retain(part => not seen.promises(part.id)) }
 }
