@@ -16,6 +16,7 @@ pub type Refusal =
   | no_metal_off(last: Microns)
   | has_steps(ticket: Int)
   | ticket_changed(ticket: Int)
+  | ticket_replaced(ticket: Int, by: Int)
   | ticket_withdrawn(ticket: Int)
 
 pub fn Refusal.message(self) -> Text {
@@ -39,6 +40,7 @@ pub fn Refusal.message(self) -> Text {
     :has_steps(number) => "Ticket {number} has a step recorded, so it can't be withdrawn."
     :ticket_changed(number) =>
       "Ticket {number} has changed in the meantime. Look at it again before you go on."
+    :ticket_replaced(number, by) => "Ticket {number} has been replaced by ticket {by}."
     :ticket_withdrawn(number) => "Ticket {number} has been withdrawn."
   }
 }

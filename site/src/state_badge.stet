@@ -5,6 +5,7 @@ table tone(state: State) -> Literal {
   :to_approve or :to_cut or :to_fit => "primary"
   :to_decide                        => "warning"
   :done                             => "success"
+  :replaced                         => ""
   :scrapped                         => "danger"
 }
 

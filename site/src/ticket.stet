@@ -14,6 +14,7 @@ pub table State | label: Str {
   to_decide     | "To decide"
   done          | "Done"
   scrapped      | "Scrapped"
+  replaced      | "Replaced"
 }
 
 // A ticket is closed if its staff is within the drawing of that day, which the step keeps.
@@ -34,12 +35,28 @@ pub type Ticket {
   pub readonly case: Case,
   pub readonly verdict: Verdict,
   pub readonly steps: List<Step> = [],
+  // The number of this staff's first ticket, if that's another.
+  pub readonly first_ticket: Int? = none,
 }
 
 pub Ticket is Json
 
-pub fn Ticket.new(number: Int, name: Str, day: time.Date, case: Case, verdict: Verdict) -> Ticket {
-  Ticket { number, name: unicode.trim(name), day, case, verdict }
+pub fn Ticket.new(
+  number: Int,
+  name: Str,
+  day: time.Date,
+  case: Case,
+  verdict: Verdict,
+  first_ticket: Int?,
+) -> Ticket {
+  Ticket { number, name: unicode.trim(name), day, case, verdict, first_ticket }
+}
+
+// A staff is known by the number of its first ticket.
+pub fn Ticket.staff(self) -> Int { @first_ticket else @number }
+
+pub fn Ticket.comes_after(self, other: Ticket) -> Bool {
+  @staff() == other.staff() and @number > other.number
 }
 
 // Whether the two are the same ticket, with the same verdict and sums, whatever their steps.
@@ -61,10 +78,26 @@ pub fn Ticket.size(self) -> Microns {
   @case.size
 }
 
-// The staff as it is now, by the ticket's own drawing.
-pub fn Ticket.now(self) -> Case { Case { ..@case, size: @size(), made: @case.first_size() } }
+// Whether approval has been refused, on this ticket or an earlier one of its staff's.
+pub fn Ticket.is_refused(self) -> Bool {
+  @case.is_refused or @steps.any(step => step.event is :refused(_))
+}
 
-// The state is worked out and never stored.
+// The staff as it is now, by the ticket's own drawing.
+pub fn Ticket.now(self) -> Case {
+  Case { ..@case, size: @size(), made: @case.first_size(), is_refused: @is_refused() }
+}
+
+// Whether the case is about this staff as it is now, and forgets nothing that has happened to it.
+pub fn Ticket.leads_to(self, case: Case) -> Bool {
+  case.dimension == @case.dimension
+    and case.finish == @case.finish
+    and case.size == @size()
+    and case.first_size() == @case.first_size()
+    and case.is_refused == @is_refused()
+}
+
+// The state is worked out and never stored. Only the log can tell whether it's Replaced instead.
 pub fn Ticket.progress(self) -> State {
   latest = @steps.last() else return match @verdict {
     :rework(_) => if @case.needs_approval(@verdict) { :to_approve } else { :to_cut }

@@ -6,7 +6,7 @@ import ./case { Case, MatingPart, SpareSize, StockPart, Verdict }
 import ./microns { Microns }
 import ./movement { Dimension, Drawing }
 import ./refusal { Refusal }
-import ./ticket { Step, Ticket }
+import ./ticket { State, Step, Ticket }
 
 pub type Workshop {
   pub drawing: Drawing = Drawing {},
@@ -41,6 +41,20 @@ pub type Workshop {
     @tickets[later].number < @next_number
       and every earlier in 0..later { @tickets[earlier].number != @tickets[later].number }
   }
+  // A staff's later tickets forget neither the size that it was made to, nor a refusal.
+  // allow(slow-guard): as above.
+  claim every later in @tickets {
+    later.staff() <= later.number
+      and (later.first_ticket is none or every earlier in @tickets {
+        if later.comes_after(earlier) {
+          earlier.can_decide_again()
+            and later.case.dimension == earlier.case.dimension
+            and later.case.finish == earlier.case.finish
+            and later.case.first_size() == earlier.case.first_size()
+            and (if earlier.is_refused() { later.case.is_refused })
+        }
+      })
+  }
   claim every method {
     @next_number >= old @next_number and @next_id >= old @next_id
   }
@@ -53,10 +67,10 @@ pub type Workshop {
   claim every method except [withdraw, record, take_back_step] {
     every at in 0..old @tickets.size { identical(@tickets[at], (old @tickets)[at]) }
   }
-  // A fitting is final.
+  // A fitting is final, and a ticket stays as it is for as long as it's replaced.
   claim every method {
     every ticket in old @tickets {
-      if ticket.is_fitted() {
+      if ticket.is_fitted() or (old @tickets).any(other => other.comes_after(ticket)) {
         any kept in @tickets { identical(kept, ticket) }
       }
     }
@@ -86,6 +100,21 @@ pub fn Workshop.is_promised(self, id: Int) -> Bool {
   claim result == any ticket in @tickets { ticket.verdict is :pair(spare) and spare.id == id }
 
   @tickets.any(ticket => ticket.promises(id))
+}
+
+// The ticket that took this one's place. That isn't stored, so withdrawing it puts this one back.
+pub fn Workshop.ticket_after(self, ticket: Ticket) -> Ticket? {
+  @tickets.first_where(other => other.comes_after(ticket))
+}
+
+pub fn Workshop.ticket_before(self, ticket: Ticket) -> Ticket? {
+  @tickets.last_where(other => ticket.comes_after(other))
+}
+
+pub fn Workshop.state(self, ticket: Ticket) -> State {
+  claim (result == :replaced) == any other in @tickets { other.comes_after(ticket) }
+
+  if @tickets.any(other => other.comes_after(ticket)) { :replaced } else { ticket.progress() }
 }
 
 // The parts that a new pairing can have.
@@ -181,12 +210,26 @@ pub fn Workshop.take_back_reading(edit self, size: SpareSize, reading: Microns) 
 
 // Logs a verdict, and returns its ticket's number. The advice may be older than another tab's
 // changes, so what it relied on is checked again.
-pub fn Workshop.file(edit self, case: Case, verdict: Verdict, name: Str, day: time.Date) -> Int {
+pub fn Workshop.file(
+  edit self,
+  case: Case,
+  verdict: Verdict,
+  name: Str,
+  day: time.Date,
+  replacing: Ticket? = none,
+) -> Int {
+  spec is_current = if replacing is some(seen) {
+    old @tickets.has(seen)
+      and (old self).state(seen) != :replaced
+      and seen.can_decide_again()
+      and seen.leads_to(case)
+  }
+
   spec is_free = if verdict is :pair(spare) {
     old @stock.has(spare) and not old @is_promised(spare.id)
   }
 
-  claim succeeds == (is_free and case.drawing == old @drawing)
+  claim succeeds == (is_current and is_free and case.drawing == old @drawing)
   claim if fails { identical(self, old self) }
   claim if succeeds {
     ticket = @tickets[@tickets.size - 1]
@@ -195,9 +238,16 @@ pub fn Workshop.file(edit self, case: Case, verdict: Verdict, name: Str, day: ti
       and result >= old @next_number
       and identical(ticket.case, case)
       and identical(ticket.verdict, verdict)
+      and ticket.steps.is_empty()
+      and ticket.staff() == (replacing?.staff() else result)
   }
 
   claim identical(@stock, old @stock) and identical(@drawing, old @drawing)
+
+  if replacing is some(seen) {
+    _ = @place_of(seen)
+    if not (seen.can_decide_again() and seen.leads_to(case)) { fail Refusal.not_next_step }
+  }
 
   if case.drawing != @drawing { fail Refusal.drawing_changed }
   if verdict is :pair(spare) and (not @stock.has(spare) or @is_promised(spare.id)) {
@@ -205,13 +255,17 @@ pub fn Workshop.file(edit self, case: Case, verdict: Verdict, name: Str, day: ti
   }
 
   number = @next_number
-  @tickets.push(Ticket(number, name, day, case, verdict))
+  @tickets.push(Ticket(number, name, day, case, verdict, replacing?.staff()))
   @next_number += 1
   number
 }
 
 // Where a ticket is in the log, so long as it's still as it was when someone saw it.
 fn Workshop.place_of(self, seen: Ticket) -> Int {
+  claim succeeds == (@tickets.has(seen) and @state(seen) != :replaced)
+  claim if succeeds { 0 <= result < @tickets.size and @tickets[result] == seen }
+
+  if @ticket_after(seen) is some(next) { fail Refusal.ticket_replaced(seen.number, next.number) }
   at = @tickets.find_where(ticket => ticket.number == seen.number)
     else fail Refusal.ticket_withdrawn(seen.number)
   if @tickets[at] != seen { fail Refusal.ticket_changed(seen.number) }

@@ -1,4 +1,5 @@
 import ./helpers { staff }
+import ./microns { Span }
 
 const day = time.Date { year: 2027, month: 1, day: 8 }
 
@@ -126,4 +127,70 @@ test "a blank isn't filled once its spare is promised or gone" {
   workshop.withdraw(number)
   workshop.remove_part(hole.id)
   expect workshop.fill_blank(hole, 102) fails :part_is_taken
+}
+
+// Logs a cut of a hardened pivot from 105 µm, which then stops at 95.
+fn with_short_cut() -> Workshop {
+  var workshop = Workshop()
+  _ = workshop.file(staff(:upper_pivot, 105, :hardened), cut, "", day)
+  workshop.record(copy workshop.tickets[0], Step { day, event: :measured(95) })
+  workshop
+}
+
+const cut = Verdict.rework(Span { low: 90, high: 92 })
+
+fn states(workshop: Workshop) -> List<State> {
+  workshop.tickets.map(ticket => workshop.state(ticket))
+}
+
+test "a ticket is replaced once, and then takes no change until its replacement is withdrawn" {
+  var workshop = with_short_cut()
+  first = copy workshop.tickets[0]
+  expect workshop.file(first.now(), cut, "", day, replacing: first) == 2
+  expect states(workshop) == [:replaced, :to_cut]
+  expect workshop.file(first.now(), cut, "", day, replacing: first) fails :ticket_replaced(1, 2)
+  expect workshop.record(first, Step { day, event: :measured(91) }) fails :ticket_replaced(1, 2)
+  expect workshop.take_back_step(first) fails :ticket_replaced(1, 2)
+  expect workshop.withdraw(1) fails :has_steps(1)
+
+  workshop.withdraw(2)
+  expect workshop.tickets == [first] and states(workshop) == [:to_cut]
+}
+
+test "a replacement can't forget what has been lapped off, or skip the cut" {
+  var workshop = with_short_cut()
+  first = copy workshop.tickets[0]
+  expect workshop.file(
+    staff(:upper_pivot, 95, :hardened),
+    cut,
+    "",
+    day,
+    replacing: first,
+  ) fails :not_next_step
+
+  workshop.take_back_step(first)
+  expect workshop.file(first.now(), cut, "", day, replacing: first) fails :ticket_changed(1)
+  uncut = copy workshop.tickets[0]
+  expect workshop.file(uncut.now(), cut, "", day, replacing: uncut) fails :not_next_step
+}
+
+test "each of a staff's tickets is next to the one before it, whatever is logged in between" {
+  var workshop = with_short_cut()
+  for size in [94, 93] {
+    latest = workshop.tickets.last() else panic("there's a ticket")
+    _ = workshop.file(staff(:length, 2900, :soft), :scrap, "", day)
+    _ = workshop.file(latest.now(), cut, "", day, replacing: latest)
+    workshop.record(copy workshop.tickets[workshop.tickets.size - 1], Step {
+      day,
+      event: :measured(size),
+    })
+  }
+
+  expect states(workshop) == [:replaced, :scrapped, :replaced, :scrapped, :to_cut]
+  expect workshop.tickets.map(ticket => workshop.ticket_after(ticket)?.number else 0)
+    == [3, 0, 5, 0, 0]
+  expect workshop.tickets.map(ticket => workshop.ticket_before(ticket)?.number else 0)
+    == [0, 0, 1, 0, 3]
+  expect workshop.tickets[4].now().lost() == 12
+  expect json.try_decode<Workshop>(json.encode(workshop)) == workshop
 }
