@@ -2,13 +2,14 @@
 import storage
 import ./advice { advise }
 import ./case { Answer, Finish, SpareSize }
-import ./interview { Interview }
+import ./interview { Interview, deciding_again }
 import ./microns { Microns }
 import ./movement { Dimension, StaffDimension }
 import ./questions { Question }
 import ./routes { Route }
 import ./samples { Example }
 import ./shop
+import ./ticket { Ticket }
 
 live store = storage.slot("interview", Interview {}, area: :session)
 
@@ -34,6 +35,15 @@ pub fn save_again() { @store.set(@interview) }
 pub fn load(example: Example) {
   @store.set(Interview { dimension: example.dimension, size: example.size, finish: example.finish })
 }
+
+// Whether deciding this ticket again would throw away the answers of an unfinished interview.
+pub fn is_in_the_way_of(ticket: Ticket) -> Bool {
+  @interview != Interview {}
+    and @interview != deciding_again(ticket)
+    and @stage is not :within_drawing(_, _)
+}
+
+pub fn decide_again(ticket: Ticket) { @store.set(deciding_again(ticket)) }
 
 pub fn choose_dimension(dimension: StaffDimension) {
   @pointed_at = none

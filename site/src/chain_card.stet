@@ -20,7 +20,8 @@ fn status(case: Case, verdict: Verdict, clearance: Clearance) -> Status {
 // Where a dimension's figures come from.
 fn source(case: Case, verdict: Verdict, dimension: Dimension) -> Text {
   if dimension == case.dimension {
-    return if verdict is :rework(_) { "after the cut" } else { "as made" }
+    if verdict is :rework(_) { return "after the cut" }
+    return if case.lost() > 0 { "as cut" } else { "as made" }
   }
 
   if case.reading(verdict, dimension) is none { return "worst case" }

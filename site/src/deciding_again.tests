@@ -1,6 +1,9 @@
 // Staffs that are decided again, after a cut or a refusal.
-import test_tabs { BrowserTab, css }
-import ./steps { heading, measure, offered, open_ticket, recorded, redraw, state, sums, take_back }
+import test_tabs { BrowserTab, css, open_tab }
+import ./steps {
+  enter, fit, heading, measure, offered, open_ticket, open_with, recorded, redraw, sign, state,
+  sums, take_back, told,
+}
 
 with test_tabs
 
@@ -40,4 +43,143 @@ test "closing goes by today's drawing, and goes on naming what was in doubt by t
       "The staff is within its drawing at 95 µm, but upper side shake (3–9 µm) isn't sure to hold.",
     ]
   }
+}
+
+test "a cut that stopped short is decided on what's left of its allowance, and can be put back" {
+  tab = open_lapped_to("95")
+  expect offered(tab) == ["Record it", "Decide again"]
+  tab.click("Decide again")
+  tab.reload()
+  expect heading(tab) == "Lap the upper pivot diameter to 90–92 µm"
+    and state(open_tab("/log")) == "To cut"
+  tab.click("Log it")
+  expect tab.address() == "/log/2" and state(tab) == "To cut" and offered(tab) == ["Record it"]
+
+  tab.click(css("a", text: "Ticket 1"))
+  expect state(tab) == "Replaced" and offered(tab).is_empty()
+  expect not tab.is_visible("Take back") and not tab.is_visible("Withdraw")
+  tab.click("Log")
+  expect state(tab) == "To cut | Replaced"
+    and tab.is_visible("1 of 1 staff kept out of the scrap bin.")
+
+  for button in ["No. 1", css("a", text: "Ticket 2"), "Withdraw", "Withdraw it", "No. 1"] {
+    tab.click(button)
+  }
+
+  expect state(tab) == "To cut" and recorded(tab) == ["Measured 95 µm, with 3–5 µm to come off"]
+  expect offered(tab) == ["Record it", "Decide again"] and tab.is_visible("Take back")
+}
+
+test "what's lapped off adds up over three tickets, and so does the warning" {
+  tab = open_lapped_to("99")
+  for button in ["Decide again", "Log it"] { tab.click(button) }
+  measure(tab, "94")
+  for button in ["Decide again", "Log it"] { tab.click(button) }
+  expect tab.address() == "/log/3" and heading(tab) == "Lap the upper pivot diameter to 90–92 µm"
+  measure(tab, "88")
+  expect tab.texts(css(".caveat"))
+    == ["The staff has lost 2 µm more than its allowance, with 17 µm lapped off in all."]
+}
+
+test "a staff that's cut too far can be paired, and is followed to its fitting" {
+  tab = open_ticket("Lower pivot diameter", "97", "Still soft")
+  measure(tab, "83")
+  expect state(tab) == "To decide"
+  tab.click("Decide again")
+  expect heading(tab) == "Measure the lower jewel hole"
+  enter(tab, "103")
+  expect heading(tab) == "Pair it with lower jewel LJ-1"
+  tab.click("Promise LJ-1 and log it")
+  expect tab.address() == "/log/2" and state(tab) == "To fit"
+  expect sums(tab)[1] == "Lower pivot diameter as cut | −83 | −83"
+  fit(tab)
+  expect state(tab) == "Done" and not tab.is_visible("Withdraw")
+}
+
+test "the interview has the ticket's job and readings but no skip, and only a reading can go" {
+  tab = open_with("Overall length", "3010", "Plated")
+  tab.click("I can't measure it")
+  while heading(tab).starts_with("Measure") {
+    enter(tab, if heading(tab).contains("lower") { "605" } else { "394" })
+  }
+
+  tab.type("Job or serial number, if it has one", "0448")
+  tab.click("Log it")
+  sign(tab, "Refused")
+  tab.click("Decide again")
+  expect tab.texts(css(".answered")) == ["Overall length", "3010 µm 5 µm over", "Plated", "605 µm"]
+  expect tab.count(css(".transcript li button")) == 1
+    and tab.is_visible("Take back the lower endstone depth")
+  while heading(tab).starts_with("Measure") { tab.click("I can't measure it") }
+  expect tab.value("Job or serial number, if it has one") == "0448"
+}
+
+test "a staff that's scrapped in the end counts once, and not as saved" {
+  tab = open_ticket("Upper pivot diameter", "110", "Hardened", readings: ["104"])
+  sign(tab, "Refused")
+  tab.click("Decide again")
+  expect heading(tab) == "Scrap this staff"
+  for button in ["Log it", "Log"] { tab.click(button) }
+  expect state(tab) == "Scrapped | Replaced"
+    and tab.is_visible("0 of 1 staff kept out of the scrap bin.")
+}
+
+test "an unfinished interview is given up only after a yes, and an untouched one needs none" {
+  tab = open_lapped_to("95")
+  for button in [
+    "Next staff",
+    "A plated staff, too long",
+    "Log",
+    "No. 1",
+    "Decide again",
+    "Cancel",
+    "Interview",
+  ] {
+    tab.click(button)
+  }
+
+  expect heading(tab) == "Measure the cock height"
+  for button in ["Log", "No. 1", "Decide again", "Give it up", "ticket 1", "Decide again"] {
+    tab.click(button)
+  }
+
+  expect tab.address() == "/" and heading(tab) == "Lap the upper pivot diameter to 90–92 µm"
+}
+
+test "the interview goes by today's drawing, and leads back to the ticket if that takes the staff" {
+  tab = open_lapped_to("95")
+  tab.click("Decide again")
+  redraw(tab, "Upper pivot diameter 88–92 µm", "91", "93")
+  expect heading(tab) == "Lap the upper pivot diameter to 91–93 µm"
+  redraw(tab, "Upper pivot diameter 91–93 µm", "91", "95")
+  for button in ["its ticket", "Decide again"] { tab.click(button) }
+  expect state(tab) == "Done"
+}
+
+test "of two benches that decide one ticket again, only the first can log" {
+  (first, second) = (open_lapped_to("95"), open_tab("/log/1"))
+  for tab in [first, second] { tab.click("Decide again") }
+  first.click("Log it")
+  expect second.has_text(css(".replacing"), "Ticket 1 has been replaced by ticket 2.")
+  second.click("Log it")
+  expect second.address() == "/"
+    and told(second).contains("Ticket 1 has been replaced by ticket 2.")
+  second.click("Log")
+  expect state(second) == "To cut | Replaced"
+}
+
+test "a replacement is refused if its ticket has had another step, or if it can't be saved" {
+  tab = open_lapped_to("95")
+  tab.click("Decide again")
+  other = open_tab("/log/1")
+  measure(other, "94")
+  tab.click("Log it")
+  expect told(tab).contains("Ticket 1 has changed in the meantime.")
+
+  take_back(other)
+  tab.set_storage_full(true)
+  tab.click("Log it")
+  expect told(tab).contains("nothing has been logged")
+  tab.click("Log")
+  expect state(tab) == "To cut"
 }

@@ -7,7 +7,9 @@ import ./shop
 
 pub view FilingForm(case: Case, verdict: Verdict) {
   fn file() {
-    number = shop.file(case, verdict, bench.interview.job) catch refusal {
+    number = shop.file(
+      case, verdict, bench.interview.job, bench.interview.replacing,
+    ) catch refusal {
       bench.save_again()  // The refusal may call for a reload.
       return toasts.show(refusal.message(), kind: :error, duration: 15s)
     }

@@ -4,6 +4,7 @@ import ./case { Answer, Case, Finish, SpareSize }
 import ./microns { Microns }
 import ./movement { Dimension, Drawing, StaffDimension }
 import ./routes { Route }
+import ./ticket { Ticket }
 
 pub data Interview {
   dimension: StaffDimension? = none,
@@ -16,9 +17,32 @@ pub data Interview {
   chosen: Route? = none,
   // The job or serial number, as far as it's been typed.
   job: Text = "",
+  // The ticket that's being decided again, as it was when this interview began.
+  replacing: Ticket? = none,
 }
 
 pub Interview is Json
+
+// The ticket's readings are still true, but a skip lasts for one interview.
+pub fn deciding_again(ticket: Ticket) -> Interview {
+  claim every drawing: Drawing {
+    match result.stage(drawing) {
+      :weighing(case) => ticket.leads_to(case)
+      else => ticket.is_within(drawing)
+    }
+  }
+
+  var answers = copy ticket.case.answers
+  answers.retain((_, answer) => answer != :skipped)
+  Interview {
+    dimension: ticket.case.dimension,
+    size: ticket.size(),
+    finish: ticket.case.finish,
+    answers,
+    job: ticket.name,
+    replacing: ticket,
+  }
+}
 
 pub type Stage =
   | which_dimension
@@ -51,6 +75,15 @@ pub fn Interview.stage(self, drawing: Drawing) -> Stage {
       }
   }
 
+  // A first interview starts afresh, and a later one forgets neither a cut nor a refusal.
+  claim if result is :weighing(case) {
+    if @replacing is some(ticket) {
+      case.first_size() == ticket.case.first_size() and case.is_refused == ticket.is_refused()
+    } else {
+      case.made is none and not case.is_refused
+    }
+  }
+
   dimension = @dimension else return :which_dimension
   size = @size else return :what_size(dimension)
   if drawing.limits(dimension).has(size) { return :within_drawing(dimension, size) }
@@ -59,7 +92,18 @@ pub fn Interview.stage(self, drawing: Drawing) -> Stage {
     if answer == :skipped { blank } else { none }
   })
 
-  :weighing(Case { drawing, dimension, size, finish, answers: @answers, skipped_blanks })
+  made = @replacing?.case.first_size()
+  is_refused = @replacing?.is_refused() else false
+  :weighing(Case {
+    drawing,
+    dimension,
+    size,
+    finish,
+    answers: @answers,
+    skipped_blanks,
+    made,
+    is_refused,
+  })
 }
 
 // The size and the choice of route go with their dimension. The other measurements are still true.

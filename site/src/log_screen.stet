@@ -32,7 +32,7 @@ fn entry(ticket: Ticket) -> Entry {
     dimension: case.dimension.label,
     size: "{case.size} µm, {deviation(case.size, case.drawing.limits(case.dimension))}",
     verdict: stamp(ticket.verdict),
-    state: ticket.progress().label,
+    state: shop.state(ticket).label,
     spare: if ticket.verdict is :pair(spare) { spare.tag } else { "" },
   }
 }
@@ -52,7 +52,8 @@ view LogScreen() at "/log" in Layout {
     data_table.column("day", "Date"),
   ]
   live table = data_table.table(shop.tickets.reversed().map(entry), row => "{row.number}", @columns)
-  live saved = shop.tickets.count(ticket => ticket.verdict != :scrap)
+  live staffs = shop.tickets.filter(ticket => shop.state(ticket) != :replaced)
+  live saved = @staffs.count(ticket => ticket.verdict != :scrap)
 
   <title>"Log · Rework, Pair or Scrap"</title>
   <main class="flow">
@@ -67,7 +68,7 @@ view LogScreen() at "/log" in Layout {
           </p>
         } else {
           <p>
-            "{@saved} of {shop.tickets.size.with_noun("staff", "staffs")} kept out of the scrap bin."
+            "{@saved} of {@staffs.size.with_noun("staff", "staffs")} kept out of the scrap bin."
           </p>
         }
       </hgroup>
@@ -84,7 +85,7 @@ view LogScreen() at "/log" in Layout {
               }
               "state" => {
                 ticket = shop.ticket(row.number) else return
-                <StateBadge state={ticket.progress()}/>
+                <StateBadge state={shop.state(ticket)}/>
               }
               "day" => "{locale.date(row.day)}"
               else => "{@table.cell_text(row, field)}"

@@ -1,7 +1,9 @@
 // The controls for what a ticket is waiting for. They aren't printed.
+import router
 import unicode
 import widgets/dialog
 import widgets/toasts
+import ./bench
 import ./case { StockPart }
 import ./refusal { Refusal }
 import ./shop
@@ -16,6 +18,7 @@ fn record(ticket: Ticket, event: Event) {
 }
 
 pub view NextStep(ticket: Ticket) {
+  if shop.state(ticket) == :replaced { return }
   match ticket.progress() {
     :to_approve => <Approval ticket={ticket}/>
     :to_cut => <Reading ticket={ticket}/>
@@ -23,7 +26,7 @@ pub view NextStep(ticket: Ticket) {
     else => {}
   }
 
-  if ticket.can_decide_again() and ticket.is_within(shop.drawing) { <DecideAgain ticket={ticket}/> }
+  if ticket.can_decide_again() { <DecideAgain ticket={ticket}/> }
 }
 
 // This isn't a form, since Enter in the name would then count as an approval.
@@ -74,10 +77,31 @@ view Fitting(ticket: Ticket, spare: StockPart) {
 }
 
 view DecideAgain(ticket: Ticket) {
+  fn decide() {
+    seen = copy ticket
+    if seen.is_within(shop.drawing) { return record(seen, :closed(shop.drawing)) }
+    if bench.is_in_the_way_of(seen) {
+      is_sure = await dialog.confirm(
+        "Give up the interview that's under way?",
+        detail: "It hasn't been logged, so its answers will be lost.",
+        accept: "Give it up",
+        is_destructive: true,
+      )
+      if not is_sure { return }
+    }
+
+    bench.decide_again(seen)
+    router.push("/")
+  }
+
   <section class="sheet next-step screen-only">
     <p>
-      "At {ticket.size()} µm it's within today's drawing, so deciding again will close this ticket."
+      if ticket.is_within(shop.drawing) {
+        "At {ticket.size()} µm it's within today's drawing, so deciding again will close this ticket."
+      } else {
+        "A new interview can start from the staff as it is now, at {ticket.size()} µm."
+      }
     </p>
-    <button on.click={record(ticket, :closed(shop.drawing))}>"Decide again"</button>
+    <button on.click={await decide()}>"Decide again"</button>
   </section>
 }

@@ -63,6 +63,11 @@ pub view WithinDrawingCard(dimension: StaffDimension, size: Microns) {
     <p>
       "The drawing allows {shop.drawing.limits(dimension).label()}, so {size} µm is a good size."
     </p>
+    if bench.interview.replacing is some(ticket) {
+      <p>
+        "Deciding again on " <a href="/log/{ticket.number}">"its ticket"</a> " will now close it."
+      </p>
+    }
     <button class="primary" on.click={bench.start_over()}>"Check another staff"</button>
   </section>
 }

@@ -8,7 +8,7 @@ import ./microns { Microns }
 import ./movement { Allowance, Dimension, Drawing }
 import ./refusal { Refusal }
 import ./samples { sample_workshop }
-import ./ticket { Event, Step, Ticket }
+import ./ticket { Event, State, Step, Ticket }
 import ./workshop { Workshop }
 
 // Earlier versions saved it here. That copy is only read, and stands in until the first change.
@@ -41,14 +41,26 @@ pub fn spare(id: Int) -> StockPart? { @stock.first_where(part => part.id == id) 
 
 pub fn ticket_holding(id: Int) -> Ticket? { @store.value.ticket_holding(id) }
 
+pub fn state(ticket: Ticket) -> State { @store.value.state(ticket) }
+
+pub fn ticket_before(ticket: Ticket) -> Ticket? { @store.value.ticket_before(ticket) }
+
+pub fn ticket_after(ticket: Ticket) -> Ticket? { @store.value.ticket_after(ticket) }
+
+// What has become of a ticket, if it's no longer as it was seen.
+pub fn change_since(seen: Ticket) -> Refusal? {
+  _ = @store.value.place_of(seen) catch refusal { return refusal }
+  none
+}
+
 fn today() -> time.Date {
   now = Clock.now()
   locale.local_date(now) else time.date(now)
 }
 
-pub fn file(case: Case, verdict: Verdict, name: Str) -> Int {
+pub fn file(case: Case, verdict: Verdict, name: Str, replacing: Ticket?) -> Int {
   day = today()
-  number = @store.change(workshop => workshop.file(case, verdict, name, day))
+  number = @store.change(workshop => workshop.file(case, verdict, name, day, replacing: replacing))
 
   // A promise that only this tab knows of could be made again, so it's taken back. If another
   // tab saves next, this slot goes on failing until a reload. Only `set` could end that sooner, and

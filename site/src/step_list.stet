@@ -47,7 +47,9 @@ pub view StepList(ticket: Ticket) {
       <li>
         <span class="day">{locale.date(step.day)}</span>
         <strong>{event_label(ticket, step.event)}</strong>
-        if at == ticket.steps.size - 1 and not ticket.is_fitted() {
+        if at == ticket.steps.size - 1
+            and not ticket.is_fitted()
+            and shop.state(ticket) != :replaced {
           <button class="ghost small end screen-only" on.click={await take_back(step.event)}>
             <Icon name={icons.undo_2}/>"Take back"
           </button>

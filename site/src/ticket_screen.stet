@@ -46,10 +46,16 @@ view TicketScreen(number: Int) at "/log/{number}" in Layout {
 view TicketBar(ticket: Ticket) {
   fn withdraw() {
     number = ticket.number
-    detail = if ticket.verdict is :pair(spare) {
+    outcome = if ticket.verdict is :pair(spare) {
       "The {spare_name(spare)} will be free for another staff, so make sure that it's in the drawer."
     } else {
       "It will be removed from the log."
+    }
+
+    detail = if shop.ticket_before(ticket) is some(before) {
+      "{outcome} Ticket {before.number} will be put back as it was."
+    } else {
+      outcome
     }
 
     if await dialog.confirm(
@@ -65,7 +71,7 @@ view TicketBar(ticket: Ticket) {
 
   <header class="row">
     <h2>"Ticket {ticket.number}"</h2>
-    <StateBadge state={ticket.progress()}/>
+    <StateBadge state={shop.state(ticket)}/>
     <div class="row end screen-only">
       if ticket.steps.is_empty() {
         <button class="ghost" on.click={await withdraw()}>
@@ -90,6 +96,16 @@ view Facts(ticket: Ticket) {
     <div><dt>"Drawing"</dt><dd>{limits.label()}</dd></div>
     <div><dt>"Finish"</dt><dd>{finish_label(case.finish)}</dd></div>
     <div><dt>"Logged"</dt><dd>{locale.date(ticket.day)}</dd></div>
+    if shop.ticket_before(ticket) is some(before) {
+      <div>
+        <dt>"Replaces"</dt><dd><a href="/log/{before.number}">"Ticket {before.number}"</a></dd>
+      </div>
+    }
+    if shop.ticket_after(ticket) is some(after) {
+      <div>
+        <dt>"Replaced by"</dt><dd><a href="/log/{after.number}">"Ticket {after.number}"</a></dd>
+      </div>
+    }
   </dl>
   if ticket.progress() == :to_approve { <p class="signature">"Approved by, and date"</p> }
 }

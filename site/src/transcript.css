@@ -1,5 +1,6 @@
 .transcript ol { display: contents; }
 .transcript { display: flex; flex-wrap: wrap; align-items: center; gap: 0.5rem; }
+.replacing { width: 100%; margin: 0; }
 
 li {
   display: grid;

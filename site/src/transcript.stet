@@ -1,28 +1,48 @@
-// The answers so far. Any of them can be taken back, and is asked again if it still matters.
+// The answers so far. Any of them can be taken back, and is asked again if it still matters, except
+// for those that describe a staff that's being decided again.
 import icons { Icon }
 import ./bench
 import ./case { Answer }
 import ./questions { Question }
 import ./reasons { route_label }
 import ./shop
+import ./ticket { Ticket }
 import ./words { asked_for, capitalized, deviation, finish_label }
 
 pub view Transcript() {
+  is_fixed = bench.interview.replacing is not none
+
   <section class="transcript" aria-label="Your answers">
+    if bench.interview.replacing is some(ticket) { <Replacing ticket={ticket}/> }
     <ol>
       if bench.interview.dimension is some(dimension) {
-        <Line label="Off size" about="the dimension" on.undo={bench.take_back_dimension()}>
+        <Line
+          label="Off size"
+          about="the dimension"
+          is_fixed={is_fixed}
+          on.undo={bench.take_back_dimension()}
+        >
           {dimension.label}
         </Line>
         if bench.interview.size is some(size) {
-          <Line label="Measures" about="the size" on.undo={bench.set_size(none)}>
+          <Line
+            label="Measures"
+            about="the size"
+            is_fixed={is_fixed}
+            on.undo={bench.set_size(none)}
+          >
             "{size} µm "
             <small>{deviation(size, shop.drawing.limits(dimension))}</small>
           </Line>
         }
       }
       if bench.interview.finish is some(finish) {
-        <Line label="Finish" about="the finish" on.undo={bench.set_finish(none)}>
+        <Line
+          label="Finish"
+          about="the finish"
+          is_fixed={is_fixed}
+          on.undo={bench.set_finish(none)}
+        >
           {finish_label(finish)}
         </Line>
       }
@@ -54,6 +74,25 @@ pub view Transcript() {
   </section>
 }
 
+view Replacing(ticket: Ticket) {
+  link = "ticket {ticket.number}"
+
+  if shop.change_since(ticket) is some(refusal) {
+    <p class="alert danger replacing" role="alert">
+      <span>
+        "{refusal.message()} This interview can't be logged. "
+        <a href="/log/{ticket.number}">"See {link}"</a> "."
+      </span>
+    </p>
+  } else {
+    <p class="replacing">
+      "Deciding again on "
+      <a href="/log/{ticket.number}">{link}</a>
+      ", which stays as it is until this is logged."
+    </p>
+  }
+}
+
 view AnswerLine(question: Question, answer: Answer, on.undo) {
   name = asked_for(question)
   limits = shop.drawing.limits(question.dimension)
@@ -69,17 +108,19 @@ view AnswerLine(question: Question, answer: Answer, on.undo) {
   </Line>
 }
 
-view Line(label: Str, about: Str, children: view(), on.undo) {
+view Line(label: Str, about: Str, children: view(), on.undo, is_fixed: Bool = false) {
   <li>
     <span class="asked">{label}</span>
     <span class="answered">children()</span>
-    <button
-      class="ghost icon small"
-      aria-label="Take back {about}"
-      data-tip="Take back {about}"
-      on.click={on.undo()}
-    >
-      <Icon name={icons.x}/>
-    </button>
+    if not is_fixed {
+      <button
+        class="ghost icon small"
+        aria-label="Take back {about}"
+        data-tip="Take back {about}"
+        on.click={on.undo()}
+      >
+        <Icon name={icons.x}/>
+      </button>
+    }
   </li>
 }

@@ -261,7 +261,7 @@ pub fn Workshop.file(
 }
 
 // Where a ticket is in the log, so long as it's still as it was when someone saw it.
-fn Workshop.place_of(self, seen: Ticket) -> Int {
+pub fn Workshop.place_of(self, seen: Ticket) -> Int {
   claim succeeds == (@tickets.has(seen) and @state(seen) != :replaced)
   claim if succeeds { 0 <= result < @tickets.size and @tickets[result] == seen }
 
