@@ -3,6 +3,7 @@ import ./advice { Advice, advise }
 import ./case { Case, StockPart }
 import ./microns { SmallSpan, exactly }
 import ./questions { Question }
+import ./restrictions { Restriction, to_blame }
 import ./routes { Route }
 
 // A route that's `likely` needs more measurements after this one.
@@ -54,4 +55,14 @@ pub fn forecast(
   }
 
   bands
+}
+
+// The restrictions without which some reading would lead elsewhere.
+pub fn behind_forecast(
+  case: Case,
+  stock: List<StockPart>,
+  question: Question,
+  chosen: Route?,
+) -> List<Restriction> {
+  to_blame(case, tried => forecast(tried, stock, question, chosen))
 }

@@ -1,10 +1,11 @@
 // Shows why a measurement is worth taking, by where each reading would lead.
 import ./bench
 import ./case { Case }
-import ./forecast { Band, Outlook, forecast }
+import ./forecast { Band, Outlook, behind_forecast, forecast }
 import ./questions { Question }
 import ./reasons { route_label }
 import ./shop
+import ./words { restriction_note }
 
 fn outlook_label(outlook: Outlook) -> Text {
   match outlook {
@@ -23,6 +24,7 @@ table tone(outlook: Outlook) -> Literal {
 
 pub view ForecastStrip(case: Case, question: Question) {
   live bands = forecast(case, shop.free_stock, question, bench.interview.chosen)
+  live blamed = behind_forecast(case, shop.free_stock, question, bench.interview.chosen)
 
   if @bands.is_empty() { return }
   <div class="forecast">
@@ -43,5 +45,6 @@ pub view ForecastStrip(case: Case, question: Question) {
         }
       </ol>
     }
+    for restriction in @blamed { <p>{restriction_note(case, restriction)}</p> }
   </div>
 }

@@ -1,8 +1,9 @@
 // Says how each route stands, and why.
 import ./case { Case }
 import ./questions { question_about }
+import ./restrictions { behind_route }
 import ./routes { Route, Standing }
-import ./words { asked_for, capitalized, headline, spare_name }
+import ./words { asked_for, capitalized, headline, notes, restriction_note, spare_name }
 
 pub table route_label(route: Route) -> Str {
   :rework or :rework_anyway => "Rework"
@@ -18,6 +19,14 @@ pub table standing_label(standing: Standing) -> Str {
 }
 
 pub fn reason(case: Case, route: Route, standing: Standing) -> Text {
+  said = plain_reason(case, route, standing)
+
+  // These have said already what's to blame.
+  if standing == :closed(none) and route != :part_way { return said }
+  ([said] + notes(case, behind_route(case, route))).join(" ")
+}
+
+fn plain_reason(case: Case, route: Route, standing: Standing) -> Text {
   proviso = if route == :rework_anyway {
     " The movement would still have to be put right, so this is advised only if no other route works."
   } else {
@@ -44,6 +53,8 @@ pub fn reason(case: Case, route: Route, standing: Standing) -> Text {
     :closed(some(_)) => "No measurement that's left could show that every clearance holds."
     :closed(none) if route == :pair =>
       "The drawer has no free spare that shares a chain with this dimension."
+    :closed(none) if route == :as_is => restriction_note(case, :refusal)
+    :closed(none) if route == :part_way => "No cut short of the drawing is allowed."
     :closed(none) => why_no_cut(case)
   }
 }
@@ -57,6 +68,14 @@ fn why_no_cut(case: Case) -> Text {
 
   if case.finish == :plated {
     return "It's plated, and a cut would break through the plating."
+  }
+
+  if case.can_cut_to(nearest) {
+    return "Another of its sizes is outside the drawing too. {restriction_note(case, :refusal)}"
+  }
+
+  if case.lost() > 0 {
+    return "It's hardened, and it takes {depth} µm to reach the drawing. {restriction_note(case, :lapping)}"
   }
 
   "It's hardened, so only {case.drawing.lapping_allowance} µm can come off, and it takes {depth} µm to reach the drawing."

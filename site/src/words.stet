@@ -3,6 +3,7 @@ import ./case { Case, Finish, StockPart, Verdict }
 import ./microns { Microns, SmallSpan }
 import ./movement { Dimension, SizeLimits, StaffDimension }
 import ./questions { Question }
+import ./restrictions { Restriction, behind_verdict }
 
 pub table how_to_measure(dimension: Dimension) -> Str {
   :upper_pivot or :lower_pivot                => "Across the straight part of the pivot, clear of the cone."
@@ -75,23 +76,45 @@ pub fn headline(case: Case, verdict: Verdict) -> Text {
   }
 }
 
+pub fn restriction_note(case: Case, restriction: Restriction) -> Text {
+  match restriction {
+    :lapping => {
+      left = if case.allowance_left() > 0 { "only {case.allowance_left()} µm" } else { "nothing" }
+      "{case.lost()} µm has already been lapped off, which leaves {left} of the {case.drawing.lapping_allowance} µm allowance."
+    }
+    :refusal => "Since approval was refused for this staff, nothing that needs it can be advised."
+  }
+}
+
+pub fn notes(case: Case, blamed: [Restriction]) -> List<Text> {
+  blamed.map(restriction => restriction_note(case, restriction))
+}
+
 pub fn explanation(case: Case, verdict: Verdict) -> Text {
+  blamed = behind_verdict(case, verdict)
   holds = "every clearance that's affected holds, even at the worst case."
   reason = match verdict {
     :rework(target) => rework_explanation(case, target)
     :as_is => "It's outside its drawing, but {holds}"
     :pair(spare) => "With that {spare.part.label} from the drawer, {holds}"
-    :scrap => return scrap_explanation(case.finish)
+    :scrap => return (notes(case, blamed) + [scrap_explanation(case.finish, blamed)]).join(" ")
   }
 
   is_matched = case.answers.any(
     (dimension, answer) => answer is :measured(_) and not verdict.replaces(dimension)
   )
-  if is_matched { "{reason} Keep it with the movement that you measured." } else { reason }
+  advice = if is_matched { "{reason} Keep it with the movement that you measured." } else { reason }
+  ([advice] + notes(case, blamed)).join(" ")
 }
 
-fn scrap_explanation(finish: Finish) -> Text {
-  tried = "It can't be shown to work as it is, after a cut toward its drawing, or with any one free spare."
+fn scrap_explanation(finish: Finish, blamed: [Restriction]) -> Text {
+  ways = if blamed.has(:refusal) {
+    "after a cut that needs no approval"
+  } else {
+    "as it is, after a cut toward its drawing"
+  }
+
+  tried = "It can't be shown to work {ways}, or with any one free spare."
   if finish == :plated { return tried }
   "{tried} A cut past the drawing, or a cut together with a spare, wasn't tried."
 }

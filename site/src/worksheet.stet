@@ -4,6 +4,7 @@ import ./advice { Advice }
 import ./case { Case, StockPart }
 import ./chain_card { ChainCards }
 import ./reasons { reason, route_label, standing_label }
+import ./restrictions { behind_route }
 import ./routes { Route, Standing, standing }
 
 // One for each route, in their order.
@@ -18,9 +19,10 @@ pub view Worksheet(case: Case, stock: List<StockPart>, advice: Advice, on.choose
 
   fn standing_of(route: Route) -> Standing { @standings[Int(route)] }
 
-  // A partial cut is worth a tab only if there's one to try and a full cut won't do.
-  live has_part_way =
-    standing_of(:rework) is not :works(_) and standing_of(:part_way) != :closed(none)
+  // A partial cut is worth a tab only if a full cut won't do, and there's one to try, or there
+  // would be but for the staff's earlier tickets.
+  live has_part_way = standing_of(:rework) is not :works(_)
+    and (standing_of(:part_way) != :closed(none) or not behind_route(case, :part_way).is_empty())
 
   // The last resort takes the tab of a rework that's ruled out, for as long as it may be advised.
   live has_last_resort = @advised == :rework_anyway
