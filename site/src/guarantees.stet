@@ -8,6 +8,8 @@ import ./questions {
   answers_never_break_a_chain, becomes, is_given_up, follows, hopeless_stays_hopeless,
 }
 import ./routes { Route, is_mate }
+import ./ticket { Ticket }
+import ./workshop { Workshop }
 
 // A real watch, in which every dimension has just one size.
 pub type Watch = Map<Dimension, Microns>
@@ -235,12 +237,50 @@ pub proof fn no_off_size_staff_goes_in_unapproved(
 // Once approval has been refused, a staff is saved only by a pairing, or by a cut that leaves every
 // size of it within its drawing. Nor is anyone sent to measure for anything else.
 pub proof fn a_refusal_stands(case: Case, stock: [StockPart], chosen: Route?) {
-  require case.is_refused and not is_as_drawn(case, case.dimension, case.size)
+  require case.is_refused
   claim match advise(case, stock, chosen: chosen) {
     :save(_, verdict) => not case.needs_approval(verdict)
     :ask(route, _) =>
       route == :pair or (route is :rework | :rework_anyway and is_otherwise_as_drawn(case))
     :scrap => true
+  }
+
+  match advise(case, stock, chosen: chosen) {
+    :save(route, verdict) => only_standard_cuts_are_left(case, stock, route, verdict)
+    :ask(route, _) => {
+      prove every verdict: Verdict {
+        if routes.is_possible(case, stock, route, verdict) {
+          route == :pair or (route is :rework | :rework_anyway and is_otherwise_as_drawn(case))
+        }
+      } by {
+        only_standard_cuts_are_left(case, stock, route, verdict)
+      }
+    }
+    :scrap => {}
+  }
+}
+
+proof fn only_standard_cuts_are_left(
+  case: Case,
+  stock: [StockPart],
+  route: Route,
+  verdict: Verdict,
+) {
+  require case.is_refused
+  claim if routes.is_possible(case, stock, route, verdict) {
+    not case.needs_approval(verdict)
+      and (route == :pair or (route is :rework | :rework_anyway and is_otherwise_as_drawn(case)))
+  }
+
+  // Neither end of the target needs approval, so nothing between them does.
+  if verdict is :rework(target) and routes.is_possible(case, stock, route, verdict) {
+    prove routes.is_target(case, route, target.low) and routes.is_target(case, route, target.high)
+    prove every d: Dimension {
+      if d.part == :staff {
+        case.drawing.limits(d).covers(case.span(:rework(exactly(target.low)), d))
+          and case.drawing.limits(d).covers(case.span(:rework(exactly(target.high)), d))
+      }
+    }
   }
 }
 
@@ -452,4 +492,70 @@ proof fn a_spare_changes_only_its_own_chains(case: Case, spare: StockPart, c: Cl
     prove chain.sum(link => most(link, case.span(:pair(spare), link.dimension)))
       == chain.sum(link => most(link, case.span(:as_is, link.dimension)))
   }
+}
+
+// Of all the tickets of any one staff, there's just one that isn't Replaced.
+pub proof fn a_staff_has_one_live_ticket(workshop: Workshop, ticket: Ticket) {
+  require workshop.tickets.has(ticket)
+
+  spec tickets = workshop.tickets
+  claim any at in 0..tickets.size { is_live_for(workshop, ticket, at) }
+  claim every one in 0..tickets.size {
+    every other in 0..one {
+      not (is_live_for(workshop, ticket, one) and is_live_for(workshop, ticket, other))
+    }
+  }
+
+  if tickets.filter(it => it.staff() == ticket.staff()).max_by(it => it.number) is some(latest) {
+    prove workshop.state(latest) != :replaced
+  }
+}
+
+spec fn is_live_for(workshop: Workshop, ticket: Ticket, at: Int) -> Bool {
+  0 <= at < workshop.tickets.size
+    and workshop.tickets[at].staff() == ticket.staff()
+    and workshop.state(workshop.tickets[at]) != :replaced
+}
+
+// If a ticket has the verdict that was advised for its case, its cut keeps within the allowance,
+// counted from the size on its staff's first ticket. And it needs no approval if any earlier ticket
+// of that staff's was refused it.
+pub proof fn later_tickets_keep_to_earlier_ones(
+  workshop: Workshop,
+  earlier: Ticket,
+  later: Ticket,
+  stock: [StockPart],
+  chosen: Route?,
+  size: Int,
+) {
+  require any ticket in workshop.tickets { identical(ticket, earlier) }
+  require any ticket in workshop.tickets { identical(ticket, later) }
+  require later.staff() == earlier.staff() and later.number > earlier.number
+  require advise(later.case, stock, chosen: chosen) is :save(_, advised)
+    and identical(advised, later.verdict)
+  claim if earlier.case.finish == :hardened
+      and earlier.case.made is none
+      and later.verdict is :rework(target)
+      and target.has(size) {
+    (size - earlier.case.size).abs() <= later.case.drawing.lapping_allowance
+  }
+
+  claim if any step in earlier.steps { step.event is :refused(_) } {
+    not later.case.needs_approval(later.verdict)
+  }
+
+  if later.verdict is :rework(target) and target.has(size) {
+    a_rework_only_removes_metal(later.case, stock, chosen, size)
+  }
+
+  if later.case.is_refused { a_refusal_stands(later.case, stock, chosen) }
+}
+
+// No interview can be offered a spare that has been fitted.
+pub proof fn a_fitted_spare_is_gone(workshop: Workshop, ticket: Ticket, id: Int) {
+  require (any logged in workshop.tickets { identical(logged, ticket) })
+    and ticket.is_fitted()
+    and ticket.promises(id)
+  claim every part in workshop.stock { part.id != id }
+  claim every part in workshop.free_stock() { part.id != id }
 }

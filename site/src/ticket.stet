@@ -38,6 +38,16 @@ pub type Ticket {
   // The number of this staff's first ticket, if that's another.
   pub readonly first_ticket: Int? = none,
 }
+  // No step is out of its place, and a cut that needs approval is read only after it has had it.
+  claim every at, step in @steps {
+    match step.event {
+      :approved(_) | :refused(_) => at == 0
+      :measured(_) => @verdict is :rework(_)
+        and (if @case.needs_approval(@verdict) { @steps[0].event is :approved(_) })
+      :fitted => @steps.size == 1 and @verdict is :pair(_)
+      :closed(_) => at == @steps.size - 1
+    }
+  }
 
 pub Ticket is Json
 
