@@ -1,6 +1,8 @@
 import test_tabs { BrowserTab, css, open_tab }
 import ./movement { Part }
-import ./steps { describe, enter, heading, open_with_blanks, promise_jewel, state }
+import ./steps {
+  describe, enter, heading, open_with_blanks, promise_jewel, measure, open_ticket, sign, state,
+}
 
 with test_tabs
 
@@ -24,6 +26,23 @@ test "a question about the spare with the widest tag fits a phone" {
   describe(tab, "Upper pivot diameter", "95", "Plated")
   tab.click("I can't measure it")
   expect heading(tab).ends_with("WWW") and not tab.overflows_horizontally(css("html"))
+}
+
+test "so does a ticket that's signed with a long name, cut and decided again" {
+  tab = open_ticket("Upper pivot diameter", "110", "Hardened", readings: ["104"])
+  tab.resize(360, 740)
+  sign(tab, "Approved", name: "W".repeat(200))
+  measure(tab, "102")
+  expect not tab.overflows_horizontally(css("html"))
+  tab.click("Decide again")
+  expect heading(tab).starts_with("Pair it") and not tab.overflows_horizontally(css("html"))
+}
+
+test "a ticket that's waiting for a reading still opens at its verdict" {
+  tab = open_tab("/")
+  tab.resize(360, 500)
+  for button in ["A fat pivot, still soft", "Log it"] { tab.click(button) }
+  expect tab.is_focused(css("h1")) and tab.bounding_box(css(".state")).y >= 0.0
 }
 
 test "an unknown address leads back to the interview" {

@@ -5,6 +5,7 @@ import widgets/dialog
 import widgets/toasts
 import ./bench
 import ./case { StockPart }
+import ./microns { Span }
 import ./refusal { Refusal }
 import ./shop
 import ./size_form { SizeForm }
@@ -21,7 +22,7 @@ pub view NextStep(ticket: Ticket) {
   if shop.state(ticket) == :replaced { return }
   match ticket.progress() {
     :to_approve => <Approval ticket={ticket}/>
-    :to_cut => <Reading ticket={ticket}/>
+    :to_cut => if ticket.verdict is :rework(target) { <Reading ticket={ticket} target={target}/> }
     :to_fit => if ticket.verdict is :pair(spare) { <Fitting ticket={ticket} spare={spare}/> }
     else => {}
   }
@@ -43,15 +44,17 @@ view Approval(ticket: Ticket) {
   </section>
 }
 
-view Reading(ticket: Ticket) {
+// The field leaves the focus on the verdict, or a phone would scroll past the ticket's warnings.
+view Reading(ticket: Ticket, target: Span) {
   dimension = ticket.case.dimension
 
   <section class="sheet next-step screen-only">
     <h2>"What does the {noun(dimension)} measure now?"</h2>
-    <p class="muted">{how_to_measure(dimension)}</p>
+    <p class="muted">"{how_to_measure(dimension)} The target is {target.label()}."</p>
     <SizeForm
       limits={ticket.case.drawing.limits(dimension)}
       accept="Record it"
+      takes_focus={false}
       on.size={record(ticket, :measured(value))}
     />
   </section>

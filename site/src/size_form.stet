@@ -6,6 +6,7 @@ pub view SizeForm(
   limits: SmallSpan,
   on.size: Microns,
   accept: Str = "Next",
+  takes_focus: Bool = true,
   children: view() = view() {},
 ) {
   var typed = ""
@@ -29,7 +30,7 @@ pub view SizeForm(
         id="reading"
         inputmode="decimal"
         autocomplete="off"
-        autofocus
+        autofocus={takes_focus}
         placeholder="µm or mm"
         aria-describedby="reading-note"
         aria-invalid={@problem is not none}

@@ -144,6 +144,7 @@ test "a cut that needs approval takes no reading until it has it, and goes by it
   expect offered(tab) == ["Approved", "Refused"]
   sign(tab, "Approved")
   expect offered(tab) == ["Record it"]
+    and tab.has_text(css(".next-step"), "The target is 95–99 µm.")
   tab.set_printing(true)
   expect not tab.is_visible("Record it")
   tab.set_printing(false)

@@ -14,6 +14,7 @@ li {
   line-height: 1.3;
 }
 
+li:not(:has(button)) { grid-template-columns: auto; padding-inline-end: 0.7rem; }
 li button { grid-area: 1 / 2 / span 2; align-self: center; }
 .asked { font-size: 0.75rem; color: var(--muted-foreground); }
 .answered { font-weight: 600; }
