@@ -88,7 +88,7 @@ its latest ticket: it's saved unless that one is Scrapped.
   uses today's drawing and drawer. Logging it makes a new ticket, and only then is the old one Replaced.
 - In that interview, all that has been lapped off counts against the allowance. Once approval has been
   refused, nothing that needs it is advised, asked about or open to choice. The verdict, the forecast
-  and the working name either of these where it changes what they'd otherwise say.
+  and the working name either of these where it has narrowed a cut or closed a route.
 - The latest step can be taken back after a yes, unless it's a fitting or the ticket is Replaced.
   Closing a ticket counts as a step. A ticket that has a step can't be withdrawn, and withdrawing one
   that replaced another puts that one back as it was.
@@ -108,12 +108,16 @@ About the advice, for any limits, answers and drawer (site/src/guarantees.stet a
 - **That pass is no stricter than it has to be.** If a verdict fails it, there's a watch that agrees
   with every reading and has such a clearance outside its limits.
 - **A rework only removes metal,** never from a plated staff, and from a hardened one no more than
-  the allowance.
+  the allowance, counted from the size that it was made to.
+- **After a refusal, no verdict needs approval,** whatever route you choose. A question is then asked
+  only for a pairing, or for a cut that would leave every measured size of the staff within its drawing.
 - **A staff that stays outside its drawing needs approval,** unless it's paired. That goes for every
   size of it that was measured, on either side. One that a cut leaves wholly within it doesn't.
 - **Scrap comes after every other route.** It's advised only if no unskipped measurements, of the
   movement or of a spare's blanks, could make the staff pass with readings within their limits: as it
-  is, with any one free spare, or after a cut toward its drawing.
+  is, with any one free spare, or after a cut toward its drawing. Here and in the next three, a cut has
+  to be within what's left of the allowance. After a refusal, they leave out whatever needs approval,
+  and any spare that the rules above wouldn't try, which would only be a way to use the staff as it is.
 - **A fault in another chain doesn't scrap a staff that a cut could make standard.** That's scrapped
   only if, in the same sense, the clearances that share the dimension couldn't all hold.
 - **A clearance is left in doubt only in place of scrap,** whatever route you choose.
@@ -124,24 +128,36 @@ About the advice, for any limits, answers and drawer (site/src/guarantees.stet a
 About the interview and the drawing (interview.stet and limits.stet):
 
 - **A staff is judged just when it's outside its drawing** and has been described, and on just this
-  interview's answers and skips.
+  interview's answers and skips. A first interview has no history. Deciding again starts from the
+  ticket's dimension, latest size and finish, and keeps its first size and any refusal.
 - **Taking back an answer about the movement or a spare drops that answer and no other.**
 - **Changing one pair of limits changes no other,** and a change that's refused changes nothing.
 
-About the drawer and the log (workshop.stet and app.stet):
+About the drawer and the log (ticket.stet, workshop.stet, guarantees.stet and app.stet):
 
-- **No two tickets promise the same spare,** a promised spare stays in the drawer, and the free
-  spares are just those that aren't promised.
+- **No two tickets promise the same spare,** a promised spare stays in the drawer until it's fitted,
+  and the free spares are just those that aren't promised.
+- **A fitting is final.** Its ticket never changes or leaves the log, and its spare is never in the
+  drawer again. Leaving it out of a scrap verdict's warnings is only tested.
 - **A promised spare's sizes never change.**
 - **Logging adds one ticket,** with the verdict that it was given and a number that's never been used.
-  The log refuses it just if the drawing has changed, or the spare has changed, gone or been promised.
-- **Withdrawing takes out that ticket alone,** and frees its spare and no other. Nothing else removes
-  or rewrites a ticket.
+  The log refuses it just if the drawing has changed, or the spare has changed, gone or been promised,
+  or if it would replace a ticket that has changed, gone or been replaced, can't be decided again, or
+  doesn't describe this staff.
+- **Withdrawing takes out that ticket alone,** and frees its spare and no other. It's refused just if
+  the ticket has a step. Nothing else removes a ticket, and nothing rewrites a verdict or its sums.
+- **A step is added to one ticket, or taken off its end,** and only if the ticket is still as it was
+  seen. A reading always shows metal taken off, and comes after any approval that its cut needs. Which
+  other steps are accepted, and the state that each leads to, are only tested.
+- **A staff has just one ticket that isn't Replaced,** and one that's Replaced doesn't change.
+- **A staff's later tickets keep to its earlier ones.** If one has the verdict that was advised, its
+  cut ends within that day's allowance of the size on the first ticket, and it needs no approval if any
+  earlier one was refused.
 - **Adding or removing a spare leaves the others alone.**
 - **A reading fills one blank of one free spare,** and never replaces a size. Taking it back blanks
   just that size, and only if the spare is free and still has that reading.
-- **The page gets a yes first** before it withdraws a logged ticket, removes spares or restores the
-  standard drawing. This relies on Stet's model of a page, which is experimental.
+- **The page gets a yes first** before it withdraws a logged ticket, records a fitting, takes back a
+  step, removes spares or restores the standard drawing. This relies on Stet's model of a page, which is experimental.
 
 ### Where the proofs stop
 
@@ -155,9 +171,10 @@ About the drawer and the log (workshop.stet and app.stet):
   differ. That doesn't cover Stet's libraries, such as storage and the widgets, or show that the rest
   of the page's code ends. No proof covers running out of memory, or how long anything takes.
 - **The drawer's and the log's rules are about one saved workshop.** They hold after every change,
-  and those about promises, ids and numbers are checked at run time when it's read back. One that
-  can't be read is replaced by the samples, or by an earlier version's copy, with a warning that
-  stays until it's dismissed. Saving, and giving up a ticket that couldn't be saved, are only tested.
+  and those about promises, ids, numbers, steps and replacements are checked at run time when it's
+  read back. One that can't be read is replaced by the samples, or by an earlier version's copy, with a
+  warning that stays until it's dismissed. Saving, and giving up a ticket or a step that couldn't be
+  saved, are only tested.
 - **No proof says what the page shows,** or that it passes the right things to these rules.
 
 ## What's only tested
@@ -165,7 +182,12 @@ About the drawer and the log (workshop.stet and app.stet):
 - That the chains are the right ones for the movement. Interviews about random watches are compared
   with two plain models. One has the standard drawing, and knows every size, including those that the
   drawer has blank. The other has random limits, mating parts that measure outside them, and skips.
-  It also checks the width of a rework's target, and the choice among spares.
+  It also checks the width of a rework's target, the choice among spares, and the advice after a cut
+  or a refusal.
+- A ticket's states, and how much its readings add up to. Random days in a workshop are compared with
+  a plain model, with some changes made from an old view of a ticket.
+- When the allowance or a refusal is named as the reason, what a closed ticket names, the links between
+  tickets, Log's count, and the yes before an unfinished interview is given up.
 - That a size is asked for only if readings within their limits could make its verdict work, and the
   order of the questions and of the spares.
 - Reading typed sizes, which limits and tags are refused, taking a chosen route, and the warnings,
@@ -186,11 +208,14 @@ If a tab fails to save and another then saves, the first has to be reloaded befo
 it can't erase the other's ticket. Its refusal says so, and the reload keeps its interview. A change to
 the spares or the drawing that it couldn't save, such as a spare's reading, has to be entered again.
 
+Don't go back to a release from before tickets had steps. It would drop them, and couldn't read a
+workshop in which a spare has been fitted.
+
 ## The code
 
 It's all in site/src. The rules have no vars or views, and read best in this order: microns,
-movement, chains, case, questions, routes, advice, guarantees and workshop. The state is in shop and
-bench, and each `_screen` file is one address.
+movement, chains, case, questions, routes, advice, restrictions, ticket, workshop and guarantees. The
+state is in shop and bench, and each `_screen` file is one address.
 
 The page uses Stet's look, icons, tabs, dialogs, toasts, tooltips and data table. It leaves these parts:
 

@@ -142,6 +142,11 @@ pub fn Ticket.record(edit self, take step: Step) {
   claim @is_written_as(old self)
   claim identical(@steps, if fails { old @steps } else { old @steps + [old step] })
 
+  // No reading shows metal put back. Only the roller's shoulder measures more after a cut.
+  claim if succeeds and (old step).event is :measured(size) {
+    if @case.dimension == :roller_shoulder { size > old @size() } else { size < old @size() }
+  }
+
   match step.event {
     :approved(name) | :refused(name) => {
       if @progress() != :to_approve { fail Refusal.not_next_step }
