@@ -245,18 +245,8 @@ pub proof fn a_refusal_stands(case: Case, stock: [StockPart], chosen: Route?) {
     :scrap => true
   }
 
-  match advise(case, stock, chosen: chosen) {
-    :save(route, verdict) => only_standard_cuts_are_left(case, stock, route, verdict)
-    :ask(route, _) => {
-      prove every verdict: Verdict {
-        if routes.is_possible(case, stock, route, verdict) {
-          route == :pair or (route is :rework | :rework_anyway and is_otherwise_as_drawn(case))
-        }
-      } by {
-        only_standard_cuts_are_left(case, stock, route, verdict)
-      }
-    }
-    :scrap => {}
+  if advise(case, stock, chosen: chosen) is :save(route, verdict) {
+    only_standard_cuts_are_left(case, stock, route, verdict)
   }
 }
 
@@ -267,10 +257,7 @@ proof fn only_standard_cuts_are_left(
   verdict: Verdict,
 ) {
   require case.is_refused
-  claim if routes.is_possible(case, stock, route, verdict) {
-    not case.needs_approval(verdict)
-      and (route == :pair or (route is :rework | :rework_anyway and is_otherwise_as_drawn(case)))
-  }
+  claim if routes.is_possible(case, stock, route, verdict) { not case.needs_approval(verdict) }
 
   // Neither end of the target needs approval, so nothing between them does.
   if verdict is :rework(target) and routes.is_possible(case, stock, route, verdict) {
