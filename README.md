@@ -8,7 +8,7 @@ rework, approval as it is, a pairing with a particular spare, or the scrap bin, 
 - **Interview.** Type sizes in microns (`94`) or millimeters (`0.094`). You can skip a measurement,
   take back any answer, or settle for another route that already works. Four examples are ready.
 - **Spares** is the drawer that pairings come from. It starts with samples, which you can remove.
-  A size can be left blank until an interview asks for it.
+  A size can be left blank until an interview asks for it, and a tag or a size can be corrected.
 - **Log** has a printable ticket for each verdict, which follows the staff until it's finished.
   Logging a pairing promises its spare, and withdrawing the ticket before it's fitted frees it.
 - **Drawing** has every limit. They're plausible but made up, so put in your own movement's.
@@ -31,6 +31,8 @@ experimental, and has only been tried in Chromium. It needs Node 22.15 or later 
    after a refusal needs approval.
 5. A staff has just one ticket that isn't Replaced.
 6. A fitted spare is never freed, offered or promised again.
+7. A correction changes no other spare, and one that's refused changes nothing.
+8. No two spares in the drawer have the same tag.
 
 The brief left these open, so they're decided here:
 
@@ -64,6 +66,23 @@ The brief left these open, so they're decided here:
   ticket keeps. A spare's reading is only marked as over or under, since spares are often kept for
   being off size.
 
+### Correcting a spare
+
+Correct opens the form for adding a spare, filled in. The tag and each size can be changed, and a size
+can be filled in or cleared, but the kind of part is fixed. Saving makes all the changes together.
+
+- **A promised spare can't be corrected until its ticket is withdrawn,** and its form says so. The
+  ticket's sums rely on its sizes, and the ticket names it by its tag, which another spare could then take.
+- The tag and every size, changed or not, are checked as when a spare is added, by today's drawing.
+  Its own tag doesn't count as taken.
+- A correction is also refused, with the reason, if the spare has changed or left the drawer since the
+  form was opened, or if it can't be saved.
+- It's still the same spare, and keeps its place among equals. A corrected sample is the workshop's own,
+  even if it's changed back, and "Remove the samples" leaves it. Saving with nothing changed isn't a correction.
+- It counts at once, in every tab's interview. An answer about a size that has since been corrected is
+  dropped for good, whether it was a reading or a skip, so a cleared size can be asked for again.
+  Answers about the spare's other sizes stay.
+
 ### Following a ticket
 
 A ticket shows its state, offers only its next step, and shows and prints each recorded step with
@@ -78,6 +97,8 @@ its latest ticket: it's saved unless that one is Scrapped.
 | To decide | Decide again, which is also offered once a cut has stopped short | Done or Replaced |
 | Done, Scrapped, Replaced | None | |
 
+- Once a ticket has a reading, it says that the amount to take off is in all, and from the size that
+  this ticket was written for. The reading's own step gives what's left.
 - If a hardened staff has lost more than its allowance in all, its ticket warns by how much. A reading
   and that warning go by the drawing that the ticket was written with.
 - If the staff's latest size is within today's drawing, deciding again closes the ticket as Done, and
