@@ -2,11 +2,9 @@
 import test_tabs { BrowserTab, css }
 import ./helpers { given, staff }
 import ./reasons
-import ./steps { enter, heading, measure, open_ticket, sign, sums }
+import ./steps { enter, explained, heading, measure, open_ticket, sign, sums }
 
 const refusal = "Since approval was refused for this staff, nothing that needs it can be advised."
-
-fn explained(tab: BrowserTab) -> Text { tab.texts(css(".explanation")).join("") }
 
 fn reason_for(tab: BrowserTab, route: Str) -> Text {
   tab.click(css("[role=tab]", text: route))

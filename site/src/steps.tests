@@ -30,6 +30,8 @@ pub fn resume(interview: Interview) -> BrowserTab {
 
 pub fn heading(tab: BrowserTab) -> Text { tab.texts(css("h1")).join(" | ") }
 
+pub fn explained(tab: BrowserTab) -> Text { tab.texts(css(".explanation")).join("") }
+
 // Each row of the sums that are showing, with its cells joined by bars.
 pub fn sums(tab: BrowserTab) -> List<Text> {
   cells = tab.texts(css(".chain :is(tbody, tfoot) :is(th, td)"))

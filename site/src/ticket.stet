@@ -79,6 +79,8 @@ pub fn Ticket.promises(self, id: Int) -> Bool { @verdict is :pair(spare) and spa
 
 pub fn Ticket.is_fitted(self) -> Bool { @steps.last()?.event == :fitted }
 
+pub fn Ticket.has_reading(self) -> Bool { @steps.any(step => step.event is :measured(_)) }
+
 // What the dimension measured when it was last read.
 pub fn Ticket.size(self) -> Microns {
   for step in reverse @steps {

@@ -22,7 +22,12 @@ view TicketScreen(number: Int) at "/log/{number}" in Layout {
     <main class="bench">
       <div class="conversation">
         <TicketBar ticket={ticket}/>
-        <VerdictCard case={ticket.case} verdict={ticket.verdict} caveats={ticket_warnings(ticket)}>
+        <VerdictCard
+          case={ticket.case}
+          verdict={ticket.verdict}
+          caveats={ticket_warnings(ticket)}
+          has_reading={ticket.has_reading()}
+        >
           <Facts ticket={ticket}/>
           <StepList ticket={ticket}/>
         </VerdictCard>

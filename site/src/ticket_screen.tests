@@ -1,8 +1,8 @@
 // Tickets that are followed from their verdict to the finished staff.
 import test_tabs { BrowserTab, css, open_tab, wait }
 import ./steps {
-  describe, enter, fit, heading, measure, offered, open_ticket, recorded, sign, state, sums,
-  take_back, told,
+  describe, enter, explained, fit, heading, measure, offered, open_ticket, recorded, sign, state,
+  sums, take_back, told,
 }
 
 with test_tabs
@@ -88,7 +88,8 @@ test "a step that can't be saved isn't recorded, and can be tried again" {
 
 test "a cut is followed until it's within its target, and each reading has to show metal off" {
   tab = open_ticket("Upper pivot diameter", "97", "Still soft")
-  written = (heading(tab), tab.texts(css(".explanation, dd, .mark")), sums(tab))
+  written = (heading(tab), tab.texts(css("dd, .mark")), sums(tab))
+  said = explained(tab)
   for reading in ["98", "97"] {
     measure(tab, reading)
     expect told(tab).contains("no metal taken off since the last reading, which was 97 µm.")
@@ -106,7 +107,35 @@ test "a cut is followed until it's within its target, and each reading has to sh
   measure(tab, "0.090")
   expect state(tab) == "Done" and recorded(tab).last() == "Measured 90 µm, within the target"
   expect offered(tab).is_empty() and not tab.is_visible("Withdraw")
-  expect (heading(tab), tab.texts(css(".explanation, dd, .mark")), sums(tab)) == written
+  expect (heading(tab), tab.texts(css("dd, .mark")), sums(tab)) == written
+  expect explained(tab) == said.replace("5–9 µm.", "5–9 µm in all, from 97 µm.")
+}
+
+test "for as long as a ticket has a reading, the amount to take off is said to be in all" {
+  tab = open_ticket("Upper pivot diameter", "105", "Hardened")
+  expect explained(tab).starts_with("Take off 13–15 µm. That")
+  measure(tab, "95")
+  expect explained(tab).starts_with("Take off 13–15 µm in all, from 105 µm. That")
+  expect recorded(tab) == ["Measured 95 µm, with 3–5 µm to come off"]
+  take_back(tab)
+  expect explained(tab).starts_with("Take off 13–15 µm. That")
+}
+
+test "an approval isn't a reading" {
+  tab = open_ticket("Upper pivot diameter", "110", "Hardened", readings: ["104"])
+  sign(tab, "Approved")
+  expect explained(tab).starts_with("Take off 11–15 µm. Every")
+  measure(tab, "102")
+  expect explained(tab).starts_with("Take off 11–15 µm in all, from 110 µm. Every")
+}
+
+test "a later ticket's amount is from its own size, and not the one that the staff was made to" {
+  tab = open_ticket("Upper pivot diameter", "105", "Hardened")
+  measure(tab, "95")
+  for button in ["Decide again", "Log it"] { tab.click(button) }
+  expect explained(tab).starts_with("Take off 3–5 µm. That")
+  measure(tab, "94")
+  expect explained(tab).starts_with("Take off 3–5 µm in all, from 95 µm. That")
 }
 
 test "a roller shoulder measures more as it's cut, and both ends of a target are within it" {

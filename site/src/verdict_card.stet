@@ -13,12 +13,13 @@ pub view VerdictCard(
   case: Case,
   verdict: Verdict,
   caveats: List<Text>,
+  has_reading: Bool = false,
   children: view() = view() {},
 ) {
   <section class="sheet verdict {tone(verdict)}">
     <p class="stamp" key={stamp(verdict)}>{stamp(verdict)}</p>
     <h1 tabindex="-1" autofocus>{headline(case, verdict)}</h1>
-    <p class="explanation">{explanation(case, verdict)}</p>
+    <p class="explanation">{explanation(case, verdict, has_reading: has_reading)}</p>
     for caveat in caveats { <p class="alert warning caveat">{caveat}</p> }
     children()
   </section>

@@ -90,11 +90,12 @@ pub fn notes(case: Case, blamed: [Restriction]) -> List<Text> {
   blamed.map(restriction => restriction_note(case, restriction))
 }
 
-pub fn explanation(case: Case, verdict: Verdict) -> Text {
+// Once a cut has a reading, the amount to take off could be mistaken for what's left of it.
+pub fn explanation(case: Case, verdict: Verdict, has_reading: Bool = false) -> Text {
   blamed = behind_verdict(case, verdict)
   holds = "every clearance that's affected holds, even at the worst case."
   reason = match verdict {
-    :rework(target) => rework_explanation(case, target)
+    :rework(target) => rework_explanation(case, target, has_reading)
     :as_is => "It's outside its drawing, but {holds}"
     :pair(spare) => "With that {spare.part.label} from the drawer, {holds}"
     :scrap => return (notes(case, blamed) + [scrap_explanation(case.finish, blamed)]).join(" ")
@@ -119,14 +120,15 @@ fn scrap_explanation(finish: Finish, blamed: [Restriction]) -> Text {
   "{tried} A cut past the drawing, or a cut together with a spare, wasn't tried."
 }
 
-fn rework_explanation(case: Case, target: SizeLimits) -> Text {
+fn rework_explanation(case: Case, target: SizeLimits, has_reading: Bool) -> Text {
   metal = case.depths_of_cut(target)
   place = if case.dimension == :length { " at the upper tip" } else { "" }
+  start = if has_reading { " in all, from {case.size} µm" } else { "" }
   outcome = if not case.needs_approval(:rework(target)) {
     "That brings it within its drawing, and every clearance that shares the dimension holds."
   } else {
     "Every clearance that shares the dimension then holds, but the staff is still outside its drawing, so seek approval too."
   }
 
-  "Take off {metal.label()}{place}. {outcome}"
+  "Take off {metal.label()}{place}{start}. {outcome}"
 }

@@ -13,6 +13,8 @@ test "a cut that stops short of the drawing also calls for approval" {
   verdict = Verdict.rework(Span { low: 3010, high: 3011 })
   expect headline(case, verdict) == "Lap the overall length to 3010–3011 µm"
   expect explanation(case, verdict).starts_with("Take off 14–15 µm at the upper tip.")
+  expect explanation(case, verdict, has_reading: true)
+    .starts_with("Take off 14–15 µm at the upper tip in all, from 3025 µm.")
   expect explanation(case, verdict)
     .ends_with("approval too. Keep it with the movement that you measured.")
 }
