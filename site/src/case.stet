@@ -10,7 +10,14 @@ pub type Answer = measured(Microns) | skipped
 pub type MatingPart = Part where it != :staff
 
 // A spare part in the drawer. A size that's missing from `sizes` was never measured.
-pub data StockPart { key id: Int, tag: Text, part: MatingPart, sizes: Map<Dimension, Microns> }
+pub data StockPart {
+  key id: Int,
+  tag: Text,
+  part: MatingPart,
+  sizes: Map<Dimension, Microns>,
+  // The sizes that each correction changed, which is none of them if it changed only the tag.
+  corrections: List<List<Dimension>> = [],
+}
 
 // One dimension of the spare that has this id.
 pub data SpareSize { id: Int, dimension: Dimension }

@@ -6,6 +6,8 @@ pub type Refusal =
   | tag_is_taken
   | part_is_taken
   | part_is_needed
+  | part_changed
+  | part_is_gone
   | size_is_known
   | drawing_changed
   | not_saved
@@ -27,6 +29,9 @@ pub fn Refusal.message(self) -> Text {
     :part_is_taken =>
       "That part has been promised to another staff, or has changed or left the drawer."
     :part_is_needed => "That part is promised to a staff. Withdraw its ticket first."
+    :part_changed =>
+      "That spare has been changed in the meantime. Cancel, and look at it again before you correct it."
+    :part_is_gone => "That spare has left the drawer in the meantime."
     :size_is_known => "That size has just been measured at another bench."
     :drawing_changed => "The drawing has changed since this advice was given."
     :not_saved => "This browser couldn't save the ticket, so nothing has been logged or promised. {remedy} and log it again."

@@ -84,6 +84,19 @@ pub type Workshop {
       }
     }
   }
+  // No two spares come to have the same tag. As a rule about changes, this isn't checked on
+  // reading.
+  claim every method {
+    if tags_differ(old @stock) { tags_differ(@stock) }
+  }
+
+spec fn tags_differ(stock: [StockPart]) -> Bool {
+  every later in 0..stock.size {
+    every earlier in 0..later {
+      unicode.name_key(stock[earlier].tag) != unicode.name_key(stock[later].tag)
+    }
+  }
+}
 
 pub Workshop is Json
 
@@ -129,6 +142,17 @@ pub fn Workshop.free_stock(self) -> List<StockPart> {
   @stock.filter(part => not @is_promised(part.id))
 }
 
+// The tag as it will be kept, so long as the spare with this id can have it.
+fn Workshop.checked_tag(self, tag: Str, id: Int) -> Text {
+  name = unicode.trim(tag)
+  if name.is_empty() { fail Refusal.tag_is_blank }
+  if @stock.any(other => other.id != id and unicode.name_key(other.tag) == unicode.name_key(name)) {
+    fail Refusal.tag_is_taken
+  }
+
+  name
+}
+
 pub fn Workshop.add_part(
   edit self,
   part: MatingPart,
@@ -145,14 +169,45 @@ pub fn Workshop.add_part(
       and not @is_promised(added.id)
   }
 
-  name = unicode.trim(tag)
-  if name.is_empty() { fail Refusal.tag_is_blank }
-  if @stock.any(other => unicode.name_key(other.tag) == unicode.name_key(name)) {
-    fail Refusal.tag_is_taken
+  @stock.push(StockPart { id: @next_id, tag: @checked_tag(tag, @next_id), part, sizes })
+  @next_id += 1
+}
+
+// Gives a spare this tag and just these sizes. Another tab may have changed it since it was seen.
+pub fn Workshop.correct_part(edit self, seen: StockPart, tag: Str, sizes: Map<Dimension, Microns>) {
+  spec trimmed = unicode.trim(tag)
+  spec is_change = trimmed != seen.tag or sizes != seen.sizes
+  spec is_taken = any other in old @stock {
+    other.id != seen.id and unicode.name_key(other.tag) == unicode.name_key(trimmed)
   }
 
-  @stock.push(StockPart { id: @next_id, tag: name, part, sizes })
-  @next_id += 1
+  claim succeeds
+    == (old @stock.has(seen)
+      and not trimmed.is_empty()
+      and not is_taken
+      and not (is_change and old @is_promised(seen.id)))
+
+  claim if fails or not is_change { identical(self, old self) }
+  claim identical(self, Workshop { ..old self, stock: @stock })
+
+  // Every spare keeps its place, and no other changes.
+  claim @stock.size == old @stock.size and every at, was in old @stock {
+    now = @stock[at]
+    if succeeds and was.id == seen.id {
+      now.id == was.id and now.part == was.part and now.tag == trimmed and now.sizes == sizes
+    } else {
+      identical(now, was)
+    }
+  }
+
+  at = @stock.find_where(part => part.id == seen.id) else fail Refusal.part_is_gone
+  if @stock[at] != seen { fail Refusal.part_changed }
+  name = @checked_tag(tag, seen.id)
+  if name == seen.tag and sizes == seen.sizes { return }
+  if @is_promised(seen.id) { fail Refusal.part_is_needed }
+
+  changed = Dimension.all.filter(dimension => sizes.get(dimension) != seen.sizes.get(dimension))
+  @stock[at] = StockPart { ..seen, tag: name, sizes, corrections: seen.corrections + [changed] }
 }
 
 pub fn Workshop.remove_part(edit self, id: Int) {

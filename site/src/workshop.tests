@@ -129,6 +129,58 @@ test "a blank isn't filled once its spare is promised or gone" {
   expect workshop.fill_blank(hole, 102) fails :part_is_taken
 }
 
+fn holed(size: Microns) -> Map<Dimension, Microns> { Map.of_pairs([(Dimension.upper_hole, size)]) }
+
+test "a correction changes a spare's tag and sizes together, where it is in the drawer" {
+  var workshop = with_three_promises()
+  workshop.withdraw(2)
+  before = copy workshop.stock
+  workshop.correct_part(before[1], " Z ", holed(101))
+  expect workshop.stock == [
+    before[0],
+    StockPart { ..before[1], tag: "Z", sizes: holed(101), corrections: [[:upper_hole]] },
+    before[2],
+  ]
+  expect json.try_decode<Workshop>(json.encode(workshop)) == workshop
+}
+
+test "a corrected tag can't be blank or another spare's, but can be its own" {
+  var workshop = with_one_jewel()
+  workshop.add_part(:roller, "R", Map())
+  before = copy workshop
+  jewel = before.stock[0]
+  expect workshop.correct_part(jewel, " ", holed(101)) fails :tag_is_blank
+  expect workshop.correct_part(jewel, " r", holed(101)) fails :tag_is_taken
+  workshop.correct_part(jewel, "J-1 ", holed(110))
+  expect workshop == before
+  workshop.correct_part(jewel, "j-1", holed(110))
+  expect workshop.stock[0].tag == "j-1"
+}
+
+test "a promised spare's tag and sizes can't be corrected until its ticket is withdrawn" {
+  (tag, sizes) = each(("J-1", holed(109)), ("J-1", Map<Dimension, Microns>()), ("J-2", holed(110)))
+  var workshop = with_one_jewel()
+  jewel = copy workshop.stock[0]
+  number = pair_with(edit workshop, jewel)
+  expect workshop.correct_part(jewel, tag, sizes) fails :part_is_needed
+  workshop.correct_part(jewel, jewel.tag, jewel.sizes)
+  expect workshop.stock == [jewel]
+
+  workshop.withdraw(number)
+  workshop.correct_part(jewel, tag, sizes)
+  expect pair_with(edit workshop, jewel) fails :part_is_taken
+}
+
+test "a spare that has been measured or removed since it was seen isn't corrected" {
+  var workshop = with_one_blank()
+  blank = copy workshop.stock[0]
+  workshop.fill_blank(hole, 102)
+  expect workshop.correct_part(blank, "OLD", Map()) fails :part_changed
+  workshop.remove_part(blank.id)
+  workshop.add_part(:upper_jewel, "NEW", Map())
+  expect workshop.correct_part(blank, "OLD", Map()) fails :part_is_gone
+}
+
 // Logs a cut of a hardened pivot from 105 µm, which then stops at 95.
 fn with_short_cut() -> Workshop {
   var workshop = Workshop()
