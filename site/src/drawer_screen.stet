@@ -21,6 +21,7 @@ fn row_for(spare: StockPart, is_free: Bool) -> Row {
 
 view DrawerScreen() at "/spares" in Layout {
   var is_adding = false
+  var correcting: StockPart? = none
 
   live columns = [
     data_table.column("tag", "Tag"),
@@ -62,13 +63,25 @@ view DrawerScreen() at "/spares" in Layout {
           match field {
             "sizes" => <Sizes spare={spare}/>
             "status" => <Status spare={spare}/>
-            "actions" => if row.status == "Free" { <RemoveButton spare={spare}/> }
+            "actions" => {
+              <button
+                class="ghost small"
+                aria-label="Correct {spare.tag}"
+                on.click={@correcting = spare}
+              >
+                "Correct"
+              </button>
+              if row.status == "Free" { <RemoveButton spare={spare}/> }
+            }
             else => "{@table.cell_text(row, field)}"
           }
         }
       </DataTable>
     </div>
     if @is_adding { <SpareDialog on.close={@is_adding = false}/> }
+    if @correcting is some(spare) {
+      <SpareDialog key={spare.id} correcting={spare} on.close={@correcting = none}/>
+    }
   </main>
 }
 

@@ -1,5 +1,5 @@
 import test_tabs { BrowserTab, css, open_tab }
-import ./steps { describe, heading, promise_jewel, rows }
+import ./steps { describe, heading, promise_jewel, row_of, rows }
 
 with test_tabs
 
@@ -9,8 +9,6 @@ fn add_roller(tab: BrowserTab, tag: Str, bore: Str) {
   tab.type("Roller bore", bore)
   tab.click("Add it")
 }
-
-fn row_of(tab: BrowserTab, tag: Str) -> Text? { rows(tab).first_where(row => row.starts_with(tag)) }
 
 test "a spare that's added can save a staff that would have been scrapped" {
   tab = open_tab("/")
@@ -22,7 +20,7 @@ test "a spare that's added can save a staff that would have been scrapped" {
   tab.type("Upper jewel hole", "not for a roller")
   add_roller(tab, "RO-3", "0.371")
   expect row_of(tab, "RO-3")
-    == "RO-3 | Roller | Roller bore 371 µm 17 µm under Roller thickness not measured | Free | "
+    == "RO-3 | Roller | Roller bore 371 µm 17 µm under Roller thickness not measured | Free | Correct"
   expect tab.is_visible("14 spares to pair with, 14 free.")
 
   tab.click("Interview")
@@ -50,7 +48,7 @@ test "a promised spare shows its ticket and can't be removed, but a free one can
   promise_jewel(tab)
   tab.click("Spares")
   expect row_of(tab, "LJ-1")
-    == "LJ-1 | Lower jewel | Lower jewel hole 95 µm 3 µm under | Promised to ticket 1 | "
+    == "LJ-1 | Lower jewel | Lower jewel hole 95 µm 3 µm under | Promised to ticket 1 | Correct"
   expect not tab.is_visible("Remove LJ-1")
 
   tab.click("Remove LJ-2")

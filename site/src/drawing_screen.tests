@@ -107,7 +107,7 @@ test "a mating part and a spare are held to the workshop's own limits too" {
   tab.type("Tag on its packet", "BIG")
   tab.type("Upper jewel hole", "327")
   tab.click("Add it")
-  expect rows(tab).has("BIG | Upper jewel | Upper jewel hole 327 µm 3 µm over | Free | ")
+  expect rows(tab).has("BIG | Upper jewel | Upper jewel hole 327 µm 3 µm over | Free | Correct")
   tab.click("Interview")
   expect heading(tab) == "Pair it with upper jewel BIG" and sums(tab).last() == "Total | 32 | 32"
 }

@@ -12,6 +12,7 @@ pub type Refusal =
   | drawing_changed
   | not_saved
   | step_not_saved
+  | correction_not_saved
   | name_is_blank
   | not_next_step
   | nothing_to_take_back
@@ -37,6 +38,8 @@ pub fn Refusal.message(self) -> Text {
     :not_saved => "This browser couldn't save the ticket, so nothing has been logged or promised. {remedy} and log it again."
     :step_not_saved =>
       "This browser couldn't save that, so the ticket is as it was. {remedy} first."
+    :correction_not_saved =>
+      "This browser couldn't save that, so the spare is as it was. {remedy} first."
     :name_is_blank => "Give the name of whoever approved or refused it."
     :not_next_step => "That isn't this ticket's next step."
     :nothing_to_take_back => "This ticket has no step that can be taken back."

@@ -73,8 +73,9 @@ pub fn file(case: Case, verdict: Verdict, name: Str, replacing: Ticket?) -> Int 
   number
 }
 
-// A step that only this tab knows of could clash with another tab's, so it's undone as a ticket is.
-fn change_steps(change: pure fn(edit Workshop) fails Refusal) {
+// A step or a correction that only this tab knows of could clash with another tab's, so it's undone
+// as a ticket is.
+fn save_or_undo(unsaved: Refusal, change: pure fn(edit Workshop) fails Refusal) {
   (before, after) = @store.change(workshop => {
     was = copy workshop
     change(edit workshop)
@@ -83,23 +84,27 @@ fn change_steps(change: pure fn(edit Workshop) fails Refusal) {
 
   if @store.has_failed {
     @store.change(workshop => if workshop == after { workshop = copy before })
-    fail Refusal.step_not_saved
+    fail unsaved
   }
 }
 
 pub fn record(seen: Ticket, event: Event) {
   step = Step { day: today(), event }
-  change_steps((edit workshop) => workshop.record(seen, step))
+  save_or_undo(:step_not_saved, (edit workshop) => workshop.record(seen, step))
 }
 
 pub fn take_back_step(seen: Ticket) {
-  change_steps((edit workshop) => workshop.take_back_step(seen))
+  save_or_undo(:step_not_saved, (edit workshop) => workshop.take_back_step(seen))
 }
 
 pub fn withdraw(number: Int) { @store.change(workshop => workshop.withdraw(number)) }
 
 pub fn add_part(part: MatingPart, tag: Str, sizes: Map<Dimension, Microns>) {
   @store.change(workshop => workshop.add_part(part, tag, sizes))
+}
+
+pub fn correct_part(seen: StockPart, tag: Str, sizes: Map<Dimension, Microns>) {
+  save_or_undo(:correction_not_saved, (edit workshop) => workshop.correct_part(seen, tag, sizes))
 }
 
 pub fn remove_part(id: Int) { @store.change(workshop => workshop.remove_part(id)) }

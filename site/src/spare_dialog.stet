@@ -1,19 +1,27 @@
-// The form that puts a spare in the drawer.
+// The form that puts a spare in the drawer, or corrects one that's there.
 import widgets/dialog
 import widgets/toasts
-import ./case { MatingPart }
+import ./case { MatingPart, StockPart }
 import ./microns { Microns, parse_near }
 import ./movement { Dimension, Part }
 import ./shop
 import ./words { capitalized }
 
-pub view SpareDialog(on.close) {
-  var part: MatingPart = :upper_jewel
-  var tag = ""
-  var typed = Map<Dimension, Text>()
+fn as_typed(spare: StockPart?) -> Map<Dimension, Text> {
+  sizes = spare?.sizes else return Map()
+  Map.of_pairs(sizes.map((dimension, size) => (dimension, "{size}")))
+}
+
+// `correcting` is the spare as it was when the form was opened.
+pub view SpareDialog(on.close, correcting: StockPart? = none) {
+  var part: MatingPart = correcting?.part else :upper_jewel
+  var tag: Text = correcting?.tag else ""
+  var typed = as_typed(correcting)
   var problem: Text? = none
 
-  fn add() {
+  live title = if correcting is some(spare) { "Correct {spare.tag}" } else { "Add a spare" }
+
+  fn save() {
     var sizes = Map<Dimension, Microns>()
     for dimension in @part.dimensions() {
       text = @typed.get(dimension) else continue
@@ -24,21 +32,33 @@ pub view SpareDialog(on.close) {
       }
     }
 
-    shop.add_part(@part, @tag, sizes) catch refusal {
+    {
+      if correcting is some(seen) {
+        shop.correct_part(seen, @tag, sizes)
+        toasts.show("{@tag.trim()} is saved.", kind: :success)
+      } else {
+        shop.add_part(@part, @tag, sizes)
+        toasts.show("{@tag.trim()} is in the drawer.", kind: :success)
+      }
+    } catch refusal {
       @problem = refusal.message()
       return
     }
 
-    toasts.show("{@tag.trim()} is in the drawer.", kind: :success)
     on.close()
   }
 
-  <dialog.AlertDialog aria-label="Add a spare" on.close={on.close()}>
-    <h2>"Add a spare"</h2>
-    <form on.submit={add()} on.input={@problem = none}>
+  <dialog.AlertDialog aria-label={@title} on.close={on.close()}>
+    <h2>{@title}</h2>
+    if correcting is some(spare) and shop.ticket_holding(spare.id) is some(ticket) {
+      <p class="alert warning">
+        "It's promised to ticket {ticket.number}, which relies on its tag and sizes. They can't be changed unless that ticket is withdrawn."
+      </p>
+    }
+    <form on.submit={save()} on.input={@problem = none}>
       <label>
         "Kind of part"
-        <select value={edit @part}>
+        <select disabled={correcting is not none} value={edit @part}>
           for choice in Part.all if choice != :staff {
             <option value={choice.name}>{capitalized(choice.label)}</option>
           }
@@ -66,7 +86,9 @@ pub view SpareDialog(on.close) {
       if @problem is some(message) { <p class="danger" role="alert">{message}</p> }
       <footer>
         <button type="button" on.click={on.close()}>"Cancel"</button>
-        <button class="primary">"Add it"</button>
+        <button class="primary">
+          if correcting is none { "Add it" } else { "Save" }
+        </button>
       </footer>
     </form>
   </dialog.AlertDialog>

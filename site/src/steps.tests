@@ -43,6 +43,8 @@ pub fn rows(tab: BrowserTab) -> List<Text> {
   tab.texts(css("tbody td")).chunks(tab.count(css("thead th"))).map(row => row.join(" | "))
 }
 
+pub fn row_of(tab: BrowserTab, tag: Str) -> Text? { rows(tab).first_where(row => row.starts_with(tag)) }
+
 // Holds an interview that ends by promising the lower jewel LJ-1.
 pub fn promise_jewel(tab: BrowserTab) {
   describe(tab, "Lower pivot diameter", "83", "Hardened")
@@ -118,4 +120,12 @@ pub fn redraw(tab: BrowserTab, limits: Str, least: Str, most: Str) {
   tab.type("Most, in µm", most)
   tab.press("enter")
   tab.back()
+}
+
+// Goes to Spares, and saves a spare's form with one field changed.
+pub fn correct(tab: BrowserTab, tag: Str, field: Str, text: Str) {
+  if tab.address() != "/spares" { tab.click("Spares") }
+  tab.click("Correct {tag}")
+  tab.type(field, text)
+  tab.click("Save")
 }

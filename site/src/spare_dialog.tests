@@ -1,0 +1,163 @@
+// Correcting a spare's tag and sizes.
+import test_tabs { BrowserTab, css, open_tab }
+import ./steps { correct, describe, enter, fit, heading, promise_jewel, redraw, row_of, rows, sums }
+
+with test_tabs
+
+const tag_field = "Tag on its packet"
+
+fn problem(tab: BrowserTab) -> Text { tab.texts(css("form .danger")).join(" | ") }
+
+fn describe_thin_pivot(tab: BrowserTab) {
+  tab.click("Interview")
+  describe(tab, "Lower pivot diameter", "83", "Hardened")
+  enter(tab, "103")
+}
+
+test "a corrected size is kept, and counts at once in an interview that's under way" {
+  tab = open_tab("/spares")
+  others = rows(tab).filter(row => not row.starts_with("LJ-1"))
+  tab.click("Correct LJ-1")
+  expect tab.value(tag_field) == "LJ-1" and tab.value("Lower jewel hole") == "95"
+  expect tab.value("Kind of part") == "lower_jewel" and tab.is_disabled("Kind of part")
+  tab.type("Lower jewel hole", "0.097")
+  tab.click("Save")
+  for _ in 0..2 {
+    expect row_of(tab, "LJ-1")
+      == "LJ-1 | Lower jewel | Lower jewel hole 97 µm 1 µm under | Free | Correct"
+    expect rows(tab).filter(row => not row.starts_with("LJ-1")) == others
+    expect tab.is_visible("13 spares to pair with, 13 free.")
+    tab.reload()
+  }
+
+  describe_thin_pivot(tab)
+  expect heading(tab) == "Pair it with lower jewel LJ-1" and sums(tab).last() == "Total | 14 | 14"
+  correct(tab, "LJ-1", "Lower jewel hole", "101")
+  tab.click("Interview")
+  expect heading(tab) == "Scrap this staff"
+}
+
+test "a size can be cleared and filled in again, which leaves the spare's other size" {
+  tab = open_tab("/spares")
+  correct(tab, "BW-1", "Wheel bore", " ")
+  expect row_of(tab, "BW-1")
+    == "BW-1 | Balance wheel | Wheel bore not measured Wheel thickness 302 µm | Free | Correct"
+  tab.click("Correct BW-1")
+  expect tab.value("Wheel bore") == "" and tab.value("Wheel thickness") == "302"
+  tab.type("Wheel bore", "905")
+  tab.click("Save")
+  expect row_of(tab, "BW-1")
+    == "BW-1 | Balance wheel | Wheel bore 905 µm Wheel thickness 302 µm | Free | Correct"
+}
+
+test "a tag can't be blank or another spare's, and one that's given up can be used again" {
+  tab = open_tab("/spares")
+  correct(tab, "LJ-1", tag_field, " ")
+  expect problem(tab).starts_with("Give the part a tag")
+  tab.type(tag_field, "lj-2")
+  tab.click("Save")
+  expect problem(tab) == "Another part in the drawer has that tag."
+  tab.type(tag_field, "lj-1")
+  tab.click("Save")
+  correct(tab, "lj-1", tag_field, "Z-9")
+
+  tab.click("Add a spare")
+  expect tab.value(tag_field) == "" and not tab.is_disabled("Kind of part")
+  tab.type(tag_field, "LJ-1")
+  tab.click("Add it")
+  expect row_of(tab, "Z-9")
+    == "Z-9 | Lower jewel | Lower jewel hole 95 µm 3 µm under | Free | Correct"
+  expect row_of(tab, "LJ-1")
+    == "LJ-1 | Upper jewel | Upper jewel hole not measured | Free | Correct"
+}
+
+test "one bad size refuses the whole correction, and Cancel makes none of it" {
+  tab = open_tab("/spares")
+  before = rows(tab)
+  tab.click("Correct BW-1")
+  tab.type(tag_field, "BW-9")
+  tab.type("Wheel bore", "895")
+  for thickness in ["30", "302.5"] {
+    tab.type("Wheel thickness", thickness)
+    tab.click("Save")
+    expect problem(tab).starts_with("Wheel thickness: ")
+  }
+
+  tab.click("Cancel")
+  expect rows(tab) == before
+  tab.click("Correct BW-1")
+  expect [tag_field, "Wheel bore", "Wheel thickness"].map(field => tab.value(field))
+    == ["BW-1", "893", "302"]
+}
+
+test "a size that's left as it was is still checked, by today's drawing" {
+  tab = open_tab("/spares")
+  redraw(tab, "Upper jewel hole 98–104 µm", "200", "204")
+  correct(tab, "UJ-1", tag_field, "Z-9")
+  expect problem(tab).starts_with("Upper jewel hole: That's nowhere near")
+}
+
+test "a form is refused if another tab has changed its spare, but not if it has changed another" {
+  (first, second, third) = (open_tab("/spares"), open_tab("/spares"), open_tab("/spares"))
+  second.click("Correct UJ-2")
+  third.click("Correct UJ-1")
+  correct(first, "UJ-2", "Upper jewel hole", "107")
+  for tab in [second, third] {
+    tab.type("Upper jewel hole", "109")
+    tab.click("Save")
+  }
+
+  expect problem(second).starts_with("That spare has been changed in the meantime.")
+  second.click("Cancel")
+  for tab in [first, second, third] {
+    expect tab.texts(css("tbody strong")).last() == "107 µm"
+    expect row_of(tab, "UJ-1")
+      == "UJ-1 | Upper jewel | Upper jewel hole 109 µm 5 µm over | Free | Correct"
+  }
+}
+
+test "a form is refused if another tab has removed its spare, which doesn't come back" {
+  (first, second) = (open_tab("/spares"), open_tab("/spares"))
+  second.click("Correct UJ-2")
+  for button in ["Remove UJ-2", "Remove it"] { first.click(button) }
+  second.type("Upper jewel hole", "109")
+  second.click("Save")
+  expect problem(second) == "That spare has left the drawer in the meantime."
+  second.click("Cancel")
+  expect [first, second].all(tab => row_of(tab, "UJ-2") is none and rows(tab).size == 12)
+}
+
+test "a spare isn't corrected while it's promised, even if that was after its form was opened" {
+  (tab, other) = (open_tab("/spares"), open_tab("/"))
+  tab.click("Correct LJ-1")
+  tab.type("Lower jewel hole", "97")
+  expect tab.count(css("dialog .warning")) == 0
+  promise_jewel(other)
+  expect tab.has_text(css("dialog .warning"), "It's promised to ticket 1")
+  tab.click("Save")
+  expect problem(tab) == "That part is promised to a staff. Withdraw its ticket first."
+  expect row_of(open_tab("/spares"), "LJ-1")
+    == "LJ-1 | Lower jewel | Lower jewel hole 95 µm 3 µm under | Promised to ticket 1 | Correct"
+
+  if each("withdrawn", "fitted") == "fitted" {
+    fit(other)
+    tab.click("Save")
+    expect problem(tab) == "That spare has left the drawer in the meantime."
+  } else {
+    for button in ["Withdraw", "Withdraw it"] { other.click(button) }
+    tab.click("Save")
+    expect row_of(tab, "LJ-1")
+      == "LJ-1 | Lower jewel | Lower jewel hole 97 µm 1 µm under | Free | Correct"
+  }
+}
+
+test "a correction that can't be saved is refused, and can be tried again" {
+  tab = open_tab("/spares")
+  before = rows(tab)
+  tab.set_storage_full(true)
+  correct(tab, "LJ-1", tag_field, "Z-9")
+  expect problem(tab).contains("so the spare is as it was") and rows(tab) == before
+  tab.set_storage_full(false)
+  tab.click("Save")
+  expect row_of(open_tab("/spares"), "Z-9") is not none
+}
