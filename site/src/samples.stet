@@ -32,8 +32,9 @@ pub fn sample_workshop() -> Workshop {
   workshop
 }
 
-// The samples were added first, and an id is never used again.
-pub fn is_sample(spare: StockPart) -> Bool { spare.id <= spares.size }
+// The samples were added first, and an id is never used again. One that's been corrected is the
+// workshop's own.
+pub fn is_sample(spare: StockPart) -> Bool { spare.id <= spares.size and spare.corrections.is_empty() }
 
 // A sample that's been promised stays, as any other part does.
 pub fn remove_samples(edit workshop: Workshop) {

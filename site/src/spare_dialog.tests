@@ -161,3 +161,36 @@ test "a correction that can't be saved is refused, and can be tried again" {
   tab.click("Save")
   expect row_of(open_tab("/spares"), "Z-9") is not none
 }
+
+fn remove_samples(tab: BrowserTab) -> List<Text> {
+  for button in ["Spares", "Remove the samples", "Remove them"] { tab.click(button) }
+  expect not tab.is_visible("Remove the samples")
+  tab.texts(css("tbody td:first-child"))
+}
+
+test "a corrected sample keeps its place among equals, and is the workshop's own" {
+  tab = open_tab("/spares")
+  tab.click("Add a spare")
+  tab.type("Kind of part", "Lower jewel")
+  tab.type(tag_field, "A-1")
+  tab.type("Lower jewel hole", "95")
+  tab.click("Add it")
+  correct(tab, "LJ-1", tag_field, "Z-9")
+  describe_thin_pivot(tab)
+  expect heading(tab) == "Pair it with lower jewel Z-9"
+
+  for button in ["Spares", "Correct UJ-1", "Save"] { tab.click(button) }
+  expect tab.count(css("dialog")) == 0
+  expect remove_samples(tab) == ["A-1", "Z-9"]
+}
+
+test "a sample that's changed back is still the workshop's own, and one that's only retyped isn't" {
+  tab = open_tab("/spares")
+  for hole in ["97", "95"] { correct(tab, "LJ-1", "Lower jewel hole", hole) }
+  correct(tab, "LJ-2", tag_field, "lj-2")
+  correct(tab, "PF-1", "Pallet fork height", "")
+  correct(tab, "UJ-1", "Upper jewel hole", "0.094")
+  correct(tab, "BW-1", tag_field, " BW-1 ")
+  tab.reload()
+  expect remove_samples(tab) == ["LJ-1", "lj-2", "PF-1"]
+}
