@@ -13,7 +13,7 @@ import ./ticket { Ticket }
 
 live store = storage.slot("interview", Interview {}, area: :session)
 
-pub live interview = @store.value
+pub live interview = @store.value.up_to_date(shop.stock)
 pub live stage = @interview.stage(shop.drawing)
 
 pub live advice = if @stage is :weighing(case) {
@@ -64,9 +64,13 @@ pub fn choose_route(route: Route?) { @store.change(it => it.chosen = route) }
 pub fn answer(question: Question, answer: Answer) {
   dimension = question.dimension
   spare = question.spare else return @store.change(it => it.answers[dimension] = answer)
-  blank = SpareSize { id: spare.id, dimension }
-  if answer is :measured(reading) { shop.fill_blank(blank, reading) }
-  @store.change(it => it.spare_answers[blank] = answer)
+  if answer is :measured(reading) {
+    shop.fill_blank(SpareSize { id: spare.id, dimension }, reading)
+  }
+
+  // Saving the reading may have brought in a correction that this tab hadn't heard of.
+  latest = shop.spare(spare.id) else spare
+  @store.change(it => it.answer_about(latest, dimension, answer))
 }
 
 pub fn take_back_answer(dimension: Dimension) {

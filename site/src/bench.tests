@@ -1,6 +1,8 @@
 // Interviews that ask for a size that a spare was put in the drawer without.
-import test_tabs { BrowserTab, css }
-import ./steps { describe, enter, heading, open_with, open_with_blanks, sums }
+import test_tabs { BrowserTab, css, open_tab }
+import ./steps {
+  correct, describe, describe_thin_pivot, enter, heading, open_with, open_with_blanks, sums,
+}
 
 with test_tabs
 
@@ -250,4 +252,106 @@ test "retyping the staff's size keeps every other answer" {
   tab.click("Take back the size")
   enter(tab, "3011")
   expect tab.texts(css(".transcript li"))[2..] == answers[2..]
+}
+
+const asks_for_hole = "Measure the lower jewel hole of spare LJ-1"
+
+// Corrects LJ-1's hole to each of these in turn, in the interview's own tab or in another.
+fn correct_hole(tab: BrowserTab, holes: [Str], is_elsewhere: Bool = false) {
+  corrector = if is_elsewhere { open_tab("/spares") } else { tab }
+  for hole in holes { correct(corrector, "LJ-1", "Lower jewel hole", hole) }
+  corrector.click("Interview")
+}
+
+fn ask_for_cleared_hole() -> BrowserTab {
+  tab = open_tab("/spares")
+  correct(tab, "LJ-1", "Lower jewel hole", "")
+  expect tab.is_visible("not measured")
+  describe_thin_pivot(tab)
+  expect heading(tab) == asks_for_hole
+  tab
+}
+
+fn readings(tab: BrowserTab) -> List<Text> { tab.texts(css(".answered"))[3..] }
+
+test "a reading that's corrected leaves the answers, and one that's cleared is asked for again" {
+  is_elsewhere = each(false, true)
+  tab = ask_for_cleared_hole()
+  enter(tab, "99")
+  expect heading(tab) == "Pair it with lower jewel LJ-1" and sums(tab).last() == "Total | 16 | 16"
+  expect readings(tab) == ["103 µm", "99 µm"]
+
+  correct_hole(tab, ["100"], is_elsewhere: is_elsewhere)
+  expect sums(tab).last() == "Total | 17 | 17" and readings(tab) == ["103 µm"]
+  correct_hole(tab, [""], is_elsewhere: is_elsewhere)
+  expect heading(tab) == asks_for_hole and readings(tab) == ["103 µm"]
+
+  // The new answer is like any other.
+  enter(tab, "98")
+  tab.reload()
+  expect readings(tab) == ["103 µm", "98 µm"]
+  tab.click("Take back the lower jewel hole of spare LJ-1")
+  expect heading(tab) == asks_for_hole
+}
+
+test "a reading doesn't return when its size is corrected back, so it can't blank that size" {
+  tab = ask_for_cleared_hole()
+  enter(tab, "99")
+  correct_hole(tab, [each("100", ""), "99"], is_elsewhere: each(false, true))
+  tab.reload()
+  expect sums(tab).last() == "Total | 16 | 16" and readings(tab) == ["103 µm"]
+}
+
+test "a skip is dropped once its size is filled in, so clearing that has it asked for again" {
+  is_elsewhere = each(false, true)
+  tab = ask_for_cleared_hole()
+  tab.click("I can't measure it")
+  expect heading(tab) == "Scrap this staff" and readings(tab) == ["103 µm", "Not measured"]
+  correct_hole(tab, ["99"], is_elsewhere: is_elsewhere)
+  expect heading(tab) == "Pair it with lower jewel LJ-1" and readings(tab) == ["103 µm"]
+  correct_hole(tab, [""], is_elsewhere: is_elsewhere)
+  expect heading(tab) == asks_for_hole
+  tab.click("I can't measure it")
+  expect heading(tab) == "Scrap this staff"
+}
+
+test "a correction leaves the answers about a spare's other sizes, and about other spares" {
+  tab = answer_about_two_cocks()
+  correct(tab, "A", "Cock height", "")
+  correct(tab, "A", "Tag on its packet", "Y")
+  correct(tab, "B", "Tag on its packet", "Z")
+  correct(tab, "Z", "Upper endstone depth", "390")
+  tab.click("Interview")
+  expect heading(tab) == "Measure the cock height of spare Y"
+  enter(tab, "2045")
+  expect tab.texts(css(".transcript .asked"))[6..]
+    == ["Upper endstone depth of spare Y", "Cock height of spare Z", "Cock height of spare Y"]
+  expect readings(tab)[3..] == ["386 µm", "Not measured", "2045 µm"]
+}
+
+test "a reading is shown although it came just after corrections that its bench hadn't heard of" {
+  tab = ask_for_cleared_hole()
+  saved = tab.stored(:unsent, "workshop") else panic("the drawer was saved")
+  later = saved.replace(`[["lower_hole"]]`, `[["lower_hole"],["lower_hole"],["lower_hole"]]`)
+  expect later != saved
+  tab.store(:unsent, "workshop", later, is_heard: false)
+  enter(tab, "99")
+  expect readings(tab) == ["103 µm", "99 µm"]
+}
+
+test "a reading that was saved before there were corrections is shown until it's corrected" {
+  tab = open_tab("/")
+  tab.store(
+    :session,
+    "interview",
+    [
+      `{"dimension":"lower_pivot","size":83,"finish":"hardened",`,
+      `"answers":[["lower_hole",{"measured":103}]],`,
+      `"spare_answers":[[{"id":3,"dimension":"lower_hole"},{"measured":95}]]}`,
+    ].join(""),
+  )
+  tab.reload()
+  expect readings(tab) == ["103 µm", "95 µm 3 µm under"]
+  correct_hole(tab, ["97"])
+  expect readings(tab) == ["103 µm"]
 }

@@ -19,6 +19,10 @@ pub data StockPart {
   corrections: List<List<Dimension>> = [],
 }
 
+pub fn StockPart.times_corrected(self, dimension: Dimension) -> Int {
+  @corrections.count(changed => changed.has(dimension))
+}
+
 // One dimension of the spare that has this id.
 pub data SpareSize { id: Int, dimension: Dimension }
 

@@ -1,6 +1,6 @@
 // The answers that have been given so far, and the question that they lead to.
 import json { Json }
-import ./case { Answer, Case, Finish, SpareSize }
+import ./case { Answer, Case, Finish, SpareSize, StockPart }
 import ./microns { Microns }
 import ./movement { Dimension, Drawing, StaffDimension }
 import ./routes { Route }
@@ -13,6 +13,8 @@ pub data Interview {
   answers: Map<Dimension, Answer> = Map(),
   // A reading here is only a record of what was answered. The advice goes by the drawer.
   spare_answers: Map<SpareSize, Answer> = Map(),
+  // How many times each of those sizes had been corrected when it was answered.
+  corrections_seen: Map<SpareSize, Int> = Map(),
   // A route that the machinist would rather take than the one that's advised.
   chosen: Route? = none,
   // The job or serial number, as far as it's been typed.
@@ -133,13 +135,51 @@ pub fn Interview.take_back_answer(edit self, dimension: Dimension) {
   @answers.retain((answered, _) => answered != dimension)
 }
 
+// Whether nothing but the answers about spares has changed.
+spec fn Interview.is_otherwise(self, other: Interview) -> Bool {
+  identical(self, Interview { ..other, spare_answers: @spare_answers, corrections_seen: @corrections_seen })
+}
+
 pub fn Interview.take_back_spare_answer(edit self, size: SpareSize) {
-  claim identical(self, Interview { ..old self, spare_answers: @spare_answers })
+  claim @is_otherwise(old self)
+  claim every other: SpareSize {
+    @corrections_seen.get(other) == if other == size { none } else { (old @corrections_seen).get(other) }
+  }
+
   claim every other: SpareSize {
     @spare_answers.get(other) == if other == size { none } else { (old @spare_answers).get(other) }
   }
 
   @spare_answers.retain((answered, _) => answered != size)
+  @corrections_seen.retain((answered, _) => answered != size)
+}
+
+// An earlier answer that a correction has dropped doesn't lend this one its place in the order.
+pub fn Interview.answer_about(edit self, spare: StockPart, dimension: Dimension, answer: Answer) {
+  size = SpareSize { id: spare.id, dimension }
+  @take_back_spare_answer(size)
+  @spare_answers[size] = answer
+  @corrections_seen[size] = spare.times_corrected(dimension)
+}
+
+// Comparing sizes wouldn't do, since one may have been corrected back, or filled in and cleared.
+fn Interview.is_outdated(self, size: SpareSize, stock: [StockPart]) -> Bool {
+  seen = @corrections_seen.get(size) else 0  // There were none before they were counted.
+  stock.any(spare => spare.id == size.id and spare.times_corrected(size.dimension) != seen)
+}
+
+// The interview without its answers about sizes that have since been corrected. That's worked out
+// and never stored, since a correction can't reach another tab's interview.
+pub fn Interview.up_to_date(self, stock: [StockPart]) -> Interview {
+  claim result.is_otherwise(self)
+  claim every size: SpareSize {
+    result.spare_answers.get(size) == if @is_outdated(size, stock) { none } else { @spare_answers.get(size) }
+  }
+
+  var current = copy self
+  current.spare_answers.retain((size, _) => not @is_outdated(size, stock))
+  current.corrections_seen.retain((size, _) => not @is_outdated(size, stock))
+  current
 }
 
 test "the questions come in order, and a size within the drawing ends them" {

@@ -1,18 +1,14 @@
 // Correcting a spare's tag and sizes.
 import test_tabs { BrowserTab, css, open_tab }
-import ./steps { correct, describe, enter, fit, heading, promise_jewel, redraw, row_of, rows, sums }
+import ./steps {
+  correct, describe_thin_pivot, fit, heading, promise_jewel, redraw, row_of, rows, sums,
+}
 
 with test_tabs
 
 const tag_field = "Tag on its packet"
 
 fn problem(tab: BrowserTab) -> Text { tab.texts(css("form .danger")).join(" | ") }
-
-fn describe_thin_pivot(tab: BrowserTab) {
-  tab.click("Interview")
-  describe(tab, "Lower pivot diameter", "83", "Hardened")
-  enter(tab, "103")
-}
 
 test "a corrected size is kept, and counts at once in an interview that's under way" {
   tab = open_tab("/spares")

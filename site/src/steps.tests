@@ -45,10 +45,15 @@ pub fn rows(tab: BrowserTab) -> List<Text> {
 
 pub fn row_of(tab: BrowserTab, tag: Str) -> Text? { rows(tab).first_where(row => row.starts_with(tag)) }
 
-// Holds an interview that ends by promising the lower jewel LJ-1.
-pub fn promise_jewel(tab: BrowserTab) {
+pub fn describe_thin_pivot(tab: BrowserTab) {
+  if tab.address() != "/" { tab.click("Interview") }
   describe(tab, "Lower pivot diameter", "83", "Hardened")
   enter(tab, "103")
+}
+
+// Holds an interview that ends by promising the lower jewel LJ-1.
+pub fn promise_jewel(tab: BrowserTab) {
+  describe_thin_pivot(tab)
   tab.click("Promise LJ-1 and log it")
 }
 

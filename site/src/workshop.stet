@@ -200,6 +200,14 @@ pub fn Workshop.correct_part(edit self, seen: StockPart, tag: Str, sizes: Map<Di
     }
   }
 
+  // A size counts as corrected just when it's changed, which is how an interview hears of it.
+  claim every at, was in old @stock {
+    every d: Dimension {
+      is_changed = @stock[at].sizes.get(d) != was.sizes.get(d)
+      @stock[at].times_corrected(d) == was.times_corrected(d) + if is_changed { 1 } else { 0 }
+    }
+  }
+
   at = @stock.find_where(part => part.id == seen.id) else fail Refusal.part_is_gone
   if @stock[at] != seen { fail Refusal.part_changed }
   name = @checked_tag(tag, seen.id)
