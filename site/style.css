@@ -47,6 +47,7 @@ h1:focus { outline: none; }
 
 .sheet tr:not(:hover), .sheet thead tr { --row-background: var(--card); }
 .sheet thead th { background: var(--card); }
+.sheet td.wrap :is(strong, span) { display: inline-block; white-space: pre; }
 .sheet > * { margin: 0; }
 .sheet > h1, .sheet > h2 { font-size: 1.6rem; line-height: 1.2; overflow-wrap: anywhere; }
 .sheet > button { justify-self: start; }

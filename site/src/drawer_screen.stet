@@ -26,9 +26,9 @@ view DrawerScreen() at "/spares" in Layout {
   live columns = [
     data_table.column("tag", "Tag"),
     data_table.column("part", "Part", filter: true),
-    data_table.column("sizes", "Sizes", sortable: false, has_data: false),
+    data_table.column("sizes", "Sizes", sortable: false, cell_class: "wrap", has_data: false),
     data_table.column("status", "Status", filter: true),
-    data_table.actions_column("Actions"),
+    data_table.actions_column("Actions", width: 128),
   ]
   live rows = shop.stock.map(spare => row_for(spare, shop.free_stock.has(spare)))
   live table = data_table.table(@rows, row => "{row.id}", @columns, default_sort: "tag")

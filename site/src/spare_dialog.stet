@@ -19,7 +19,7 @@ pub view SpareDialog(on.close, correcting: StockPart? = none) {
   var typed = as_typed(correcting)
   var problem: Text? = none
 
-  live title = if correcting is some(spare) { "Correct {spare.tag}" } else { "Add a spare" }
+  live title = if correcting is none { "Add a spare" } else { "Correct a spare" }
 
   fn save() {
     var sizes = Map<Dimension, Microns>()

@@ -190,3 +190,17 @@ test "a sample that's changed back is still the workshop's own, and one that's o
   tab.reload()
   expect remove_samples(tab) == ["LJ-1", "lj-2", "PF-1"]
 }
+
+test "a row has room for both its buttons, and the form for the widest tag" {
+  tab = open_tab("/")
+  promise_jewel(tab)
+  tab.click("Spares")
+  tab.resize(each(360, 800, 1280), 740)
+  (button, table) = (tab.bounding_box("Remove BC-1"), tab.bounding_box(css(".sheet")))
+  expect button.x + button.width <= table.x + table.width
+
+  tag = "W".repeat(20)
+  correct(tab, "BC-1", tag_field, tag)
+  tab.click("Correct {tag}")
+  expect not tab.overflows_horizontally(css("dialog"))
+}
