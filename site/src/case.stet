@@ -23,6 +23,19 @@ pub fn StockPart.times_corrected(self, dimension: Dimension) -> Int {
   @corrections.count(changed => changed.has(dimension))
 }
 
+pub fn StockPart.correct(edit self, tag: Str, sizes: Map<Dimension, Microns>) {
+  claim @id == old @id and @part == old @part and @tag == tag and identical(@sizes, sizes)
+  claim every d: Dimension {
+    is_changed = sizes.get(d) != (old @sizes).get(d)
+    @times_corrected(d) == (old self).times_corrected(d) + if is_changed { 1 } else { 0 }
+  }
+
+  changed = Dimension.all.filter(dimension => sizes.get(dimension) != @sizes.get(dimension))
+  prove every d: Dimension { changed.has(d) == (sizes.get(d) != @sizes.get(d)) }
+  @corrections.push(changed)
+  (@tag, @sizes) = (tag, sizes)
+}
+
 // One dimension of the spare that has this id.
 pub data SpareSize { id: Int, dimension: Dimension }
 

@@ -137,13 +137,18 @@ pub fn Interview.take_back_answer(edit self, dimension: Dimension) {
 
 // Whether nothing but the answers about spares has changed.
 spec fn Interview.is_otherwise(self, other: Interview) -> Bool {
-  identical(self, Interview { ..other, spare_answers: @spare_answers, corrections_seen: @corrections_seen })
+  identical(self, Interview {
+    ..other,
+    spare_answers: @spare_answers,
+    corrections_seen: @corrections_seen,
+  })
 }
 
 pub fn Interview.take_back_spare_answer(edit self, size: SpareSize) {
   claim @is_otherwise(old self)
   claim every other: SpareSize {
-    @corrections_seen.get(other) == if other == size { none } else { (old @corrections_seen).get(other) }
+    @corrections_seen.get(other)
+      == if other == size { none } else { (old @corrections_seen).get(other) }
   }
 
   claim every other: SpareSize {
@@ -156,6 +161,16 @@ pub fn Interview.take_back_spare_answer(edit self, size: SpareSize) {
 
 // An earlier answer that a correction has dropped doesn't lend this one its place in the order.
 pub fn Interview.answer_about(edit self, spare: StockPart, dimension: Dimension, answer: Answer) {
+  spec asked = SpareSize { id: spare.id, dimension }
+  claim @is_otherwise(old self) and @corrections_seen.get(asked) == spare.times_corrected(dimension)
+  claim @spare_answers.get(asked) == answer
+  claim every other: SpareSize {
+    if other != asked {
+      @spare_answers.get(other) == (old @spare_answers).get(other)
+        and @corrections_seen.get(other) == (old @corrections_seen).get(other)
+    }
+  }
+
   size = SpareSize { id: spare.id, dimension }
   @take_back_spare_answer(size)
   @spare_answers[size] = answer
@@ -173,7 +188,8 @@ fn Interview.is_outdated(self, size: SpareSize, stock: [StockPart]) -> Bool {
 pub fn Interview.up_to_date(self, stock: [StockPart]) -> Interview {
   claim result.is_otherwise(self)
   claim every size: SpareSize {
-    result.spare_answers.get(size) == if @is_outdated(size, stock) { none } else { @spare_answers.get(size) }
+    result.spare_answers.get(size)
+      == if @is_outdated(size, stock) { none } else { @spare_answers.get(size) }
   }
 
   var current = copy self

@@ -30,8 +30,7 @@ pub fn Refusal.message(self) -> Text {
     :part_is_taken =>
       "That part has been promised to another staff, or has changed or left the drawer."
     :part_is_needed => "That part is promised to a staff. Withdraw its ticket first."
-    :part_changed =>
-      "That spare has been changed in the meantime. Cancel, and look at it again before you correct it."
+    :part_changed => "That spare has been changed in the meantime. Cancel, and look at it again before you correct it."
     :part_is_gone => "That spare has left the drawer in the meantime."
     :size_is_known => "That size has just been measured at another bench."
     :drawing_changed => "The drawing has changed since this advice was given."

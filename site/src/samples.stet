@@ -34,7 +34,9 @@ pub fn sample_workshop() -> Workshop {
 
 // The samples were added first, and an id is never used again. One that's been corrected is the
 // workshop's own.
-pub fn is_sample(spare: StockPart) -> Bool { spare.id <= spares.size and spare.corrections.is_empty() }
+pub fn is_sample(spare: StockPart) -> Bool {
+  spare.id <= spares.size and spare.corrections.is_empty()
+}
 
 // A sample that's been promised stays, as any other part does.
 pub fn remove_samples(edit workshop: Workshop) {

@@ -43,7 +43,9 @@ pub fn rows(tab: BrowserTab) -> List<Text> {
   tab.texts(css("tbody td")).chunks(tab.count(css("thead th"))).map(row => row.join(" | "))
 }
 
-pub fn row_of(tab: BrowserTab, tag: Str) -> Text? { rows(tab).first_where(row => row.starts_with(tag)) }
+pub fn row_of(tab: BrowserTab, tag: Str) -> Text? {
+  rows(tab).first_where(row => row.starts_with(tag))
+}
 
 pub fn describe_thin_pivot(tab: BrowserTab) {
   if tab.address() != "/" { tab.click("Interview") }

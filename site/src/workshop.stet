@@ -214,8 +214,7 @@ pub fn Workshop.correct_part(edit self, seen: StockPart, tag: Str, sizes: Map<Di
   if name == seen.tag and sizes == seen.sizes { return }
   if @is_promised(seen.id) { fail Refusal.part_is_needed }
 
-  changed = Dimension.all.filter(dimension => sizes.get(dimension) != seen.sizes.get(dimension))
-  @stock[at] = StockPart { ..seen, tag: name, sizes, corrections: seen.corrections + [changed] }
+  @stock[at].correct(name, sizes)
 }
 
 pub fn Workshop.remove_part(edit self, id: Int) {
