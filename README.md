@@ -59,7 +59,8 @@ The brief left these open, so they're decided here:
 - A spare needn't be measured before it's promised. If one of its blanks is in the pairing's sums, the
   verdict and its ticket say that it's taken to be within the drawing, and to check it before fitting.
 - A spare's reading goes into the drawer at once, and later interviews use it. Taking it back blanks
-  the size again, unless the spare is promised by then. A skip lasts for one interview.
+  the size again, unless the spare is promised by then. A skip lasts for one interview, or until its
+  size is corrected.
 - A reading finer than a micron is refused and not rounded. So is one that's under half or over twice
   the drawing's size, which is taken for a slipped decimal point.
 - A mating part that measures outside its own drawing is used as measured, with a warning that its
@@ -143,8 +144,8 @@ About the advice, for any limits, answers and drawer (site/src/guarantees.stet a
   only if, in the same sense, the clearances that share the dimension couldn't all hold.
 - **A clearance is left in doubt only in place of scrap,** whatever route you choose.
 - **The order of preference is kept** in the same sense, unless you choose another route.
-- **A question that's been answered or skipped isn't asked again,** unless you take the answer back.
-  A spare is asked about only for a pairing, and only for a size that it's missing.
+- **A question that's been answered or skipped isn't asked again,** unless you take the answer back or
+  correct that size. A spare is asked about only for a pairing, and only for a size that it's missing.
 
 About the interview and the drawing (interview.stet and limits.stet):
 
@@ -152,6 +153,9 @@ About the interview and the drawing (interview.stet and limits.stet):
   interview's answers and skips. A first interview has no history. Deciding again starts from the
   ticket's dimension, latest size and finish, and keeps its first size and any refusal.
 - **Taking back an answer about the movement or a spare drops that answer and no other.**
+- **An answer about a spare is dropped just if its size has been corrected since,** going by a count of
+  that size's corrections, and every other answer stays. That the page shows and uses only the answers
+  that are left is only tested.
 - **Changing one pair of limits changes no other,** and a change that's refused changes nothing.
 
 About the drawer and the log (ticket.stet, workshop.stet, guarantees.stet and app.stet):
@@ -160,7 +164,12 @@ About the drawer and the log (ticket.stet, workshop.stet, guarantees.stet and ap
   and the free spares are just those that aren't promised.
 - **A fitting is final.** Its ticket never changes or leaves the log, and its spare is never in the
   drawer again. Leaving it out of a scrap verdict's warnings is only tested.
-- **A promised spare's sizes never change.**
+- **A promised spare's tag and sizes never change.**
+- **No change gives two spares the same tag,** ignoring case and spaces at either end. A saved drawer
+  isn't checked for this when it's read back.
+- **A correction changes no other spare, and one that's refused changes nothing.** Its spare keeps its
+  place and its kind, and gets just the tag and sizes that were given. The drawer refuses it just if the
+  spare has changed or gone, the tag is blank or another's, or it would change a promised spare.
 - **Logging adds one ticket,** with the verdict that it was given and a number that's never been used.
   The log refuses it just if the drawing has changed, or the spare has changed, gone or been promised,
   or if it would replace a ticket that has changed, gone or been replaced, can't be decided again, or
@@ -194,8 +203,8 @@ About the drawer and the log (ticket.stet, workshop.stet, guarantees.stet and ap
 - **The drawer's and the log's rules are about one saved workshop.** They hold after every change,
   and those about promises, ids, numbers, steps and replacements are checked at run time when it's
   read back. One that can't be read is replaced by the samples, or by an earlier version's copy, with a
-  warning that stays until it's dismissed. Saving, and giving up a ticket or a step that couldn't be
-  saved, are only tested.
+  warning that stays until it's dismissed. Saving, and giving up a ticket, a step or a correction
+  that couldn't be saved, are only tested.
 - **No proof says what the page shows,** or that it passes the right things to these rules.
 
 ## What's only tested
@@ -207,6 +216,8 @@ About the drawer and the log (ticket.stet, workshop.stet, guarantees.stet and ap
   or a refusal.
 - A ticket's states, and how much its readings add up to. Random days in a workshop are compared with
   a plain model, with some changes made from an old view of a ticket.
+- Which spares are still samples, and what the form for a correction shows and passes on. Random
+  corrections and answers are compared with a plain model, with some made from an old form.
 - When the allowance or a refusal is named as the reason, what a closed ticket names, the links between
   tickets, Log's count, and the yes before an unfinished interview is given up.
 - That a size is asked for only if readings within their limits could make its verdict work, and the
@@ -230,7 +241,8 @@ it can't erase the other's ticket. Its refusal says so, and the reload keeps its
 the spares or the drawing that it couldn't save, such as a spare's reading, has to be entered again.
 
 Don't go back to a release from before tickets had steps. It would drop them, and couldn't read a
-workshop in which a spare has been fitted.
+workshop in which a spare has been fitted. One from before corrections keeps the corrected tags and sizes,
+but forgets that they were corrected, so "Remove the samples" would take a corrected sample.
 
 ## The code
 

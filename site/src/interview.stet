@@ -188,8 +188,12 @@ fn Interview.is_outdated(self, size: SpareSize, stock: [StockPart]) -> Bool {
 pub fn Interview.up_to_date(self, stock: [StockPart]) -> Interview {
   claim result.is_otherwise(self)
   claim every size: SpareSize {
-    result.spare_answers.get(size)
-      == if @is_outdated(size, stock) { none } else { @spare_answers.get(size) }
+    is_corrected = any spare in stock {
+      spare.id == size.id
+        and spare.times_corrected(size.dimension) != (@corrections_seen.get(size) else 0)
+    }
+
+    result.spare_answers.get(size) == if is_corrected { none } else { @spare_answers.get(size) }
   }
 
   var current = copy self
