@@ -122,70 +122,66 @@ its latest ticket: it's saved unless that one is Scrapped.
 About the advice, for any limits, answers and drawer (site/src/guarantees.stet and advice.stet):
 
 - **There's always an answer.** Working out the next question or the verdict ends, and never panics.
-- **A staff that's saved fits.** Whatever sizes the unmeasured parts have within their limits, and
-  wherever in its target a cut ends, a clearance is within its limits if its chain has the off-size
-  dimension or any other size that's outside the drawing. The one exception is a cut that leaves a
-  standard staff, and then only for a clearance that doesn't share the dimension and is on the list
-  of those in doubt. Putting that list on the verdict and the ticket is only tested.
-- **That pass is no stricter than it has to be.** If a verdict fails it, there's a watch that agrees
-  with every reading and has such a clearance outside its limits.
+- **A staff fits if the verdict that saves it is followed.** Every clearance whose chain has the
+  off-size dimension, or any other size that's outside the drawing, is then within its limits. That
+  holds at the worst case, and wherever in its target a cut ends. The one exception is a staff that's
+  cut to its drawing for a faulty movement. A clearance that doesn't share the dimension may then fail,
+  but is listed as in doubt. Putting that list on the verdict and the ticket is only tested.
+- **The worst case is one that could happen.** If a verdict fails it, there's a watch that agrees with
+  every reading and has such a clearance outside its limits.
 - **A rework only removes metal,** never from a plated staff, and from a hardened one no more than
   the allowance, counted from the size that it was made to.
+- **A verdict that leaves the staff outside its drawing needs approval,** unless it's a pairing. That
+  goes for every size of the staff that was measured. A cut that leaves them all within it needs none.
 - **After a refusal, no verdict needs approval,** whatever route you choose. A question is then asked
   only for a pairing, or for a cut that would leave every measured size of the staff within its drawing.
-- **A staff that stays outside its drawing needs approval,** unless it's paired. That goes for every
-  size of it that was measured, on either side. One that a cut leaves wholly within it doesn't.
-- **Scrap comes after every other route.** It's advised only if no unskipped measurements, of the
-  movement or of a spare's blanks, could make the staff pass with readings within their limits: as it
-  is, with any one free spare, or after a cut toward its drawing. Here and in the next three, a cut has
-  to be within what's left of the allowance. After a refusal, they leave out whatever needs approval,
-  and any spare that the rules above wouldn't try, which would only be a way to use the staff as it is.
+- **Scrap is advised only when every route is ruled out:** using the staff as it is, any one free spare,
+  and any cut toward its drawing that its finish and allowance permit. A route is ruled out if it fails
+  at its worst case, and no readings within their limits could change that, leaving aside what you've
+  skipped. After a refusal, so is whatever needs approval, and any spare that the rules above wouldn't try.
 - **A fault in another chain doesn't scrap a staff that a cut could make standard.** That's scrapped
-  only if, in the same sense, the clearances that share the dimension couldn't all hold.
+  only if the clearances that share the dimension rule the cut out.
 - **A clearance is left in doubt only in place of scrap,** whatever route you choose.
-- **The order of preference is kept** in the same sense, unless you choose another route.
-- **A question that's been answered or skipped isn't asked again,** unless you take the answer back or
-  correct that size. A spare is asked about only for a pairing, and only for a size that it's missing.
+- **A route is advised only when every better one is ruled out,** unless you choose it yourself.
+- **An interview doesn't repeat a question that's been answered or skipped,** unless you take the answer
+  back or correct that size. A spare is asked about only for a pairing, and only for a size that it's missing.
 
 About the interview and the drawing (interview.stet and limits.stet):
 
-- **A staff is judged just when it's outside its drawing** and has been described, and on just this
-  interview's answers and skips. A first interview has no history. Deciding again starts from the
-  ticket's dimension, latest size and finish, and keeps its first size and any refusal.
+- **A staff is judged just when the size that you give is outside its drawing,** and on just this
+  interview's answers and skips. Deciding again starts from the ticket's dimension, latest size and
+  finish, and remembers the size that the staff was made to, and any refusal.
 - **Taking back an answer about the movement or a spare drops that answer and no other.**
-- **An answer about a spare is dropped just if its size has been corrected since,** going by a count of
-  that size's corrections, and every other answer stays. That the page shows and uses only the answers
-  that are left is only tested.
+- **Correcting a spare's size drops the answer about that size,** and every other answer stays. That the
+  page shows and uses only the answers that are left is only tested.
 - **Changing one pair of limits changes no other,** and a change that's refused changes nothing.
 
 About the drawer and the log (ticket.stet, workshop.stet, guarantees.stet and app.stet):
 
-- **No two tickets promise the same spare,** a promised spare stays in the drawer until it's fitted,
-  and the free spares are just those that aren't promised.
+- **No two tickets promise the same spare,** and the free spares are just those that aren't promised.
+- **A promised spare stays in the drawer until it's fitted,** and its tag and sizes don't change.
 - **A fitting is final.** Its ticket never changes or leaves the log, and its spare is never in the
   drawer again. Leaving it out of a scrap verdict's warnings is only tested.
-- **A promised spare's tag and sizes never change.**
 - **No change gives two spares the same tag,** ignoring case and spaces at either end. A saved drawer
   isn't checked for this when it's read back.
 - **A correction changes no other spare, and one that's refused changes nothing.** Its spare keeps its
-  place and its kind, and gets just the tag and sizes that were given. The drawer refuses it just if the
-  spare has changed or gone, the tag is blank or another's, or it would change a promised spare.
+  place and its kind, and gets just the tag and sizes that were given. It's refused just if the spare
+  has changed or gone, the tag is blank or another's, or it would change a promised spare.
 - **Logging adds one ticket,** with the verdict that it was given and a number that's never been used.
-  The log refuses it just if the drawing has changed, or the spare has changed, gone or been promised,
-  or if it would replace a ticket that has changed, gone or been replaced, can't be decided again, or
-  doesn't describe this staff.
+  It's refused just if something that the verdict relies on no longer stands: the drawing, its free
+  spare, or the ticket that it would replace, which has to be this staff's and open to deciding again.
 - **Withdrawing takes out that ticket alone,** and frees its spare and no other. It's refused just if
   the ticket has a step. Nothing else removes a ticket, and nothing rewrites a verdict or its sums.
 - **A step is added to one ticket, or taken off its end,** and only if the ticket is still as it was
-  seen. A reading always shows metal taken off, and comes after any approval that its cut needs. Which
-  other steps are accepted, and the state that each leads to, are only tested.
+  seen. A cut's reading always shows metal taken off, and comes after any approval that the cut needs.
+  Which other steps are accepted, and the state that each leads to, are only tested.
 - **A staff has just one ticket that isn't Replaced,** and one that's Replaced doesn't change.
-- **A staff's later tickets keep to its earlier ones.** If one has the verdict that was advised, its
-  cut ends within that day's allowance of the size on the first ticket, and it needs no approval if any
-  earlier one was refused.
+- **Deciding again forgets neither a cut nor a refusal.** A cut that's advised for a hardened staff ends
+  within that day's allowance of the size on its first ticket. Nothing that's advised needs approval if
+  any of its earlier tickets was refused.
 - **Adding or removing a spare leaves the others alone.**
-- **A reading fills one blank of one free spare,** and never replaces a size. Taking it back blanks
-  just that size, and only if the spare is free and still has that reading.
+- **A spare's reading fills one blank of one free spare,** and never replaces a size. Taking it back
+  blanks just that size, and only if the spare is free and still has that reading.
 - **The page gets a yes first** before it withdraws a logged ticket, records a fitting, takes back a
   step, removes spares or restores the standard drawing. This relies on Stet's model of a page, which is experimental.
 
@@ -193,19 +189,26 @@ About the drawer and the log (ticket.stet, workshop.stet, guarantees.stet and ap
 
 - **A size that isn't measured is assumed to be within its limits.** If it isn't, a saved staff may
   not fit, and a scrapped one might have.
+- **A ticket that's Done isn't proved to be a staff that fits or was approved.** The proofs about fit
+  and approval are of the verdict. Deciding again can close a ticket whose cut missed its target or was
+  refused, though a clearance fails or another of the staff's sizes is off. Its warnings are only tested.
+- **A staff's history is kept only by Decide again.** Any other interview is taken for a new staff, with
+  a whole allowance and no refusal, even if its job number is already in the log.
+- **The drawer's and the log's rules are about one copy of the workshop,** and keeping the tabs in step
+  is only tested. If a tab fails to save and another then saves, the first goes by its old copy until
+  it's reloaded, and may offer a spare that's since been fitted. Limits has more on tabs.
+- **Saving and reading back are only tested,** as is undoing a ticket, a step or a correction that
+  couldn't be saved. The rules about promises, ids, numbers, steps and replacements are checked each
+  time that a workshop is read back. One that can't be read is replaced by the samples, or by an earlier
+  version's copy, with a warning that stays until it's dismissed.
+- **No proof says what the page shows,** or that it passes the right things to these rules. Besides the
+  refusals above, it refuses a size that looks mistyped, and some changes that it can't save.
 - **The proofs take the chains and the standard limits as given** in movement.stet. A ticket stores
   only the limits that weren't standard, so a change to that file changes old tickets' sums too.
-- **Apart from the advice's, a claim is about the calls that return.** The page's own code is proved
-  never to overflow, index out of range or break a type's limits, with three things still checked at
-  run time: that the counters of spares and of tickets don't overflow, and that the samples' tags
-  differ. That doesn't cover Stet's libraries, such as storage and the widgets, or show that the rest
-  of the page's code ends. No proof covers running out of memory, or how long anything takes.
-- **The drawer's and the log's rules are about one saved workshop.** They hold after every change,
-  and those about promises, ids, numbers, steps and replacements are checked at run time when it's
-  read back. One that can't be read is replaced by the samples, or by an earlier version's copy, with a
-  warning that stays until it's dismissed. Saving, and giving up a ticket, a step or a correction
-  that couldn't be saved, are only tested.
-- **No proof says what the page shows,** or that it passes the right things to these rules.
+- **Only the advice is proved to finish.** The page's own code is proved never to overflow, index out of
+  range or break a type's limits, with three things still checked at run time: that the counters of
+  spares and of tickets don't overflow, and that the samples' tags differ. No proof covers Stet's
+  libraries, such as storage and the widgets, running out of memory, or how long anything takes.
 
 ## What's only tested
 
