@@ -136,3 +136,17 @@ pub fn correct(tab: BrowserTab, tag: Str, field: Str, text: Str) {
   tab.type(field, text)
   tab.click("Save")
 }
+
+// Goes to Spares and adds one, with a size for each of these fields.
+pub fn add_spare(tab: BrowserTab, kind: Str, tag: Str, sizes: List<(Text, Text)> = []) {
+  if tab.address() != "/spares" { tab.click("Spares") }
+  tab.click("Add a spare")
+  tab.type("Kind of part", kind)
+  tab.type("Tag on its packet", tag)
+  for (field, size) in sizes { tab.type(field, size) }
+  tab.click("Add it")
+}
+
+pub fn is_out_of_date(tab: BrowserTab) -> Bool {
+  heading(tab) == "This tab is out of date, and has to be reloaded"
+}
