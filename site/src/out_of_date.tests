@@ -1,8 +1,8 @@
 // A tab that couldn't save a change, and another that then saves.
 import test_tabs { BrowserTab, css, open_tab }
 import ./steps {
-  add_spare, describe_thin_pivot, fit, heading, is_out_of_date, open_with, promise_jewel, redraw,
-  row_of, state,
+  add_spare, correct, describe, describe_thin_pivot, enter, fit, heading, is_out_of_date, open_with,
+  promise_jewel, redraw, row_of, state,
 }
 
 with test_tabs
@@ -64,4 +64,108 @@ test "if no other tab has saved, it logs with no reload, and saves the change th
   add_spare(other, "Collet", "NEWER")
   tab.click("Spares")
   expect row_of(tab, "NEWER") is not none
+}
+
+// Every kind of change that a tab can make to the workshop.
+type Change =
+  | log
+  | fitting
+  | withdrawal
+  | addition
+  | correction
+  | reading
+  | removal
+  | no_samples
+  | limits
+  | allowance
+  | standard_drawing
+
+// A workshop in which any one of those can be made, and a tab whose interview asks about a spare.
+fn open_busy() -> BrowserTab {
+  tab = open_tab("/")
+  promise_jewel(tab)
+  redraw(tab, "Collet height 490–510 µm", "491", "509")
+  correct(tab, "UJ-2", "Upper jewel hole", "")
+  ask_about_spare(tab)
+  tab
+}
+
+fn ask_about_spare(tab: BrowserTab) {
+  tab.click("Interview")
+  describe(tab, "Upper pivot diameter", "95", "Plated")
+  enter(tab, "99")
+}
+
+fn press(tab: BrowserTab, buttons: [Str]) {
+  for button in buttons { tab.click(button) }
+}
+
+fn make(tab: BrowserTab, change: Change) {
+  match change {
+    :log => press(tab, ["I can't measure it", "Log it"])
+    :fitting => press(tab, ["Log", "No. 1", "Record the fitting", "It's fitted"])
+    :withdrawal => press(tab, ["Log", "No. 1", "Withdraw", "Withdraw it"])
+    :addition => add_spare(tab, "Collet", "NEW")
+    :correction => correct(tab, "UJ-1", "Upper jewel hole", "105")
+    :reading => enter(tab, "102")
+    :removal => press(tab, ["Spares", "Remove PF-1", "Remove it"])
+    :no_samples => press(tab, ["Spares", "Remove the samples", "Remove them"])
+    :limits => redraw(tab, "Upper pivot diameter 88–92 µm", "98", "102")
+    :allowance => {
+      tab.click("Drawing")
+      tab.type("The most that can be lapped off a hardened staff, in µm", "2")
+    }
+    :standard_drawing => press(tab, ["Drawing", "Restore the standard", "Go back"])
+  }
+}
+
+fn fail_to_save(tab: BrowserTab, change: Change) {
+  tab.set_storage_full(true)
+  make(tab, change)
+  tab.set_storage_full(false)
+  if tab.count(css("dialog")) > 0 { tab.press("escape") }
+}
+
+const screens: List<Text> = ["Interview", "Spares", "Log", "Drawing"]
+
+fn shown(tab: BrowserTab, screen: Str) -> List<Text> {
+  tab.click(screen)
+  tab.texts(css("main"))
+}
+
+test "whatever fails to save, and whatever another tab then saves, nothing old is shown" {
+  set_time_limit(120s)
+  tab = open_busy()
+  other = open_tab("/")
+  ask_about_spare(other)
+
+  // Each kind of change takes a turn on each side.
+  at = each(0..Change.all.size)
+  fail_to_save(tab, Change.all[at])
+  tab.click("Interview")
+  answers = tab.texts(css(".transcript li"))
+  make(other, Change.all[(at + 1) % Change.all.size])
+
+  before = screens.map(screen => {
+    text = shown(tab, screen)
+    if is_out_of_date(tab) and tab.count(css(".sheet")) == 0 { none } else { text }
+  })
+
+  tab.reload()
+  for i, screen in screens { expect before[i] is none or before[i] == shown(tab, screen) }
+  tab.click("Interview")
+  expect tab.texts(css(".transcript li")).size == answers.size
+}
+
+test "a tab that hasn't heard of another's save finds out at its next change, and makes none" {
+  set_time_limit(120s)
+  tab = open_busy()
+  add_unsaved_collet(tab)
+  tab.click("Interview")
+  saved = tab.stored(:unsent, "workshop") else panic("the workshop was saved")
+  later = saved.replace("BC-1", "BC-9")
+  tab.store(:unsent, "workshop", later, is_heard: false)
+
+  make(tab, Change.all[each(0..Change.all.size)])
+  expect is_out_of_date(tab) and tab.stored(:unsent, "workshop") == later
 }
