@@ -30,7 +30,7 @@ experimental, and has only been tried in Chromium. It needs Node 22.15 or later 
 4. Across all of a staff's tickets, no advised cut takes it past its lapping allowance, and no verdict
    after a refusal needs approval.
 5. A staff has just one ticket that isn't Replaced.
-6. A fitted spare is never freed, offered or promised again.
+6. A fitted spare is never freed, offered or promised again, by any tab, even after a failed save.
 7. A correction changes no other spare, and one that's refused changes nothing.
 8. No two spares in the drawer have the same tag.
 
@@ -117,6 +117,15 @@ its latest ticket: it's saved unless that one is Scrapped.
 - A step, taking one back, or a replacement is refused, with the reason, if the ticket has changed
   meanwhile or if it can't be saved.
 
+### When a save fails
+
+- A tab that couldn't save a change goes on working, and its next save includes that change. A ticket,
+  a step or a correction is undone instead.
+- If another tab saves first, this one says that it's out of date and has to be reloaded, in place of
+  every screen. It gives no verdict and changes no ticket, spare or limit, but still shows its answers.
+- The reload keeps its interview. A change that it couldn't save, such as a new spare or a spare's
+  reading, has to be made again.
+
 ## What's proved
 
 About the advice, for any limits, answers and drawer (site/src/guarantees.stet and advice.stet):
@@ -195,8 +204,7 @@ About the drawer and the log (ticket.stet, workshop.stet, guarantees.stet and ap
 - **A staff's history is kept only by Decide again.** Any other interview is taken for a new staff, with
   a whole allowance and no refusal, even if its job number is already in the log.
 - **The drawer's and the log's rules are about one copy of the workshop,** and keeping the tabs in step
-  is only tested. If a tab fails to save and another then saves, the first goes by its old copy until
-  it's reloaded, and may offer a spare that's since been fitted. Limits has more on tabs.
+  is only tested, as is stopping one that's out of date. Limits has more on tabs.
 - **Saving and reading back are only tested,** as is undoing a ticket, a step or a correction that
   couldn't be saved. The rules about promises, ids, numbers, steps and replacements are checked each
   time that a workshop is read back. One that can't be read is replaced by the samples, or by an earlier
@@ -230,7 +238,8 @@ About the drawer and the log (ticket.stet, workshop.stet, guarantees.stet and ap
 - The page itself: that it records each answer, gives the advice only free spares and the workshop's
   own limits, logs the verdict that it showed, and prints a line for approval where that's needed.
   The rest of what it shows, draws and saves is only tested too, with two tabs as well as one.
-- That a failed save erases no other tab's ticket, and lets no spare be promised twice.
+- That a failed save erases no other tab's ticket, and lets no spare be promised twice. Each kind of
+  change is made to fail, and once another tab has saved, the first has to show nothing old.
 
 ## Limits
 
@@ -239,9 +248,6 @@ its unfinished interview, and a reload loses a reading or a dialog's text that h
 
 A promise holds among the tabs of one browser, and not between computers. The browser's storage has
 no lock, so if two tabs save within a few milliseconds of each other, one's ticket or reading may be lost.
-If a tab fails to save and another then saves, the first has to be reloaded before it can log, so that
-it can't erase the other's ticket. Its refusal says so, and the reload keeps its interview. A change to
-the spares or the drawing that it couldn't save, such as a spare's reading, has to be entered again.
 
 Don't go back to a release from before tickets had steps. It would drop them, and couldn't read a
 workshop in which a spare has been fitted. One from before corrections keeps the corrected tags and sizes,

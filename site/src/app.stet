@@ -7,12 +7,14 @@ import router
 import widgets/dialog
 import widgets/toasts
 import widgets/tooltips
+import ./bench
 import ./drawer_screen
 import ./drawing_screen
 import ./interview_screen
 import ./log_screen
 import ./shop
 import ./ticket_screen
+import ./transcript { Transcript }
 
 // Nothing that the workshop keeps is thrown away without a yes.
 claim before shop.withdraw(_) { dialog.confirm returned true }
@@ -48,11 +50,25 @@ pub view Layout(children: view()) {
         }
       </p>
     }
-    children()
+    if shop.is_out_of_date { <OutOfDate/> } else { children() }
     <dialog.ConfirmDialog/>
     <toasts.ToastList/>
     <tooltips.Tooltips/>
   </div>
+}
+
+// It takes the place of every screen, since any of them could show what's no longer so.
+view OutOfDate() {
+  <title>"Out of date · Rework, Pair or Scrap"</title>
+  <main class="flow narrow">
+    <h1 tabindex="-1" autofocus>"This tab is out of date, and has to be reloaded"</h1>
+    <p>
+      "It couldn't save a change, and another tab has saved since. Reloading keeps your interview, "
+      "but any other change that wasn't saved will have to be made again."
+    </p>
+    <p><button class="primary" on.click={Nav.reload()}>"Reload"</button></p>
+    if router.segments().is_empty() and bench.stage is not :which_dimension { <Transcript/> }
+  </main>
 }
 
 view NotFound(error: CallError) at else in Layout {

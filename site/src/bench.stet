@@ -30,7 +30,16 @@ pub fn point_at(dimension: Dimension?) { @pointed_at = dimension }
 pub fn start_over() { @store.set(Interview {}) }
 
 // Answers that were given while storage was full are only in memory, until they're saved again.
-pub fn save_again() { @store.set(@interview) }
+pub fn save_again() { @store.set(@store.value) }
+
+task keep_for_reload {
+  run while shop.is_out_of_date
+
+  while @store.has_failed {
+    save_again()
+    await sleep(1s)
+  }
+}
 
 pub fn load(example: Example) {
   @store.set(Interview { dimension: example.dimension, size: example.size, finish: example.finish })

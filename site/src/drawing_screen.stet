@@ -7,6 +7,7 @@ import ./gauge { Gauge }
 import ./limits { Subject, as_drawn }
 import ./limits_dialog { LimitsDialog }
 import ./movement { Allowance, Clearance, Drawing }
+import ./next_step { explain }
 import ./shop
 
 fn chain_marks(drawing: Drawing, clearance: Clearance) -> List<Mark> {
@@ -26,7 +27,7 @@ action restore() {
     accept: "Go back",
     is_destructive: true,
   ) {
-    shop.restore_drawing()
+    shop.restore_drawing() catch refusal { explain(refusal) }
   }
 }
 
@@ -85,7 +86,9 @@ view AllowanceField() {
 
   fn save(text: Str) {
     @typed = text
-    shop.set_lapping_allowance(parse_allowance(text) else @before)
+    shop.set_lapping_allowance(parse_allowance(text) else @before) catch refusal {
+      explain(refusal)
+    }
   }
 
   <div class="sheet after-picture">

@@ -1,7 +1,8 @@
 // The form that changes one pair of limits on the drawing.
 import widgets/dialog
-import ./limits { Subject }
+import ./limits { BadLimits, Subject }
 import ./movement { Drawing }
+import ./refusal { Refusal }
 import ./shop
 
 pub view LimitsDialog(subject: Subject, on.close) {
@@ -15,8 +16,12 @@ pub view LimitsDialog(subject: Subject, on.close) {
       return
     }
 
-    shop.set_limits(subject, least, most) catch refusal {
-      @problem = refusal.message
+    shop.set_limits(subject, least, most) catch failure {
+      @problem = match failure {
+        BadLimits(bad) => bad.message
+        Refusal(refusal) => refusal.message()
+      }
+
       return
     }
 

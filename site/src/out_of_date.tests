@@ -1,8 +1,8 @@
 // A tab that couldn't save a change, and another that then saves.
-import test_tabs { BrowserTab, css, open_tab }
+import test_tabs { BrowserTab, css, open_tab, wait }
 import ./steps {
   add_spare, correct, describe, describe_thin_pivot, enter, fit, heading, is_out_of_date, open_with,
-  promise_jewel, redraw, row_of, state,
+  promise_jewel, redraw, row_of, state, told,
 }
 
 with test_tabs
@@ -64,6 +64,35 @@ test "if no other tab has saved, it logs with no reload, and saves the change th
   add_spare(other, "Collet", "NEWER")
   tab.click("Spares")
   expect row_of(tab, "NEWER") is not none
+}
+
+test "a withdrawal that was being confirmed when the tab fell behind is refused" {
+  tab = open_tab("/")
+  promise_jewel(tab)
+  add_unsaved_collet(tab)
+  tab.back()
+  tab.click("Withdraw")
+  other = open_tab("/log/1")
+  fit(other)
+  tab.click("Withdraw it")
+  expect told(tab).contains("nothing has been changed") and is_out_of_date(tab)
+  other.reload()
+  expect state(other) == "Done"
+}
+
+test "answers that couldn't be saved still show, and are kept for the reload once there's room" {
+  tab = open_tab("/")
+  tab.set_storage_full(true)
+  describe_thin_pivot(tab)
+  tab.click("Promise LJ-1 and log it")
+  answers = tab.texts(css(".answered"))
+  tab.store(:unsent, "workshop", `{"next_id":14}`)
+  expect is_out_of_date(tab) and tab.texts(css(".answered")) == answers and answers.size == 4
+
+  tab.set_storage_full(false)
+  wait(2s)
+  tab.reload()
+  expect heading(tab) == "Scrap this staff" and tab.texts(css(".answered")) == answers
 }
 
 // Every kind of change that a tab can make to the workshop.

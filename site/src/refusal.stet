@@ -10,6 +10,7 @@ pub type Refusal =
   | part_is_gone
   | size_is_known
   | drawing_changed
+  | out_of_date
   | not_saved
   | step_not_saved
   | correction_not_saved
@@ -34,6 +35,7 @@ pub fn Refusal.message(self) -> Text {
     :part_is_gone => "That spare has left the drawer in the meantime."
     :size_is_known => "That size has just been measured at another bench."
     :drawing_changed => "The drawing has changed since this advice was given."
+    :out_of_date => "This tab is out of date, so nothing has been changed. Reload the page first."
     :not_saved => "This browser couldn't save the ticket, so nothing has been logged or promised. {remedy} and log it again."
     :step_not_saved =>
       "This browser couldn't save that, so the ticket is as it was. {remedy} first."

@@ -26,6 +26,25 @@ task remember_loss {
   @loss.set(true)
 }
 
+// After a failed save, the slot keeps its own copy and takes no other tab's. So once what's saved
+// is no longer the text that this copy began from, only a reload can bring it up to date. `set`
+// would write over whatever the other tab had just saved.
+pub var is_out_of_date = false
+var base: Text? = none
+live other_tabs = storage.watch("workshop", on.outside_change: compare_with_saved())
+
+fn compare_with_saved() {
+  saved = Storage.get(:unsent, "workshop")
+  if not @store.has_failed { @base = saved } else if saved != @base { @is_out_of_date = true }
+}
+
+// Every change goes through here, since a tab may not have heard of another's save.
+fn update<R: Owned, E>(change: pure fn(edit Workshop) -> R fails E) -> R fails E | Refusal {
+  compare_with_saved()
+  if @is_out_of_date { fail Refusal.out_of_date }
+  @store.change(change)
+}
+
 pub live has_unchecked_loss = @is_unreadable or @loss.value
 pub live is_unreadable = @store.is_unreadable or (@store.found is none and @earlier.is_unreadable)
 pub live drawing = @store.value.drawing
@@ -60,13 +79,11 @@ fn today() -> time.Date {
 
 pub fn file(case: Case, verdict: Verdict, name: Str, replacing: Ticket?) -> Int {
   day = today()
-  number = @store.change(workshop => workshop.file(case, verdict, name, day, replacing: replacing))
+  number = update(workshop => workshop.file(case, verdict, name, day, replacing: replacing))
 
-  // A promise that only this tab knows of could be made again, so it's taken back. If another
-  // tab saves next, this slot goes on failing until a reload. Only `set` could end that sooner, and
-  // it would write over whatever the other tab had just saved.
+  // A promise that only this tab knows of could be made again, so it's taken back.
   if @store.has_failed {
-    @store.change(workshop => workshop.withdraw(number))
+    update(workshop => workshop.withdraw(number))
     fail Refusal.not_saved
   }
 
@@ -76,14 +93,14 @@ pub fn file(case: Case, verdict: Verdict, name: Str, replacing: Ticket?) -> Int 
 // A step or a correction that only this tab knows of could clash with another tab's, so it's undone
 // as a ticket is.
 fn save_or_undo(unsaved: Refusal, change: pure fn(edit Workshop) fails Refusal) {
-  (before, after) = @store.change(workshop => {
+  (before, after) = update(workshop => {
     was = copy workshop
     change(edit workshop)
     (was, copy workshop)
   })
 
   if @store.has_failed {
-    @store.change(workshop => if workshop == after { workshop = copy before })
+    update(workshop => if workshop == after { workshop = copy before })
     fail unsaved
   }
 }
@@ -97,36 +114,34 @@ pub fn take_back_step(seen: Ticket) {
   save_or_undo(:step_not_saved, (edit workshop) => workshop.take_back_step(seen))
 }
 
-pub fn withdraw(number: Int) { @store.change(workshop => workshop.withdraw(number)) }
+pub fn withdraw(number: Int) { update(workshop => workshop.withdraw(number)) }
 
 pub fn add_part(part: MatingPart, tag: Str, sizes: Map<Dimension, Microns>) {
-  @store.change(workshop => workshop.add_part(part, tag, sizes))
+  update(workshop => workshop.add_part(part, tag, sizes))
 }
 
 pub fn correct_part(seen: StockPart, tag: Str, sizes: Map<Dimension, Microns>) {
   save_or_undo(:correction_not_saved, (edit workshop) => workshop.correct_part(seen, tag, sizes))
 }
 
-pub fn remove_part(id: Int) { @store.change(workshop => workshop.remove_part(id)) }
+pub fn remove_part(id: Int) { update(workshop => workshop.remove_part(id)) }
 
 pub fn fill_blank(blank: SpareSize, reading: Microns) {
-  @store.change(workshop => workshop.fill_blank(blank, reading))
+  update(workshop => workshop.fill_blank(blank, reading))
 }
 
 pub fn take_back_reading(size: SpareSize, reading: Microns) {
-  @store.change(workshop => workshop.take_back_reading(size, reading))
+  update(workshop => workshop.take_back_reading(size, reading))
 }
 
 pub fn set_limits(subject: Subject, low: Int, high: Int) {
-  @store.change(workshop => limits.set_limits(edit workshop.drawing, subject, low, high))
+  update(workshop => limits.set_limits(edit workshop.drawing, subject, low, high))
 }
 
 pub fn set_lapping_allowance(allowance: Allowance) {
-  @store.change(workshop => workshop.drawing.lapping_allowance = allowance)
+  update(workshop => workshop.drawing.lapping_allowance = allowance)
 }
 
-pub fn restore_drawing() { @store.change(workshop => workshop.drawing = Drawing {}) }
+pub fn restore_drawing() { update(workshop => workshop.drawing = Drawing {}) }
 
-pub fn remove_samples() {
-  @store.change(workshop => samples.remove_samples(edit workshop))
-}
+pub fn remove_samples() { update(workshop => samples.remove_samples(edit workshop)) }

@@ -1,7 +1,7 @@
 // Two benches, in a browser whose storage fills up.
 import random
 import test_tabs { BrowserTab, css, open_tab, wait }
-import ./steps { describe, heading, open_with, rows }
+import ./steps { describe, heading, is_out_of_date, open_with, rows }
 
 with test_tabs
 
@@ -18,8 +18,7 @@ test "a tab whose save failed says to reload, and then logs beside another tab's
   second.click("Log it")
   expect second.address() == "/log/1"
 
-  first.click("Log it")
-  expect first.address() == "/" and is_told_to_reload(first)
+  expect is_out_of_date(first) and not first.is_visible("Log it")
   first.reload()
   expect heading(first) == "Turn the upper pivot diameter to 88–92 µm"
   first.click("Log it")
@@ -30,10 +29,6 @@ test "a tab whose save failed says to reload, and then logs beside another tab's
     "No. 2 | Rework | To cut |  | Upper pivot diameter | 97 µm, 5 µm over |  ",
     "No. 1 | Rework | To cut |  | Lower pivot diameter | 97 µm, 5 µm over |  ",
   ]
-}
-
-fn is_told_to_reload(tab: BrowserTab) -> Bool {
-  tab.texts(css(".toast")).any(toast => toast.contains("reload the page"))
 }
 
 // A removal is a change that isn't a ticket, and can fail to save too.
@@ -48,6 +43,7 @@ test "whatever saves fail, both benches can still log, and no ticket is lost or 
   for tab in benches { begin(tab, :pairing) }
   for _ in 0..12 {
     (tab, step) = (benches[rng.below(2)], Chore.all[rng.below(Chore.all.size)])
+    catch_up(tab)
     match step {
       :rework | :pairing => begin(tab, step)
       :removal => remove_a_spare(tab)
@@ -60,7 +56,11 @@ test "whatever saves fail, both benches can still log, and no ticket is lost or 
   }
 
   for tab in benches { tab.set_storage_full(false) }
-  for tab in benches { logged += log(tab, false) }
+  for tab in benches {
+    catch_up(tab)
+    logged += log(tab, false)
+  }
+
   reader = open_tab("/log")
   expect reader.texts(css(".row-link")) == logged.reversed()
   expect reader.texts(css("td")).count(cell => cell == "LJ-1") <= 1
@@ -84,22 +84,22 @@ fn remove_a_spare(tab: BrowserTab) {
   tab.click("Interview")
 }
 
+// Reloads if the page asks for that, which has to keep the interview.
+fn catch_up(tab: BrowserTab) {
+  if not is_out_of_date(tab) { return }
+  answers = tab.texts(css(".answered"))
+  tab.click("Reload")
+  expect not is_out_of_date(tab) and tab.texts(css(".answered")) == answers
+}
+
 // Logs the verdict that's showing, and returns its ticket if it gets one. With room to save it has
-// to, at once or after a reload that the page asks for.
+// to.
 fn log(tab: BrowserTab, is_full: Bool) -> List<Text> {
   if tab.count(css(".filing")) == 0 { return [] }
-  answers = tab.texts(css(".answered"))
   tab.click(css(".filing button"))
   if is_full {
     expect tab.address() == "/"
     return []
-  }
-
-  if tab.address() == "/" {
-    expect is_told_to_reload(tab)
-    tab.reload()
-    expect tab.texts(css(".answered")) == answers
-    tab.click(css(".filing button"))
   }
 
   expect tab.address().starts_with("/log/")

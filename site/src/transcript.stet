@@ -3,6 +3,7 @@
 import icons { Icon }
 import ./bench
 import ./case { Answer }
+import ./next_step { explain }
 import ./questions { Question }
 import ./reasons { route_label }
 import ./shop
@@ -58,7 +59,7 @@ pub view Transcript() {
         <AnswerLine
           question={Question { dimension: size.dimension, spare }}
           answer={answer}
-          on.undo={bench.take_back_spare_answer(size)}
+          on.undo={bench.take_back_spare_answer(size) catch refusal { explain(refusal) }}
         />
       }
       if bench.interview.chosen is some(route) {
