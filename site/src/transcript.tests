@@ -1,0 +1,84 @@
+// What an interview shows of its answers, at every stage.
+import test_tabs { css, open_tab }
+import ./case { SpareSize }
+import ./interview { Interview }
+import ./steps { resume }
+
+with test_tabs
+
+// Each answer that an interview can hold, besides its dimension and size.
+type Held = finish | reading | skip | spare_reading | spare_skip | choice | job | gone_spare
+
+fn give(edit interview: Interview, held: Held) {
+  match held {
+    :finish => interview.finish = :plated
+    :reading => interview.answers[:upper_hole] = :measured(99)
+    :skip => interview.answers[:cock_height] = :skipped
+    :spare_reading => interview.spare_answers[size_of(7)] = :measured(500)
+    :spare_skip =>
+      interview.spare_answers[SpareSize { id: 12, dimension: :bridge_height }] = :skipped
+    :choice => interview.chosen = :pair
+    :job => interview.job = "J7"
+    :gone_spare => interview.spare_answers[size_of(99)] = :skipped
+  }
+}
+
+fn size_of(id: Int) -> SpareSize { SpareSize { id, dimension: :collet_height } }
+
+// An answer about a spare that has left the drawer goes with it.
+table line_for(held: Held) -> Str? {
+  :finish        => "Finish Plated"
+  :reading       => "Upper jewel hole 99 µm"
+  :skip          => "Cock height Not measured"
+  :spare_reading => "Collet height of spare CO-1 500 µm"
+  :spare_skip    => "Pallet bridge height of spare PB-1 Not measured"
+  :choice        => "Your choice Pair"
+  :job           => "Job J7"
+  :gone_spare    => none
+}
+
+// No dimension, no size, a good size, and one that's off.
+type Described = Int where 0 <= it <= 3
+
+fn expect_all_shown(described: Described, answers: [Held]) {
+  var interview = Interview {}, lines = List<Text>()
+  if described >= 1 {
+    interview.dimension = :upper_pivot
+    lines.push("Off size Upper pivot diameter")
+  }
+
+  if described >= 2 {
+    interview.size = if described == 2 { 90 } else { 95 }
+    lines.push(
+      if described == 2 { "Measures 90 µm within the drawing" } else { "Measures 95 µm 3 µm over" }
+    )
+  }
+
+  for held in Held.all.filter(held => answers.has(held)) {
+    give(edit interview, held)
+    if line_for(held) is some(line) { lines.push(line) }
+  }
+
+  tab = resume(interview)
+  var shown = tab.texts(css(".transcript li"))
+  if tab.count(css(".filing")) > 0 and tab.value(css(".filing input")) != "" {
+    shown.push("Job {tab.value(css(".filing input"))}")
+  }
+
+  expect shown == lines and tab.is_visible("Start over") == not lines.is_empty()
+  expect (tab.screen() == open_tab("/").screen()) == lines.is_empty()
+}
+
+test "any one answer is shown on the first screen, and with none it looks fresh" {
+  expect_all_shown(0, [Held.all[each(0..Held.all.size)]])
+}
+
+test "an interview shows every answer that it holds, and its job once, at every stage" (
+  described: Described,
+  answers: List<Held>,
+) {
+  set_time_limit(120s)
+  expect_all_shown(described, answers)
+}
+
+test "so it does when it holds one of each" { expect_all_shown(each(0..=3), Held.all) }
