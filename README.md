@@ -33,6 +33,7 @@ experimental, and has only been tried in Chromium. It needs Node 22.15 or later 
 6. A fitted spare is never freed, offered or promised again, by any tab, even after a failed save.
 7. A correction changes no other spare, and one that's refused changes nothing.
 8. No two spares in the drawer have the same tag.
+9. An interview always shows every answer that it holds.
 
 The brief left these open, so they're decided here:
 
@@ -61,6 +62,9 @@ The brief left these open, so they're decided here:
 - A spare's reading goes into the drawer at once, and later interviews use it. Taking it back blanks
   the size again, unless the spare is promised by then. A skip lasts for one interview, or until its
   size is corrected.
+- Taking back the dimension drops its size and any chosen route. The first screen then shows the other
+  answers and the job, which still count, and offers Start over. An answer about a spare that has left
+  the drawer is dropped.
 - A reading finer than a micron is refused and not rounded. So is one that's under half or over twice
   the drawing's size, which is taken for a slipped decimal point.
 - A mating part that measures outside its own drawing is used as measured, with a warning that its
@@ -161,8 +165,9 @@ About the interview and the drawing (interview.stet and limits.stet):
   interview's answers and skips. Deciding again starts from the ticket's dimension, latest size and
   finish, and remembers the size that the staff was made to, and any refusal.
 - **Taking back an answer about the movement or a spare drops that answer and no other.**
-- **Correcting a spare's size drops the answer about that size,** and every other answer stays. That the
-  page shows and uses only the answers that are left is only tested.
+- **Correcting a spare's size drops the answer about that size,** and a spare that leaves the drawer takes
+  its answers with it. Every other answer stays. That the page shows all the answers that are left, and
+  uses no others, is only tested.
 - **Changing one pair of limits changes no other,** and a change that's refused changes nothing.
 
 About the drawer and the log (ticket.stet, workshop.stet, guarantees.stet and app.stet):

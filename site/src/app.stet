@@ -7,7 +7,6 @@ import router
 import widgets/dialog
 import widgets/toasts
 import widgets/tooltips
-import ./bench
 import ./drawer_screen
 import ./drawing_screen
 import ./interview_screen
@@ -67,7 +66,7 @@ view OutOfDate() {
       "but any other change that wasn't saved will have to be made again."
     </p>
     <p><button class="primary" on.click={Nav.reload()}>"Reload"</button></p>
-    if router.segments().is_empty() and bench.stage is not :which_dimension { <Transcript/> }
+    if router.segments().is_empty() { <Transcript/> }
   </main>
 }
 

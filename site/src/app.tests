@@ -38,6 +38,15 @@ test "so does a ticket that's signed with a long name, cut and decided again" {
   expect heading(tab).starts_with("Pair it") and not tab.overflows_horizontally(css("html"))
 }
 
+test "so does a first screen that holds the widest job" {
+  tab = open_tab("/")
+  tab.resize(360, 740)
+  tab.click("A fat pivot, still soft")
+  tab.type("Job or serial number, if it has one", "W".repeat(60))
+  tab.click("Take back the dimension")
+  expect tab.is_visible("Take back the job") and not tab.overflows_horizontally(css("html"))
+}
+
 test "a ticket that's waiting for a reading still opens at its verdict" {
   tab = open_tab("/")
   tab.resize(360, 500)

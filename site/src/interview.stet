@@ -1,5 +1,6 @@
 // The answers that have been given so far, and the question that they lead to.
 import json { Json }
+import unicode
 import ./case { Answer, Case, Finish, SpareSize, StockPart }
 import ./microns { Microns }
 import ./movement { Dimension, Drawing, StaffDimension }
@@ -24,6 +25,13 @@ pub data Interview {
 }
 
 pub Interview is Json
+
+pub fn Interview.has_job(self) -> Bool { not unicode.trim(@job).is_empty() }
+
+// Whether it holds nothing that the next staff could inherit.
+pub fn Interview.is_fresh(self) -> Bool {
+  not @has_job() and Interview { ..self, job: "" } == Interview {}
+}
 
 // The ticket's readings are still true, but a skip lasts for one interview.
 pub fn deciding_again(ticket: Ticket) -> Interview {
@@ -180,11 +188,12 @@ pub fn Interview.answer_about(edit self, spare: StockPart, dimension: Dimension,
 // Comparing sizes wouldn't do, since one may have been corrected back, or filled in and cleared.
 fn Interview.is_outdated(self, size: SpareSize, stock: [StockPart]) -> Bool {
   seen = @corrections_seen.get(size) else 0  // There were none before they were counted.
-  stock.any(spare => spare.id == size.id and spare.times_corrected(size.dimension) != seen)
+  not stock.any(spare => spare.id == size.id)
+    or stock.any(spare => spare.id == size.id and spare.times_corrected(size.dimension) != seen)
 }
 
-// The interview without its answers about sizes that have since been corrected. That's worked out
-// and never stored, since a correction can't reach another tab's interview.
+// The interview without its answers about sizes that have since been corrected, or spares that have
+// left the drawer. That's worked out and never stored, since neither can reach another tab's.
 pub fn Interview.up_to_date(self, stock: [StockPart]) -> Interview {
   claim result.is_otherwise(self)
   claim every size: SpareSize {
@@ -193,7 +202,8 @@ pub fn Interview.up_to_date(self, stock: [StockPart]) -> Interview {
         and spare.times_corrected(size.dimension) != (@corrections_seen.get(size) else 0)
     }
 
-    result.spare_answers.get(size) == if is_corrected { none } else { @spare_answers.get(size) }
+    is_gone = every spare in stock { spare.id != size.id }
+    result.spare_answers.get(size) == if is_corrected or is_gone { none } else { @spare_answers.get(size) }
   }
 
   var current = copy self

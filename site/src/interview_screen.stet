@@ -16,7 +16,7 @@ view InterviewScreen() at "/" in Layout {
   <title>"Rework, Pair or Scrap"</title>
   <main class="bench">
     <div class="conversation">
-      if bench.stage is not :which_dimension { <Transcript/> }
+      <Transcript shows_job={bench.advice is none | some(:ask(_, _))}/>
       match bench.stage {
         :which_dimension => <DimensionCard/>
         :what_size(dimension) => <SizeCard dimension={dimension}/>

@@ -1,6 +1,6 @@
 .transcript ol { display: contents; }
 .transcript { display: flex; flex-wrap: wrap; align-items: center; gap: 0.5rem; }
-.replacing { width: 100%; margin: 0; }
+.replacing, .held { width: 100%; margin: 0; }
 
 li {
   display: grid;
@@ -17,5 +17,5 @@ li {
 li:not(:has(button)) { grid-template-columns: auto; padding-inline-end: 0.7rem; }
 li button { grid-area: 1 / 2 / span 2; align-self: center; }
 .asked { font-size: 0.75rem; color: var(--muted-foreground); }
-.answered { font-weight: 600; }
+.answered { font-weight: 600; overflow-wrap: anywhere; }
 .answered small { color: var(--bad); font-weight: 400; }

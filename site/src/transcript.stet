@@ -10,11 +10,17 @@ import ./shop
 import ./ticket { Ticket }
 import ./words { asked_for, capitalized, deviation, finish_label }
 
-pub view Transcript() {
+// A verdict has a field for the job, which then needs no line here.
+pub view Transcript(shows_job: Bool = true) {
+  if bench.interview.is_fresh() { return }
+
   is_fixed = bench.interview.replacing is not none
 
   <section class="transcript" aria-label="Your answers">
     if bench.interview.replacing is some(ticket) { <Replacing ticket={ticket}/> }
+    if bench.interview.dimension is none {
+      <p class="held">"These answers still count. If this is another staff, start over."</p>
+    }
     <ol>
       if bench.interview.dimension is some(dimension) {
         <Line
@@ -66,6 +72,9 @@ pub view Transcript() {
         <Line label="Your choice" about="your choice" on.undo={bench.choose_route(none)}>
           {route_label(route)}
         </Line>
+      }
+      if shows_job and bench.interview.has_job() {
+        <Line label="Job" about="the job" on.undo={bench.set_job("")}>{bench.interview.job}</Line>
       }
     </ol>
     <button class="ghost small" on.click={bench.start_over()}>

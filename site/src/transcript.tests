@@ -81,4 +81,11 @@ test "an interview shows every answer that it holds, and its job once, at every 
   expect_all_shown(described, answers)
 }
 
-test "so it does when it holds one of each" { expect_all_shown(each(0..=3), Held.all) }
+test "the job can be taken back by itself, and one that's only spaces isn't held" {
+  tab = resume(Interview { finish: :plated, job: "J7" })
+  tab.click("Take back the job")
+  expect tab.texts(css(".answered")) == ["Plated"]
+  expect not resume(Interview { job: "  " }).is_visible("Start over")
+}
+
+test "every answer is shown when there's one of each" { expect_all_shown(each(0..=3), Held.all) }
