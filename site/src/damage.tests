@@ -1,0 +1,28 @@
+// A saved workshop that has been damaged.
+import test_tabs { BrowserTab, css, open_tab }
+import ./steps { describe, redraw }
+
+with test_tabs
+
+fn warning(tab: BrowserTab) -> Text { tab.texts(css(".alert.danger")).join(" | ") }
+
+test "the warning says that the drawing was lost too, and to check its limits, until it's dismissed" {
+  tab = open_tab("/")
+  redraw(tab, "Upper pivot diameter 88–92 µm", "98", "102")
+  saved = tab.stored(:unsent, "workshop") else panic("the drawing was saved")
+  tab.store(:unsent, "workshop", saved[..saved.size - 20])
+  tab.reload()
+  said = warning(tab)
+  expect said.contains("drawing, spares and tickets couldn't be read and have been lost")
+  expect said.contains("Check the limits on Drawing before you follow any verdict")
+  tab.click("Drawing")
+  expect warning(tab) == said
+
+  tab.click("Interview")
+  describe(tab, "Upper pivot diameter", "105", "Still soft")
+  tab.click("Log it")
+  tab.reload()
+  expect tab.address() == "/log/1" and warning(tab).starts_with(said)
+  tab.click("I've checked them")
+  expect warning(tab) == ""
+}
