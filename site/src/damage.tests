@@ -1,6 +1,7 @@
 // A saved workshop that has been damaged.
+import json
 import test_tabs { BrowserTab, css, open_tab }
-import ./steps { describe, redraw }
+import ./steps { describe, promise_jewel, redraw }
 
 with test_tabs
 
@@ -25,4 +26,24 @@ test "the warning says that the drawing was lost too, and to check its limits, u
   expect tab.address() == "/log/1" and warning(tab).starts_with(said)
   tab.click("I've checked them")
   expect warning(tab) == ""
+}
+
+test "wherever a save is cut short, every screen's warning names each thing that was in it" {
+  set_time_limit(120s)
+  tab = open_tab("/")
+  promise_jewel(tab)
+  redraw(tab, "Upper pivot diameter 88–92 µm", "98", "102")
+  saved = tab.stored(:unsent, "workshop") else panic("the workshop was saved")
+
+  // These come from the saved text, so anything that's added to it has to be named too.
+  fields = json.decode<Map<Text, json.Tree>>(saved).keys()
+  kept = fields.filter(field => not field.starts_with("next_"))
+  names = kept.map(field => field.replace("stock", "spares"))
+  expect names.size >= 3
+
+  tab.store(:unsent, "workshop", saved[..(saved.size - 1) * each(0..=4) / 4])
+  for address in ["/", "/spares", "/log", "/log/1", "/drawing"] {
+    tab.visit(address)
+    expect names.filter(name => not warning(tab).contains(name)) == []
+  }
 }
