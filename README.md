@@ -121,7 +121,7 @@ its latest ticket: it's saved unless that one is Scrapped.
 - A step, taking one back, or a replacement is refused, with the reason, if the ticket has changed
   meanwhile or if it can't be saved.
 
-### When a save fails
+### When a save fails or is damaged
 
 - A tab that couldn't save a change goes on working, and its next save includes that change. A ticket,
   a step or a correction is undone instead.
@@ -129,6 +129,10 @@ its latest ticket: it's saved unless that one is Scrapped.
   every screen. It gives no verdict and changes no ticket, spare or limit, but still shows its answers.
 - The reload keeps its interview. A change that it couldn't save, such as a new spare or a spare's
   reading, has to be made again.
+- A saved workshop that can't be read is replaced by the standard drawing and the samples, or by an
+  earlier version's copy. Every screen then warns that the drawing, the spares and the tickets were lost,
+  and to check the limits before following any verdict. That stays until it's dismissed, which it can be
+  once something has been saved.
 
 ## What's proved
 
@@ -212,8 +216,7 @@ About the drawer and the log (ticket.stet, workshop.stet, guarantees.stet and ap
   is only tested, as is stopping one that's out of date. Limits has more on tabs.
 - **Saving and reading back are only tested,** as is undoing a ticket, a step or a correction that
   couldn't be saved. The rules about promises, ids, numbers, steps and replacements are checked each
-  time that a workshop is read back. One that can't be read is replaced by the samples, or by an earlier
-  version's copy, with a warning that stays until it's dismissed.
+  time that a workshop is read back, and one that breaks them counts as unreadable.
 - **No proof says what the page shows,** or that it passes the right things to these rules. Besides the
   refusals above, it refuses a size that looks mistyped, and some changes that it can't save.
 - **The proofs take the chains and the standard limits as given** in movement.stet. A ticket stores

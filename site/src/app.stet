@@ -42,8 +42,9 @@ pub view Layout(children: view()) {
     </header>
     if shop.has_unchecked_loss {
       <p class="alert danger" role="alert">
-        "The saved spares and tickets couldn't be read, so these are the samples or an old copy. "
-        "Check your printed tickets before you promise a spare. "
+        "The saved drawing, spares and tickets couldn't be read and have been lost, so these are "
+        "made up or an old copy. Check the limits on Drawing before you follow any verdict, and "
+        "your printed tickets before you promise a spare. "
         if not shop.is_unreadable {
           <button class="small" on.click={shop.mark_loss_checked()}>"I've checked them"</button>
         }

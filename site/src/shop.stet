@@ -17,7 +17,8 @@ live earlier = storage.slot("workshop", sample_workshop())
 // In any other area, a browser that's killed can lose a minute of saves, and a promise with them.
 live store = storage.slot("workshop", @earlier.value, area: :unsent)
 
-// The next save replaces a workshop that couldn't be read, but what it promised is still unknown.
+// The next save replaces a workshop that couldn't be read, but its limits and promises are still
+// unknown.
 live loss = storage.slot("unchecked loss", false)
 
 task remember_loss {
