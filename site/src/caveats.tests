@@ -1,11 +1,11 @@
-// Pairings with a spare that has a size left blank.
+// Verdicts that rest on a spare that has a size left blank.
 import json
 import test_tabs { BrowserTab, css, open_tab }
 import ./case { MatingPart }
 import ./helpers { given, spare, staff }
 import ./microns { Microns }
 import ./movement { Dimension, Part, staff_dimensions }
-import ./steps { describe, enter, heading, sums }
+import ./steps { add_spare, correct, describe, enter, heading, open_with, state, sums }
 import ./workshop { Workshop }
 
 fn open_with_spare(part: MatingPart, tag: Str, sizes: List<(Dimension, Microns)>) -> BrowserTab {
@@ -94,4 +94,36 @@ fn expect_blanks_named(case: Case, partner: StockPart) {
     expect said.count(warning => warning.starts_with("The {noun(dimension)} of"))
       == if is_relied_on { 1 } else { 0 }
   }
+}
+
+test "a scrap names a spare whose blank is in its sums, until that's corrected" with test_tabs {
+  tab = open_tab("/spares")
+  correct(tab, "UJ-2", "Upper jewel hole", "")
+  correct(tab, "LJ-2", "Lower jewel hole", "")
+  tab.click("Interview")
+  describe(tab, "Upper pivot diameter", "100", "Plated")
+  expect heading(tab) == "Scrap this staff"
+  expect tab.texts(css(".caveat")) == [
+    "Spare UJ-2 has a size in these sums that hasn't been measured. It might save the staff if it's off size, so measure it and correct it on Spares.",
+  ]
+
+  correct(tab, "UJ-2", "Upper jewel hole", "108")
+  tab.click("Interview")
+  expect heading(tab) == "Pair it with upper jewel UJ-2" and sums(tab).last() == "Total | 8 | 8"
+  expect tab.count(css(".caveat")) == 0
+}
+
+test "it names the first five that were added and counts the rest, but its ticket doesn't"
+    with test_tabs {
+  tab = open_with("Upper pivot diameter", "110", "Plated")
+  expect heading(tab) == "Scrap this staff" and tab.count(css(".caveat")) == 0
+  for number in 1..=7 { add_spare(tab, "Upper jewel", "B-{number}") }
+  tab.click("Interview")
+  expect heading(tab) == "Scrap this staff"
+  expect tab.texts(css(".caveat")) == [
+    "Spares B-1, B-2, B-3, B-4, B-5 and 2 more each have a size in these sums that hasn't been measured. One might save the staff if it's off size, so measure it and correct it on Spares.",
+  ]
+
+  tab.click("Log it")
+  expect state(tab) == "Scrapped" and tab.count(css(".caveat")) == 0
 }
