@@ -3,6 +3,7 @@
 import random { Rng }
 import ./advice { advise }
 import ./case { Answer, Case, Finish, SpareSize, StockPart }
+import ./caveats { caveats }
 import ./helpers { spare, staff }
 import ./limits { set_limits }
 import ./microns { Span }
@@ -67,16 +68,18 @@ fn Model.is_as_drawn(self, dimension: Dimension, size: Int) -> Bool {
   @limits[dimension].low <= size <= @limits[dimension].high
 }
 
-// The microns to spare in the tightest clearance that has the off-size dimension or another that's
-// outside its limits. The watch passes if this isn't negative.
+// Whether the clearance has the off-size dimension, or another that's outside its limits.
+fn Model.is_affected(self, clearance: Clearance, watch: Sizes) -> Bool {
+  members[Int(clearance)].any(d => {
+    d == @off or (watch.get(d) is some(size) and not @is_as_drawn(d, size))
+  })
+}
+
+// The microns to spare in the tightest of those. The watch passes if this isn't negative.
 fn Model.room(self, watch: Sizes) -> Int {
   var room = Int.max_value()
   for clearance in Clearance.all {
-    is_affected = members[Int(clearance)].any(d => {
-      d == @off or (watch.get(d) is some(size) and not @is_as_drawn(d, size))
-    })
-
-    if not is_affected { continue }
+    if not @is_affected(clearance, watch) { continue }
     for size in @gaps(clearance, watch) {
       room = min(room, min(size - @needs[clearance].low, @needs[clearance].high - size))
     }
@@ -85,18 +88,23 @@ fn Model.room(self, watch: Sizes) -> Int {
   room
 }
 
-fn Model.room_with_spare(self, id: Int) -> Int {
+fn Model.with_spare(self, id: Int) -> Sizes {
   (part, sizes) = @spares[id]
   var watch = copy @watch
   watch.retain((d, _) => d.part != part)
   for d, size in sizes { watch[d] = size }
-  @room(watch)
+  watch
 }
 
-// After a refusal, any spare at all would pass in a watch that passes as it is. One counts only if
-// it shares a chain with the off-size dimension, or is in one that fails and has another such size.
-fn Model.counts(self, id: Int) -> Bool {
-  not @is_refused or Clearance.all.any(c => {
+fn Model.room_with_spare(self, id: Int) -> Int { @room(@with_spare(id)) }
+
+// After a refusal, any spare at all would pass in a watch that passes as it is.
+fn Model.counts(self, id: Int) -> Bool { not @is_refused or @is_tried(id) }
+
+// Whether it shares a chain with the off-size dimension, or is in one that fails and has another
+// such size.
+fn Model.is_tried(self, id: Int) -> Bool {
+  Clearance.all.any(c => {
     chain = members[Int(c)]
     has_fault = chain.any(d => @watch.get(d) is some(size) and not @is_as_drawn(d, size))
     is_sure = @gaps(c, @watch).all(it => @needs[c].low <= it <= @needs[c].high)
@@ -345,4 +353,52 @@ test "so it is for a staff that's decided again, after a cut or a refusal" {
       expect endings.has(route) == not (is_refused and route is :as_is | :part_way)
     }
   }
+}
+
+// The spares that have a blank in the sums of the staff as it is, or in those of their own trial.
+fn Model.unmeasured(self) -> List<Int> {
+  List.filled_by(@spares.size, id => id).filter(id => Clearance.all.any(c => {
+    (part, sizes) = @spares[id]
+    members[Int(c)].any(d => d.part == part and not sizes.has(d))
+      and (@is_affected(c, @watch) or (@is_tried(id) and @is_affected(c, @with_spare(id))))
+  }))
+}
+
+// What a scrap's warnings say before "in these sums".
+fn named_by_scrap(case: Case, drawer: [StockPart]) -> List<Text> {
+  caveats(case, :scrap, drawer, []).filter_map(caveat => {
+    (names, some(_)) = caveat.cut_text(" a size in these sums") else return none
+    Text(names)
+  })
+}
+
+test "a scrap names the spares that have a blank in its sums, and any that could save it" {
+  set_time_limit(120s)
+  var rng = random.new(1), rescues = 0, long_lists = 0
+  for seed in 0..3000 {
+    scene = checked_interview(u32(seed), is_refused: seed % 4 == 0)
+    if advise(scene.case, scene.drawer) != :scrap { continue }
+    tags = scene.told.unmeasured().map(id => "S{id}")
+    if tags.size > 5 { long_lists += 1 }
+    expect named_by_scrap(scene.case, scene.drawer) == match tags.size {
+      0 => []
+      1 => ["Spare {tags[0]} has"]
+      2..=5 => ["Spares {tags[..tags.size - 1].join(", ")} and {tags[tags.size - 1]} each have"]
+      else => ["Spares {tags[..5].join(", ")} and {tags.size - 5} more each have"]
+    }
+
+    // Whatever the rule, no spare goes unnamed if its blanks could really be sizes that pass.
+    for spare in scene.drawer {
+      var found = copy scene.told
+      for d in spare.part.dimensions().filter(d => not spare.sizes.has(d)) {
+        found.spares[spare.id].1[d] = size_near(edit rng, found.limits[d], 30)
+      }
+
+      if not found.counts(spare.id) or found.room_with_spare(spare.id) < 0 { continue }
+      rescues += 1
+      expect named_by_scrap(scene.case, [spare]) == ["Spare {spare.tag} has"]
+    }
+  }
+
+  expect rescues >= 50 and long_lists >= 5
 }
