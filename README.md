@@ -59,6 +59,9 @@ The brief left these open, so they're decided here:
   one that was added first. For each, it asks for the widest tolerance in the first chain that fails.
 - A spare needn't be measured before it's promised. If one of its blanks is in the pairing's sums, the
   verdict and its ticket say that it's taken to be within the drawing, and to check it before fitting.
+- A scrap verdict has one warning for the free spares that have a blank in its sums, since one that's off
+  size might save the staff. It names the first five that were added, counts any more, and says to measure
+  and correct them. Its sums are those of the staff as it is, and of each spare that was tried.
 - A spare's reading goes into the drawer at once, and later interviews use it. Taking it back blanks
   the size again, unless the spare is promised by then. A skip lasts for one interview, or until its
   size is corrected.

@@ -20,6 +20,8 @@ fn drawer(tab: BrowserTab) -> List<Text> {
   sizes
 }
 
+const new_is_blank = "Spare NEW has a size in these sums that hasn't been measured. It might save the staff if it's off size, so measure it and correct it on Spares."
+
 test "a blank spare that could save a staff is asked about" {
   tab = open_with_blanks("Upper jewel", ["NEW"])
   describe_tight_staff(tab)
@@ -55,8 +57,10 @@ test "a spare that can't be measured gets the warning, and is asked about in the
   describe_tight_staff(tab)
   tab.click("I can't measure it")
   expect heading(tab) == "Scrap this staff"
-  expect tab.texts(css(".caveat"))
-    == ["A measurement that you skipped might still save it. Take that answer back to try."]
+  expect tab.texts(css(".caveat")) == [
+    "A measurement that you skipped might still save it. Take that answer back to try.",
+    new_is_blank,
+  ]
   expect drawer(tab) == ["Upper jewel hole not measured"]
 
   tab.click("Start over")
@@ -178,7 +182,7 @@ test "the answer of a spare that's removed doesn't pass to another" {
 test "a blank isn't asked about if no reading within its limits would do" {
   tab = open_with_blanks("Upper jewel", ["NEW"])
   describe(tab, "Upper pivot diameter", "100", "Plated")
-  expect heading(tab) == "Scrap this staff" and tab.count(css(".caveat")) == 0
+  expect heading(tab) == "Scrap this staff" and tab.texts(css(".caveat")) == [new_is_blank]
 }
 
 test "a blank isn't asked about while another spare works" {

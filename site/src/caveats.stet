@@ -1,7 +1,8 @@
 // What a machinist should know before acting on a verdict, and above all before scrapping.
 import ./advice { advise }
 import ./case { Case, StockPart, Verdict }
-import ./routes { standing }
+import ./movement { Clearance, Dimension, Part }
+import ./routes { is_mate, standing }
 import ./ticket { Ticket }
 import ./words { capitalized, deviation, noun, spare_name }
 
@@ -13,7 +14,9 @@ pub fn caveats(case: Case, verdict: Verdict, stock: [StockPart], tickets: [Ticke
     found.push("A measurement that you skipped might still save it. Take that answer back to try.")
   }
 
-  found + tickets.filter_map(ticket => missed_spare(case, ticket))
+  found
+    + might_be_off_size(unmeasured_spares(case, stock))
+    + tickets.filter_map(ticket => missed_spare(case, ticket))
 }
 
 // The caveats that a ticket keeps, which don't depend on the drawer or the log.
@@ -71,12 +74,43 @@ fn faulty_mates(case: Case, verdict: Verdict) -> List<Text> {
 // part.
 fn blanks_relied_on(case: Case, verdict: Verdict) -> List<Text> {
   :pair(spare) = verdict else return []
-  sums = case.at_stake(verdict)
-  spare.part.dimensions().filter_map(dimension => {
-    if spare.sizes.has(dimension) or not sums.any(sum => sum.involves(dimension)) { return none }
+  blanks_in(spare, case.at_stake(verdict)).map(dimension => {
     limits = case.drawing.limits(dimension).label()
     "The {noun(dimension)} of {spare_name(spare)} hasn't been measured, and is taken to be within the drawing ({limits}). Check it before fitting."
   })
+}
+
+fn blanks_in(spare: StockPart, sums: [Clearance]) -> List<Dimension> {
+  spare.part.dimensions().filter(dimension => {
+    not spare.sizes.has(dimension) and sums.any(sum => sum.involves(dimension))
+  })
+}
+
+// A scrap rests on the sums of the staff as it is, and on those of each spare that was tried.
+pub fn unmeasured_spares(case: Case, stock: [StockPart]) -> List<StockPart> {
+  sums = case.at_stake(:scrap)
+  mates = Part.all.filter(part => is_mate(case, part))
+  stock.filter(spare => {
+    not blanks_in(spare, sums).is_empty()
+      or (mates.has(spare.part) and not blanks_in(spare, case.at_stake(:pair(spare))).is_empty())
+  })
+}
+
+const most_named = 5
+
+fn might_be_off_size(spares: [StockPart]) -> List<Text> {
+  var names = spares[..min(spares.size, most_named)].map(spare => copy spare.tag)
+  if spares.size > most_named { names.push("{spares.size - most_named} more") }
+  last = names.pop() else return []
+  (subject, one) = if names.is_empty() {
+    ("Spare {last} has", "It")
+  } else {
+    ("Spares {names.join(", ")} and {last} each have", "One")
+  }
+
+  [
+    "{subject} a size in these sums that hasn't been measured. {one} might save the staff if it's off size, so measure it and correct it on Spares.",
+  ]
 }
 
 fn could_be_saved_by_skipped(take case: Case, stock: [StockPart]) -> Bool {

@@ -127,3 +127,13 @@ test "it names the first five that were added and counts the rest, but its ticke
   tab.click("Log it")
   expect state(tab) == "Scrapped" and tab.count(css(".caveat")) == 0
 }
+
+test "a blank counts if it's the spare's own other size that brings it into the sums" {
+  // Only a shallow endstone clears the hairspring, and only a taller cock then gives the endshake.
+  case = given(staff(:wheel_shoulder, 1709, :plated), [(:collet_height, 560)])
+  cock = spare(14, :cock, [(:upper_recess, 330)])
+  expect case.works(:pair(spare(14, :cock, [(:upper_recess, 330), (:cock_height, 2110)])))
+  expect not case.at_stake(:scrap).has(:endshake) and advise(case, [cock]) == :scrap
+  expect unmeasured_spares(case, [cock]) == [cock]
+  expect unmeasured_spares(staff(:upper_pivot, 120, :plated), [cock]) == []
+}

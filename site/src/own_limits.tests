@@ -388,7 +388,7 @@ test "a scrap names the spares that have a blank in its sums, and any that could
     }
 
     // Whatever the rule, no spare goes unnamed if its blanks could really be sizes that pass.
-    for spare in scene.drawer {
+    for spare in scene.drawer.flat_map(spare => List.filled(5, spare)) {
       var found = copy scene.told
       for d in spare.part.dimensions().filter(d => not spare.sizes.has(d)) {
         found.spares[spare.id].1[d] = size_near(edit rng, found.limits[d], 30)
