@@ -1,0 +1,43 @@
+// Pairings in a drawer that has both samples and the workshop's own spares.
+import test_tabs { BrowserTab, css, open_tab }
+import ./steps { add_spare, correct, describe_thin_pivot, heading, sums }
+
+with test_tabs
+
+fn open_with_own_jewel() -> BrowserTab {
+  tab = open_tab("/spares")
+  add_spare(tab, "Lower jewel", "R-1", sizes: [("Lower jewel hole", "97")])
+  tab
+}
+
+// Checks the thin pivot's verdict, logs it, and checks that its ticket says the same.
+fn expect_pairing(tab: BrowserTab, tag: Str, side_shake: Int, warnings: List<Text> = []) {
+  describe_thin_pivot(tab)
+  for is_logged in [false, true] {
+    if is_logged { tab.click("Promise {tag} and log it") }
+    expect heading(tab) == "Pair it with lower jewel {tag}"
+    expect sums(tab).last() == "Total | {side_shake} | {side_shake}"
+    expect tab.texts(css(".caveat")) == warnings
+  }
+}
+
+test "the workshop's own spare comes before a sample with more room, which is called made up" {
+  tab = open_with_own_jewel()
+  expect_pairing(tab, "R-1", 14)
+  expect_pairing(tab, "LJ-1", 12, warnings: [
+    "Lower jewel LJ-1 is made up. It's one of the samples that the drawer starts with, and not a real part.",
+  ])
+}
+
+test "a corrected sample is the workshop's own, so it's chosen for its room, with no warning" {
+  tab = open_with_own_jewel()
+  correct(tab, "LJ-1", "Lower jewel hole", "96")
+  expect_pairing(tab, "LJ-1", 13)
+}
+
+test "a sample that works still spares the question about one of the workshop's own blanks" {
+  tab = open_tab("/spares")
+  add_spare(tab, "Lower jewel", "R-1")
+  describe_thin_pivot(tab)
+  expect heading(tab) == "Pair it with lower jewel LJ-1"
+}
