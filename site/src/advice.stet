@@ -1,7 +1,8 @@
 // The next thing to tell the machinist: a measurement to take, or a verdict.
 import ./case { Case, SpareSize, StockPart, Verdict }
 import ./questions { Question, is_given_up, question_about }
-import ./routes { Route, candidates, is_possible, standing }
+import ./routes { Route, candidates, is_mate, is_possible, standing }
+import ./samples { is_sample }
 
 // `route` is what the measurement could open up, or how the verdict is carried out.
 pub type Advice = ask(route: Route, Question) | save(route: Route, Verdict) | scrap
@@ -40,6 +41,11 @@ pub fn advise(case: Case, stock: [StockPart], chosen: Route? = none) -> Advice {
   // Nobody is sent to measure for a route that has nothing to try.
   claim if result is :ask(route, _) {
     any verdict: Verdict { is_possible(case, stock, route, verdict) }
+  }
+
+  // A made-up spare is never chosen over one of the workshop's own that works.
+  claim if result is :save(_, :pair(spare)) and is_sample(spare) {
+    every own in stock { is_sample(own) or not is_mate(case, own.part) or not case.works(:pair(own)) }
   }
 
   // No route is passed over while it could still work, except for the machinist's choice.

@@ -316,7 +316,14 @@ fn checked_interview(seed: u32, gone: u8 = 0, is_refused: Bool = false) -> Scene
         if scene.told.counts(other.id) { scene.told.room_with_spare(other.id) } else { -1 }
       })
 
-      expect rooms[part.id] >= 0 and rooms.find_where(room => room == rooms.max()) == part.id
+      // Ids up to 13 are the samples', which count only if none of the workshop's own passes.
+      has_own = any id in 14..rooms.size { rooms[id] >= 0 }
+      first = if has_own { 14 } else { 0 }
+      best = rooms[first..].max()
+      expect rooms[part.id] >= 0
+        and rooms[first..].find_where(room => room == best) == part.id - first
+      expect caveats(scene.case, verdict, scene.drawer, []).any(it => it.contains("is made up"))
+        == not has_own
     }
     else => expect scene.told.room(scene.told.watch) >= 0
   }
