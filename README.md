@@ -34,6 +34,7 @@ experimental, and has only been tried in Chromium. It needs Node 22.15 or later 
 7. A correction changes no other spare, and one that's refused changes nothing.
 8. No two spares in the drawer have the same tag.
 9. An interview always shows every answer that it holds.
+10. A sample is never chosen over one of the workshop's own spares that works.
 
 The brief left these open, so they're decided here:
 
@@ -51,8 +52,11 @@ The brief left these open, so they're decided here:
   Drawing warns of such limits.
 - A spare is tried if it shares a chain with the off-size dimension, or is in a chain that fails
   because another size is outside the drawing too.
-- Of the spares that work, the one that leaves the most room in its tightest clearance is chosen.
-  Every clearance in its sums counts, and of equals, the one that was added first is chosen.
+- Of the spares that work, the workshop's own come before any sample. Within each group, the one that
+  leaves the most room in its tightest clearance is chosen. Every clearance in its sums counts, and of
+  equals, the one that was added first is chosen.
+- A pairing with a sample says that the spare is made up, on its verdict and its ticket. While a sample
+  works, the page doesn't ask about the blanks of one of the workshop's own spares.
 - If pairing is the best route left and no free spare works yet, the page asks for a free spare's
   blank size as it would for one of the movement's. Spares that might work are tried one at a time:
   first the one that leaves the most room, or misses by least, at its worst case, and of equals the

@@ -45,7 +45,9 @@ pub fn advise(case: Case, stock: [StockPart], chosen: Route? = none) -> Advice {
 
   // A made-up spare is never chosen over one of the workshop's own that works.
   claim if result is :save(_, :pair(spare)) and is_sample(spare) {
-    every own in stock { is_sample(own) or not is_mate(case, own.part) or not case.works(:pair(own)) }
+    every own in stock {
+      is_sample(own) or not is_mate(case, own.part) or not case.works(:pair(own))
+    }
   }
 
   // No route is passed over while it could still work, except for the machinist's choice.

@@ -3,6 +3,7 @@ import ./advice { advise }
 import ./case { Case, StockPart, Verdict }
 import ./movement { Clearance, Dimension, Part }
 import ./routes { is_mate, standing }
+import ./samples { is_sample }
 import ./ticket { Ticket }
 import ./words { capitalized, deviation, noun, spare_name }
 
@@ -21,7 +22,10 @@ pub fn caveats(case: Case, verdict: Verdict, stock: [StockPart], tickets: [Ticke
 
 // The caveats that a ticket keeps, which don't depend on the drawer or the log.
 pub fn warnings(case: Case, verdict: Verdict) -> List<Text> {
-  faulty_movement(case, verdict) + faulty_mates(case, verdict) + blanks_relied_on(case, verdict)
+  made_up_spare(verdict)
+    + faulty_movement(case, verdict)
+    + faulty_mates(case, verdict)
+    + blanks_relied_on(case, verdict)
 }
 
 // A ticket's steps add to those.
@@ -41,6 +45,14 @@ fn closed_in_doubt(ticket: Ticket) -> List<Text> {
   some(:closed(drawing)) = ticket.steps.last()?.event else return []
   doubt = doubts(Case { ..ticket.now(), drawing }, :as_is) else return []
   ["The staff is within its drawing at {ticket.size()} µm, but {doubt}."]
+}
+
+fn made_up_spare(verdict: Verdict) -> List<Text> {
+  :pair(spare) = verdict else return []
+  if not is_sample(spare) { return [] }
+  [
+    "{capitalized(spare_name(spare))} is made up. It's one of the samples that the drawer starts with, and not a real part.",
+  ]
 }
 
 fn faulty_movement(case: Case, verdict: Verdict) -> List<Text> {

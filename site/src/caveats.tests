@@ -5,11 +5,12 @@ import ./case { MatingPart }
 import ./helpers { given, spare, staff }
 import ./microns { Microns }
 import ./movement { Dimension, Part, staff_dimensions }
+import ./samples { remove_samples, sample_workshop }
 import ./steps { add_spare, correct, describe, enter, heading, open_with, state, sums }
-import ./workshop { Workshop }
 
 fn open_with_spare(part: MatingPart, tag: Str, sizes: List<(Dimension, Microns)>) -> BrowserTab {
-  var workshop = Workshop()
+  var workshop = sample_workshop()
+  remove_samples(edit workshop)
   workshop.add_part(part, tag, Map.of_pairs(sizes)) catch _ { panic("the tag is free") }
   tab = open_tab("/")
   tab.store(:unsent, "workshop", json.encode(workshop))

@@ -203,7 +203,8 @@ pub fn Interview.up_to_date(self, stock: [StockPart]) -> Interview {
     }
 
     is_gone = every spare in stock { spare.id != size.id }
-    result.spare_answers.get(size) == if is_corrected or is_gone { none } else { @spare_answers.get(size) }
+    result.spare_answers.get(size)
+      == if is_corrected or is_gone { none } else { @spare_answers.get(size) }
   }
 
   var current = copy self

@@ -157,7 +157,8 @@ test "a mating part that's outside its own drawing is pointed out, unless it's b
 
   paired = open_with("Lower pivot diameter", "83", "Hardened")
   enter(paired, "120")
-  expect heading(paired) == "Pair it with lower jewel LJ-1" and paired.count(css(".caveat")) == 0
+  expect heading(paired) == "Pair it with lower jewel LJ-1"
+  expect paired.texts(css(".caveat")) is [only] and only.starts_with("Lower jewel LJ-1 is made up.")
 }
 
 test "the cross beside an answer says what it does when it has the focus" {

@@ -3,6 +3,7 @@ import ./case { Case, Scope, StockPart, Verdict }
 import ./microns { Microns, Span, exactly }
 import ./movement { Clearance, Dimension, Part, SizeLimits }
 import ./questions { could_work, is_given_up, is_worth_asking, next_question }
+import ./samples { is_sample }
 
 // The best comes first. A rework leaves a standard part, approval uses up nothing, and a pairing
 // uses up a spare. A cut that stops short of the drawing needs both the work and the approval.
@@ -123,6 +124,13 @@ fn widened(case: Case, route: Route, take target: SizeLimits) -> SizeLimits {
   target
 }
 
+// A sample is made up, so it gives way to any of the workshop's own spares that works.
+fn best_own_pairing(case: Case, ranked: [Verdict]) -> Verdict? {
+  ranked.first_where(
+    verdict => verdict is :pair(spare) and not is_sample(spare) and case.works(verdict)
+  )
+}
+
 pub fn standing(case: Case, stock: [StockPart], route: Route) -> Standing {
   claim match result {
     :works(verdict) =>
@@ -138,9 +146,11 @@ pub fn standing(case: Case, stock: [StockPart], route: Route) -> Standing {
   var ranked = candidates(case, stock, route)
   ranked.sort_by(verdict => -margin(case, verdict))
   if ranked.first_where(verdict => case.works(verdict, scope: route.scope())) is some(best) {
-    return :works(
-      if best is :rework(target) { :rework(widened(case, route, target)) } else { best }
-    )
+    return :works(match best {
+      :rework(target) => :rework(widened(case, route, target))
+      :pair(spare) if is_sample(spare) => best_own_pairing(case, ranked) else best
+      else => best
+    })
   }
 
   for verdict in ranked {
