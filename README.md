@@ -163,6 +163,11 @@ About the advice, for any limits, answers and drawer (site/src/guarantees.stet a
   and any cut toward its drawing that its finish and allowance permit. A route is ruled out if it fails
   at its worst case, and no readings within their limits could change that, leaving aside what you've
   skipped. After a refusal, so is whatever needs approval, and any spare that the rules above wouldn't try.
+- **A scrap overlooks no unmeasured spare.** If a spare that's tried would work once its blanks were filled
+  in, even with sizes outside the drawing, it's in the list that the warning is made from. That the list has
+  no more than the rules say, and the warning's names and count, are only tested.
+- **A sample is never chosen over one of the workshop's own spares that works,** of those that the rules
+  above try. Which spares are samples, and saying that one is made up, are only tested.
 - **A fault in another chain doesn't scrap a staff that a cut could make standard.** That's scrapped
   only if the clearances that share the dimension rule the cut out.
 - **A clearance is left in doubt only in place of scrap,** whatever route you choose.
@@ -249,7 +254,7 @@ About the drawer and the log (ticket.stet, workshop.stet, guarantees.stet and ap
 - That a size is asked for only if readings within their limits could make its verdict work, and the
   order of the questions and of the spares.
 - Reading typed sizes, which limits and tags are refused, taking a chosen route, and the warnings,
-  including those about a faulty movement and a spare's blanks.
+  including those about a faulty movement, a spare's blanks, a sample and a damaged save.
 - The page itself: that it records each answer, gives the advice only free spares and the workshop's
   own limits, logs the verdict that it showed, and prints a line for approval where that's needed.
   The rest of what it shows, draws and saves is only tested too, with two tabs as well as one.

@@ -92,7 +92,12 @@ fn blanks_relied_on(case: Case, verdict: Verdict) -> List<Text> {
   })
 }
 
-fn blanks_in(spare: StockPart, sums: [Clearance]) -> List<Dimension> {
+pub fn blanks_in(spare: StockPart, sums: [Clearance]) -> List<Dimension> {
+  claim every d: Dimension {
+    result.has(d)
+      == (d.part == spare.part and not spare.sizes.has(d) and any c in sums { c.involves(d) })
+  }
+
   spare.part.dimensions().filter(dimension => {
     not spare.sizes.has(dimension) and sums.any(sum => sum.involves(dimension))
   })
@@ -100,6 +105,12 @@ fn blanks_in(spare: StockPart, sums: [Clearance]) -> List<Dimension> {
 
 // A scrap rests on the sums of the staff as it is, and on those of each spare that was tried.
 pub fn unmeasured_spares(case: Case, stock: [StockPart]) -> List<StockPart> {
+  claim every spare in stock {
+    if is_mate(case, spare.part) and not blanks_in(spare, case.at_stake(:pair(spare))).is_empty() {
+      result.has(spare)
+    }
+  }
+
   sums = case.at_stake(:scrap)
   mates = Part.all.filter(part => is_mate(case, part))
   stock.filter(spare => {

@@ -1,6 +1,7 @@
 // What a workshop can rely on, stated about real parts and not about spans. None of this runs.
 import ./advice { advise, is_hopeless }
 import ./case { Case, Scope, StockPart, Verdict }
+import ./caveats { blanks_in, unmeasured_spares }
 import ./chains { least, most }
 import ./microns { Microns, exactly }
 import ./movement { Clearance, Dimension, Link }
@@ -323,6 +324,40 @@ pub proof fn nothing_usable_is_scrapped(
   closed_routes_stay_closed(case, later, stock, verdict, outcome, size)
 }
 
+// That takes a blank to be within its limits. If a spare would save a scrapped staff once its
+// blanks were filled in with any sizes at all, it's among those that the scrap's warning is made
+// from.
+pub proof fn no_unmeasured_spare_is_overlooked(
+  case: Case,
+  stock: [StockPart],
+  chosen: Route?,
+  spare: StockPart,
+  measured: StockPart,
+) {
+  require advise(case, stock, chosen: chosen) == :scrap
+  require (any part in stock { identical(part, spare) }) and is_mate(case, spare.part)
+  require measured.part == spare.part and every d: Dimension {
+    if spare.sizes.has(d) { measured.sizes.get(d) == spare.sizes.get(d) }
+  }
+
+  require case.works(:pair(measured))
+  claim unmeasured_spares(case, stock).has(spare)
+
+  // The spare fails some chain that it would pass once measured, so that chain has a blank.
+  hopeless_stays_hopeless(case, case, :pair(spare), :pair(spare), :all_at_stake)
+  prove not case.works(:pair(spare))
+  if Clearance.all.first_where(c => case.is_failing(:pair(spare), c)) is some(clearance) {
+    the_same_spans_fail_alike(case, :pair(spare), :pair(measured), clearance)
+    prove not case.is_failing(:pair(measured), clearance)
+    prove any link in clearance.chain() {
+      link.dimension.part == spare.part and not spare.sizes.has(link.dimension)
+    }
+
+    prove case.at_stake(:pair(spare)).has(clearance)
+    prove any d: Dimension { blanks_in(spare, case.at_stake(:pair(spare))).has(d) }
+  }
+}
+
 // Whether every other size of the staff that was measured is within the drawing.
 spec fn is_otherwise_as_drawn(case: Case) -> Bool {
   every d: Dimension {
@@ -458,26 +493,24 @@ proof fn only_a_mate_can_help(case: Case, later: Case, spare: StockPart, outcome
       every link in c.chain() { link.dimension.part != spare.part }
     }
 
-    if outcome is :pair(measured) { a_spare_changes_only_its_own_chains(later, measured, c) }
+    the_same_spans_fail_alike(later, outcome, :as_is, c)
   }
 }
 
-proof fn a_spare_changes_only_its_own_chains(case: Case, spare: StockPart, c: Clearance) {
+proof fn the_same_spans_fail_alike(case: Case, one: Verdict, other: Verdict, c: Clearance) {
   spec chain = c.chain()
-  claim if every link in chain { link.dimension.part != spare.part } {
-    case.is_failing(:pair(spare), c) == case.is_failing(:as_is, c)
+  spec are_same = every link in chain {
+    case.span(one, link.dimension) == case.span(other, link.dimension)
   }
 
-  if every link in chain { link.dimension.part != spare.part } {
-    prove every link in chain {
-      case.span(:pair(spare), link.dimension) == case.span(:as_is, link.dimension)
-    }
+  claim if are_same { case.is_failing(one, c) == case.is_failing(other, c) }
 
-    // The same spans add up to the same gap, at each of its ends.
-    prove chain.sum(link => least(link, case.span(:pair(spare), link.dimension)))
-      == chain.sum(link => least(link, case.span(:as_is, link.dimension)))
-    prove chain.sum(link => most(link, case.span(:pair(spare), link.dimension)))
-      == chain.sum(link => most(link, case.span(:as_is, link.dimension)))
+  // The same spans add up to the same gap, at each of its ends.
+  if are_same {
+    prove chain.sum(link => least(link, case.span(one, link.dimension)))
+      == chain.sum(link => least(link, case.span(other, link.dimension)))
+    prove chain.sum(link => most(link, case.span(one, link.dimension)))
+      == chain.sum(link => most(link, case.span(other, link.dimension)))
   }
 }
 

@@ -143,6 +143,12 @@ pub fn standing(case: Case, stock: [StockPart], route: Route) -> Standing {
     }
   }
 
+  claim if result is :works(:pair(spare)) and is_sample(spare) {
+    every verdict in candidates(case, stock, route) {
+      if verdict is :pair(own) and not is_sample(own) { not case.works(verdict) }
+    }
+  }
+
   var ranked = candidates(case, stock, route)
   ranked.sort_by(verdict => -margin(case, verdict))
   if ranked.first_where(verdict => case.works(verdict, scope: route.scope())) is some(best) {
