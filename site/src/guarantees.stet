@@ -345,10 +345,8 @@ pub proof fn no_unmeasured_spare_is_overlooked(
 
   // The spare fails some chain that it would pass once measured, so that chain has a blank.
   hopeless_stays_hopeless(case, case, :pair(spare), :pair(spare), :all_at_stake)
-  prove not case.works(:pair(spare))
   if Clearance.all.first_where(c => case.is_failing(:pair(spare), c)) is some(clearance) {
     the_same_spans_fail_alike(case, :pair(spare), :pair(measured), clearance)
-    prove not case.is_failing(:pair(measured), clearance)
     prove any link in clearance.chain() {
       link.dimension.part == spare.part and not spare.sizes.has(link.dimension)
     }
