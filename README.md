@@ -83,8 +83,9 @@ The brief left these open, so they're decided here:
 Correct opens the form for adding a spare, filled in. The tag and each size can be changed, and a size
 can be filled in or cleared, but the kind of part is fixed. Saving makes all the changes together.
 
-- **A promised spare can't be corrected until its ticket is withdrawn,** and its form says so. The
-  ticket's sums rely on its sizes, and the ticket names it by its tag, which another spare could then take.
+- **A promised spare can't be corrected until its ticket is withdrawn,** not even its tag, and its form
+  says so. The ticket's sums rely on its sizes, and the ticket names it by its tag, which another spare
+  could then take.
 - The tag and every size, changed or not, are checked as when a spare is added, by today's drawing.
   Its own tag doesn't count as taken.
 - A correction is also refused, with the reason, if the spare has changed or left the drawer since the
@@ -111,17 +112,22 @@ its latest ticket: it's saved unless that one is Scrapped.
 
 - Once a ticket has a reading, it says that the amount to take off is in all, and from the size that
   this ticket was written for. The reading's own step gives what's left.
+- A scrap ticket keeps the warning about a mating part that's outside its drawing. It doesn't keep those
+  about a skipped measurement, a promised spare or a spare's blank.
 - If a hardened staff has lost more than its allowance in all, its ticket warns by how much. A reading
   and that warning go by the drawing that the ticket was written with.
 - If the staff's latest size is within today's drawing, deciding again closes the ticket as Done, and
   names any clearance in the sums that isn't sure to hold by that drawing. As in a first interview,
-  only the ticket's own dimension decides this.
+  only the ticket's own dimension decides this. The wording is the same for a clearance that's sure to
+  fail, and the ticket's sums are still those of its verdict.
 - Otherwise it opens an interview, after a yes if that would lose an unfinished one. The dimension,
   latest size and finish are fixed. The job and the readings are carried over, but skips aren't. It
   uses today's drawing and drawer. Logging it makes a new ticket, and only then is the old one Replaced.
 - In that interview, all that has been lapped off counts against the allowance. Once approval has been
   refused, nothing that needs it is advised, asked about or open to choice. The verdict, the forecast
   and the working name either of these where it has narrowed a cut or closed a route.
+- After a refusal, any pairing that works is advised, even if every clearance holds without its spare.
+- Job numbers aren't matched against the log, so a new interview is always taken for a new staff.
 - The latest step can be taken back after a yes, unless it's a fitting or the ticket is Replaced.
   Closing a ticket counts as a step. A ticket that has a step can't be withdrawn, and withdrawing one
   that replaced another puts that one back as it was.
@@ -266,12 +272,17 @@ About the drawer and the log (ticket.stet, workshop.stet, guarantees.stet and ap
 There's no export, so clearing the browser's data loses every ticket and promise. Closing a tab loses
 its unfinished interview, and a reload loses a reading or a dialog's text that hasn't been entered yet.
 
+The browser's storage holds about 3,500 finished tickets if every limit is the workshop's own. Logging
+is then refused, and a ticket that has a step can't be removed to make room.
+
 A promise holds among the tabs of one browser, and not between computers. The browser's storage has
 no lock, so if two tabs save within a few milliseconds of each other, one's ticket or reading may be lost.
 
 Don't go back to a release from before tickets had steps. It would drop them, and couldn't read a
 workshop in which a spare has been fitted. One from before corrections keeps the corrected tags and sizes,
-but forgets that they were corrected, so "Remove the samples" would take a corrected sample.
+but forgets that they were corrected, so "Remove the samples" would take a corrected sample. Reload any
+tab that was left open on an old release. Once this one has saved, such a tab either refuses to log or,
+if it's from before 535dfb6, logs tickets that never reach the log, and neither tab says so.
 
 ## The code
 
