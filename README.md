@@ -265,7 +265,7 @@ About the drawer and the log (ticket.stet, workshop.stet, guarantees.stet and ap
   own limits, logs the verdict that it showed, and prints a line for approval where that's needed.
   The rest of what it shows, draws and saves is only tested too, with two tabs as well as one.
 - That a failed save erases no other tab's ticket, and lets no spare be promised twice. Each kind of
-  change is made to fail, and once another tab has saved, the first has to show nothing old.
+  change is made to fail, and once another tab has saved, the first has to be up to date or ask for a reload.
 
 ## Limits
 
