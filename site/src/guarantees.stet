@@ -86,6 +86,14 @@ pub proof fn a_saved_staff_fits(
   if not case.holds(verdict, clearance) {
     prove advise(case, stock, chosen: chosen) is :save(:rework_anyway, _)
     prove routes.is_target(case, :rework_anyway, size_in(watch, case.dimension))
+
+    // Its other sizes are as drawn too, or the cut would need approval.
+    prove every d: Dimension {
+      if d.part == :staff and d != case.dimension {
+        case.drawing.limits(d).covers(case.span(verdict, d))
+      }
+    }
+
     prove not clearance.involves(case.dimension)
     prove case.in_doubt(verdict).has(clearance)
     prove is_let_off
