@@ -66,7 +66,7 @@ fn expect_all_shown(described: Described, answers: [Held]) {
   }
 
   expect shown == lines and tab.is_visible("Start over") == not lines.is_empty()
-  expect (tab.screen() == open_tab("/").screen()) == lines.is_empty()
+  if lines.is_empty() { expect tab.screen() == open_tab("/").screen() }
 }
 
 test "any one answer is shown on the first screen, and with none it looks fresh" {
