@@ -278,6 +278,11 @@ is then refused, and a ticket that has a step can't be removed to make room.
 A promise holds among the tabs of one browser, and not between computers. The browser's storage has
 no lock, so if two tabs save within a few milliseconds of each other, one's ticket or reading may be lost.
 
+An answer about a spare that was never saved can show, after a reload, under the next spare that's
+added. A skip then counts for that one until it's taken back.
+
+An out-of-date tab's notes, such as "5 µm under", go by its old drawing.
+
 Don't go back to a release from before tickets had steps. It would drop them, and couldn't read a
 workshop in which a spare has been fitted. One from before corrections keeps the corrected tags and sizes,
 but forgets that they were corrected, so "Remove the samples" would take a corrected sample. Reload any
