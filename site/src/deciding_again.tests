@@ -1,8 +1,8 @@
 // Staffs that are decided again, after a cut or a refusal.
 import test_tabs { BrowserTab, css, open_tab }
 import ./steps {
-  enter, fit, heading, measure, offered, open_ticket, open_with, recorded, redraw, sign, state,
-  sums, take_back, told,
+  enter, fit, heading, measure, offered, open_ticket, open_with, recorded, redraw, row_of, sign,
+  state, sums, take_back, told,
 }
 
 with test_tabs
@@ -182,4 +182,21 @@ test "a replacement is refused if its ticket has had another step, or if it can'
   expect told(tab).contains("nothing has been logged")
   tab.click("Log")
   expect state(tab) == "To cut"
+}
+
+test "withdrawing a pairing that replaced a ticket frees its spare, and puts that ticket back" {
+  tab = open_ticket("Lower pivot diameter", "97", "Still soft")
+  measure(tab, "83")
+  tab.click("Decide again")
+  enter(tab, "103")
+  for button in ["Promise LJ-1 and log it", "Withdraw"] { tab.click(button) }
+  expect tab.is_visible(
+    "The lower jewel LJ-1 will be free for another staff, so make sure that it's in the drawer. Ticket 1 will be put back as it was."
+  )
+
+  tab.click("Withdraw it")
+  expect tab.texts(css(".row-link")) == ["No. 1"] and state(tab) == "To decide"
+  tab.click("Spares")
+  expect row_of(tab, "LJ-1")
+    == "LJ-1 | Lower jewel | Lower jewel hole 95 µm 3 µm under | Free | Correct"
 }

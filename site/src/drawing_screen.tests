@@ -153,3 +153,20 @@ test "an allowance that isn't in whole microns is refused, and leaves the last o
   tab.click("Go back")
   expect tab.value(allowance) == "15"
 }
+
+test "limits can be at most 1000 µm apart, and have a forecast only up to 100" {
+  tab = open_tab("/drawing")
+  change(tab, "Upper jewel hole 98–104 µm", "98", "1099")
+  expect tab.is_visible("A dimension's limits can be at most 1000 µm apart.")
+  tab.click("Cancel")
+
+  change(tab, "Upper jewel hole 98–104 µm", "98", "199")
+  tab.click("Interview")
+  describe(tab, "Upper pivot diameter", "97", "Plated")
+  expect heading(tab) == "Measure the upper jewel hole" and tab.count(css(".forecast")) == 0
+
+  tab.click("Drawing")
+  change(tab, "Upper jewel hole 98–199 µm", "98", "198")
+  tab.click("Interview")
+  expect tab.texts(css(".forecast li")) == ["Pair 98–101 µm", "As is 102–114 µm", "Pair 115–198 µm"]
+}

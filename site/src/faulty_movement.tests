@@ -5,7 +5,7 @@ import ./interview { Interview }
 import ./microns { Microns }
 import ./movement { Dimension, StaffDimension }
 import ./routes { Route }
-import ./steps { describe, enter, heading, open_with, resume, sums }
+import ./steps { describe, enter, explained, heading, measure, open_with, resume, state, sums }
 
 with test_tabs
 
@@ -154,4 +154,25 @@ test "any saved staff's verdict and ticket name just the sums that aren't shown 
       expect warning.contains(name.lower_ascii()) == (is_saved and outcomes[at] != "Holds")
     }
   }
+}
+
+test "such a cut goes by what's left of the allowance when its staff is decided again" {
+  tab = open_with_deep_endstone()
+  describe(tab, "Upper pivot diameter", "105", "Hardened")
+  tab.click("Log it")
+  measure(tab, "95")
+  tab.click("Decide again")
+  expect tab.texts(css("[role=tab]"))
+    == ["Rework works", "As is ruled out", "Pair ruled out", "Part way ruled out"]
+  for is_logged in [false, true] {
+    if is_logged { tab.click("Log it") }
+    expect heading(tab) == "Lap the upper pivot diameter to 90–92 µm"
+    expect explained(tab).starts_with("Take off 3–5 µm.")
+    expect explained(tab).ends_with(
+      "10 µm has already been lapped off, which leaves only 5 µm of the 15 µm allowance."
+    )
+    expect tab.texts(css(".caveat"))[0].starts_with("The movement must be put right")
+  }
+
+  expect tab.address() == "/log/2" and state(tab) == "To cut"
 }

@@ -2,7 +2,7 @@
 import test_tabs { BrowserTab, css, open_tab, wait }
 import ./steps {
   add_spare, correct, describe, describe_thin_pivot, enter, fit, heading, is_out_of_date, open_with,
-  promise_jewel, redraw, row_of, state, told,
+  promise_jewel, redraw, row_of, state, sums, told,
 }
 
 with test_tabs
@@ -197,4 +197,24 @@ test "a tab that hasn't heard of another's save finds out at its next change, an
 
   make(tab, Change.all[each(0..Change.all.size)])
   expect is_out_of_date(tab) and tab.stored(:unsent, "workshop") == later
+}
+
+test "a tab that's out of date can't take back a spare's reading, which the reload still has" {
+  tab = open_tab("/spares")
+  correct(tab, "UJ-2", "Upper jewel hole", "")
+  ask_about_spare(tab)
+  enter(tab, "102")
+  expect heading(tab) == "Pair it with upper jewel UJ-2"
+  add_unsaved_collet(tab)
+  press(open_tab("/spares"), ["Remove PF-1", "Remove it"])
+
+  press(tab, ["Interview", "Take back the upper jewel hole of spare UJ-2"])
+  expect told(tab).contains("This tab is out of date, so nothing has been changed.")
+  expect tab.texts(css(".answered")).last() == "102 µm"
+
+  tab.click("Reload")
+  expect heading(tab) == "Pair it with upper jewel UJ-2" and sums(tab).last() == "Total | 7 | 7"
+  tab.click("Spares")
+  expect row_of(tab, "UJ-2") == "UJ-2 | Upper jewel | Upper jewel hole 102 µm | Free | Correct"
+  expect row_of(tab, "NEW") is none
 }

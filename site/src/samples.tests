@@ -1,8 +1,10 @@
 // Pairings in a drawer that has both samples and the workshop's own spares.
 import test_tabs { BrowserTab, css, open_tab }
-import ./steps { add_spare, correct, describe_thin_pivot, heading, sums }
+import ./steps { add_spare, correct, describe_thin_pivot, heading, promise_jewel, rows, sums }
 
 with test_tabs
+
+const made_up = "Lower jewel LJ-1 is made up. It's one of the samples that the drawer starts with, and not a real part."
 
 fn open_with_own_jewel() -> BrowserTab {
   tab = open_tab("/spares")
@@ -24,9 +26,7 @@ fn expect_pairing(tab: BrowserTab, tag: Str, side_shake: Int, warnings: List<Tex
 test "the workshop's own spare comes before a sample with more room, which is called made up" {
   tab = open_with_own_jewel()
   expect_pairing(tab, "R-1", 14)
-  expect_pairing(tab, "LJ-1", 12, warnings: [
-    "Lower jewel LJ-1 is made up. It's one of the samples that the drawer starts with, and not a real part.",
-  ])
+  expect_pairing(tab, "LJ-1", 12, warnings: [made_up])
 }
 
 test "a corrected sample is the workshop's own, so it's chosen for its room, with no warning" {
@@ -40,4 +40,17 @@ test "a sample that works still spares the question about one of the workshop's 
   add_spare(tab, "Lower jewel", "R-1")
   describe_thin_pivot(tab)
   expect heading(tab) == "Pair it with lower jewel LJ-1"
+}
+
+test "a sample that was promised when the rest were removed is still a sample once it's free" {
+  tab = open_tab("/")
+  promise_jewel(tab)
+  for button in ["Spares", "Remove the samples", "Remove them"] { tab.click(button) }
+  expect tab.texts(css("tbody td:first-child")) == ["LJ-1"]
+  expect not tab.is_visible("Remove the samples")
+
+  for button in ["Log", "No. 1", "Withdraw", "Withdraw it", "Spares"] { tab.click(button) }
+  expect rows(tab) == ["LJ-1 | Lower jewel | Lower jewel hole 95 µm 3 µm under | Free | Correct"]
+  expect tab.is_visible("Remove the samples")
+  expect_pairing(tab, "LJ-1", 12, warnings: [made_up])
 }

@@ -1,7 +1,7 @@
 // Two benches, in a browser whose storage fills up.
 import random
 import test_tabs { BrowserTab, css, open_tab, wait }
-import ./steps { describe, heading, is_out_of_date, open_with, rows }
+import ./steps { describe, heading, is_out_of_date, open_with, rows, told }
 
 with test_tabs
 
@@ -116,4 +116,15 @@ test "the page's own notice of a failed save doesn't cover what the refusal says
   wait(1s)
   expect not tab.bounding_box(css(".toast")).overlaps(tab.bounding_box(css("#notices")))
   expect tab.bounding_box(css(".toast")).y >= 0.0
+}
+
+test "a ticket that couldn't be saved still uses up its number" {
+  tab = open_with("Upper pivot diameter", "97", "Still soft")
+  tab.set_storage_full(true)
+  tab.click("Log it")
+  expect tab.address() == "/" and told(tab).contains("nothing has been logged or promised")
+
+  tab.set_storage_full(false)
+  for button in ["Log it", "Log"] { tab.click(button) }
+  expect tab.texts(css(".row-link")) == ["No. 2"]
 }

@@ -127,3 +127,16 @@ test "a scrap verdict doesn't rule out the cuts that it never tried" {
   expect heading(plated) == "Scrap this staff"
     and not plated.has_text(css(".explanation"), "wasn't tried")
 }
+
+test "with an empty drawer, a pivot that's far too thin is scrapped with no question" {
+  tab = open_tab("/spares")
+  for button in ["Remove the samples", "Remove them", "Interview"] { tab.click(button) }
+  describe(tab, "Lower pivot diameter", "79", "Hardened")
+  expect heading(tab) == "Scrap this staff"
+  expect reason_for(tab, "Rework ruled out")
+    == "It's short of metal by 9 µm, and cutting can't add any."
+  expect reason_for(tab, "As is ruled out")
+    == "No measurement that's left could show that every clearance holds."
+  expect reason_for(tab, "Pair ruled out")
+    == "The drawer has no free spare that shares a chain with this dimension."
+}
