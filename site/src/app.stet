@@ -11,6 +11,8 @@ import ./drawer_screen
 import ./drawing_screen
 import ./interview_screen
 import ./log_screen
+import ./loss_warning { LossWarning }
+import ./saving
 import ./shop
 import ./ticket_screen
 import ./transcript { Transcript }
@@ -40,17 +42,8 @@ pub view Layout(children: view()) {
         </a>
       </nav>
     </header>
-    if shop.has_unchecked_loss {
-      <p class="alert danger" role="alert">
-        "The saved drawing, spares and tickets couldn't be read and have been lost, so these are "
-        "made up or an old copy. Check the limits on Drawing before you follow any verdict, and "
-        "your printed tickets before you promise a spare. "
-        if not shop.is_unreadable {
-          <button class="small" on.click={shop.mark_loss_checked()}>"I've checked them"</button>
-        }
-      </p>
-    }
-    if shop.is_out_of_date { <OutOfDate/> } else { children() }
+    <LossWarning/>
+    if saving.is_out_of_date { <OutOfDate/> } else { children() }
     <dialog.ConfirmDialog/>
     <toasts.ToastList/>
     <tooltips.Tooltips/>

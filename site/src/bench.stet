@@ -8,6 +8,7 @@ import ./movement { Dimension, StaffDimension }
 import ./questions { Question }
 import ./routes { Route }
 import ./samples { Example }
+import ./saving
 import ./shop
 import ./ticket { Ticket }
 
@@ -33,7 +34,7 @@ pub fn start_over() { @store.set(Interview {}) }
 pub fn save_again() { @store.set(@store.value) }
 
 task keep_for_reload {
-  run while shop.is_out_of_date
+  run while saving.is_out_of_date
 
   while @store.has_failed {
     save_again()

@@ -102,7 +102,7 @@ view Sizes(spare: StockPart) {
 }
 
 view Status(spare: StockPart) {
-  if shop.ticket_holding(spare.id) is some(ticket) {
+  if shop.workshop.ticket_holding(spare.id) is some(ticket) {
     <a class="tag pair" href="/log/{ticket.number}">"Promised to ticket {ticket.number}"</a>
   } else {
     "Free"

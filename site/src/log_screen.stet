@@ -32,7 +32,7 @@ fn entry(ticket: Ticket) -> Entry {
     dimension: case.dimension.label,
     size: "{case.size} µm, {deviation(case.size, case.drawing.limits(case.dimension))}",
     verdict: stamp(ticket.verdict),
-    state: shop.state(ticket).label,
+    state: shop.workshop.state(ticket).label,
     spare: if ticket.verdict is :pair(spare) { spare.tag } else { "" },
   }
 }
@@ -52,7 +52,7 @@ view LogScreen() at "/log" in Layout {
     data_table.column("day", "Date"),
   ]
   live table = data_table.table(shop.tickets.reversed().map(entry), row => "{row.number}", @columns)
-  live staffs = shop.tickets.filter(ticket => shop.state(ticket) != :replaced)
+  live staffs = shop.tickets.filter(ticket => shop.workshop.state(ticket) != :replaced)
   live saved = @staffs.count(ticket => ticket.verdict != :scrap)
 
   <title>"Log · Rework, Pair or Scrap"</title>
@@ -85,7 +85,7 @@ view LogScreen() at "/log" in Layout {
               }
               "state" => {
                 ticket = shop.ticket(row.number) else return
-                <StateBadge state={shop.state(ticket)}/>
+                <StateBadge state={shop.workshop.state(ticket)}/>
               }
               "day" => "{locale.date(row.day)}"
               else => "{@table.cell_text(row, field)}"

@@ -19,7 +19,7 @@ fn record(ticket: Ticket, event: Event) {
 }
 
 pub view NextStep(ticket: Ticket) {
-  if shop.state(ticket) == :replaced { return }
+  if shop.workshop.state(ticket) == :replaced { return }
   match ticket.progress() {
     :to_approve => <Approval ticket={ticket}/>
     :to_cut => if ticket.verdict is :rework(target) { <Reading ticket={ticket} target={target}/> }

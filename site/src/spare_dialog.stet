@@ -50,7 +50,7 @@ pub view SpareDialog(on.close, correcting: StockPart? = none) {
 
   <dialog.AlertDialog aria-label={@title} on.close={on.close()}>
     <h2>{@title}</h2>
-    if correcting is some(spare) and shop.ticket_holding(spare.id) is some(ticket) {
+    if correcting is some(spare) and shop.workshop.ticket_holding(spare.id) is some(ticket) {
       <p class="alert warning">
         "It's promised to ticket {ticket.number}, which relies on its tag and sizes. They can't be changed unless that ticket is withdrawn."
       </p>

@@ -49,7 +49,7 @@ pub view StepList(ticket: Ticket) {
         <strong>{event_label(ticket, step.event)}</strong>
         if at == ticket.steps.size - 1
             and not ticket.is_fitted()
-            and shop.state(ticket) != :replaced {
+            and shop.workshop.state(ticket) != :replaced {
           <button class="ghost small end screen-only" on.click={await take_back(step.event)}>
             <Icon name={icons.undo_2}/>"Take back"
           </button>

@@ -57,7 +57,7 @@ view TicketBar(ticket: Ticket) {
       "It will be removed from the log."
     }
 
-    detail = if shop.ticket_before(ticket) is some(before) {
+    detail = if shop.workshop.ticket_before(ticket) is some(before) {
       "{outcome} Ticket {before.number} will be put back as it was."
     } else {
       outcome
@@ -76,7 +76,7 @@ view TicketBar(ticket: Ticket) {
 
   <header class="row">
     <h2>"Ticket {ticket.number}"</h2>
-    <StateBadge state={shop.state(ticket)}/>
+    <StateBadge state={shop.workshop.state(ticket)}/>
     <div class="row end screen-only">
       if ticket.steps.is_empty() {
         <button class="ghost" on.click={await withdraw()}>
@@ -101,12 +101,12 @@ view Facts(ticket: Ticket) {
     <div><dt>"Drawing"</dt><dd>{limits.label()}</dd></div>
     <div><dt>"Finish"</dt><dd>{finish_label(case.finish)}</dd></div>
     <div><dt>"Logged"</dt><dd>{locale.date(ticket.day)}</dd></div>
-    if shop.ticket_before(ticket) is some(before) {
+    if shop.workshop.ticket_before(ticket) is some(before) {
       <div>
         <dt>"Replaces"</dt><dd><a href="/log/{before.number}">"Ticket {before.number}"</a></dd>
       </div>
     }
-    if shop.ticket_after(ticket) is some(after) {
+    if shop.workshop.ticket_after(ticket) is some(after) {
       <div>
         <dt>"Replaced by"</dt><dd><a href="/log/{after.number}">"Ticket {after.number}"</a></dd>
       </div>
