@@ -3,9 +3,9 @@ import fields
 import icons { Icon }
 import extra/data_table { DataTable }
 import widgets/dialog
-import widgets/toasts
 import ./app { Layout }
 import ./case { StockPart }
+import ./refusal_toast { explain_briefly }
 import ./samples { is_sample }
 import ./shop
 import ./spare_dialog { SpareDialog }
@@ -117,7 +117,7 @@ action remove(spare: StockPart) {
     accept: "Remove it",
     is_destructive: true,
   ) {
-    shop.remove_part(spare.id) catch refusal { toasts.show(refusal.message(), kind: :error) }
+    shop.remove_part(spare.id) catch refusal { explain_briefly(refusal) }
   }
 }
 
@@ -130,7 +130,7 @@ action clear_samples() {
     accept: "Remove them",
     is_destructive: true,
   ) {
-    shop.remove_samples() catch refusal { toasts.show(refusal.message(), kind: :error) }
+    shop.remove_samples() catch refusal { explain_briefly(refusal) }
   }
 }
 

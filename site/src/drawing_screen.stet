@@ -7,7 +7,7 @@ import ./gauge { Gauge }
 import ./limits { Subject, as_drawn }
 import ./limits_dialog { LimitsDialog }
 import ./movement { Allowance, Clearance, Drawing }
-import ./next_step { explain }
+import ./refusal_toast { explain }
 import ./shop
 
 fn chain_marks(drawing: Drawing, clearance: Clearance) -> List<Mark> {

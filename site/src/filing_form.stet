@@ -1,8 +1,8 @@
 // Ends the interview by logging its verdict, which is also what promises a spare.
 import router
-import widgets/toasts
 import ./bench
 import ./case { Case, Verdict }
+import ./refusal_toast { explain }
 import ./shop
 
 pub view FilingForm(case: Case, verdict: Verdict) {
@@ -11,7 +11,7 @@ pub view FilingForm(case: Case, verdict: Verdict) {
       case, verdict, bench.interview.job, bench.interview.replacing,
     ) catch refusal {
       bench.save_again()  // The refusal may call for a reload.
-      return toasts.show(refusal.message(), kind: :error, duration: 15s)
+      return explain(refusal)
     }
 
     bench.start_over()

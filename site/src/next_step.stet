@@ -2,17 +2,14 @@
 import router
 import unicode
 import widgets/dialog
-import widgets/toasts
 import ./bench
 import ./case { StockPart }
 import ./microns { Span }
-import ./refusal { Refusal }
+import ./refusal_toast { explain }
 import ./shop
 import ./size_form { SizeForm }
 import ./ticket { Event, Ticket }
 import ./words { how_to_measure, noun, spare_name }
-
-pub fn explain(refusal: Refusal) { toasts.show(refusal.message(), kind: :error, duration: 15s) }
 
 fn record(ticket: Ticket, event: Event) {
   shop.record(ticket, event) catch refusal { explain(refusal) }

@@ -1,12 +1,12 @@
 // A card for each question of the interview.
 import icons { Icon }
-import widgets/toasts
 import ./bench
 import ./case { Answer, Case, Finish }
 import ./forecast_strip { ForecastStrip }
 import ./microns { Microns }
 import ./movement { StaffDimension, staff_dimensions }
 import ./questions { Question }
+import ./refusal_toast { explain_briefly }
 import ./samples { Example }
 import ./shop
 import ./size_form { SizeForm }
@@ -99,7 +99,7 @@ pub view FinishCard() {
 
 pub view MateCard(case: Case, question: Question) {
   fn reply(answer: Answer) {
-    bench.answer(question, answer) catch refusal { toasts.show(refusal.message(), kind: :error) }
+    bench.answer(question, answer) catch refusal { explain_briefly(refusal) }
   }
 
   <section class="sheet question">

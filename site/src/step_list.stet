@@ -3,7 +3,7 @@ import icons { Icon }
 import locale
 import widgets/dialog
 import ./case { Case }
-import ./next_step { explain }
+import ./refusal_toast { explain }
 import ./shop
 import ./ticket { Event, Ticket }
 import ./words { spare_name }

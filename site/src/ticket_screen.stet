@@ -8,7 +8,8 @@ import ./callouts { marks }
 import ./caveats { ticket_warnings }
 import ./chain_card { ChainCards }
 import ./figure { Figure }
-import ./next_step { NextStep, explain }
+import ./next_step { NextStep }
+import ./refusal_toast { explain }
 import ./shop
 import ./state_badge { StateBadge }
 import ./step_list { StepList }

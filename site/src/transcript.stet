@@ -3,9 +3,9 @@
 import icons { Icon }
 import ./bench
 import ./case { Answer }
-import ./next_step { explain }
 import ./questions { Question }
 import ./reasons { route_label }
+import ./refusal_toast { explain }
 import ./shop
 import ./ticket { Ticket }
 import ./words { asked_for, capitalized, deviation, finish_label }
