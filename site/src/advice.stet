@@ -16,11 +16,10 @@ pub fn Advice.route(self) -> Route {
 }
 
 pub spec fn is_hopeless(case: Case, stock: [StockPart], route: Route) -> Bool {
-  every verdict in candidates(case, stock, route) { is_given_up(case, verdict, route.scope()) }
+  every verdict in candidates(case, stock, route) { is_given_up(case, verdict, route.scope) }
 }
 
 // Follows the best route that isn't closed, unless the machinist has chosen another that works.
-// The last resort can't be chosen.
 pub fn advise(case: Case, stock: [StockPart], chosen: Route? = none) -> Advice {
   claim never panics
   claim terminates
@@ -34,7 +33,7 @@ pub fn advise(case: Case, stock: [StockPart], chosen: Route? = none) -> Advice {
     :ask(_, Question { dimension, spare: none }) =>
       not case.answers.has(dimension) and dimension != case.dimension
     :save(route, verdict) =>
-      is_possible(case, stock, route, verdict) and case.works(verdict, scope: route.scope())
+      is_possible(case, stock, route, verdict) and case.works(verdict, scope: route.scope)
     :scrap => true
   }
 
@@ -50,7 +49,8 @@ pub fn advise(case: Case, stock: [StockPart], chosen: Route? = none) -> Advice {
     }
   }
 
-  // No route is passed over while it could still work, except for the machinist's choice.
+  // No route is passed over while it could still work, except for the machinist's choice, which
+  // can't be the last resort.
   claim every better: Route {
     is_hopeless(case, stock, better) or match result {
       :ask(route, _) => Int(route) <= Int(better)
@@ -60,7 +60,7 @@ pub fn advise(case: Case, stock: [StockPart], chosen: Route? = none) -> Advice {
   }
 
   if chosen is some(route)
-      and route != :rework_anyway
+      and route.can_be_chosen
       and standing(case, stock, route) is :works(verdict) {
     return :save(route, verdict)
   }

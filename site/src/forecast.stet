@@ -4,23 +4,20 @@ import ./case { Case, StockPart }
 import ./microns { SmallSpan, exactly }
 import ./questions { Question }
 import ./restrictions { Restriction, to_blame }
-import ./routes { Route }
+import ./routes { Route, Way }
 
-// A route that's `likely` needs more measurements after this one.
-pub type Outlook = settled(Route) | likely(Route) | scrap
+// A way that's `likely` needs more measurements after this one.
+pub type Outlook = settled(Way) | likely(Way) | scrap
 
 pub data Band { readings: SmallSpan, outlook: Outlook }
 
 // Each reading is a whole interview's work, so a far looser tolerance would stall the page.
 const widest_tolerance = 100
 
-// A cut to the drawing is forecast as a rework, whether or not the movement has a fault.
 fn outlook(advice: Advice) -> Outlook {
   match advice {
-    :save(:rework_anyway, _) => :settled(:rework)
-    :ask(:rework_anyway, _) => :likely(:rework)
-    :save(route, _) => :settled(route)
-    :ask(route, _) => :likely(route)
+    :save(route, _) => :settled(route.way)
+    :ask(route, _) => :likely(route.way)
     :scrap => :scrap
   }
 }

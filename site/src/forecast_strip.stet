@@ -3,14 +3,13 @@ import ./bench
 import ./case { Case }
 import ./forecast { Band, Outlook, behind_forecast, forecast }
 import ./questions { Question }
-import ./reasons { route_label }
 import ./shop
 import ./words { restriction_note }
 
 fn outlook_label(outlook: Outlook) -> Text {
   match outlook {
-    :settled(route) => route_label(route)
-    :likely(route) => "{route_label(route)}, perhaps"
+    :settled(way) => way.label
+    :likely(way) => "{way.label}, perhaps"
     :scrap => "Scrap"
   }
 }

@@ -5,19 +5,6 @@ import ./restrictions { behind_route }
 import ./routes { Route, Standing }
 import ./words { asked_for, capitalized, headline, notes, restriction_note, spare_name }
 
-pub table route_label(route: Route) -> Str {
-  :rework or :rework_anyway => "Rework"
-  :as_is                    => "As is"
-  :pair                     => "Pair"
-  :part_way                 => "Part way"
-}
-
-pub table standing_label(standing: Standing) -> Str {
-  :works(_)   => "works"
-  :open(_, _) => "might work"
-  :closed(_)  => "ruled out"
-}
-
 pub fn reason(case: Case, route: Route, standing: Standing) -> Text {
   said = plain_reason(case, route, standing)
 
@@ -26,15 +13,15 @@ pub fn reason(case: Case, route: Route, standing: Standing) -> Text {
   ([said] + notes(case, behind_route(case, route))).join(" ")
 }
 
-fn plain_reason(case: Case, route: Route, standing: Standing) -> Text {
-  proviso = if route == :rework_anyway {
-    " The movement would still have to be put right, so this is advised only if no other route works."
-  } else {
-    ""
-  }
+// What has to be said of a route that works, or might, besides its verdict.
+table proviso(route: Route) -> Str {
+  :rework or :as_is or :pair or :part_way => ""
+  :rework_anyway => " The movement would still have to be put right, so this is advised only if no other route works."
+}
 
+fn plain_reason(case: Case, route: Route, standing: Standing) -> Text {
   match standing {
-    :works(verdict) => "{headline(case, verdict)}.{proviso}"
+    :works(verdict) => "{headline(case, verdict)}.{proviso(route)}"
     :open(verdict, dimension) => {
       subject = match verdict {
         :rework(target) => "A cut to {target.label()}"
@@ -42,7 +29,7 @@ fn plain_reason(case: Case, route: Route, standing: Standing) -> Text {
         :as_is | :scrap => "The staff as it is"
       }
 
-      "{subject} might work. The {asked_for(question_about(verdict, dimension))} would help to tell.{proviso}"
+      "{subject} might work. The {asked_for(question_about(verdict, dimension))} would help to tell.{proviso(route)}"
     }
     :closed(some(:rework(target))) => {
       reach = if route == :part_way { "short of" } else { "to within" }

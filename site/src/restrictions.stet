@@ -1,6 +1,6 @@
 // The two ways in which a staff's earlier tickets narrow its advice, and when each is to blame.
 import ./case { Case, Verdict }
-import ./routes { Route, standing }
+import ./routes { Route, route_of, standing }
 
 pub type Restriction = lapping | refusal
 
@@ -42,18 +42,6 @@ fn prospect(case: Case, route: Route) -> Prospect {
 
 pub fn behind_route(case: Case, route: Route) -> List<Restriction> {
   to_blame(case, tried => prospect(tried, route))
-}
-
-fn route_of(case: Case, verdict: Verdict) -> Route? {
-  match verdict {
-    :rework(target) => {
-      if not case.drawing.limits(case.dimension).covers(target) { return :part_way }
-      if case.works(verdict) { :rework } else { :rework_anyway }
-    }
-    :as_is => :as_is
-    :pair(_) => :pair
-    :scrap => none
-  }
 }
 
 // Those that narrowed the verdict's own cut, or closed a better route. A ticket doesn't keep the

@@ -5,13 +5,26 @@ import ./movement { Clearance, Dimension, Part, SizeLimits }
 import ./questions { could_work, is_given_up, is_worth_asking, next_question }
 import ./samples { is_sample }
 
+// What's done with the staff, as the page's tabs and forecasts name it.
+pub table Way | label: Str {
+  rework      | "Rework"
+  as_is       | "As is"
+  pair        | "Pair"
+  part_way    | "Part way"
+}
+
 // The best comes first. A rework leaves a standard part, approval uses up nothing, and a pairing
 // uses up a spare. A cut that stops short of the drawing needs both the work and the approval.
-// The last resort is to make a standard staff anyway, for a movement that has to be put right.
-pub type Route = rework | as_is | pair | part_way | rework_anyway
-
-pub fn Route.scope(self) -> Scope {
-  if self == :rework_anyway { :shared_only } else { :all_at_stake }
+//
+// `rework_anyway` is the last resort: to make a standard staff for a faulty movement, which has to
+// be put right. So it answers only for the clearances that the cut affects, and has to wait until
+// every other route is ruled out. An interview saves its chosen route by these names.
+pub table Route | way: Way | scope: Scope | can_be_chosen: Bool {
+  rework        | :rework   | :all_at_stake | true
+  as_is         | :as_is    | :all_at_stake | true
+  pair          | :pair     | :all_at_stake | true
+  part_way      | :part_way | :all_at_stake | true
+  rework_anyway | :rework   | :shared_only  | false
 }
 
 // A closed route has its nearest miss, if there was anything to try.
@@ -34,6 +47,19 @@ pub fn is_target(case: Case, route: Route, size: Int) -> Bool {
     :part_way => limits.high < size < case.size or case.size < size < limits.low
     :rework_anyway => limits.has(size) and not case.needs_approval(:rework(exactly(target)))
     :as_is | :pair => false
+  }
+}
+
+// The route by which a verdict was reached, which its ticket doesn't keep.
+pub fn route_of(case: Case, verdict: Verdict) -> Route? {
+  match verdict {
+    :rework(target) => {
+      if not case.drawing.limits(case.dimension).covers(target) { return :part_way }
+      if case.works(verdict) { :rework } else { :rework_anyway }
+    }
+    :as_is => :as_is
+    :pair(_) => :pair
+    :scrap => none
   }
 }
 
@@ -111,13 +137,13 @@ pub fn margin(case: Case, verdict: Verdict) -> Int {
 fn widened(case: Case, route: Route, take target: SizeLimits) -> SizeLimits {
   while is_target(case, route, target.low - 1) {
     wider = Span { ..target, low: target.low - 1 }
-    if not case.works(:rework(wider), scope: route.scope()) { break }
+    if not case.works(:rework(wider), scope: route.scope) { break }
     target = wider
   }
 
   while is_target(case, route, target.high + 1) {
     wider = Span { ..target, high: target.high + 1 }
-    if not case.works(:rework(wider), scope: route.scope()) { break }
+    if not case.works(:rework(wider), scope: route.scope) { break }
     target = wider
   }
 
@@ -134,12 +160,12 @@ fn best_own_pairing(case: Case, ranked: [Verdict]) -> Verdict? {
 pub fn standing(case: Case, stock: [StockPart], route: Route) -> Standing {
   claim match result {
     :works(verdict) =>
-      is_possible(case, stock, route, verdict) and case.works(verdict, scope: route.scope())
+      is_possible(case, stock, route, verdict) and case.works(verdict, scope: route.scope)
     :open(verdict, question) => is_possible(case, stock, route, verdict)
-      and could_work(case, verdict, scope: route.scope())
-      and is_worth_asking(case, verdict, question, route.scope())
+      and could_work(case, verdict, scope: route.scope)
+      and is_worth_asking(case, verdict, question, route.scope)
     :closed(_) => every verdict in candidates(case, stock, route) {
-      is_given_up(case, verdict, route.scope())
+      is_given_up(case, verdict, route.scope)
     }
   }
 
@@ -151,7 +177,7 @@ pub fn standing(case: Case, stock: [StockPart], route: Route) -> Standing {
 
   var ranked = candidates(case, stock, route)
   ranked.sort_by(verdict => -margin(case, verdict))
-  if ranked.first_where(verdict => case.works(verdict, scope: route.scope())) is some(best) {
+  if ranked.first_where(verdict => case.works(verdict, scope: route.scope)) is some(best) {
     return :works(match best {
       :rework(target) => :rework(widened(case, route, target))
       :pair(spare) if is_sample(spare) => best_own_pairing(case, ranked) else best
@@ -160,7 +186,7 @@ pub fn standing(case: Case, stock: [StockPart], route: Route) -> Standing {
   }
 
   for verdict in ranked {
-    if next_question(case, verdict, scope: route.scope()) is some(question) {
+    if next_question(case, verdict, scope: route.scope) is some(question) {
       return :open(verdict, question)
     }
   }

@@ -4,7 +4,6 @@ import icons { Icon }
 import ./bench
 import ./case { Answer }
 import ./questions { Question }
-import ./reasons { route_label }
 import ./refusal_toast { explain }
 import ./shop
 import ./ticket { Ticket }
@@ -70,7 +69,7 @@ pub view Transcript(shows_job: Bool = true) {
       }
       if bench.interview.chosen is some(route) {
         <Line label="Your choice" about="your choice" on.undo={bench.choose_route(none)}>
-          {route_label(route)}
+          {route.way.label}
         </Line>
       }
       if shows_job and bench.interview.has_job() {
