@@ -19,7 +19,7 @@ pub table Way | label: Str {
 // `rework_anyway` is the last resort: to make a standard staff for a faulty movement, which has to
 // be put right. So it answers only for the clearances that the cut affects, and has to wait until
 // every other route is ruled out. An interview saves its chosen route by these names.
-pub table Route | way: Way | scope: Scope | can_be_chosen: Bool {
+pub table Route | way: Way  | scope: Scope  | can_be_chosen: Bool {
   rework        | :rework   | :all_at_stake | true
   as_is         | :as_is    | :all_at_stake | true
   pair          | :pair     | :all_at_stake | true
@@ -119,6 +119,8 @@ fn cuts(case: Case, route: Route) -> List<Verdict> {
 // The microns to spare in the tightest clearance. A cut can only change those that the off-size
 // dimension is in, but a spare is judged by all that are at stake.
 pub fn margin(case: Case, verdict: Verdict) -> Int {
+  claim if verdict is :pair(_) and case.works(verdict) { result >= 0 }
+
   weighed = if verdict is :pair(_) {
     case.at_stake(verdict)
   } else {
@@ -150,11 +152,13 @@ fn widened(case: Case, route: Route, take target: SizeLimits) -> SizeLimits {
   target
 }
 
-// A sample is made up, so it gives way to any of the workshop's own spares that works.
-fn best_own_pairing(case: Case, ranked: [Verdict]) -> Verdict? {
-  ranked.first_where(
-    verdict => verdict is :pair(spare) and not is_sample(spare) and case.works(verdict)
-  )
+// The order in which a route's candidates are taken, asked about, or named as its nearest miss: the
+// most room first, and of equals the spare that was added first. A sample is made up, so one that
+// works goes last, behind any of the workshop's own spares that does.
+fn rank(case: Case, verdict: Verdict) -> (Bool, Int) {
+  room = margin(case, verdict)
+  is_working_sample = room >= 0 and verdict is :pair(spare) and is_sample(spare)
+  (is_working_sample, -room)
 }
 
 pub fn standing(case: Case, stock: [StockPart], route: Route) -> Standing {
@@ -176,13 +180,18 @@ pub fn standing(case: Case, stock: [StockPart], route: Route) -> Standing {
   }
 
   var ranked = candidates(case, stock, route)
-  ranked.sort_by(verdict => -margin(case, verdict))
+  ranked.sort_by(verdict => rank(case, verdict))
+
+  // Only samples that work come after one that does.
+  prove every later in 0..ranked.size {
+    every earlier in 0..later {
+      if rank(case, ranked[earlier]).0 { rank(case, ranked[later]).0 }
+    }
+  }
+
   if ranked.first_where(verdict => case.works(verdict, scope: route.scope)) is some(best) {
-    return :works(match best {
-      :rework(target) => :rework(widened(case, route, target))
-      :pair(spare) if is_sample(spare) => best_own_pairing(case, ranked) else best
-      else => best
-    })
+    :rework(target) = best else return :works(best)
+    return :works(:rework(widened(case, route, target)))
   }
 
   for verdict in ranked {

@@ -4,8 +4,14 @@ import ./microns { Microns }
 import ./movement { StaffDimension }
 import ./workshop { Workshop }
 
-// Each spare's sizes are in the order of its part's dimensions.
-const spares: List<(MatingPart, Text, List<Microns>)> = [
+// Nothing that's saved marks a sample but its id. They were added first, so in every saved workshop
+// they have the ids up to this one, and the next is a real spare's. So this can never change.
+const last_sample_id = 13
+
+// Each has its kind, its tag, and its sizes in the order of its part's dimensions.
+type Samples = List<(MatingPart, Text, List<Microns>)> where it.size == last_sample_id
+
+const samples: Samples = [
   (:upper_jewel, "UJ-1", [94]),
   (:upper_jewel, "UJ-2", [108]),
   (:lower_jewel, "LJ-1", [95]),
@@ -23,7 +29,7 @@ const spares: List<(MatingPart, Text, List<Microns>)> = [
 
 pub fn sample_workshop() -> Workshop {
   var workshop = Workshop()
-  for (part, tag, sizes) in spares {
+  for (part, tag, sizes) in samples {
     dimensions = part.dimensions()
     measured = Map.of_pairs(List.filled_by(sizes.size, i => (dimensions[i], sizes[i])))
     workshop.add_part(part, tag, measured) catch _ { panic("two samples have the same tag") }
@@ -32,10 +38,9 @@ pub fn sample_workshop() -> Workshop {
   workshop
 }
 
-// The samples were added first, and an id is never used again. One that's been corrected is the
-// workshop's own.
+// A sample that's been corrected is the workshop's own.
 pub fn is_sample(spare: StockPart) -> Bool {
-  spare.id <= spares.size and spare.corrections.is_empty()
+  spare.id <= last_sample_id and spare.corrections.is_empty()
 }
 
 // A sample that's been promised stays, as any other part does.
