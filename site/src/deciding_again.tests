@@ -168,7 +168,7 @@ test "of two benches that decide one ticket again, only the first can log" {
   expect state(second) == "To cut | Replaced"
 }
 
-test "a replacement is refused if its ticket has had another step, or if it can't be saved" {
+test "a replacement is rejected if its ticket has had another step, or if it can't be saved" {
   tab = open_lapped_to("95")
   tab.click("Decide again")
   other = open_tab("/log/1")

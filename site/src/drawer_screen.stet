@@ -5,7 +5,7 @@ import extra/data_table { DataTable }
 import widgets/dialog
 import ./app { Layout }
 import ./case { StockPart }
-import ./refusal_toast { explain_briefly }
+import ./rejection_toast { show_rejection_briefly }
 import ./samples { is_sample }
 import ./shop
 import ./spare_dialog { SpareDialog }
@@ -117,7 +117,7 @@ action remove(spare: StockPart) {
     accept: "Remove it",
     is_destructive: true,
   ) {
-    shop.remove_part(spare.id) catch refusal { explain_briefly(refusal) }
+    shop.remove_part(spare.id) catch rejection { show_rejection_briefly(rejection) }
   }
 }
 
@@ -130,7 +130,7 @@ action clear_samples() {
     accept: "Remove them",
     is_destructive: true,
   ) {
-    shop.remove_samples() catch refusal { explain_briefly(refusal) }
+    shop.remove_samples() catch rejection { show_rejection_briefly(rejection) }
   }
 }
 

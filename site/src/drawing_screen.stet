@@ -7,7 +7,7 @@ import ./gauge { Gauge }
 import ./limits { Subject, as_drawn }
 import ./limits_dialog { LimitsDialog }
 import ./movement { Allowance, Clearance, Drawing }
-import ./refusal_toast { explain }
+import ./rejection_toast { show_rejection }
 import ./shop
 
 fn chain_marks(drawing: Drawing, clearance: Clearance) -> List<Mark> {
@@ -27,7 +27,7 @@ action restore() {
     accept: "Go back",
     is_destructive: true,
   ) {
-    shop.restore_drawing() catch refusal { explain(refusal) }
+    shop.restore_drawing() catch rejection { show_rejection(rejection) }
   }
 }
 
@@ -82,12 +82,12 @@ view AllowanceField() {
   // This is put back if the text goes wrong, so that "0.005" doesn't leave the allowance at 0.
   var before: Allowance = shop.drawing.lapping_allowance
 
-  live is_refused = @typed is some(text) and parse_allowance(text) is none
+  live is_invalid = @typed is some(text) and parse_allowance(text) is none
 
   fn save(text: Str) {
     @typed = text
-    shop.set_lapping_allowance(parse_allowance(text) else @before) catch refusal {
-      explain(refusal)
+    shop.set_lapping_allowance(parse_allowance(text) else @before) catch rejection {
+      show_rejection(rejection)
     }
   }
 
@@ -96,14 +96,14 @@ view AllowanceField() {
       "The most that can be lapped off a hardened staff, in µm"
       <input
         inputmode="numeric"
-        aria-invalid={@is_refused}
+        aria-invalid={@is_invalid}
         value={@typed else "{shop.drawing.lapping_allowance}"}
         on.focus={@before = shop.drawing.lapping_allowance}
         on.input={save(value)}
-        on.blur={if not @is_refused { @typed = none }}
+        on.blur={if not @is_invalid { @typed = none }}
       />
     </label>
-    if @is_refused {
+    if @is_invalid {
       <p class="danger" role="alert">
         "Give a whole number from 0 to 99999. It's still {shop.drawing.lapping_allowance} µm."
       </p>

@@ -34,7 +34,7 @@ test "a rework is narrowed at each end by a different clearance" {
   expect heading(tab) == "Turn the overall length to 2998–3003 µm"
 }
 
-test "bad limits are refused with the reason, and change nothing" {
+test "bad limits are rejected with the reason, and change nothing" {
   tab = open_tab("/drawing")
   change(tab, "Cock height 2044–2056 µm", "2060", "2056")
   expect tab.is_visible("The least can't be more than the most.")
@@ -63,7 +63,7 @@ test "an open interview follows the drawing, and a ticket keeps the one that it 
   expect tab.texts(css(".needs")) == ["Needs 3–15 µm"]
 }
 
-// Every size here would be refused as a slipped decimal point on the standard drawing.
+// Every size here would be rejected as a slipped decimal point on the standard drawing.
 fn open_with_a_large_pivot() -> BrowserTab {
   tab = open_tab("/drawing")
   change(tab, "Upper pivot diameter 88–92 µm", "288", "292")
@@ -139,7 +139,7 @@ test "an allowance that's typed is used, even if the screen is left by Back" {
   expect heading(tab) == "Lap the upper pivot diameter to 91–92 µm"
 }
 
-test "an allowance that isn't in whole microns is refused, and leaves the last one in force" {
+test "an allowance that isn't in whole microns is rejected, and leaves the last one in force" {
   tab = open_tab("/drawing")
   tab.type(allowance, "6")
   tab.press("shift+tab")

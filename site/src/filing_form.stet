@@ -2,16 +2,16 @@
 import router
 import ./bench
 import ./case { Case, Verdict }
-import ./refusal_toast { explain }
+import ./rejection_toast { show_rejection }
 import ./shop
 
 pub view FilingForm(case: Case, verdict: Verdict) {
   fn file() {
     number = shop.file(
       case, verdict, bench.interview.job, bench.interview.replacing,
-    ) catch refusal {
-      bench.save_again()  // The refusal may call for a reload.
-      return explain(refusal)
+    ) catch rejection {
+      bench.save_again()  // The rejection may call for a reload.
+      return show_rejection(rejection)
     }
 
     bench.start_over()

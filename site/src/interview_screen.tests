@@ -44,7 +44,7 @@ test "a size within the drawing ends the interview" {
   expect tab.is_visible("Which dimension is off?")
 }
 
-test "a reading is read back as it's typed, and a bad one is refused with the reason" {
+test "a reading is read back as it's typed, and a bad one is rejected with the reason" {
   tab = open_tab("/")
   tab.click("Upper pivot diameter")
   for (typed, reason) in [

@@ -77,7 +77,7 @@ fn Bench.log(
   }
 }
 
-// Where the step leads, or none if it has to be refused.
+// Where the step leads, or none if it has to be rejected.
 fn after(card: Card, ticket: Ticket, event: Event) -> Standing? {
   now = card.now()
   off = ticket.case.dimension

@@ -71,7 +71,7 @@ pub fn as_drawn(drawing: Drawing, clearance: Clearance) -> SmallSpan {
   worst_case(clearance, dimension => drawing.limits(dimension))
 }
 
-test "limits that make no sense are refused, but a clearance may be negative" {
+test "limits that make no sense are rejected, but a clearance may be negative" {
   var drawing = Drawing {}
   expect set_limits(edit drawing, :size(:length), 3001, 3000) fails :backward
   expect set_limits(edit drawing, :size(:length), 0, 10) fails :out_of_range

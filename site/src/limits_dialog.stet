@@ -2,7 +2,7 @@
 import widgets/dialog
 import ./limits { BadLimits, Subject }
 import ./movement { Drawing }
-import ./refusal { Refusal }
+import ./rejected_change { RejectedChange }
 import ./shop
 
 pub view LimitsDialog(subject: Subject, on.close) {
@@ -19,7 +19,7 @@ pub view LimitsDialog(subject: Subject, on.close) {
     shop.set_limits(subject, least, most) catch failure {
       @problem = match failure {
         BadLimits(bad) => bad.message
-        Refusal(refusal) => refusal.message()
+        RejectedChange(rejection) => rejection.message()
       }
 
       return

@@ -8,12 +8,12 @@ test "a size can be typed in microns or in millimeters" {
   expect parse("94.0 µm") == 94
 }
 
-test "a fraction of a micron is refused, and not rounded" {
+test "a fraction of a micron is rejected, and not rounded" {
   expect parse("0.0945") fails :finer_than_micron
   expect parse("94.5 µm") fails :finer_than_micron
 }
 
-test "what isn't a size is refused" {
+test "what isn't a size is rejected" {
   for typed in [
     "",
     ".",

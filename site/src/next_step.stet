@@ -5,14 +5,14 @@ import widgets/dialog
 import ./bench
 import ./case { StockPart }
 import ./microns { Span }
-import ./refusal_toast { explain }
+import ./rejection_toast { show_rejection }
 import ./shop
 import ./size_form { SizeForm }
 import ./ticket { Event, Ticket }
 import ./words { how_to_measure, noun, spare_name }
 
 fn record(ticket: Ticket, event: Event) {
-  shop.record(ticket, event) catch refusal { explain(refusal) }
+  shop.record(ticket, event) catch rejection { show_rejection(rejection) }
 }
 
 pub view NextStep(ticket: Ticket) {

@@ -66,7 +66,7 @@ test "if no other tab has saved, it logs with no reload, and saves the change th
   expect row_of(tab, "NEWER") is not none
 }
 
-test "a withdrawal that was being confirmed when the tab fell behind is refused" {
+test "a withdrawal that was being confirmed when the tab fell behind is rejected" {
   tab = open_tab("/")
   promise_jewel(tab)
   add_unsaved_collet(tab)

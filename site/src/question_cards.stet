@@ -6,7 +6,7 @@ import ./forecast_strip { ForecastStrip }
 import ./microns { Microns }
 import ./movement { StaffDimension, staff_dimensions }
 import ./questions { Question }
-import ./refusal_toast { explain_briefly }
+import ./rejection_toast { show_rejection_briefly }
 import ./samples { Example }
 import ./shop
 import ./size_form { SizeForm }
@@ -99,7 +99,7 @@ pub view FinishCard() {
 
 pub view MateCard(case: Case, question: Question) {
   fn reply(answer: Answer) {
-    bench.answer(question, answer) catch refusal { explain_briefly(refusal) }
+    bench.answer(question, answer) catch rejection { show_rejection_briefly(rejection) }
   }
 
   <section class="sheet question">

@@ -16,7 +16,7 @@ pub fn reason(case: Case, route: Route, standing: Standing) -> Text {
 // What has to be said of a route that works, or might, besides its verdict.
 table proviso(route: Route) -> Str {
   :rework or :as_is or :pair or :part_way => ""
-  :rework_anyway => " The movement would still have to be put right, so this is advised only if no other route works."
+  :rework_anyway                          => " The movement would still have to be put right, so this is advised only if no other route works."
 }
 
 fn plain_reason(case: Case, route: Route, standing: Standing) -> Text {

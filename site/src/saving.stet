@@ -1,6 +1,6 @@
 // Keeps the workshop in the browser, where every tab shares it, and deals with a save that fails.
 import storage
-import ./refusal { Refusal }
+import ./rejected_change { RejectedChange }
 import ./samples { sample_workshop }
 import ./workshop { Workshop }
 
@@ -17,9 +17,10 @@ pub live is_unreadable = @slot.is_unreadable or (@slot.found is none and @old_sl
 
 // If the save fails, the change stays in this tab and goes with its next save. Every change comes
 // through here, since a tab may not have heard of another's save.
-pub fn change<R: Owned, E>(make: pure fn(edit Workshop) -> R fails E) -> R fails E | Refusal {
+pub fn change<R: Owned, E>(make: pure fn(edit Workshop) -> R fails E) -> R
+    fails E | RejectedChange {
   check_if_out_of_date()
-  if @is_out_of_date { fail Refusal.out_of_date }
+  if @is_out_of_date { fail RejectedChange.out_of_date }
   @slot.change(make)
 }
 
@@ -27,9 +28,9 @@ pub fn change<R: Owned, E>(make: pure fn(edit Workshop) -> R fails E) -> R fails
 // promise could. If the save fails, `undo` is given what `make` returned, and the call fails with
 // `unsaved`.
 pub fn change_or_undo<R: Owned>(
-  unsaved: Refusal,
-  make: pure fn(edit Workshop) -> R fails Refusal,
-  undo: pure fn(edit Workshop, R) fails Refusal,
+  unsaved: RejectedChange,
+  make: pure fn(edit Workshop) -> R fails RejectedChange,
+  undo: pure fn(edit Workshop, R) fails RejectedChange,
 ) -> R {
   made = change(make)
   if @slot.has_failed {

@@ -5,7 +5,7 @@ import ./case { Case, MatingPart, SpareSize, StockPart, Verdict }
 import ./limits { Subject }
 import ./microns { Microns }
 import ./movement { Allowance, Dimension, Drawing }
-import ./refusal { Refusal }
+import ./rejected_change { RejectedChange }
 import ./samples
 import ./saving
 import ./ticket { Event, Step, Ticket }
@@ -22,8 +22,8 @@ pub fn ticket(number: Int) -> Ticket? { @tickets.first_where(ticket => ticket.nu
 pub fn spare(id: Int) -> StockPart? { @stock.first_where(part => part.id == id) }
 
 // What has become of a ticket, if it's no longer as it was seen.
-pub fn change_since(seen: Ticket) -> Refusal? {
-  _ = @workshop.place_of(seen) catch refusal { return refusal }
+pub fn change_since(seen: Ticket) -> RejectedChange? {
+  _ = @workshop.place_of(seen) catch rejection { return rejection }
   none
 }
 
@@ -44,7 +44,7 @@ pub fn file(case: Case, verdict: Verdict, name: Str, replacing: Ticket?) -> Int 
 
 // A fitting or a correction has no opposite, so a step or a correction that can't be saved is
 // undone by restoring a copy of the whole workshop, which leaves no trace of it.
-fn change_or_restore(unsaved: Refusal, make: pure fn(edit Workshop) fails Refusal) {
+fn change_or_restore(unsaved: RejectedChange, make: pure fn(edit Workshop) fails RejectedChange) {
   _ = saving.change_or_undo(
     unsaved,
     (edit workshop) => {

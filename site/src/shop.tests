@@ -108,7 +108,7 @@ fn log(tab: BrowserTab, is_full: Bool) -> List<Text> {
   [ticket]
 }
 
-test "the page's own notice of a failed save doesn't cover what the refusal says to do" {
+test "the page's own notice of a failed save doesn't cover what the rejection says to do" {
   tab = open_with("Upper pivot diameter", "97", "Still soft")
   tab.resize(each(360, 700, 1201), 740)
   tab.set_storage_full(true)

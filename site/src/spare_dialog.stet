@@ -40,8 +40,8 @@ pub view SpareDialog(on.close, correcting: StockPart? = none) {
         shop.add_part(@part, @tag, sizes)
         toasts.show("{@tag.trim()} is in the drawer.", kind: :success)
       }
-    } catch refusal {
-      @problem = refusal.message()
+    } catch rejection {
+      @problem = rejection.message()
       return
     }
 

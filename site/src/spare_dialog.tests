@@ -67,7 +67,7 @@ test "a tag can't be blank or another spare's, and one that's given up can be us
     == "LJ-1 | Upper jewel | Upper jewel hole not measured | Free | Correct"
 }
 
-test "one bad size refuses the whole correction, and Cancel makes none of it" {
+test "one bad size rejects the whole correction, and Cancel makes none of it" {
   tab = open_tab("/spares")
   before = rows(tab)
   tab.click("Correct BW-1")
@@ -93,7 +93,7 @@ test "a size that's left as it was is still checked, by today's drawing" {
   expect problem(tab).starts_with("Upper jewel hole: That's nowhere near")
 }
 
-test "a form is refused if another tab has changed its spare, but not if it has changed another" {
+test "a form is rejected if another tab has changed its spare, but not if it has changed another" {
   (first, second, third) = (open_tab("/spares"), open_tab("/spares"), open_tab("/spares"))
   second.click("Correct UJ-2")
   third.click("Correct UJ-1")
@@ -112,7 +112,7 @@ test "a form is refused if another tab has changed its spare, but not if it has 
   }
 }
 
-test "a form is refused if another tab has removed its spare, which doesn't come back" {
+test "a form is rejected if another tab has removed its spare, which doesn't come back" {
   (first, second) = (open_tab("/spares"), open_tab("/spares"))
   second.click("Correct UJ-2")
   for button in ["Remove UJ-2", "Remove it"] { first.click(button) }
@@ -147,7 +147,7 @@ test "a spare isn't corrected while it's promised, even if that was after its fo
   }
 }
 
-test "a correction that can't be saved is refused, and can be tried again" {
+test "a correction that can't be saved is rejected, and can be tried again" {
   tab = open_tab("/spares")
   before = rows(tab)
   tab.set_storage_full(true)

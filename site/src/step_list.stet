@@ -3,7 +3,7 @@ import icons { Icon }
 import locale
 import widgets/dialog
 import ./case { Case }
-import ./refusal_toast { explain }
+import ./rejection_toast { show_rejection }
 import ./shop
 import ./ticket { Event, Ticket }
 import ./words { spare_name }
@@ -37,7 +37,7 @@ pub view StepList(ticket: Ticket) {
       accept: "Take it back",
       is_destructive: true,
     ) {
-      shop.take_back_step(seen) catch refusal { explain(refusal) }
+      shop.take_back_step(seen) catch rejection { show_rejection(rejection) }
     }
   }
 

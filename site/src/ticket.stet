@@ -5,7 +5,7 @@ import unicode
 import ./case { Case, Verdict }
 import ./microns { Microns }
 import ./movement { Drawing }
-import ./refusal { Refusal }
+import ./rejected_change { RejectedChange }
 
 pub table State | label: Str {
   to_approve    | "To approve"
@@ -151,16 +151,16 @@ pub fn Ticket.record(edit self, take step: Step) {
 
   match step.event {
     :approved(name) | :refused(name) => {
-      if @progress() != :to_approve { fail Refusal.not_next_step }
-      if unicode.trim(name).is_empty() { fail Refusal.name_is_blank }
+      if @progress() != :to_approve { fail RejectedChange.not_next_step }
+      if unicode.trim(name).is_empty() { fail RejectedChange.name_is_blank }
     }
     :measured(size) => {
-      if @progress() != :to_cut { fail Refusal.not_next_step }
-      if @now().depth_of_cut(size) <= 0 { fail Refusal.no_metal_off(@size()) }
+      if @progress() != :to_cut { fail RejectedChange.not_next_step }
+      if @now().depth_of_cut(size) <= 0 { fail RejectedChange.no_metal_off(@size()) }
     }
-    :fitted => if @progress() != :to_fit { fail Refusal.not_next_step }
+    :fitted => if @progress() != :to_fit { fail RejectedChange.not_next_step }
     :closed(drawing) => if not (@can_decide_again() and @is_within(drawing)) {
-      fail Refusal.not_next_step
+      fail RejectedChange.not_next_step
     }
   }
 
@@ -173,6 +173,6 @@ pub fn Ticket.take_back(edit self) {
   claim fails == (old @steps.is_empty() or old @is_fitted())
   claim identical(@steps, if fails { old @steps } else { (old @steps)[..old @steps.size - 1] })
 
-  if @steps.is_empty() or @is_fitted() { fail Refusal.nothing_to_take_back }
+  if @steps.is_empty() or @is_fitted() { fail RejectedChange.nothing_to_take_back }
   _ = @steps.pop()
 }

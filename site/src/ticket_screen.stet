@@ -9,7 +9,7 @@ import ./caveats { ticket_warnings }
 import ./chain_card { ChainCards }
 import ./figure { Figure }
 import ./next_step { NextStep }
-import ./refusal_toast { explain }
+import ./rejection_toast { show_rejection }
 import ./shop
 import ./state_badge { StateBadge }
 import ./step_list { StepList }
@@ -70,7 +70,7 @@ view TicketBar(ticket: Ticket) {
       accept: "Withdraw it",
       is_destructive: true,
     ) {
-      shop.withdraw(number) catch refusal { return explain(refusal) }
+      shop.withdraw(number) catch rejection { return show_rejection(rejection) }
       router.replace("/log")
     }
   }

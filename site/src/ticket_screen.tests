@@ -273,7 +273,7 @@ test "taking back an approval brings back the signature, and the ticket can then
   expect tab.address() == "/log" and state(tab) == ""
 }
 
-test "taking back is refused if another bench adds a step meanwhile, or if it can't be saved" {
+test "taking back is rejected if another bench adds a step meanwhile, or if it can't be saved" {
   tab = open_ticket("Upper pivot diameter", "97", "Still soft")
   measure(tab, "94")
   tab.click("Take back")

@@ -4,7 +4,7 @@ import icons { Icon }
 import ./bench
 import ./case { Answer }
 import ./questions { Question }
-import ./refusal_toast { explain }
+import ./rejection_toast { show_rejection }
 import ./shop
 import ./ticket { Ticket }
 import ./words { asked_for, capitalized, deviation, finish_label }
@@ -64,7 +64,7 @@ pub view Transcript(shows_job: Bool = true) {
         <AnswerLine
           question={Question { dimension: size.dimension, spare }}
           answer={answer}
-          on.undo={bench.take_back_spare_answer(size) catch refusal { explain(refusal) }}
+          on.undo={bench.take_back_spare_answer(size) catch rejection { show_rejection(rejection) }}
         />
       }
       if bench.interview.chosen is some(route) {
@@ -86,10 +86,10 @@ pub view Transcript(shows_job: Bool = true) {
 view Replacing(ticket: Ticket) {
   link = "ticket {ticket.number}"
 
-  if shop.change_since(ticket) is some(refusal) {
+  if shop.change_since(ticket) is some(rejection) {
     <p class="alert danger replacing" role="alert">
       <span>
-        "{refusal.message()} This interview can't be logged. "
+        "{rejection.message()} This interview can't be logged. "
         <a href="/log/{ticket.number}">"See {link}"</a> "."
       </span>
     </p>

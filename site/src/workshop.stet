@@ -5,7 +5,7 @@ import unicode
 import ./case { Case, MatingPart, SpareSize, StockPart, Verdict }
 import ./microns { Microns }
 import ./movement { Dimension, Drawing }
-import ./refusal { Refusal }
+import ./rejected_change { RejectedChange }
 import ./ticket { State, Step, Ticket }
 
 pub type Workshop {
@@ -145,9 +145,9 @@ pub fn Workshop.free_stock(self) -> List<StockPart> {
 // The tag as it will be kept, so long as the spare with this id can have it.
 fn Workshop.checked_tag(self, tag: Str, id: Int) -> Text {
   name = unicode.trim(tag)
-  if name.is_empty() { fail Refusal.tag_is_blank }
+  if name.is_empty() { fail RejectedChange.tag_is_blank }
   if @stock.any(other => other.id != id and unicode.name_key(other.tag) == unicode.name_key(name)) {
-    fail Refusal.tag_is_taken
+    fail RejectedChange.tag_is_taken
   }
 
   name
@@ -208,11 +208,11 @@ pub fn Workshop.correct_part(edit self, seen: StockPart, tag: Str, sizes: Map<Di
     }
   }
 
-  at = @stock.find_where(part => part.id == seen.id) else fail Refusal.part_is_gone
-  if @stock[at] != seen { fail Refusal.part_changed }
+  at = @stock.find_where(part => part.id == seen.id) else fail RejectedChange.part_is_gone
+  if @stock[at] != seen { fail RejectedChange.part_changed }
   name = @checked_tag(tag, seen.id)
   if name == seen.tag and sizes == seen.sizes { return }
-  if @is_promised(seen.id) { fail Refusal.part_is_needed }
+  if @is_promised(seen.id) { fail RejectedChange.part_is_needed }
 
   @stock[at].correct(name, sizes)
 }
@@ -222,7 +222,7 @@ pub fn Workshop.remove_part(edit self, id: Int) {
   claim identical(self, Workshop { ..old self, stock: @stock })
   claim identical(@stock, (old @stock).filter(part => fails or part.id != id))
 
-  if @is_promised(id) { fail Refusal.part_is_needed }
+  if @is_promised(id) { fail RejectedChange.part_is_needed }
   _ = @stock.remove(@stock.find_where(part => part.id == id) else return)
 }
 
@@ -247,9 +247,9 @@ pub fn Workshop.fill_blank(edit self, blank: SpareSize, reading: Microns) {
   claim succeeds == (is_blank and not old @is_promised(blank.id))
   claim if fails { identical(self, old self) } else { changes_only(old self, self, blank, reading) }
 
-  at = @stock.find_where(part => part.id == blank.id) else fail Refusal.part_is_taken
-  if @is_promised(blank.id) { fail Refusal.part_is_taken }
-  if @stock[at].sizes.has(blank.dimension) { fail Refusal.size_is_known }
+  at = @stock.find_where(part => part.id == blank.id) else fail RejectedChange.part_is_taken
+  if @is_promised(blank.id) { fail RejectedChange.part_is_taken }
+  if @stock[at].sizes.has(blank.dimension) { fail RejectedChange.size_is_known }
   @stock[at].sizes[blank.dimension] = reading
 }
 
@@ -308,12 +308,12 @@ pub fn Workshop.file(
 
   if replacing is some(seen) {
     _ = @place_of(seen)
-    if not (seen.can_decide_again() and seen.leads_to(case)) { fail Refusal.not_next_step }
+    if not (seen.can_decide_again() and seen.leads_to(case)) { fail RejectedChange.not_next_step }
   }
 
-  if case.drawing != @drawing { fail Refusal.drawing_changed }
+  if case.drawing != @drawing { fail RejectedChange.drawing_changed }
   if verdict is :pair(spare) and (not @stock.has(spare) or @is_promised(spare.id)) {
-    fail Refusal.part_is_taken
+    fail RejectedChange.part_is_taken
   }
 
   number = @next_number
@@ -327,10 +327,13 @@ pub fn Workshop.place_of(self, seen: Ticket) -> Int {
   claim succeeds == (@tickets.has(seen) and @state(seen) != :replaced)
   claim if succeeds { 0 <= result < @tickets.size and @tickets[result] == seen }
 
-  if @ticket_after(seen) is some(next) { fail Refusal.ticket_replaced(seen.number, next.number) }
+  if @ticket_after(seen) is some(next) {
+    fail RejectedChange.ticket_replaced(seen.number, next.number)
+  }
+
   at = @tickets.find_where(ticket => ticket.number == seen.number)
-    else fail Refusal.ticket_withdrawn(seen.number)
-  if @tickets[at] != seen { fail Refusal.ticket_changed(seen.number) }
+    else fail RejectedChange.ticket_withdrawn(seen.number)
+  if @tickets[at] != seen { fail RejectedChange.ticket_changed(seen.number) }
   at
 }
 
@@ -348,7 +351,7 @@ pub fn Workshop.record(edit self, seen: Ticket, step: Step) {
   )
 
   at = @place_of(seen)
-  if step.event is :closed(drawing) and drawing != @drawing { fail Refusal.drawing_changed }
+  if step.event is :closed(drawing) and drawing != @drawing { fail RejectedChange.drawing_changed }
   @tickets[at].record(step)
   if step.event == :fitted { @stock.retain(part => not seen.promises(part.id)) }
 }
@@ -379,6 +382,6 @@ pub fn Workshop.withdraw(edit self, number: Int) {
   }
 
   at = @tickets.find_where(ticket => ticket.number == number) else return
-  if not @tickets[at].steps.is_empty() { fail Refusal.has_steps(number) }
+  if not @tickets[at].steps.is_empty() { fail RejectedChange.has_steps(number) }
   _ = @tickets.remove(at)
 }

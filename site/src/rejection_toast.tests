@@ -1,4 +1,4 @@
-// How long the page shows why a change was refused.
+// How long the page shows why a change was rejected.
 import test_tabs { BrowserTab, open_tab, wait }
 import ./steps { open_ticket, promise_jewel, sign, told }
 

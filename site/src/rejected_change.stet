@@ -1,7 +1,8 @@
-// Why the workshop wouldn't make a change, and what the page then says.
+// Why the workshop wouldn't make a change, and what the page then says. A change is *rejected*, and
+// only approval is *refused*.
 import ./microns { Microns }
 
-pub type Refusal =
+pub type RejectedChange =
   | tag_is_blank
   | tag_is_taken
   | part_is_taken
@@ -23,7 +24,7 @@ pub type Refusal =
   | ticket_replaced(ticket: Int, by: Int)
   | ticket_withdrawn(ticket: Int)
 
-pub fn Refusal.message(self) -> Text {
+pub fn RejectedChange.message(self) -> Text {
   remedy = "If its storage is full, free some and try again. If that doesn't help, reload the page"
   match self {
     :tag_is_blank => "Give the part a tag, so that it can be found in the drawer."
