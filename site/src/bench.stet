@@ -14,7 +14,7 @@ import ./ticket { Ticket }
 
 live store = storage.slot("interview", Interview {}, area: :session)
 
-pub live interview = @store.value.up_to_date(shop.stock)
+pub live interview = @store.value.without_dropped_answers(shop.stock)
 pub live stage = @interview.stage(shop.drawing)
 
 pub live advice = if @stage is :weighing(case) {

@@ -126,7 +126,7 @@ test "corrections leave the drawer and the answers as a plain model has them" (s
       expect spare.tag == packet.tag and spare.sizes == packet.sizes and spare.part == :wheel
       expect is_sample(spare) == (spare.id <= 13 and packet.times_changed == 0)
 
-      answers = drawer.interview.up_to_date(stock).spare_answers
+      answers = drawer.interview.without_dropped_answers(stock).spare_answers
       for dimension in dimensions {
         size = SpareSize { id: spare.id, dimension }
         expect answers.get(size) == drawer.answers.get(size)

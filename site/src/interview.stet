@@ -143,8 +143,7 @@ pub fn Interview.take_back_answer(edit self, dimension: Dimension) {
   @answers.retain((answered, _) => answered != dimension)
 }
 
-// Whether nothing but the answers about spares has changed.
-spec fn Interview.is_otherwise(self, other: Interview) -> Bool {
+spec fn Interview.differs_only_in_spare_answers(self, other: Interview) -> Bool {
   identical(self, Interview {
     ..other,
     spare_answers: @spare_answers,
@@ -153,7 +152,7 @@ spec fn Interview.is_otherwise(self, other: Interview) -> Bool {
 }
 
 pub fn Interview.take_back_spare_answer(edit self, size: SpareSize) {
-  claim @is_otherwise(old self)
+  claim @differs_only_in_spare_answers(old self)
   claim every other: SpareSize {
     @corrections_seen.get(other)
       == if other == size { none } else { (old @corrections_seen).get(other) }
@@ -170,7 +169,8 @@ pub fn Interview.take_back_spare_answer(edit self, size: SpareSize) {
 // An earlier answer that a correction has dropped doesn't lend this one its place in the order.
 pub fn Interview.answer_about(edit self, spare: StockPart, dimension: Dimension, answer: Answer) {
   spec asked = SpareSize { id: spare.id, dimension }
-  claim @is_otherwise(old self) and @corrections_seen.get(asked) == spare.times_corrected(dimension)
+  claim @differs_only_in_spare_answers(old self)
+    and @corrections_seen.get(asked) == spare.times_corrected(dimension)
   claim @spare_answers.get(asked) == answer
   claim every other: SpareSize {
     if other != asked {
@@ -185,17 +185,18 @@ pub fn Interview.answer_about(edit self, spare: StockPart, dimension: Dimension,
   @corrections_seen[size] = spare.times_corrected(dimension)
 }
 
-// Comparing sizes wouldn't do, since one may have been corrected back, or filled in and cleared.
-fn Interview.is_outdated(self, size: SpareSize, stock: [StockPart]) -> Bool {
+// An answer is dropped once its size is corrected, or its spare leaves the drawer. Comparing sizes
+// wouldn't do, since one may have been corrected back, or filled in and cleared.
+fn Interview.is_dropped(self, size: SpareSize, stock: [StockPart]) -> Bool {
   seen = @corrections_seen.get(size) else 0  // There were none before they were counted.
   not stock.any(spare => spare.id == size.id)
     or stock.any(spare => spare.id == size.id and spare.times_corrected(size.dimension) != seen)
 }
 
-// The interview without its answers about sizes that have since been corrected, or spares that have
-// left the drawer. That's worked out and never stored, since neither can reach another tab's.
-pub fn Interview.up_to_date(self, stock: [StockPart]) -> Interview {
-  claim result.is_otherwise(self)
+// This is worked out and never stored, since a tab that corrects or removes a spare can't reach
+// another tab's interview.
+pub fn Interview.without_dropped_answers(self, stock: [StockPart]) -> Interview {
+  claim result.differs_only_in_spare_answers(self)
   claim every size: SpareSize {
     is_corrected = any spare in stock {
       spare.id == size.id
@@ -208,8 +209,8 @@ pub fn Interview.up_to_date(self, stock: [StockPart]) -> Interview {
   }
 
   var current = copy self
-  current.spare_answers.retain((size, _) => not @is_outdated(size, stock))
-  current.corrections_seen.retain((size, _) => not @is_outdated(size, stock))
+  current.spare_answers.retain((size, _) => not @is_dropped(size, stock))
+  current.corrections_seen.retain((size, _) => not @is_dropped(size, stock))
   current
 }
 
