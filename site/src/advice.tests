@@ -5,14 +5,14 @@ import ./microns { Microns, Span }
 import ./movement { Clearance, Dimension, Drawing, Part, StaffDimension }
 
 test "each verdict is reached by the questions that were worked out by hand" {
-  stock = [spare(1, :upper_jewel, [(:upper_hole, 108)])]
-  expect advise(staff(:upper_pivot, 97, :soft), stock)
+  spares = [spare(1, :upper_jewel, [(:upper_hole, 108)])]
+  expect advise(staff(:upper_pivot, 97, :soft), spares)
     == :save(:rework, :rework(Span { low: 88, high: 92 }))
 
   plated = staff(:upper_pivot, 97, :plated)
-  expect advise(plated, stock) == :ask(:as_is, Question { dimension: :upper_hole })
-  expect advise(given(plated, [(:upper_hole, 102)]), stock) == :save(:as_is, :as_is)
-  expect advise(given(plated, [(:upper_hole, 101)]), stock) == :save(:pair, :pair(stock[0]))
+  expect advise(plated, spares) == :ask(:as_is, Question { dimension: :upper_hole })
+  expect advise(given(plated, [(:upper_hole, 102)]), spares) == :save(:as_is, :as_is)
+  expect advise(given(plated, [(:upper_hole, 101)]), spares) == :save(:pair, :pair(spares[0]))
   expect advise(given(plated, [(:upper_hole, 101)]), []) == :scrap
 }
 
@@ -41,12 +41,12 @@ fn runs_with(take watch: Watch, changes: [(Dimension, Int)]) -> Bool {
   runs(watch)
 }
 
-fn runs_with_spare(watch: Watch, part: StockPart) -> Bool {
-  runs_with(watch, part.sizes.map((dimension, size) => (dimension, Int(size))))
+fn runs_with_spare(watch: Watch, spare: Spare) -> Bool {
+  runs_with(watch, spare.sizes.map((dimension, size) => (dimension, Int(size))))
 }
 
 // The best route for someone who knows every size.
-fn best_route(watch: Watch, off: Dimension, finish: Finish, stock: [StockPart]) -> Route? {
+fn best_route(watch: Watch, off: Dimension, finish: Finish, spares: [Spare]) -> Route? {
   deepest = match finish {
     :soft => 100
     :hardened => 15
@@ -58,12 +58,12 @@ fn best_route(watch: Watch, off: Dimension, finish: Finish, stock: [StockPart]) 
   good_cuts = cuts.filter(size => runs_with(watch, [(off, size)]))
   if good_cuts.any(size => off.low <= size <= off.high) { return :rework }
   if runs(watch) { return :as_is }
-  if stock.any(part => runs_with_spare(watch, part)) { return :pair }
+  if spares.any(spare => runs_with_spare(watch, spare)) { return :pair }
   if good_cuts.is_empty() { none } else { :part_way }
 }
 
-// `stock` has the spares' true sizes, and `drawer` only those that have been written down.
-data Scene { watch: Watch, case: Case, stock: List<StockPart>, drawer: List<StockPart> }
+// `spares` has the spares' true sizes, and `drawer` only those that have been written down.
+data Scene { watch: Watch, case: Case, spares: List<Spare>, drawer: List<Spare> }
 
 // A watch that's made to its drawing but for one dimension, and spares that are up to 12 µm out.
 fn random_scene(seed: u32) -> Scene {
@@ -73,13 +73,13 @@ fn random_scene(seed: u32) -> Scene {
   excess = 1 + rng.below(if rng.below(2) == 0 { 12 } else { 45 })
   watch[off] = if rng.below(2) == 0 { off.high + excess } else { off.low - excess }
 
-  stock = List.filled_by(rng.below(12), id => {
+  spares = List.filled_by(rng.below(12), id => {
     part = Part.all[1 + rng.below(Part.all.size - 1)]
     spare(id, part, part.dimensions().map(d => (d, d.low - 12 + rng.below(d.high - d.low + 25))))
   })
 
   case = staff(off, watch[off], Finish.all[rng.below(3)])
-  Scene { watch, case, stock, drawer: stock }
+  Scene { watch, case, spares, drawer: spares }
 }
 
 // The same with a few more spares of each kind, in which most sizes are as drawn and left blank.
@@ -95,7 +95,7 @@ fn scene_with_blanks(seed: u32) -> Scene {
 
   for part in Part.all[1..] {
     for _ in 0..rng.below(4) {
-      var actual = spare(scene.stock.size, part, []), written = copy actual
+      var actual = spare(scene.spares.size, part, []), written = copy actual
       for d in part.dimensions() {
         if rng.below(4) == 0 {
           actual.sizes[d] = d.low - 12 + rng.below(d.high - d.low + 25)
@@ -105,7 +105,7 @@ fn scene_with_blanks(seed: u32) -> Scene {
         }
       }
 
-      scene.stock.push(actual)
+      scene.spares.push(actual)
       scene.drawer.push(written)
     }
   }
@@ -117,16 +117,16 @@ fn answered(take scene: Scene, question: Question, answer: Answer) -> Scene {
   dimension = question.dimension
   match (question.spare, answer) {
     (none, _) => scene.case.answers[dimension] = answer
-    (some(part), :measured(size)) => scene.drawer[part.id].sizes[dimension] = size
-    (some(part), :skipped) => scene.case.skipped_blanks.push(SpareSize { id: part.id, dimension })
+    (some(spare), :measured(size)) => scene.drawer[spare.id].sizes[dimension] = size
+    (some(spare), :skipped) => scene.case.skipped_blanks.push(SpareSize { id: spare.id, dimension })
   }
 
   scene
 }
 
 fn truth(scene: Scene, question: Question) -> Answer {
-  part = question.spare else return :measured(scene.watch[question.dimension])
-  :measured(scene.stock[part.id].sizes[question.dimension])
+  spare = question.spare else return :measured(scene.watch[question.dimension])
+  :measured(scene.spares[spare.id].sizes[question.dimension])
 }
 
 test "truthful answers lead to the route that someone who knew every size would take" (seed: u32) {
@@ -142,8 +142,8 @@ fn expect_best_route(take scene: Scene) {
     scene = answered(scene, question, truth(scene, question))
   }
 
-  Scene { watch, case, stock, drawer } = scene
-  expected = best_route(watch, case.dimension, case.finish, stock)
+  Scene { watch, case, spares, drawer } = scene
+  expected = best_route(watch, case.dimension, case.finish, spares)
   :save(route, verdict) = advise(case, drawer) else {
     expect expected is none
     return
@@ -154,7 +154,7 @@ fn expect_best_route(take scene: Scene) {
     :rework(target) => for size in target.low..=target.high {
       expect runs_with(watch, [(case.dimension, size)])
     }
-    :pair(part) => expect runs_with_spare(watch, stock[part.id])
+    :pair(spare) => expect runs_with_spare(watch, spares[spare.id])
     else => expect runs(watch)
   }
 }
@@ -171,8 +171,9 @@ fn expect_useful_questions(take scene: Scene, seed: u32) {
     asked = question.dimension
     expect List.filled_by(asked.high - asked.low + 1, i => asked.low + i).any(size => {
       later = answered(scene, question, :measured(size))
-      stock = later.drawer.filter(part => question.spare is none or question.spare?.id == part.id)
-      standing(later.case, stock, route) is not :closed(_)
+      spares =
+        later.drawer.filter(spare => question.spare is none or question.spare?.id == spare.id)
+      standing(later.case, spares, route) is not :closed(_)
     })
 
     answer = if rng.below(4) == 0 { :skipped } else { truth(scene, question) }
@@ -182,8 +183,8 @@ fn expect_useful_questions(take scene: Scene, seed: u32) {
 
 test "the random scenes reach every route, and the scrap bin" {
   best = List.filled_by(400, seed => {
-    Scene { watch, case, stock, .. } = random_scene(u32(seed))
-    best_route(watch, case.dimension, case.finish, stock)
+    Scene { watch, case, spares, .. } = random_scene(u32(seed))
+    best_route(watch, case.dimension, case.finish, spares)
   })
 
   // The last resort takes a faulty movement, which own_limits.tests has.
@@ -206,7 +207,7 @@ test "many of the scenes with blanks come to a question about a spare" {
 
 // Whether some readings within the limits make the verdict work, found by trying them in turn.
 fn can_be_made_to_work(scene: Scene, tried: Verdict) -> Bool {
-  verdict: Verdict = if tried is :pair(part) { :pair(scene.drawer[part.id]) } else { tried }
+  verdict: Verdict = if tried is :pair(spare) { :pair(scene.drawer[spare.id]) } else { tried }
   dimension = questions.next_question(scene.case, verdict) else return scene.case.works(verdict)
   limits = scene.case.drawing.limits(dimension)
   List.filled_by(limits.width() + 1, i => limits.low + i).any(size => {

@@ -21,7 +21,7 @@ import ./transcript { Transcript }
 claim before shop.withdraw(_) { dialog.confirm returned true }
 claim before shop.record(_, event) { event != :fitted or dialog.confirm returned true }
 claim before shop.take_back_step(_) { dialog.confirm returned true }
-claim before shop.remove_part(_) { dialog.confirm returned true }
+claim before shop.remove_spare(_) { dialog.confirm returned true }
 claim before shop.remove_samples() { dialog.confirm returned true }
 claim before shop.restore_drawing() { dialog.confirm returned true }
 

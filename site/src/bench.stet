@@ -14,11 +14,11 @@ import ./ticket { Ticket }
 
 live store = storage.slot("interview", Interview {}, area: :session)
 
-pub live interview = @store.value.without_dropped_answers(shop.stock)
+pub live interview = @store.value.without_dropped_answers(shop.spares)
 pub live stage = @interview.stage(shop.drawing)
 
 pub live advice = if @stage is :weighing(case) {
-  some(advise(case, shop.free_stock, chosen: @interview.chosen))
+  some(advise(case, shop.free_spares, chosen: @interview.chosen))
 } else {
   none
 }

@@ -9,21 +9,22 @@ pub type Answer = measured(Microns) | skipped
 
 pub type MatingPart = Part where it != :staff
 
-// A spare part in the drawer. A size that's missing from `sizes` was never measured.
-pub data StockPart {
+// One of the spares in the drawer. A size that's missing from `sizes` was never measured.
+pub data Spare {
   key id: Int,
   tag: Text,
+  // Its kind, which is the part of the movement that it can stand in for.
   part: MatingPart,
   sizes: Map<Dimension, Microns>,
   // The sizes that each correction changed, which is none of them if it changed only the tag.
   corrections: List<List<Dimension>> = [],
 }
 
-pub fn StockPart.times_corrected(self, dimension: Dimension) -> Int {
+pub fn Spare.times_corrected(self, dimension: Dimension) -> Int {
   @corrections.count(changed => changed.has(dimension))
 }
 
-pub fn StockPart.correct(edit self, tag: Str, sizes: Map<Dimension, Microns>) {
+pub fn Spare.correct(edit self, tag: Str, sizes: Map<Dimension, Microns>) {
   claim @id == old @id and @part == old @part and @tag == tag and identical(@sizes, sizes)
   claim every d: Dimension {
     is_changed = sizes.get(d) != (old @sizes).get(d)
@@ -40,7 +41,7 @@ pub fn StockPart.correct(edit self, tag: Str, sizes: Map<Dimension, Microns>) {
 pub data SpareSize { id: Int, dimension: Dimension }
 
 // A rework says the sizes between which the cut has to end.
-pub type Verdict = rework(SizeLimits) | as_is | pair(StockPart) | scrap
+pub type Verdict = rework(SizeLimits) | as_is | pair(Spare) | scrap
 
 // The clearances that a verdict has to satisfy: all that are at stake, or only those that share the
 // off-size dimension.
@@ -65,16 +66,14 @@ pub fn Case.first_size(self) -> Microns { @made else @size }
 // All the metal that has come off this dimension so far.
 pub fn Case.lost(self) -> Int { (@first_size() - @size).abs() }
 
-// Whether the verdict puts a stocked part in place of the one that has this dimension.
+// Whether the verdict puts a spare in place of the part that has this dimension.
 pub fn Verdict.replaces(self, dimension: Dimension) -> Bool {
-  self is :pair(partner) and partner.part == dimension.part
+  self is :pair(spare) and spare.part == dimension.part
 }
 
 // The measured size of a dimension, on the part that would end up in the watch.
 pub fn Case.reading(self, verdict: Verdict, dimension: Dimension) -> Microns? {
-  if verdict is :pair(partner) and partner.part == dimension.part {
-    return partner.sizes.get(dimension)
-  }
+  if verdict is :pair(spare) and spare.part == dimension.part { return spare.sizes.get(dimension) }
 
   if @answers.get(dimension) is some(:measured(size)) { size } else { none }
 }

@@ -26,7 +26,7 @@ test "a rework has to suit both clearances that share the length" {
   expect not case.works(:rework(exactly(3000)))
 }
 
-test "a stocked part brings its own sizes, and none of those of the part that it replaces" {
+test "a spare brings its own sizes, and none of those of the part that it replaces" {
   case = given(staff(:wheel_seat, 905, :plated), [(:wheel_bore, 902), (:wheel_thickness, 300)])
   wheel = Verdict.pair(spare(1, :wheel, [(:wheel_bore, 911)]))
   expect case.gap(wheel, :wheel_fit) == exactly(6)
@@ -34,7 +34,7 @@ test "a stocked part brings its own sizes, and none of those of the part that it
   expect case.works(wheel)
 }
 
-test "a stocked part that mends one clearance mustn't spoil another" {
+test "a spare that mends one clearance mustn't spoil another" {
   case = staff(:wheel_seat, 905, :plated)
   thick = Verdict.pair(spare(1, :wheel, [(:wheel_bore, 911), (:wheel_thickness, 330)]))
   expect case.at_stake(thick) == [:spring_to_cock, :wheel_fit]

@@ -1,22 +1,22 @@
 // What a machinist should know before acting on a verdict, and above all before scrapping.
 import ./advice { advise }
-import ./case { Case, StockPart, Verdict }
+import ./case { Case, Spare, Verdict }
 import ./movement { Clearance, Dimension, Part }
 import ./routes { is_mate, standing }
 import ./samples { is_sample }
 import ./ticket { Ticket }
 import ./words { capitalized, deviation, noun, spare_name }
 
-pub fn caveats(case: Case, verdict: Verdict, stock: [StockPart], tickets: [Ticket]) -> List<Text> {
+pub fn caveats(case: Case, verdict: Verdict, spares: [Spare], tickets: [Ticket]) -> List<Text> {
   var found = warnings(case, verdict)
   if verdict != :scrap { return found }
 
-  if could_be_saved_by_skipped(case, stock) {
+  if could_be_saved_by_skipped(case, spares) {
     found.push("A measurement that you skipped might still save it. Take that answer back to try.")
   }
 
   found
-    + might_be_off_size(unmeasured_spares(case, stock))
+    + might_be_off_size(unmeasured_spares(case, spares))
     + tickets.filter_map(ticket => missed_spare(case, ticket))
 }
 
@@ -92,7 +92,7 @@ fn blanks_relied_on(case: Case, verdict: Verdict) -> List<Text> {
   })
 }
 
-pub fn blanks_in(spare: StockPart, sums: [Clearance]) -> List<Dimension> {
+pub fn blanks_in(spare: Spare, sums: [Clearance]) -> List<Dimension> {
   claim every d: Dimension {
     result.has(d)
       == (d.part == spare.part and not spare.sizes.has(d) and any c in sums { c.involves(d) })
@@ -104,8 +104,8 @@ pub fn blanks_in(spare: StockPart, sums: [Clearance]) -> List<Dimension> {
 }
 
 // A scrap rests on the sums of the staff as it is, and on those of each spare that was tried.
-pub fn unmeasured_spares(case: Case, stock: [StockPart]) -> List<StockPart> {
-  claim every spare in stock {
+pub fn unmeasured_spares(case: Case, spares: [Spare]) -> List<Spare> {
+  claim every spare in spares {
     if is_mate(case, spare.part) and not blanks_in(spare, case.at_stake(:pair(spare))).is_empty() {
       result.has(spare)
     }
@@ -113,7 +113,7 @@ pub fn unmeasured_spares(case: Case, stock: [StockPart]) -> List<StockPart> {
 
   sums = case.at_stake(:scrap)
   mates = Part.all.filter(part => is_mate(case, part))
-  stock.filter(spare => {
+  spares.filter(spare => {
     not blanks_in(spare, sums).is_empty()
       or (mates.has(spare.part) and not blanks_in(spare, case.at_stake(:pair(spare))).is_empty())
   })
@@ -121,7 +121,7 @@ pub fn unmeasured_spares(case: Case, stock: [StockPart]) -> List<StockPart> {
 
 const most_named = 5
 
-fn might_be_off_size(spares: [StockPart]) -> List<Text> {
+fn might_be_off_size(spares: [Spare]) -> List<Text> {
   var names = spares[..min(spares.size, most_named)].map(spare => copy spare.tag)
   if spares.size > most_named { names.push("{spares.size - most_named} more") }
   last = names.pop() else return []
@@ -136,10 +136,10 @@ fn might_be_off_size(spares: [StockPart]) -> List<Text> {
   ]
 }
 
-fn could_be_saved_by_skipped(take case: Case, stock: [StockPart]) -> Bool {
+fn could_be_saved_by_skipped(take case: Case, spares: [Spare]) -> Bool {
   case.answers.retain((_, answer) => answer != :skipped)
   case.skipped_blanks.clear()
-  advise(case, stock) != :scrap
+  advise(case, spares) != :scrap
 }
 
 fn missed_spare(case: Case, ticket: Ticket) -> Text? {

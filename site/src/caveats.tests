@@ -11,7 +11,7 @@ import ./steps { add_spare, correct, describe, enter, heading, open_with, state,
 fn open_with_spare(part: MatingPart, tag: Str, sizes: List<(Dimension, Microns)>) -> BrowserTab {
   var workshop = sample_workshop()
   remove_samples(edit workshop)
-  workshop.add_part(part, tag, Map.of_pairs(sizes)) catch _ { panic("the tag is free") }
+  workshop.add_spare(part, tag, Map.of_pairs(sizes)) catch _ { panic("the tag is free") }
   tab = open_tab("/")
   tab.store(:unsent, "workshop", json.encode(workshop))
   tab.reload()
@@ -83,13 +83,13 @@ test "any pairing warns of just those sizes of its spare whose reading would cha
   }
 }
 
-fn expect_blanks_named(case: Case, partner: StockPart) {
-  said = warnings(case, :pair(partner)).filter(warning => warning.contains(partner.tag))
+fn expect_blanks_named(case: Case, spare: Spare) {
+  said = warnings(case, :pair(spare)).filter(warning => warning.contains(spare.tag))
   for dimension in Dimension.all {
-    var measured = copy partner
+    var measured = copy spare
     _ = measured.sizes.get_or_insert(dimension, dimension.low)
-    is_relied_on = case.at_stake(:pair(partner)).any(clearance => {
-      case.gap(:pair(partner), clearance) != case.gap(:pair(measured), clearance)
+    is_relied_on = case.at_stake(:pair(spare)).any(clearance => {
+      case.gap(:pair(spare), clearance) != case.gap(:pair(measured), clearance)
     })
 
     expect said.count(warning => warning.starts_with("The {noun(dimension)} of"))

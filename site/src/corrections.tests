@@ -3,7 +3,7 @@
 import json
 import random { Rng }
 import time
-import ./case { Answer, SpareSize, StockPart }
+import ./case { Answer, Spare, SpareSize }
 import ./helpers { staff }
 import ./interview { Interview }
 import ./microns { Microns }
@@ -22,7 +22,7 @@ data Drawer {
   interview: Interview = Interview {},
   packets: Map<Int, Packet> = Map(),
   answers: Map<SpareSize, Answer> = Map(),
-  forms: List<(StockPart, Packet)> = [],
+  forms: List<(Spare, Packet)> = [],
 }
 
 // There are few sizes to choose from, so that they often come back to what they were.
@@ -44,31 +44,25 @@ fn Drawer.is_free_tag(self, tag: Str, own_id: Int?) -> Bool {
 
 fn Drawer.add(edit self, tag: Str, sizes: Map<Dimension, Microns>) {
   if not @is_free_tag(tag, none) {
-    expect @workshop.add_part(:wheel, tag, sizes) fails _
+    expect @workshop.add_spare(:wheel, tag, sizes) fails _
     return
   }
 
-  @workshop.add_part(:wheel, tag, sizes)
-  @packets[@workshop.stock[@workshop.stock.size - 1].id] = Packet { tag: tag.trim(), sizes }
+  @workshop.add_spare(:wheel, tag, sizes)
+  @packets[@workshop.spares[@workshop.spares.size - 1].id] = Packet { tag: tag.trim(), sizes }
 }
 
-fn Drawer.correct(
-  edit self,
-  seen: StockPart,
-  was: Packet,
-  tag: Str,
-  sizes: Map<Dimension, Microns>,
-) {
+fn Drawer.correct(edit self, seen: Spare, was: Packet, tag: Str, sizes: Map<Dimension, Microns>) {
   is_change = tag.trim() != was.tag or sizes != was.sizes
   is_allowed = @packets.get(seen.id) == was
     and @is_free_tag(tag, seen.id)
     and not (is_change and @workshop.is_promised(seen.id))
   if not is_allowed {
-    expect @workshop.correct_part(seen, tag, sizes) fails _
+    expect @workshop.correct_spare(seen, tag, sizes) fails _
     return
   }
 
-  @workshop.correct_part(seen, tag, sizes)
+  @workshop.correct_spare(seen, tag, sizes)
   if not is_change { return }
   @packets[seen.id] = Packet { tag: tag.trim(), sizes, times_changed: was.times_changed + 1 }
   @answers.retain((size, _) => {
@@ -76,7 +70,7 @@ fn Drawer.correct(
   })
 }
 
-fn Drawer.answer(edit self, spare: StockPart, dimension: Dimension, answer: Answer) {
+fn Drawer.answer(edit self, spare: Spare, dimension: Dimension, answer: Answer) {
   size = SpareSize { id: spare.id, dimension }
   if spare.sizes.has(dimension) or @answers.has(size) or @workshop.is_promised(spare.id) { return }
   if answer is :measured(reading) {
@@ -91,7 +85,7 @@ fn Drawer.answer(edit self, spare: StockPart, dimension: Dimension, answer: Answ
 fn Drawer.step(edit self, edit rng: Rng) {
   tag = tags[rng.below(tags.size)]
   if @packets.is_empty() or rng.below(8) == 0 { return @add(tag, some_sizes(edit rng)) }
-  spare = copy @workshop.stock[rng.below(@workshop.stock.size)]
+  spare = copy @workshop.spares[rng.below(@workshop.spares.size)]
   dimension = dimensions[rng.below(2)]
   @forms.push((spare, @packets[spare.id]))
   match rng.below(12) {
@@ -101,7 +95,7 @@ fn Drawer.step(edit self, edit rng: Rng) {
       _ = @workshop.file(staff(:wheel_seat, 890, :plated), :pair(spare), "", day)
     }
     1 => {
-      @workshop.remove_part(spare.id) catch _ { return }
+      @workshop.remove_spare(spare.id) catch _ { return }
       @packets.retain((id, _) => id != spare.id)
     }
     2 | 3 => @answer(spare, dimension, :measured(dimension.low))
@@ -119,14 +113,14 @@ test "corrections leave the drawer and the answers as a plain model has them" (s
   var rng = random.new(seed), drawer = Drawer {}
   for _ in 0..80 {
     drawer.step(edit rng)
-    stock = drawer.workshop.stock
-    expect stock.map(spare => spare.id) == drawer.packets.keys()
-    for spare in stock {
+    spares = drawer.workshop.spares
+    expect spares.map(spare => spare.id) == drawer.packets.keys()
+    for spare in spares {
       packet = drawer.packets[spare.id]
       expect spare.tag == packet.tag and spare.sizes == packet.sizes and spare.part == :wheel
       expect is_sample(spare) == (spare.id <= 13 and packet.times_changed == 0)
 
-      answers = drawer.interview.without_dropped_answers(stock).spare_answers
+      answers = drawer.interview.without_dropped_answers(spares).spare_answers
       for dimension in dimensions {
         size = SpareSize { id: spare.id, dimension }
         expect answers.get(size) == drawer.answers.get(size)

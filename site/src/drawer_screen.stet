@@ -1,10 +1,10 @@
-// The spare parts that a staff can be paired with.
+// The spares that a staff can be paired with.
 import fields
 import icons { Icon }
 import extra/data_table { DataTable }
 import widgets/dialog
 import ./app { Layout }
-import ./case { StockPart }
+import ./case { Spare }
 import ./rejection_toast { show_rejection_briefly }
 import ./samples { is_sample }
 import ./shop
@@ -14,14 +14,14 @@ import ./words { capitalized, deviation }
 pub data Row { id: Int, tag: Text, part: Text, status: Text }
 pub Row is fields.Fields
 
-fn row_for(spare: StockPart, is_free: Bool) -> Row {
+fn row_for(spare: Spare, is_free: Bool) -> Row {
   status = if is_free { "Free" } else { "Promised" }
   Row { id: spare.id, tag: spare.tag, part: capitalized(spare.part.label), status }
 }
 
 view DrawerScreen() at "/spares" in Layout {
   var is_adding = false
-  var correcting: StockPart? = none
+  var correcting: Spare? = none
 
   live columns = [
     data_table.column("tag", "Tag"),
@@ -30,7 +30,7 @@ view DrawerScreen() at "/spares" in Layout {
     data_table.column("status", "Status", filter: true),
     data_table.actions_column("Actions", width: 128),
   ]
-  live rows = shop.stock.map(spare => row_for(spare, shop.free_stock.has(spare)))
+  live rows = shop.spares.map(spare => row_for(spare, shop.free_spares.has(spare)))
   live table = data_table.table(@rows, row => "{row.id}", @columns, default_sort: "tag")
 
   <title>"Spares · Rework, Pair or Scrap"</title>
@@ -39,14 +39,14 @@ view DrawerScreen() at "/spares" in Layout {
       <hgroup>
         <h1>"Drawer of spares"</h1>
         <p>
-          "{shop.stock.size.with_noun("spare", "spares")} to pair with, {shop.free_stock.size} free."
+          "{shop.spares.size.with_noun("spare", "spares")} to pair with, {shop.free_spares.size} free."
         </p>
       </hgroup>
       <button class="primary" on.click={@is_adding = true}>
         <Icon name={icons.plus}/>"Add a spare"
       </button>
     </header>
-    if shop.free_stock.any(is_sample) {
+    if shop.free_spares.any(is_sample) {
       <p class="row muted">
         "The drawer starts with made-up spares, so that there's something to try."
         <button class="small" on.click={clear_samples()}>"Remove the samples"</button>
@@ -59,7 +59,7 @@ view DrawerScreen() at "/spares" in Layout {
         empty="The drawer is empty, so nothing can be paired."
       >
         view cell(row, field) {
-          spare = shop.stock.first_where(part => part.id == row.id) else return
+          spare = shop.spare(row.id) else return
           match field {
             "sizes" => <Sizes spare={spare}/>
             "status" => <Status spare={spare}/>
@@ -85,7 +85,7 @@ view DrawerScreen() at "/spares" in Layout {
   </main>
 }
 
-view Sizes(spare: StockPart) {
+view Sizes(spare: Spare) {
   for dimension in spare.part.dimensions() {
     <div>
       "{dimension.label} "
@@ -101,7 +101,7 @@ view Sizes(spare: StockPart) {
   }
 }
 
-view Status(spare: StockPart) {
+view Status(spare: Spare) {
   if shop.workshop.ticket_holding(spare.id) is some(ticket) {
     <a class="tag pair" href="/log/{ticket.number}">"Promised to ticket {ticket.number}"</a>
   } else {
@@ -109,7 +109,7 @@ view Status(spare: StockPart) {
   }
 }
 
-action remove(spare: StockPart) {
+action remove(spare: Spare) {
   skip if running
 
   if await dialog.confirm(
@@ -117,7 +117,7 @@ action remove(spare: StockPart) {
     accept: "Remove it",
     is_destructive: true,
   ) {
-    shop.remove_part(spare.id) catch rejection { show_rejection_briefly(rejection) }
+    shop.remove_spare(spare.id) catch rejection { show_rejection_briefly(rejection) }
   }
 }
 
@@ -134,7 +134,7 @@ action clear_samples() {
   }
 }
 
-view RemoveButton(spare: StockPart) {
+view RemoveButton(spare: Spare) {
   <button class="ghost icon small" aria-label="Remove {spare.tag}" on.click={remove(spare)}>
     <Icon name={icons.trash_2}/>
   </button>

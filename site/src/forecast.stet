@@ -1,6 +1,6 @@
 // What the advice would become for each reading that a measurement could give.
 import ./advice { Advice, advise }
-import ./case { Case, StockPart }
+import ./case { Case, Spare }
 import ./microns { SmallSpan, exactly }
 import ./questions { Question }
 import ./restrictions { Restriction, to_blame }
@@ -25,7 +25,7 @@ fn outlook(advice: Advice) -> Outlook {
 // The dimension's limits, cut into runs of readings that have the same outlook.
 pub fn forecast(
   take case: Case,
-  take stock: List<StockPart>,
+  take spares: List<Spare>,
   question: Question,
   chosen: Route?,
 ) -> List<Band> {
@@ -36,14 +36,14 @@ pub fn forecast(
 
   for reading in limits.low..=limits.high {
     if question.spare is some(asked) {
-      for edit spare in stock {
+      for edit spare in spares {
         if spare.id == asked.id { spare.sizes[dimension] = reading }
       }
     } else {
       case.answers[dimension] = :measured(reading)
     }
 
-    next = outlook(advise(case, stock, chosen: chosen))
+    next = outlook(advise(case, spares, chosen: chosen))
     if edit bands.last() is some(band) and band.outlook == next {
       band.readings.high = reading
     } else {
@@ -57,9 +57,9 @@ pub fn forecast(
 // The restrictions without which some reading would lead elsewhere.
 pub fn behind_forecast(
   case: Case,
-  stock: List<StockPart>,
+  spares: List<Spare>,
   question: Question,
   chosen: Route?,
 ) -> List<Restriction> {
-  to_blame(case, tried => forecast(tried, stock, question, chosen))
+  to_blame(case, tried => forecast(tried, spares, question, chosen))
 }

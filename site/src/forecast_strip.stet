@@ -22,8 +22,8 @@ table tone(outlook: Outlook) -> Literal {
 }
 
 pub view ForecastStrip(case: Case, question: Question) {
-  live bands = forecast(case, shop.free_stock, question, bench.interview.chosen)
-  live blamed = behind_forecast(case, shop.free_stock, question, bench.interview.chosen)
+  live bands = forecast(case, shop.free_spares, question, bench.interview.chosen)
+  live blamed = behind_forecast(case, shop.free_spares, question, bench.interview.chosen)
 
   if @bands.is_empty() { return }
   <div class="forecast">

@@ -1,6 +1,6 @@
 // What a workshop can rely on, stated about real parts and not about spans. None of this runs.
 import ./advice { advise, is_hopeless }
-import ./case { Case, Scope, StockPart, Verdict }
+import ./case { Case, Scope, Spare, Verdict }
 import ./caveats { blanks_in, unmeasured_spares }
 import ./chains { least, most }
 import ./microns { Microns, exactly }
@@ -56,13 +56,13 @@ spec fn is_affected(case: Case, watch: Watch, clearance: Clearance) -> Bool {
 // the dimension and is among those that its warning is made from.
 pub proof fn a_saved_staff_fits(
   case: Case,
-  stock: [StockPart],
+  spares: [Spare],
   chosen: Route?,
   verdict: Verdict,
   watch: Watch,
   clearance: Clearance,
 ) {
-  require advise(case, stock, chosen: chosen) is :save(_, advised) and identical(advised, verdict)
+  require advise(case, spares, chosen: chosen) is :save(_, advised) and identical(advised, verdict)
   require every d: Dimension { could_be(case, verdict, d, size_in(watch, d)) }
   require is_affected(case, watch, clearance)
 
@@ -84,7 +84,7 @@ pub proof fn a_saved_staff_fits(
 
   // Only the last resort leaves a clearance in doubt, and its targets all make a standard staff.
   if not case.holds(verdict, clearance) {
-    prove advise(case, stock, chosen: chosen) is :save(:rework_anyway, _)
+    prove advise(case, spares, chosen: chosen) is :save(:rework_anyway, _)
     prove routes.is_target(case, :rework_anyway, size_in(watch, case.dimension))
 
     // Its other sizes are as drawn too, or the cut would need approval.
@@ -187,13 +187,8 @@ proof fn a_gap_is_reached(
 
 // Every size that a rework may end at takes metal off, and no more than the finish allows, since
 // the staff was made. Only the roller's shoulder, which faces down, measures more after a cut.
-pub proof fn a_rework_only_removes_metal(
-  case: Case,
-  stock: [StockPart],
-  chosen: Route?,
-  size: Int,
-) {
-  require advise(case, stock, chosen: chosen) is :save(_, :rework(target))
+pub proof fn a_rework_only_removes_metal(case: Case, spares: [Spare], chosen: Route?, size: Int) {
+  require advise(case, spares, chosen: chosen) is :save(_, :rework(target))
     and target.low <= size <= target.high
   claim if case.dimension == :roller_shoulder { size > case.size } else { size < case.size }
   claim case.finish != :plated
@@ -203,7 +198,7 @@ pub proof fn a_rework_only_removes_metal(
   }
 
   // Each size in the target was offered by the route that's advised.
-  if advise(case, stock, chosen: chosen) is :save(route, _) {
+  if advise(case, spares, chosen: chosen) is :save(route, _) {
     prove routes.is_target(case, route, size)
   }
 }
@@ -212,14 +207,14 @@ pub proof fn a_rework_only_removes_metal(
 // drawing, on either side. That may be one that was only measured along the way.
 pub proof fn no_off_size_staff_goes_in_unapproved(
   case: Case,
-  stock: [StockPart],
+  spares: [Spare],
   chosen: Route?,
   route: Route,
   verdict: Verdict,
   watch: Watch,
 ) {
   require not is_as_drawn(case, case.dimension, case.size)
-  require advise(case, stock, chosen: chosen) is :save(taken, advised)
+  require advise(case, spares, chosen: chosen) is :save(taken, advised)
     and taken == route
     and identical(advised, verdict)
   require every d: Dimension { could_be(case, verdict, d, size_in(watch, d)) }
@@ -245,31 +240,26 @@ pub proof fn no_off_size_staff_goes_in_unapproved(
 
 // Once approval has been refused, a staff is saved only by a pairing, or by a cut that leaves every
 // size of it within its drawing. Nor is anyone sent to measure for anything else.
-pub proof fn a_refusal_stands(case: Case, stock: [StockPart], chosen: Route?) {
+pub proof fn a_refusal_stands(case: Case, spares: [Spare], chosen: Route?) {
   require case.is_refused
-  claim match advise(case, stock, chosen: chosen) {
+  claim match advise(case, spares, chosen: chosen) {
     :save(_, verdict) => not case.needs_approval(verdict)
     :ask(route, _) =>
       route == :pair or (route is :rework | :rework_anyway and is_otherwise_as_drawn(case))
     :scrap => true
   }
 
-  if advise(case, stock, chosen: chosen) is :save(route, verdict) {
-    only_standard_cuts_are_left(case, stock, route, verdict)
+  if advise(case, spares, chosen: chosen) is :save(route, verdict) {
+    only_standard_cuts_are_left(case, spares, route, verdict)
   }
 }
 
-proof fn only_standard_cuts_are_left(
-  case: Case,
-  stock: [StockPart],
-  route: Route,
-  verdict: Verdict,
-) {
+proof fn only_standard_cuts_are_left(case: Case, spares: [Spare], route: Route, verdict: Verdict) {
   require case.is_refused
-  claim if routes.is_possible(case, stock, route, verdict) { not case.needs_approval(verdict) }
+  claim if routes.is_possible(case, spares, route, verdict) { not case.needs_approval(verdict) }
 
   // Neither end of the target needs approval, so nothing between them does.
-  if verdict is :rework(target) and routes.is_possible(case, stock, route, verdict) {
+  if verdict is :rework(target) and routes.is_possible(case, spares, route, verdict) {
     prove routes.is_target(case, route, target.low) and routes.is_target(case, route, target.high)
     prove every d: Dimension {
       if d.part == :staff {
@@ -299,10 +289,10 @@ spec fn is_fair_cut(case: Case, size: Int) -> Bool {
 
 // Whether the verdict is one of the ways to save a staff. A cut is to exactly `size`. After a
 // refusal, a spare that's no mate would only be a way to use the staff as it is.
-spec fn is_on_offer(case: Case, stock: [StockPart], verdict: Verdict, size: Microns) -> Bool {
+spec fn is_on_offer(case: Case, spares: [Spare], verdict: Verdict, size: Microns) -> Bool {
   match verdict {
     :as_is => not case.is_refused
-    :pair(spare) => (any part in stock { identical(part, spare) })
+    :pair(spare) => (any kept in spares { identical(kept, spare) })
       and (if case.is_refused { is_mate(case, spare.part) })
     :rework(target) => target == exactly(size)
       and is_fair_cut(case, size)
@@ -318,18 +308,18 @@ spec fn is_on_offer(case: Case, stock: [StockPart], verdict: Verdict, size: Micr
 pub proof fn nothing_usable_is_scrapped(
   case: Case,
   later: Case,
-  stock: [StockPart],
+  spares: [Spare],
   chosen: Route?,
   verdict: Verdict,
   outcome: Verdict,
   size: Microns,
 ) {
-  require advise(case, stock, chosen: chosen) == :scrap
+  require advise(case, spares, chosen: chosen) == :scrap
   require follows(later, case) and becomes(case, verdict, outcome)
-  require is_on_offer(case, stock, verdict, size)
+  require is_on_offer(case, spares, verdict, size)
   claim not later.works(outcome)
 
-  closed_routes_stay_closed(case, later, stock, verdict, outcome, size)
+  closed_routes_stay_closed(case, later, spares, verdict, outcome, size)
 }
 
 // That takes a blank to be within its limits. If a spare would save a scrapped staff once its
@@ -337,19 +327,19 @@ pub proof fn nothing_usable_is_scrapped(
 // from.
 pub proof fn no_unmeasured_spare_is_overlooked(
   case: Case,
-  stock: [StockPart],
+  spares: [Spare],
   chosen: Route?,
-  spare: StockPart,
-  measured: StockPart,
+  spare: Spare,
+  measured: Spare,
 ) {
-  require advise(case, stock, chosen: chosen) == :scrap
-  require (any part in stock { identical(part, spare) }) and is_mate(case, spare.part)
+  require advise(case, spares, chosen: chosen) == :scrap
+  require (any kept in spares { identical(kept, spare) }) and is_mate(case, spare.part)
   require measured.part == spare.part and every d: Dimension {
     if spare.sizes.has(d) { measured.sizes.get(d) == spare.sizes.get(d) }
   }
 
   require case.works(:pair(measured))
-  claim unmeasured_spares(case, stock).has(spare)
+  claim unmeasured_spares(case, spares).has(spare)
 
   // The spare fails some chain that it would pass once measured, so that chain has a blank.
   hopeless_stays_hopeless(case, case, :pair(spare), :pair(spare), :all_at_stake)
@@ -378,11 +368,11 @@ spec fn is_otherwise_as_drawn(case: Case) -> Bool {
 pub proof fn no_staff_is_scrapped_for_another_parts_fault(
   case: Case,
   later: Case,
-  stock: [StockPart],
+  spares: [Spare],
   chosen: Route?,
   size: Microns,
 ) {
-  require advise(case, stock, chosen: chosen) == :scrap and follows(later, case)
+  require advise(case, spares, chosen: chosen) == :scrap and follows(later, case)
   require is_fair_cut(case, size) and is_as_drawn(case, case.dimension, size)
   require is_otherwise_as_drawn(case)
   claim any clearance: Clearance {
@@ -399,18 +389,18 @@ pub proof fn no_staff_is_scrapped_for_another_parts_fault(
 pub proof fn a_doubt_is_left_only_in_place_of_scrap(
   case: Case,
   later: Case,
-  stock: [StockPart],
+  spares: [Spare],
   chosen: Route?,
   verdict: Verdict,
   outcome: Verdict,
   size: Microns,
 ) {
-  require advise(case, stock, chosen: chosen) is :save(_, advised) and not case.works(advised)
+  require advise(case, spares, chosen: chosen) is :save(_, advised) and not case.works(advised)
   require follows(later, case) and becomes(case, verdict, outcome)
-  require is_on_offer(case, stock, verdict, size)
+  require is_on_offer(case, spares, verdict, size)
   claim not later.works(outcome)
 
-  closed_routes_stay_closed(case, later, stock, verdict, outcome, size)
+  closed_routes_stay_closed(case, later, spares, verdict, outcome, size)
 }
 
 // The order of preference, from the best. It goes by what's done to the staff, and not by its
@@ -429,44 +419,44 @@ spec fn preference(case: Case, verdict: Verdict) -> Int {
 pub proof fn no_better_way_is_passed_over(
   case: Case,
   later: Case,
-  stock: [StockPart],
+  spares: [Spare],
   route: Route,
   advised: Verdict,
   verdict: Verdict,
   outcome: Verdict,
   size: Microns,
 ) {
-  require advise(case, stock) is :save(taken, saving)
+  require advise(case, spares) is :save(taken, saving)
     and taken == route
     and identical(saving, advised)
   require follows(later, case) and becomes(case, verdict, outcome)
-  require is_on_offer(case, stock, verdict, size)
+  require is_on_offer(case, spares, verdict, size)
   require preference(case, verdict) < preference(case, advised)
   claim not later.works(outcome)
 
-  routes_are_in_order(case, stock, route, advised)
-  closed_routes_stay_closed(case, later, stock, verdict, outcome, size)
+  routes_are_in_order(case, spares, route, advised)
+  closed_routes_stay_closed(case, later, spares, verdict, outcome, size)
 }
 
-proof fn routes_are_in_order(case: Case, stock: [StockPart], route: Route, verdict: Verdict) {
-  require routes.is_possible(case, stock, route, verdict)
+proof fn routes_are_in_order(case: Case, spares: [Spare], route: Route, verdict: Verdict) {
+  require routes.is_possible(case, spares, route, verdict)
   claim preference(case, verdict) == if route == :rework_anyway { 1 } else { Int(route) + 1 }
 }
 
 proof fn closed_routes_stay_closed(
   case: Case,
   later: Case,
-  stock: [StockPart],
+  spares: [Spare],
   verdict: Verdict,
   outcome: Verdict,
   size: Microns,
 ) {
   require follows(later, case) and becomes(case, verdict, outcome)
-  require is_on_offer(case, stock, verdict, size)
-  require is_hopeless(case, stock, :rework)
-  require if preference(case, verdict) >= 2 { is_hopeless(case, stock, :as_is) }
-  require if preference(case, verdict) >= 3 { is_hopeless(case, stock, :pair) }
-  require if preference(case, verdict) >= 4 { is_hopeless(case, stock, :part_way) }
+  require is_on_offer(case, spares, verdict, size)
+  require is_hopeless(case, spares, :rework)
+  require if preference(case, verdict) >= 2 { is_hopeless(case, spares, :as_is) }
+  require if preference(case, verdict) >= 3 { is_hopeless(case, spares, :pair) }
+  require if preference(case, verdict) >= 4 { is_hopeless(case, spares, :part_way) }
   claim not later.works(outcome)
 
   prove if verdict is :rework(_) {
@@ -484,7 +474,7 @@ proof fn closed_routes_stay_closed(
 }
 
 // If a spare that's no mate comes to work, the staff works without it.
-proof fn only_a_mate_can_help(case: Case, later: Case, spare: StockPart, outcome: Verdict) {
+proof fn only_a_mate_can_help(case: Case, later: Case, spare: Spare, outcome: Verdict) {
   require follows(later, case) and becomes(case, :pair(spare), outcome)
   require not is_mate(case, spare.part)
   claim if later.works(outcome) { later.works(:as_is) }
@@ -550,14 +540,14 @@ pub proof fn later_tickets_keep_to_earlier_ones(
   workshop: Workshop,
   earlier: Ticket,
   later: Ticket,
-  stock: [StockPart],
+  spares: [Spare],
   chosen: Route?,
   size: Int,
 ) {
   require any ticket in workshop.tickets { identical(ticket, earlier) }
   require any ticket in workshop.tickets { identical(ticket, later) }
   require later.staff() == earlier.staff() and later.number > earlier.number
-  require advise(later.case, stock, chosen: chosen) is :save(_, advised)
+  require advise(later.case, spares, chosen: chosen) is :save(_, advised)
     and identical(advised, later.verdict)
   claim if earlier.case.finish == :hardened
       and earlier.case.made is none
@@ -571,10 +561,10 @@ pub proof fn later_tickets_keep_to_earlier_ones(
   }
 
   if later.verdict is :rework(target) and target.has(size) {
-    a_rework_only_removes_metal(later.case, stock, chosen, size)
+    a_rework_only_removes_metal(later.case, spares, chosen, size)
   }
 
-  if later.case.is_refused { a_refusal_stands(later.case, stock, chosen) }
+  if later.case.is_refused { a_refusal_stands(later.case, spares, chosen) }
 }
 
 // No interview can be offered a spare that has been fitted.
@@ -582,6 +572,6 @@ pub proof fn a_fitted_spare_is_gone(workshop: Workshop, ticket: Ticket, id: Int)
   require (any logged in workshop.tickets { identical(logged, ticket) })
     and ticket.is_fitted()
     and ticket.promises(id)
-  claim every part in workshop.stock { part.id != id }
-  claim every part in workshop.free_stock() { part.id != id }
+  claim every spare in workshop.spares { spare.id != id }
+  claim every spare in workshop.free_spares() { spare.id != id }
 }

@@ -1,5 +1,5 @@
-// Short ways to build the cases and the stock that tests need.
-import ./case { Answer, Case, Finish, MatingPart, StockPart }
+// Short ways to build the cases and the spares that tests need.
+import ./case { Answer, Case, Finish, MatingPart, Spare }
 import ./microns { Microns }
 import ./movement { Dimension, Drawing, StaffDimension }
 
@@ -12,6 +12,6 @@ pub fn given(take case: Case, readings: [(Dimension, Microns)]) -> Case {
   case
 }
 
-pub fn spare(id: Int, part: MatingPart, sizes: List<(Dimension, Microns)>) -> StockPart {
-  StockPart { id, tag: "S{id}", part, sizes: Map.of_pairs(sizes) }
+pub fn spare(id: Int, part: MatingPart, sizes: List<(Dimension, Microns)>) -> Spare {
+  Spare { id, tag: "S{id}", part, sizes: Map.of_pairs(sizes) }
 }

@@ -1,7 +1,7 @@
 // The answers that have been given so far, and the question that they lead to.
 import json { Json }
 import unicode
-import ./case { Answer, Case, Finish, SpareSize, StockPart }
+import ./case { Answer, Case, Finish, Spare, SpareSize }
 import ./microns { Microns }
 import ./movement { Dimension, Drawing, StaffDimension }
 import ./routes { Route }
@@ -167,7 +167,7 @@ pub fn Interview.take_back_spare_answer(edit self, size: SpareSize) {
 }
 
 // An earlier answer that a correction has dropped doesn't lend this one its place in the order.
-pub fn Interview.answer_about(edit self, spare: StockPart, dimension: Dimension, answer: Answer) {
+pub fn Interview.answer_about(edit self, spare: Spare, dimension: Dimension, answer: Answer) {
   spec asked = SpareSize { id: spare.id, dimension }
   claim @differs_only_in_spare_answers(old self)
     and @corrections_seen.get(asked) == spare.times_corrected(dimension)
@@ -187,30 +187,30 @@ pub fn Interview.answer_about(edit self, spare: StockPart, dimension: Dimension,
 
 // An answer is dropped once its size is corrected, or its spare leaves the drawer. Comparing sizes
 // wouldn't do, since one may have been corrected back, or filled in and cleared.
-fn Interview.is_dropped(self, size: SpareSize, stock: [StockPart]) -> Bool {
+fn Interview.is_dropped(self, size: SpareSize, spares: [Spare]) -> Bool {
   seen = @corrections_seen.get(size) else 0  // There were none before they were counted.
-  not stock.any(spare => spare.id == size.id)
-    or stock.any(spare => spare.id == size.id and spare.times_corrected(size.dimension) != seen)
+  not spares.any(spare => spare.id == size.id)
+    or spares.any(spare => spare.id == size.id and spare.times_corrected(size.dimension) != seen)
 }
 
 // This is worked out and never stored, since a tab that corrects or removes a spare can't reach
 // another tab's interview.
-pub fn Interview.without_dropped_answers(self, stock: [StockPart]) -> Interview {
+pub fn Interview.without_dropped_answers(self, spares: [Spare]) -> Interview {
   claim result.differs_only_in_spare_answers(self)
   claim every size: SpareSize {
-    is_corrected = any spare in stock {
+    is_corrected = any spare in spares {
       spare.id == size.id
         and spare.times_corrected(size.dimension) != (@corrections_seen.get(size) else 0)
     }
 
-    is_gone = every spare in stock { spare.id != size.id }
+    is_gone = every spare in spares { spare.id != size.id }
     result.spare_answers.get(size)
       == if is_corrected or is_gone { none } else { @spare_answers.get(size) }
   }
 
   var current = copy self
-  current.spare_answers.retain((size, _) => not @is_dropped(size, stock))
-  current.corrections_seen.retain((size, _) => not @is_dropped(size, stock))
+  current.spare_answers.retain((size, _) => not @is_dropped(size, spares))
+  current.corrections_seen.retain((size, _) => not @is_dropped(size, spares))
   current
 }
 

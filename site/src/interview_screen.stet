@@ -41,14 +41,14 @@ view Weighing(case: Case) {
   <Worksheet
     key={advice.route().name}
     case={case}
-    stock={shop.free_stock}
+    spares={shop.free_spares}
     advice={advice}
     on.choose={bench.choose_route(value)}
   />
 }
 
 view Decision(case: Case, verdict: Verdict) {
-  warnings = caveats(case, verdict, shop.free_stock, shop.tickets)
+  warnings = caveats(case, verdict, shop.free_spares, shop.tickets)
 
   <VerdictCard case={case} verdict={verdict} caveats={warnings}>
     <FilingForm case={case} verdict={verdict}/>

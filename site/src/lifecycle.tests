@@ -41,7 +41,7 @@ fn Bench.log(
 ) -> Bool {
   loop {
     :weighing(case) = interview.stage(@workshop.drawing) else return false
-    verdict: Verdict = match advise(case, @workshop.free_stock()) {
+    verdict: Verdict = match advise(case, @workshop.free_spares()) {
       :ask(_, question) => {
         asked = question.dimension
         interview.answers[asked] = :measured(rng.between(asked.low - 1, asked.high + 1))
@@ -207,8 +207,8 @@ fn checked_day(seed: u32) -> Bench {
       expect bench.workshop.ticket_before(ticket)?.number == card.replaces
     }
 
-    expect bench.workshop.stock
-      == sample_workshop().stock.filter(part => not bench.fitted.has(part.id))
+    expect bench.workshop.spares
+      == sample_workshop().spares.filter(spare => not bench.fitted.has(spare.id))
   }
 
   expect json.try_decode<Workshop>(json.encode(bench.workshop)) == bench.workshop

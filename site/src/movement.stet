@@ -2,6 +2,7 @@
 // clearance between them. Heights are measured up from the staff's lower tip or the plate's face.
 import ./microns { Microns, Span }
 
+// A kind of part, of which a movement has one each. One that's kept in the drawer is a Spare.
 pub table Part | label: Str {
   staff        | "balance staff"
   upper_jewel  | "upper jewel"

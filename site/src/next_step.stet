@@ -3,7 +3,7 @@ import router
 import unicode
 import widgets/dialog
 import ./bench
-import ./case { StockPart }
+import ./case { Spare }
 import ./microns { Span }
 import ./rejection_toast { show_rejection }
 import ./shop
@@ -57,7 +57,7 @@ view Reading(ticket: Ticket, target: Span) {
   </section>
 }
 
-view Fitting(ticket: Ticket, spare: StockPart) {
+view Fitting(ticket: Ticket, spare: Spare) {
   fn fit() {
     seen = copy ticket
     if await dialog.confirm(

@@ -2,7 +2,7 @@
 // them or be skipped. They're compared with a plain model, which shares no sums with the code.
 import random { Rng }
 import ./advice { advise }
-import ./case { Answer, Case, Finish, SpareSize, StockPart }
+import ./case { Answer, Case, Finish, Spare, SpareSize }
 import ./caveats { caveats }
 import ./helpers { spare, staff }
 import ./limits { set_limits }
@@ -170,7 +170,7 @@ fn Model.best_route(self, told: Model) -> Route? {
 
 // The page has `case` and `drawer`, and `told` is the same in the model's terms. `actual` has every
 // size that wasn't skipped, whether or not it has been asked for.
-data Scene { case: Case, drawer: List<StockPart> = [], told: Model, actual: Model }
+data Scene { case: Case, drawer: List<Spare> = [], told: Model, actual: Model }
 
 fn size_near(edit rng: Rng, limits: Span, by: Int) -> Int {
   rng.between(limits.low - by, limits.high + by)
@@ -261,14 +261,14 @@ fn Scene.answer(edit self, question: Question, answer: Answer) {
       @case.answers[dimension] = answer
       _ = @actual.watch.swap_remove(dimension)
     }
-    (some(part), :measured(size)) => {
-      @drawer[part.id].sizes[dimension] = size
-      @told.spares[part.id].1[dimension] = size
-      @actual.spares[part.id].1[dimension] = size
+    (some(spare), :measured(size)) => {
+      @drawer[spare.id].sizes[dimension] = size
+      @told.spares[spare.id].1[dimension] = size
+      @actual.spares[spare.id].1[dimension] = size
     }
-    (some(part), :skipped) => {
-      @case.skipped_blanks.push(SpareSize { id: part.id, dimension })
-      _ = @actual.spares[part.id].1.swap_remove(dimension)
+    (some(spare), :skipped) => {
+      @case.skipped_blanks.push(SpareSize { id: spare.id, dimension })
+      _ = @actual.spares[spare.id].1.swap_remove(dimension)
     }
   }
 }
@@ -311,7 +311,7 @@ fn checked_interview(seed: u32, gone: u8 = 0, is_refused: Bool = false) -> Scene
 
       expect cuts == List.filled_by(target.high - target.low + 1, i => target.low + i)
     }
-    :pair(part) => {
+    :pair(spare) => {
       rooms = scene.drawer.map(other => {
         if scene.told.counts(other.id) { scene.told.room_with_spare(other.id) } else { -1 }
       })
@@ -320,8 +320,8 @@ fn checked_interview(seed: u32, gone: u8 = 0, is_refused: Bool = false) -> Scene
       has_own = any id in 14..rooms.size { rooms[id] >= 0 }
       first = if has_own { 14 } else { 0 }
       best = rooms[first..].max()
-      expect rooms[part.id] >= 0
-        and rooms[first..].find_where(room => room == best) == part.id - first
+      expect rooms[spare.id] >= 0
+        and rooms[first..].find_where(room => room == best) == spare.id - first
       expect caveats(scene.case, verdict, scene.drawer, []).any(it => it.contains("is made up"))
         == not has_own
     }
@@ -372,7 +372,7 @@ fn Model.unmeasured(self) -> List<Int> {
 }
 
 // What a scrap's warnings say before "in these sums".
-fn named_by_scrap(case: Case, drawer: [StockPart]) -> List<Text> {
+fn named_by_scrap(case: Case, drawer: [Spare]) -> List<Text> {
   caveats(case, :scrap, drawer, []).filter_map(caveat => {
     (names, some(_)) = caveat.cut_text(" a size in these sums") else return none
     Text(names)

@@ -1,10 +1,10 @@
 // Whether more measuring could save a verdict that fails at its worst case, and what to measure.
-import ./case { Case, Scope, SpareSize, StockPart, Verdict }
+import ./case { Case, Scope, Spare, SpareSize, Verdict }
 import ./chains { least, most }
 import ./movement { Allowance, Clearance, Dimension, Link }
 
 // A measurement to take: of a spare in the drawer, or if there's none, of the movement.
-pub data Question { dimension: Dimension, spare: StockPart? = none }
+pub data Question { dimension: Dimension, spare: Spare? = none }
 
 // A dimension is measured on the part that would end up in the watch.
 pub fn question_about(verdict: Verdict, dimension: Dimension) -> Question {
@@ -152,7 +152,7 @@ pub spec fn follows(later: Case, case: Case) -> Bool {
 
 // Whether `later` could be this spare after more questions: it keeps the sizes that it had, and any
 // new one wasn't skipped and is within its limits.
-pub spec fn could_measure_as(case: Case, spare: StockPart, later: StockPart) -> Bool {
+pub spec fn could_measure_as(case: Case, spare: Spare, later: Spare) -> Bool {
   later.id == spare.id and later.part == spare.part and every d: Dimension {
     if spare.sizes.has(d) or case.skipped_blanks.has(SpareSize { id: spare.id, dimension: d }) {
       later.sizes.get(d) == spare.sizes.get(d)

@@ -5,10 +5,10 @@ import ./microns { Microns }
 pub type RejectedChange =
   | tag_is_blank
   | tag_is_taken
-  | part_is_taken
-  | part_is_needed
-  | part_changed
-  | part_is_gone
+  | spare_is_taken
+  | spare_is_needed
+  | spare_changed
+  | spare_is_gone
   | size_is_known
   | drawing_changed
   | out_of_date
@@ -29,11 +29,11 @@ pub fn RejectedChange.message(self) -> Text {
   match self {
     :tag_is_blank => "Give the part a tag, so that it can be found in the drawer."
     :tag_is_taken => "Another part in the drawer has that tag."
-    :part_is_taken =>
+    :spare_is_taken =>
       "That part has been promised to another staff, or has changed or left the drawer."
-    :part_is_needed => "That part is promised to a staff. Withdraw its ticket first."
-    :part_changed => "That spare has been changed in the meantime. Cancel, and look at it again before you correct it."
-    :part_is_gone => "That spare has left the drawer in the meantime."
+    :spare_is_needed => "That part is promised to a staff. Withdraw its ticket first."
+    :spare_changed => "That spare has been changed in the meantime. Cancel, and look at it again before you correct it."
+    :spare_is_gone => "That spare has left the drawer in the meantime."
     :size_is_known => "That size has just been measured at another bench."
     :drawing_changed => "The drawing has changed since this advice was given."
     :out_of_date => "This tab is out of date, so nothing has been changed. Reload the page first."

@@ -1,5 +1,5 @@
 // The ways to save a staff, and how each of them stands on what's known so far.
-import ./case { Case, Scope, StockPart, Verdict }
+import ./case { Case, Scope, Spare, Verdict }
 import ./microns { Microns, Span, exactly }
 import ./movement { Clearance, Dimension, Part, SizeLimits }
 import ./questions { could_work, is_given_up, is_worth_asking, next_question }
@@ -73,22 +73,22 @@ pub fn is_mate(case: Case, part: Part) -> Bool {
 }
 
 // Whether the workshop could carry out the verdict by this route, leaving the clearances aside.
-pub spec fn is_possible(case: Case, stock: [StockPart], route: Route, verdict: Verdict) -> Bool {
+pub spec fn is_possible(case: Case, spares: [Spare], route: Route, verdict: Verdict) -> Bool {
   match verdict {
     :rework(target) => every size in target.low..=target.high { is_target(case, route, size) }
     :as_is => route == :as_is and not case.is_refused
-    :pair(partner) => route == :pair and stock.has(partner) and is_mate(case, partner.part)
+    :pair(spare) => route == :pair and spares.has(spare) and is_mate(case, spare.part)
     :scrap => false
   }
 }
 
 // Everything that the route could try, with a rework for each single size.
-pub fn candidates(case: Case, stock: [StockPart], route: Route) -> List<Verdict> {
-  claim every verdict in result { is_possible(case, stock, route, verdict) }
+pub fn candidates(case: Case, spares: [Spare], route: Route) -> List<Verdict> {
+  claim every verdict in result { is_possible(case, spares, route, verdict) }
   claim if route == :as_is and not case.is_refused { result.has(:as_is) }
-  claim every part in stock {
-    if route == :pair and is_mate(case, part.part) {
-      any verdict in result { identical(verdict, Verdict.pair(part)) }
+  claim every spare in spares {
+    if route == :pair and is_mate(case, spare.part) {
+      any verdict in result { identical(verdict, Verdict.pair(spare)) }
     }
   }
 
@@ -100,7 +100,7 @@ pub fn candidates(case: Case, stock: [StockPart], route: Route) -> List<Verdict>
     :as_is => if case.is_barred(:as_is) { [] } else { [:as_is] }
     :pair => {
       mates = Part.all.filter(part => is_mate(case, part))
-      stock.filter(spare => mates.has(spare.part)).map(spare => Verdict.pair(spare))
+      spares.filter(spare => mates.has(spare.part)).map(spare => Verdict.pair(spare))
     }
     :rework | :part_way | :rework_anyway => cuts(case, route)
   }
@@ -161,25 +161,25 @@ fn rank(case: Case, verdict: Verdict) -> (Bool, Int) {
   (is_working_sample, -room)
 }
 
-pub fn standing(case: Case, stock: [StockPart], route: Route) -> Standing {
+pub fn standing(case: Case, spares: [Spare], route: Route) -> Standing {
   claim match result {
     :works(verdict) =>
-      is_possible(case, stock, route, verdict) and case.works(verdict, scope: route.scope)
-    :open(verdict, question) => is_possible(case, stock, route, verdict)
+      is_possible(case, spares, route, verdict) and case.works(verdict, scope: route.scope)
+    :open(verdict, question) => is_possible(case, spares, route, verdict)
       and could_work(case, verdict, scope: route.scope)
       and is_worth_asking(case, verdict, question, route.scope)
-    :closed(_) => every verdict in candidates(case, stock, route) {
+    :closed(_) => every verdict in candidates(case, spares, route) {
       is_given_up(case, verdict, route.scope)
     }
   }
 
   claim if result is :works(:pair(spare)) and is_sample(spare) {
-    every verdict in candidates(case, stock, route) {
+    every verdict in candidates(case, spares, route) {
       if verdict is :pair(own) and not is_sample(own) { not case.works(verdict) }
     }
   }
 
-  var ranked = candidates(case, stock, route)
+  var ranked = candidates(case, spares, route)
   ranked.sort_by(verdict => rank(case, verdict))
 
   // Only samples that work come after one that does.

@@ -36,24 +36,24 @@ test "a hardened staff can be lapped part of the way, once its jewel is known" {
 }
 
 test "of the spares that would do, the one with the most room on both sides is chosen" {
-  stock = [105, 111, 116, 118].map(hole => spare(hole, :upper_jewel, [(:upper_hole, hole)]))
-  expect standing(staff(:upper_pivot, 100, :plated), stock, :pair) == :works(:pair(stock[1]))
-  expect standing(staff(:upper_pivot, 120, :plated), stock, :pair) == :closed(:pair(stock[3]))
+  spares = [105, 111, 116, 118].map(hole => spare(hole, :upper_jewel, [(:upper_hole, hole)]))
+  expect standing(staff(:upper_pivot, 100, :plated), spares, :pair) == :works(:pair(spares[1]))
+  expect standing(staff(:upper_pivot, 120, :plated), spares, :pair) == :closed(:pair(spares[3]))
 }
 
 test "a spare's tightest clearance may be one that only its own size affects" {
   // The first has 6 µm to spare in its fit, but none under the cock. The second has 3 in its fit.
-  stock = [(1, 912, 313), (2, 909, 300)].map(((id, bore, thickness)) => spare(id, :wheel, [
+  spares = [(1, 912, 313), (2, 909, 300)].map(((id, bore, thickness)) => spare(id, :wheel, [
     (:wheel_bore, bore),
     (:wheel_thickness, thickness),
   ]))
-  expect standing(staff(:wheel_seat, 905, :plated), stock[..1], :pair) == :works(:pair(stock[0]))
-  expect standing(staff(:wheel_seat, 905, :plated), stock, :pair) == :works(:pair(stock[1]))
+  expect standing(staff(:wheel_seat, 905, :plated), spares[..1], :pair) == :works(:pair(spares[0]))
+  expect standing(staff(:wheel_seat, 905, :plated), spares, :pair) == :works(:pair(spares[1]))
 }
 
 test "a spare from another chain is never offered" {
-  stock = [spare(1, :lower_jewel, [(:lower_hole, 101)])]
-  expect standing(staff(:upper_pivot, 93, :plated), stock, :pair) == :closed(none)
+  spares = [spare(1, :lower_jewel, [(:lower_hole, 101)])]
+  expect standing(staff(:upper_pivot, 93, :plated), spares, :pair) == :closed(none)
 }
 
 // The wheel clears the bridge, but the deep endstone leaves the roller 32 µm above the fork, of 35.
@@ -65,23 +65,23 @@ fn with_deep_endstone() -> Case {
 }
 
 test "unless a mating part that's outside its drawing has made that chain fail" {
-  stock = [spare(1, :lower_jewel, [(:lower_hole, 101)]), spare(2, :fork, [(:fork_height, 420)])]
-  expect standing(with_deep_endstone(), stock, :as_is) == :closed(:as_is)
-  expect standing(with_deep_endstone(), stock, :pair) == :works(:pair(stock[1]))
-  expect standing(with_deep_endstone(), stock[..1], :pair) == :closed(none)
+  spares = [spare(1, :lower_jewel, [(:lower_hole, 101)]), spare(2, :fork, [(:fork_height, 420)])]
+  expect standing(with_deep_endstone(), spares, :as_is) == :closed(:as_is)
+  expect standing(with_deep_endstone(), spares, :pair) == :works(:pair(spares[1]))
+  expect standing(with_deep_endstone(), spares[..1], :pair) == :closed(none)
 }
 
 test "blank spares are tried from the nearest miss, and equals in the order that they were added" {
   // The endshake is at least the cock's height less 2031, and it has to be 20.
   var case = staff(:length, 3012, :plated)
   case.answers[:lower_recess] = :skipped
-  stock = [(1, 2044), (2, 2047), (3, 2047)].map(((id, height)) => spare(id, :cock, [
+  spares = [(1, 2044), (2, 2047), (3, 2047)].map(((id, height)) => spare(id, :cock, [
     (:cock_height, height),
   ]))
-  for next in [stock[1], stock[2], stock[0]] {
-    expect standing(case, stock, :pair) == :open(:pair(next), :upper_recess)
+  for next in [spares[1], spares[2], spares[0]] {
+    expect standing(case, spares, :pair) == :open(:pair(next), :upper_recess)
     case.skipped_blanks.push(SpareSize { id: next.id, dimension: :upper_recess })
   }
 
-  expect standing(case, stock, :pair) is :closed(_)
+  expect standing(case, spares, :pair) is :closed(_)
 }

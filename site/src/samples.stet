@@ -1,5 +1,5 @@
 // What a first visit starts with, so that there's something to try.
-import ./case { Finish, MatingPart, StockPart }
+import ./case { Finish, MatingPart, Spare }
 import ./microns { Microns }
 import ./movement { StaffDimension }
 import ./workshop { Workshop }
@@ -32,20 +32,20 @@ pub fn sample_workshop() -> Workshop {
   for (part, tag, sizes) in samples {
     dimensions = part.dimensions()
     measured = Map.of_pairs(List.filled_by(sizes.size, i => (dimensions[i], sizes[i])))
-    workshop.add_part(part, tag, measured) catch _ { panic("two samples have the same tag") }
+    workshop.add_spare(part, tag, measured) catch _ { panic("two samples have the same tag") }
   }
 
   workshop
 }
 
 // A sample that's been corrected is the workshop's own.
-pub fn is_sample(spare: StockPart) -> Bool {
+pub fn is_sample(spare: Spare) -> Bool {
   spare.id <= last_sample_id and spare.corrections.is_empty()
 }
 
-// A sample that's been promised stays, as any other part does.
+// A sample that's been promised stays, as any other spare does.
 pub fn remove_samples(edit workshop: Workshop) {
-  for spare in workshop.free_stock().filter(is_sample) { workshop.remove_part(spare.id) }
+  for spare in workshop.free_spares().filter(is_sample) { workshop.remove_spare(spare.id) }
 }
 
 pub table Example | label: Str                   | dimension: StaffDimension | size: Microns | finish: Finish {
@@ -55,4 +55,4 @@ pub table Example | label: Str                   | dimension: StaffDimension | s
   loose_roller    | "A roller seat cut too deep" | :roller_seat              | 380           | :soft
 }
 
-expect sample_workshop().stock.all(spare => spare.sizes.keys() == spare.part.dimensions())
+expect sample_workshop().spares.all(spare => spare.sizes.keys() == spare.part.dimensions())

@@ -1,7 +1,7 @@
 // What the screens read of the workshop, and each change that they can make to it.
 import locale
 import time
-import ./case { Case, MatingPart, SpareSize, StockPart, Verdict }
+import ./case { Case, MatingPart, Spare, SpareSize, Verdict }
 import ./limits { Subject }
 import ./microns { Microns }
 import ./movement { Allowance, Dimension, Drawing }
@@ -13,13 +13,13 @@ import ./workshop { Workshop }
 
 pub live workshop = saving.workshop
 pub live drawing = @workshop.drawing
-pub live stock = @workshop.stock
-pub live free_stock = @workshop.free_stock()
+pub live spares = @workshop.spares
+pub live free_spares = @workshop.free_spares()
 pub live tickets = @workshop.tickets
 
 pub fn ticket(number: Int) -> Ticket? { @tickets.first_where(ticket => ticket.number == number) }
 
-pub fn spare(id: Int) -> StockPart? { @stock.first_where(part => part.id == id) }
+pub fn spare(id: Int) -> Spare? { @spares.first_where(spare => spare.id == id) }
 
 // What has become of a ticket, if it's no longer as it was seen.
 pub fn change_since(seen: Ticket) -> RejectedChange? {
@@ -65,10 +65,10 @@ pub fn take_back_step(seen: Ticket) {
   change_or_restore(:step_not_saved, (edit workshop) => workshop.take_back_step(seen))
 }
 
-pub fn correct_part(seen: StockPart, tag: Str, sizes: Map<Dimension, Microns>) {
+pub fn correct_spare(seen: Spare, tag: Str, sizes: Map<Dimension, Microns>) {
   change_or_restore(
     :correction_not_saved,
-    (edit workshop) => workshop.correct_part(seen, tag, sizes),
+    (edit workshop) => workshop.correct_spare(seen, tag, sizes),
   )
 }
 
@@ -76,11 +76,11 @@ pub fn correct_part(seen: StockPart, tag: Str, sizes: Map<Dimension, Microns>) {
 
 pub fn withdraw(number: Int) { saving.change(workshop => workshop.withdraw(number)) }
 
-pub fn add_part(part: MatingPart, tag: Str, sizes: Map<Dimension, Microns>) {
-  saving.change(workshop => workshop.add_part(part, tag, sizes))
+pub fn add_spare(part: MatingPart, tag: Str, sizes: Map<Dimension, Microns>) {
+  saving.change(workshop => workshop.add_spare(part, tag, sizes))
 }
 
-pub fn remove_part(id: Int) { saving.change(workshop => workshop.remove_part(id)) }
+pub fn remove_spare(id: Int) { saving.change(workshop => workshop.remove_spare(id)) }
 
 pub fn fill_blank(blank: SpareSize, reading: Microns) {
   saving.change(workshop => workshop.fill_blank(blank, reading))

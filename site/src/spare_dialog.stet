@@ -1,19 +1,19 @@
 // The form that puts a spare in the drawer, or corrects one that's there.
 import widgets/dialog
 import widgets/toasts
-import ./case { MatingPart, StockPart }
+import ./case { MatingPart, Spare }
 import ./microns { Microns, parse_near }
 import ./movement { Dimension, Part }
 import ./shop
 import ./words { capitalized }
 
-fn as_typed(spare: StockPart?) -> Map<Dimension, Text> {
+fn as_typed(spare: Spare?) -> Map<Dimension, Text> {
   sizes = spare?.sizes else return Map()
   Map.of_pairs(sizes.map((dimension, size) => (dimension, "{size}")))
 }
 
 // `correcting` is the spare as it was when the form was opened.
-pub view SpareDialog(on.close, correcting: StockPart? = none) {
+pub view SpareDialog(on.close, correcting: Spare? = none) {
   var part: MatingPart = correcting?.part else :upper_jewel
   var tag: Text = correcting?.tag else ""
   var typed = as_typed(correcting)
@@ -34,10 +34,10 @@ pub view SpareDialog(on.close, correcting: StockPart? = none) {
 
     {
       if correcting is some(seen) {
-        shop.correct_part(seen, @tag, sizes)
+        shop.correct_spare(seen, @tag, sizes)
         toasts.show("{@tag.trim()} is saved.", kind: :success)
       } else {
-        shop.add_part(@part, @tag, sizes)
+        shop.add_spare(@part, @tag, sizes)
         toasts.show("{@tag.trim()} is in the drawer.", kind: :success)
       }
     } catch rejection {

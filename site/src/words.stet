@@ -1,5 +1,5 @@
 // The sentences that the page says about dimensions and verdicts.
-import ./case { Case, Finish, StockPart, Verdict }
+import ./case { Case, Finish, Spare, Verdict }
 import ./microns { Microns, SmallSpan }
 import ./movement { Dimension, SizeLimits, StaffDimension }
 import ./questions { Question }
@@ -55,7 +55,7 @@ pub fn deviation(size: Microns, limits: SmallSpan) -> Text {
   if excess > 0 { "{excess} µm over" } else { "{-excess} µm under" }
 }
 
-pub fn spare_name(spare: StockPart) -> Text { "{spare.part.label} {spare.tag}" }
+pub fn spare_name(spare: Spare) -> Text { "{spare.part.label} {spare.tag}" }
 
 pub table stamp(verdict: Verdict) -> Str {
   :rework(_) => "Rework"

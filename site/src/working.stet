@@ -1,6 +1,6 @@
 // The working behind the advice: how each route stands, which have a tab, and which are on offer.
 import ./advice { Advice }
-import ./case { Case, StockPart }
+import ./case { Case, Spare }
 import ./restrictions { behind_route }
 import ./routes { Route, Standing, standing }
 
@@ -9,8 +9,8 @@ type Standings = List<Standing> where it.size == Route.all.size
 
 pub type Working { advice: Advice, standings: Standings }
 
-pub fn Working.new(case: Case, stock: [StockPart], advice: Advice) -> Working {
-  Working { advice, standings: Route.all.map(route => standing(case, stock, route)) }
+pub fn Working.new(case: Case, spares: [Spare], advice: Advice) -> Working {
+  Working { advice, standings: Route.all.map(route => standing(case, spares, route)) }
 }
 
 pub fn Working.standing(self, route: Route) -> Standing { @standings[Int(route)] }

@@ -1,17 +1,17 @@
 // Shows the working behind the advice: a tab for each route, with its reason and its sums.
 import widgets/tabs
 import ./advice { Advice }
-import ./case { Case, StockPart }
+import ./case { Case, Spare }
 import ./chain_card { ChainCards }
 import ./reasons { reason }
 import ./routes { Route }
 import ./working { Working }
 
 // It opens on the route that the advice is about.
-pub view Worksheet(case: Case, stock: List<StockPart>, advice: Advice, on.choose: Route) {
+pub view Worksheet(case: Case, spares: List<Spare>, advice: Advice, on.choose: Route) {
   var picked: Route? = none
 
-  live working = Working(case, stock, advice)
+  live working = Working(case, spares, advice)
   live shown = @working.tabs(case)
   live selected = if @picked is some(route) and @shown.has(route) { route } else { advice.route() }
 

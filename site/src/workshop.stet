@@ -2,7 +2,7 @@
 import json { Json }
 import time
 import unicode
-import ./case { Case, MatingPart, SpareSize, StockPart, Verdict }
+import ./case { Case, MatingPart, Spare, SpareSize, Verdict }
 import ./microns { Microns }
 import ./movement { Dimension, Drawing }
 import ./rejected_change { RejectedChange }
@@ -10,30 +10,31 @@ import ./ticket { State, Step, Ticket }
 
 pub type Workshop {
   pub drawing: Drawing = Drawing {},
-  pub readonly stock: List<StockPart> = [],
+  pub readonly spares: List<Spare> = [],
   pub readonly tickets: List<Ticket> = [],
   next_id: Int = 1,
   next_number: Int = 1,
 }
-  // A stocked part is promised to only one pairing.
+  // A spare is promised to only one pairing.
   // allow(slow-guard): a workshop logs hundreds of tickets, and not millions.
   claim every later in 0..@tickets.size {
     every earlier in 0..later {
       if @tickets[later].verdict is :pair(spare) { not @tickets[earlier].promises(spare.id) }
     }
   }
-  // A part that's promised is in the drawer until it's fitted, and then its id never comes back.
+  // A spare that's promised is in the drawer until it's fitted, and then its id never comes back.
   // allow(slow-guard): the same goes for the drawer.
   claim every ticket in @tickets {
-    if ticket.verdict is :pair(spare) {
-      spare.id < @next_id and ticket.is_fitted() != any part in @stock { part.id == spare.id }
+    if ticket.verdict is :pair(promised) {
+      promised.id < @next_id
+        and ticket.is_fitted() != any spare in @spares { spare.id == promised.id }
     }
   }
-  // No two parts have the same id.
+  // No two spares have the same id.
   // allow(slow-guard): as above.
-  claim every later in 0..@stock.size {
-    @stock[later].id < @next_id
-      and every earlier in 0..later { @stock[earlier].id != @stock[later].id }
+  claim every later in 0..@spares.size {
+    @spares[later].id < @next_id
+      and every earlier in 0..later { @spares[earlier].id != @spares[later].id }
   }
   // No two tickets have the same number, and a withdrawn ticket's is never given out again.
   // allow(slow-guard): as above.
@@ -77,28 +78,29 @@ pub type Workshop {
   }
   // A promised spare's sizes never change, and only its fitting takes it out of the drawer.
   claim every method {
-    every part in old @stock {
-      if (old @tickets).any(ticket => ticket.promises(part.id)) {
-        (any kept in @stock { identical(kept, part) })
-          or any ticket in @tickets { ticket.promises(part.id) and ticket.is_fitted() }
+    every spare in old @spares {
+      if (old @tickets).any(ticket => ticket.promises(spare.id)) {
+        (any kept in @spares { identical(kept, spare) })
+          or any ticket in @tickets { ticket.promises(spare.id) and ticket.is_fitted() }
       }
     }
   }
   // No two spares come to have the same tag. As a rule about changes, this isn't checked on
   // reading.
   claim every method {
-    if tags_differ(old @stock) { tags_differ(@stock) }
+    if tags_differ(old @spares) { tags_differ(@spares) }
   }
 
-spec fn tags_differ(stock: [StockPart]) -> Bool {
-  every later in 0..stock.size {
+spec fn tags_differ(spares: [Spare]) -> Bool {
+  every later in 0..spares.size {
     every earlier in 0..later {
-      unicode.name_key(stock[earlier].tag) != unicode.name_key(stock[later].tag)
+      unicode.name_key(spares[earlier].tag) != unicode.name_key(spares[later].tag)
     }
   }
 }
 
-pub Workshop is Json
+// The drawer was first saved as "stock", and keeps that name so that every release can read it.
+pub Workshop is Json { spares as "stock" }
 
 pub fn Workshop.new() -> Workshop { Workshop {} }
 
@@ -130,30 +132,34 @@ pub fn Workshop.state(self, ticket: Ticket) -> State {
   if @tickets.any(other => other.comes_after(ticket)) { :replaced } else { ticket.progress() }
 }
 
-// The parts that a new pairing can have.
-pub fn Workshop.free_stock(self) -> List<StockPart> {
-  claim every part in result {
-    every ticket in @tickets { not (ticket.verdict is :pair(spare) and spare.id == part.id) }
+// The spares that a new pairing can have.
+pub fn Workshop.free_spares(self) -> List<Spare> {
+  claim every spare in result {
+    every ticket in @tickets {
+      not (ticket.verdict is :pair(promised) and promised.id == spare.id)
+    }
   }
 
-  claim every part in @stock { @is_promised(part.id) or result.has(part) }
-  claim every part in result { @stock.has(part) }
+  claim every spare in @spares { @is_promised(spare.id) or result.has(spare) }
+  claim every spare in result { @spares.has(spare) }
 
-  @stock.filter(part => not @is_promised(part.id))
+  @spares.filter(spare => not @is_promised(spare.id))
 }
 
 // The tag as it will be kept, so long as the spare with this id can have it.
 fn Workshop.checked_tag(self, tag: Str, id: Int) -> Text {
   name = unicode.trim(tag)
   if name.is_empty() { fail RejectedChange.tag_is_blank }
-  if @stock.any(other => other.id != id and unicode.name_key(other.tag) == unicode.name_key(name)) {
+  if @spares.any(
+    other => other.id != id and unicode.name_key(other.tag) == unicode.name_key(name)
+  ) {
     fail RejectedChange.tag_is_taken
   }
 
   name
 }
 
-pub fn Workshop.add_part(
+pub fn Workshop.add_spare(
   edit self,
   part: MatingPart,
   tag: Str,
@@ -162,37 +168,37 @@ pub fn Workshop.add_part(
   claim if fails {
     identical(self, old self)
   } else {
-    added = @stock[@stock.size - 1]
-    identical(@stock, old @stock + [added])
+    added = @spares[@spares.size - 1]
+    identical(@spares, old @spares + [added])
       and added.part == part
       and identical(added.sizes, old sizes)
       and not @is_promised(added.id)
   }
 
-  @stock.push(StockPart { id: @next_id, tag: @checked_tag(tag, @next_id), part, sizes })
+  @spares.push(Spare { id: @next_id, tag: @checked_tag(tag, @next_id), part, sizes })
   @next_id += 1
 }
 
 // Gives a spare this tag and just these sizes. Another tab may have changed it since it was seen.
-pub fn Workshop.correct_part(edit self, seen: StockPart, tag: Str, sizes: Map<Dimension, Microns>) {
+pub fn Workshop.correct_spare(edit self, seen: Spare, tag: Str, sizes: Map<Dimension, Microns>) {
   spec trimmed = unicode.trim(tag)
   spec is_change = trimmed != seen.tag or sizes != seen.sizes
-  spec is_taken = any other in old @stock {
+  spec is_taken = any other in old @spares {
     other.id != seen.id and unicode.name_key(other.tag) == unicode.name_key(trimmed)
   }
 
   claim succeeds
-    == (old @stock.has(seen)
+    == (old @spares.has(seen)
       and not trimmed.is_empty()
       and not is_taken
       and not (is_change and old @is_promised(seen.id)))
 
   claim if fails or not is_change { identical(self, old self) }
-  claim identical(self, Workshop { ..old self, stock: @stock })
+  claim identical(self, Workshop { ..old self, spares: @spares })
 
   // Every spare keeps its place, and no other changes.
-  claim @stock.size == old @stock.size and every at, was in old @stock {
-    now = @stock[at]
+  claim @spares.size == old @spares.size and every at, was in old @spares {
+    now = @spares[at]
     if succeeds and was.id == seen.id {
       now.id == was.id and now.part == was.part and now.tag == trimmed and now.sizes == sizes
     } else {
@@ -201,36 +207,36 @@ pub fn Workshop.correct_part(edit self, seen: StockPart, tag: Str, sizes: Map<Di
   }
 
   // A size counts as corrected just when it's changed, which is how an interview hears of it.
-  claim every at, was in old @stock {
+  claim every at, was in old @spares {
     every d: Dimension {
-      is_changed = @stock[at].sizes.get(d) != was.sizes.get(d)
-      @stock[at].times_corrected(d) == was.times_corrected(d) + if is_changed { 1 } else { 0 }
+      is_changed = @spares[at].sizes.get(d) != was.sizes.get(d)
+      @spares[at].times_corrected(d) == was.times_corrected(d) + if is_changed { 1 } else { 0 }
     }
   }
 
-  at = @stock.find_where(part => part.id == seen.id) else fail RejectedChange.part_is_gone
-  if @stock[at] != seen { fail RejectedChange.part_changed }
+  at = @spares.find_where(spare => spare.id == seen.id) else fail RejectedChange.spare_is_gone
+  if @spares[at] != seen { fail RejectedChange.spare_changed }
   name = @checked_tag(tag, seen.id)
   if name == seen.tag and sizes == seen.sizes { return }
-  if @is_promised(seen.id) { fail RejectedChange.part_is_needed }
+  if @is_promised(seen.id) { fail RejectedChange.spare_is_needed }
 
-  @stock[at].correct(name, sizes)
+  @spares[at].correct(name, sizes)
 }
 
-pub fn Workshop.remove_part(edit self, id: Int) {
+pub fn Workshop.remove_spare(edit self, id: Int) {
   claim fails == old @is_promised(id)
-  claim identical(self, Workshop { ..old self, stock: @stock })
-  claim identical(@stock, (old @stock).filter(part => fails or part.id != id))
+  claim identical(self, Workshop { ..old self, spares: @spares })
+  claim identical(@spares, (old @spares).filter(spare => fails or spare.id != id))
 
-  if @is_promised(id) { fail RejectedChange.part_is_needed }
-  _ = @stock.remove(@stock.find_where(part => part.id == id) else return)
+  if @is_promised(id) { fail RejectedChange.spare_is_needed }
+  _ = @spares.remove(@spares.find_where(spare => spare.id == id) else return)
 }
 
 // Whether one size of one spare now has this reading, and the rest of the drawer is as it was.
 spec fn changes_only(was: Workshop, now: Workshop, size: SpareSize, reading: Microns?) -> Bool {
-  now.stock.size == was.stock.size and every at in 0..was.stock.size {
-    (before, after) = (was.stock[at], now.stock[at])
-    identical(after, StockPart { ..before, sizes: after.sizes }) and every d: Dimension {
+  now.spares.size == was.spares.size and every at in 0..was.spares.size {
+    (before, after) = (was.spares[at], now.spares[at])
+    identical(after, Spare { ..before, sizes: after.sizes }) and every d: Dimension {
       is_changed = before.id == size.id and d == size.dimension
       after.sizes.get(d) == if is_changed { reading } else { before.sizes.get(d) }
     }
@@ -240,23 +246,23 @@ spec fn changes_only(was: Workshop, now: Workshop, size: SpareSize, reading: Mic
 // Writes down a size that a free spare was missing. The question may be older than another tab's
 // changes, so what it relied on is checked again.
 pub fn Workshop.fill_blank(edit self, blank: SpareSize, reading: Microns) {
-  spec is_blank = any part in old @stock {
-    part.id == blank.id and not part.sizes.has(blank.dimension)
+  spec is_blank = any spare in old @spares {
+    spare.id == blank.id and not spare.sizes.has(blank.dimension)
   }
 
   claim succeeds == (is_blank and not old @is_promised(blank.id))
   claim if fails { identical(self, old self) } else { changes_only(old self, self, blank, reading) }
 
-  at = @stock.find_where(part => part.id == blank.id) else fail RejectedChange.part_is_taken
-  if @is_promised(blank.id) { fail RejectedChange.part_is_taken }
-  if @stock[at].sizes.has(blank.dimension) { fail RejectedChange.size_is_known }
-  @stock[at].sizes[blank.dimension] = reading
+  at = @spares.find_where(spare => spare.id == blank.id) else fail RejectedChange.spare_is_taken
+  if @is_promised(blank.id) { fail RejectedChange.spare_is_taken }
+  if @spares[at].sizes.has(blank.dimension) { fail RejectedChange.size_is_known }
+  @spares[at].sizes[blank.dimension] = reading
 }
 
 // Undoes `fill_blank`, unless a ticket now relies on the reading or another has taken its place.
 pub fn Workshop.take_back_reading(edit self, size: SpareSize, reading: Microns) {
-  spec is_standing = any part in old @stock {
-    part.id == size.id and part.sizes.get(size.dimension) == reading
+  spec is_standing = any spare in old @spares {
+    spare.id == size.id and spare.sizes.get(size.dimension) == reading
   }
 
   claim if is_standing and not old @is_promised(size.id) {
@@ -265,9 +271,9 @@ pub fn Workshop.take_back_reading(edit self, size: SpareSize, reading: Microns) 
     identical(self, old self)
   }
 
-  at = @stock.find_where(part => part.id == size.id) else return
-  if @is_promised(size.id) or @stock[at].sizes.get(size.dimension) != reading { return }
-  _ = @stock[at].sizes.swap_remove(size.dimension)
+  at = @spares.find_where(spare => spare.id == size.id) else return
+  if @is_promised(size.id) or @spares[at].sizes.get(size.dimension) != reading { return }
+  _ = @spares[at].sizes.swap_remove(size.dimension)
 }
 
 // Logs a verdict, and returns its ticket's number. The advice may be older than another tab's
@@ -288,7 +294,7 @@ pub fn Workshop.file(
   }
 
   spec is_free = if verdict is :pair(spare) {
-    old @stock.has(spare) and not old @is_promised(spare.id)
+    old @spares.has(spare) and not old @is_promised(spare.id)
   }
 
   claim succeeds == (is_current and is_free and case.drawing == old @drawing)
@@ -304,7 +310,7 @@ pub fn Workshop.file(
       and ticket.staff() == (replacing?.staff() else result)
   }
 
-  claim identical(@stock, old @stock) and identical(@drawing, old @drawing)
+  claim identical(@spares, old @spares) and identical(@drawing, old @drawing)
 
   if replacing is some(seen) {
     _ = @place_of(seen)
@@ -312,8 +318,8 @@ pub fn Workshop.file(
   }
 
   if case.drawing != @drawing { fail RejectedChange.drawing_changed }
-  if verdict is :pair(spare) and (not @stock.has(spare) or @is_promised(spare.id)) {
-    fail RejectedChange.part_is_taken
+  if verdict is :pair(spare) and (not @spares.has(spare) or @is_promised(spare.id)) {
+    fail RejectedChange.spare_is_taken
   }
 
   number = @next_number
@@ -346,14 +352,14 @@ pub fn Workshop.record(edit self, seen: Ticket, step: Step) {
   }
 
   claim identical(
-    @stock,
-    (old @stock).filter(part => fails or step.event != :fitted or not seen.promises(part.id)),
+    @spares,
+    (old @spares).filter(spare => fails or step.event != :fitted or not seen.promises(spare.id)),
   )
 
   at = @place_of(seen)
   if step.event is :closed(drawing) and drawing != @drawing { fail RejectedChange.drawing_changed }
   @tickets[at].record(step)
-  if step.event == :fitted { @stock.retain(part => not seen.promises(part.id)) }
+  if step.event == :fitted { @spares.retain(spare => not seen.promises(spare.id)) }
 }
 
 pub fn Workshop.take_back_step(edit self, seen: Ticket) {
@@ -368,7 +374,7 @@ pub fn Workshop.take_back_step(edit self, seen: Ticket) {
   @tickets[at].take_back()
 }
 
-// Takes a ticket that has no steps out of the log, which frees any part that it had.
+// Takes a ticket that has no steps out of the log, which frees any spare that it had.
 pub fn Workshop.withdraw(edit self, number: Int) {
   claim fails == any ticket in old @tickets { ticket.number == number and ticket.steps.size > 0 }
   claim identical(self, Workshop { ..old self, tickets: @tickets })

@@ -5,32 +5,32 @@ const day = time.Date { year: 2027, month: 1, day: 8 }
 
 fn with_one_jewel() -> Workshop {
   var workshop = Workshop()
-  workshop.add_part(:upper_jewel, " J-1 ", Map.of_pairs([(Dimension.upper_hole, Microns(110))]))
+  workshop.add_spare(:upper_jewel, " J-1 ", Map.of_pairs([(Dimension.upper_hole, Microns(110))]))
   workshop
 }
 
-fn pair_with(edit workshop: Workshop, part: StockPart) -> Int {
-  workshop.file(staff(:upper_pivot, 100, :plated), :pair(part), "", day)
+fn pair_with(edit workshop: Workshop, spare: Spare) -> Int {
+  workshop.file(staff(:upper_pivot, 100, :plated), :pair(spare), "", day)
 }
 
-test "a part is promised once, until its ticket is withdrawn" {
+test "a spare is promised once, until its ticket is withdrawn" {
   var workshop = with_one_jewel()
-  jewel = copy workshop.stock[0]
+  jewel = copy workshop.spares[0]
   expect pair_with(edit workshop, jewel) == 1
-  expect workshop.free_stock().is_empty()
-  expect pair_with(edit workshop, jewel) fails :part_is_taken
-  expect workshop.remove_part(jewel.id) fails :part_is_needed
+  expect workshop.free_spares().is_empty()
+  expect pair_with(edit workshop, jewel) fails :spare_is_taken
+  expect workshop.remove_spare(jewel.id) fails :spare_is_needed
 
   workshop.withdraw(1)
-  expect workshop.free_stock() == [jewel]
+  expect workshop.free_spares() == [jewel]
   expect pair_with(edit workshop, jewel) == 2
 }
 
 fn with_three_promises() -> Workshop {
   var workshop = Workshop()
   for tag in ["A", "B", "C"] {
-    workshop.add_part(:upper_jewel, tag, Map())
-    _ = pair_with(edit workshop, copy workshop.stock[workshop.stock.size - 1])
+    workshop.add_spare(:upper_jewel, tag, Map())
+    _ = pair_with(edit workshop, copy workshop.spares[workshop.spares.size - 1])
   }
 
   workshop
@@ -42,25 +42,25 @@ test "withdrawing a ticket frees its own spare and no other, even if it's done t
     for _ in 0..2 {
       workshop.withdraw(number)
       expect workshop.tickets.map(ticket => ticket.number) == others
-      expect workshop.free_stock().map(part => part.tag) == [tag]
+      expect workshop.free_spares().map(spare => spare.tag) == [tag]
     }
   }
 }
 
-test "a part that has left the drawer can't be promised, even if another takes its tag" {
+test "a spare that has left the drawer can't be promised, even if another takes its tag" {
   var workshop = with_one_jewel()
-  jewel = copy workshop.stock[0]
-  workshop.remove_part(jewel.id)
-  workshop.add_part(:upper_jewel, "J-1", jewel.sizes)
-  expect pair_with(edit workshop, jewel) fails :part_is_taken
+  jewel = copy workshop.spares[0]
+  workshop.remove_spare(jewel.id)
+  workshop.add_spare(:upper_jewel, "J-1", jewel.sizes)
+  expect pair_with(edit workshop, jewel) fails :spare_is_taken
 }
 
 test "removing a spare leaves the others, even if it's done twice" {
   var workshop = with_three_promises()
   for number in 1..=3 { workshop.withdraw(number) }
   for _ in 0..2 {
-    workshop.remove_part(2)
-    expect workshop.stock.map(part => part.tag) == ["A", "C"]
+    workshop.remove_spare(2)
+    expect workshop.spares.map(spare => spare.tag) == ["A", "C"]
   }
 }
 
@@ -70,15 +70,15 @@ test "advice from an older drawing isn't filed" {
   expect workshop.file(staff(:length, 3006, :soft), :scrap, "", day) fails :drawing_changed
 }
 
-test "a part needs a tag of its own" {
+test "a spare needs a tag of its own" {
   var workshop = with_one_jewel()
-  expect workshop.add_part(:roller, "  ", Map()) fails :tag_is_blank
-  expect workshop.add_part(:roller, "j-1", Map()) fails :tag_is_taken
+  expect workshop.add_spare(:roller, "  ", Map()) fails :tag_is_blank
+  expect workshop.add_spare(:roller, "j-1", Map()) fails :tag_is_taken
 }
 
-test "a saved workshop reads back, unless it promises a part twice" {
+test "a saved workshop reads back, unless it promises a spare twice" {
   var workshop = with_one_jewel()
-  _ = pair_with(edit workshop, copy workshop.stock[0])
+  _ = pair_with(edit workshop, copy workshop.spares[0])
   saved = json.encode(workshop)
   expect json.try_decode<Workshop>(saved) == workshop
 
@@ -98,7 +98,7 @@ const hole = SpareSize { id: 1, dimension: :upper_hole }
 
 fn with_one_blank() -> Workshop {
   var workshop = Workshop()
-  workshop.add_part(:upper_jewel, "NEW", Map())
+  workshop.add_spare(:upper_jewel, "NEW", Map())
   workshop
 }
 
@@ -107,7 +107,7 @@ test "of two benches that measure one blank the first stands, and only its readi
   workshop.fill_blank(hole, 102)
   expect workshop.fill_blank(hole, 103) fails :size_is_known
   workshop.take_back_reading(hole, 103)
-  expect workshop.stock[0].sizes.get(:upper_hole) == 102
+  expect workshop.spares[0].sizes.get(:upper_hole) == 102
   workshop.take_back_reading(hole, 102)
   expect workshop == with_one_blank()
 }
@@ -115,18 +115,18 @@ test "of two benches that measure one blank the first stands, and only its readi
 test "a spare isn't promised on a reading that has been taken back" {
   var workshop = with_one_blank()
   workshop.fill_blank(hole, 102)
-  measured = copy workshop.stock[0]
+  measured = copy workshop.spares[0]
   workshop.take_back_reading(hole, 102)
-  expect pair_with(edit workshop, measured) fails :part_is_taken
+  expect pair_with(edit workshop, measured) fails :spare_is_taken
 }
 
 test "a blank isn't filled once its spare is promised or gone" {
   var workshop = with_one_blank()
-  number = pair_with(edit workshop, copy workshop.stock[0])
-  expect workshop.fill_blank(hole, 102) fails :part_is_taken
+  number = pair_with(edit workshop, copy workshop.spares[0])
+  expect workshop.fill_blank(hole, 102) fails :spare_is_taken
   workshop.withdraw(number)
-  workshop.remove_part(hole.id)
-  expect workshop.fill_blank(hole, 102) fails :part_is_taken
+  workshop.remove_spare(hole.id)
+  expect workshop.fill_blank(hole, 102) fails :spare_is_taken
 }
 
 fn holed(size: Microns) -> Map<Dimension, Microns> { Map.of_pairs([(Dimension.upper_hole, size)]) }
@@ -134,11 +134,11 @@ fn holed(size: Microns) -> Map<Dimension, Microns> { Map.of_pairs([(Dimension.up
 test "a correction changes a spare's tag and sizes together, where it is in the drawer" {
   var workshop = with_three_promises()
   workshop.withdraw(2)
-  before = copy workshop.stock
-  workshop.correct_part(before[1], " Z ", holed(101))
-  expect workshop.stock == [
+  before = copy workshop.spares
+  workshop.correct_spare(before[1], " Z ", holed(101))
+  expect workshop.spares == [
     before[0],
-    StockPart { ..before[1], tag: "Z", sizes: holed(101), corrections: [[:upper_hole]] },
+    Spare { ..before[1], tag: "Z", sizes: holed(101), corrections: [[:upper_hole]] },
     before[2],
   ]
   expect json.try_decode<Workshop>(json.encode(workshop)) == workshop
@@ -146,39 +146,39 @@ test "a correction changes a spare's tag and sizes together, where it is in the 
 
 test "a corrected tag can't be blank or another spare's, but can be its own" {
   var workshop = with_one_jewel()
-  workshop.add_part(:roller, "R", Map())
+  workshop.add_spare(:roller, "R", Map())
   before = copy workshop
-  jewel = before.stock[0]
-  expect workshop.correct_part(jewel, " ", holed(101)) fails :tag_is_blank
-  expect workshop.correct_part(jewel, " r", holed(101)) fails :tag_is_taken
-  workshop.correct_part(jewel, "J-1 ", holed(110))
+  jewel = before.spares[0]
+  expect workshop.correct_spare(jewel, " ", holed(101)) fails :tag_is_blank
+  expect workshop.correct_spare(jewel, " r", holed(101)) fails :tag_is_taken
+  workshop.correct_spare(jewel, "J-1 ", holed(110))
   expect workshop == before
-  workshop.correct_part(jewel, "j-1", holed(110))
-  expect workshop.stock[0].tag == "j-1"
+  workshop.correct_spare(jewel, "j-1", holed(110))
+  expect workshop.spares[0].tag == "j-1"
 }
 
 test "a promised spare's tag and sizes can't be corrected until its ticket is withdrawn" {
   (tag, sizes) = each(("J-1", holed(109)), ("J-1", Map<Dimension, Microns>()), ("J-2", holed(110)))
   var workshop = with_one_jewel()
-  jewel = copy workshop.stock[0]
+  jewel = copy workshop.spares[0]
   number = pair_with(edit workshop, jewel)
-  expect workshop.correct_part(jewel, tag, sizes) fails :part_is_needed
-  workshop.correct_part(jewel, jewel.tag, jewel.sizes)
-  expect workshop.stock == [jewel]
+  expect workshop.correct_spare(jewel, tag, sizes) fails :spare_is_needed
+  workshop.correct_spare(jewel, jewel.tag, jewel.sizes)
+  expect workshop.spares == [jewel]
 
   workshop.withdraw(number)
-  workshop.correct_part(jewel, tag, sizes)
-  expect pair_with(edit workshop, jewel) fails :part_is_taken
+  workshop.correct_spare(jewel, tag, sizes)
+  expect pair_with(edit workshop, jewel) fails :spare_is_taken
 }
 
 test "a spare that has been measured or removed since it was seen isn't corrected" {
   var workshop = with_one_blank()
-  blank = copy workshop.stock[0]
+  blank = copy workshop.spares[0]
   workshop.fill_blank(hole, 102)
-  expect workshop.correct_part(blank, "OLD", Map()) fails :part_changed
-  workshop.remove_part(blank.id)
-  workshop.add_part(:upper_jewel, "NEW", Map())
-  expect workshop.correct_part(blank, "OLD", Map()) fails :part_is_gone
+  expect workshop.correct_spare(blank, "OLD", Map()) fails :spare_changed
+  workshop.remove_spare(blank.id)
+  workshop.add_spare(:upper_jewel, "NEW", Map())
+  expect workshop.correct_spare(blank, "OLD", Map()) fails :spare_is_gone
 }
 
 // Logs a cut of a hardened pivot from 105 µm, which then stops at 95.
