@@ -92,7 +92,7 @@ fn Drawer.step(edit self, edit rng: Rng) {
     0 => if @workshop.ticket_holding(spare.id) is some(ticket) {
       @workshop.withdraw(ticket.number)
     } else {
-      _ = @workshop.file(staff(:wheel_seat, 890, :plated), :pair(spare), "", day)
+      _ = @workshop.log(staff(:wheel_seat, 890, :plated), :pair(spare), "", day)
     }
     1 => {
       @workshop.remove_spare(spare.id) catch _ { return }

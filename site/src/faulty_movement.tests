@@ -147,7 +147,7 @@ test "any saved staff's verdict and ticket name just the sums that aren't shown 
   while heading(tab).starts_with("Measure") { tab.click("I can't measure it") }
   is_saved = heading(tab) != "Scrap this staff"
   for is_logged in [false, true] {
-    if is_logged { tab.click(css(".filing button")) }
+    if is_logged { tab.click(css(".log-form button")) }
     warning = tab.texts(css(".caveat")).first_where(it => it.contains("must be put right")) else ""
     outcomes = tab.texts(css(".outcome"))
     for at, name in tab.texts(css(".chain h3")) {

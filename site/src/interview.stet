@@ -49,7 +49,7 @@ pub fn deciding_again(ticket: Ticket) -> Interview {
     size: ticket.size(),
     finish: ticket.case.finish,
     answers,
-    job: ticket.name,
+    job: ticket.job,
     replacing: ticket,
   }
 }

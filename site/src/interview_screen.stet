@@ -4,7 +4,7 @@ import ./bench
 import ./bench_figure { BenchFigure }
 import ./case { Case, Verdict }
 import ./caveats { caveats }
-import ./filing_form { FilingForm }
+import ./log_form { LogForm }
 import ./question_cards { DimensionCard, FinishCard, MateCard, SizeCard, WithinDrawingCard }
 import ./shop
 import ./transcript { Transcript }
@@ -51,6 +51,6 @@ view Decision(case: Case, verdict: Verdict) {
   warnings = caveats(case, verdict, shop.free_spares, shop.tickets)
 
   <VerdictCard case={case} verdict={verdict} caveats={warnings}>
-    <FilingForm case={case} verdict={verdict}/>
+    <LogForm case={case} verdict={verdict}/>
   </VerdictCard>
 }

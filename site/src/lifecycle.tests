@@ -52,7 +52,7 @@ fn Bench.log(
     }
 
     replacing = copy interview.replacing
-    number = @workshop.file(case, verdict, "", day, replacing: replacing) catch _ { return false }
+    number = @workshop.log(case, verdict, "", day, replacing: replacing) catch _ { return false }
     needs_approval = case.needs_approval(verdict)
     expect not (is_refused and needs_approval)
     if verdict is :pair(spare) { expect not @fitted.has(spare.id) }

@@ -28,7 +28,7 @@ fn entry(ticket: Ticket) -> Entry {
   Entry {
     number: ticket.number,
     day: ticket.day,
-    job: ticket.name,
+    job: ticket.job,
     dimension: case.dimension.label,
     size: "{case.size} µm, {deviation(case.size, case.drawing.limits(case.dimension))}",
     verdict: stamp(ticket.verdict),

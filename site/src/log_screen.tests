@@ -78,7 +78,7 @@ test "any ticket warns of a reading that's off its drawing, unless a spare repla
   interview.answers[other] = :measured(other.high + other_by)
   tab = resume(interview)
   while heading(tab).starts_with("Measure") { tab.click("I can't measure it") }
-  tab.click(css(".filing button"))
+  tab.click(css(".log-form button"))
 
   is_replaced = heading(tab).starts_with("Pair it with {other.part.label}")
   warning = "The {other.label.lower_ascii()} is itself {other_by} µm over."

@@ -12,7 +12,7 @@ pub type RejectedChange =
   | size_is_known
   | drawing_changed
   | out_of_date
-  | not_saved
+  | ticket_not_saved
   | step_not_saved
   | correction_not_saved
   | name_is_blank
@@ -37,7 +37,7 @@ pub fn RejectedChange.message(self) -> Text {
     :size_is_known => "That size has just been measured at another bench."
     :drawing_changed => "The drawing has changed since this advice was given."
     :out_of_date => "This tab is out of date, so nothing has been changed. Reload the page first."
-    :not_saved => "This browser couldn't save the ticket, so nothing has been logged or promised. {remedy} and log it again."
+    :ticket_not_saved => "This browser couldn't save the ticket, so nothing has been logged or promised. {remedy} and log it again."
     :step_not_saved =>
       "This browser couldn't save that, so the ticket is as it was. {remedy} first."
     :correction_not_saved =>

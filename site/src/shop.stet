@@ -33,11 +33,11 @@ fn today() -> time.Date {
 }
 
 // A ticket that can't be saved is undone by withdrawing it, so its number stays used up.
-pub fn file(case: Case, verdict: Verdict, name: Str, replacing: Ticket?) -> Int {
+pub fn log(case: Case, verdict: Verdict, job: Str, replacing: Ticket?) -> Int {
   day = today()
   saving.change_or_undo(
-    :not_saved,
-    (edit workshop) => workshop.file(case, verdict, name, day, replacing: replacing),
+    :ticket_not_saved,
+    (edit workshop) => workshop.log(case, verdict, job, day, replacing: replacing),
     (edit workshop, number) => workshop.withdraw(number),
   )
 }

@@ -47,7 +47,7 @@ test "whatever saves fail, both benches can still log, and no ticket is lost or 
     match step {
       :rework | :pairing => begin(tab, step)
       :removal => remove_a_spare(tab)
-      :log => logged += log(tab, is_full)
+      :log => logged += log_verdict(tab, is_full)
       :fill_storage | :free_storage => {
         is_full = step == :fill_storage
         for bench in benches { bench.set_storage_full(is_full) }
@@ -58,7 +58,7 @@ test "whatever saves fail, both benches can still log, and no ticket is lost or 
   for tab in benches { tab.set_storage_full(false) }
   for tab in benches {
     catch_up(tab)
-    logged += log(tab, false)
+    logged += log_verdict(tab, false)
   }
 
   reader = open_tab("/log")
@@ -94,9 +94,9 @@ fn catch_up(tab: BrowserTab) {
 
 // Logs the verdict that's showing, and returns its ticket if it gets one. With room to save it has
 // to.
-fn log(tab: BrowserTab, is_full: Bool) -> List<Text> {
-  if tab.count(css(".filing")) == 0 { return [] }
-  tab.click(css(".filing button"))
+fn log_verdict(tab: BrowserTab, is_full: Bool) -> List<Text> {
+  if tab.count(css(".log-form")) == 0 { return [] }
+  tab.click(css(".log-form button"))
   if is_full {
     expect tab.address() == "/"
     return []

@@ -87,7 +87,7 @@ pub fn open_ticket(
 ) -> BrowserTab {
   tab = open_with(dimension, size, finish)
   for reading in readings { enter(tab, reading) }
-  tab.click(css(".filing button"))
+  tab.click(css(".log-form button"))
   tab
 }
 

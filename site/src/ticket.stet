@@ -30,7 +30,8 @@ pub data Step { day: time.Date, event: Event }
 // It keeps the whole case, so a later change to the drawing can't alter it.
 pub type Ticket {
   pub readonly key number: Int,
-  pub readonly name: Text,
+  // The job or serial number, which may be empty.
+  pub readonly job: Text,
   pub readonly day: time.Date,
   pub readonly case: Case,
   pub readonly verdict: Verdict,
@@ -49,17 +50,18 @@ pub type Ticket {
     }
   }
 
-pub Ticket is Json
+// The job was first saved as "name", and keeps that name so that every release can read it.
+pub Ticket is Json { job as "name" }
 
 pub fn Ticket.new(
   number: Int,
-  name: Str,
+  job: Str,
   day: time.Date,
   case: Case,
   verdict: Verdict,
   first_ticket: Int?,
 ) -> Ticket {
-  Ticket { number, name: unicode.trim(name), day, case, verdict, first_ticket }
+  Ticket { number, job: unicode.trim(job), day, case, verdict, first_ticket }
 }
 
 // A staff is known by the number of its first ticket.

@@ -95,7 +95,7 @@ view Facts(ticket: Ticket) {
   limits = case.drawing.limits(case.dimension)
 
   <dl class="facts">
-    if not ticket.name.is_empty() { <div><dt>"Job"</dt><dd>{ticket.name}</dd></div> }
+    if not ticket.job.is_empty() { <div><dt>"Job"</dt><dd>{ticket.job}</dd></div> }
     <div>
       <dt>{case.dimension.label}</dt><dd>"{case.size} µm, {deviation(case.size, limits)}"</dd>
     </div>

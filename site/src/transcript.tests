@@ -61,8 +61,8 @@ fn expect_all_shown(described: Described, answers: [Held]) {
 
   tab = resume(interview)
   var shown = tab.texts(css(".transcript li"))
-  if tab.count(css(".filing")) > 0 and tab.value(css(".filing input")) != "" {
-    shown.push("Job {tab.value(css(".filing input"))}")
+  if tab.count(css(".log-form")) > 0 and tab.value(css(".log-form input")) != "" {
+    shown.push("Job {tab.value(css(".log-form input"))}")
   }
 
   expect shown == lines and tab.is_visible("Start over") == not lines.is_empty()

@@ -278,11 +278,11 @@ pub fn Workshop.take_back_reading(edit self, size: SpareSize, reading: Microns) 
 
 // Logs a verdict, and returns its ticket's number. The advice may be older than another tab's
 // changes, so what it relied on is checked again.
-pub fn Workshop.file(
+pub fn Workshop.log(
   edit self,
   case: Case,
   verdict: Verdict,
-  name: Str,
+  job: Str,
   day: time.Date,
   replacing: Ticket? = none,
 ) -> Int {
@@ -323,7 +323,7 @@ pub fn Workshop.file(
   }
 
   number = @next_number
-  @tickets.push(Ticket(number, name, day, case, verdict, replacing?.staff()))
+  @tickets.push(Ticket(number, job, day, case, verdict, replacing?.staff()))
   @next_number += 1
   number
 }

@@ -10,7 +10,7 @@ fn with_one_jewel() -> Workshop {
 }
 
 fn pair_with(edit workshop: Workshop, spare: Spare) -> Int {
-  workshop.file(staff(:upper_pivot, 100, :plated), :pair(spare), "", day)
+  workshop.log(staff(:upper_pivot, 100, :plated), :pair(spare), "", day)
 }
 
 test "a spare is promised once, until its ticket is withdrawn" {
@@ -64,10 +64,10 @@ test "removing a spare leaves the others, even if it's done twice" {
   }
 }
 
-test "advice from an older drawing isn't filed" {
+test "advice from an older drawing isn't logged" {
   var workshop = Workshop()
   workshop.drawing.lapping_allowance = 5
-  expect workshop.file(staff(:length, 3006, :soft), :scrap, "", day) fails :drawing_changed
+  expect workshop.log(staff(:length, 3006, :soft), :scrap, "", day) fails :drawing_changed
 }
 
 test "a spare needs a tag of its own" {
@@ -184,7 +184,7 @@ test "a spare that has been measured or removed since it was seen isn't correcte
 // Logs a cut of a hardened pivot from 105 µm, which then stops at 95.
 fn with_short_cut() -> Workshop {
   var workshop = Workshop()
-  _ = workshop.file(staff(:upper_pivot, 105, :hardened), cut, "", day)
+  _ = workshop.log(staff(:upper_pivot, 105, :hardened), cut, "", day)
   workshop.record(copy workshop.tickets[0], Step { day, event: :measured(95) })
   workshop
 }
@@ -198,9 +198,9 @@ fn states(workshop: Workshop) -> List<State> {
 test "a ticket is replaced once, and then takes no change until its replacement is withdrawn" {
   var workshop = with_short_cut()
   first = copy workshop.tickets[0]
-  expect workshop.file(first.now(), cut, "", day, replacing: first) == 2
+  expect workshop.log(first.now(), cut, "", day, replacing: first) == 2
   expect states(workshop) == [:replaced, :to_cut]
-  expect workshop.file(first.now(), cut, "", day, replacing: first) fails :ticket_replaced(1, 2)
+  expect workshop.log(first.now(), cut, "", day, replacing: first) fails :ticket_replaced(1, 2)
   expect workshop.record(first, Step { day, event: :measured(91) }) fails :ticket_replaced(1, 2)
   expect workshop.take_back_step(first) fails :ticket_replaced(1, 2)
   expect workshop.withdraw(1) fails :has_steps(1)
@@ -212,7 +212,7 @@ test "a ticket is replaced once, and then takes no change until its replacement 
 test "a replacement can't forget what has been lapped off, or skip the cut" {
   var workshop = with_short_cut()
   first = copy workshop.tickets[0]
-  expect workshop.file(
+  expect workshop.log(
     staff(:upper_pivot, 95, :hardened),
     cut,
     "",
@@ -221,17 +221,17 @@ test "a replacement can't forget what has been lapped off, or skip the cut" {
   ) fails :not_next_step
 
   workshop.take_back_step(first)
-  expect workshop.file(first.now(), cut, "", day, replacing: first) fails :ticket_changed(1)
+  expect workshop.log(first.now(), cut, "", day, replacing: first) fails :ticket_changed(1)
   uncut = copy workshop.tickets[0]
-  expect workshop.file(uncut.now(), cut, "", day, replacing: uncut) fails :not_next_step
+  expect workshop.log(uncut.now(), cut, "", day, replacing: uncut) fails :not_next_step
 }
 
 test "each of a staff's tickets is next to the one before it, whatever is logged in between" {
   var workshop = with_short_cut()
   for size in [94, 93] {
     latest = workshop.tickets.last() else panic("there's a ticket")
-    _ = workshop.file(staff(:length, 2900, :soft), :scrap, "", day)
-    _ = workshop.file(latest.now(), cut, "", day, replacing: latest)
+    _ = workshop.log(staff(:length, 2900, :soft), :scrap, "", day)
+    _ = workshop.log(latest.now(), cut, "", day, replacing: latest)
     workshop.record(copy workshop.tickets[workshop.tickets.size - 1], Step {
       day,
       event: :measured(size),

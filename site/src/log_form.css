@@ -1,3 +1,3 @@
-.filing { display: flex; flex-flow: row wrap; align-items: end; gap: 0.5rem; }
+.log-form { display: flex; flex-flow: row wrap; align-items: end; gap: 0.5rem; }
 label { flex: 0 1 18rem; color: var(--muted-foreground); }
 button { align-self: end; }

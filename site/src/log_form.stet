@@ -5,9 +5,9 @@ import ./case { Case, Verdict }
 import ./rejection_toast { show_rejection }
 import ./shop
 
-pub view FilingForm(case: Case, verdict: Verdict) {
-  fn file() {
-    number = shop.file(
+pub view LogForm(case: Case, verdict: Verdict) {
+  fn log() {
+    number = shop.log(
       case, verdict, bench.interview.job, bench.interview.replacing,
     ) catch rejection {
       bench.save_again()  // The rejection may call for a reload.
@@ -18,7 +18,7 @@ pub view FilingForm(case: Case, verdict: Verdict) {
     router.push("/log/{number}")
   }
 
-  <form class="row filing" on.submit={file()}>
+  <form class="row log-form" on.submit={log()}>
     <label>
       "Job or serial number, if it has one"
       <input maxlength="60" value={bench.interview.job} on.input={bench.set_job(value)}/>
