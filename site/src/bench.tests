@@ -41,7 +41,7 @@ test "a reading that doesn't save this staff stays in the drawer for the next" {
   tab = open_with_blanks("Upper jewel", ["NEW"])
   describe_tight_staff(tab)
   enter(tab, "99")
-  expect heading(tab) == "Scrap this staff" and tab.count(css(".caveat")) == 0
+  expect heading(tab) == "Scrap this staff" and tab.count(css(".verdict .warning")) == 0
   expect drawer(tab) == ["Upper jewel hole 99 µm"]
   tab.reload()
   expect drawer(tab) == ["Upper jewel hole 99 µm"]
@@ -57,7 +57,7 @@ test "a spare that can't be measured gets the warning, and is asked about in the
   describe_tight_staff(tab)
   tab.click("I can't measure it")
   expect heading(tab) == "Scrap this staff"
-  expect tab.texts(css(".caveat")) == [
+  expect tab.texts(css(".verdict .warning")) == [
     "A measurement that you skipped might still save it. Take that answer back to try.",
     new_is_blank,
   ]
@@ -152,7 +152,7 @@ test "a reading stays once another bench has promised the spare" {
 
   tab.click("Take back the upper jewel hole of spare NEW")
   expect drawer(tab) == ["Upper jewel hole 102 µm"] and heading(tab) == "Scrap this staff"
-  expect tab.texts(css(".caveat"))
+  expect tab.texts(css(".verdict .warning"))
     == ["Upper jewel NEW would save it, but it's promised to ticket 1."]
 }
 
@@ -182,7 +182,7 @@ test "the answer of a spare that's removed doesn't pass to another" {
 test "a blank isn't asked about if no reading within its limits would do" {
   tab = open_with_blanks("Upper jewel", ["NEW"])
   describe(tab, "Upper pivot diameter", "100", "Plated")
-  expect heading(tab) == "Scrap this staff" and tab.texts(css(".caveat")) == [new_is_blank]
+  expect heading(tab) == "Scrap this staff" and tab.texts(css(".verdict .warning")) == [new_is_blank]
 }
 
 test "a blank isn't asked about while another spare works" {
@@ -235,7 +235,7 @@ test "a promised spare's blank isn't asked about, even by a bench that was being
   other.click("Promise NEW and log it")
 
   expect heading(tab) == "Scrap this staff"
-  expect tab.texts(css(".caveat"))
+  expect tab.texts(css(".verdict .warning"))
     == ["Upper jewel NEW might save it, but it's promised to ticket 1."]
 }
 

@@ -20,7 +20,7 @@ test "a staff that's past its target but within the drawing is closed, and keeps
   tab.click("Decide again")
   expect tab.address() == "/log/1" and state(tab) == "Done" and offered(tab).is_empty()
   expect recorded(tab).last() == "Closed, since 89 µm is within the drawing (88–92 µm)"
-  expect tab.texts(css(".caveat"))
+  expect tab.texts(css(".verdict .warning"))
     == ["The staff has lost 1 µm more than its allowance, with 16 µm lapped off in all."]
   take_back(tab)
   expect state(tab) == "To decide"
@@ -39,7 +39,7 @@ test "closing goes by today's drawing, and goes on naming what was in doubt by t
 
     expect state(tab) == "Done" and (heading(tab), sums(tab)) == written
     expect recorded(tab).last() == "Closed, since 95 µm is within the drawing (88–95 µm)"
-    expect tab.texts(css(".caveat")) == [
+    expect tab.texts(css(".verdict .warning")) == [
       "The staff is within its drawing at 95 µm, but upper side shake (3–9 µm) isn't sure to hold.",
     ]
   }
@@ -77,7 +77,7 @@ test "what's lapped off adds up over three tickets, and so does the warning" {
   for button in ["Decide again", "Log it"] { tab.click(button) }
   expect tab.address() == "/log/3" and heading(tab) == "Lap the upper pivot diameter to 90–92 µm"
   measure(tab, "88")
-  expect tab.texts(css(".caveat"))
+  expect tab.texts(css(".verdict .warning"))
     == ["The staff has lost 2 µm more than its allowance, with 17 µm lapped off in all."]
 }
 

@@ -81,7 +81,7 @@ test "a workshop's own limits are used from the first reading to the ticket, whi
   describe(tab, "Upper pivot diameter", "295", "Plated")
   expect tab.texts(css(".forecast li")) == ["Scrap 318–319 µm", "As is 320–324 µm"]
   enter(tab, "320")
-  expect heading(tab) == "Seek approval to use it as it is" and tab.count(css(".caveat")) == 0
+  expect heading(tab) == "Seek approval to use it as it is" and tab.count(css(".verdict .warning")) == 0
   expect tab.texts(css(".answered"))[1..] == ["295 µm 3 µm over", "Plated", "320 µm"]
   tab.click("Log it")
 
@@ -99,7 +99,7 @@ test "a mating part and a spare are held to the workshop's own limits too" {
   tab = open_with_a_large_pivot()
   describe(tab, "Upper pivot diameter", "295", "Plated")
   enter(tab, "316")
-  expect tab.texts(css(".caveat"))
+  expect tab.texts(css(".verdict .warning"))
     == ["The upper jewel hole is itself 2 µm under. Check that too, before you act on this."]
 
   tab.click("Spares")

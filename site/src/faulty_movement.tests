@@ -34,7 +34,7 @@ test "a staff that can be cut to its drawing is, and its verdict and ticket warn
   describe(tab, "Upper pivot diameter", size, finish)
   for address in ["/", "/log/1"] {
     expect tab.address() == address and heading(tab) == cut and sums(tab)[2] == shake
-    expect tab.texts(css(".caveat")) == [
+    expect tab.texts(css(".verdict .warning")) == [
       "The movement must be put right before this staff is fitted, since endshake (85–103 µm), wheel to bridge (2–38 µm) and roller to fork (−16 to 36 µm) aren't sure to hold.",
       "The lower endstone depth is itself 55 µm over. Check that too, before you act on this.",
     ]
@@ -104,7 +104,7 @@ test "a skip that rules out such a cut is pointed out" {
   tab = open_with_loose_roller()
   tab.click("I can't measure it")
   expect heading(tab) == "Scrap this staff"
-  expect tab.texts(css(".caveat")).last()
+  expect tab.texts(css(".verdict .warning")).last()
     == "A measurement that you skipped might still save it. Take that answer back to try."
 }
 
@@ -127,7 +127,7 @@ test "such a cut isn't ruled out while another route is tried, and can't be take
   tab.click("Take back the upper jewel hole")
   enter(tab, "101")
   expect heading(tab) == "Turn the upper pivot diameter to 88–92 µm"
-  expect tab.texts(css(".caveat"))[0]
+  expect tab.texts(css(".verdict .warning"))[0]
     == "The movement must be put right before this staff is fitted, since lower side shake (30 µm) isn't sure to hold."
 }
 
@@ -148,7 +148,7 @@ test "any saved staff's verdict and ticket name just the sums that aren't shown 
   is_saved = heading(tab) != "Scrap this staff"
   for is_logged in [false, true] {
     if is_logged { tab.click(css(".log-form button")) }
-    warning = tab.texts(css(".caveat")).first_where(it => it.contains("must be put right")) else ""
+    warning = tab.texts(css(".verdict .warning")).first_where(it => it.contains("must be put right")) else ""
     outcomes = tab.texts(css(".outcome"))
     for at, name in tab.texts(css(".chain h3")) {
       expect warning.contains(name.lower_ascii()) == (is_saved and outcomes[at] != "Holds")
@@ -171,7 +171,7 @@ test "such a cut goes by what's left of the allowance when its staff is decided 
     expect explained(tab).ends_with(
       "10 µm has already been lapped off, which leaves only 5 µm of the 15 µm allowance."
     )
-    expect tab.texts(css(".caveat"))[0].starts_with("The movement must be put right")
+    expect tab.texts(css(".verdict .warning"))[0].starts_with("The movement must be put right")
   }
 
   expect tab.address() == "/log/2" and state(tab) == "To cut"

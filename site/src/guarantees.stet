@@ -1,7 +1,6 @@
 // What a workshop can rely on, stated about real parts and not about spans. None of this runs.
 import ./advice { advise, is_hopeless }
 import ./case { Case, Scope, Spare, Verdict }
-import ./caveats { blanks_in, unmeasured_spares }
 import ./chains { least, most }
 import ./microns { Microns, exactly }
 import ./movement { Clearance, Dimension, Link }
@@ -10,6 +9,7 @@ import ./questions {
 }
 import ./routes { Route, is_mate }
 import ./ticket { Ticket }
+import ./warnings { blanks_in, unmeasured_spares }
 import ./workshop { Workshop }
 
 // A real watch, in which every dimension has just one size.

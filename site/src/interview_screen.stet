@@ -3,12 +3,12 @@ import ./app { Layout }
 import ./bench
 import ./bench_figure { BenchFigure }
 import ./case { Case, Verdict }
-import ./caveats { caveats }
 import ./log_form { LogForm }
 import ./question_cards { DimensionCard, FinishCard, MateCard, SizeCard, WithinDrawingCard }
 import ./shop
 import ./transcript { Transcript }
 import ./verdict_card { VerdictCard }
+import ./warnings { interview_warnings }
 import ./words { asked_for }
 import ./worksheet { Worksheet }
 
@@ -48,9 +48,9 @@ view Weighing(case: Case) {
 }
 
 view Decision(case: Case, verdict: Verdict) {
-  warnings = caveats(case, verdict, shop.free_spares, shop.tickets)
+  warnings = interview_warnings(case, verdict, shop.free_spares, shop.tickets)
 
-  <VerdictCard case={case} verdict={verdict} caveats={warnings}>
+  <VerdictCard case={case} verdict={verdict} warnings={warnings}>
     <LogForm case={case} verdict={verdict}/>
   </VerdictCard>
 }

@@ -142,23 +142,23 @@ test "a staff isn't scrapped in silence for want of a measurement" {
   tab = open_with("Collet seat diameter", "510", "Plated")
   tab.click("I can't measure it")
   expect heading(tab) == "Scrap this staff"
-  expect tab.has_text(css(".caveat"), "A measurement that you skipped might still save it.")
+  expect tab.has_text(css(".verdict .warning"), "A measurement that you skipped might still save it.")
 
   tab.click("Take back the collet bore")
   enter(tab, "481")
-  expect heading(tab) == "Scrap this staff" and tab.count(css(".caveat")) == 0
+  expect heading(tab) == "Scrap this staff" and tab.count(css(".verdict .warning")) == 0
 }
 
 test "a mating part that's outside its own drawing is pointed out, unless it's being replaced" {
   tab = open_with("Collet seat diameter", "510", "Plated")
   enter(tab, "470")
-  expect tab.texts(css(".caveat"))
+  expect tab.texts(css(".verdict .warning"))
     == ["The collet bore is itself 6 µm under. Check that too, before you act on this."]
 
   paired = open_with("Lower pivot diameter", "83", "Hardened")
   enter(paired, "120")
   expect heading(paired) == "Pair it with lower jewel LJ-1"
-  expect paired.texts(css(".caveat")) is [only] and only.starts_with("Lower jewel LJ-1 is made up.")
+  expect paired.texts(css(".verdict .warning")) is [only] and only.starts_with("Lower jewel LJ-1 is made up.")
 }
 
 test "the cross beside an answer says what it does when it has the focus" {

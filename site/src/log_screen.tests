@@ -60,7 +60,7 @@ test "whoever signs a ticket is told that the mating part is off size too" {
   enter(tab, "110")
   tab.click("Log it")
   expect tab.is_visible("Approved by, and date")
-  expect tab.texts(css(".caveat"))
+  expect tab.texts(css(".verdict .warning"))
     == ["The upper jewel hole is itself 6 µm over. Check that too, before you act on this."]
 }
 

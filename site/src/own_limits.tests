@@ -3,13 +3,13 @@
 import random { Rng }
 import ./advice { advise }
 import ./case { Answer, Case, Finish, Spare, SpareSize }
-import ./caveats { caveats }
 import ./helpers { spare, staff }
 import ./limits { set_limits }
 import ./microns { Span }
 import ./movement { Clearance, Dimension, Part }
 import ./questions { Question }
 import ./routes { Route }
+import ./warnings { interview_warnings }
 import ./words { explanation }
 
 type Sizes = Map<Dimension, Int>
@@ -322,7 +322,8 @@ fn checked_interview(seed: u32, gone: u8 = 0, is_refused: Bool = false) -> Scene
       best = rooms[first..].max()
       expect rooms[spare.id] >= 0
         and rooms[first..].find_where(room => room == best) == spare.id - first
-      expect caveats(scene.case, verdict, scene.drawer, []).any(it => it.contains("is made up"))
+      expect interview_warnings(scene.case, verdict, scene.drawer, [])
+          .any(it => it.contains("is made up"))
         == not has_own
     }
     else => expect scene.told.room(scene.told.watch) >= 0
@@ -373,8 +374,8 @@ fn Model.unmeasured(self) -> List<Int> {
 
 // What a scrap's warnings say before "in these sums".
 fn named_by_scrap(case: Case, drawer: [Spare]) -> List<Text> {
-  caveats(case, :scrap, drawer, []).filter_map(caveat => {
-    (names, some(_)) = caveat.cut_text(" a size in these sums") else return none
+  interview_warnings(case, :scrap, drawer, []).filter_map(warning => {
+    (names, some(_)) = warning.cut_text(" a size in these sums") else return none
     Text(names)
   })
 }

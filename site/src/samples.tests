@@ -19,7 +19,7 @@ fn expect_pairing(tab: BrowserTab, tag: Str, side_shake: Int, warnings: List<Tex
     if is_logged { tab.click("Promise {tag} and log it") }
     expect heading(tab) == "Pair it with lower jewel {tag}"
     expect sums(tab).last() == "Total | {side_shake} | {side_shake}"
-    expect tab.texts(css(".caveat")) == warnings
+    expect tab.texts(css(".verdict .warning")) == warnings
   }
 }
 

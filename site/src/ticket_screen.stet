@@ -5,7 +5,6 @@ import router
 import widgets/dialog
 import ./app { Layout }
 import ./callouts { marks }
-import ./caveats { ticket_warnings }
 import ./chain_card { ChainCards }
 import ./figure { Figure }
 import ./next_step { NextStep }
@@ -15,6 +14,7 @@ import ./state_badge { StateBadge }
 import ./step_list { StepList }
 import ./ticket { Ticket }
 import ./verdict_card { VerdictCard }
+import ./warnings { ticket_warnings }
 import ./words { deviation, finish_label, spare_name }
 
 view TicketScreen(number: Int) at "/log/{number}" in Layout {
@@ -26,7 +26,7 @@ view TicketScreen(number: Int) at "/log/{number}" in Layout {
         <VerdictCard
           case={ticket.case}
           verdict={ticket.verdict}
-          caveats={ticket_warnings(ticket)}
+          warnings={ticket_warnings(ticket)}
           has_reading={ticket.has_reading()}
         >
           <Facts ticket={ticket}/>

@@ -149,7 +149,7 @@ test "a roller shoulder measures more as it's cut, and both ends of a target are
   measure(tab, "1379")
   expect told(tab).contains("no metal taken off")
   measure(tab, reading)
-  expect state(tab) == next and recorded(tab) == [line] and tab.count(css(".caveat")) == 0
+  expect state(tab) == next and recorded(tab) == [line] and tab.count(css(".verdict .warning")) == 0
 }
 
 test "a hardened staff's ticket warns once it has lost more than its allowance in all" {
@@ -164,7 +164,7 @@ test "a hardened staff's ticket warns once it has lost more than its allowance i
   tab = open_ticket("Upper pivot diameter", "105", "Hardened")
   measure(tab, "95")
   measure(tab, reading)
-  expect state(tab) == next and tab.texts(css(".caveat")) == warnings
+  expect state(tab) == next and tab.texts(css(".verdict .warning")) == warnings
 }
 
 test "a cut that needs approval takes no reading until it has it, and goes by its own target" {

@@ -12,7 +12,7 @@ pub table tone(verdict: Verdict) -> Literal {
 pub view VerdictCard(
   case: Case,
   verdict: Verdict,
-  caveats: List<Text>,
+  warnings: List<Text>,
   has_reading: Bool = false,
   children: view() = view() {},
 ) {
@@ -20,7 +20,7 @@ pub view VerdictCard(
     <p class="stamp" key={stamp(verdict)}>{stamp(verdict)}</p>
     <h1 tabindex="-1" autofocus>{headline(case, verdict)}</h1>
     <p class="explanation">{explanation(case, verdict, has_reading: has_reading)}</p>
-    for caveat in caveats { <p class="alert warning caveat">{caveat}</p> }
+    for warning in warnings { <p class="alert warning">{warning}</p> }
     children()
   </section>
 }

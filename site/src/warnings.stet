@@ -7,8 +7,14 @@ import ./samples { is_sample }
 import ./ticket { Ticket }
 import ./words { capitalized, deviation, noun, spare_name }
 
-pub fn caveats(case: Case, verdict: Verdict, spares: [Spare], tickets: [Ticket]) -> List<Text> {
-  var found = warnings(case, verdict)
+// Those on the verdict that ends an interview. A scrap has more there than its ticket will.
+pub fn interview_warnings(
+  case: Case,
+  verdict: Verdict,
+  spares: [Spare],
+  tickets: [Ticket],
+) -> List<Text> {
+  var found = shared_warnings(case, verdict)
   if verdict != :scrap { return found }
 
   if could_be_saved_by_skipped(case, spares) {
@@ -20,17 +26,19 @@ pub fn caveats(case: Case, verdict: Verdict, spares: [Spare], tickets: [Ticket])
     + tickets.filter_map(ticket => missed_spare(case, ticket))
 }
 
-// The caveats that a ticket keeps, which don't depend on the drawer or the log.
-pub fn warnings(case: Case, verdict: Verdict) -> List<Text> {
+// Those on a ticket, where its steps add some.
+pub fn ticket_warnings(ticket: Ticket) -> List<Text> {
+  lapped_too_far(ticket.now())
+    + closed_in_doubt(ticket)
+    + shared_warnings(ticket.case, ticket.verdict)
+}
+
+// Those that are in both places, since they don't depend on the drawer or the log.
+fn shared_warnings(case: Case, verdict: Verdict) -> List<Text> {
   made_up_spare(verdict)
     + faulty_movement(case, verdict)
     + faulty_mates(case, verdict)
     + blanks_relied_on(case, verdict)
-}
-
-// A ticket's steps add to those.
-pub fn ticket_warnings(ticket: Ticket) -> List<Text> {
-  lapped_too_far(ticket.now()) + closed_in_doubt(ticket) + warnings(ticket.case, ticket.verdict)
 }
 
 fn lapped_too_far(case: Case) -> List<Text> {

@@ -25,7 +25,7 @@ test "a pairing's verdict and ticket say that its sums rely on a blank" with tes
   for is_logged in [false, true] {
     if is_logged { tab.click("Promise BC-9 and log it") }
     expect heading(tab) == "Pair it with balance cock BC-9" and sums(tab)[4] == "Total | 43 | 51"
-    expect tab.texts(css(".caveat")) == [
+    expect tab.texts(css(".verdict .warning")) == [
       "The upper endstone depth of balance cock BC-9 hasn't been measured, and is taken to be within the drawing (386–394 µm). Check it before fitting.",
     ]
   }
@@ -37,7 +37,7 @@ test "a blank that isn't in the sums gets no warning" with test_tabs {
   for is_logged in [false, true] {
     if is_logged { tab.click("Promise BW-9 and log it") }
     expect heading(tab) == "Pair it with balance wheel BW-9" and sums(tab).last() == "Total | 8 | 8"
-    expect tab.count(css(".caveat")) == 0
+    expect tab.count(css(".verdict .warning")) == 0
   }
 }
 
@@ -60,7 +60,7 @@ test "a ticket that an earlier version logged has the warning too" with test_tab
   tab.store(:unsent, "workshop", workshop)
   tab.visit("/log/1")
   expect heading(tab) == "Pair it with upper jewel NEW"
-  expect tab.texts(css(".caveat")) == [
+  expect tab.texts(css(".verdict .warning")) == [
     "The upper jewel hole of upper jewel NEW hasn't been measured, and is taken to be within the drawing (98–104 µm). Check it before fitting.",
   ]
 }
@@ -84,7 +84,7 @@ test "any pairing warns of just those sizes of its spare whose reading would cha
 }
 
 fn expect_blanks_named(case: Case, spare: Spare) {
-  said = warnings(case, :pair(spare)).filter(warning => warning.contains(spare.tag))
+  said = shared_warnings(case, :pair(spare)).filter(warning => warning.contains(spare.tag))
   for dimension in Dimension.all {
     var measured = copy spare
     _ = measured.sizes.get_or_insert(dimension, dimension.low)
@@ -104,29 +104,29 @@ test "a scrap names a spare whose blank is in its sums, until that's corrected" 
   tab.click("Interview")
   describe(tab, "Upper pivot diameter", "100", "Plated")
   expect heading(tab) == "Scrap this staff"
-  expect tab.texts(css(".caveat")) == [
+  expect tab.texts(css(".verdict .warning")) == [
     "Spare UJ-2 has a size in these sums that hasn't been measured. It might save the staff if it's off size, so measure it and correct it on Spares.",
   ]
 
   correct(tab, "UJ-2", "Upper jewel hole", "108")
   tab.click("Interview")
   expect heading(tab) == "Pair it with upper jewel UJ-2" and sums(tab).last() == "Total | 8 | 8"
-  expect tab.count(css(".caveat")) == 0
+  expect tab.count(css(".verdict .warning")) == 0
 }
 
 test "it names the first five that were added and counts the rest, but its ticket doesn't"
     with test_tabs {
   tab = open_with("Upper pivot diameter", "110", "Plated")
-  expect heading(tab) == "Scrap this staff" and tab.count(css(".caveat")) == 0
+  expect heading(tab) == "Scrap this staff" and tab.count(css(".verdict .warning")) == 0
   for number in 1..=7 { add_spare(tab, "Upper jewel", "B-{number}") }
   tab.click("Interview")
   expect heading(tab) == "Scrap this staff"
-  expect tab.texts(css(".caveat")) == [
+  expect tab.texts(css(".verdict .warning")) == [
     "Spares B-1, B-2, B-3, B-4, B-5 and 2 more each have a size in these sums that hasn't been measured. One might save the staff if it's off size, so measure it and correct it on Spares.",
   ]
 
   tab.click("Log it")
-  expect state(tab) == "Scrapped" and tab.count(css(".caveat")) == 0
+  expect state(tab) == "Scrapped" and tab.count(css(".verdict .warning")) == 0
 }
 
 test "a blank counts if it's the spare's own other size that brings it into the sums" {
