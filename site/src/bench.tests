@@ -182,7 +182,8 @@ test "the answer of a spare that's removed doesn't pass to another" {
 test "a blank isn't asked about if no reading within its limits would do" {
   tab = open_with_blanks("Upper jewel", ["NEW"])
   describe(tab, "Upper pivot diameter", "100", "Plated")
-  expect heading(tab) == "Scrap this staff" and tab.texts(css(".verdict .warning")) == [new_is_blank]
+  expect heading(tab) == "Scrap this staff"
+    and tab.texts(css(".verdict .warning")) == [new_is_blank]
 }
 
 test "a blank isn't asked about while another spare works" {

@@ -81,7 +81,8 @@ test "a workshop's own limits are used from the first reading to the ticket, whi
   describe(tab, "Upper pivot diameter", "295", "Plated")
   expect tab.texts(css(".forecast li")) == ["Scrap 318–319 µm", "As is 320–324 µm"]
   enter(tab, "320")
-  expect heading(tab) == "Seek approval to use it as it is" and tab.count(css(".verdict .warning")) == 0
+  expect heading(tab) == "Seek approval to use it as it is"
+    and tab.count(css(".verdict .warning")) == 0
   expect tab.texts(css(".answered"))[1..] == ["295 µm 3 µm over", "Plated", "320 µm"]
   tab.click("Log it")
 

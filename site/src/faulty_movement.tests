@@ -148,7 +148,9 @@ test "any saved staff's verdict and ticket name just the sums that aren't shown 
   is_saved = heading(tab) != "Scrap this staff"
   for is_logged in [false, true] {
     if is_logged { tab.click(css(".log-form button")) }
-    warning = tab.texts(css(".verdict .warning")).first_where(it => it.contains("must be put right")) else ""
+    warning = tab.texts(css(".verdict .warning"))
+        .first_where(it => it.contains("must be put right"))
+      else ""
     outcomes = tab.texts(css(".outcome"))
     for at, name in tab.texts(css(".chain h3")) {
       expect warning.contains(name.lower_ascii()) == (is_saved and outcomes[at] != "Holds")

@@ -142,7 +142,10 @@ test "a staff isn't scrapped in silence for want of a measurement" {
   tab = open_with("Collet seat diameter", "510", "Plated")
   tab.click("I can't measure it")
   expect heading(tab) == "Scrap this staff"
-  expect tab.has_text(css(".verdict .warning"), "A measurement that you skipped might still save it.")
+  expect tab.has_text(
+    css(".verdict .warning"),
+    "A measurement that you skipped might still save it.",
+  )
 
   tab.click("Take back the collet bore")
   enter(tab, "481")
@@ -158,7 +161,8 @@ test "a mating part that's outside its own drawing is pointed out, unless it's b
   paired = open_with("Lower pivot diameter", "83", "Hardened")
   enter(paired, "120")
   expect heading(paired) == "Pair it with lower jewel LJ-1"
-  expect paired.texts(css(".verdict .warning")) is [only] and only.starts_with("Lower jewel LJ-1 is made up.")
+  expect paired.texts(css(".verdict .warning")) is [only]
+    and only.starts_with("Lower jewel LJ-1 is made up.")
 }
 
 test "the cross beside an answer says what it does when it has the focus" {
