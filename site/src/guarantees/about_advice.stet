@@ -4,14 +4,14 @@
 // after its last claim is only proof.
 import ../advice { advise }
 import ../case { Case, Scope, Spare, Verdict }
-import ../chains { least, most }
 import ../microns { Microns, exactly }
 import ../movement { Clearance, Dimension }
 import ../routes { Route, is_mate }
-import ../warnings { blanks_in, unmeasured_spares }
+import ../warnings { unmeasured_spares }
 import ./advice_lemmas {
-  a_gap_is_reached, closed_routes_stay_closed, extreme_watch, only_standard_cuts_are_left,
-  routes_are_in_order, the_same_spans_fail_alike, what_is_at_stake_is_affected,
+  a_failing_clearance_has_a_misfit, a_span_is_wholly_in_or_out, a_watch_is_within_the_gap,
+  closed_routes_stay_closed, only_a_blank_can_mend_a_spare, only_a_standard_staff_is_left_in_doubt,
+  only_standard_cuts_are_left, routes_are_in_order,
 }
 import ./definitions {
   Watch, becomes, could_be, follows, is_affected, is_as_drawn, is_fair_cut, is_misfit, is_on_offer,
@@ -45,31 +45,10 @@ pub proof fn a_saved_staff_fits(
     and case.in_doubt(verdict).has(clearance)
   claim is_let_off or needs.low <= chain.sum(link => share(watch, link)) <= needs.high
 
-  prove every d: Dimension {
-    case.span(verdict, d).low <= size_in(watch, d) <= case.span(verdict, d).high
-  }
-
-  prove case.is_at_stake(verdict, clearance)
-
-  // Only the last resort leaves a clearance in doubt, and its targets all make a standard staff.
+  a_watch_is_within_the_gap(case, verdict, watch, clearance)
   if not case.holds(verdict, clearance) {
-    prove advise(case, spares, chosen: chosen) is :save(:rework_anyway, _)
-    prove routes.is_target(case, :rework_anyway, size_in(watch, case.dimension))
-
-    // Its other sizes are as drawn too, or the cut would need approval.
-    prove every d: Dimension {
-      if d.part == :staff and d != case.dimension {
-        case.drawing.limits(d).covers(case.span(verdict, d))
-      }
-    }
-
-    prove not clearance.involves(case.dimension)
-    prove case.in_doubt(verdict).has(clearance)
-    prove is_let_off
+    only_a_standard_staff_is_left_in_doubt(case, spares, chosen, verdict, watch, clearance)
   }
-
-  sum_le(chain, link => least(link, case.span(verdict, link.dimension)), link => share(watch, link))
-  sum_le(chain, link => share(watch, link), link => most(link, case.span(verdict, link.dimension)))
 }
 
 // The pass is no stricter than the worst case. A verdict fails only if some watch really would.
@@ -80,11 +59,7 @@ pub proof fn a_verdict_fails_only_if_a_watch_could(case: Case, verdict: Verdict,
   }
 
   if Clearance.all.first_where(c => case.is_failing(verdict, c, scope: scope)) is some(clearance) {
-    is_tight = case.gap(verdict, clearance).low < case.drawing.needs(clearance).low
-    watch = extreme_watch(case, verdict, clearance, is_tight)
-    a_gap_is_reached(case, verdict, watch, clearance, is_tight)
-    what_is_at_stake_is_affected(case, verdict, watch, clearance)
-    prove is_misfit(case, verdict, watch, clearance)
+    a_failing_clearance_has_a_misfit(case, verdict, clearance, scope)
   }
 }
 
@@ -129,16 +104,7 @@ pub proof fn no_off_size_staff_goes_in_unapproved(
   claim case.needs_approval(verdict) == (verdict is not :pair(_) and is_off_size)
   claim if route is :as_is | :part_way { case.needs_approval(verdict) }
 
-  // A target is all on one route, so it's wholly within the drawing or wholly outside.
-  prove if verdict is :rework(target) {
-    routes.is_target(case, route, target.low)
-      and routes.is_target(case, route, size_in(watch, case.dimension))
-      and routes.is_target(case, route, target.high)
-  }
-
-  prove every d: Dimension {
-    case.drawing.limits(d).covers(case.span(verdict, d)) == is_as_drawn(case, d, size_in(watch, d))
-  }
+  a_span_is_wholly_in_or_out(case, spares, route, verdict, watch)
 }
 
 // Once approval has been refused, a staff is saved only by a pairing, or by a cut that leaves every
@@ -195,17 +161,8 @@ pub proof fn no_unmeasured_spare_is_overlooked(
   require case.works(:pair(measured))
   claim unmeasured_spares(case, spares).has(spare)
 
-  // The spare fails some chain that it would pass once measured, so that chain has a blank.
   hopeless_stays_hopeless(case, case, :pair(spare), :pair(spare), :all_at_stake)
-  if Clearance.all.first_where(c => case.is_failing(:pair(spare), c)) is some(clearance) {
-    the_same_spans_fail_alike(case, :pair(spare), :pair(measured), clearance)
-    prove any link in clearance.chain() {
-      link.dimension.part == spare.part and not spare.sizes.has(link.dimension)
-    }
-
-    prove case.at_stake(:pair(spare)).has(clearance)
-    prove any d: Dimension { blanks_in(spare, case.at_stake(:pair(spare))).has(d) }
-  }
+  only_a_blank_can_mend_a_spare(case, spare, measured)
 }
 
 // If a cut could make a standard staff of it, it's scrapped only for a clearance that shares the
