@@ -30,6 +30,7 @@ internal proof fn a_watch_is_within_the_gap(
     case.span(verdict, d).low <= size_in(watch, d) <= case.span(verdict, d).high
   }
 
+  // Each link's share lies between its least and its most, so their sum does too.
   sum_le(chain, link => least(link, case.span(verdict, link.dimension)), link => share(watch, link))
   sum_le(chain, link => share(watch, link), link => most(link, case.span(verdict, link.dimension)))
 }
@@ -78,7 +79,6 @@ internal proof fn a_failing_clearance_has_a_misfit(
   watch = extreme_watch(case, verdict, clearance, is_tight)
   a_gap_is_reached(case, verdict, watch, clearance, is_tight)
   what_is_at_stake_is_affected(case, verdict, watch, clearance)
-  prove is_misfit(case, verdict, watch, clearance)
 }
 
 fn is_added_in(clearance: Clearance, dimension: Dimension) -> Bool {
