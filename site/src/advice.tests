@@ -1,8 +1,8 @@
 import random
-import ./case { Answer, Finish, MatingPart }
-import ./helpers { given, spare, staff }
-import ./microns { Microns, Span }
-import ./movement { Clearance, Dimension, Drawing, Part, StaffDimension }
+import ./case { Answer, Finish }
+import ./microns { Span }
+import ./movement { Clearance, Dimension, Part }
+import ./rule_helpers { given, spare, staff }
 
 test "each verdict is reached by the questions that were worked out by hand" {
   spares = [spare(1, :upper_jewel, [(:upper_hole, 108)])]

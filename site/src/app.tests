@@ -1,7 +1,7 @@
 import test_tabs { BrowserTab, css, open_tab }
 import ./movement { Part }
-import ./steps {
-  describe, enter, heading, open_with_blanks, promise_jewel, measure, open_ticket, sign, state,
+import ./page_helpers {
+  describe, enter, heading, measure, open_ticket, open_with_blanks, promise_jewel, sign, state,
 }
 
 with test_tabs

@@ -1,6 +1,6 @@
 // Interviews that ask for a size that a spare was put in the drawer without.
 import test_tabs { BrowserTab, css, open_tab }
-import ./steps {
+import ./page_helpers {
   correct, describe, describe_thin_pivot, enter, heading, open_with, open_with_blanks, sums,
 }
 

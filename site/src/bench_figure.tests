@@ -1,5 +1,5 @@
 import test_tabs { css, open_tab }
-import ./steps { enter, heading, open_with }
+import ./page_helpers { enter, heading, open_with }
 
 with test_tabs
 

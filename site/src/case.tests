@@ -1,5 +1,5 @@
-import ./helpers { given, spare, staff }
 import ./microns { Span }
+import ./rule_helpers { given, spare, staff }
 
 test "an unmeasured jewel is taken at its worst, and a measured one at its size" {
   case = staff(:upper_pivot, 95, :plated)

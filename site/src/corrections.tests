@@ -4,10 +4,10 @@ import json
 import random { Rng }
 import time
 import ./case { Answer, Spare, SpareSize }
-import ./helpers { staff }
 import ./interview { Interview }
 import ./microns { Microns }
 import ./movement { Dimension }
+import ./rule_helpers { staff }
 import ./samples { is_sample }
 import ./workshop { Workshop }
 

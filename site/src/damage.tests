@@ -1,7 +1,7 @@
 // A saved workshop that has been damaged.
 import json
 import test_tabs { BrowserTab, css, open_tab }
-import ./steps { describe, promise_jewel, redraw }
+import ./page_helpers { describe, promise_jewel, redraw }
 
 with test_tabs
 

@@ -1,6 +1,6 @@
 // Staffs that are decided again, after a cut or a refusal.
 import test_tabs { BrowserTab, css, open_tab }
-import ./steps {
+import ./page_helpers {
   enter, fit, heading, measure, offered, open_ticket, open_with, recorded, redraw, row_of, sign,
   state, sums, take_back, told,
 }

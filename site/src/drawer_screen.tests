@@ -1,5 +1,5 @@
 import test_tabs { BrowserTab, css, open_tab }
-import ./steps { describe, heading, promise_jewel, row_of, rows }
+import ./page_helpers { describe, heading, promise_jewel, row_of, rows }
 
 with test_tabs
 

@@ -4,8 +4,10 @@ import ./case { Finish }
 import ./interview { Interview }
 import ./microns { Microns }
 import ./movement { Dimension, StaffDimension }
+import ./page_helpers {
+  describe, enter, explained, heading, measure, open_with, resume, state, sums,
+}
 import ./routes { Route }
-import ./steps { describe, enter, explained, heading, measure, open_with, resume, state, sums }
 
 with test_tabs
 

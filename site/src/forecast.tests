@@ -1,5 +1,5 @@
-import ./helpers { staff }
 import ./microns { Span }
+import ./rule_helpers { staff }
 
 test "the readings are grouped by where they lead" {
   expect forecast(staff(:upper_pivot, 97, :plated), [], Question { dimension: :upper_hole }, none)

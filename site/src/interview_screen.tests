@@ -1,7 +1,7 @@
 import test_tabs { css, open_tab, role, wait }
 import ./interview { Interview }
+import ./page_helpers { describe, describe_thin_pivot, enter, heading, open_with, resume }
 import ./routes { Route }
-import ./steps { describe, describe_thin_pivot, enter, heading, open_with, resume }
 
 with test_tabs
 

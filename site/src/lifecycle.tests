@@ -4,10 +4,9 @@ import json
 import random { Rng }
 import time
 import ./advice { advise }
-import ./case { Answer, Finish, Verdict }
+import ./case { Finish, Verdict }
 import ./interview { Interview, deciding_again }
-import ./microns { Microns }
-import ./movement { Dimension, StaffDimension, staff_dimensions }
+import ./movement { staff_dimensions }
 import ./samples { sample_workshop }
 import ./ticket { Event, State, Step, Ticket }
 import ./workshop { Workshop }

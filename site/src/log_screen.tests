@@ -2,7 +2,7 @@ import test_tabs { BrowserTab, css, open_tab }
 import ./case { Finish }
 import ./interview { Interview }
 import ./movement { Dimension, StaffDimension }
-import ./steps { describe, enter, heading, open_with, promise_jewel, resume, rows, sums }
+import ./page_helpers { describe, enter, heading, open_with, promise_jewel, resume, rows, sums }
 
 with test_tabs
 

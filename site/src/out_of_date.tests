@@ -1,6 +1,6 @@
 // A tab that couldn't save a change, and another that then saves.
 import test_tabs { BrowserTab, css, open_tab, wait }
-import ./steps {
+import ./page_helpers {
   add_spare, correct, describe, describe_thin_pivot, enter, fit, heading, is_out_of_date, open_with,
   promise_jewel, redraw, row_of, state, sums, told,
 }

@@ -3,12 +3,12 @@
 import random { Rng }
 import ./advice { advise }
 import ./case { Answer, Case, Finish, Spare, SpareSize }
-import ./helpers { spare, staff }
 import ./limits { set_limits }
 import ./microns { Span }
 import ./movement { Clearance, Dimension, Part }
 import ./questions { Question }
 import ./routes { Route }
+import ./rule_helpers { spare, staff }
 import ./warnings { interview_warnings }
 import ./words { explanation }
 

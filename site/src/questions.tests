@@ -1,5 +1,5 @@
-import ./helpers { given, spare, staff }
 import ./microns { Span }
+import ./rule_helpers { given, spare, staff }
 
 test "the jewel is asked about only while some hole within its limits would do" {
   expect next_question(staff(:upper_pivot, 93, :plated), :as_is) is none

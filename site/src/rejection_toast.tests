@@ -1,6 +1,6 @@
 // How long the page shows why a change was rejected.
 import test_tabs { BrowserTab, open_tab, wait }
-import ./steps { open_ticket, promise_jewel, sign, told }
+import ./page_helpers { open_ticket, promise_jewel, sign, told }
 
 with test_tabs
 

@@ -1,8 +1,8 @@
 // What the verdict, the forecast and the working say about a staff's earlier tickets.
 import test_tabs { BrowserTab, css }
-import ./helpers { given, staff }
+import ./page_helpers { enter, explained, heading, measure, open_ticket, sign, sums }
 import ./reasons
-import ./steps { enter, explained, heading, measure, open_ticket, sign, sums }
+import ./rule_helpers { given, staff }
 
 const refusal = "Since approval was refused for this staff, nothing that needs it can be advised."
 

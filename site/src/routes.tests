@@ -1,5 +1,5 @@
 import ./case { SpareSize }
-import ./helpers { given, spare, staff }
+import ./rule_helpers { given, spare, staff }
 
 fn cut(low: Int, high: Int) -> Standing { :works(:rework(Span { low, high })) }
 

@@ -1,6 +1,8 @@
 // Pairings in a drawer that has both samples and the workshop's own spares.
 import test_tabs { BrowserTab, css, open_tab }
-import ./steps { add_spare, correct, describe_thin_pivot, heading, promise_jewel, rows, sums }
+import ./page_helpers {
+  add_spare, correct, describe_thin_pivot, heading, promise_jewel, rows, sums,
+}
 
 with test_tabs
 

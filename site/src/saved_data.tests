@@ -2,7 +2,7 @@
 import json
 import test_tabs { css, open_tab }
 import ./interview { Interview }
-import ./steps { heading, state }
+import ./page_helpers { heading, state }
 import ./workshop { Workshop }
 
 with test_tabs

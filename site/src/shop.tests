@@ -1,7 +1,7 @@
 // Two benches, in a browser whose storage fills up.
 import random
 import test_tabs { BrowserTab, css, open_tab, wait }
-import ./steps { describe, heading, is_out_of_date, open_with, rows, told }
+import ./page_helpers { describe, heading, is_out_of_date, open_with, rows, told }
 
 with test_tabs
 

@@ -1,6 +1,6 @@
 // Correcting a spare's tag and sizes.
 import test_tabs { BrowserTab, css, open_tab }
-import ./steps {
+import ./page_helpers {
   correct, describe_thin_pivot, fit, heading, promise_jewel, redraw, row_of, rows, sums,
 }
 

@@ -1,6 +1,6 @@
 // Tickets that are followed from their verdict to the finished staff.
 import test_tabs { BrowserTab, css, open_tab, wait }
-import ./steps {
+import ./page_helpers {
   describe, enter, explained, fit, heading, measure, offered, open_ticket, recorded, sign, state,
   sums, take_back, told,
 }

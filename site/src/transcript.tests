@@ -2,7 +2,7 @@
 import test_tabs { css, open_tab }
 import ./case { SpareSize }
 import ./interview { Interview }
-import ./steps { resume }
+import ./page_helpers { resume }
 
 with test_tabs
 

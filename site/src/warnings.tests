@@ -2,11 +2,11 @@
 import json
 import test_tabs { BrowserTab, css, open_tab }
 import ./case { MatingPart }
-import ./helpers { given, spare, staff }
 import ./microns { Microns }
 import ./movement { Dimension, Part, staff_dimensions }
+import ./page_helpers { add_spare, correct, describe, enter, heading, open_with, state, sums }
+import ./rule_helpers { given, spare, staff }
 import ./samples { remove_samples, sample_workshop }
-import ./steps { add_spare, correct, describe, enter, heading, open_with, state, sums }
 
 fn open_with_spare(part: MatingPart, tag: Str, sizes: List<(Dimension, Microns)>) -> BrowserTab {
   var workshop = sample_workshop()

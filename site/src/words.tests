@@ -1,5 +1,5 @@
-import ./helpers { given, spare, staff }
 import ./microns { Span }
+import ./rule_helpers { given, spare, staff }
 
 test "a rework says how much comes off, whichever way the cut moves the size" {
   shoulder = staff(:roller_shoulder, 1380, :soft)

@@ -1,5 +1,5 @@
 import test_tabs { BrowserTab, css, open_tab }
-import ./steps { describe, enter, heading, open_with, sums }
+import ./page_helpers { describe, enter, heading, open_with, sums }
 
 with test_tabs
 

@@ -1,5 +1,5 @@
-import ./helpers { staff }
 import ./microns { Span }
+import ./rule_helpers { staff }
 
 const day = time.Date { year: 2027, month: 1, day: 8 }
 

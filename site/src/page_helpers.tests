@@ -1,4 +1,4 @@
-// The steps that page tests share.
+// What the page tests share: the things that a user does, and ways to read what then shows.
 import json
 import test_tabs { BrowserTab, css, open_blank_tab, open_tab }
 import ./interview { Interview }

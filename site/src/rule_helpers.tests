@@ -1,4 +1,4 @@
-// Short ways to build the cases and the spares that tests need.
+// What the tests of the rules share: short ways to build a case or a spare.
 import ./case { Answer, Case, Finish, MatingPart, Spare }
 import ./microns { Microns }
 import ./movement { Dimension, Drawing, StaffDimension }
