@@ -1,7 +1,8 @@
 import test_tabs { BrowserTab, css, open_tab }
 import ./movement { Part }
 import ./page_helpers {
-  describe, enter, heading, measure, open_ticket, open_with_blanks, promise_jewel, sign, state,
+  describe, enter, heading, measure, open_ticket, open_with_blanks, press, promise_jewel, sign,
+  state,
 }
 
 with test_tabs
@@ -50,7 +51,7 @@ test "so does a first screen that holds the widest job" {
 test "a ticket that's waiting for a reading still opens at its verdict" {
   tab = open_tab("/")
   tab.resize(360, 500)
-  for button in ["A fat pivot, still soft", "Log it"] { tab.click(button) }
+  press(tab, ["A fat pivot, still soft", "Log it"])
   expect tab.is_focused(css("h1")) and tab.bounding_box(css(".state")).y >= 0.0
 }
 
@@ -142,7 +143,7 @@ test "whatever is saved next, the warning stays in every tab until someone dismi
     ["Spares", "Remove the samples", "Remove them"],
   ]
   tab = open_unreadable()
-  for button in changes[each(0..4)] { tab.click(button) }
+  press(tab, changes[each(0..4)])
   other = open_tab("/")
   expect [tab, other].all(one => one.count(css(".alert.danger")) == 1)
 

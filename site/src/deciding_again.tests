@@ -1,8 +1,8 @@
 // Staffs that are decided again, after a cut or a refusal.
 import test_tabs { BrowserTab, css, open_tab }
 import ./page_helpers {
-  enter, fit, heading, measure, offered, open_ticket, open_with, recorded, redraw, row_of, sign,
-  state, sums, take_back, told,
+  enter, fit, heading, measure, offered, open_ticket, open_with, press, recorded, redraw, row_of,
+  sign, state, sums, take_back, told,
 }
 
 with test_tabs
@@ -33,7 +33,7 @@ test "closing goes by today's drawing, and goes on naming what was in doubt by t
   tab.click("Decide again")
   for is_restored in [false, true] {
     if is_restored {
-      for button in ["Drawing", "Restore the standard", "Go back"] { tab.click(button) }
+      press(tab, ["Drawing", "Restore the standard", "Go back"])
       tab.back()
     }
 
@@ -62,9 +62,7 @@ test "a cut that stopped short is decided on what's left of its allowance, and c
   expect state(tab) == "To cut | Replaced"
     and tab.is_visible("1 of 1 staff kept out of the scrap bin.")
 
-  for button in ["No. 1", css("a", text: "Ticket 2"), "Withdraw", "Withdraw it", "No. 1"] {
-    tab.click(button)
-  }
+  press(tab, ["No. 1", css("a", text: "Ticket 2"), "Withdraw", "Withdraw it", "No. 1"])
 
   expect state(tab) == "To cut" and recorded(tab) == ["Measured 95 µm, with 3–5 µm to come off"]
   expect offered(tab) == ["Record it", "Decide again"] and tab.is_visible("Take back")
@@ -72,9 +70,9 @@ test "a cut that stopped short is decided on what's left of its allowance, and c
 
 test "what's lapped off adds up over three tickets, and so does the warning" {
   tab = open_lapped_to("99")
-  for button in ["Decide again", "Log it"] { tab.click(button) }
+  press(tab, ["Decide again", "Log it"])
   measure(tab, "94")
-  for button in ["Decide again", "Log it"] { tab.click(button) }
+  press(tab, ["Decide again", "Log it"])
   expect tab.address() == "/log/3" and heading(tab) == "Lap the upper pivot diameter to 90–92 µm"
   measure(tab, "88")
   expect tab.texts(css(".verdict .warning"))
@@ -119,14 +117,14 @@ test "a staff that's scrapped in the end counts once, and not as saved" {
   sign(tab, "Refused")
   tab.click("Decide again")
   expect heading(tab) == "Scrap this staff"
-  for button in ["Log it", "Log"] { tab.click(button) }
+  press(tab, ["Log it", "Log"])
   expect state(tab) == "Scrapped | Replaced"
     and tab.is_visible("0 of 1 staff kept out of the scrap bin.")
 }
 
 test "an unfinished interview is given up only after a yes, and an untouched one needs none" {
   tab = open_lapped_to("95")
-  for button in [
+  press(tab, [
     "Next staff",
     "A plated staff, too long",
     "Log",
@@ -134,14 +132,10 @@ test "an unfinished interview is given up only after a yes, and an untouched one
     "Decide again",
     "Cancel",
     "Interview",
-  ] {
-    tab.click(button)
-  }
+  ])
 
   expect heading(tab) == "Measure the cock height"
-  for button in ["Log", "No. 1", "Decide again", "Give it up", "ticket 1", "Decide again"] {
-    tab.click(button)
-  }
+  press(tab, ["Log", "No. 1", "Decide again", "Give it up", "ticket 1", "Decide again"])
 
   expect tab.address() == "/" and heading(tab) == "Lap the upper pivot diameter to 90–92 µm"
 }
@@ -152,7 +146,7 @@ test "the interview goes by today's drawing, and leads back to the ticket if tha
   redraw(tab, "Upper pivot diameter 88–92 µm", "91", "93")
   expect heading(tab) == "Lap the upper pivot diameter to 91–93 µm"
   redraw(tab, "Upper pivot diameter 91–93 µm", "91", "95")
-  for button in ["its ticket", "Decide again"] { tab.click(button) }
+  press(tab, ["its ticket", "Decide again"])
   expect state(tab) == "Done"
 }
 
@@ -189,7 +183,7 @@ test "withdrawing a pairing that replaced a ticket frees its spare, and puts tha
   measure(tab, "83")
   tab.click("Decide again")
   enter(tab, "103")
-  for button in ["Promise LJ-1 and log it", "Withdraw"] { tab.click(button) }
+  press(tab, ["Promise LJ-1 and log it", "Withdraw"])
   expect tab.is_visible(
     "The lower jewel LJ-1 will be free for another staff, so make sure that it's in the drawer. Ticket 1 will be put back as it was."
   )

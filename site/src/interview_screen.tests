@@ -1,6 +1,6 @@
 import test_tabs { css, open_tab, role, wait }
 import ./interview { Interview }
-import ./page_helpers { describe, describe_thin_pivot, enter, heading, open_with, resume }
+import ./page_helpers { describe, describe_thin_pivot, enter, heading, open_with, press, resume }
 import ./routes { Route }
 
 with test_tabs
@@ -187,7 +187,7 @@ test "the first screen shows the answers and the job that are still held, until 
   expect heading(tab) == "Pair it with lower jewel LJ-1"
   expect tab.value("Job or serial number, if it has one") == "J7"
 
-  for button in ["Take back the dimension", "Start over"] { tab.click(button) }
+  press(tab, ["Take back the dimension", "Start over"])
   expect tab.screen() == open_tab("/").screen() and not tab.is_visible("Start over")
   describe(tab, "Upper pivot diameter", "105", "Plated")
   expect heading(tab) == "Scrap this staff"

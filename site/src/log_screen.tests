@@ -2,7 +2,9 @@ import test_tabs { BrowserTab, css, open_tab }
 import ./case { Finish }
 import ./interview { Interview }
 import ./movement { Dimension, StaffDimension }
-import ./page_helpers { describe, enter, heading, open_with, promise_jewel, resume, rows, sums }
+import ./page_helpers {
+  describe, enter, heading, open_with, press, promise_jewel, resume, rows, sums,
+}
 
 with test_tabs
 
@@ -241,7 +243,7 @@ test "the log can be filtered by state" {
     "A roller seat cut too deep",
     "A fat pivot, still soft",
   ] {
-    for button in ["Next staff", example, "Log it"] { tab.click(button) }
+    press(tab, ["Next staff", example, "Log it"])
   }
 
   tab.click("Log")

@@ -2,7 +2,7 @@
 import test_tabs { BrowserTab, css, open_tab, wait }
 import ./page_helpers {
   add_spare, correct, describe, describe_thin_pivot, enter, fit, heading, is_out_of_date, open_with,
-  promise_jewel, redraw, row_of, state, sums, told,
+  press, promise_jewel, redraw, row_of, state, sums, told,
 }
 
 with test_tabs
@@ -123,10 +123,6 @@ fn ask_about_spare(tab: BrowserTab) {
   tab.click("Interview")
   describe(tab, "Upper pivot diameter", "95", "Plated")
   enter(tab, "99")
-}
-
-fn press(tab: BrowserTab, buttons: [Str]) {
-  for button in buttons { tab.click(button) }
 }
 
 fn make(tab: BrowserTab, change: Change) {

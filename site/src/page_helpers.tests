@@ -3,6 +3,11 @@ import json
 import test_tabs { BrowserTab, css, open_blank_tab, open_tab }
 import ./interview { Interview }
 
+// Clicks each of these in turn.
+pub fn press(tab: BrowserTab, buttons: [Str]) {
+  for button in buttons { tab.click(button) }
+}
+
 pub fn enter(tab: BrowserTab, reading: Str) {
   tab.type("Your reading", reading)
   tab.click("Next")
@@ -111,13 +116,9 @@ pub fn measure(tab: BrowserTab, reading: Str) {
   tab.click("Record it")
 }
 
-pub fn fit(tab: BrowserTab) {
-  for button in ["Record the fitting", "It's fitted"] { tab.click(button) }
-}
+pub fn fit(tab: BrowserTab) { press(tab, ["Record the fitting", "It's fitted"]) }
 
-pub fn take_back(tab: BrowserTab) {
-  for button in ["Take back", "Take it back"] { tab.click(button) }
-}
+pub fn take_back(tab: BrowserTab) { press(tab, ["Take back", "Take it back"]) }
 
 // Changes a pair of limits on the drawing, and comes back.
 pub fn redraw(tab: BrowserTab, limits: Str, least: Str, most: Str) {

@@ -1,6 +1,6 @@
 // What the verdict, the forecast and the working say about a staff's earlier tickets.
 import test_tabs { BrowserTab, css }
-import ./page_helpers { enter, explained, heading, measure, open_ticket, sign, sums }
+import ./page_helpers { enter, explained, heading, measure, open_ticket, press, sign, sums }
 import ./reasons
 import ./rule_helpers { given, staff }
 
@@ -50,7 +50,7 @@ test "after a refusal, the working rules out As is and a pairing is advised" wit
 
 test "with no spare it's scrapped, and isn't said not to work as it is" with test_tabs {
   tab = open_ticket("Upper pivot diameter", "93", "Plated")
-  for button in ["Spares", "Remove UJ-2", "Remove it", "Log", "No. 1"] { tab.click(button) }
+  press(tab, ["Spares", "Remove UJ-2", "Remove it", "Log", "No. 1"])
   refuse(tab)
   for is_logged in [false, true] {
     if is_logged { tab.click("Log it") }
@@ -78,9 +78,9 @@ test "a refusal rules out a rework while another of the staff's sizes is off" {
 
 test "the forecast leaves out what was refused, and says why" with test_tabs {
   tab = open_ticket("Upper pivot diameter", "97", "Plated", readings: ["103"])
-  for button in ["Spares", "Remove UJ-2", "Remove it", "Add a spare"] { tab.click(button) }
+  press(tab, ["Spares", "Remove UJ-2", "Remove it", "Add a spare"])
   tab.type("Tag on its packet", "NEW")
-  for button in ["Add it", "Log", "No. 1"] { tab.click(button) }
+  press(tab, ["Add it", "Log", "No. 1"])
   refuse(tab)
   expect heading(tab) == "Measure the upper jewel hole of spare NEW"
   expect tab.texts(css(".forecast li")) == ["Scrap 98–101 µm", "Pair 102–104 µm"]
@@ -92,7 +92,7 @@ test "the forecast goes by what's left of the allowance, and says so" with test_
   measure(tab, "95")
   tab.click("Drawing")
   tab.type("The most that can be lapped off a hardened staff, in µm", "8")
-  for button in ["Log", "No. 1", "Decide again"] { tab.click(button) }
+  press(tab, ["Log", "No. 1", "Decide again"])
   note = "10 µm has already been lapped off, which leaves nothing of the 8 µm allowance."
   expect tab.texts(css(".forecast li")) == ["Pair 98–99 µm", "As is 100–104 µm"]
   expect tab.texts(css(".forecast p")) == [note]

@@ -1,7 +1,7 @@
 // Pairings in a drawer that has both samples and the workshop's own spares.
 import test_tabs { BrowserTab, css, open_tab }
 import ./page_helpers {
-  add_spare, correct, describe_thin_pivot, heading, promise_jewel, rows, sums,
+  add_spare, correct, describe_thin_pivot, heading, press, promise_jewel, rows, sums,
 }
 
 with test_tabs
@@ -47,11 +47,11 @@ test "a sample that works still spares the question about one of the workshop's 
 test "a sample that was promised when the rest were removed is still a sample once it's free" {
   tab = open_tab("/")
   promise_jewel(tab)
-  for button in ["Spares", "Remove the samples", "Remove them"] { tab.click(button) }
+  press(tab, ["Spares", "Remove the samples", "Remove them"])
   expect tab.texts(css("tbody td:first-child")) == ["LJ-1"]
   expect not tab.is_visible("Remove the samples")
 
-  for button in ["Log", "No. 1", "Withdraw", "Withdraw it", "Spares"] { tab.click(button) }
+  press(tab, ["Log", "No. 1", "Withdraw", "Withdraw it", "Spares"])
   expect rows(tab) == ["LJ-1 | Lower jewel | Lower jewel hole 95 µm 3 µm under | Free | Correct"]
   expect tab.is_visible("Remove the samples")
   expect_pairing(tab, "LJ-1", 12, warnings: [made_up])

@@ -1,7 +1,7 @@
 // Two benches, in a browser whose storage fills up.
 import random
 import test_tabs { BrowserTab, css, open_tab, wait }
-import ./page_helpers { describe, heading, is_out_of_date, open_with, rows, told }
+import ./page_helpers { describe, heading, is_out_of_date, open_with, press, rows, told }
 
 with test_tabs
 
@@ -77,9 +77,7 @@ fn begin(tab: BrowserTab, step: Chore) {
 
 fn remove_a_spare(tab: BrowserTab) {
   tab.click("Spares")
-  if tab.is_visible("Remove PF-1") {
-    for button in ["Remove PF-1", "Remove it"] { tab.click(button) }
-  }
+  if tab.is_visible("Remove PF-1") { press(tab, ["Remove PF-1", "Remove it"]) }
 
   tab.click("Interview")
 }
@@ -125,6 +123,6 @@ test "a ticket that couldn't be saved still uses up its number" {
   expect tab.address() == "/" and told(tab).contains("nothing has been logged or promised")
 
   tab.set_storage_full(false)
-  for button in ["Log it", "Log"] { tab.click(button) }
+  press(tab, ["Log it", "Log"])
   expect tab.texts(css(".row-link")) == ["No. 2"]
 }

@@ -1,7 +1,7 @@
 // Correcting a spare's tag and sizes.
 import test_tabs { BrowserTab, css, open_tab }
 import ./page_helpers {
-  correct, describe_thin_pivot, fit, heading, promise_jewel, redraw, row_of, rows, sums,
+  correct, describe_thin_pivot, fit, heading, press, promise_jewel, redraw, row_of, rows, sums,
 }
 
 with test_tabs
@@ -115,7 +115,7 @@ test "a form is rejected if another tab has changed its spare, but not if it has
 test "a form is rejected if another tab has removed its spare, which doesn't come back" {
   (first, second) = (open_tab("/spares"), open_tab("/spares"))
   second.click("Correct UJ-2")
-  for button in ["Remove UJ-2", "Remove it"] { first.click(button) }
+  press(first, ["Remove UJ-2", "Remove it"])
   second.type("Upper jewel hole", "109")
   second.click("Save")
   expect problem(second) == "That spare has left the drawer in the meantime."
@@ -140,7 +140,7 @@ test "a spare isn't corrected while it's promised, even if that was after its fo
     tab.click("Save")
     expect problem(tab) == "That spare has left the drawer in the meantime."
   } else {
-    for button in ["Withdraw", "Withdraw it"] { other.click(button) }
+    press(other, ["Withdraw", "Withdraw it"])
     tab.click("Save")
     expect row_of(tab, "LJ-1")
       == "LJ-1 | Lower jewel | Lower jewel hole 97 µm 1 µm under | Free | Correct"
@@ -159,7 +159,7 @@ test "a correction that can't be saved is rejected, and can be tried again" {
 }
 
 fn remove_samples(tab: BrowserTab) -> List<Text> {
-  for button in ["Spares", "Remove the samples", "Remove them"] { tab.click(button) }
+  press(tab, ["Spares", "Remove the samples", "Remove them"])
   expect not tab.is_visible("Remove the samples")
   tab.texts(css("tbody td:first-child"))
 }
@@ -175,7 +175,7 @@ test "a corrected sample keeps its place among equals, and is the workshop's own
   describe_thin_pivot(tab)
   expect heading(tab) == "Pair it with lower jewel Z-9"
 
-  for button in ["Spares", "Correct UJ-1", "Save"] { tab.click(button) }
+  press(tab, ["Spares", "Correct UJ-1", "Save"])
   expect tab.count(css("dialog")) == 0
   expect remove_samples(tab) == ["A-1", "Z-9"]
 }

@@ -1,8 +1,8 @@
 // Tickets that are followed from their verdict to the finished staff.
 import test_tabs { BrowserTab, css, open_tab, wait }
 import ./page_helpers {
-  describe, enter, explained, fit, heading, measure, offered, open_ticket, recorded, sign, state,
-  sums, take_back, told,
+  describe, enter, explained, fit, heading, measure, offered, open_ticket, press, recorded, sign,
+  state, sums, take_back, told,
 }
 
 with test_tabs
@@ -70,7 +70,7 @@ test "a bench that hadn't heard of another's step is told, and records nothing" 
 
 test "so is one that hadn't heard that the ticket was withdrawn" {
   tab = open_ticket("Upper pivot diameter", "93", "Plated")
-  change_unheard(tab, other => for button in ["Withdraw", "Withdraw it"] { other.click(button) })
+  change_unheard(tab, other => press(other, ["Withdraw", "Withdraw it"]))
   sign(tab, "Approved")
   expect told(tab).contains("Ticket 1 has been withdrawn.")
 }
@@ -132,7 +132,7 @@ test "an approval isn't a reading" {
 test "a later ticket's amount is from its own size, and not the one that the staff was made to" {
   tab = open_ticket("Upper pivot diameter", "105", "Hardened")
   measure(tab, "95")
-  for button in ["Decide again", "Log it"] { tab.click(button) }
+  press(tab, ["Decide again", "Log it"])
   expect explained(tab).starts_with("Take off 3–5 µm. That")
   measure(tab, "94")
   expect explained(tab).starts_with("Take off 3–5 µm in all, from 95 µm. That")
@@ -193,7 +193,7 @@ fn lower_jewels(tab: BrowserTab) -> List<Text> {
 
 test "a fitting takes a yes, and its spare is then never offered or mentioned again" {
   tab = open_pairing()
-  for button in ["Record the fitting", "Cancel"] { tab.click(button) }
+  press(tab, ["Record the fitting", "Cancel"])
   expect state(tab) == "To fit"
   fit(tab)
   expect state(tab) == "Done" and recorded(tab) == ["Fitted with lower jewel LJ-1"]
@@ -212,7 +212,7 @@ test "a fitting takes a yes, and its spare is then never offered or mentioned ag
 test "a fitted spare's tag can go on another, which is free for the next staff" {
   tab = open_pairing()
   fit(tab)
-  for button in ["Spares", "Add a spare"] { tab.click(button) }
+  press(tab, ["Spares", "Add a spare"])
   tab.type("Kind of part", "Lower jewel")
   tab.type("Tag on its packet", "LJ-1")
   tab.type("Lower jewel hole", "94")
@@ -248,7 +248,7 @@ test "a bench that's confirming a fitting is told if another has changed the tic
   slow = open_pairing()
   slow.click("Record the fitting")
   quick = open_tab("/log/1")
-  for button in buttons { quick.click(button) }
+  press(quick, buttons)
   slow.click("It's fitted")
   expect told(slow).contains(reason)
 }
@@ -256,7 +256,7 @@ test "a bench that's confirming a fitting is told if another has changed the tic
 test "taking back a reading takes a yes, and leaves the ticket at the one before" {
   tab = open_ticket("Upper pivot diameter", "97", "Still soft")
   for reading in ["94", "0.090"] { measure(tab, reading) }
-  for button in ["Take back", "Cancel"] { tab.click(button) }
+  press(tab, ["Take back", "Cancel"])
   expect state(tab) == "Done"
   take_back(tab)
   expect state(tab) == "To cut" and recorded(tab) == ["Measured 94 µm, with 2–6 µm to come off"]
@@ -269,7 +269,7 @@ test "taking back an approval brings back the signature, and the ticket can then
   sign(tab, each("Approved", "Refused"))
   take_back(tab)
   expect state(tab) == "To approve" and tab.is_visible("Approved by, and date")
-  for button in ["Withdraw", "Withdraw it"] { tab.click(button) }
+  press(tab, ["Withdraw", "Withdraw it"])
   expect tab.address() == "/log" and state(tab) == ""
 }
 

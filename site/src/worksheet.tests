@@ -1,5 +1,5 @@
 import test_tabs { BrowserTab, css, open_tab }
-import ./page_helpers { describe, enter, heading, open_with, sums }
+import ./page_helpers { describe, enter, heading, open_with, press, sums }
 
 with test_tabs
 
@@ -130,7 +130,7 @@ test "a scrap verdict doesn't rule out the cuts that it never tried" {
 
 test "with an empty drawer, a pivot that's far too thin is scrapped with no question" {
   tab = open_tab("/spares")
-  for button in ["Remove the samples", "Remove them", "Interview"] { tab.click(button) }
+  press(tab, ["Remove the samples", "Remove them", "Interview"])
   describe(tab, "Lower pivot diameter", "79", "Hardened")
   expect heading(tab) == "Scrap this staff"
   expect reason_for(tab, "Rework ruled out")
