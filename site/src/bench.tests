@@ -1,7 +1,8 @@
 // Interviews that ask for a size that a spare was put in the drawer without.
 import test_tabs { BrowserTab, css, open_tab }
 import ./page_helpers {
-  correct, describe, describe_thin_pivot, enter, heading, open_with, open_with_blanks, sums,
+  add_spare, correct, describe, describe_thin_pivot, enter, heading, open_with, open_with_blanks,
+  remove_spare, set_allowance, sums,
 }
 
 with test_tabs
@@ -160,9 +161,7 @@ test "a spare that's removed takes its answer with it" {
   tab = open_with_blanks("Upper jewel", ["NEW"])
   describe_tight_staff(tab)
   enter(tab, "102")
-  tab.click("Spares")
-  tab.click("Remove NEW")
-  tab.click("Remove it")
+  remove_spare(tab, "NEW")
   tab.click("Interview")
   expect heading(tab) == "Scrap this staff" and tab.texts(css(".answered"))[3..] == ["99 µm"]
 }
@@ -171,9 +170,7 @@ test "the answer of a spare that's removed doesn't pass to another" {
   tab = open_with_blanks("Upper jewel", ["A", "B"])
   describe_tight_staff(tab)
   enter(tab, "102")
-  tab.click("Spares")
-  tab.click("Remove A")
-  tab.click("Remove it")
+  remove_spare(tab, "A")
   tab.click("Interview")
   expect heading(tab) == "Measure the upper jewel hole of spare B"
   expect tab.texts(css(".answered"))[3..] == ["99 µm"]
@@ -188,11 +185,7 @@ test "a blank isn't asked about if no reading within its limits would do" {
 
 test "a blank isn't asked about while another spare works" {
   tab = open_with_blanks("Upper jewel", ["NEW"])
-  tab.click("Spares")
-  tab.click("Add a spare")
-  tab.type("Tag on its packet", "BIG")
-  tab.type("Upper jewel hole", "108")
-  tab.click("Add it")
+  add_spare(tab, "Upper jewel", "BIG", sizes: [("Upper jewel hole", "108")])
   tab.click("Interview")
   describe_tight_staff(tab)
   expect heading(tab) == "Pair it with upper jewel BIG"
@@ -201,8 +194,7 @@ test "a blank isn't asked about while another spare works" {
 
 test "a blank is asked about before a partial cut is advised" {
   tab = open_with_blanks("Upper jewel", ["NEW"])
-  tab.click("Drawing")
-  tab.type("The most that can be lapped off a hardened staff, in µm", "2")
+  set_allowance(tab, "2")
   tab.press("enter")
   tab.click("Interview")
   describe(tab, "Upper pivot diameter", "95", "Hardened")

@@ -2,7 +2,7 @@
 import test_tabs { BrowserTab, css, open_tab }
 import ./page_helpers {
   enter, fit, heading, measure, offered, open_ticket, open_with, press, recorded, redraw, row_of,
-  sign, state, sums, take_back, told,
+  sign, skip_questions, state, sums, take_back, told,
 }
 
 with test_tabs
@@ -108,7 +108,7 @@ test "the interview has the ticket's job and readings but no skip, and only a re
   expect tab.texts(css(".answered")) == ["Overall length", "3010 µm 5 µm over", "Plated", "605 µm"]
   expect tab.count(css(".transcript li button")) == 1
     and tab.is_visible("Take back the lower endstone depth")
-  while heading(tab).starts_with("Measure") { tab.click("I can't measure it") }
+  skip_questions(tab)
   expect tab.value("Job or serial number, if it has one") == "0448"
 }
 

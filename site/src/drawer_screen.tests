@@ -1,14 +1,10 @@
-import test_tabs { BrowserTab, css, open_tab }
-import ./page_helpers { describe, heading, promise_jewel, row_of, rows }
+import test_tabs { css, open_tab }
+import ./page_helpers {
+  add_spare, describe, heading, promise_jewel, remove_spare, remove_the_samples, row_of, rows,
+  submit_spare,
+}
 
 with test_tabs
-
-fn add_roller(tab: BrowserTab, tag: Str, bore: Str) {
-  tab.type("Kind of part", "Roller")
-  tab.type("Tag on its packet", tag)
-  tab.type("Roller bore", bore)
-  tab.click("Add it")
-}
 
 test "a spare that's added can save a staff that would have been scrapped" {
   tab = open_tab("/")
@@ -18,7 +14,7 @@ test "a spare that's added can save a staff that would have been scrapped" {
   tab.click("Spares")
   tab.click("Add a spare")
   tab.type("Upper jewel hole", "not for a roller")
-  add_roller(tab, "RO-3", "0.371")
+  submit_spare(tab, "Roller", "RO-3", sizes: [("Roller bore", "0.371")])
   expect row_of(tab, "RO-3")
     == "RO-3 | Roller | Roller bore 371 µm 17 µm under Roller thickness not measured | Free | Correct"
   expect tab.is_visible("14 spares to pair with, 14 free.")
@@ -35,7 +31,7 @@ test "a spare needs a tag of its own and a sensible size, and a canceled form ad
     ("ro-1", "390", "Another part in the drawer has that tag."),
     ("RO-3", "39", "Roller bore: That's nowhere near"),
   ] {
-    add_roller(tab, tag, bore)
+    submit_spare(tab, "Roller", tag, sizes: [("Roller bore", bore)])
     expect tab.has_text(css("form .danger"), reason)
   }
 
@@ -51,8 +47,7 @@ test "a promised spare shows its ticket and can't be removed, but a free one can
     == "LJ-1 | Lower jewel | Lower jewel hole 95 µm 3 µm under | Promised to ticket 1 | Correct"
   expect not tab.is_visible("Remove LJ-1")
 
-  tab.click("Remove LJ-2")
-  tab.click("Remove it")
+  remove_spare(tab, "LJ-2")
   expect row_of(tab, "LJ-2") is none and tab.is_visible("12 spares to pair with, 11 free.")
 }
 
@@ -68,11 +63,8 @@ test "a spare that's promised at another bench while its removal is being confir
 test "the samples can be removed together, apart from one that's promised" {
   tab = open_tab("/")
   promise_jewel(tab)
-  tab.click("Spares")
-  tab.click("Add a spare")
-  add_roller(tab, "Mine", "390")
-  tab.click("Remove the samples")
-  tab.click("Remove them")
+  add_spare(tab, "Roller", "Mine", sizes: [("Roller bore", "390")])
+  remove_the_samples(tab)
   expect tab.texts(css("tbody td:first-child")) == ["LJ-1", "Mine"]
   expect not tab.is_visible("Remove the samples")
 }

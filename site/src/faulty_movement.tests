@@ -5,7 +5,7 @@ import ./interview { Interview }
 import ./microns { Microns }
 import ./movement { Dimension, StaffDimension }
 import ./page_helpers {
-  describe, enter, explained, heading, measure, open_with, resume, state, sums,
+  describe, enter, explained, heading, measure, open_with, resume, skip_questions, state, sums,
 }
 import ./routes { Route }
 
@@ -146,7 +146,7 @@ test "any saved staff's verdict and ticket name just the sums that aren't shown 
   if faulty == off { return }
   size = if off == :roller_shoulder { off.low - off_by } else { off.high + off_by }
   tab = resume_with(Interview { dimension: off, size, finish }, [(faulty, faulty.high + faulty_by)])
-  while heading(tab).starts_with("Measure") { tab.click("I can't measure it") }
+  skip_questions(tab)
   is_saved = heading(tab) != "Scrap this staff"
   for is_logged in [false, true] {
     if is_logged { tab.click(css(".log-form button")) }

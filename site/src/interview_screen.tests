@@ -1,6 +1,8 @@
 import test_tabs { css, open_tab, role, wait }
 import ./interview { Interview }
-import ./page_helpers { describe, describe_thin_pivot, enter, heading, open_with, press, resume }
+import ./page_helpers {
+  describe, describe_thin_pivot, enter, heading, open_with, press, resume, set_allowance,
+}
 import ./routes { Route }
 
 with test_tabs
@@ -113,8 +115,7 @@ test "the readings at each end of a forecast lead where it said, whatever route 
   })
 
   // With so little to lap off, every route is on offer for some of these sizes.
-  tab.click("Drawing")
-  tab.type("The most that can be lapped off a hardened staff, in µm", "2")
+  set_allowance(tab, "2")
   tab.click("Interview")
   bands = tab.texts(css(".forecast strong"))
   if bands.is_empty() { return }

@@ -3,7 +3,8 @@ import ./case { Finish }
 import ./interview { Interview }
 import ./movement { Dimension, StaffDimension }
 import ./page_helpers {
-  describe, enter, heading, open_with, press, promise_jewel, resume, rows, sums,
+  describe, enter, heading, open_with, press, promise_jewel, remove_spare, resume, rows,
+  skip_questions, sums,
 }
 
 with test_tabs
@@ -27,11 +28,10 @@ test "a logged verdict becomes a ticket with its sums, and clears the bench" {
 test "a roller shoulder that's lapped part of the way up has a line for approval on its ticket" {
   // The roller clears the fork by at least the shoulder's height less 1353, and it takes 35.
   tab = open_tab("/spares")
-  tab.click("Remove PF-1")
-  tab.click("Remove it")
+  remove_spare(tab, "PF-1")
   tab.click("Interview")
   describe(tab, "Roller shoulder height", "1375", "Hardened")
-  while heading(tab).starts_with("Measure") { tab.click("I can't measure it") }
+  skip_questions(tab)
   expect heading(tab) == "Lap the roller shoulder height to 1388–1390 µm"
   expect tab.has_text(css(".explanation"), "so seek approval too.")
   tab.click("Log it")
@@ -79,7 +79,7 @@ test "any ticket warns of a reading that's off its drawing, unless a spare repla
   var interview = Interview { dimension: off, size: off.high + off_by, finish }
   interview.answers[other] = :measured(other.high + other_by)
   tab = resume(interview)
-  while heading(tab).starts_with("Measure") { tab.click("I can't measure it") }
+  skip_questions(tab)
   tab.click(css(".log-form button"))
 
   is_replaced = heading(tab).starts_with("Pair it with {other.part.label}")

@@ -2,7 +2,8 @@
 import test_tabs { BrowserTab, css, open_tab, wait }
 import ./page_helpers {
   add_spare, correct, describe, describe_thin_pivot, enter, fit, heading, is_out_of_date, open_with,
-  press, promise_jewel, redraw, row_of, state, sums, told,
+  press, promise_jewel, redraw, remove_spare, remove_the_samples, row_of, set_allowance, state,
+  sums, told,
 }
 
 with test_tabs
@@ -133,13 +134,10 @@ fn make(tab: BrowserTab, change: Change) {
     :addition => add_spare(tab, "Collet", "NEW")
     :correction => correct(tab, "UJ-1", "Upper jewel hole", "105")
     :reading => enter(tab, "102")
-    :removal => press(tab, ["Spares", "Remove PF-1", "Remove it"])
-    :no_samples => press(tab, ["Spares", "Remove the samples", "Remove them"])
+    :removal => remove_spare(tab, "PF-1")
+    :no_samples => remove_the_samples(tab)
     :limits => redraw(tab, "Upper pivot diameter 88–92 µm", "98", "102")
-    :allowance => {
-      tab.click("Drawing")
-      tab.type("The most that can be lapped off a hardened staff, in µm", "2")
-    }
+    :allowance => set_allowance(tab, "2")
     :standard_drawing => press(tab, ["Drawing", "Restore the standard", "Go back"])
   }
 }
@@ -202,7 +200,7 @@ test "a tab that's out of date can't take back a spare's reading, which the relo
   enter(tab, "102")
   expect heading(tab) == "Pair it with upper jewel UJ-2"
   add_unsaved_collet(tab)
-  press(open_tab("/spares"), ["Remove PF-1", "Remove it"])
+  remove_spare(open_tab("/spares"), "PF-1")
 
   press(tab, ["Interview", "Take back the upper jewel hole of spare UJ-2"])
   expect told(tab).contains("This tab is out of date, so nothing has been changed.")

@@ -13,6 +13,11 @@ pub fn enter(tab: BrowserTab, reading: Str) {
   tab.click("Next")
 }
 
+// Skips every measurement that's asked for, until there's a verdict.
+pub fn skip_questions(tab: BrowserTab) {
+  while heading(tab).starts_with("Measure") { tab.click("I can't measure it") }
+}
+
 pub fn describe(tab: BrowserTab, dimension: Str, size: Str, finish: Str) {
   tab.click(dimension)
   enter(tab, size)
@@ -36,6 +41,12 @@ pub fn resume(interview: Interview) -> BrowserTab {
 pub fn heading(tab: BrowserTab) -> Text { tab.texts(css("h1")).join(" | ") }
 
 pub fn explained(tab: BrowserTab) -> Text { tab.texts(css(".explanation")).join("") }
+
+// Opens a route's tab in the working, and returns its reason.
+pub fn reason_for(tab: BrowserTab, route: Str) -> Text {
+  tab.click(css("[role=tab]", text: route))
+  tab.texts(css(".reason")).join("")
+}
 
 // Each row of the sums that are showing, with its cells joined by bars.
 pub fn sums(tab: BrowserTab) -> List<Text> {
@@ -67,15 +78,8 @@ pub fn promise_jewel(tab: BrowserTab) {
 // Opens the page with no samples, and with just these spares. Their sizes are all left blank.
 pub fn open_with_blanks(kind: Str, tags: [Str]) -> BrowserTab {
   tab = open_tab("/spares")
-  tab.click("Remove the samples")
-  tab.click("Remove them")
-  for tag in tags {
-    tab.click("Add a spare")
-    tab.type("Kind of part", kind)
-    tab.type("Tag on its packet", tag)
-    tab.click("Add it")
-  }
-
+  remove_the_samples(tab)
+  for tag in tags { add_spare(tab, kind, tag) }
   tab.click("Interview")
   tab
 }
@@ -120,19 +124,32 @@ pub fn fit(tab: BrowserTab) { press(tab, ["Record the fitting", "It's fitted"]) 
 
 pub fn take_back(tab: BrowserTab) { press(tab, ["Take back", "Take it back"]) }
 
-// Changes a pair of limits on the drawing, and comes back.
+// Changes a pair of limits on Drawing. A tab that was on another screen then goes back to it.
 pub fn redraw(tab: BrowserTab, limits: Str, least: Str, most: Str) {
-  tab.click("Drawing")
+  is_elsewhere = tab.address() != "/drawing"
+  if is_elsewhere { tab.click("Drawing") }
   tab.click(limits)
   tab.type("Least, in µm", least)
   tab.type("Most, in µm", most)
-  tab.press("enter")
-  tab.back()
+  tab.click("Save")
+  if is_elsewhere { tab.back() }
+}
+
+pub const allowance_field = "The most that can be lapped off a hardened staff, in µm"
+
+// Goes to Drawing, and types the lapping allowance.
+pub fn set_allowance(tab: BrowserTab, typed: Str) {
+  if tab.address() != "/drawing" { tab.click("Drawing") }
+  tab.type(allowance_field, typed)
+}
+
+fn go_to_spares(tab: BrowserTab) {
+  if tab.address() != "/spares" { tab.click("Spares") }
 }
 
 // Goes to Spares, and saves a spare's form with one field changed.
 pub fn correct(tab: BrowserTab, tag: Str, field: Str, text: Str) {
-  if tab.address() != "/spares" { tab.click("Spares") }
+  go_to_spares(tab)
   tab.click("Correct {tag}")
   tab.type(field, text)
   tab.click("Save")
@@ -140,12 +157,27 @@ pub fn correct(tab: BrowserTab, tag: Str, field: Str, text: Str) {
 
 // Goes to Spares and adds one, with a size for each of these fields.
 pub fn add_spare(tab: BrowserTab, kind: Str, tag: Str, sizes: List<(Text, Text)> = []) {
-  if tab.address() != "/spares" { tab.click("Spares") }
+  go_to_spares(tab)
   tab.click("Add a spare")
+  submit_spare(tab, kind, tag, sizes: sizes)
+}
+
+// Fills in the form for a new spare, which is already open, and submits it.
+pub fn submit_spare(tab: BrowserTab, kind: Str, tag: Str, sizes: List<(Text, Text)> = []) {
   tab.type("Kind of part", kind)
   tab.type("Tag on its packet", tag)
   for (field, size) in sizes { tab.type(field, size) }
   tab.click("Add it")
+}
+
+pub fn remove_spare(tab: BrowserTab, tag: Str) {
+  go_to_spares(tab)
+  press(tab, ["Remove {tag}", "Remove it"])
+}
+
+pub fn remove_the_samples(tab: BrowserTab) {
+  go_to_spares(tab)
+  press(tab, ["Remove the samples", "Remove them"])
 }
 
 pub fn is_out_of_date(tab: BrowserTab) -> Bool {

@@ -1,15 +1,13 @@
 // What the verdict, the forecast and the working say about a staff's earlier tickets.
 import test_tabs { BrowserTab, css }
-import ./page_helpers { enter, explained, heading, measure, open_ticket, press, sign, sums }
+import ./page_helpers {
+  add_spare, enter, explained, heading, measure, open_ticket, press, reason_for, remove_spare,
+  set_allowance, sign, sums,
+}
 import ./reasons
 import ./rule_helpers { given, staff }
 
 const refusal = "Since approval was refused for this staff, nothing that needs it can be advised."
-
-fn reason_for(tab: BrowserTab, route: Str) -> Text {
-  tab.click(css("[role=tab]", text: route))
-  tab.texts(css(".reason")).join("")
-}
 
 fn refuse(tab: BrowserTab) {
   sign(tab, "Refused")
@@ -50,7 +48,8 @@ test "after a refusal, the working rules out As is and a pairing is advised" wit
 
 test "with no spare it's scrapped, and isn't said not to work as it is" with test_tabs {
   tab = open_ticket("Upper pivot diameter", "93", "Plated")
-  press(tab, ["Spares", "Remove UJ-2", "Remove it", "Log", "No. 1"])
+  remove_spare(tab, "UJ-2")
+  press(tab, ["Log", "No. 1"])
   refuse(tab)
   for is_logged in [false, true] {
     if is_logged { tab.click("Log it") }
@@ -78,9 +77,9 @@ test "a refusal rules out a rework while another of the staff's sizes is off" {
 
 test "the forecast leaves out what was refused, and says why" with test_tabs {
   tab = open_ticket("Upper pivot diameter", "97", "Plated", readings: ["103"])
-  press(tab, ["Spares", "Remove UJ-2", "Remove it", "Add a spare"])
-  tab.type("Tag on its packet", "NEW")
-  press(tab, ["Add it", "Log", "No. 1"])
+  remove_spare(tab, "UJ-2")
+  add_spare(tab, "Upper jewel", "NEW")
+  press(tab, ["Log", "No. 1"])
   refuse(tab)
   expect heading(tab) == "Measure the upper jewel hole of spare NEW"
   expect tab.texts(css(".forecast li")) == ["Scrap 98–101 µm", "Pair 102–104 µm"]
@@ -90,8 +89,7 @@ test "the forecast leaves out what was refused, and says why" with test_tabs {
 test "the forecast goes by what's left of the allowance, and says so" with test_tabs {
   tab = open_ticket("Upper pivot diameter", "105", "Hardened")
   measure(tab, "95")
-  tab.click("Drawing")
-  tab.type("The most that can be lapped off a hardened staff, in µm", "8")
+  set_allowance(tab, "8")
   press(tab, ["Log", "No. 1", "Decide again"])
   note = "10 µm has already been lapped off, which leaves nothing of the 8 µm allowance."
   expect tab.texts(css(".forecast li")) == ["Pair 98–99 µm", "As is 100–104 µm"]

@@ -1,7 +1,8 @@
 // Pairings in a drawer that has both samples and the workshop's own spares.
 import test_tabs { BrowserTab, css, open_tab }
 import ./page_helpers {
-  add_spare, correct, describe_thin_pivot, heading, press, promise_jewel, rows, sums,
+  add_spare, correct, describe_thin_pivot, heading, press, promise_jewel, remove_the_samples, rows,
+  sums,
 }
 
 with test_tabs
@@ -47,7 +48,7 @@ test "a sample that works still spares the question about one of the workshop's 
 test "a sample that was promised when the rest were removed is still a sample once it's free" {
   tab = open_tab("/")
   promise_jewel(tab)
-  press(tab, ["Spares", "Remove the samples", "Remove them"])
+  remove_the_samples(tab)
   expect tab.texts(css("tbody td:first-child")) == ["LJ-1"]
   expect not tab.is_visible("Remove the samples")
 

@@ -77,7 +77,7 @@ fn begin(tab: BrowserTab, step: Chore) {
 
 fn remove_a_spare(tab: BrowserTab) {
   tab.click("Spares")
-  if tab.is_visible("Remove PF-1") { press(tab, ["Remove PF-1", "Remove it"]) }
+  if tab.is_visible("Remove PF-1") { page_helpers.remove_spare(tab, "PF-1") }
 
   tab.click("Interview")
 }

@@ -1,7 +1,8 @@
 // Correcting a spare's tag and sizes.
 import test_tabs { BrowserTab, css, open_tab }
 import ./page_helpers {
-  correct, describe_thin_pivot, fit, heading, press, promise_jewel, redraw, row_of, rows, sums,
+  add_spare, correct, describe_thin_pivot, fit, heading, press, promise_jewel, redraw, remove_spare,
+  remove_the_samples, row_of, rows, submit_spare, sums,
 }
 
 with test_tabs
@@ -59,8 +60,8 @@ test "a tag can't be blank or another spare's, and one that's given up can be us
 
   tab.click("Add a spare")
   expect tab.value(tag_field) == "" and not tab.is_disabled("Kind of part")
-  tab.type(tag_field, "LJ-1")
-  tab.click("Add it")
+  expect tab.value("Kind of part") == "upper_jewel"
+  submit_spare(tab, "Upper jewel", "LJ-1")
   expect row_of(tab, "Z-9")
     == "Z-9 | Lower jewel | Lower jewel hole 95 µm 3 µm under | Free | Correct"
   expect row_of(tab, "LJ-1")
@@ -115,7 +116,7 @@ test "a form is rejected if another tab has changed its spare, but not if it has
 test "a form is rejected if another tab has removed its spare, which doesn't come back" {
   (first, second) = (open_tab("/spares"), open_tab("/spares"))
   second.click("Correct UJ-2")
-  press(first, ["Remove UJ-2", "Remove it"])
+  remove_spare(first, "UJ-2")
   second.type("Upper jewel hole", "109")
   second.click("Save")
   expect problem(second) == "That spare has left the drawer in the meantime."
@@ -158,26 +159,22 @@ test "a correction that can't be saved is rejected, and can be tried again" {
   expect row_of(open_tab("/spares"), "Z-9") is not none
 }
 
-fn remove_samples(tab: BrowserTab) -> List<Text> {
-  press(tab, ["Spares", "Remove the samples", "Remove them"])
+fn tags_without_samples(tab: BrowserTab) -> List<Text> {
+  remove_the_samples(tab)
   expect not tab.is_visible("Remove the samples")
   tab.texts(css("tbody td:first-child"))
 }
 
 test "a corrected sample keeps its place among equals, and is the workshop's own" {
   tab = open_tab("/spares")
-  tab.click("Add a spare")
-  tab.type("Kind of part", "Lower jewel")
-  tab.type(tag_field, "A-1")
-  tab.type("Lower jewel hole", "95")
-  tab.click("Add it")
+  add_spare(tab, "Lower jewel", "A-1", sizes: [("Lower jewel hole", "95")])
   correct(tab, "LJ-1", tag_field, "Z-9")
   describe_thin_pivot(tab)
   expect heading(tab) == "Pair it with lower jewel Z-9"
 
   press(tab, ["Spares", "Correct UJ-1", "Save"])
   expect tab.count(css("dialog")) == 0
-  expect remove_samples(tab) == ["A-1", "Z-9"]
+  expect tags_without_samples(tab) == ["A-1", "Z-9"]
 }
 
 test "a sample that's changed back is still the workshop's own, and one that's only retyped isn't" {
@@ -188,7 +185,7 @@ test "a sample that's changed back is still the workshop's own, and one that's o
   correct(tab, "UJ-1", "Upper jewel hole", "0.094")
   correct(tab, "BW-1", tag_field, " BW-1 ")
   tab.reload()
-  expect remove_samples(tab) == ["LJ-1", "lj-2", "PF-1"]
+  expect tags_without_samples(tab) == ["LJ-1", "lj-2", "PF-1"]
 }
 
 test "a row has room for both its buttons, and the form for the widest tag" {

@@ -1,8 +1,8 @@
 // Tickets that are followed from their verdict to the finished staff.
 import test_tabs { BrowserTab, css, open_tab, wait }
 import ./page_helpers {
-  describe, enter, explained, fit, heading, measure, offered, open_ticket, press, recorded, sign,
-  state, sums, take_back, told,
+  add_spare, describe, enter, explained, fit, heading, measure, offered, open_ticket, press,
+  recorded, sign, state, sums, take_back, told,
 }
 
 with test_tabs
@@ -212,11 +212,7 @@ test "a fitting takes a yes, and its spare is then never offered or mentioned ag
 test "a fitted spare's tag can go on another, which is free for the next staff" {
   tab = open_pairing()
   fit(tab)
-  press(tab, ["Spares", "Add a spare"])
-  tab.type("Kind of part", "Lower jewel")
-  tab.type("Tag on its packet", "LJ-1")
-  tab.type("Lower jewel hole", "94")
-  tab.click("Add it")
+  add_spare(tab, "Lower jewel", "LJ-1", sizes: [("Lower jewel hole", "94")])
 
   next = open_pairing()
   expect next.address() == "/log/2" and sums(next)[0] == "Lower jewel hole LJ-1 | +94 | +94"

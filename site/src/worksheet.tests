@@ -1,12 +1,9 @@
-import test_tabs { BrowserTab, css, open_tab }
-import ./page_helpers { describe, enter, heading, open_with, press, sums }
+import test_tabs { css, open_tab }
+import ./page_helpers {
+  describe, enter, heading, open_with, reason_for, remove_the_samples, set_allowance, sums,
+}
 
 with test_tabs
-
-fn reason_for(tab: BrowserTab, route: Str) -> Text {
-  tab.click(css("[role=tab]", text: route))
-  tab.texts(css(".reason")).join("")
-}
 
 test "both chains that share the length are added up, and tighten with each reading" {
   tab = open_with("Overall length", "3018", "Plated")
@@ -102,7 +99,7 @@ test "a route that already works can be taken instead of measuring, until it sto
 
 test "the forecast allows for a route that was chosen before a reading was taken back" {
   tab = open_tab("/drawing")
-  tab.type("The most that can be lapped off a hardened staff, in µm", "2")
+  set_allowance(tab, "2")
   tab.click("Interview")
   describe(tab, "Upper pivot diameter", "97", "Hardened")
   enter(tab, "103")
@@ -130,7 +127,8 @@ test "a scrap verdict doesn't rule out the cuts that it never tried" {
 
 test "with an empty drawer, a pivot that's far too thin is scrapped with no question" {
   tab = open_tab("/spares")
-  press(tab, ["Remove the samples", "Remove them", "Interview"])
+  remove_the_samples(tab)
+  tab.click("Interview")
   describe(tab, "Lower pivot diameter", "79", "Hardened")
   expect heading(tab) == "Scrap this staff"
   expect reason_for(tab, "Rework ruled out")
