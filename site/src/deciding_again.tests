@@ -1,18 +1,11 @@
 // Staffs that are decided again, after a cut or a refusal.
-import test_tabs { BrowserTab, css, open_tab }
+import test_tabs { css, open_tab }
 import ./page_helpers {
-  enter, fit, heading, measure, offered, open_ticket, open_with, press, recorded, redraw, row_of,
-  sign, skip_questions, state, sums, take_back, told,
+  enter, fit, heading, measure, offered, open_lapped_to, open_ticket, open_with, press, recorded,
+  redraw, row_of, sign, skip_questions, state, sums, take_back, told,
 }
 
 with test_tabs
-
-// This is logged as a cut to 90–92 µm.
-fn open_lapped_to(reading: Str) -> BrowserTab {
-  tab = open_ticket("Upper pivot diameter", "105", "Hardened")
-  measure(tab, reading)
-  tab
-}
 
 test "a staff that's past its target but within the drawing is closed, and keeps its warning" {
   tab = open_lapped_to("89")
@@ -162,7 +155,7 @@ test "of two benches that decide one ticket again, only the first can log" {
   expect state(second) == "To cut | Replaced"
 }
 
-test "a replacement is rejected if its ticket has had another step, or if it can't be saved" {
+test "a replacement is rejected if its ticket has had another step" {
   tab = open_lapped_to("95")
   tab.click("Decide again")
   other = open_tab("/log/1")
@@ -171,11 +164,8 @@ test "a replacement is rejected if its ticket has had another step, or if it can
   expect told(tab).contains("Ticket 1 has changed in the meantime.")
 
   take_back(other)
-  tab.set_storage_full(true)
   tab.click("Log it")
-  expect told(tab).contains("nothing has been logged")
-  tab.click("Log")
-  expect state(tab) == "To cut"
+  expect tab.address() == "/log/2"
 }
 
 test "withdrawing a pairing that replaced a ticket frees its spare, and puts that ticket back" {

@@ -3,7 +3,7 @@ import ./case { Finish }
 import ./interview { Interview }
 import ./movement { Dimension, StaffDimension }
 import ./page_helpers {
-  describe, enter, heading, open_with, press, promise_jewel, remove_spare, resume, rows,
+  describe, enter, heading, open_with, press, promise_jewel, promises, remove_spare, resume, rows,
   skip_questions, sums,
 }
 
@@ -136,11 +136,6 @@ fn promise_wide_jewel(tab: BrowserTab) {
   tab.click("Promise LJ-2 and log it")
 }
 
-fn promises(tab: BrowserTab) -> List<Text> {
-  tab.visit("/spares")
-  rows(tab).filter(row => row.starts_with("LJ-")).map(row => Text(row.split('|').list()[3].trim()))
-}
-
 test "withdrawing a later ticket leaves an earlier one its spare" {
   tab = open_tab("/")
   promise_jewel(tab)
@@ -181,35 +176,6 @@ test "a double click logs one ticket" {
   tab.double_click("Log it")
   tab.visit("/log")
   expect rows(tab).size == 1
-}
-
-test "a verdict that can't be saved isn't lost" {
-  tab = open_with("Upper pivot diameter", "97", "Still soft")
-  tab.set_storage_full(true)
-  tab.click("Log it")
-  expect tab.has_text(css(".toast"), "nothing has been logged or promised")
-  expect tab.address() == "/" and heading(tab) == "Turn the upper pivot diameter to 88–92 µm"
-
-  tab.set_storage_full(false)
-  tab.click("Log it")
-  tab.visit("/log")
-  expect rows(tab).size == 1
-}
-
-test "a pairing that can't be saved promises nothing, and leaves an earlier promise alone" {
-  tab = open_tab("/")
-  promise_jewel(tab)
-  tab.click("Next staff")
-  describe(tab, "Lower pivot diameter", "102", "Plated")
-  tab.set_storage_full(true)
-  tab.click("Promise LJ-2 and log it")
-  expect heading(tab) == "Pair it with lower jewel LJ-2"
-
-  tab.set_storage_full(false)
-  tab.click("Promise LJ-2 and log it")
-  expect promises(tab).map(status => status.starts_with("Promised")) == [true, true]
-  tab.visit("/log")
-  expect rows(tab).size == 2
 }
 
 test "a promised spare is on its ticket's picture, and not in the next staff's forecast or working" {

@@ -165,7 +165,7 @@ pub fn add_spare(tab: BrowserTab, kind: Str, tag: Str, sizes: List<(Text, Text)>
 // Fills in the form for a new spare, which is already open, and submits it.
 pub fn submit_spare(tab: BrowserTab, kind: Str, tag: Str, sizes: List<(Text, Text)> = []) {
   tab.type("Kind of part", kind)
-  tab.type("Tag on its packet", tag)
+  tab.type(tag_field, tag)
   for (field, size) in sizes { tab.type(field, size) }
   tab.click("Add it")
 }
@@ -182,4 +182,33 @@ pub fn remove_the_samples(tab: BrowserTab) {
 
 pub fn is_out_of_date(tab: BrowserTab) -> Bool {
   heading(tab) == "This tab is out of date, and has to be reloaded"
+}
+
+// Opens the ticket that promises LJ-1 to the thin pivot.
+pub fn open_pairing() -> BrowserTab {
+  open_ticket("Lower pivot diameter", "83", "Hardened", readings: ["103"])
+}
+
+// The tags of those in the drawer.
+pub fn lower_jewels(tab: BrowserTab) -> List<Text> {
+  tab.click("Spares")
+  tab.texts(css("tbody td:first-child")).filter(tag => tag.starts_with("LJ-"))
+}
+
+// The status that Spares gives each lower jewel.
+pub fn promises(tab: BrowserTab) -> List<Text> {
+  tab.visit("/spares")
+  rows(tab).filter(row => row.starts_with("LJ-")).map(row => Text(row.split('|').list()[3].trim()))
+}
+
+pub const tag_field = "Tag on its packet"
+
+// Why the form that's open was rejected.
+pub fn problem(tab: BrowserTab) -> Text { tab.texts(css("form .danger")).join(" | ") }
+
+// This is logged as a cut to 90–92 µm.
+pub fn open_lapped_to(reading: Str) -> BrowserTab {
+  tab = open_ticket("Upper pivot diameter", "105", "Hardened")
+  measure(tab, reading)
+  tab
 }

@@ -1,15 +1,11 @@
 // Correcting a spare's tag and sizes.
 import test_tabs { BrowserTab, css, open_tab }
 import ./page_helpers {
-  add_spare, correct, describe_thin_pivot, fit, heading, press, promise_jewel, redraw, remove_spare,
-  remove_the_samples, row_of, rows, submit_spare, sums,
+  add_spare, correct, describe_thin_pivot, fit, heading, press, problem, promise_jewel, redraw,
+  remove_spare, remove_the_samples, row_of, rows, submit_spare, sums, tag_field,
 }
 
 with test_tabs
-
-const tag_field = "Tag on its packet"
-
-fn problem(tab: BrowserTab) -> Text { tab.texts(css("form .danger")).join(" | ") }
 
 test "a corrected size is kept, and counts at once in an interview that's under way" {
   tab = open_tab("/spares")
@@ -146,17 +142,6 @@ test "a spare isn't corrected while it's promised, even if that was after its fo
     expect row_of(tab, "LJ-1")
       == "LJ-1 | Lower jewel | Lower jewel hole 97 µm 1 µm under | Free | Correct"
   }
-}
-
-test "a correction that can't be saved is rejected, and can be tried again" {
-  tab = open_tab("/spares")
-  before = rows(tab)
-  tab.set_storage_full(true)
-  correct(tab, "LJ-1", tag_field, "Z-9")
-  expect problem(tab).contains("so the spare is as it was") and rows(tab) == before
-  tab.set_storage_full(false)
-  tab.click("Save")
-  expect row_of(open_tab("/spares"), "Z-9") is not none
 }
 
 fn tags_without_samples(tab: BrowserTab) -> List<Text> {

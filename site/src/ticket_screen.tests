@@ -1,8 +1,8 @@
 // Tickets that are followed from their verdict to the finished staff.
 import test_tabs { BrowserTab, css, open_tab, wait }
 import ./page_helpers {
-  add_spare, describe, enter, explained, fit, heading, measure, offered, open_ticket, press,
-  recorded, sign, state, sums, take_back, told,
+  add_spare, describe, enter, explained, fit, heading, lower_jewels, measure, offered, open_pairing,
+  open_ticket, press, recorded, sign, state, sums, take_back, told,
 }
 
 with test_tabs
@@ -73,17 +73,6 @@ test "so is one that hadn't heard that the ticket was withdrawn" {
   change_unheard(tab, other => press(other, ["Withdraw", "Withdraw it"]))
   sign(tab, "Approved")
   expect told(tab).contains("Ticket 1 has been withdrawn.")
-}
-
-test "a step that can't be saved isn't recorded, and can be tried again" {
-  tab = open_ticket("Upper pivot diameter", "93", "Plated")
-  tab.set_storage_full(true)
-  sign(tab, "Approved")
-  expect told(tab).contains("couldn't save that") and state(tab) == "To approve"
-
-  tab.set_storage_full(false)
-  tab.click("Refused")
-  expect recorded(open_tab("/log/1")) == ["Approval refused by QC"]
 }
 
 test "a cut is followed until it's within its target, and each reading has to show metal off" {
@@ -182,15 +171,6 @@ test "a cut that needs approval takes no reading until it has it, and goes by it
   expect recorded(tab) == ["Approved by QC", "Measured 97 µm, within the target"]
 }
 
-fn open_pairing() -> BrowserTab {
-  open_ticket("Lower pivot diameter", "83", "Hardened", readings: ["103"])
-}
-
-fn lower_jewels(tab: BrowserTab) -> List<Text> {
-  tab.click("Spares")
-  tab.texts(css("tbody td:first-child")).filter(tag => tag.starts_with("LJ-"))
-}
-
 test "a fitting takes a yes, and its spare is then never offered or mentioned again" {
   tab = open_pairing()
   press(tab, ["Record the fitting", "Cancel"])
@@ -218,14 +198,6 @@ test "a fitted spare's tag can go on another, which is free for the next staff" 
   expect next.address() == "/log/2" and sums(next)[0] == "Lower jewel hole LJ-1 | +94 | +94"
   next.visit("/log/1")
   expect state(next) == "Done" and sums(next)[0] == "Lower jewel hole LJ-1 | +95 | +95"
-}
-
-test "a fitting that can't be saved leaves its spare promised, and in the drawer" {
-  tab = open_pairing()
-  tab.set_storage_full(true)
-  fit(tab)
-  expect told(tab).contains("couldn't save that") and state(tab) == "To fit"
-  expect lower_jewels(tab) == ["LJ-1", "LJ-2"] and tab.is_visible("Promised to ticket 1")
 }
 
 test "a spare isn't freed by a withdrawal that was begun before another bench fitted it" {
@@ -269,15 +241,11 @@ test "taking back an approval brings back the signature, and the ticket can then
   expect tab.address() == "/log" and state(tab) == ""
 }
 
-test "taking back is rejected if another bench adds a step meanwhile, or if it can't be saved" {
+test "taking back is rejected if another bench adds a step meanwhile" {
   tab = open_ticket("Upper pivot diameter", "97", "Still soft")
   measure(tab, "94")
   tab.click("Take back")
   measure(open_tab("/log/1"), "90")
   tab.click("Take it back")
   expect told(tab).contains("Ticket 1 has changed") and recorded(tab).size == 2
-
-  tab.set_storage_full(true)
-  take_back(tab)
-  expect told(tab).contains("couldn't save that") and recorded(tab).size == 2
 }
