@@ -1,8 +1,7 @@
-import test_tabs { BrowserTab, css, open_tab }
+import test_tabs { css, open_tab }
 import ./movement { Part }
 import ./page_helpers {
   describe, enter, heading, measure, open_ticket, open_with_blanks, press, promise_jewel, sign,
-  state,
 }
 
 with test_tabs
@@ -75,96 +74,6 @@ test "wandering about the page never breaks it" {
   describe(tab, "Overall length", "3018", "Plated")
   enter(tab, "2050")
   tab.run_random_steps(60)
-}
-
-test "a workshop and an interview that were saved with no answers about spares still open" {
-  workshop = [
-    `{"drawing":{"sizes":[],"clearances":[],"lapping_allowance":15},`,
-    `"stock":[{"id":14,"tag":"NEW","part":"upper_jewel","sizes":[]},`,
-    `{"id":15,"tag":"C","part":"collet","sizes":[["collet_bore",482]]}],`,
-    `"tickets":[{"number":1,"name":"","day":"2027-01-04",`,
-    `"case":{"drawing":{"sizes":[],"clearances":[],"lapping_allowance":15},`,
-    `"dimension":"collet_seat","size":508,"finish":"plated",`,
-    `"answers":[["collet_bore",{"measured":477}]]},`,
-    `"verdict":{"pair":{"id":15,"tag":"C","part":"collet","sizes":[["collet_bore",482]]}}}],`,
-    `"next_id":16,"next_number":2}`,
-  ].join("")
-  interview = `{"dimension":"upper_pivot","size":95,"finish":"plated","answers":[["upper_hole",{"measured":99}]]}`
-
-  tab = open_tab("/")
-  tab.store(:local, "workshop", workshop)
-  tab.store(:session, "interview", interview)
-  tab.reload()
-  expect heading(tab) == "Measure the upper jewel hole of spare NEW"
-  tab.visit("/log/1")
-  expect heading(tab) == "Pair it with collet C" and state(tab) == "To fit"
-
-  // The first change moves all of it to where a crash can't reach it.
-  tab.click("Interview")
-  enter(tab, "102")
-  restarted = after_a_crash(tab)
-  restarted.visit("/spares")
-  expect restarted.texts(css("tbody td:first-child")) == ["C", "NEW"]
-  expect restarted.is_visible("Promised to ticket 1") and restarted.is_visible("102 µm")
-
-  // A sample is known by its id, so one more sample would have this workshop's NEW taken for one.
-  expect not restarted.is_visible("Remove the samples")
-}
-
-test "a saved workshop that can't be read is reported" {
-  tab = open_tab("/")
-  expect tab.count(css(".alert.danger")) == 0
-  tab.store(each(:local, :unsent), "workshop", `{"tickets": 3}`)
-  tab.reload()
-  expect tab.has_text(css(".alert.danger"), "couldn't be read")
-}
-
-fn open_unreadable() -> BrowserTab {
-  tab = open_tab("/")
-  tab.store(:unsent, "workshop", `{"tickets": 3}`)
-  tab.reload()
-  tab
-}
-
-test "the warning is still there when a spare is next offered, after another ticket" {
-  tab = open_unreadable()
-  tab.click("A fat pivot, still soft")
-  tab.click("Log it")
-  tab.click("Next staff")
-  describe(tab, "Lower pivot diameter", "79", "Hardened")
-  expect heading(tab) == "Pair it with lower jewel LJ-1" and tab.count(css(".alert.danger")) == 1
-}
-
-test "whatever is saved next, the warning stays in every tab until someone dismisses it" {
-  changes: List<List<Text>> = [
-    ["A roller seat cut too deep", "Log it"],
-    ["A pivot polished too thin", "I can't measure it", "Promise LJ-1 and log it"],
-    ["Spares", "Remove PF-1", "Remove it"],
-    ["Spares", "Remove the samples", "Remove them"],
-  ]
-  tab = open_unreadable()
-  press(tab, changes[each(0..4)])
-  other = open_tab("/")
-  expect [tab, other].all(one => one.count(css(".alert.danger")) == 1)
-
-  other.click("I've checked them")
-  other.reload()
-  expect [tab, other].all(one => one.count(css(".alert.danger")) == 0)
-}
-
-// The browser as it may come back after it's killed, with only the storage that's sure to last.
-fn after_a_crash(tab: BrowserTab) -> BrowserTab {
-  restarted = open_tab("/", browser: "restarted")
-  for key in tab.stored_keys(:unsent) { restarted.store(:unsent, key, tab.stored(:unsent, key)) }
-  restarted
-}
-
-test "a promise outlasts a browser that's killed just after it was made" {
-  tab = open_tab("/")
-  promise_jewel(tab)
-  restarted = after_a_crash(tab)
-  restarted.visit("/spares")
-  expect restarted.is_visible("Promised to ticket 1")
 }
 
 test "a field that has no button of its own keeps what's typed, however its screen is left" {

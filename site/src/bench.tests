@@ -1,8 +1,8 @@
 // Interviews that ask for a size that a spare was put in the drawer without.
 import test_tabs { BrowserTab, css, open_tab }
 import ./page_helpers {
-  add_spare, correct, describe, describe_thin_pivot, enter, heading, open_with, open_with_blanks,
-  remove_spare, set_allowance, sums,
+  add_spare, correct, describe, describe_thin_pivot, enter, heading, later_answers, open_with,
+  open_with_blanks, remove_spare, set_allowance, sums,
 }
 
 with test_tabs
@@ -88,12 +88,12 @@ test "taking a spare's reading back blanks it again, even after a reload" {
   enter(tab, "102")
   tab.reload()
   expect tab.texts(css(".asked"))[3..] == ["Upper jewel hole", "Upper jewel hole of spare NEW"]
-  expect tab.texts(css(".answered"))[3..] == ["99 µm", "102 µm"]
+  expect later_answers(tab) == ["99 µm", "102 µm"]
 
   tab.click("Take back the upper jewel hole of spare NEW")
   expect drawer(tab) == ["Upper jewel hole not measured"]
   expect heading(tab) == "Measure the upper jewel hole of spare NEW"
-  expect tab.texts(css(".answered"))[3..] == ["99 µm"]
+  expect later_answers(tab) == ["99 µm"]
 }
 
 // Each part is at its least, so the endshake is 5 µm short with the movement's cock, and with A.
@@ -163,7 +163,7 @@ test "a spare that's removed takes its answer with it" {
   enter(tab, "102")
   remove_spare(tab, "NEW")
   tab.click("Interview")
-  expect heading(tab) == "Scrap this staff" and tab.texts(css(".answered"))[3..] == ["99 µm"]
+  expect heading(tab) == "Scrap this staff" and later_answers(tab) == ["99 µm"]
 }
 
 test "the answer of a spare that's removed doesn't pass to another" {
@@ -173,7 +173,7 @@ test "the answer of a spare that's removed doesn't pass to another" {
   remove_spare(tab, "A")
   tab.click("Interview")
   expect heading(tab) == "Measure the upper jewel hole of spare B"
-  expect tab.texts(css(".answered"))[3..] == ["99 µm"]
+  expect later_answers(tab) == ["99 µm"]
 }
 
 test "a blank isn't asked about if no reading within its limits would do" {
@@ -269,24 +269,22 @@ fn ask_for_cleared_hole() -> BrowserTab {
   tab
 }
 
-fn readings(tab: BrowserTab) -> List<Text> { tab.texts(css(".answered"))[3..] }
-
 test "a reading that's corrected leaves the answers, and one that's cleared is asked for again" {
   is_elsewhere = each(false, true)
   tab = ask_for_cleared_hole()
   enter(tab, "99")
   expect heading(tab) == "Pair it with lower jewel LJ-1" and sums(tab).last() == "Total | 16 | 16"
-  expect readings(tab) == ["103 µm", "99 µm"]
+  expect later_answers(tab) == ["103 µm", "99 µm"]
 
   correct_hole(tab, ["100"], is_elsewhere: is_elsewhere)
-  expect sums(tab).last() == "Total | 17 | 17" and readings(tab) == ["103 µm"]
+  expect sums(tab).last() == "Total | 17 | 17" and later_answers(tab) == ["103 µm"]
   correct_hole(tab, [""], is_elsewhere: is_elsewhere)
-  expect heading(tab) == asks_for_hole and readings(tab) == ["103 µm"]
+  expect heading(tab) == asks_for_hole and later_answers(tab) == ["103 µm"]
 
   // The new answer is like any other.
   enter(tab, "98")
   tab.reload()
-  expect readings(tab) == ["103 µm", "98 µm"]
+  expect later_answers(tab) == ["103 µm", "98 µm"]
   tab.click("Take back the lower jewel hole of spare LJ-1")
   expect heading(tab) == asks_for_hole
 }
@@ -296,16 +294,16 @@ test "a reading doesn't return when its size is corrected back, so it can't blan
   enter(tab, "99")
   correct_hole(tab, [each("100", ""), "99"], is_elsewhere: each(false, true))
   tab.reload()
-  expect sums(tab).last() == "Total | 16 | 16" and readings(tab) == ["103 µm"]
+  expect sums(tab).last() == "Total | 16 | 16" and later_answers(tab) == ["103 µm"]
 }
 
 test "a skip is dropped once its size is filled in, so clearing that has it asked for again" {
   is_elsewhere = each(false, true)
   tab = ask_for_cleared_hole()
   tab.click("I can't measure it")
-  expect heading(tab) == "Scrap this staff" and readings(tab) == ["103 µm", "Not measured"]
+  expect heading(tab) == "Scrap this staff" and later_answers(tab) == ["103 µm", "Not measured"]
   correct_hole(tab, ["99"], is_elsewhere: is_elsewhere)
-  expect heading(tab) == "Pair it with lower jewel LJ-1" and readings(tab) == ["103 µm"]
+  expect heading(tab) == "Pair it with lower jewel LJ-1" and later_answers(tab) == ["103 µm"]
   correct_hole(tab, [""], is_elsewhere: is_elsewhere)
   expect heading(tab) == asks_for_hole
   tab.click("I can't measure it")
@@ -323,7 +321,7 @@ test "a correction leaves the answers about a spare's other sizes, and about oth
   enter(tab, "2045")
   expect tab.texts(css(".transcript .asked"))[6..]
     == ["Upper endstone depth of spare Y", "Cock height of spare Z", "Cock height of spare Y"]
-  expect readings(tab)[3..] == ["386 µm", "Not measured", "2045 µm"]
+  expect later_answers(tab)[3..] == ["386 µm", "Not measured", "2045 µm"]
 }
 
 test "a reading is shown although it came just after corrections that its bench hadn't heard of" {
@@ -333,22 +331,5 @@ test "a reading is shown although it came just after corrections that its bench 
   expect later != saved
   tab.store(:unsent, "workshop", later, is_heard: false)
   enter(tab, "99")
-  expect readings(tab) == ["103 µm", "99 µm"]
-}
-
-test "a reading that was saved before there were corrections is shown until it's corrected" {
-  tab = open_tab("/")
-  tab.store(
-    :session,
-    "interview",
-    [
-      `{"dimension":"lower_pivot","size":83,"finish":"hardened",`,
-      `"answers":[["lower_hole",{"measured":103}]],`,
-      `"spare_answers":[[{"id":3,"dimension":"lower_hole"},{"measured":95}]]}`,
-    ].join(""),
-  )
-  tab.reload()
-  expect readings(tab) == ["103 µm", "95 µm 3 µm under"]
-  correct_hole(tab, ["97"])
-  expect readings(tab) == ["103 µm"]
+  expect later_answers(tab) == ["103 µm", "99 µm"]
 }

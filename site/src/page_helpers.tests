@@ -212,3 +212,6 @@ pub fn open_lapped_to(reading: Str) -> BrowserTab {
   measure(tab, reading)
   tab
 }
+
+// The answers that come after the dimension, the size and the finish.
+pub fn later_answers(tab: BrowserTab) -> List<Text> { tab.texts(css(".answered"))[3..] }

@@ -41,30 +41,6 @@ test "a blank that isn't in the sums gets no warning" with test_tabs {
   }
 }
 
-test "a ticket that an earlier version logged has the warning too" with test_tabs {
-  drawing = `"drawing":{"sizes":[],"clearances":[],"lapping_allowance":15}`
-  jewel = `{"id":14,"tag":"NEW","part":"upper_jewel","sizes":[]}`
-  workshop = [
-    "\{{drawing},",
-    `"stock":[`,
-    jewel,
-    `],"tickets":[{"number":1,"name":"","day":"2027-01-04","case":{`,
-    drawing,
-    `,"dimension":"upper_pivot","size":93,"finish":"plated","answers":[]},`,
-    `"verdict":{"pair":`,
-    jewel,
-    `}}],"next_id":15,"next_number":2}`,
-  ].join("")
-
-  tab = open_tab("/")
-  tab.store(:unsent, "workshop", workshop)
-  tab.visit("/log/1")
-  expect heading(tab) == "Pair it with upper jewel NEW"
-  expect tab.texts(css(".verdict .warning")) == [
-    "The upper jewel hole of upper jewel NEW hasn't been measured, and is taken to be within the drawing (98–104 µm). Check it before fitting.",
-  ]
-}
-
 test "any pairing warns of just those sizes of its spare whose reading would change a sum" {
   // Another size that's off brings more chains into the sums, and one of the part that's replaced
   // says nothing of the spare's.

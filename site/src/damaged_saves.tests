@@ -1,7 +1,7 @@
-// A saved workshop that has been damaged.
+// A saved workshop that can't be read, and the warning that it was lost.
 import json
 import test_tabs { BrowserTab, css, open_tab }
-import ./page_helpers { describe, promise_jewel, redraw }
+import ./page_helpers { describe, heading, press, promise_jewel, redraw }
 
 with test_tabs
 
@@ -46,4 +46,45 @@ test "wherever a save is cut short, every screen's warning names each thing that
     tab.visit(address)
     expect names.filter(name => not warning(tab).contains(name)) == []
   }
+}
+
+test "a saved workshop that can't be read is reported" {
+  tab = open_tab("/")
+  expect tab.count(css(".alert.danger")) == 0
+  tab.store(each(:local, :unsent), "workshop", `{"tickets": 3}`)
+  tab.reload()
+  expect tab.has_text(css(".alert.danger"), "couldn't be read")
+}
+
+fn open_unreadable() -> BrowserTab {
+  tab = open_tab("/")
+  tab.store(:unsent, "workshop", `{"tickets": 3}`)
+  tab.reload()
+  tab
+}
+
+test "the warning is still there when a spare is next offered, after another ticket" {
+  tab = open_unreadable()
+  tab.click("A fat pivot, still soft")
+  tab.click("Log it")
+  tab.click("Next staff")
+  describe(tab, "Lower pivot diameter", "79", "Hardened")
+  expect heading(tab) == "Pair it with lower jewel LJ-1" and tab.count(css(".alert.danger")) == 1
+}
+
+test "whatever is saved next, the warning stays in every tab until someone dismisses it" {
+  changes: List<List<Text>> = [
+    ["A roller seat cut too deep", "Log it"],
+    ["A pivot polished too thin", "I can't measure it", "Promise LJ-1 and log it"],
+    ["Spares", "Remove PF-1", "Remove it"],
+    ["Spares", "Remove the samples", "Remove them"],
+  ]
+  tab = open_unreadable()
+  press(tab, changes[each(0..4)])
+  other = open_tab("/")
+  expect [tab, other].all(one => one.count(css(".alert.danger")) == 1)
+
+  other.click("I've checked them")
+  other.reload()
+  expect [tab, other].all(one => one.count(css(".alert.danger")) == 0)
 }
