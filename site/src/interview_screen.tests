@@ -1,8 +1,6 @@
-import test_tabs { css, open_tab, role, wait }
+import test_tabs { css, open_tab }
 import ./interview { Interview }
-import ./page_helpers {
-  describe, describe_thin_pivot, enter, heading, open_with, press, resume, set_allowance,
-}
+import ./page_helpers { describe, enter, heading, open_with, resume, set_allowance }
 import ./routes { Route }
 
 with test_tabs
@@ -164,33 +162,4 @@ test "a mating part that's outside its own drawing is pointed out, unless it's b
   expect heading(paired) == "Pair it with lower jewel LJ-1"
   expect paired.texts(css(".verdict .warning")) is [only]
     and only.starts_with("Lower jewel LJ-1 is made up.")
-}
-
-test "the cross beside an answer says what it does when it has the focus" {
-  tab = open_with("Lower pivot diameter", "83", "Hardened")
-  for _ in 0..2 { tab.press("shift+tab") }
-  wait(1s)
-  expect tab.texts(role(:tooltip)) == ["Take back the finish"]
-}
-
-test "the first screen shows the answers and the job that are still held, until you start over" {
-  tab = open_tab("/")
-  describe_thin_pivot(tab)
-  tab.type("Job or serial number, if it has one", "J7")
-  tab.click("Take back the dimension")
-  if each(false, true) { tab.reload() }
-  expect tab.is_visible("Which dimension is off?") and tab.is_visible("Start over")
-  expect tab.texts(css(".transcript .asked")) == ["Finish", "Lower jewel hole", "Job"]
-  expect tab.texts(css(".answered")) == ["Hardened", "103 µm", "J7"]
-
-  tab.click("Lower pivot diameter")
-  enter(tab, "83")
-  expect heading(tab) == "Pair it with lower jewel LJ-1"
-  expect tab.value("Job or serial number, if it has one") == "J7"
-
-  press(tab, ["Take back the dimension", "Start over"])
-  expect tab.screen() == open_tab("/").screen() and not tab.is_visible("Start over")
-  describe(tab, "Upper pivot diameter", "105", "Plated")
-  expect heading(tab) == "Scrap this staff"
-  expect tab.value("Job or serial number, if it has one") == ""
 }

@@ -215,3 +215,13 @@ pub fn open_lapped_to(reading: Str) -> BrowserTab {
 
 // The answers that come after the dimension, the size and the finish.
 pub fn later_answers(tab: BrowserTab) -> List<Text> { tab.texts(css(".answered"))[3..] }
+
+// Each part is at its least, so the endshake is 5 µm short with the movement's cock, and with A.
+pub fn answer_about_two_cocks() -> BrowserTab {
+  tab = open_with_blanks("Balance cock", ["A", "B"])
+  describe(tab, "Overall length", "3010", "Plated")
+  for reading in ["2044", "595", "386", "2044", "386"] { enter(tab, reading) }
+  expect heading(tab) == "Measure the cock height of spare B"
+  tab.click("I can't measure it")
+  tab
+}

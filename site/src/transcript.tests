@@ -1,8 +1,10 @@
-// What an interview shows of its answers, at every stage.
-import test_tabs { css, open_tab }
+// What an interview shows of its answers at every stage, and taking them back.
+import test_tabs { css, open_tab, role, wait }
 import ./case { SpareSize }
 import ./interview { Interview }
-import ./page_helpers { resume }
+import ./page_helpers {
+  answer_about_two_cocks, describe, describe_thin_pivot, enter, heading, open_with, press, resume,
+}
 
 with test_tabs
 
@@ -89,3 +91,50 @@ test "the job can be taken back by itself, and one that's only spaces isn't held
 }
 
 test "every answer is shown when there's one of each" { expect_all_shown(each(0..=3), Held.all) }
+
+test "the first screen shows the answers and the job that are still held, until you start over" {
+  tab = open_tab("/")
+  describe_thin_pivot(tab)
+  tab.type("Job or serial number, if it has one", "J7")
+  tab.click("Take back the dimension")
+  if each(false, true) { tab.reload() }
+  expect tab.is_visible("Which dimension is off?") and tab.is_visible("Start over")
+  expect tab.texts(css(".transcript .asked")) == ["Finish", "Lower jewel hole", "Job"]
+  expect tab.texts(css(".answered")) == ["Hardened", "103 µm", "J7"]
+
+  tab.click("Lower pivot diameter")
+  enter(tab, "83")
+  expect heading(tab) == "Pair it with lower jewel LJ-1"
+  expect tab.value("Job or serial number, if it has one") == "J7"
+
+  press(tab, ["Take back the dimension", "Start over"])
+  expect tab.screen() == open_tab("/").screen() and not tab.is_visible("Start over")
+  describe(tab, "Upper pivot diameter", "105", "Plated")
+  expect heading(tab) == "Scrap this staff"
+  expect tab.value("Job or serial number, if it has one") == ""
+}
+
+test "the cross beside an answer says what it does when it has the focus" {
+  tab = open_with("Lower pivot diameter", "83", "Hardened")
+  for _ in 0..2 { tab.press("shift+tab") }
+  wait(1s)
+  expect tab.texts(role(:tooltip)) == ["Take back the finish"]
+}
+
+test "taking back one answer about the movement leaves all the others" {
+  tab = answer_about_two_cocks()
+  tab.click("Take back the upper endstone depth")
+  expect tab.texts(css(".transcript .asked"))[3..] == [
+    "Cock height", "Lower endstone depth",
+    "Cock height of spare A", "Upper endstone depth of spare A", "Cock height of spare B",
+  ]
+  expect heading(tab) == "Measure the upper endstone depth"
+}
+
+test "retyping the staff's size keeps every other answer" {
+  tab = answer_about_two_cocks()
+  answers = tab.texts(css(".transcript li"))
+  tab.click("Take back the size")
+  enter(tab, "3011")
+  expect tab.texts(css(".transcript li"))[2..] == answers[2..]
+}

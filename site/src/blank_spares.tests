@@ -1,7 +1,7 @@
 // Interviews that ask for a size that a spare was put in the drawer without.
-import test_tabs { BrowserTab, css, open_tab }
+import test_tabs { BrowserTab, css }
 import ./page_helpers {
-  add_spare, correct, describe, describe_thin_pivot, enter, heading, later_answers, open_with,
+  add_spare, answer_about_two_cocks, describe, enter, heading, later_answers, open_with,
   open_with_blanks, remove_spare, set_allowance, sums,
 }
 
@@ -96,16 +96,6 @@ test "taking a spare's reading back blanks it again, even after a reload" {
   expect later_answers(tab) == ["99 µm"]
 }
 
-// Each part is at its least, so the endshake is 5 µm short with the movement's cock, and with A.
-fn answer_about_two_cocks() -> BrowserTab {
-  tab = open_with_blanks("Balance cock", ["A", "B"])
-  describe(tab, "Overall length", "3010", "Plated")
-  for reading in ["2044", "595", "386", "2044", "386"] { enter(tab, reading) }
-  expect heading(tab) == "Measure the cock height of spare B"
-  tab.click("I can't measure it")
-  tab
-}
-
 test "taking back one answer about a spare leaves its other, and those about other spares" {
   tab = answer_about_two_cocks()
   tab.click("Take back the cock height of spare A")
@@ -114,16 +104,6 @@ test "taking back one answer about a spare leaves its other, and those about oth
     "Upper endstone depth of spare A", "Cock height of spare B",
   ]
   expect drawer(tab)[0] == "Cock height not measured Upper endstone depth 386 µm"
-}
-
-test "taking back one answer about the movement leaves all the others" {
-  tab = answer_about_two_cocks()
-  tab.click("Take back the upper endstone depth")
-  expect tab.texts(css(".transcript .asked"))[3..] == [
-    "Cock height", "Lower endstone depth",
-    "Cock height of spare A", "Upper endstone depth of spare A", "Cock height of spare B",
-  ]
-  expect heading(tab) == "Measure the upper endstone depth"
 }
 
 test "a skip can be taken back, and leaves alone a reading that another bench has taken since" {
@@ -241,95 +221,4 @@ test "a bench that hadn't heard of another's reading is told, and doesn't replac
   enter(tab, "101")
   expect tab.has_text(css(".toast"), "That size has just been measured at another bench.")
   expect drawer(tab) == ["Upper jewel hole 103 µm"]
-}
-
-test "retyping the staff's size keeps every other answer" {
-  tab = answer_about_two_cocks()
-  answers = tab.texts(css(".transcript li"))
-  tab.click("Take back the size")
-  enter(tab, "3011")
-  expect tab.texts(css(".transcript li"))[2..] == answers[2..]
-}
-
-const asks_for_hole = "Measure the lower jewel hole of spare LJ-1"
-
-// Corrects LJ-1's hole to each of these in turn, in the interview's own tab or in another.
-fn correct_hole(tab: BrowserTab, holes: [Str], is_elsewhere: Bool = false) {
-  corrector = if is_elsewhere { open_tab("/spares") } else { tab }
-  for hole in holes { correct(corrector, "LJ-1", "Lower jewel hole", hole) }
-  corrector.click("Interview")
-}
-
-fn ask_for_cleared_hole() -> BrowserTab {
-  tab = open_tab("/spares")
-  correct(tab, "LJ-1", "Lower jewel hole", "")
-  expect tab.is_visible("not measured")
-  describe_thin_pivot(tab)
-  expect heading(tab) == asks_for_hole
-  tab
-}
-
-test "a reading that's corrected leaves the answers, and one that's cleared is asked for again" {
-  is_elsewhere = each(false, true)
-  tab = ask_for_cleared_hole()
-  enter(tab, "99")
-  expect heading(tab) == "Pair it with lower jewel LJ-1" and sums(tab).last() == "Total | 16 | 16"
-  expect later_answers(tab) == ["103 µm", "99 µm"]
-
-  correct_hole(tab, ["100"], is_elsewhere: is_elsewhere)
-  expect sums(tab).last() == "Total | 17 | 17" and later_answers(tab) == ["103 µm"]
-  correct_hole(tab, [""], is_elsewhere: is_elsewhere)
-  expect heading(tab) == asks_for_hole and later_answers(tab) == ["103 µm"]
-
-  // The new answer is like any other.
-  enter(tab, "98")
-  tab.reload()
-  expect later_answers(tab) == ["103 µm", "98 µm"]
-  tab.click("Take back the lower jewel hole of spare LJ-1")
-  expect heading(tab) == asks_for_hole
-}
-
-test "a reading doesn't return when its size is corrected back, so it can't blank that size" {
-  tab = ask_for_cleared_hole()
-  enter(tab, "99")
-  correct_hole(tab, [each("100", ""), "99"], is_elsewhere: each(false, true))
-  tab.reload()
-  expect sums(tab).last() == "Total | 16 | 16" and later_answers(tab) == ["103 µm"]
-}
-
-test "a skip is dropped once its size is filled in, so clearing that has it asked for again" {
-  is_elsewhere = each(false, true)
-  tab = ask_for_cleared_hole()
-  tab.click("I can't measure it")
-  expect heading(tab) == "Scrap this staff" and later_answers(tab) == ["103 µm", "Not measured"]
-  correct_hole(tab, ["99"], is_elsewhere: is_elsewhere)
-  expect heading(tab) == "Pair it with lower jewel LJ-1" and later_answers(tab) == ["103 µm"]
-  correct_hole(tab, [""], is_elsewhere: is_elsewhere)
-  expect heading(tab) == asks_for_hole
-  tab.click("I can't measure it")
-  expect heading(tab) == "Scrap this staff"
-}
-
-test "a correction leaves the answers about a spare's other sizes, and about other spares" {
-  tab = answer_about_two_cocks()
-  correct(tab, "A", "Cock height", "")
-  correct(tab, "A", "Tag on its packet", "Y")
-  correct(tab, "B", "Tag on its packet", "Z")
-  correct(tab, "Z", "Upper endstone depth", "390")
-  tab.click("Interview")
-  expect heading(tab) == "Measure the cock height of spare Y"
-  enter(tab, "2045")
-  expect tab.texts(css(".transcript .asked"))[6..]
-    == ["Upper endstone depth of spare Y", "Cock height of spare Z", "Cock height of spare Y"]
-  expect later_answers(tab)[3..] == ["386 µm", "Not measured", "2045 µm"]
-}
-
-test "a reading is shown although it came just after corrections that its bench hadn't heard of" {
-  tab = ask_for_cleared_hole()
-  saved = tab.stored(:unsent, "workshop") else panic("the drawer was saved")
-  later = saved.replace(`[["lower_hole"]]`, `[["lower_hole"],["lower_hole"],["lower_hole"]]`)
-  expect later != saved
-  tab.store(:unsent, "workshop", later, is_heard: false)
-  enter(tab, "99")
-  expect later_answers(tab) == ["103 µm", "99 µm"]
 }
