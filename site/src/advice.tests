@@ -1,3 +1,5 @@
+// The advice on the standard drawing, worked out by hand and compared with a plain model.
+// own_limits.tests has another model, for random limits and faulty movements.
 import random
 import ./case { Answer, Finish }
 import ./microns { Span }

@@ -1,3 +1,5 @@
+// The page as a whole: it fits a phone, survives wandering, keeps what's typed and needs no
+// pointer.
 import test_tabs { css, open_tab }
 import ./movement { Part }
 import ./page_helpers {
@@ -58,12 +60,6 @@ test "an unknown address leads back to the interview" {
   tab = open_tab("/nowhere")
   tab.click("Go to the interview")
   expect tab.is_visible("Which dimension is off?")
-}
-
-test "the farthest reading that's accepted still gets its verdict" {
-  tab = open_tab("/")
-  describe(tab, "Overall length", "6010", "Still soft")
-  expect heading(tab) == "Turn the overall length to 2995–3005 µm"
 }
 
 test "wandering about the page never breaks it" {

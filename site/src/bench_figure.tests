@@ -1,3 +1,4 @@
+// The picture beside the interview.
 import test_tabs { css, open_tab }
 import ./page_helpers { enter, heading, open_with }
 

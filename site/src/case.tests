@@ -1,3 +1,4 @@
+// The sums for one staff, the cuts that its finish allows, and what needs approval.
 import ./microns { Span }
 import ./rule_helpers { given, spare, staff }
 

@@ -1,3 +1,4 @@
+// The chains of the standard drawing.
 import ./movement { Clearance, Drawing }
 
 fn as_drawn(clearance: Clearance) -> Span {

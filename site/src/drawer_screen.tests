@@ -1,3 +1,4 @@
+// Adding spares to the drawer, and removing them.
 import test_tabs { css, open_tab }
 import ./page_helpers {
   add_spare, describe, heading, promise_jewel, remove_spare, remove_the_samples, row_of, rows,

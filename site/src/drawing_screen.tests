@@ -1,3 +1,4 @@
+// Changing the limits and the lapping allowance, and the advice that follows from them.
 import test_tabs { BrowserTab, css, open_tab }
 import ./page_helpers {
   add_spare, allowance_field, describe, enter, heading, open_with, redraw, rows, set_allowance,

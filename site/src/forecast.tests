@@ -1,3 +1,4 @@
+// How a measurement's readings are grouped by where they lead.
 import ./microns { Span }
 import ./rule_helpers { staff }
 

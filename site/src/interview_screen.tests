@@ -1,3 +1,4 @@
+// An interview's questions, forecasts and verdicts, as the page shows them.
 import test_tabs { css, open_tab }
 import ./interview { Interview }
 import ./page_helpers { describe, enter, heading, open_with, resume, set_allowance }
@@ -137,29 +138,8 @@ test "a reading that can only lead to another question says so, in place of a si
   expect tab.texts(css(".forecast li")) == ["As is, perhaps 490–497 µm", "As is 498–510 µm"]
 }
 
-test "a staff isn't scrapped in silence for want of a measurement" {
-  tab = open_with("Collet seat diameter", "510", "Plated")
-  tab.click("I can't measure it")
-  expect heading(tab) == "Scrap this staff"
-  expect tab.has_text(
-    css(".verdict .warning"),
-    "A measurement that you skipped might still save it.",
-  )
-
-  tab.click("Take back the collet bore")
-  enter(tab, "481")
-  expect heading(tab) == "Scrap this staff" and tab.count(css(".verdict .warning")) == 0
-}
-
-test "a mating part that's outside its own drawing is pointed out, unless it's being replaced" {
-  tab = open_with("Collet seat diameter", "510", "Plated")
-  enter(tab, "470")
-  expect tab.texts(css(".verdict .warning"))
-    == ["The collet bore is itself 6 µm under. Check that too, before you act on this."]
-
-  paired = open_with("Lower pivot diameter", "83", "Hardened")
-  enter(paired, "120")
-  expect heading(paired) == "Pair it with lower jewel LJ-1"
-  expect paired.texts(css(".verdict .warning")) is [only]
-    and only.starts_with("Lower jewel LJ-1 is made up.")
+test "the farthest reading that's accepted still gets its verdict" {
+  tab = open_tab("/")
+  describe(tab, "Overall length", "6010", "Still soft")
+  expect heading(tab) == "Turn the overall length to 2995–3005 µm"
 }

@@ -1,3 +1,5 @@
+// Reading and writing sizes.
+
 test "a size can be typed in microns or in millimeters" {
   for typed in ["94", " 94 ", "0.094", "0,094", ".094", "0.0940", "94 µm", "94um", "0.094 MM"] {
     expect parse(typed) == 94

@@ -1,3 +1,4 @@
+// Which measurement is asked for next, and when none is.
 import ./microns { Span }
 import ./rule_helpers { given, spare, staff }
 

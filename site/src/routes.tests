@@ -1,3 +1,4 @@
+// How each route stands, with the target of its cut or its choice of spare.
 import ./case { SpareSize }
 import ./rule_helpers { given, spare, staff }
 

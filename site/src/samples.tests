@@ -1,4 +1,4 @@
-// Pairings in a drawer that has both samples and the workshop's own spares.
+// The sample spares: when one is chosen, and that it's said to be made up.
 import test_tabs { BrowserTab, css, open_tab }
 import ./page_helpers {
   add_spare, correct, describe_thin_pivot, heading, press, promise_jewel, remove_the_samples, rows,

@@ -2,7 +2,8 @@
 import test_tabs { BrowserTab, css, open_tab, wait }
 import ./page_helpers {
   add_spare, describe, enter, explained, fit, heading, lower_jewels, measure, offered, open_pairing,
-  open_ticket, press, recorded, sign, state, sums, take_back, told,
+  open_ticket, open_with, press, recorded, remove_spare, sign, skip_questions, state, sums,
+  take_back, told,
 }
 
 with test_tabs
@@ -248,4 +249,36 @@ test "taking back is rejected if another bench adds a step meanwhile" {
   measure(open_tab("/log/1"), "90")
   tab.click("Take it back")
   expect told(tab).contains("Ticket 1 has changed") and recorded(tab).size == 2
+}
+
+test "a roller shoulder that's lapped part of the way up has a line for approval on its ticket" {
+  // The roller clears the fork by at least the shoulder's height less 1353, and it takes 35.
+  tab = open_tab("/spares")
+  remove_spare(tab, "PF-1")
+  tab.click("Interview")
+  describe(tab, "Roller shoulder height", "1375", "Hardened")
+  skip_questions(tab)
+  expect heading(tab) == "Lap the roller shoulder height to 1388–1390 µm"
+  expect tab.has_text(css(".explanation"), "so seek approval too.")
+  tab.click("Log it")
+  expect tab.is_visible("Approved by, and date")
+
+  tab.click("Next staff")
+  describe(tab, "Roller shoulder height", "1380", "Hardened")
+  tab.click("Log it")
+  expect heading(tab) == "Lap the roller shoulder height to 1392–1395 µm"
+  expect not tab.is_visible("Approved by, and date")
+}
+
+test "a staff needs approval if a cut mends its length, but its shoulder measured off size too" {
+  tab = open_with("Overall length", "3018", "Plated")
+  for reading in ["2055", "600", "490"] { enter(tab, reading) }
+  expect heading(tab) == "Measure the wheel shoulder height"
+  enter(tab, "1710")
+  tab.click("Take back the finish")
+  tab.click("Still soft")
+  tab.click("Log it")
+  expect heading(tab) == "Turn the overall length to 2995–3005 µm"
+  expect tab.is_visible("Approved by, and date")
+  expect tab.has_text(css(".explanation"), "so seek approval too.")
 }

@@ -1,10 +1,13 @@
-// Verdicts that rest on a spare that has a size left blank.
+// The warnings about a spare's blanks, a skipped measurement and a mating part that's off size.
 import json
 import test_tabs { BrowserTab, css, open_tab }
-import ./case { MatingPart }
+import ./case { Finish, MatingPart }
+import ./interview { Interview }
 import ./microns { Microns }
-import ./movement { Dimension, Part, staff_dimensions }
-import ./page_helpers { add_spare, correct, describe, enter, heading, open_with, state, sums }
+import ./movement { Dimension, Part, StaffDimension, staff_dimensions }
+import ./page_helpers {
+  add_spare, correct, describe, enter, heading, open_with, resume, skip_questions, state, sums,
+}
 import ./rule_helpers { given, spare, staff }
 import ./samples { remove_samples, sample_workshop }
 
@@ -113,4 +116,62 @@ test "a blank counts if it's the spare's own other size that brings it into the 
   expect not case.at_stake(:scrap).has(:endshake) and advise(case, [cock]) == :scrap
   expect unmeasured_spares(case, [cock]) == [cock]
   expect unmeasured_spares(staff(:upper_pivot, 120, :plated), [cock]) == []
+}
+
+test "a staff isn't scrapped in silence for want of a measurement" with test_tabs {
+  tab = open_with("Collet seat diameter", "510", "Plated")
+  tab.click("I can't measure it")
+  expect heading(tab) == "Scrap this staff"
+  expect tab.has_text(
+    css(".verdict .warning"),
+    "A measurement that you skipped might still save it.",
+  )
+
+  tab.click("Take back the collet bore")
+  enter(tab, "481")
+  expect heading(tab) == "Scrap this staff" and tab.count(css(".verdict .warning")) == 0
+}
+
+test "a mating part that's outside its own drawing is pointed out, unless it's being replaced"
+    with test_tabs {
+  tab = open_with("Collet seat diameter", "510", "Plated")
+  enter(tab, "470")
+  expect tab.texts(css(".verdict .warning"))
+    == ["The collet bore is itself 6 µm under. Check that too, before you act on this."]
+
+  paired = open_with("Lower pivot diameter", "83", "Hardened")
+  enter(paired, "120")
+  expect heading(paired) == "Pair it with lower jewel LJ-1"
+  expect paired.texts(css(".verdict .warning")) is [only]
+    and only.starts_with("Lower jewel LJ-1 is made up.")
+}
+
+test "whoever signs a ticket is told that the mating part is off size too" with test_tabs {
+  tab = open_with("Upper pivot diameter", "97", "Plated")
+  enter(tab, "110")
+  tab.click("Log it")
+  expect tab.is_visible("Approved by, and date")
+  expect tab.texts(css(".verdict .warning"))
+    == ["The upper jewel hole is itself 6 µm over. Check that too, before you act on this."]
+}
+
+type Excess = Int where 1 <= it <= 20
+
+test "any ticket warns of a reading that's off its drawing, unless a spare replaces that part" (
+  off: StaffDimension,
+  off_by: Excess,
+  finish: Finish,
+  other: Dimension,
+  other_by: Excess,
+) with test_tabs {
+  if other == off { return }
+  var interview = Interview { dimension: off, size: off.high + off_by, finish }
+  interview.answers[other] = :measured(other.high + other_by)
+  tab = resume(interview)
+  skip_questions(tab)
+  tab.click(css(".log-form button"))
+
+  is_replaced = heading(tab).starts_with("Pair it with {other.part.label}")
+  warning = "The {other.label.lower_ascii()} is itself {other_by} µm over."
+  expect tab.address() == "/log/1" and tab.has_text(css("main"), warning) == not is_replaced
 }

@@ -1,3 +1,4 @@
+// The sentences that explain a verdict.
 import ./microns { Span }
 import ./rule_helpers { given, spare, staff }
 

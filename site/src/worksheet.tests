@@ -1,3 +1,4 @@
+// The working behind the advice: each route's tab, reason and sums, and choosing another route.
 import test_tabs { css, open_tab }
 import ./page_helpers {
   describe, enter, heading, open_with, reason_for, remove_the_samples, set_allowance, sums,

@@ -1,3 +1,4 @@
+// The rules of the drawer and the log, with no page.
 import ./microns { Span }
 import ./rule_helpers { staff }
 
