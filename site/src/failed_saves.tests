@@ -246,8 +246,6 @@ test "a tab that's out of date can't take back a spare's reading, which the relo
   expect row_of(tab, "NEW") is none
 }
 
-// That holds for every kind of change.
-
 // Every kind of change that a tab can make to the workshop.
 type Change =
   | log
